@@ -1,0 +1,67 @@
+test "calls share a description, however it was written" {
+  var builder = TableBuilder.new()
+  builder.add(0x10, Frame { size: 2, references: [:slot(0), :slot(1)] })
+  builder.add(0x20, Frame { size: 2, references: [:slot(1), :slot(0), :slot(1)] })
+  builder.add(0x30, Frame { size: 3, references: [:slot(0), :slot(1)] })
+  table = builder.build()
+  expect table.call_count() == 3 and table.description_count == 2
+  expect table.descriptions.size == 2 * 6
+  expect table.describe(0x20) == Frame { size: 2, references: [:slot(0), :slot(1)] }
+  expect table.has(0x30) and not table.has(0x21) and table.describe(0x21) is none
+}
+
+test "a refusal names the call and the reason" {
+  var builder = TableBuilder.new()
+  builder.add(0xab, Frame { size: 1, references: [:slot(1)] }) catch problem {
+    expect "{problem}" == "can't add the call that returns to 0xab: slot 1 is outside the frame"
+    return
+  }
+
+  expect false
+}
+
+test "the largest frame, slot, register and address" {
+  last = u32.max_value() - 1
+  frame = Frame { size: last + 1, references: [:register(255), :slot(last)] }
+  var builder = TableBuilder.new()
+  builder.add(0, Frame { size: 0 })
+  builder.add(u64.max_value(), frame)
+  table = builder.build()
+  expect table.describe(u64.max_value()) == frame and table.describe(0) == Frame { size: 0 }
+}
+
+// With so few numbers, generated calls often share an address or a frame.
+type Few = u8 where it < 6
+
+test "it behaves like a Map of frames" (calls: [(Few, Few, Few)]) {
+  var builder = TableBuilder.new(), plain = Map<u64, Frame>()
+  for (address, size, slot) in calls {
+    frame = Frame { size, references: [:slot(slot)] }
+    if slot >= size {
+      expect builder.add(address, frame) fails BadCall { problem: :bad_frame(_), .. }
+    } else if plain.get(address) is some(earlier) and earlier != frame {
+      expect builder.add(address, frame) fails BadCall { problem: :described_twice, .. }
+    } else {
+      builder.add(address, frame)
+      plain[address] = frame
+    }
+
+    table = builder.build()
+    for other in u64(0)..8 { expect table.describe(other) == plain.get(other) }
+    expect table.call_count() == plain.size
+    expect table.description_count == Set.of(plain.values()).size
+  }
+}
+
+test "thousands of calls take a few bytes each" {
+  var builder = TableBuilder.new()
+  for call in u32(0)..5_000 {
+    builder.add(0x40_0000 + 23 * u64(call), Frame { size: 100, references: [:slot(call % 100)] })
+  }
+
+  table = builder.build()
+  expect table.description_count == 100 and table.byte_size() < 7 * 5_000
+  for call in u32(0)..5_000 {
+    expect table.describe(0x40_0000 + 23 * u64(call))?.references == [:slot(call % 100)]
+  }
+}
