@@ -4,6 +4,8 @@ pub module
 
 import ./core/frames
 import ./core/tables
+import ./core/threads
+import ./core/walking
 
 pub type Location = frames.Location
 pub type Derived = frames.Derived
@@ -15,3 +17,15 @@ pub type TableBuilder = tables.TableBuilder
 pub type Table = tables.Table
 pub type BadCall = tables.BadCall
 pub type CallProblem = tables.CallProblem
+
+pub type Thread = threads.Thread
+pub type Place = threads.Place
+pub type Root = walking.Root
+pub type BadStack = walking.BadStack
+pub type StackProblem = walking.StackProblem
+
+// Returns each root once, thread by thread and from the innermost frame outward. Null references,
+// and pointers derived from them, are left out.
+pub fn find_roots(table: Table, threads: [Thread]) -> List<Root> fails BadStack {
+  walking.find_roots(table, threads)
+}

@@ -1,0 +1,19 @@
+// Short ways for tests to write tables and threads.
+
+import ./frames { Frame }
+import ./tables { Table, TableBuilder }
+import ./threads { Thread }
+
+// Gives the frames the return addresses 1, 2, 3 and so on.
+pub fn table_of(frames: [Frame]) -> Table {
+  var builder = TableBuilder.new()
+  for i, frame in frames { builder.add(u64(i + 1), frame) }
+  builder.build()
+}
+
+// Gives the frames the same return addresses as `table_of`, from the outermost.
+pub fn thread_of(registers: [u64], frames: [List<u64>]) -> Thread {
+  var thread = Thread { registers }
+  for i, slots in frames { thread.push_frame(slots, u64(i + 1)) }
+  thread
+}

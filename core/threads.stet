@@ -1,0 +1,31 @@
+// A simulated thread that has stopped for a collection.
+
+// The stack grows at its end. Each frame is its slots, and then the return address of the call that
+// it's making, so the last word is where the innermost function's call to the collector returns.
+pub data Thread { registers: List<u64> = [], stack: List<u64> = [] }
+
+// A word of a thread. Unlike a slot's number, a stack position counts from the start of the stack.
+pub type Place = stack(Size) | register(u8)
+
+Place is Shown {
+  fn text(self) -> Text {
+    match self {
+      :stack(position) => "stack word {position}"
+      :register(number) => "register {number}"
+    }
+  }
+}
+
+// Adds the frame of a function that's making a call.
+pub fn Thread.push_frame(edit self, slots: [u64], return_address: u64) {
+  @stack.extend(slots)
+  @stack.push(return_address)
+}
+
+// Returns the word at a place, which has to exist.
+pub inline fn Thread.word(self, place: Place) -> u64 {
+  match place {
+    :stack(position) => @stack[position]
+    :register(number) => @registers[number]
+  }
+}
