@@ -5,6 +5,7 @@ pub module
 import ./core/frames
 import ./core/tables
 import ./core/threads
+import ./core/updating
 import ./core/walking
 
 pub type Location = frames.Location
@@ -28,4 +29,14 @@ pub type StackProblem = walking.StackProblem
 // and pointers derived from them, are left out.
 pub fn find_roots(table: Table, threads: [Thread]) -> List<Root> fails BadStack {
   walking.find_roots(table, threads)
+}
+
+// Updates the threads for a collector of your own. `move` is called once for each root that
+// `find_roots` returns, with the address that its object had before this call, and returns the
+// object's new address. Several roots may share an object, so it has to remember what it has moved.
+pub fn update_roots(table: Table, edit threads: [Thread], move: fn(u64) -> u64) fails BadStack {
+  claim if fails { identical(threads, old threads) }
+
+  roots = walking.find_roots(table, threads)
+  updating.update(edit threads, roots, move)
 }

@@ -29,3 +29,10 @@ pub inline fn Thread.word(self, place: Place) -> u64 {
     :register(number) => @registers[number]
   }
 }
+
+internal inline fn Thread.set_word(edit self, place: Place, word: u64) {
+  match place {
+    :stack(position) => @stack[position] = word
+    :register(number) => @registers[number] = word
+  }
+}
