@@ -3,6 +3,7 @@
 pub module
 
 import ./core/frames
+import ./core/heaps
 import ./core/tables
 import ./core/threads
 import ./core/updating
@@ -24,6 +25,10 @@ pub type Place = threads.Place
 pub type Root = walking.Root
 pub type BadStack = walking.BadStack
 pub type StackProblem = walking.StackProblem
+
+pub type CopyingHeap = heaps.CopyingHeap
+pub type HeapFull = heaps.HeapFull
+pub type BadAccess = heaps.BadAccess
 
 // Returns each root once, thread by thread and from the innermost frame outward. Null references,
 // and pointers derived from them, are left out.
