@@ -29,6 +29,7 @@ pub type StackProblem = walking.StackProblem
 pub type CopyingHeap = heaps.CopyingHeap
 pub type HeapFull = heaps.HeapFull
 pub type BadAccess = heaps.BadAccess
+pub type BadReference = heaps.BadReference
 
 // Returns each root once, thread by thread and from the innermost frame outward. Null references,
 // and pointers derived from them, are left out.

@@ -1,6 +1,10 @@
 // A simulated heap, with a simple copying collector.
 
 import ./spaces { Space }
+import ./tables { Table }
+import ./threads { Thread }
+import ./updating
+import ./walking { BadStack, Root }
 
 // This leaves null and other small numbers outside the heap.
 const first_address: u64 = 0x1000_0000
@@ -27,10 +31,27 @@ BadAccess is Shown {
   }
 }
 
+// A root that should lead to an object, and doesn't.
+pub type BadReference = in_thread(Root) | in_global(Size)
+
+BadReference is Shown {
+  fn text(self) -> Text {
+    match self {
+      :in_thread(root) =>
+        "{root.place} of thread {root.thread} follows 0x{root.base.hex(1)}, which isn't an object"
+      :in_global(index) => "global {index} isn't null or an object"
+    }
+  }
+}
+
 pub type CopyingHeap {
   // The most words that objects may take up. Each takes one more than it has fields.
   pub readonly capacity: Size,
+  // References that are held outside any thread, such as a program's global variables.
+  pub globals: List<u64> = [],
   space: Space,
+  // The space that the last collection left, which is kept so that the next can reuse its memory.
+  spare: Space = Space { start: 0 },
 }
 
 pub fn CopyingHeap.new(capacity: Size) -> CopyingHeap {
@@ -71,4 +92,37 @@ pub fn CopyingHeap.store(edit self, address: u64, word: u64) fails BadAccess {
   }
 
   @space.words[index] = word
+}
+
+// Moves every object that the threads or the globals can reach, updates their roots, and frees the
+// rest. Pass all the threads that use the heap, each stopped at a call.
+pub fn CopyingHeap.collect(edit self, table: Table, edit threads: [Thread])
+    fails BadStack | BadReference {
+  claim if fails {
+    identical(self, old self) and identical(threads, old threads)
+  }
+
+  roots = walking.find_roots(table, threads)
+  @check_roots(roots)
+
+  // No address is used twice, so a reference that a description left out is refused when it's next
+  // used, and can't lead to some other object.
+  @spare.restart_at(@space.address_of(@used_words()))
+  updating.update(edit threads, roots, base => @space.copy_object(base, edit @spare))
+  for edit global in @globals {
+    if global != 0 { global = @space.copy_object(global, edit @spare) }
+  }
+
+  @space.copy_reachable(edit @spare)
+  swap(edit @space, edit @spare)
+}
+
+fn CopyingHeap.check_roots(self, roots: [Root]) fails BadReference {
+  for root in roots {
+    if not @has_object(root.base) { fail :in_thread(root) }
+  }
+
+  for index, global in @globals {
+    if global != 0 and not @has_object(global) { fail :in_global(index) }
+  }
 }

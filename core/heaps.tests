@@ -1,3 +1,6 @@
+import ./fixtures { table_of, thread_of }
+import ./frames { Derived, Frame }
+
 test "an object's fields start as 0, and keep what's stored" {
   var heap = CopyingHeap.new(10)
   object = heap.allocate(references: 1, numbers: 2)
@@ -37,4 +40,75 @@ test "only objects' starts are references, and only their fields can be used" {
       expect heap.load(address) fails :not_a_field(_)
     }
   }
+}
+
+fn one_reference() -> Table { table_of([Frame { size: 1, references: [:slot(0)] }]) }
+
+test "a collection keeps cycles and sharing, and frees the rest" {
+  var heap = CopyingHeap.new(100)
+  garbage = heap.allocate(references: 1)
+  first = heap.allocate(references: 1, numbers: 1)
+  second = heap.allocate(references: 2)
+  heap.store(garbage, first)
+  heap.store(first, second)
+  heap.store(first + 8, garbage)  // This is a number, so it keeps nothing alive.
+  heap.store(second, first)
+  heap.globals = [0, second]
+  var threads = [thread_of([], [[first]]), thread_of([], [[first]])]
+  for _ in 0..3 {
+    heap.collect(one_reference(), edit threads)
+    moved = threads[0].stack[0]
+    expect heap.used_words() == 6 and threads[1] == threads[0]
+    expect heap.globals == [0, heap.load(moved)] and heap.load(moved + 8) == garbage
+    expect heap.load(heap.globals[1]) == moved and heap.load(heap.globals[1] + 8) == 0
+    expect not heap.has_object(first) and not heap.has_object(second)
+  }
+}
+
+test "a derived pointer that lands on another object doesn't follow it or keep it" {
+  var heap = CopyingHeap.new(100)
+  before = heap.allocate(numbers: 3)
+  base = heap.allocate()
+  derived = Derived { pointer: :slot(1), base: :slot(0) }
+  table = table_of([Frame { size: 2, references: [:slot(0)], derived: [derived] }])
+  var threads = [thread_of([], [[base, before]])]
+  heap.collect(table, edit threads)
+  moved = threads[0].stack[0]
+  expect moved != base and threads[0].stack[1] == moved - 32 and heap.used_words() == 1
+}
+
+test "a collection makes room in a full heap" {
+  var heap = CopyingHeap.new(2), threads = List<Thread>()
+  stale = heap.allocate(numbers: 1)
+  expect heap.allocate() fails _
+  heap.collect(table_of([]), edit threads)
+  expect heap.allocate(numbers: 1) != stale
+  expect heap.load(stale) fails :not_a_field(_)
+}
+
+test "a bad stack or a bad root stops the collection before anything moves" {
+  var heap = CopyingHeap.new(100)
+  object = heap.allocate(numbers: 2)
+  var threads = [thread_of([], [[object]]), Thread { stack: [7, object, 1] }]
+  expect refusal(edit heap, edit threads)
+    == "return address 0x7, at word 0 of thread 1, isn't in the table"
+
+  threads[1] = thread_of([], [[object + 8]])
+  expect refusal(edit heap, edit threads)
+    == "stack word 0 of thread 1 follows 0x10000010, which isn't an object"
+
+  threads[1] = Thread {}
+  heap.globals = [object, 1]
+  expect refusal(edit heap, edit threads) == "global 1 isn't null or an object"
+}
+
+// Returns why a collection failed, and expects that it changed nothing.
+fn refusal(edit heap: CopyingHeap, edit threads: [Thread]) -> Text {
+  before = (copy heap, copy threads)
+  heap.collect(one_reference(), edit threads) catch problem {
+    expect heap == before.0 and threads == before.1
+    return "{problem}"
+  }
+
+  "it succeeded"
 }

@@ -5,7 +5,8 @@
 
 pub const word_size = 8
 
-pub type Kind = header | reference | number
+// During a collection, the header of an object that's been copied is replaced by its new address.
+pub type Kind = header | reference | number | new_address
 
 pub data Space {
   // The address of the first word.
@@ -42,4 +43,45 @@ pub fn Space.add_object(edit self, references: Size, numbers: Size) -> u64 {
   @kinds.grow_by(references, :reference)
   @kinds.grow_by(numbers, :number)
   address
+}
+
+inline fn Space.append(edit self, words: [u64], kinds: [Kind]) {
+  require kinds.size == words.size
+
+  @words.extend(words)
+  @kinds.extend(kinds)
+}
+
+// Removes every object, and keeps the memory for use at another address.
+pub fn Space.restart_at(edit self, start: u64) {
+  @start = start
+  @words.clear()
+  @kinds.clear()
+}
+
+// Copies an object to the end of another space, unless it's there already, and returns its address
+// there. The copy's references still lead back here, until `copy_reachable` has run.
+pub inline fn Space.copy_object(edit self, address: u64, edit to: Space) -> u64 {
+  header = Int((address - @start) / word_size) - 1
+  if @kinds[header] is :new_address { return @words[header] }
+
+  new_address = to.address_of(to.words.size + 1)
+  end = header + 1 + Int(@words[header])
+  to.append(@words[header..end], @kinds[header..end])
+  @words[header] = new_address
+  @kinds[header] = :new_address
+  new_address
+}
+
+// Copies all that the objects in `to` can reach. This is Cheney's algorithm, in which the copies
+// are also the queue of work, so a long chain of objects needs no stack.
+pub fn Space.copy_reachable(edit self, edit to: Space) {
+  var index = 0
+  while index < to.words.size {
+    if to.kinds[index] is :reference and to.words[index] != 0 {
+      to.words[index] = @copy_object(to.words[index], edit to)
+    }
+
+    index += 1
+  }
 }
