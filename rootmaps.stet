@@ -42,6 +42,9 @@ pub fn find_roots(table: Table, threads: [Thread]) -> List<Root> fails BadStack 
 // object's new address. Several roots may share an object, so it has to remember what it has moved.
 pub fn update_roots(table: Table, edit threads: [Thread], move: fn(u64) -> u64) fails BadStack {
   claim if fails { identical(threads, old threads) }
+  claim if succeeds {
+    every thread in old threads { walking.is_known(table, thread.stack) }
+  }
 
   roots = walking.find_roots(table, threads)
   updating.update(edit threads, roots, move)

@@ -25,15 +25,17 @@ pub type AddressMap {
   // because it has an entry of its own. Spare bytes at the end let any field be read as a word.
   entries: List<u8>,
 }
+  claim @pilots.size > 0 and @entry_count > 0
+  claim @entries.size == @entry_count * (@key_width + @value_width) + 8
 
-pub fn AddressMap.new(values: Map<u64, Size>) -> AddressMap {
+pub fn AddressMap.new(values: Map<u64, u64>) -> AddressMap {
   tested claim every address, value in values { result.get(address) == some(value) }
 
   addresses = values.keys()
   lowest = addresses.min() else 0
   keys = addresses.map(address => address - lowest)
   key_width = width_of(keys.max() else 0)
-  value_width = width_of(u64(values.values().max() else 0))
+  value_width = width_of(values.values().max() else 0)
   entry_count = keys.size + keys.size / addresses_per_spare_entry + 1
   (seed, pilots) = find_seed(keys, entry_count)
 
@@ -43,20 +45,25 @@ pub fn AddressMap.new(values: Map<u64, Size>) -> AddressMap {
     key = address - lowest
     at = entry_of(hash_of(key, seed), pilots, entry_count) * entry_width
     entries[at..at + key_width].copy_from(key.le_bytes()[..key_width])
-    entries[at + key_width..at + entry_width].copy_from(u64(value).le_bytes()[..value_width])
+    entries[at + key_width..at + entry_width].copy_from(value.le_bytes()[..value_width])
   }
 
   AddressMap { size: keys.size, lowest, seed, pilots, entry_count, key_width, value_width, entries }
 }
 
-pub inline fn AddressMap.get(self, address: u64) -> Size? {
+pub inline fn AddressMap.get(self, address: u64) -> u64? {
+  claim never panics
+
   if @size == 0 { return none }
 
   // An address below the lowest wraps around to a key that's larger than any in the table.
   key = address -% @lowest
-  at = entry_of(hash_of(key, @seed), @pilots, @entry_count) * (@key_width + @value_width)
+  entry = entry_of(hash_of(key, @seed), @pilots, @entry_count)
+  entry_width = @key_width + @value_width
+  prove (entry + 1) * entry_width <= @entry_count * entry_width
+  at = entry * entry_width
   if read_field(@entries, at, @key_width) != key { return none }
-  Int(read_field(@entries, at + @key_width, @value_width))
+  read_field(@entries, at + @key_width, @value_width)
 }
 
 pub fn AddressMap.byte_size(self) -> Int { 2 * @pilots.size + @entries.size }
@@ -74,7 +81,11 @@ inline fn hash_of(key: u64, seed: u64) -> u64 {
 }
 
 // Scales a hash to a number below count, without dividing.
-inline fn scale(hash: u64, count: Size) -> Int { Int(hash.mul_high(u64(count))) }
+inline fn scale(hash: u64, count: Size) -> Int {
+  claim if count > 0 { 0 <= result < count }
+
+  Int(hash.mul_high(u64(count)))
+}
 
 inline fn steer(hash: u64, pilot: u16, entry_count: Size) -> Int {
   scale((hash ^ u64(pilot)) *% 0xbf58_476d_1ce4_e5b9, entry_count)
@@ -87,6 +98,8 @@ inline fn entry_of(hash: u64, pilots: [u16], entry_count: Size) -> Int {
 // Returns a seed for which every bucket has a pilot, and those pilots. The first nearly always
 // does.
 fn find_seed(keys: [u64], entry_count: Size) -> (u64, List<u16>) {
+  claim result.1.size > 0
+
   var seed = u64(0)
   loop {
     hashes = keys.map(key => hash_of(key, seed))

@@ -39,6 +39,8 @@ pub type Reader { bytes: [u8], at: Int }
 pub inline fn Reader.new(bytes: [u8], at: Size) -> Reader { Reader { bytes, at } }
 
 pub inline fn Reader.number(edit self) -> Size {
+  claim result == leb128.first(@bytes[old @at..])
+
   first = @bytes[@at]
   if first < 128 {
     @at += 1

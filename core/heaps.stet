@@ -102,6 +102,10 @@ pub fn CopyingHeap.collect(edit self, table: Table, edit threads: [Thread])
     identical(self, old self) and identical(threads, old threads)
   }
 
+  claim if succeeds {
+    every thread in old threads { walking.is_known(table, thread.stack) }
+  }
+
   roots = walking.find_roots(table, threads)
   @check_roots(roots)
 

@@ -1,5 +1,6 @@
 // The table that leads from a return address to the description of its frame.
 
+import leb128
 import ./address_maps { AddressMap }
 import ./encoding { Reader }
 import ./frames { Frame, FrameProblem }
@@ -26,8 +27,8 @@ pub type TableBuilder {
   // The encoded descriptions, end to end, with no two alike.
   descriptions: List<u8> = [],
   // Both of these give where a description starts.
-  by_contents: Map<List<u8>, Size> = Map(),
-  by_address: Map<u64, Size> = Map(),
+  by_contents: Map<List<u8>, u64> = Map(),
+  by_address: Map<u64, u64> = Map(),
 }
 
 pub fn TableBuilder.new() -> TableBuilder { TableBuilder {} }
@@ -47,9 +48,9 @@ pub fn TableBuilder.add(edit self, return_address: u64, frame: Frame) fails BadC
     return
   }
 
-  @by_address[return_address] = known else @descriptions.size
+  @by_address[return_address] = known else u64(@descriptions.size)
   if known is none {
-    @by_contents[bytes] = @descriptions.size
+    @by_contents[bytes] = u64(@descriptions.size)
     @descriptions.extend(bytes)
   }
 }
@@ -84,5 +85,11 @@ pub fn Table.describe(self, return_address: u64) -> Frame? {
 }
 
 internal inline fn Table.reader(self, return_address: u64) -> Reader? {
-  Reader.new(@descriptions, try @starts.get(return_address))
+  Reader.new(@descriptions, Int(try @starts.get(return_address)))
+}
+
+// The size of a call's frame, which is the first number of its description.
+internal spec fn Table.frame_size(self, return_address: u64) -> Int? {
+  start = try @starts.get(return_address)
+  Int(leb128.first(@descriptions[min(Int(start), @descriptions.size)..]))
 }

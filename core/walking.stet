@@ -42,12 +42,18 @@ type Register {
 type Walk { roots: List<Root> = [], thread_index: Size = 0, registers: List<Register> = [] }
 
 pub fn find_roots(table: Table, threads: [Thread]) -> List<Root> fails BadStack {
+  claim if succeeds {
+    every thread in threads { is_known(table, thread.stack) }
+  }
+
   var walk = Walk {}
   for index, thread in threads { walk.visit_thread(table, index, thread) }
   take walk.roots
 }
 
 fn Walk.visit_thread(edit self, table: Table, index: Size, thread: Thread) fails BadStack {
+  claim if succeeds { is_known(table, thread.stack) }
+
   @thread_index = index
   @registers.clear()
   for number in 0..min(thread.registers.size, 256) {
@@ -56,6 +62,9 @@ fn Walk.visit_thread(edit self, table: Table, index: Size, thread: Thread) fails
 
   var end = thread.stack.size
   while end > 0 {
+    invariant 0 <= end <= thread.stack.size
+    invariant is_known(table, thread.stack[..end]) == is_known(table, thread.stack)
+
     position = end - 1
     end = @visit_frame(table, thread, position) catch problem {
       fail BadStack { thread: index, position, return_address: thread.stack[position], problem }
@@ -66,6 +75,10 @@ fn Walk.visit_thread(edit self, table: Table, index: Size, thread: Thread) fails
 // Visits the frame whose return address is at `position`, and returns where that frame starts.
 inline fn Walk.visit_frame(edit self, table: Table, thread: Thread, position: Size) -> Size
     fails StackProblem {
+  claim if succeeds {
+    table.frame_size(thread.stack[position]) is some(size) and result == position - size
+  }
+
   var reader = table.reader(thread.stack[position]) else fail :unknown_return_address
   start = Size.of(position - reader.number()) else fail :truncated_frame
   for _ in 0..reader.number() {
@@ -109,4 +122,11 @@ inline fn Walk.add_root(edit self, location: Location, start: Size, base: u64) f
   }
 
   if base != 0 { @roots.push(Root { thread: @thread_index, place, base }) }
+}
+
+// Whether a stack is made of whole frames, each with a return address that's in the table.
+pub spec fn is_known(table: Table, stack: [u64]) -> Bool {
+  return_address = stack.last() else return true
+  size = table.frame_size(return_address) else return false
+  0 <= size < stack.size and is_known(table, stack[..stack.size - 1 - size])
 }
