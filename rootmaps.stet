@@ -46,6 +46,10 @@ pub fn update_roots(table: Table, edit threads: [Thread], move: fn(u64) -> u64) 
     every thread in old threads { walking.is_known(table, thread.stack) }
   }
 
+  claim if walking.find_roots(table, old threads) returns roots {
+    updating.only_roots_differ(old threads, threads, roots)
+  }
+
   roots = walking.find_roots(table, threads)
   updating.update(edit threads, roots, move)
 }

@@ -106,6 +106,10 @@ pub fn CopyingHeap.collect(edit self, table: Table, edit threads: [Thread])
     every thread in old threads { walking.is_known(table, thread.stack) }
   }
 
+  claim if walking.find_roots(table, old threads) returns roots {
+    updating.only_roots_differ(old threads, threads, roots)
+  }
+
   roots = walking.find_roots(table, threads)
   @check_roots(roots)
 
