@@ -132,15 +132,18 @@ fn time_collections(table: Table, calls: [Call], depth: Int, edit rng: Rng) {
   }
 }
 
-fn main() {
-  [argument] = Env.args() else fail BadArgument {}
-  function_count = argument.to_int() else fail BadArgument {}
-  if not 1 <= function_count <= 1_000_000 { fail BadArgument {} }
-
+pub fn run(function_count: Int) {
   var rng = random.new(1)
   calls = any_calls(function_count, edit rng)
   table = time_building(calls)
   time_lookups(table, calls, edit rng)
   time_collections(table, calls, function_count * frames_per_function, edit rng)
   Console.print("every root still leads to its object")
+}
+
+fn main() {
+  [argument] = Env.args() else fail BadArgument {}
+  function_count = argument.to_int() else fail BadArgument {}
+  if not 1 <= function_count <= 1_000_000 { fail BadArgument {} }
+  run(function_count)
 }
