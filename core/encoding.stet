@@ -7,7 +7,6 @@
 //
 // A number under 128 takes one byte, which covers any of the first 64 slots or registers.
 
-import hint
 import leb128
 import ./frames { Derived, Frame, Location, Saved }
 
@@ -47,7 +46,6 @@ pub inline fn Reader.number(edit self) -> Size {
     return first
   }
 
-  hint.cold_path()
   Int(leb128.read(@bytes, edit @at) else panic("a table's numbers come from encode"))
 }
 
