@@ -8,8 +8,13 @@ import ./walking { Root }
 pub inline fn update(edit threads: [Thread], roots: [Root], move: fn(u64) -> u64) {
   claim only_roots_differ(old threads, threads, roots)
 
-  for root in roots {
+  // Each root is followed once, in order.
+  claim follow.calls.size == roots.size
+  claim before follow(_, followed, _) { roots.get(follow.calls.size) == followed }
+
+  for done, root in roots {
     invariant only_roots_differ(old threads, threads, roots)
+    invariant follow.calls.size == done
 
     follow(edit threads[root.thread], root, move(root.base))
   }
