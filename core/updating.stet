@@ -12,12 +12,7 @@ pub inline fn update(edit threads: [Thread], roots: [Root], move: fn(u64) -> u64
   claim follow.calls.size == roots.size
   claim before follow(_, followed, _) { roots.get(follow.calls.size) == followed }
 
-  for done, root in roots {
-    invariant only_roots_differ(old threads, threads, roots)
-    invariant follow.calls.size == done
-
-    follow(edit threads[root.thread], root, move(root.base))
-  }
+  for root in roots { follow(edit threads[root.thread], root, move(root.base)) }
 }
 
 // Addresses wrap around, as they do on a processor, so a pointer can be any distance from its base.

@@ -62,7 +62,6 @@ fn Walk.visit_thread(edit self, table: Table, index: Size, thread: Thread) fails
 
   var end = thread.stack.size
   while end > 0 {
-    invariant 0 <= end <= thread.stack.size
     invariant is_known(table, thread.stack[..end]) == is_known(table, thread.stack)
 
     position = end - 1
