@@ -13,3 +13,12 @@
 5. Each root is updated once, however many times it's described.
 6. An unknown return address, on any stack, stops the collection before anything moves.
 7. A description that repeats is stored once, and finding one doesn't take more steps as the program grows.
+
+## Other rules
+- A frame is unsound if it names a slot outside itself, gives a location two roles, saves a register in two slots, or has a base that it doesn't list as a reference. So a pointer that's computed from a derived pointer has to name the original base.
+- Repeats and order in a frame's lists don't matter, a reference may be listed as derived from itself, and a call may be added again with the same description.
+- A frame may name a register that it hasn't saved, and then shares that value with its caller. If the two tie it to different objects, the collection is refused.
+- A collection is also refused if a frame is larger than what's left of its stack, or names a register that the thread doesn't have.
+- A pointer that's derived from null isn't changed. A distance wraps around at 2^64, as addresses do.
+- What the outermost frame saved belongs to no described frame, so it's never changed.
+- Registers are numbered from 0 to 255, and a frame has fewer than 2^32 slots.
