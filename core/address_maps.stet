@@ -4,14 +4,18 @@
 // addresses are spread. An address's hash picks a bucket of about three addresses. Each bucket has
 // a "pilot", which was chosen so that mixing it into the hash sends each of them to an entry of its
 // own. An entry has the address's distance from the lowest address, and then its value, each in as
-// few bytes as the largest needs.
+// few bits as the largest needs. Together they're rounded up to whole bytes.
 
 // Fewer buckets or fewer spare entries would make the table smaller, and pilots slower to find.
 const addresses_per_bucket = 3
 const addresses_per_spare_entry = 16
 
-// How many bytes of a little-endian word are kept.
-type Width = Int where 1 <= it <= 8
+// There are this many spare bytes before and after the entries, so a key can be read as the low
+// bits of a word, and a value as the high bits of one.
+const margin = 8
+
+type EntryWidth = Int where 1 <= it <= 16
+type Shift = Int where 0 <= it < 64
 
 pub type AddressMap {
   pub readonly size: Size,
@@ -19,36 +23,52 @@ pub type AddressMap {
   seed: u64,
   pilots: List<u16>,
   entry_count: Size,
-  key_width: Width,
-  value_width: Width,
+  entry_width: EntryWidth,
+  key_mask: u64,
+  value_shift: Shift,
   // An unused entry is all zeros. That's the key of the lowest address, which never looks there
-  // because it has an entry of its own. Spare bytes at the end let any field be read as a word.
+  // because it has an entry of its own.
   entries: List<u8>,
 }
   claim @pilots.size > 0 and @entry_count > 0
-  claim @entries.size == @entry_count * (@key_width + @value_width) + 8
+  claim @entries.size == @entry_count * @entry_width + 2 * margin
 
 pub fn AddressMap.new(values: Map<u64, u64>) -> AddressMap {
   tested claim every address, value in values { result.get(address) == some(value) }
 
-  addresses = values.keys()
-  lowest = addresses.min() else 0
-  keys = addresses.map(address => address - lowest)
-  key_width = width_of(keys.max() else 0)
-  value_width = width_of(values.values().max() else 0)
-  entry_count = keys.size + keys.size / addresses_per_spare_entry + 1
-  (seed, pilots) = find_seed(keys, entry_count)
+  AddressMap.of_lists(values.keys(), values.values())
+}
 
-  entry_width = key_width + value_width
-  var entries = List.filled(entry_count * entry_width + 8, u8(0))
-  for address, value in values {
+// The addresses all have to be different, or no seed would part them.
+pub fn AddressMap.of_lists(addresses: [u64], values: [u64]) -> AddressMap {
+  require values.size == addresses.size
+
+  lowest = addresses.min() else 0
+  key_bits = bits_of((addresses.max() else 0) - lowest)
+  value_bits = bits_of(values.max() else 0)
+  entry_width = (key_bits + value_bits).ceil_div(8)
+  entry_count = addresses.size + addresses.size / addresses_per_spare_entry + 1
+  (seed, pilots) = find_seed(addresses, lowest, entry_count)
+
+  var entries = List.filled(entry_count * entry_width + 2 * margin, u8(0))
+  for i, address in addresses {
     key = address - lowest
-    at = entry_of(hash_of(key, seed), pilots, entry_count) * entry_width
-    entries[at..at + key_width].copy_from(key.le_bytes()[..key_width])
-    entries[at + key_width..at + entry_width].copy_from(value.le_bytes()[..value_width])
+    at = margin + entry_of(hash_of(key, seed), pilots, entry_count) * entry_width
+    add_bits(edit entries, at, key)
+    add_bits(edit entries, at + entry_width - 8, values[i] << (64 - value_bits))
   }
 
-  AddressMap { size: keys.size, lowest, seed, pilots, entry_count, key_width, value_width, entries }
+  AddressMap {
+    size: addresses.size,
+    lowest,
+    seed,
+    pilots,
+    entry_count,
+    entry_width,
+    key_mask: u64.max_value() >> (64 - key_bits),
+    value_shift: 64 - value_bits,
+    entries,
+  }
 }
 
 pub inline fn AddressMap.get(self, address: u64) -> u64? {
@@ -59,19 +79,18 @@ pub inline fn AddressMap.get(self, address: u64) -> u64? {
   // An address below the lowest wraps around to a key that's larger than any in the table.
   key = address -% @lowest
   entry = entry_of(hash_of(key, @seed), @pilots, @entry_count)
-  entry_width = @key_width + @value_width
-  prove (entry + 1) * entry_width <= @entry_count * entry_width
-  at = entry * entry_width
-  if read_field(@entries, at, @key_width) != key { return none }
-  read_field(@entries, at + @key_width, @value_width)
+  prove (entry + 1) * @entry_width <= @entry_count * @entry_width
+  at = margin + entry * @entry_width
+  if @entries.load_le64(at) & @key_mask != key { return none }
+  @entries.load_le64(at + @entry_width - 8) >> @value_shift
 }
 
 pub fn AddressMap.byte_size(self) -> Int { 2 * @pilots.size + @entries.size }
 
-fn width_of(largest: u64) -> Width { max(1, largest.bit_width().ceil_div(8)) }
+fn bits_of(largest: u64) -> Int { max(1, largest.bit_width()) }
 
-inline fn read_field(bytes: [u8], at: Int, width: Width) -> u64 {
-  bytes.load_le64(at) & (u64.max_value() >> (64 - 8 * width))
+inline fn add_bits(edit bytes: [u8], at: Int, bits: u64) {
+  bytes.store_le64(at, bytes.load_le64(at) | bits)
 }
 
 // Every step can be undone, so different keys have different hashes.
@@ -97,42 +116,62 @@ inline fn entry_of(hash: u64, pilots: [u16], entry_count: Size) -> Int {
 
 // Returns a seed for which every bucket has a pilot, and those pilots. The first nearly always
 // does.
-fn find_seed(keys: [u64], entry_count: Size) -> (u64, List<u16>) {
+fn find_seed(addresses: [u64], lowest: u64, entry_count: Size) -> (u64, List<u16>) {
   claim result.1.size > 0
 
   var seed = u64(0)
   loop {
-    hashes = keys.map(key => hash_of(key, seed))
-    if find_pilots(hashes, entry_count) is some(pilots) { return (seed, pilots) }
+    buckets = Buckets.new(addresses, address => hash_of(address - lowest, seed))
+    if buckets.find_pilots(entry_count) is some(pilots) { return (seed, pilots) }
     seed = hash_of(seed, 1)
   }
 }
 
-fn find_pilots(hashes: [u64], entry_count: Size) -> List<u16>? {
-  var pilots = List.filled(hashes.size / addresses_per_bucket + 1, u16(0))
-  var grouped = copy hashes
-  grouped.sort_by_int(hash => scale(hash, pilots.size))
+// The hashes of bucket b are `hashes[starts[b]..starts[b + 1]]`.
+type Buckets { hashes: List<u64>, starts: List<Int> } where starts.size > 1
+
+inline fn Buckets.new(addresses: [u64], hash_for: fn(u64) -> u64) -> Buckets {
+  count = addresses.size / addresses_per_bucket + 1
+  var starts = List.filled(count + 1, 0), hashes = List.filled(addresses.size, u64(0))
+  for address in addresses { starts[scale(hash_for(address), count)] += 1 }
+  for bucket in 0..count { starts[bucket + 1] += starts[bucket] }
+  for address in addresses {
+    hash = hash_for(address)
+    edit start = starts[scale(hash, count)]
+    start -= 1
+    hashes[start] = hash
+  }
+
+  Buckets { hashes, starts }
+}
+
+fn Buckets.find_pilots(self, entry_count: Size) -> List<u16>? {
+  claim if result is some(pilots) { pilots.size > 0 }
+
+  var pilots = List.filled(@starts.size - 1, u16(0)), is_taken = List.filled(entry_count, false)
 
   // The largest buckets are the hardest to place, so they go first, while most entries are free.
-  var buckets = grouped.chunks_by(hash => scale(hash, pilots.size))
-  buckets.sort_by_int(bucket => -bucket.size)
-
-  var is_taken = List.filled(entry_count, false)
-  for bucket in buckets {
-    pilots[scale(bucket[0], pilots.size)] = try place_bucket(bucket, edit is_taken)
+  var order = List.filled_by(pilots.size, bucket => bucket)
+  order.sort_by_int(bucket => @starts[bucket] - @starts[bucket + 1])
+  for bucket in order {
+    pilots[bucket] = try place_bucket(@hashes[@starts[bucket]..@starts[bucket + 1]], edit is_taken)
   }
 
   pilots
 }
 
 // Takes a free entry for each hash, and returns the pilot that leads to them.
-fn place_bucket(bucket: [u64], edit is_taken: [Bool]) -> u16? {
+inline fn place_bucket(bucket: [u64], edit is_taken: [Bool]) -> u16? {
   for pilot in 0..=u16.max_value() {
+    // Testing every hash is quicker than guessing which will be the first to collide.
+    var collides = false
+    for hash in bucket { collides |= is_taken[steer(hash, pilot, is_taken.size)] }
+    if collides { continue }
+
+    // They may still collide with each other.
     var placed = 0
     for hash in bucket {
-      entry = steer(hash, pilot, is_taken.size)
-      if is_taken[entry] { break }
-      is_taken[entry] = true
+      if replace(edit is_taken[steer(hash, pilot, is_taken.size)], true) { break }
       placed += 1
     }
 

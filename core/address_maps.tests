@@ -19,7 +19,7 @@ test "an empty map finds nothing" {
 
 test "keys and values of every width" {
   key = u64.max_value() >> each(0..64)
-  value = each(u64(0), 255, 256, 1 << 32, 1 << 56, u64.max_value())
+  value = each(u64(0), 7, 255, 256, 1 << 32, 1 << 56, u64.max_value())
   map = AddressMap.new(Map.of_pairs([(u64(0), u64(1)), (key, value)]))
   expect map.get(0) == 1 and map.get(key) == value and map.get(key +% 1) != 2
 }
