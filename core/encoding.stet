@@ -1,17 +1,156 @@
-// The bytes that stand for one normalized frame. They're a run of LEB128 numbers:
+// The bytes that stand for one normalized frame. There are two forms, and a frame that fits the
+// short one always has it, so equal frames have equal bytes.
+//
+// The short form is laid out for vector code. It's for a frame of up to 239 slots that names only
+// the first 16 registers. A location's "short code" is a register's number, or 16 plus a slot's.
+//
+//   a byte each for the frame's size, its count of references, and its count of derived pointers
+//   two bytes with a bit for each register that's a reference, and two for each that's saved
+//   the short code of each reference
+//   the slot of each saved register
+//   the short codes of each derived pointer and its base
+//
+// The long form is the byte 255, and then a run of LEB128 numbers:
 //
 //   the frame's size
 //   how many references it has, and then the code of each one's location
 //   how many derived pointers it has, and then the codes of each one's location and base
 //   how many registers it has saved, and then each one's number and slot
-//
-// A number under 128 takes one byte, which covers any of the first 64 slots or registers.
 
 import leb128
-import ./frames { Derived, Frame, Location, Saved }
+import ./frames { Derived, Frame, FrameProblem, Location, Saved }
 
-pub fn encode(frame: Frame) -> List<u8> {
-  var bytes = List<u8>()
+pub const short_registers = 16
+pub const header_size = 7
+const max_short_size = 255 - short_registers
+const long_marker = 255
+
+// The start of a description. Only `size` means anything in a long one.
+pub data Header {
+  size: u8,
+  references: u8,
+  derived: u8,
+  reference_registers: u16,
+  saved_registers: u16,
+}
+
+pub inline fn Header.at(bytes: [u8], start: Size) -> Header {
+  header = bytes[start..start + header_size]
+  Header {
+    size: header[0],
+    references: header[1],
+    derived: header[2],
+    reference_registers: header.load_le16(3),
+    saved_registers: header.load_le16(5),
+  }
+}
+
+pub inline fn is_long(first_byte: u8) -> Bool { first_byte == long_marker }
+
+// Replaces `bytes` by the description of a frame, whose lists may be untidy.
+pub fn encode(frame: Frame, edit bytes: List<u8>) fails FrameProblem {
+  // Most frames need no sorting or copying to be found sound and short.
+  if encode_short(frame, edit bytes) { return }
+
+  normalized = frame.normalized()
+  if not encode_short(normalized, edit bytes) { encode_long(normalized, edit bytes) }
+}
+
+// Returns a location's short code, if it has one and is inside the frame.
+inline fn short_code(location: Location, frame_size: u8) -> u8? {
+  code = location.code()
+  (number, is_register) = (code >> 1, code & 1)
+  if number >= (if is_register == 1 { short_registers } else { Int(frame_size) }) { return none }
+  u8(number + short_registers * (1 - is_register))
+}
+
+inline fn location_of(short_code: u8) -> Location {
+  if short_code < short_registers { return :register(short_code) }
+  :slot(short_code - short_registers)
+}
+
+// A set of locations that have short codes, with a bit for each in the order of `Location.code`.
+type Locations { bits: [u64; 8] = [0; 8] }
+
+inline fn Locations.has(self, location: Location) -> Bool {
+  (@bits[location.code() >> 6] >> (location.code() & 63)) & 1 == 1
+}
+
+inline fn Locations.add(edit self, location: Location) {
+  @bits[location.code() >> 6] |= u64(1) << (location.code() & 63)
+}
+
+inline fn Locations.each_short_code(self, frame_size: u8, visit: fn(u8)) {
+  for word in 0..=Int(frame_size) / 32 {
+    var rest = @bits[word]
+    while rest != 0 {
+      code = 64 * word + rest.trailing_zeros()
+      visit(u8((code >> 1) + short_registers * (1 - (code & 1))))
+      rest &= rest - 1
+    }
+  }
+}
+
+// Returns false if the frame is too large or is unsound, and also if it repeats a saved register or
+// a derived pointer.
+fn encode_short(frame: Frame, edit bytes: List<u8>) -> Bool {
+  if frame.size > max_short_size { return false }
+  size = u8(frame.size)
+
+  var references = Locations {}, reference_registers = u16(0)
+  for location in frame.references {
+    code = short_code(location, size) else return false
+    references.add(location)
+    reference_registers |= u16(code < short_registers) << Int(code % short_registers)
+  }
+
+  var used = copy references, saved_registers = u16(0), slots = [u8(0); short_registers]
+  for entry in frame.saved {
+    if entry.register >= short_registers or entry.slot >= size { return false }
+    bit = u16(1) << Int(entry.register)
+    if saved_registers & bit != 0 or used.has(:slot(entry.slot)) { return false }
+    saved_registers |= bit
+    used.add(:slot(entry.slot))
+    slots[entry.register] = u8(entry.slot)
+  }
+
+  bytes.clear()
+  bytes.extend([size, 0, 0])
+  bytes.put_le16(reference_registers)
+  bytes.put_le16(saved_registers)
+  references.each_short_code(size, code => bytes.push(code))
+  bytes[1] = u8(bytes.size - header_size)
+  each_register(saved_registers, register => bytes.push(slots[register]))
+  if frame.derived.is_empty() { return true }
+
+  var pointers = Locations {}, bases = [u8(0); 256]
+  for entry in frame.derived {
+    pointer = short_code(entry.pointer, size) else return false
+    base = short_code(entry.base, size) else return false
+    if not references.has(entry.base) { return false }
+    if pointer == base { continue }
+    if used.has(entry.pointer) { return false }
+    used.add(entry.pointer)
+    pointers.add(entry.pointer)
+    bases[pointer] = base
+    bytes[2] += 1
+  }
+
+  pointers.each_short_code(size, pointer => bytes.extend([pointer, bases[pointer]]))
+  true
+}
+
+inline fn each_register(registers: u16, visit: fn(u8)) {
+  var rest = registers
+  while rest != 0 {
+    visit(u8(rest.trailing_zeros()))
+    rest &= rest - 1
+  }
+}
+
+fn encode_long(frame: Frame, edit bytes: List<u8>) {
+  bytes.clear()
+  bytes.push(long_marker)
   leb128.put(edit bytes, frame.size)
   leb128.put(edit bytes, u64(frame.references.size))
   for location in frame.references { leb128.put(edit bytes, u64(location.code())) }
@@ -27,47 +166,86 @@ pub fn encode(frame: Frame) -> List<u8> {
     leb128.put(edit bytes, entry.register)
     leb128.put(edit bytes, entry.slot)
   }
-
-  bytes
 }
 
-// Reads a description's parts in place, in the order above. It's only given what `encode` wrote, so
-// bytes that don't fit the format are a bug, and cause a panic.
-pub type Reader { bytes: [u8], at: Int }
+// Replaces `frame` by the description at `start`, reusing its lists, and returns where that ends.
+// This is only given what `encode` wrote, so bytes that don't fit are a bug, and cause a panic.
+pub fn decode(bytes: [u8], start: Size, edit frame: Frame) -> Size {
+  frame.references.clear()
+  frame.derived.clear()
+  frame.saved.clear()
+  if is_long(bytes[start]) { return decode_long(bytes, start, edit frame) }
 
-pub inline fn Reader.new(bytes: [u8], at: Size) -> Reader { Reader { bytes, at } }
+  header = Header.at(bytes, start)
+  var at = start + header_size
+  frame.size = header.size
+  frame.references.reserve(header.references)
+  for code in bytes[at..at + header.references] { frame.references.push(location_of(code)) }
+  at += header.references
 
-pub inline fn Reader.number(edit self) -> Size {
-  claim result == leb128.first(@bytes[old @at..])
+  frame.saved.reserve(header.saved_registers.count_ones())
+  each_register(header.saved_registers, register => {
+    frame.saved.push(Saved { register, slot: bytes[at] })
+    at += 1
+  })
 
+  for _ in 0..header.derived {
+    frame.derived.push(Derived {
+      pointer: location_of(bytes[at]),
+      base: location_of(bytes[at + 1]),
+    })
+
+    at += 2
+  }
+
+  at
+}
+
+fn decode_long(bytes: [u8], start: Size, edit frame: Frame) -> Size {
+  var reader = Reader { bytes, at: start + 1 }
+  frame.size = u32(reader.number())
+  count = reader.number()
+  frame.references.reserve(count)
+  for _ in 0..count { frame.references.push(reader.location()) }
+  for _ in 0..reader.number() {
+    pointer = reader.location()
+    frame.derived.push(Derived { pointer, base: reader.location() })
+  }
+
+  for _ in 0..reader.number() {
+    register = u8(reader.number())
+    frame.saved.push(Saved { register, slot: u32(reader.number()) })
+  }
+
+  reader.at
+}
+
+// Returns the size of the frame that's described at `start`.
+pub fn frame_size(bytes: [u8], start: Size) -> u32 {
+  if not is_long(bytes[start]) { return bytes[start] }
+  var reader = Reader { bytes, at: start + 1 }
+  u32(reader.number())
+}
+
+type Reader { bytes: [u8], at: Int }
+
+inline fn Reader.number(edit self) -> Size {
   first = @bytes[@at]
   if first < 128 {
     @at += 1
     return first
   }
 
+  second = @bytes[@at + 1]
+  if second < 128 {
+    @at += 2
+    return Int(first) - 128 + 128 * Int(second)
+  }
+
   Int(leb128.read(@bytes, edit @at) else panic("a table's numbers come from encode"))
 }
 
-pub inline fn Reader.location(edit self) -> Location {
+inline fn Reader.location(edit self) -> Location {
   code = @number()
   if code % 2 == 0 { :slot(u32(code / 2)) } else { :register(u8(code / 2)) }
-}
-
-pub inline fn Reader.derived(edit self) -> Derived {
-  pointer = @location()
-  Derived { pointer, base: @location() }
-}
-
-pub inline fn Reader.saved(edit self) -> Saved {
-  register = u8(@number())
-  Saved { register, slot: u32(@number()) }
-}
-
-pub fn Reader.frame(edit self) -> Frame {
-  var frame = Frame { size: u32(@number()) }
-  for _ in 0..@number() { frame.references.push(@location()) }
-  for _ in 0..@number() { frame.derived.push(@derived()) }
-  for _ in 0..@number() { frame.saved.push(@saved()) }
-  frame
 }

@@ -1,8 +1,7 @@
 // The table that leads from a return address to the description of its frame.
 
-import leb128
 import ./address_maps { AddressMap }
-import ./encoding { Reader }
+import ./encoding
 import ./frames { Frame, FrameProblem }
 
 pub type CallProblem =
@@ -37,11 +36,12 @@ pub fn TableBuilder.new() -> TableBuilder { TableBuilder {} }
 pub fn TableBuilder.add(edit self, return_address: u64, frame: Frame) fails BadCall {
   claim if fails { identical(self, old self) }
 
-  normalized = frame.normalized() catch problem {
+  var bytes = List<u8>()
+  bytes.reserve(64)
+  encoding.encode(frame, edit bytes) catch problem {
     fail BadCall { return_address, problem: :bad_frame(problem) }
   }
 
-  bytes = encoding.encode(normalized)
   known = @by_contents.get(bytes)
   if @by_address.get(return_address) is some(start) {
     if known != start { fail BadCall { return_address, problem: :described_twice } }
@@ -80,16 +80,18 @@ pub fn Table.has(self, return_address: u64) -> Bool { @starts.get(return_address
 
 // Returns a call's description, with its lists sorted and their repeats dropped.
 pub fn Table.describe(self, return_address: u64) -> Frame? {
-  var reader = try @reader(return_address)
-  reader.frame()
+  var frame = Frame { size: 0 }
+  _ = encoding.decode(@descriptions, Int(try @starts.get(return_address)), edit frame)
+  frame
 }
 
-internal inline fn Table.reader(self, return_address: u64) -> Reader? {
-  Reader.new(@descriptions, Int(try @starts.get(return_address)))
-}
-
-// The size of a call's frame, which is the first number of its description.
+// The size of a call's frame.
 internal spec fn Table.frame_size(self, return_address: u64) -> Int? {
-  start = try @starts.get(return_address)
-  Int(leb128.first(@descriptions[min(Int(start), @descriptions.size)..]))
+  Int(encoding.frame_size(@descriptions, Int(try @starts.get(return_address))))
+}
+
+// Like `describe`, but reuses a frame's lists. Returns false if the address is unknown.
+internal fn Table.describe_into(self, return_address: u64, edit frame: Frame) -> Bool {
+  _ = encoding.decode(@descriptions, Int(@starts.get(return_address) else return false), edit frame)
+  true
 }

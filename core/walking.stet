@@ -1,6 +1,6 @@
 // Finds the roots of stopped threads, without changing anything.
 
-import ./frames { Location }
+import ./frames { Frame, Location }
 import ./tables { Table }
 import ./threads { Place, Thread }
 
@@ -42,7 +42,7 @@ type Register {
 type Walk { roots: List<Root> = [], thread_index: Size = 0, registers: List<Register> = [] }
 
 pub fn find_roots(table: Table, threads: [Thread]) -> List<Root> fails BadStack {
-  claim if succeeds {
+  tested claim if succeeds {
     every thread in threads { is_known(table, thread.stack) }
   }
 
@@ -52,7 +52,7 @@ pub fn find_roots(table: Table, threads: [Thread]) -> List<Root> fails BadStack 
 }
 
 fn Walk.visit_thread(edit self, table: Table, index: Size, thread: Thread) fails BadStack {
-  claim if succeeds { is_known(table, thread.stack) }
+  tested claim if succeeds { is_known(table, thread.stack) }
 
   @thread_index = index
   @registers.clear()
@@ -60,39 +60,35 @@ fn Walk.visit_thread(edit self, table: Table, index: Size, thread: Thread) fails
     @registers.push(Register { place: :register(u8(number)) })
   }
 
-  var end = thread.stack.size
+  var end = thread.stack.size, frame = Frame { size: 0 }
   while end > 0 {
-    invariant is_known(table, thread.stack[..end]) == is_known(table, thread.stack)
-
     position = end - 1
-    end = @visit_frame(table, thread, position) catch problem {
+    end = @visit_frame(table, thread, position, edit frame) catch problem {
       fail BadStack { thread: index, position, return_address: thread.stack[position], problem }
     }
   }
 }
 
 // Visits the frame whose return address is at `position`, and returns where that frame starts.
-inline fn Walk.visit_frame(edit self, table: Table, thread: Thread, position: Size) -> Size
-    fails StackProblem {
-  claim if succeeds {
-    table.frame_size(thread.stack[position]) is some(size) and result == position - size
-  }
-
-  var reader = table.reader(thread.stack[position]) else fail :unknown_return_address
-  start = Size.of(position - reader.number()) else fail :truncated_frame
-  for _ in 0..reader.number() {
-    location = reader.location()
+inline fn Walk.visit_frame(
+  edit self,
+  table: Table,
+  thread: Thread,
+  position: Size,
+  edit frame: Frame,
+) -> Size fails StackProblem {
+  if not table.describe_into(thread.stack[position], edit frame) { fail :unknown_return_address }
+  start = Size.of(position - frame.size) else fail :truncated_frame
+  for location in frame.references {
     @add_root(location, start, thread.word(@place_of(location, start)))
   }
 
-  for _ in 0..reader.number() {
-    derived = reader.derived()
+  for derived in frame.derived {
     @add_root(derived.pointer, start, thread.word(@place_of(derived.base, start)))
   }
 
   // This comes last, since the saves only affect where this frame's callers find their registers.
-  for _ in 0..reader.number() {
-    saved = reader.saved()
+  for saved in frame.saved {
     edit register = @registers.get(saved.register) else fail :missing_register(saved.register)
     register = Register { place: :stack(start + saved.slot) }
   }
