@@ -220,6 +220,18 @@ fn decode_long(bytes: [u8], start: Size, edit frame: Frame) -> Size {
   reader.at
 }
 
+// Returns where the description at `start` ends.
+pub fn end_of(bytes: [u8], start: Size) -> Size {
+  if is_long(bytes[start]) {
+    var frame = Frame { size: 0 }
+    return decode_long(bytes, start, edit frame)
+  }
+
+  header = Header.at(bytes, start)
+  saved = header.saved_registers.count_ones()
+  start + header_size + header.references + saved + 2 * Int(header.derived)
+}
+
 // Returns the size of the frame that's described at `start`.
 pub fn frame_size(bytes: [u8], start: Size) -> u32 {
   if not is_long(bytes[start]) { return bytes[start] }

@@ -81,6 +81,7 @@ test "a frame is refused or tidied just as `normalized` does it" (choice: Few, e
     frame = next
     bytes = concat([[7], encoded(frame), [7]])
     expect decode(bytes, 1, edit decoded) == bytes.size - 1 and decoded == tidy
+    expect end_of(bytes, 1) == bytes.size - 1
     expect encoded(tidy) == encoded(frame) and frame_size(bytes, 1) == size
   }
 }

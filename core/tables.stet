@@ -1,6 +1,7 @@
 // The table that leads from a return address to the description of its frame.
 
 import ./address_maps { AddressMap }
+import ./building { Calls, Descriptions }
 import ./encoding
 import ./frames { Frame, FrameProblem }
 
@@ -23,11 +24,8 @@ BadCall is Shown {
 }
 
 pub type TableBuilder {
-  // The encoded descriptions, end to end, with no two alike.
-  descriptions: List<u8> = [],
-  // Both of these give where a description starts.
-  by_contents: Map<List<u8>, u64> = Map(),
-  by_address: Map<u64, u64> = Map(),
+  descriptions: Descriptions = Descriptions.new(),
+  calls: Calls = Calls.new(),
 }
 
 pub fn TableBuilder.new() -> TableBuilder { TableBuilder {} }
@@ -42,25 +40,20 @@ pub fn TableBuilder.add(edit self, return_address: u64, frame: Frame) fails BadC
     fail BadCall { return_address, problem: :bad_frame(problem) }
   }
 
-  known = @by_contents.get(bytes)
-  if @by_address.get(return_address) is some(start) {
-    if known != start { fail BadCall { return_address, problem: :described_twice } }
-    return
+  if @calls.get(return_address) is some(start) {
+    if @descriptions.is_at(start, bytes) { return }
+    fail BadCall { return_address, problem: :described_twice }
   }
 
-  @by_address[return_address] = known else u64(@descriptions.size)
-  if known is none {
-    @by_contents[bytes] = u64(@descriptions.size)
-    @descriptions.extend(bytes)
-  }
+  @calls.add(return_address, @descriptions.add(bytes))
 }
 
 // Returns a table of the calls so far. You can add more, and build again.
 pub fn TableBuilder.build(self) -> Table {
   Table {
-    descriptions: @descriptions,
-    starts: AddressMap.new(@by_address),
-    description_count: @by_contents.size,
+    descriptions: @descriptions.bytes,
+    starts: AddressMap.of_lists(@calls.addresses(), @calls.starts()),
+    description_count: @descriptions.count,
   }
 }
 

@@ -65,3 +65,16 @@ test "thousands of calls take a few bytes each" {
     expect table.describe(0x40_0000 + 23 * u64(call))?.references == [:slot(call % 100)]
   }
 }
+
+test "descriptions of both forms are still shared after the builder has grown" {
+  var builder = TableBuilder.new()
+  for call in u32(0)..1_200 {
+    builder.add(u64(call) * 7 % 1_201, Frame { size: 1 + call % 400, references: [:slot(0)] })
+  }
+
+  table = builder.build()
+  expect table.description_count == 400 and table.call_count() == 1_200
+  for call in u32(0)..1_200 {
+    expect table.describe(u64(call) * 7 % 1_201)?.size == 1 + call % 400
+  }
+}

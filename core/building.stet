@@ -1,0 +1,115 @@
+// What a table builder keeps: each different description once, and which one each call has.
+
+import ./encoding
+
+pub type Descriptions {
+  // The encoded descriptions, end to end, with no two alike.
+  pub readonly bytes: List<u8> = [],
+  pub readonly count: Size = 0,
+  // A hash table with linear probing, whose size is a power of two. A used slot has a description's
+  // start, above a tag of 8 bits that isn't 0. The tag saves reading most of the others that it
+  // meets.
+  slots: List<u64> = List.filled(8, u64(0)),
+  // Neighbouring calls often have the same description.
+  latest: Size = 0,
+}
+
+pub fn Descriptions.new() -> Descriptions { Descriptions {} }
+
+// No description is the beginning of another, so this needn't know where the one at `start` ends.
+pub inline fn Descriptions.is_at(self, start: Size, description: [u8]) -> Bool {
+  @bytes[start..].starts_with(description)
+}
+
+// Adds a description unless it's there already, and returns where it starts.
+pub fn Descriptions.add(edit self, description: [u8]) -> Size {
+  if @is_at(@latest, description) { return @latest }
+
+  hash = hash_of(description)
+  slot = find_slot(@slots, hash, start => @is_at(start, description))
+  if @slots[slot] != 0 {
+    @latest = Int(@slots[slot] >> 8)
+    return @latest
+  }
+
+  @latest = @bytes.size
+  @slots[slot] = slot_for(@latest, hash)
+  @bytes.extend(description)
+  @count += 1
+  if 4 * @count > 3 * @slots.size { @grow() }
+  @latest
+}
+
+fn Descriptions.grow(edit self) {
+  size = 2 * @slots.size
+  @slots.clear()
+  @slots.grow_by(size, 0)
+  var start: Size = 0
+  while start < @bytes.size {
+    end = encoding.end_of(@bytes, start)
+    hash = hash_of(@bytes[start..end])
+    @slots[find_slot(@slots, hash, _ => false)] = slot_for(start, hash)
+    start = end
+  }
+}
+
+inline fn tag_of(hash: u64) -> u8 { max(u8.wrap(hash), 1) }
+
+inline fn slot_for(start: Size, hash: u64) -> u64 { (u64(start) << 8) | tag_of(hash) }
+
+// Returns the slot of the description that's wanted, or else the free slot where it belongs.
+inline fn find_slot(slots: [u64], hash: u64, is_wanted: fn(Size) -> Bool) -> Size {
+  var slot = Int(hash.mul_high(u64(slots.size)))
+  while slots[slot] != 0 {
+    if u8.wrap(slots[slot]) == tag_of(hash) and is_wanted(Int(slots[slot] >> 8)) { break }
+    slot = (slot + 1) & (slots.size - 1)
+  }
+
+  slot
+}
+
+fn hash_of(bytes: [u8]) -> u64 {
+  var hash = u64(bytes.size)
+  for at in 0..bytes.size by 8 {
+    mixed = hash ^ bytes[at..].load_le64_padded()
+    hash = (mixed *% 0x9e37_79b9_7f4a_7c15) ^ mixed.mul_high(0x9e37_79b9_7f4a_7c15)
+  }
+
+  hash
+}
+
+// Compilers usually give their calls in order of address, and those need no hash table.
+pub type Calls {
+  // Each of these was higher than any address before it.
+  rising: List<u64> = [],
+  rising_starts: List<u64> = [],
+  others: Map<u64, u64> = Map(),
+}
+
+pub fn Calls.new() -> Calls { Calls {} }
+
+inline fn Calls.is_highest(self, address: u64) -> Bool {
+  address > (@rising.last() else return true)
+}
+
+// Returns where a call's description starts.
+pub inline fn Calls.get(self, address: u64) -> Size? {
+  if @is_highest(address) { return none }
+  at = @rising.partition_point(other => other < address)
+  Int(if @rising[at] == address { @rising_starts[at] } else { try @others.get(address) })
+}
+
+// The address has to be new.
+pub inline fn Calls.add(edit self, address: u64, start: Size) {
+  if @is_highest(address) {
+    @rising.push(address)
+    @rising_starts.push(u64(start))
+  } else {
+    @others[address] = u64(start)
+  }
+}
+
+// These two are in the same order.
+pub fn Calls.addresses(self) -> List<u64> { @rising + @others.keys() }
+
+pub fn Calls.starts(self) -> List<u64> { @rising_starts + @others.values() }
