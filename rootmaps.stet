@@ -4,9 +4,10 @@ pub module
 
 import ./core/frames
 import ./core/heaps
+import ./core/roots
 import ./core/tables
 import ./core/threads
-import ./core/updating
+import ./core/unwinding
 import ./core/walking
 
 pub type Location = frames.Location
@@ -22,7 +23,7 @@ pub type CallProblem = tables.CallProblem
 
 pub type Thread = threads.Thread
 pub type Place = threads.Place
-pub type Root = walking.Root
+pub type Root = roots.Root
 pub type BadStack = walking.BadStack
 pub type StackProblem = walking.StackProblem
 
@@ -34,22 +35,21 @@ pub type BadReference = heaps.BadReference
 // Returns each root once, thread by thread and from the innermost frame outward. Null references,
 // and pointers derived from them, are left out.
 pub fn find_roots(table: Table, threads: [Thread]) -> List<Root> fails BadStack {
-  walking.find_roots(table, threads)
+  walking.find_roots(table, threads).list(threads)
 }
 
 // Updates the threads for a collector of your own. `move` is called once for each root that
 // `find_roots` returns, with the address that its object had before this call, and returns the
 // object's new address. Several roots may share an object, so it has to remember what it has moved.
 pub fn update_roots(table: Table, edit threads: [Thread], move: fn(u64) -> u64) fails BadStack {
-  claim if fails { identical(threads, old threads) }
-  claim if succeeds {
-    every thread in old threads { walking.is_known(table, thread.stack) }
+  tested claim if fails { identical(threads, old threads) }
+  tested claim if succeeds {
+    every thread in old threads { unwinding.is_known(table, thread.stack) }
   }
 
-  claim if walking.find_roots(table, old threads) returns roots {
-    updating.only_roots_differ(old threads, threads, roots)
+  tested claim if find_roots(table, old threads) returns found {
+    roots.only_roots_differ(old threads, threads, found)
   }
 
-  roots = walking.find_roots(table, threads)
-  updating.update(edit threads, roots, move)
+  walking.find_roots(table, threads).update(edit threads, move)
 }

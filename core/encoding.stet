@@ -25,6 +25,9 @@ pub const header_size = 7
 const max_short_size = 255 - short_registers
 const long_marker = 255
 
+// Vector code reads past the end of a description, so this many bytes have to follow the last.
+pub const padding = 24
+
 // The start of a description. Only `size` means anything in a long one.
 pub data Header {
   size: u8,

@@ -1,10 +1,11 @@
 // A simulated heap, with a simple copying collector.
 
+import ./roots { Root, Roots }
 import ./spaces { Space }
 import ./tables { Table }
 import ./threads { Thread }
-import ./updating
-import ./walking { BadStack, Root }
+import ./unwinding
+import ./walking { BadStack }
 
 // This leaves null and other small numbers outside the heap.
 const first_address: u64 = 0x1000_0000
@@ -98,25 +99,25 @@ pub fn CopyingHeap.store(edit self, address: u64, word: u64) fails BadAccess {
 // rest. Pass all the threads that use the heap, each stopped at a call.
 pub fn CopyingHeap.collect(edit self, table: Table, edit threads: [Thread])
     fails BadStack | BadReference {
-  claim if fails {
+  tested claim if fails {
     identical(self, old self) and identical(threads, old threads)
   }
 
-  claim if succeeds {
-    every thread in old threads { walking.is_known(table, thread.stack) }
+  tested claim if succeeds {
+    every thread in old threads { unwinding.is_known(table, thread.stack) }
   }
 
-  claim if walking.find_roots(table, old threads) returns roots {
-    updating.only_roots_differ(old threads, threads, roots)
+  tested claim if walking.find_roots(table, old threads) returns found {
+    roots.only_roots_differ(old threads, threads, found.list(old threads))
   }
 
-  roots = walking.find_roots(table, threads)
-  @check_roots(roots)
+  found = walking.find_roots(table, threads)
+  @check_roots(threads, found)
 
   // No address is used twice, so a reference that a description left out is refused when it's next
   // used, and can't lead to some other object.
   @spare.restart_at(@space.address_of(@used_words()))
-  updating.update(edit threads, roots, base => @space.copy_object(base, edit @spare))
+  found.update(edit threads, base => @space.copy_object(base, edit @spare))
   for edit global in @globals {
     if global != 0 { global = @space.copy_object(global, edit @spare) }
   }
@@ -125,9 +126,12 @@ pub fn CopyingHeap.collect(edit self, table: Table, edit threads: [Thread])
   swap(edit @space, edit @spare)
 }
 
-fn CopyingHeap.check_roots(self, roots: [Root]) fails BadReference {
-  for root in roots {
-    if not @has_object(root.base) { fail :in_thread(root) }
+fn CopyingHeap.check_roots(self, threads: [Thread], found: Roots) fails BadReference {
+  var are_objects = true
+  found.each_base(threads, base => { are_objects &= base == 0 or @has_object(base) })
+  if not are_objects
+      and found.list(threads).first_where(root => not @has_object(root.base)) is some(root) {
+    fail :in_thread(root)
   }
 
   for index, global in @globals {

@@ -50,41 +50,50 @@ pub fn TableBuilder.add(edit self, return_address: u64, frame: Frame) fails BadC
 
 // Returns a table of the calls so far. You can add more, and build again.
 pub fn TableBuilder.build(self) -> Table {
+  var values = @calls.starts()
+  for edit value in values { value = (value << 8) | @descriptions.bytes[Int(value)] }
+
+  var descriptions = List<u8>()
+  descriptions.reserve_exact(@descriptions.bytes.size + encoding.padding)
+  descriptions.extend(@descriptions.bytes)
+  descriptions.grow_by(encoding.padding, 0)
   Table {
-    descriptions: @descriptions.bytes,
-    starts: AddressMap.of_lists(@calls.addresses(), @calls.starts()),
+    descriptions,
+    index: AddressMap.of_lists(@calls.addresses(), values),
     description_count: @descriptions.count,
   }
 }
 
 pub type Table {
-  descriptions: List<u8>,
-  starts: AddressMap,
+  internal readonly descriptions: List<u8>,
+  // A call's value is where its description starts, above a copy of that description's first byte.
+  // That's usually the frame's size, so a walk can go on to the next frame without waiting for
+  // more.
+  index: AddressMap,
   // How many different descriptions the calls have.
   pub readonly description_count: Size,
 }
 
-pub fn Table.call_count(self) -> Size { @starts.size }
+// A call's frame size, and where its description starts.
+internal data Call { frame_size: u32, description: Size }
+
+pub fn Table.call_count(self) -> Size { @index.size }
 
 // The bytes of the descriptions and their index, without the few words of the Table itself.
-pub fn Table.byte_size(self) -> Int { @descriptions.size + @starts.byte_size() }
+pub fn Table.byte_size(self) -> Int { @descriptions.size + @index.byte_size() }
 
-pub fn Table.has(self, return_address: u64) -> Bool { @starts.get(return_address) is not none }
+pub fn Table.has(self, return_address: u64) -> Bool { @index.get(return_address) is not none }
 
 // Returns a call's description, with its lists sorted and their repeats dropped.
 pub fn Table.describe(self, return_address: u64) -> Frame? {
   var frame = Frame { size: 0 }
-  _ = encoding.decode(@descriptions, Int(try @starts.get(return_address)), edit frame)
+  _ = encoding.decode(@descriptions, (try @find(return_address)).description, edit frame)
   frame
 }
 
-// The size of a call's frame.
-internal spec fn Table.frame_size(self, return_address: u64) -> Int? {
-  Int(encoding.frame_size(@descriptions, Int(try @starts.get(return_address))))
-}
-
-// Like `describe`, but reuses a frame's lists. Returns false if the address is unknown.
-internal fn Table.describe_into(self, return_address: u64, edit frame: Frame) -> Bool {
-  _ = encoding.decode(@descriptions, Int(@starts.get(return_address) else return false), edit frame)
-  true
+internal inline fn Table.find(self, return_address: u64) -> Call? {
+  value = try @index.get(return_address)
+  (description, first_byte) = (Int(value >> 8), u8.wrap(value))
+  if not encoding.is_long(first_byte) { return Call { frame_size: first_byte, description } }
+  Call { frame_size: encoding.frame_size(@descriptions, description), description }
 }

@@ -30,9 +30,11 @@ pub inline fn Thread.word(self, place: Place) -> u64 {
   }
 }
 
-internal inline fn Thread.set_word(edit self, place: Place, word: u64) {
-  match place {
-    :stack(position) => @stack[position] = word
-    :register(number) => @registers[number] = word
-  }
+// Inside the package, a place is one number, its position. The registers come after the stack.
+internal inline fn Thread.place_at(self, position: Size) -> Place {
+  if position < @stack.size { :stack(position) } else { :register(u8(position - @stack.size)) }
+}
+
+internal inline fn Thread.word_at(self, position: Size) -> edit u64 {
+  if position < @stack.size { @stack[position] } else { @registers[position - @stack.size] }
 }

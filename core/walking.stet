@@ -1,11 +1,11 @@
 // Finds the roots of stopped threads, without changing anything.
 
+import ./encoding { Header, header_size, short_registers }
 import ./frames { Frame, Location }
 import ./tables { Table }
-import ./threads { Place, Thread }
-
-// A word that has to follow the object at `base`. For a reference, the word is `base` itself.
-pub data Root { thread: Size, place: Place, base: u64 }
+import ./roots { Roots }
+import ./threads { Thread }
+import ./unwinding
 
 pub type StackProblem =
   | unknown_return_address
@@ -31,97 +31,264 @@ BadStack is Shown {
   }
 }
 
-// What's known about one register, as the frame that's being visited sees it.
-type Register {
-  // Where the nearest callee saved it, or the register itself if none did.
-  place: Place,
-  // The base that it was tied to, if a frame has already described this same value.
-  base: u64? = none,
-}
+// How many frames ahead a description is fetched.
+const lookahead = 24
 
-type Walk { roots: List<Root> = [], thread_index: Size = 0, registers: List<Register> = [] }
-
-pub fn find_roots(table: Table, threads: [Thread]) -> List<Root> fails BadStack {
+pub fn find_roots(table: Table, threads: [Thread]) -> Roots fails BadStack {
   tested claim if succeeds {
-    every thread in threads { is_known(table, thread.stack) }
+    every thread in threads { unwinding.is_known(table, thread.stack) }
   }
 
-  var walk = Walk {}
-  for index, thread in threads { walk.visit_thread(table, index, thread) }
-  take walk.roots
-}
-
-fn Walk.visit_thread(edit self, table: Table, index: Size, thread: Thread) fails BadStack {
-  tested claim if succeeds { is_known(table, thread.stack) }
-
-  @thread_index = index
-  @registers.clear()
-  for number in 0..min(thread.registers.size, 256) {
-    @registers.push(Register { place: :register(u8(number)) })
-  }
-
-  var end = thread.stack.size, frame = Frame { size: 0 }
-  while end > 0 {
-    position = end - 1
-    end = @visit_frame(table, thread, position, edit frame) catch problem {
+  var walk = Walk {}, frames = List<Size>()
+  for index, thread in threads {
+    unwinding.unwind(table, thread.stack, edit frames)
+    walk.visit_thread(table, thread, frames) catch problem {
+      position = walk.end - 1
       fail BadStack { thread: index, position, return_address: thread.stack[position], problem }
     }
   }
+
+  take walk.roots
 }
 
-// Visits the frame whose return address is at `position`, and returns where that frame starts.
-inline fn Walk.visit_frame(
-  edit self,
-  table: Table,
-  thread: Thread,
-  position: Size,
-  edit frame: Frame,
-) -> Size fails StackProblem {
-  if not table.describe_into(thread.stack[position], edit frame) { fail :unknown_return_address }
-  start = Size.of(position - frame.size) else fail :truncated_frame
-  for location in frame.references {
-    @add_root(location, start, thread.word(@place_of(location, start)))
+type RegisterSet { bits: [u64; 4] = [0; 4] }
+
+inline fn RegisterSet.has(self, number: u8) -> Bool {
+  (@bits[number / 64] >> Int(number % 64)) & 1 == 1
+}
+
+inline fn RegisterSet.add(edit self, number: u8) {
+  @bits[number / 64] |= u64(1) << Int(number % 64)
+}
+
+inline fn RegisterSet.remove(edit self, number: u8) {
+  @bits[number / 64] &= ~(u64(1) << Int(number % 64))
+}
+
+inline fn RegisterSet.short_ones(self) -> u16 { u16.wrap(@bits[0]) }
+
+inline fn RegisterSet.set_short_ones(edit self, registers: u16) {
+  @bits[0] = (@bits[0] & ~u64(0xffff)) | registers
+}
+
+type Walk {
+  roots: Roots = Roots.new(),
+  // Where the next frame to visit ends.
+  end: Size = 0,
+  // For each register, the position where that frame finds it: in the nearest callee that saved it,
+  // or in the register itself if none did.
+  positions: List<Size> = [],
+  // The registers whose values an inner frame has already described.
+  described: RegisterSet = RegisterSet {},
+  // Those of them that it called derived pointers, and the base of each.
+  derived: RegisterSet = RegisterSet {},
+  bases: List<u64> = [],
+  // This is only kept for its memory.
+  frame: Frame = Frame { size: 0 },
+}
+
+// `frames` has where each description starts, as far out as the stack could be unwound.
+fn Walk.visit_thread(edit self, table: Table, thread: Thread, frames: [Size]) fails StackProblem {
+  @end = thread.stack.size
+  (@described, @derived) = (RegisterSet {}, RegisterSet {})
+  register_count = thread.registers.size.clamp(short_registers, 256)
+  @bases.grow_to(register_count, 0)
+  @positions.grow_to(register_count, 0)
+  for number in 0..register_count { @positions[number] = thread.stack.size + number }
+
+  has_short_positions = thread.stack.size + short_registers <= roots.listed
+  var done = 0
+  while done < frames.size {
+    if has_short_positions and not encoding.is_long(table.descriptions[frames[done]]) {
+      done += @visit_short_frames(table.descriptions, thread, frames[done..])
+      if done == frames.size { break }
+    }
+
+    table.descriptions.prefetch(frames[min(done + lookahead, frames.size - 1)])
+    _ = encoding.decode(table.descriptions, frames[done], edit @frame)
+    @visit_frame(thread)
+    done += 1
   }
 
-  for derived in frame.derived {
-    @add_root(derived.pointer, start, thread.word(@place_of(derived.base, start)))
+  if @end > 0 {
+    fail if table.has(thread.stack[@end - 1]) { :truncated_frame } else { :unknown_return_address }
+  }
+
+  @roots.end_thread()
+}
+
+// Visits `@frame`, which may be any frame at all.
+inline fn Walk.visit_frame(edit self, thread: Thread) fails StackProblem {
+  start = @end - 1 - @frame.size
+  for i in 0..@frame.references.size {
+    location = @frame.references[i]
+    position = @position_of(thread, location, start)
+    if location is :register(number) and @is_repeat(thread, number, thread.word_at(position)) {
+      continue
+    }
+
+    @roots.add_reference(thread, position)
+  }
+
+  for i in 0..@frame.derived.size {
+    derived = @frame.derived[i]
+    base = thread.word_at(@position_of(thread, derived.base, start))
+    position = @position_of(thread, derived.pointer, start)
+    if derived.pointer is :register(number) {
+      if @is_repeat(thread, number, base) { continue }
+      @derived.add(number)
+      @bases[number] = base
+    }
+
+    @roots.add_listed(position, base)
   }
 
   // This comes last, since the saves only affect where this frame's callers find their registers.
-  for saved in frame.saved {
-    edit register = @registers.get(saved.register) else fail :missing_register(saved.register)
-    register = Register { place: :stack(start + saved.slot) }
+  for saved in @frame.saved {
+    if saved.register >= thread.registers.size { fail :missing_register(saved.register) }
+    @positions[saved.register] = start + saved.slot
+    @described.remove(saved.register)
+    @derived.remove(saved.register)
   }
 
-  start
+  @end = start
 }
 
-inline fn Walk.place_of(self, location: Location, start: Size) -> Place fails StackProblem {
+inline fn Walk.position_of(self, thread: Thread, location: Location, start: Size) -> Size
+    fails StackProblem {
   match location {
-    :slot(number) => :stack(start + number)
-    :register(number) => @registers.get(number)?.place else fail :missing_register(number)
+    :slot(number) => start + number
+    :register(number) if number < thread.registers.size => @positions[number]
+    :register(number) => fail :missing_register(number)
   }
 }
 
-inline fn Walk.add_root(edit self, location: Location, start: Size, base: u64) fails StackProblem {
-  place = @place_of(location, start)
+// A slot belongs to one frame, but a register that no callee saves is seen by several. This notes
+// that one of them ties it to `base`, and returns whether an inner one already has.
+inline fn Walk.is_repeat(edit self, thread: Thread, number: u8, base: u64) -> Bool
+    fails StackProblem {
+  if not @described.has(number) {
+    @described.add(number)
+    return false
+  }
 
-  // A slot belongs to one frame, but a register that no callee saves is seen by several.
-  if location is :register(number) {
-    if @registers[number].base is some(earlier) {
-      if earlier != base { fail :conflicting_register(number) }
-      return
+  earlier = if @derived.has(number) { @bases[number] } else { thread.word_at(@positions[number]) }
+  if earlier != base { fail :conflicting_register(number) }
+  true
+}
+
+type Row = [u32; 8]
+
+// Does what `visit_frame` would for as many frames as it can, and returns how many that was. It
+// stops at one that's long, or names a register that's missing or already described.
+//
+// The number of roots in a frame can't be predicted, so this takes no branch on it. It works out
+// 16 positions at once, and keeps those that it needs.
+simd fn Walk.visit_short_frames(
+  edit self,
+  descriptions: [u8],
+  thread: Thread,
+  frames: [Size],
+) -> Size {
+  var low = [u32(0); 8], high = [u32(0); 8]
+  edit positions = @positions[..short_registers]
+  for k in 0..8 {
+    (low[k], high[k]) = (u32(positions[k]), u32(positions[8 + k]))
+  }
+
+  missing = u16.wrap(u32(0xffff) << min(thread.registers.size, short_registers))
+  var described = @described.short_ones(), derived = @derived.short_ones()
+  var end = u32(@end), done: Size = 0
+  while done < frames.size {
+    descriptions.prefetch(frames[min(done + lookahead, frames.size - 1)])
+    header = Header.at(descriptions, frames[done])
+    trouble =
+      (header.reference_registers & (described | missing)) | (header.saved_registers & missing)
+    if encoding.is_long(header.size) or trouble != 0 { break }
+
+    codes = descriptions[frames[done] + header_size..]
+    saves = codes[header.references..]
+    pairs = saves[header.saved_registers.count_ones()..]
+    var pointers = u16(0)
+    for i in 0..header.derived {
+      pointer = pairs[2 * Int(i)]
+      pointers |= u16(pointer < short_registers) << Int(pointer % short_registers)
     }
 
-    @registers[number].base = base
+    if pointers & (described | missing) != 0 { break }
+
+    start = end - 1 - u32(header.size)
+    var at = 0
+    loop {
+      first = positions_of(row_at(codes, at), low, high, start)
+      second = positions_of(row_at(codes, at + 8), low, high, start)
+      @roots.add_references(first, second, min(header.references - at, 16))
+      at += 16
+      if at >= header.references { break }
+    }
+
+    for i in 0..header.derived {
+      pair = row_at(pairs, 2 * Int(i))
+      found = positions_of(pair, low, high, start)
+      base = thread.word_at(found[1])
+      @roots.add_listed(found[0], base)
+      if pair[0] < short_registers { @bases[pair[0]] = base }
+    }
+
+    low_saves = u8.wrap(header.saved_registers)
+    save(edit low, low_saves, row_at(saves, 0), start)
+    save(edit high, u8(header.saved_registers >> 8), row_at(saves, low_saves.count_ones()), start)
+    described = (described | header.reference_registers | pointers) & ~header.saved_registers
+    derived = (derived | pointers) & ~header.saved_registers
+    end = start
+    done += 1
   }
 
-  if base != 0 { @roots.push(Root { thread: @thread_index, place, base }) }
+  for k in 0..8 { (positions[k], positions[8 + k]) = (low[k], high[k]) }
+  @described.set_short_ones(described)
+  @derived.set_short_ones(derived)
+  @end = end
+  done
 }
 
-// Whether a stack is made of whole frames, each with a return address that's in the table.
-pub spec fn is_known(table: Table, stack: [u64]) -> Bool {
-  return_address = stack.last() else return true
-  size = table.frame_size(return_address) else return false
-  0 <= size < stack.size and is_known(table, stack[..stack.size - 1 - size])
+inline fn row_at(bytes: [u8], at: Size) -> Row {
+  part = bytes[at..at + 8]
+  var row = [u32(0); 8]
+  for k in 0..8 { row[k] = part[k] }
+  row
+}
+
+// Returns the position of each short code. `low` and `high` have those of the registers. Lanes past
+// the end of a list hold any bytes at all, so their sums may wrap.
+inline fn positions_of(codes: Row, low: Row, high: Row, start: u32) -> Row {
+  var row = [u32(0); 8]
+  for k in 0..8 {
+    lane = Int(codes[k] & 7)
+    in_register = if codes[k] < 8 { low[lane] } else { high[lane] }
+    row[k] = if codes[k] < short_registers {
+      in_register
+    } else {
+      start -% short_registers +% codes[k]
+    }
+  }
+
+  row
+}
+
+// For each set of 8 registers, which of the set's members each one is, or 8 if it isn't in the set.
+const ranks: List<[u8; 8]> = List.filled_by(256, set => {
+  var row = [u8(8); 8]
+  for k in 0..8 {
+    if (set >> k) & 1 == 1 { row[k] = u8((set % (1 << k)).count_ones()) }
+  }
+
+  row
+})
+
+// Moves each register in the set to its slot. `slots` has those of the set's members, in order.
+inline fn save(edit positions: Row, set: u8, slots: Row, start: u32) {
+  rank = row_at(ranks[set], 0)
+  for k in 0..8 {
+    positions[k] = if rank[k] < 8 { start +% slots[Int(rank[k] & 7)] } else { positions[k] }
+  }
 }

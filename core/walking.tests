@@ -1,8 +1,14 @@
 import ./fixtures { table_of, thread_of }
-import ./frames { Derived, Frame, Saved }
+import ./frames { Derived, Saved }
+import ./roots { Root }
+import ./threads { Place }
+
+fn roots_of(table: Table, threads: [Thread]) -> List<Root> {
+  find_roots(table, threads).list(threads)
+}
 
 fn found(table: Table, thread: Thread) -> List<(Place, u64)> {
-  find_roots(table, [thread]).map(root => (root.place, root.base))
+  roots_of(table, [thread]).map(root => (root.place, root.base))
 }
 
 test "slots count from the start of their own frame, and nulls are left out" {
@@ -55,7 +61,7 @@ test "frames that share a derived pointer have to agree on its base" {
 
 test "one thread's saved registers aren't carried into the next" {
   frame = Frame { size: 1, references: [:register(0)], saved: [Saved { register: 0, slot: 0 }] }
-  expect find_roots(table_of([frame]), [thread_of([10], [[1]]), thread_of([20], [[2]])]) == [
+  expect roots_of(table_of([frame]), [thread_of([10], [[1]]), thread_of([20], [[2]])]) == [
     Root { thread: 0, place: :register(0), base: 10 },
     Root { thread: 1, place: :register(0), base: 20 },
   ]
