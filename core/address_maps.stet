@@ -74,15 +74,31 @@ pub fn AddressMap.of_lists(addresses: [u64], values: [u64]) -> AddressMap {
 pub inline fn AddressMap.get(self, address: u64) -> u64? {
   claim never panics
 
-  if @size == 0 { return none }
+  @finish_get(@locate(address), address)
+}
 
-  // An address below the lowest wraps around to a key that's larger than any in the table.
-  key = address -% @lowest
-  entry = entry_of(hash_of(key, @seed), @pilots, @entry_count)
-  prove (entry + 1) * @entry_width <= @entry_count * @entry_width
-  at = margin + entry * @entry_width
-  if @entries.load_le64(at) & @key_mask != key { return none }
+// The first half of `get`, which starts fetching the entry. Other work can be done while it comes.
+pub inline fn AddressMap.start_get(self, address: u64) -> Size {
+  at = @locate(address)
+  @entries.prefetch(at)
+  at
+}
+
+// The second half, which is given what the first returned.
+pub inline fn AddressMap.finish_get(self, at: Size, address: u64) -> u64? {
+  if @size == 0 or @entries.load_le64(at) & @key_mask != address -% @lowest { return none }
   @entries.load_le64(at + @entry_width - 8) >> @value_shift
+}
+
+// Whether an address is anywhere near the map's, which takes no reading to tell.
+pub inline fn AddressMap.may_have(self, address: u64) -> Bool { address -% @lowest <= @key_mask }
+
+// Returns where the only entry that could have an address starts.
+inline fn AddressMap.locate(self, address: u64) -> Size {
+  // An address below the lowest wraps around to a key that's larger than any in the table.
+  entry = entry_of(hash_of(address -% @lowest, @seed), @pilots, @entry_count)
+  prove (entry + 1) * @entry_width <= @entry_count * @entry_width
+  margin + entry * @entry_width
 }
 
 pub fn AddressMap.byte_size(self) -> Int { 2 * @pilots.size + @entries.size }

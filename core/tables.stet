@@ -69,7 +69,7 @@ pub type Table {
   // A call's value is where its description starts, above a copy of that description's first byte.
   // That's usually the frame's size, so a walk can go on to the next frame without waiting for
   // more.
-  index: AddressMap,
+  internal readonly index: AddressMap,
   // How many different descriptions the calls have.
   pub readonly description_count: Size,
 }
@@ -92,7 +92,11 @@ pub fn Table.describe(self, return_address: u64) -> Frame? {
 }
 
 internal inline fn Table.find(self, return_address: u64) -> Call? {
-  value = try @index.get(return_address)
+  @call_for(try @index.get(return_address))
+}
+
+// Returns the call that a value from the index stands for.
+internal inline fn Table.call_for(self, value: u64) -> Call {
   (description, first_byte) = (Int(value >> 8), u8.wrap(value))
   if not encoding.is_long(first_byte) { return Call { frame_size: first_byte, description } }
   Call { frame_size: encoding.frame_size(@descriptions, description), description }

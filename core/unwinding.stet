@@ -1,16 +1,169 @@
-// Divides a stack into frames, by following its return addresses.
+// Divides stacks into frames, by following their return addresses.
+//
+// Each step has to wait for the stack and then for the table, which are seldom in the cache. So the
+// stacks are cut into segments, and many segments are followed at once, each in its own "lane".
+// Except at the top of a stack, a lane has to guess where its first frame ends, by looking for a
+// word that's a return address. A plain number can fool it, so its frames are only used from where
+// the true chain of frames meets them.
 
+import ./encoding
 import ./tables { Table }
+import ./threads { Thread }
+
+const lane_count = 32
+pub const usual_segment_words = 2_048
+
+// The frames that one lane found in a row. They cover `stack[bottom..top]`.
+type Run { top: Size, bottom: Size, first: Size, count: Size }
+
+pub type Guesses {
+  // Where descriptions start. Each round adds one for every lane, so a run's are `lane_count`
+  // apart.
+  found: List<Size> = [],
+  // A run for each segment, thread by thread and from the top of each stack.
+  runs: List<Run> = [],
+  // Where each thread's runs end.
+  ends: List<Size> = [],
+}
+
+type Segment { stack: [u64], floor: Size, top: Size }
+
+// A lane that has no segment left has an `end` of 0.
+type Lane { stack: [u64], run: Size = 0, floor: Size = 0, end: Size = 0, entry: Size = 0 }
+
+pub fn Guesses.new(
+  table: Table,
+  threads: [Thread],
+  segment_words: Size = usual_segment_words,
+) -> Guesses {
+  require segment_words > 0
+
+  var guesses = Guesses {}
+  if threads.sum(thread => thread.stack.size) <= segment_words { return guesses }
+
+  var segments = List<Segment>()
+  for thread in threads {
+    size = thread.stack.size
+    count = size.ceil_div(segment_words)
+    for i in reverse 0..count {
+      step = size.ceil_div(count)
+      segments.push(Segment {
+        stack: thread.stack,
+        floor: i * step,
+        top: min((i + 1) * step, size),
+      })
+    }
+
+    guesses.ends.push(segments.size)
+  }
+
+  guesses.follow(table, segments)
+  guesses
+}
+
+fn Guesses.follow(edit self, table: Table, segments: [Segment]) {
+  var lanes = List.filled(lane_count, Lane { stack: segments[0].stack }), busy = 0
+  for i, edit lane in lanes { busy += Int(@start_run(table, segments, edit lane, i)) }
+  while busy > 0 {
+    for edit lane in lanes {
+      if lane.end > 0 { lane.entry = table.index.start_get(lane.stack[lane.end - 1]) }
+    }
+
+    round = @found.size
+    @found.grow_by(lane_count, 0)
+    for i, edit lane in lanes {
+      if lane.end == 0 { continue }
+
+      var next = round + i
+      if table.index.finish_get(lane.entry, lane.stack[lane.end - 1]) is some(value) {
+        call = table.call_for(value)
+        if call.frame_size < lane.end {
+          @found[next] = call.description
+          lane.end -= call.frame_size + 1
+          lane.stack.prefetch(lane.end - 1)
+          if lane.end > lane.floor { continue }
+          next += lane_count
+        }
+      }
+
+      edit run = @runs[lane.run]
+      (run.bottom, run.count) = (lane.end, (next - run.first) / lane_count)
+      if not @start_run(table, segments, edit lane, round + lane_count + i) { busy -= 1 }
+    }
+  }
+}
+
+// Gives a lane the next segment that seems to have a frame, and returns false if none is left.
+fn Guesses.start_run(
+  edit self,
+  table: Table,
+  segments: [Segment],
+  edit lane: Lane,
+  first: Size,
+) -> Bool {
+  from segments
+
+  while segments.get(@runs.size) is some(segment) {
+    if segments.get(@runs.size + 2) is some(later) {
+      for line in 0..3 { later.stack.prefetch(later.top - 1 - 8 * line) }
+    }
+
+    var end = segment.top
+    if end < segment.stack.size {
+      while end > segment.floor and not is_call(table, segment.stack[end - 1]) { end -= 1 }
+    }
+
+    @runs.push(Run { top: end, bottom: end, first, count: 0 })
+    if end > segment.floor {
+      lane = Lane { stack: segment.stack, run: @runs.size - 1, floor: segment.floor, end }
+      return true
+    }
+  }
+
+  lane.end = 0
+  false
+}
+
+inline fn is_call(table: Table, word: u64) -> Bool {
+  table.index.may_have(word) and table.has(word)
+}
 
 // Replaces `frames` by where each frame's description starts, from the innermost outward. It stops
 // at an unknown return address, or a frame that's larger than the rest of the stack.
-pub fn unwind(table: Table, stack: [u64], edit frames: List<Size>) {
+pub fn Guesses.unwind(self, table: Table, thread: Size, stack: [u64], edit frames: List<Size>) {
   frames.clear()
   var end = stack.size
-  while end > 0 and table.find(stack[end - 1]) is some(call) and call.frame_size < end {
-    frames.push(call.description)
-    end -= call.frame_size + 1
+  for guess in @runs_in(thread) {
+    // Whichever of the two chains is higher takes a step, until they meet or the run is used up.
+    var run = copy guess
+    while run.count > 0 and run.top != end {
+      if run.top > end {
+        run.top -= encoding.frame_size(table.descriptions, @found[run.first]) + 1
+        (run.first, run.count) = (run.first + lane_count, run.count - 1)
+      } else {
+        end = step(table, stack[..end], edit frames) else return
+      }
+    }
+
+    if run.count == 0 { continue }
+    for i in 0..run.count { frames.push(@found[run.first + i * lane_count]) }
+    end = run.bottom
   }
+
+  while end > 0 { end = step(table, stack[..end], edit frames) else return }
+}
+
+inline fn Guesses.runs_in(self, thread: Size) -> [Run] {
+  if @ends.is_empty() { return [] }
+  @runs[if thread == 0 { 0 } else { @ends[thread - 1] }..@ends[thread]]
+}
+
+// Adds a stack's innermost frame, and returns where it starts.
+inline fn step(table: Table, stack: [u64], edit frames: List<Size>) -> Size? {
+  call = try table.find(stack[stack.size - 1])
+  start = try Size.of(stack.size - 1 - call.frame_size)
+  frames.push(call.description)
+  start
 }
 
 // Whether a stack is made of whole frames, each with a return address that's in the table.

@@ -5,7 +5,7 @@ import ./frames { Frame, Location }
 import ./tables { Table }
 import ./roots { Roots }
 import ./threads { Thread }
-import ./unwinding
+import ./unwinding { Guesses }
 
 pub type StackProblem =
   | unknown_return_address
@@ -39,9 +39,10 @@ pub fn find_roots(table: Table, threads: [Thread]) -> Roots fails BadStack {
     every thread in threads { unwinding.is_known(table, thread.stack) }
   }
 
+  guesses = Guesses.new(table, threads)
   var walk = Walk {}, frames = List<Size>()
   for index, thread in threads {
-    unwinding.unwind(table, thread.stack, edit frames)
+    guesses.unwind(table, index, thread.stack, edit frames)
     walk.visit_thread(table, thread, frames) catch problem {
       position = walk.end - 1
       fail BadStack { thread: index, position, return_address: thread.stack[position], problem }
