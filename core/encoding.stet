@@ -5,7 +5,7 @@
 // the first 16 registers. A location's "short code" is a register's number, or 16 plus a slot's.
 //
 //   a byte each for the frame's size, its count of references, and its count of derived pointers
-//   two bytes with a bit for each register that's a reference, and two for each that's saved
+//   two bytes with a bit for each register that's a root, and two for each that's saved
 //   the short code of each reference
 //   the slot of each saved register
 //   the short codes of each derived pointer and its base
@@ -25,17 +25,12 @@ pub const header_size = 7
 const max_short_size = 255 - short_registers
 const long_marker = 255
 
-// Vector code reads past the end of a description, so this many bytes have to follow the last.
-pub const padding = 24
+// Vector code reads past the end of a description. This many bytes follow the last one, so that a
+// single bounds check covers the header, references and saved registers of any.
+pub const padding = header_size + 255 + 24
 
 // The start of a description. Only `size` means anything in a long one.
-pub data Header {
-  size: u8,
-  references: u8,
-  derived: u8,
-  reference_registers: u16,
-  saved_registers: u16,
-}
+pub data Header { size: u8, references: u8, derived: u8, root_registers: u16, saved_registers: u16 }
 
 pub inline fn Header.at(bytes: [u8], start: Size) -> Header {
   header = bytes[start..start + header_size]
@@ -43,7 +38,7 @@ pub inline fn Header.at(bytes: [u8], start: Size) -> Header {
     size: header[0],
     references: header[1],
     derived: header[2],
-    reference_registers: header.load_le16(3),
+    root_registers: header.load_le16(3),
     saved_registers: header.load_le16(5),
   }
 }
@@ -100,11 +95,11 @@ fn encode_short(frame: Frame, edit bytes: List<u8>) -> Bool {
   if frame.size > max_short_size { return false }
   size = u8(frame.size)
 
-  var references = Locations {}, reference_registers = u16(0)
+  var references = Locations {}, root_registers = u16(0)
   for location in frame.references {
     code = short_code(location, size) else return false
     references.add(location)
-    reference_registers |= u16(code < short_registers) << Int(code % short_registers)
+    root_registers |= register_bit(code)
   }
 
   var used = copy references, saved_registers = u16(0), slots = [u8(0); short_registers]
@@ -119,7 +114,7 @@ fn encode_short(frame: Frame, edit bytes: List<u8>) -> Bool {
 
   bytes.clear()
   bytes.extend([size, 0, 0])
-  bytes.put_le16(reference_registers)
+  bytes.put_le16(root_registers)
   bytes.put_le16(saved_registers)
   references.each_short_code(size, code => bytes.push(code))
   bytes[1] = u8(bytes.size - header_size)
@@ -137,10 +132,17 @@ fn encode_short(frame: Frame, edit bytes: List<u8>) -> Bool {
     pointers.add(entry.pointer)
     bases[pointer] = base
     bytes[2] += 1
+    root_registers |= register_bit(pointer)
   }
 
+  bytes.store_le16(3, root_registers)
   pointers.each_short_code(size, pointer => bytes.extend([pointer, bases[pointer]]))
   true
+}
+
+// It's 0 for a slot.
+inline fn register_bit(short_code: u8) -> u16 {
+  u16(short_code < short_registers) << Int(short_code % short_registers)
 }
 
 inline fn each_register(registers: u16, visit: fn(u8)) {

@@ -11,60 +11,71 @@ pub const listed = 0xffff_ffff
 // How many roots ahead a stack word is fetched.
 const lookahead = 64
 
-type Listed { position: Size, base: u64 }
+// The positions of a root and of the reference that it follows.
+pub data Listed { position: Size, base: Size }
 
 // It also has the null references, and the pointers derived from them.
 pub type Roots {
   // Most roots are references, and only their positions are needed.
   positions: List<u32> = [],
-  // The others are derived pointers, and those whose positions are too large. Their bases were all
-  // read during the walk, so it doesn't matter that a pointer is updated after its base.
+  // The others are derived pointers, and those whose positions are too large.
   listed: List<Listed> = [],
-  // Where each thread's roots end in `positions`.
-  ends: List<Size> = [],
+  ends: List<Ends> = [],
 }
+
+// Where one thread's roots end in each list.
+data Ends { positions: Size = 0, listed: Size = 0 }
 
 pub fn Roots.new() -> Roots { Roots {} }
 
-pub inline fn Roots.add_reference(edit self, thread: Thread, position: Size) {
+pub inline fn Roots.add_reference(edit self, position: Size) {
   if position < listed {
     @positions.push(u32(position))
   } else {
-    @add_listed(position, thread.word_at(position))
+    @add_listed(Listed { position, base: position })
   }
 }
 
-// Adds the first `count` of 16 positions, which have to be below `listed`.
-pub inline fn Roots.add_references(edit self, first: [u32; 8], second: [u32; 8], count: Size) {
+// `row_from(i)` returns 8 positions from the one numbered `i`. It may be asked for 16 more than
+// `count`, and those that are kept have to be below `listed`.
+pub inline fn Roots.add_references(edit self, count: u8, row_from: fn(Size) -> [u32; 8]) {
   size = @positions.size + count
+  (first, second) = (row_from(0), row_from(8))
   @positions.extend(first)
   @positions.extend(second)
+  if count > 16 {
+    for at in 16..Int(count) by 8 { @positions.extend(row_from(at)) }
+  }
+
   @positions.truncate(size)
 }
 
-pub inline fn Roots.add_listed(edit self, position: Size, base: u64) {
+pub inline fn Roots.add_listed(edit self, root: Listed) {
   @positions.push(listed)
-  @listed.push(Listed { position, base })
+  @listed.push(root)
 }
 
-pub fn Roots.end_thread(edit self) { @ends.push(@positions.size) }
+pub fn Roots.end_thread(edit self) {
+  @ends.push(Ends { positions: @positions.size, listed: @listed.size })
+}
 
-inline fn Roots.positions_in(self, thread: Size) -> [u32] {
-  @positions[if thread == 0 { 0 } else { @ends[thread - 1] }..@ends[thread]]
+inline fn Roots.of_thread(self, thread: Size) -> ([u32], [Listed]) {
+  (from, to) = (if thread == 0 { Ends {} } else { @ends[thread - 1] }, @ends[thread])
+  (@positions[from.positions..to.positions], @listed[from.listed..to.listed])
 }
 
 // Calls `visit` with each root's thread, position and base, in order.
 inline fn Roots.each(self, threads: [Thread], visit: fn(Size, Size, u64)) {
   var next_listed = 0
   for index, thread in threads {
-    positions = @positions_in(index)
+    positions = @of_thread(index).0
     stack = thread.stack.first_items(listed)
     for i, position in positions {
       stack.prefetch(positions[min(i + lookahead, positions.size - 1)])
       if position < stack.size {
         visit(index, position, stack[position])
       } else if position == listed {
-        visit(index, @listed[next_listed].position, @listed[next_listed].base)
+        visit(index, @listed[next_listed].position, thread.word_at(@listed[next_listed].base))
         next_listed += 1
       } else {
         visit(index, position, thread.word_at(position))
@@ -92,17 +103,24 @@ pub fn Roots.list(self, threads: [Thread]) -> List<Root> {
 
 // `move` is given each root's base unless that's null, and returns where the object is now.
 pub inline fn Roots.update(self, edit threads: [Thread], move: fn(u64) -> u64) {
-  var next_listed = 0
+  var bases = List<u64>()
   for index, edit thread in threads {
-    positions = @positions_in(index)
+    (positions, others) = @of_thread(index)
+
+    // These are read first, since a base is updated before the pointers that are derived from it.
+    bases.clear()
+    for root in others { bases.push(thread.word_at(root.base)) }
+
+    var next = 0
     for i, position in positions {
       thread.stack.prefetch(positions[min(i + lookahead, positions.size - 1)])
       if position == listed {
-        root = @listed[next_listed]
-        next_listed += 1
-        if root.base != 0 {
-          follow(edit thread.word_at(root.position), root.base, move(root.base))
+        base = bases[next]
+        if base != 0 {
+          follow(edit thread.word_at(others[next].position), base, move(base))
         }
+
+        next += 1
       } else {
         edit word = thread.word_at(position)
         if word != 0 { word = move(word) }

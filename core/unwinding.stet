@@ -87,6 +87,14 @@ fn Guesses.follow(edit self, table: Table, segments: [Segment]) {
       }
 
       edit run = @runs[lane.run]
+      if next == run.first and lane.end < lane.stack.size {
+        // The first guess was wrong, so the lane makes another.
+        lane.end = guess_end(table, lane.stack, lane.floor, lane.end - 1)
+        (run.top, run.first) = (lane.end, next + lane_count)
+        if lane.end > lane.floor { continue }
+        next = run.first
+      }
+
       (run.bottom, run.count) = (lane.end, (next - run.first) / lane_count)
       if not @start_run(table, segments, edit lane, round + lane_count + i) { busy -= 1 }
     }
@@ -108,11 +116,7 @@ fn Guesses.start_run(
       for line in 0..3 { later.stack.prefetch(later.top - 1 - 8 * line) }
     }
 
-    var end = segment.top
-    if end < segment.stack.size {
-      while end > segment.floor and not is_call(table, segment.stack[end - 1]) { end -= 1 }
-    }
-
+    end = guess_end(table, segment.stack, segment.floor, segment.top)
     @runs.push(Run { top: end, bottom: end, first, count: 0 })
     if end > segment.floor {
       lane = Lane { stack: segment.stack, run: @runs.size - 1, floor: segment.floor, end }
@@ -124,8 +128,11 @@ fn Guesses.start_run(
   false
 }
 
-inline fn is_call(table: Table, word: u64) -> Bool {
-  table.index.may_have(word) and table.has(word)
+// Returns the highest place in `floor..=top` where a frame might end, or else `floor`.
+inline fn guess_end(table: Table, stack: [u64], floor: Size, top: Size) -> Size {
+  var end = top
+  while floor < end < stack.size and not table.index.may_have(stack[end - 1]) { end -= 1 }
+  end
 }
 
 // Replaces `frames` by where each frame's description starts, from the innermost outward. It stops

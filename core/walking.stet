@@ -3,7 +3,7 @@
 import ./encoding { Header, header_size, short_registers }
 import ./frames { Frame, Location }
 import ./tables { Table }
-import ./roots { Roots }
+import ./roots { Listed, Roots }
 import ./threads { Thread }
 import ./unwinding { Guesses }
 
@@ -81,9 +81,8 @@ type Walk {
   positions: List<Size> = [],
   // The registers whose values an inner frame has already described.
   described: RegisterSet = RegisterSet {},
-  // Those of them that it called derived pointers, and the base of each.
-  derived: RegisterSet = RegisterSet {},
-  bases: List<u64> = [],
+  // The last derived pointer that was seen in each register. It's still there if its position is.
+  derived: List<Listed> = [],
   // This is only kept for its memory.
   frame: Frame = Frame { size: 0 },
 }
@@ -91,11 +90,14 @@ type Walk {
 // `frames` has where each description starts, as far out as the stack could be unwound.
 fn Walk.visit_thread(edit self, table: Table, thread: Thread, frames: [Size]) fails StackProblem {
   @end = thread.stack.size
-  (@described, @derived) = (RegisterSet {}, RegisterSet {})
+  @described = RegisterSet {}
   register_count = thread.registers.size.clamp(short_registers, 256)
-  @bases.grow_to(register_count, 0)
-  @positions.grow_to(register_count, 0)
-  for number in 0..register_count { @positions[number] = thread.stack.size + number }
+  @positions.clear()
+  @derived.clear()
+  for position in thread.stack.size..thread.stack.size + register_count {
+    @positions.push(position)
+    @derived.push(Listed { position, base: position })
+  }
 
   has_short_positions = thread.stack.size + short_registers <= roots.listed
   var done = 0
@@ -124,24 +126,20 @@ inline fn Walk.visit_frame(edit self, thread: Thread) fails StackProblem {
   for i in 0..@frame.references.size {
     location = @frame.references[i]
     position = @position_of(thread, location, start)
-    if location is :register(number) and @is_repeat(thread, number, thread.word_at(position)) {
-      continue
-    }
-
-    @roots.add_reference(thread, position)
+    if location is :register(number) and @is_repeat(thread, number, position) { continue }
+    @roots.add_reference(position)
   }
 
   for i in 0..@frame.derived.size {
     derived = @frame.derived[i]
-    base = thread.word_at(@position_of(thread, derived.base, start))
-    position = @position_of(thread, derived.pointer, start)
+    base = @position_of(thread, derived.base, start)
+    root = Listed { position: @position_of(thread, derived.pointer, start), base }
     if derived.pointer is :register(number) {
       if @is_repeat(thread, number, base) { continue }
-      @derived.add(number)
-      @bases[number] = base
+      @derived[number] = root
     }
 
-    @roots.add_listed(position, base)
+    @roots.add_listed(root)
   }
 
   // This comes last, since the saves only affect where this frame's callers find their registers.
@@ -149,7 +147,6 @@ inline fn Walk.visit_frame(edit self, thread: Thread) fails StackProblem {
     if saved.register >= thread.registers.size { fail :missing_register(saved.register) }
     @positions[saved.register] = start + saved.slot
     @described.remove(saved.register)
-    @derived.remove(saved.register)
   }
 
   @end = start
@@ -165,16 +162,20 @@ inline fn Walk.position_of(self, thread: Thread, location: Location, start: Size
 }
 
 // A slot belongs to one frame, but a register that no callee saves is seen by several. This notes
-// that one of them ties it to `base`, and returns whether an inner one already has.
-inline fn Walk.is_repeat(edit self, thread: Thread, number: u8, base: u64) -> Bool
+// that one of them ties it to the base at a position, and returns whether an inner one already has.
+inline fn Walk.is_repeat(edit self, thread: Thread, number: u8, base: Size) -> Bool
     fails StackProblem {
   if not @described.has(number) {
     @described.add(number)
     return false
   }
 
-  earlier = if @derived.has(number) { @bases[number] } else { thread.word_at(@positions[number]) }
-  if earlier != base { fail :conflicting_register(number) }
+  position = @positions[number]
+  earlier = if @derived[number].position == position { @derived[number].base } else { position }
+  if earlier != base and thread.word_at(earlier) != thread.word_at(base) {
+    fail :conflicting_register(number)
+  }
+
   true
 }
 
@@ -197,57 +198,53 @@ simd fn Walk.visit_short_frames(
     (low[k], high[k]) = (u32(positions[k]), u32(positions[8 + k]))
   }
 
-  missing = u16.wrap(u32(0xffff) << min(thread.registers.size, short_registers))
-  var described = @described.short_ones(), derived = @derived.short_ones()
+  // The low half has the registers that can't be roots, and the high half those that can't be
+  // saved.
+  missing = u32(u16.wrap(u32(0xffff) << min(thread.registers.size, short_registers)))
+  var barred = (missing << 16) | missing | @described.short_ones()
   var end = u32(@end), done: Size = 0
   while done < frames.size {
-    descriptions.prefetch(frames[min(done + lookahead, frames.size - 1)])
-    header = Header.at(descriptions, frames[done])
-    trouble =
-      (header.reference_registers & (described | missing)) | (header.saved_registers & missing)
-    if encoding.is_long(header.size) or trouble != 0 { break }
-
-    codes = descriptions[frames[done] + header_size..]
-    saves = codes[header.references..]
-    pairs = saves[header.saved_registers.count_ones()..]
-    var pointers = u16(0)
-    for i in 0..header.derived {
-      pointer = pairs[2 * Int(i)]
-      pointers |= u16(pointer < short_registers) << Int(pointer % short_registers)
+    if frames.get(done + lookahead) is some(later) {
+      descriptions.prefetch(later)
+      descriptions.prefetch(later + 24)
     }
 
-    if pointers & (described | missing) != 0 { break }
+    bytes = descriptions[frames[done]..frames[done] + encoding.padding]
+    header = Header.at(bytes, 0)
+    named = (u32(header.saved_registers) << 16) | header.root_registers
+    if encoding.is_long(header.size) or named & barred != 0 { break }
 
-    start = end - 1 - u32(header.size)
-    var at = 0
-    loop {
-      first = positions_of(row_at(codes, at), low, high, start)
-      second = positions_of(row_at(codes, at + 8), low, high, start)
-      @roots.add_references(first, second, min(header.references - at, 16))
-      at += 16
-      if at >= header.references { break }
-    }
+    end -= u32(header.size) + 1
+    @roots.add_references(header.references, at => {
+      positions_of(row_at(bytes, header_size + at), low, high, end)
+    })
 
-    for i in 0..header.derived {
-      pair = row_at(pairs, 2 * Int(i))
-      found = positions_of(pair, low, high, start)
-      base = thread.word_at(found[1])
-      @roots.add_listed(found[0], base)
-      if pair[0] < short_registers { @bases[pair[0]] = base }
+    saves = header_size + Int(header.references)
+    if header.derived > 0 {
+      pairs = frames[done] + saves + header.saved_registers.count_ones()
+      for i in 0..Int(header.derived) {
+        pair = row_at(descriptions, pairs + 2 * i)
+        found = positions_of(pair, low, high, end)
+        root = Listed { position: found[0], base: found[1] }
+        @roots.add_listed(root)
+        if pair[0] < short_registers { @derived[pair[0]] = root }
+      }
     }
 
     low_saves = u8.wrap(header.saved_registers)
-    save(edit low, low_saves, row_at(saves, 0), start)
-    save(edit high, u8(header.saved_registers >> 8), row_at(saves, low_saves.count_ones()), start)
-    described = (described | header.reference_registers | pointers) & ~header.saved_registers
-    derived = (derived | pointers) & ~header.saved_registers
-    end = start
+    save(edit low, low_saves, row_at(bytes, saves), end)
+    save(
+      edit high,
+      u8(header.saved_registers >> 8),
+      row_at(bytes, saves + low_saves.count_ones()),
+      end,
+    )
+    barred = (barred | header.root_registers) & ~u32(header.saved_registers)
     done += 1
   }
 
   for k in 0..8 { (positions[k], positions[8 + k]) = (low[k], high[k]) }
-  @described.set_short_ones(described)
-  @derived.set_short_ones(derived)
+  @described.set_short_ones(u16.wrap(barred & ~missing))
   @end = end
   done
 }
@@ -265,12 +262,9 @@ inline fn positions_of(codes: Row, low: Row, high: Row, start: u32) -> Row {
   var row = [u32(0); 8]
   for k in 0..8 {
     lane = Int(codes[k] & 7)
-    in_register = if codes[k] < 8 { low[lane] } else { high[lane] }
-    row[k] = if codes[k] < short_registers {
-      in_register
-    } else {
-      start -% short_registers +% codes[k]
-    }
+    in_register = if i32.wrap(codes[k]) > 7 { high[lane] } else { low[lane] }
+    in_slot = start -% short_registers +% codes[k]
+    row[k] = if i32.wrap(codes[k]) >= short_registers { in_slot } else { in_register }
   }
 
   row
@@ -290,6 +284,6 @@ const ranks: List<[u8; 8]> = List.filled_by(256, set => {
 inline fn save(edit positions: Row, set: u8, slots: Row, start: u32) {
   rank = row_at(ranks[set], 0)
   for k in 0..8 {
-    positions[k] = if rank[k] < 8 { start +% slots[Int(rank[k] & 7)] } else { positions[k] }
+    positions[k] = if rank[k] == 8 { positions[k] } else { start +% slots[Int(rank[k] & 7)] }
   }
 }
