@@ -4,6 +4,7 @@ import ./roots { Root, Roots }
 import ./spaces { Space }
 import ./tables { Table }
 import ./threads { Thread }
+import ./tracing { Moves, Reached }
 import ./unwinding
 import ./walking { BadStack }
 
@@ -51,21 +52,19 @@ pub type CopyingHeap {
   // References that are held outside any thread, such as a program's global variables.
   pub globals: List<u64> = [],
   space: Space,
-  // The space that the last collection left, which is kept so that the next can reuse its memory.
-  spare: Space = Space { start: 0 },
 }
 
 pub fn CopyingHeap.new(capacity: Size) -> CopyingHeap {
   CopyingHeap { capacity, space: Space { start: first_address } }
 }
 
-pub fn CopyingHeap.used_words(self) -> Size { @space.words.size }
+pub fn CopyingHeap.used_words(self) -> Size { @space.used }
 
 pub fn CopyingHeap.has_object(self, address: u64) -> Bool { @space.has_object(address) }
 
 // Returns the address of a new object, whose field i is at that address plus 8 * i. Its references
 // come first, and every field starts as 0. If the heap is full, collect and try again.
-pub fn CopyingHeap.allocate(edit self, references: Size = 0, numbers: Size = 0) -> u64
+pub inline fn CopyingHeap.allocate(edit self, references: Size = 0, numbers: Size = 0) -> u64
     fails HeapFull {
   claim fails == (old @used_words() + 1 + references + numbers > @capacity)
   claim if fails { identical(self, old self) }
@@ -77,18 +76,18 @@ pub fn CopyingHeap.allocate(edit self, references: Size = 0, numbers: Size = 0) 
 }
 
 // Reads the field at an address.
-pub fn CopyingHeap.load(self, address: u64) -> u64 fails BadAccess {
+pub inline fn CopyingHeap.load(self, address: u64) -> u64 fails BadAccess {
   index = @space.find_field(address) else fail :not_a_field(address)
   @space.words[index]
 }
 
 // Writes the field at an address. References are checked here, so that a collection can't meet a
 // bad one when it's half done.
-pub fn CopyingHeap.store(edit self, address: u64, word: u64) fails BadAccess {
+pub inline fn CopyingHeap.store(edit self, address: u64, word: u64) fails BadAccess {
   claim if fails { identical(self, old self) }
 
   index = @space.find_field(address) else fail :not_a_field(address)
-  if @space.kinds[index] is :reference and word != 0 and not @has_object(word) {
+  if @space.references.has(index) & (word != 0) & (not @has_object(word)) {
     fail :not_an_object(word)
   }
 
@@ -112,29 +111,23 @@ pub fn CopyingHeap.collect(edit self, table: Table, edit threads: [Thread])
   }
 
   found = walking.find_roots(table, threads)
-  @check_roots(threads, found)
+  var reached = Reached.new(@space)
+  found.each_base(threads, base => reached.add_root(@space, base))
+  for global in @globals { reached.add_root(@space, global) }
+  if not reached.are_objects(@space) { fail @first_bad_reference(found.list(threads)) }
+
+  copies = reached.copy_all(@space)
+  moves = Moves.new(@space, reached, copies)
 
   // No address is used twice, so a reference that a description left out is refused when it's next
   // used, and can't lead to some other object.
-  @spare.restart_at(@space.address_of(@used_words()))
-  found.update(edit threads, base => @space.copy_object(base, edit @spare))
-  for edit global in @globals {
-    if global != 0 { global = @space.copy_object(global, edit @spare) }
-  }
-
-  @space.copy_reachable(edit @spare)
-  swap(edit @space, edit @spare)
+  @space.replace_objects(copies, address => moves.new_address(address))
+  found.update(edit threads, base => moves.new_address(base))
+  for edit global in @globals { global = moves.new_address(global) }
 }
 
-fn CopyingHeap.check_roots(self, threads: [Thread], found: Roots) fails BadReference {
-  var are_objects = true
-  found.each_base(threads, base => { are_objects &= base == 0 or @has_object(base) })
-  if not are_objects
-      and found.list(threads).first_where(root => not @has_object(root.base)) is some(root) {
-    fail :in_thread(root)
-  }
-
-  for index, global in @globals {
-    if global != 0 and not @has_object(global) { fail :in_global(index) }
-  }
+fn CopyingHeap.first_bad_reference(self, found: [Root]) -> BadReference {
+  if found.first_where(root => not @has_object(root.base)) is some(root) { return :in_thread(root) }
+  index = @globals.find_where(global => global != 0 and not @has_object(global))
+  :in_global(index else panic("some root isn't an object"))
 }

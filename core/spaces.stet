@@ -3,85 +3,111 @@
 // An object is a header word, which counts its fields, and then the fields. Its address is that of
 // the word after its header.
 
+import ./bits { Bits }
+
 pub const word_size = 8
 
-// During a collection, the header of an object that's been copied is replaced by its new address.
-pub type Kind = header | reference | number | new_address
+// An object with up to this many fields is copied without a loop, along with whatever follows it.
+const short_copy = 8
+
+// The most words that are zeroed ahead of their use. They're still in the cache when it comes.
+const max_zeroed = 2_048
 
 pub data Space {
   // The address of the first word.
   start: u64,
+  used: Size = 0,
+  // Those past `used` are zeros, and there are at least `short_copy` of them if any word is used.
   words: List<u64> = [],
-  // What each word is, so that any address can be checked in one step.
-  kinds: List<Kind> = [],
-} where kinds.size == words.size
+  // These say what each word is, so that any address can be checked in one step. A word that's in
+  // neither is a number. They have room for `words.size`, so the bit at `used` is there, and clear.
+  headers: Bits = Bits {},
+  references: Bits = Bits {},
+}
 
 pub inline fn Space.address_of(self, index: Size) -> u64 { @start + word_size * u64(index) }
 
-// Returns which word starts at an address, even if that's past the end of the space.
-inline fn Space.index_of(self, address: u64) -> Int? {
-  if address < @start or (address - @start) % word_size != 0 { return none }
-  Int((address - @start) / word_size)
+// Returns which used word starts at an address, or `used` if none does.
+inline fn Space.index_of(self, address: u64) -> Size {
+  // An address that's too low wraps around, and one that's out of line has its low bits rotated to
+  // the top, so both are too large.
+  Int(min((address -% @start).rotate_right(3), u64(@used)))
 }
 
-pub inline fn Space.has_object(self, address: u64) -> Bool {
-  @index_of(address) is some(index) and @kinds.get(index - 1) == :header
-}
+// Returns which word is the header of the object at an address. For null that's `used`.
+pub inline fn Space.header_of(self, address: u64) -> Size { @index_of(address -% word_size) }
+
+pub inline fn Space.has_object(self, address: u64) -> Bool { @headers.has(@header_of(address)) }
 
 // Returns which word is at an address, if it's a field of some object.
 pub inline fn Space.find_field(self, address: u64) -> Size? {
-  index = try @index_of(address)
-  if @kinds.get(index) is some(:reference | :number) { index } else { none }
+  index = @index_of(address)
+  if index == @used or @headers.has(index) { none } else { index }
 }
 
 // Adds an object whose fields are all 0, and returns its address.
-pub fn Space.add_object(edit self, references: Size, numbers: Size) -> u64 {
-  address = @address_of(@words.size + 1)
-  @words.push(u64(references + numbers))
-  @words.grow_by(references + numbers, 0)
-  @kinds.push(:header)
-  @kinds.grow_by(references, :reference)
-  @kinds.grow_by(numbers, :number)
-  address
+pub inline fn Space.add_object(edit self, references: Size, numbers: Size) -> u64 {
+  claim @used == old @used + 1 + references + numbers
+
+  header = @used
+  @used += 1 + references + numbers
+  if @used + short_copy > @words.size { @make_room() }
+  @words[header] = u64(references + numbers)
+  @headers.add(header)
+  @references.add_range(header + 1, references)
+  @address_of(header + 1)
 }
 
-inline fn Space.append(edit self, words: [u64], kinds: [Kind]) {
-  require kinds.size == words.size
-
-  @words.extend(words)
-  @kinds.extend(kinds)
+fn Space.make_room(edit self) {
+  @words.grow_to(@used + short_copy + min(@used, max_zeroed), 0)
+  @headers.grow_to(@words.size)
+  @references.grow_to(@words.size)
 }
 
-// Removes every object, and keeps the memory for use at another address.
-pub fn Space.restart_at(edit self, start: u64) {
-  @start = start
-  @words.clear()
-  @kinds.clear()
-}
+// Objects that have been copied out of a space. Their references still lead back to it.
+pub data Copies { words: List<u64> = [], headers: Bits = Bits {}, references: Bits = Bits {} }
 
-// Copies an object to the end of another space, unless it's there already, and returns its address
-// there. The copy's references still lead back here, until `copy_reachable` has run.
-pub inline fn Space.copy_object(edit self, address: u64, edit to: Space) -> u64 {
-  header = Int((address - @start) / word_size) - 1
-  if @kinds[header] is :new_address { return @words[header] }
+// How many objects ahead one is fetched.
+const lookahead = 16
 
-  new_address = to.address_of(to.words.size + 1)
-  end = header + 1 + Int(@words[header])
-  to.append(@words[header..end], @kinds[header..end])
-  @words[header] = new_address
-  @kinds[header] = :new_address
-  new_address
-}
-
-// Copies all that the objects in `to` can reach. This is Cheney's algorithm, in which the copies
-// are also the queue of work, so a long chain of objects needs no stack.
-pub fn Space.copy_reachable(edit self, edit to: Space) {
-  var index = 0
-  while index < to.words.size {
-    if to.kinds[index] is :reference and to.words[index] != 0 {
-      to.words[index] = @copy_object(to.words[index], edit to)
+// Copies the objects with these headers to the end of `copies`.
+pub fn Space.copy_objects(self, headers: [Size], edit copies: Copies) {
+  for i, header in headers {
+    if headers.get(i + lookahead) is some(later) {
+      @words.prefetch(later)
+      @words.prefetch(later + short_copy)
     }
 
-    index += 1
+    (at, size) = (copies.words.size, 1 + Int(@words[header]))
+    if size <= 1 + short_copy {
+      copies.words.extend(@words[header..header + 1 + short_copy])
+      copies.words.truncate(at + size)
+    } else {
+      copies.words.extend(@words[header..header + size])
+    }
+
+    if (at + size) / 64 + 2 > copies.headers.words.size {
+      copies.headers.grow_to(2 * (at + size))
+      copies.references.grow_to(2 * (at + size))
+    }
+
+    copies.headers.add(at)
+    copies.references.add_from(at, size, @references, header)
   }
+}
+
+// Replaces every object by the copies, at the addresses that follow this space's. `new_address`
+// says where the object at an old address is now, and has to leave null alone.
+pub inline fn Space.replace_objects(edit self, copies: Copies, new_address: pure fn(u64) -> u64) {
+  @start = @address_of(@used)
+  @used = copies.words.size
+  @words.truncate(@used)
+  @words.copy_from(copies.words)
+  copies.references.each(0, @used, index => { @words[index] = new_address(@words[index]) })
+
+  @headers.words.clear()
+  @references.words.clear()
+  @make_room()
+  @headers.add_from(0, @used, copies.headers, 0)
+  @references.add_from(0, @used, copies.references, 0)
 }

@@ -1,0 +1,98 @@
+// Finds the objects that can be reached, and works out where each will go.
+//
+// They go in the order of Cheney's algorithm: as the roots reach them, and then breadth first. But
+// their new addresses aren't left in the old objects. There are many more references than objects,
+// and a table of its own is small enough to stay in the cache while they're all updated.
+
+import ./bits { Bits }
+import ./spaces { Copies, Space, word_size }
+
+// Objects in the order that they were first reached. Each is known by the index of its header.
+pub type Reached {
+  headers: List<Size> = [],
+  // It also has `Space.used`, which stands for null, so that null needs no branch.
+  is_reached: Bits,
+  // Whether any address was neither null nor a word's.
+  has_stray: Bool = false,
+}
+
+pub fn Reached.new(space: Space) -> Reached {
+  var is_reached = Bits.new(space.used)
+  is_reached.add(space.used)
+  Reached { is_reached }
+}
+
+// The address may be anything at all, until `are_objects` has said otherwise.
+pub inline fn Reached.add_root(edit self, space: Space, address: u64) {
+  header = space.header_of(address)
+  @has_stray |= (header == space.used) & (address != 0)
+  @add(header)
+}
+
+// Whether an object is new can't be predicted, so this takes no branch on it.
+inline fn Reached.add(edit self, header: Size) {
+  size = @headers.size + Int(@is_reached.add(header))
+  @headers.push(header)
+  @headers.truncate(size)
+}
+
+// Whether every root was null or an object.
+pub fn Reached.are_objects(self, space: Space) -> Bool {
+  var others = 0
+  for i, word in @is_reached.words { others += (word & ~space.headers.words[i]).count_ones() }
+  not @has_stray and others == 1
+}
+
+// Adds all that the objects can reach, and returns copies of them all. The list is also the queue
+// of work, so a long chain of objects needs no stack.
+pub fn Reached.copy_all(edit self, space: Space) -> Copies {
+  var copies = Copies {}, done: Size = 0
+  while done < @headers.size {
+    from = copies.words.size
+    space.copy_objects(@headers[done..], edit copies)
+    done = @headers.size
+    copies.references.each(from, copies.words.size, index => {
+      @add(space.header_of(copies.words[index]))
+    })
+  }
+
+  copies
+}
+
+// Where each object that was reached has moved to.
+pub type Moves {
+  // The first object's old address, and how many words the old space used.
+  first: u64,
+  used: Size,
+  blocks: List<Block>,
+  // These are in the order of the old addresses, and the last is null's.
+  new_addresses: List<u64>,
+}
+
+// Which of 64 words are headers that were reached, and how many of those come before them.
+data Block { is_reached: u64, before: Size }
+
+pub fn Moves.new(space: Space, reached: Reached, copies: Copies) -> Moves {
+  var count: Size = 0, done: Size = 0
+  blocks = reached.is_reached.words.map(is_reached => {
+    Block { is_reached, before: replace(edit count, count + is_reached.count_ones()) }
+  })
+
+  var new_addresses = List.filled(count, u64(0))
+  copies.headers.each(0, copies.words.size, header => {
+    new_addresses[rank(blocks, reached.headers[done])] = space.address_of(space.used + header + 1)
+    done += 1
+  })
+
+  Moves { first: space.address_of(1), used: space.used, blocks, new_addresses }
+}
+
+inline fn rank(blocks: [Block], header: Size) -> Size {
+  block = blocks[header / 64]
+  block.before + (block.is_reached & ((u64(1) << (header % 64)) - 1)).count_ones()
+}
+
+// The address has to be null, or that of an object that was reached.
+pub inline fn Moves.new_address(self, address: u64) -> u64 {
+  @new_addresses[rank(@blocks, Int(min((address -% @first) / word_size, u64(@used))))]
+}
