@@ -4,7 +4,7 @@ pub module
 
 import ./core/frames
 import ./core/heaps
-import ./core/roots
+import ./core/scanning { Scan }
 import ./core/tables
 import ./core/threads
 import ./core/unwinding
@@ -23,7 +23,7 @@ pub type CallProblem = tables.CallProblem
 
 pub type Thread = threads.Thread
 pub type Place = threads.Place
-pub type Root = roots.Root
+pub type Root = scanning.Root
 pub type BadStack = walking.BadStack
 pub type StackProblem = walking.StackProblem
 
@@ -35,7 +35,7 @@ pub type BadReference = heaps.BadReference
 // Returns each root once, thread by thread and from the innermost frame outward. Null references,
 // and pointers derived from them, are left out.
 pub fn find_roots(table: Table, threads: [Thread]) -> List<Root> fails BadStack {
-  walking.find_roots(table, threads).list(threads)
+  Scan.new(table, threads).list(threads)
 }
 
 // Updates the threads for a collector of your own. `move` is called once for each root that
@@ -48,8 +48,8 @@ pub fn update_roots(table: Table, edit threads: [Thread], move: fn(u64) -> u64) 
   }
 
   tested claim if find_roots(table, old threads) returns found {
-    roots.only_roots_differ(old threads, threads, found)
+    scanning.only_roots_differ(old threads, threads, found)
   }
 
-  walking.find_roots(table, threads).update(edit threads, move)
+  Scan.new(table, threads).update_in_order(edit threads, move)
 }

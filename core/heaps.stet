@@ -1,6 +1,6 @@
 // A simulated heap, with a simple copying collector.
 
-import ./roots { Root, Roots }
+import ./scanning { Root, Scan }
 import ./spaces { Space }
 import ./tables { Table }
 import ./threads { Thread }
@@ -106,13 +106,12 @@ pub fn CopyingHeap.collect(edit self, table: Table, edit threads: [Thread])
     every thread in old threads { unwinding.is_known(table, thread.stack) }
   }
 
-  tested claim if walking.find_roots(table, old threads) returns found {
-    roots.only_roots_differ(old threads, threads, found.list(old threads))
+  tested claim if Scan.new(table, old threads) returns found {
+    scanning.only_roots_differ(old threads, threads, found.list(old threads))
   }
 
-  found = walking.find_roots(table, threads)
-  var reached = Reached.new(@space)
-  found.each_base(threads, base => reached.add_root(@space, base))
+  found = Scan.new(table, threads)
+  var reached = Reached.from_roots(@space, threads, found)
   for global in @globals { reached.add_root(@space, global) }
   if not reached.are_objects(@space) { fail @first_bad_reference(found.list(threads)) }
 
@@ -122,7 +121,7 @@ pub fn CopyingHeap.collect(edit self, table: Table, edit threads: [Thread])
   // No address is used twice, so a reference that a description left out is refused when it's next
   // used, and can't lead to some other object.
   @space.replace_objects(copies, address => moves.new_address(address))
-  found.update(edit threads, base => moves.new_address(base))
+  found.update(edit threads, (_, _, base) => moves.new_address(base))
   for edit global in @globals { global = moves.new_address(global) }
 }
 

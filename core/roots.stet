@@ -1,9 +1,6 @@
 // The roots that a walk has found, at about four bytes each, and the step that updates them.
 
-import ./threads { Place, Thread }
-
-// A word that has to follow the object at `base`. For a reference, the word is `base` itself.
-pub data Root { thread: Size, place: Place, base: u64 }
+import ./threads { View }
 
 // In place of a position, this stands for the next root in `Roots.listed`.
 pub const listed = 0xffff_ffff
@@ -59,95 +56,69 @@ pub fn Roots.end_thread(edit self) {
   @ends.push(Ends { positions: @positions.size, listed: @listed.size })
 }
 
-inline fn Roots.of_thread(self, thread: Size) -> ([u32], [Listed]) {
+pub fn Roots.count(self) -> Size { @positions.size }
+
+// The roots of one thread, and how many come before them.
+pub type ThreadRoots { positions: [u32], listed: [Listed], before: Size }
+
+pub inline fn Roots.of_thread(self, thread: Size) -> ThreadRoots {
   (from, to) = (if thread == 0 { Ends {} } else { @ends[thread - 1] }, @ends[thread])
-  (@positions[from.positions..to.positions], @listed[from.listed..to.listed])
+  ThreadRoots {
+    positions: @positions[from.positions..to.positions],
+    listed: @listed[from.listed..to.listed],
+    before: from.positions,
+  }
 }
 
-// Calls `visit` with each root's thread, position and base, in order.
-inline fn Roots.each(self, threads: [Thread], visit: fn(Size, Size, u64)) {
-  var next_listed = 0
-  for index, thread in threads {
-    positions = @of_thread(index).0
-    stack = thread.stack.first_items(listed)
-    for i, position in positions {
-      stack.prefetch(positions[min(i + lookahead, positions.size - 1)])
-      if position < stack.size {
-        visit(index, position, stack[position])
-      } else if position == listed {
-        visit(index, @listed[next_listed].position, thread.word_at(@listed[next_listed].base))
-        next_listed += 1
-      } else {
-        visit(index, position, thread.word_at(position))
-      }
+// Calls `visit` with each root's position and base, in order.
+pub inline fn ThreadRoots.each(self, thread: View, visit: fn(Size, u64)) {
+  var next = 0
+  stack = thread.stack.first_items(listed)
+  for i, position in @positions {
+    if @positions.get(i + lookahead) is some(later) { stack.prefetch(later) }
+    if position < stack.size {
+      visit(position, stack[position])
+    } else if position == listed {
+      visit(@listed[next].position, thread.word_at(@listed[next].base))
+      next += 1
+    } else {
+      visit(position, thread.word_at(position))
     }
   }
 }
 
-pub inline fn Roots.each_base(self, threads: [Thread], visit: fn(u64)) {
-  @each(threads, (_, _, base) => visit(base))
-}
+// `move` is given each root's number and base, and returns where that object is now. It has to
+// return null for null.
+pub inline fn ThreadRoots.update(
+  self,
+  edit stack: [u64],
+  edit registers: [u64],
+  move: fn(Size, u64) -> u64,
+) {
+  // These are read first, since a base is updated before the pointers that are derived from it.
+  bases = @listed.map(root => View { stack, registers }.word_at(root.base))
 
-// Leaves out those whose base is null.
-pub fn Roots.list(self, threads: [Thread]) -> List<Root> {
-  var found = List<Root>()
-  found.reserve_exact(@positions.size)
-  @each(threads, (thread, position, base) => {
-    if base != 0 {
-      found.push(Root { thread, place: threads[thread].place_at(position), base })
-    }
-  })
-
-  found
-}
-
-// `move` is given each root's base unless that's null, and returns where the object is now.
-pub inline fn Roots.update(self, edit threads: [Thread], move: fn(u64) -> u64) {
-  var bases = List<u64>()
-  for index, edit thread in threads {
-    (positions, others) = @of_thread(index)
-
-    // These are read first, since a base is updated before the pointers that are derived from it.
-    bases.clear()
-    for root in others { bases.push(thread.word_at(root.base)) }
-
-    var next = 0
-    for i, position in positions {
-      thread.stack.prefetch(positions[min(i + lookahead, positions.size - 1)])
-      if position == listed {
-        base = bases[next]
-        if base != 0 {
-          follow(edit thread.word_at(others[next].position), base, move(base))
-        }
-
-        next += 1
-      } else {
-        edit word = thread.word_at(position)
-        if word != 0 { word = move(word) }
-      }
+  var next = 0
+  near = min(stack.size, listed)
+  for i, position in @positions {
+    if @positions.get(i + lookahead) is some(later) { stack.prefetch(later) }
+    if position < near {
+      stack[position] = move(@before + i, stack[position])
+    } else if position == listed {
+      (pointer, base) = (@listed[next].position, bases[next])
+      word = follow(View { stack, registers }.word_at(pointer), base, move(@before + i, base))
+      threads.set_word(edit stack, edit registers, pointer, word)
+      next += 1
+    } else {
+      edit register = registers[position - stack.size]
+      register = move(@before + i, register)
     }
   }
 }
 
 // Addresses wrap around, as they do on a processor, so a pointer can be any distance from its base.
-inline fn follow(edit word: u64, base: u64, new_base: u64) {
-  claim word -% new_base == (old word) -% base
+inline fn follow(pointer: u64, base: u64, new_base: u64) -> u64 {
+  claim result -% new_base == pointer -% base
 
-  word +%= new_base -% base
-}
-
-// Whether the threads have kept their sizes, and every word that isn't one of the roots.
-pub spec fn only_roots_differ(before: [Thread], after: [Thread], roots: [Root]) -> Bool {
-  after.size == before.size and every t, thread in before {
-    after[t].stack.size == thread.stack.size
-      and after[t].registers.size == thread.registers.size
-      and (every i, word in thread.stack {
-        after[t].stack[i] == word
-          or any root in roots { root.thread == t and root.place is :stack(n) and n == i }
-      })
-      and every i, word in thread.registers {
-        after[t].registers[i] == word
-          or any root in roots { root.thread == t and root.place is :register(n) and n == i }
-      }
-  }
+  pointer +% (new_base -% base)
 }

@@ -30,11 +30,24 @@ pub inline fn Thread.word(self, place: Place) -> u64 {
   }
 }
 
-// Inside the package, a place is one number, its position. The registers come after the stack.
-internal inline fn Thread.place_at(self, position: Size) -> Place {
+// What a walk sees of a thread. Inside the package a place is one number, its position, in which
+// the registers come after the stack.
+internal data View { stack: [u64], registers: [u64] }
+
+internal inline fn Thread.view(self) -> View { View { stack: @stack, registers: @registers } }
+
+internal inline fn View.place_at(self, position: Size) -> Place {
   if position < @stack.size { :stack(position) } else { :register(u8(position - @stack.size)) }
 }
 
-internal inline fn Thread.word_at(self, position: Size) -> edit u64 {
+internal inline fn View.word_at(self, position: Size) -> u64 {
   if position < @stack.size { @stack[position] } else { @registers[position - @stack.size] }
+}
+
+internal inline fn set_word(edit stack: [u64], edit registers: [u64], position: Size, word: u64) {
+  if position < stack.size {
+    stack[position] = word
+  } else {
+    registers[position - stack.size] = word
+  }
 }

@@ -4,8 +4,14 @@
 // their new addresses aren't left in the old objects. There are many more references than objects,
 // and a table of its own is small enough to stay in the cache while they're all updated.
 
+import parallel
 import ./bits { Bits }
+import ./scanning { Scan }
 import ./spaces { Copies, Space, word_size }
+import ./threads { Thread }
+
+// Each part of the roots needs its own bitmap, and more parts would have more objects in common.
+const max_root_parts = 4
 
 // Objects in the order that they were first reached. Each is known by the index of its header.
 pub type Reached {
@@ -16,10 +22,39 @@ pub type Reached {
   has_stray: Bool = false,
 }
 
-pub fn Reached.new(space: Space) -> Reached {
+fn Reached.new(space: Space) -> Reached {
   var is_reached = Bits.new(space.used)
   is_reached.add(space.used)
   Reached { is_reached }
+}
+
+pub fn Reached.from_roots(space: Space, threads: [Thread], scan: Scan) -> Reached {
+  count = scan.job_count().clamp(1, max_root_parts)
+  var parts = parallel.filled_by(count, part => {
+    var reached = Reached.new(space)
+    for job in part * scan.job_count() / count..(part + 1) * scan.job_count() / count {
+      scan.each_base(threads, job, base => reached.add_root(space, base))
+    }
+
+    reached
+  })
+
+  var all = parts.remove(0)
+  for part in parts { all.add_all(part) }
+  all
+}
+
+fn Reached.add_all(edit self, other: Reached) {
+  var size = @headers.size
+  @headers.extend(other.headers)
+  for header in other.headers {
+    @headers[size] = header
+    size += Int(not @is_reached.has(header))
+  }
+
+  @headers.truncate(size)
+  for i, edit word in @is_reached.words { word |= other.is_reached.words[i] }
+  @has_stray |= other.has_stray
 }
 
 // The address may be anything at all, until `are_objects` has said otherwise.

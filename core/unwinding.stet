@@ -8,7 +8,7 @@
 
 import ./encoding
 import ./tables { Table }
-import ./threads { Thread }
+import ./threads { View }
 
 const lane_count = 32
 pub const usual_segment_words = 2_048
@@ -33,7 +33,7 @@ type Lane { stack: [u64], run: Size = 0, floor: Size = 0, end: Size = 0, entry: 
 
 pub fn Guesses.new(
   table: Table,
-  threads: [Thread],
+  threads: [View],
   segment_words: Size = usual_segment_words,
 ) -> Guesses {
   require segment_words > 0

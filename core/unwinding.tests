@@ -1,5 +1,6 @@
 import ./fixtures { table_of }
 import ./frames { Frame }
+import ./threads { Thread }
 
 const sizes: List<u32> = [0, 1, 2, 5, 300]
 
@@ -16,7 +17,7 @@ fn plain_unwind(table: Table, stack: [u64]) -> List<Size> {
 
 fn compare(threads: [Thread], segment_words: Size) {
   table = table_of(sizes.map(size => Frame { size }))
-  guesses = Guesses.new(table, threads, segment_words)
+  guesses = Guesses.new(table, threads.map(thread => thread.view()), segment_words)
   var frames = List<Size>()
   for index, thread in threads {
     guesses.unwind(table, index, thread.stack, edit frames)

@@ -4,7 +4,7 @@ import ./encoding { Header, header_size, short_registers }
 import ./frames { Frame, Location }
 import ./tables { Table }
 import ./roots { Listed, Roots }
-import ./threads { Thread }
+import ./threads { View }
 import ./unwinding { Guesses }
 
 pub type StackProblem =
@@ -34,22 +34,28 @@ BadStack is Shown {
 // How many frames ahead a description is fetched.
 const lookahead = 24
 
-pub fn find_roots(table: Table, threads: [Thread]) -> Roots fails BadStack {
+// A failure numbers the threads from `first`.
+pub fn walk(table: Table, threads: [View], first: Size) -> Roots fails BadStack {
   tested claim if succeeds {
     every thread in threads { unwinding.is_known(table, thread.stack) }
   }
 
   guesses = Guesses.new(table, threads)
-  var walk = Walk {}, frames = List<Size>()
+  var state = Walk {}, frames = List<Size>()
   for index, thread in threads {
     guesses.unwind(table, index, thread.stack, edit frames)
-    walk.visit_thread(table, thread, frames) catch problem {
-      position = walk.end - 1
-      fail BadStack { thread: index, position, return_address: thread.stack[position], problem }
+    state.visit_thread(table, thread, frames) catch problem {
+      position = state.end - 1
+      fail BadStack {
+        thread: first + index,
+        position,
+        return_address: thread.stack[position],
+        problem,
+      }
     }
   }
 
-  take walk.roots
+  take state.roots
 }
 
 type RegisterSet { bits: [u64; 4] = [0; 4] }
@@ -88,7 +94,7 @@ type Walk {
 }
 
 // `frames` has where each description starts, as far out as the stack could be unwound.
-fn Walk.visit_thread(edit self, table: Table, thread: Thread, frames: [Size]) fails StackProblem {
+fn Walk.visit_thread(edit self, table: Table, thread: View, frames: [Size]) fails StackProblem {
   @end = thread.stack.size
   @described = RegisterSet {}
   register_count = thread.registers.size.clamp(short_registers, 256)
@@ -121,7 +127,7 @@ fn Walk.visit_thread(edit self, table: Table, thread: Thread, frames: [Size]) fa
 }
 
 // Visits `@frame`, which may be any frame at all.
-inline fn Walk.visit_frame(edit self, thread: Thread) fails StackProblem {
+inline fn Walk.visit_frame(edit self, thread: View) fails StackProblem {
   start = @end - 1 - @frame.size
   for i in 0..@frame.references.size {
     location = @frame.references[i]
@@ -152,7 +158,7 @@ inline fn Walk.visit_frame(edit self, thread: Thread) fails StackProblem {
   @end = start
 }
 
-inline fn Walk.position_of(self, thread: Thread, location: Location, start: Size) -> Size
+inline fn Walk.position_of(self, thread: View, location: Location, start: Size) -> Size
     fails StackProblem {
   match location {
     :slot(number) => start + number
@@ -163,7 +169,7 @@ inline fn Walk.position_of(self, thread: Thread, location: Location, start: Size
 
 // A slot belongs to one frame, but a register that no callee saves is seen by several. This notes
 // that one of them ties it to the base at a position, and returns whether an inner one already has.
-inline fn Walk.is_repeat(edit self, thread: Thread, number: u8, base: Size) -> Bool
+inline fn Walk.is_repeat(edit self, thread: View, number: u8, base: Size) -> Bool
     fails StackProblem {
   if not @described.has(number) {
     @described.add(number)
@@ -189,7 +195,7 @@ type Row = [u32; 8]
 simd fn Walk.visit_short_frames(
   edit self,
   descriptions: [u8],
-  thread: Thread,
+  thread: View,
   frames: [Size],
 ) -> Size {
   var low = [u32(0); 8], high = [u32(0); 8]

@@ -1,10 +1,10 @@
 import ./fixtures { table_of, thread_of }
 import ./frames { Derived, Saved }
-import ./roots { Root }
-import ./threads { Place }
+import ./scanning { Root, Scan }
+import ./threads { Place, Thread }
 
 fn roots_of(table: Table, threads: [Thread]) -> List<Root> {
-  find_roots(table, threads).list(threads)
+  Scan.new(table, threads).list(threads)
 }
 
 fn found(table: Table, thread: Thread) -> List<(Place, u64)> {
@@ -69,7 +69,7 @@ test "one thread's saved registers aren't carried into the next" {
 
 test "an unknown return address is reported with its place" {
   threads = [thread_of([], [[5]]), Thread { stack: [5, 0xbad, 5, 1] }]
-  _ = find_roots(table_of([Frame { size: 1 }]), threads) catch problem {
+  _ = Scan.new(table_of([Frame { size: 1 }]), threads) catch problem {
     expect "{problem}" == "return address 0xbad, at word 1 of thread 1, isn't in the table"
     return
   }
