@@ -58,6 +58,11 @@ pub fn Roots.end_thread(edit self) {
 
 pub fn Roots.count(self) -> Size { @positions.size }
 
+pub fn Roots.has(self, position: Size) -> Bool {
+  (position < listed and @positions.has(u32(position)))
+    or @listed.any(root => root.position == position)
+}
+
 // The roots of one thread, and how many come before them.
 pub type ThreadRoots { positions: [u32], listed: [Listed], before: Size }
 

@@ -2,10 +2,11 @@
 
 import parallel
 import ./roots { Roots }
+import ./sections { Section }
 import ./tables { Table }
-import ./threads { Place, Thread }
+import ./threads { Place, Thread, View }
 import ./unwinding
-import ./walking { BadStack }
+import ./walking { BadStack, Walk }
 
 // A word that has to follow the object at `base`. For a reference, the word is `base` itself.
 pub data Root { thread: Size, place: Place, base: u64 }
@@ -14,8 +15,12 @@ pub data Root { thread: Size, place: Place, base: u64 }
 const wanted_jobs = 16
 const usual_least_job_words = 16_384
 
-// The roots of the threads in `first..end`.
-type Job { first: Size, end: Size, roots: Roots }
+// The roots of the threads in `first..end`, or of one section of the thread `first`.
+type Job { first: Size, end: Size, section: Section? = none, roots: Roots = Roots.new() }
+
+inline fn Job.view(self, thread: Thread) -> View {
+  if @section is some(section) { section.view(thread) } else { thread.view() }
+}
 
 // The jobs are in the order of their roots.
 pub type Scan { jobs: List<Job> }
@@ -29,23 +34,70 @@ pub fn Scan.new(
     every thread in threads { unwinding.is_known(table, thread.stack) }
   }
 
-  job_words = max(threads.sum(cost) / wanted_jobs, least_job_words)
-  var bounds: List<Size> = [0], words = 0
-  for index, thread in threads {
-    words += cost(thread)
-    if words >= job_words or index == threads.size - 1 {
-      bounds.push(index + 1)
-      words = 0
+  planned = plan(table, threads, max(threads.sum(cost) / wanted_jobs, least_job_words))
+  var walks = parallel.map(planned, job => job.try_walk(table, threads))
+  var jobs = List<Job>(), done: Size = 0
+  for group in planned.chunks_by(job => job.first) {
+    var found = List<Walk>()
+    for edit walk in walks[done..done + group.size] {
+      if walk.take() is some(whole) { found.push(whole) }
+    }
+
+    done += group.size
+    if joined(threads, group, found) is some(finished) {
+      jobs.append(finished)
+    } else {
+      // A walk from the top either succeeds where the sections couldn't, or finds the first fault.
+      job = Job { first: group[0].first, end: group[0].end }
+      jobs.push(Job { ..job, roots: job.walk(table, threads).into_roots() })
     }
   }
 
-  jobs = parallel.filled_by(bounds.size - 1, job => {
-    (first, end) = (bounds[job], bounds[job + 1])
-    views = threads[first..end].map(thread => thread.view())
-    Job { first, end, roots: walking.walk(table, views, first) }
-  })
-
   Scan { jobs }
+}
+
+fn plan(table: Table, threads: [Thread], job_words: Size) -> List<Job> {
+  var jobs = List<Job>(), words = job_words
+  for index, thread in threads {
+    if thread.stack.size >= 2 * job_words {
+      for section in sections.cut(table, thread.stack, thread.stack.size / job_words) {
+        jobs.push(Job { first: index, end: index + 1, section })
+      }
+
+      words = job_words
+    } else if words >= job_words {
+      jobs.push(Job { first: index, end: index + 1 })
+      words = cost(thread)
+    } else {
+      jobs[jobs.size - 1].end += 1
+      words += cost(thread)
+    }
+  }
+
+  jobs
+}
+
+fn Job.walk(self, table: Table, threads: [Thread]) -> Walk fails BadStack {
+  walking.walk(table, threads[@first..@end].map(thread => thread.view()), @first)
+}
+
+fn Job.try_walk(self, table: Table, threads: [Thread]) -> Walk? {
+  if @section is some(section) { return section.walk(table, threads[@first]) }
+  @walk(table, threads) catch _ { none }
+}
+
+// Gives the jobs that start at one thread their roots, if all were walked and they fit together.
+fn joined(threads: [Thread], group: [Job], take walks: List<Walk>) -> List<Job>? {
+  if walks.size < group.size { return none }
+
+  Job { first, end, .. } = group[0]
+  var parts = group.filter_map(job => job.section), jobs = List<Job>()
+  if not sections.join(threads[first], edit parts, walks) { return none }
+  for i, walk in take walks {
+    jobs.push(Job { first, end, section: parts.get(i), roots: walk.into_roots() })
+  }
+
+  jobs
 }
 
 // Starting on a thread takes about as long as walking this many words.
@@ -55,9 +107,9 @@ pub fn Scan.job_count(self) -> Size { @jobs.size }
 
 // Calls `visit` with the base of each of a job's roots, in order, including those that are null.
 pub inline fn Scan.each_base(self, threads: [Thread], job: Size, visit: fn(u64)) {
-  Job { first, end, roots } = @jobs[job]
+  Job { first, end, roots, .. } = @jobs[job]
   for index in first..end {
-    roots.of_thread(index - first).each(threads[index].view(), (_, base) => visit(base))
+    roots.of_thread(index - first).each(@jobs[job].view(threads[index]), (_, base) => visit(base))
   }
 }
 
@@ -67,10 +119,16 @@ pub fn Scan.list(self, threads: [Thread]) -> List<Root> {
   found.reserve_exact(@jobs.sum(job => job.roots.count()))
   for job in @jobs {
     for index in job.first..job.end {
-      view = threads[index].view()
-      job.roots.of_thread(index - job.first).each(view, (position, base) => {
+      thread = threads[index]
+      job.roots.of_thread(index - job.first).each(job.view(thread), (position, base) => {
+        at = if job.section is some(section) {
+          section.position_in_thread(position)
+        } else {
+          position
+        }
+
         if base != 0 {
-          found.push(Root { thread: index, place: view.place_at(position), base })
+          found.push(Root { thread: index, place: thread.view().place_at(at), base })
         }
       })
     }
@@ -82,14 +140,40 @@ pub fn Scan.list(self, threads: [Thread]) -> List<Root> {
 // `move` is given a root's job, its number in that job and its base, and returns where that object
 // is now. It has to return null for null.
 pub inline fn Scan.update(self, edit threads: [Thread], move: pure fn(Size, Size, u64) -> u64) {
-  var bounds = @jobs.map(job => Int(job.first))
+  groups = @jobs.chunks_by(job => job.first)
+  var bounds = groups.map(group => Int(group[0].first))
   bounds.push(threads.size)
-  parallel.parts(edit threads, bounds, (job, edit part) => {
+  parallel.parts(edit threads, bounds, (number, edit part) => {
+    group = groups[number]
+    job = @jobs.partition_point(other => other.first < group[0].first)
+    if group[0].section is not none {
+      update_sections(group, edit part[0], (i, root, base) => move(job + i, root, base))
+      return
+    }
+
     for index, edit thread in part {
-      found = @jobs[job].roots.of_thread(index)
+      found = group[0].roots.of_thread(index)
       found.update(edit thread.stack, edit thread.registers, (root, base) => move(job, root, base))
     }
   })
+}
+
+inline fn update_sections(jobs: [Job], edit thread: Thread, move: pure fn(Size, Size, u64) -> u64) {
+  // The parts of a list are counted from its start, and sections from the top of their stack.
+  parts = jobs.filter_map(job => job.section)
+  var bounds = parts.reversed().map(section => Int(section.bottom))
+  bounds.push(thread.stack.size)
+  updated = parallel.map_parts(edit thread.stack, bounds, (number, edit stack) => {
+    i = jobs.size - 1 - number
+    var registers = copy parts[i].registers
+    jobs[i].roots.of_thread(0)
+      .update(edit stack, edit registers, (root, base) => move(i, root, base))
+    registers
+  })
+
+  for i, section in parts {
+    section.store_registers(edit thread, updated[jobs.size - 1 - i])
+  }
 }
 
 // Calls `move` on this core, for each base that isn't null, in order.

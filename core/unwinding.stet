@@ -173,6 +173,28 @@ inline fn step(table: Table, stack: [u64], edit frames: List<Size>) -> Size? {
   start
 }
 
+// Guesses a place a little below `near`, and above `floor`, where one frame ends and another
+// starts.
+pub fn guess_cut(table: Table, stack: [u64], floor: Size, near: Size) -> Size? {
+  var frames = List<Size>()
+  for first in reverse max(floor, near - usual_segment_words)..near {
+    if not table.index.may_have(stack[first]) { continue }
+
+    // A chain that starts from a plain number soon breaks off, or else joins the true one.
+    var end = first + 1
+    frames.clear()
+    while end > floor
+        and frames.size < 8
+        and step(table, stack[..end], edit frames) is some(start) {
+      end = start
+    }
+
+    if end > floor and frames.size == 8 { return end }
+  }
+
+  none
+}
+
 // Whether a stack is made of whole frames, each with a return address that's in the table.
 pub spec fn is_known(table: Table, stack: [u64]) -> Bool {
   return_address = stack.last() else return true

@@ -35,7 +35,7 @@ BadStack is Shown {
 const lookahead = 24
 
 // A failure numbers the threads from `first`.
-pub fn walk(table: Table, threads: [View], first: Size) -> Roots fails BadStack {
+pub fn walk(table: Table, threads: [View], first: Size) -> Walk fails BadStack {
   tested claim if succeeds {
     every thread in threads { unwinding.is_known(table, thread.stack) }
   }
@@ -55,7 +55,7 @@ pub fn walk(table: Table, threads: [View], first: Size) -> Roots fails BadStack 
     }
   }
 
-  take state.roots
+  state
 }
 
 type RegisterSet { bits: [u64; 4] = [0; 4] }
@@ -78,8 +78,8 @@ inline fn RegisterSet.set_short_ones(edit self, registers: u16) {
   @bits[0] = (@bits[0] & ~u64(0xffff)) | registers
 }
 
-type Walk {
-  roots: Roots = Roots.new(),
+pub type Walk {
+  pub readonly roots: Roots = Roots.new(),
   // Where the next frame to visit ends.
   end: Size = 0,
   // For each register, the position where that frame finds it: in the nearest callee that saved it,
@@ -89,8 +89,17 @@ type Walk {
   described: RegisterSet = RegisterSet {},
   // The last derived pointer that was seen in each register. It's still there if its position is.
   derived: List<Listed> = [],
+  // Whether two frames' bases had to be compared, for which a register itself had to be read.
+  pub readonly has_read_register: Bool = false,
   // This is only kept for its memory.
   frame: Frame = Frame { size: 0 },
+}
+
+pub fn Walk.into_roots(take self) -> Roots { take @roots }
+
+// Where a caller of the last frame would find a register, and whether that value is described.
+pub fn Walk.register(self, number: u8) -> (Size, Bool) {
+  (@positions[number], @described.has(number))
 }
 
 // `frames` has where each description starts, as far out as the stack could be unwound.
@@ -178,10 +187,10 @@ inline fn Walk.is_repeat(edit self, thread: View, number: u8, base: Size) -> Boo
 
   position = @positions[number]
   earlier = if @derived[number].position == position { @derived[number].base } else { position }
-  if earlier != base and thread.word_at(earlier) != thread.word_at(base) {
-    fail :conflicting_register(number)
-  }
+  if earlier == base { return true }
 
+  @has_read_register |= max(earlier, base) >= thread.stack.size
+  if thread.word_at(earlier) != thread.word_at(base) { fail :conflicting_register(number) }
   true
 }
 
