@@ -115,12 +115,12 @@ pub fn CopyingHeap.collect(edit self, table: Table, edit threads: [Thread])
   for global in @globals { reached.add_root(@space, global) }
   if not reached.are_objects(@space) { fail @first_bad_reference(found.list(threads)) }
 
-  copies = reached.copy_all(@space)
-  moves = Moves.new(@space, reached, copies)
+  pieces = reached.copy_all(@space)
+  moves = Moves.new(@space, reached, pieces)
 
   // No address is used twice, so a reference that a description left out is refused when it's next
   // used, and can't lead to some other object.
-  @space.replace_objects(copies, address => moves.new_address(address))
+  @space.replace_objects(pieces, address => moves.new_address(address))
   found.update(edit threads, (_, _, base) => moves.new_address(base))
   for edit global in @globals { global = moves.new_address(global) }
 }

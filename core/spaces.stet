@@ -3,6 +3,7 @@
 // An object is a header word, which counts its fields, and then the fields. Its address is that of
 // the word after its header.
 
+import parallel
 import ./bits { Bits }
 
 pub const word_size = 8
@@ -98,16 +99,27 @@ pub fn Space.copy_objects(self, headers: [Size], edit copies: Copies) {
 
 // Replaces every object by the copies, at the addresses that follow this space's. `new_address`
 // says where the object at an old address is now, and has to leave null alone.
-pub inline fn Space.replace_objects(edit self, copies: Copies, new_address: pure fn(u64) -> u64) {
+pub inline fn Space.replace_objects(edit self, pieces: [Copies], new_address: pure fn(u64) -> u64) {
+  var bounds: List<Int> = [0]
+  for i, piece in pieces { bounds.push(bounds[i] + piece.words.size) }
+
   @start = @address_of(@used)
-  @used = copies.words.size
+  @used = bounds[pieces.size]
   @words.truncate(@used)
-  @words.copy_from(copies.words)
-  copies.references.each(0, @used, index => { @words[index] = new_address(@words[index]) })
+  parallel.parts(edit @words, bounds, (i, edit words) => {
+    // Each block is still in the cache when its references are updated.
+    for from in 0..words.size by 512 {
+      to = min(from + 512, words.size)
+      words[from..to].copy_from(pieces[i].words[from..to])
+      pieces[i].references.each(from, to, index => { words[index] = new_address(words[index]) })
+    }
+  })
 
   @headers.words.clear()
   @references.words.clear()
   @make_room()
-  @headers.add_from(0, @used, copies.headers, 0)
-  @references.add_from(0, @used, copies.references, 0)
+  for i, piece in pieces {
+    @headers.add_from(bounds[i], piece.words.size, piece.headers, 0)
+    @references.add_from(bounds[i], piece.words.size, piece.references, 0)
+  }
 }

@@ -13,6 +13,9 @@ import ./threads { Thread }
 // Each part of the roots needs its own bitmap, and more parts would have more objects in common.
 const max_root_parts = 4
 
+// How many objects one core copies at a time.
+const usual_piece_objects = 2_048
+
 // Objects in the order that they were first reached. Each is known by the index of its header.
 pub type Reached {
   headers: List<Size> = [],
@@ -64,11 +67,15 @@ pub inline fn Reached.add_root(edit self, space: Space, address: u64) {
   @add(header)
 }
 
-// Whether an object is new can't be predicted, so this takes no branch on it.
 inline fn Reached.add(edit self, header: Size) {
-  size = @headers.size + Int(@is_reached.add(header))
-  @headers.push(header)
-  @headers.truncate(size)
+  push_if(edit @headers, header, @is_reached.add(header))
+}
+
+// Whether an object is new can't be predicted, so this takes no branch on it.
+inline fn push_if(edit headers: List<Size>, header: Size, is_new: Bool) {
+  size = headers.size + Int(is_new)
+  headers.push(header)
+  headers.truncate(size)
 }
 
 // Whether every root was null or an object.
@@ -78,20 +85,54 @@ pub fn Reached.are_objects(self, space: Space) -> Bool {
   not @has_stray and others == 1
 }
 
-// Adds all that the objects can reach, and returns copies of them all. The list is also the queue
-// of work, so a long chain of objects needs no stack.
-pub fn Reached.copy_all(edit self, space: Space) -> Copies {
-  var copies = Copies {}, done: Size = 0
+// Adds all that the objects can reach, and returns copies of them all, in pieces. The list is also
+// the queue of work, so a long chain of objects needs no stack.
+pub fn Reached.copy_all(
+  edit self,
+  space: Space,
+  piece_objects: Size = usual_piece_objects,
+) -> List<Copies> {
+  var pieces = List<Copies>(), done: Size = 0
   while done < @headers.size {
-    from = copies.words.size
-    space.copy_objects(@headers[done..], edit copies)
+    var piece = Copies {}
+    while 0 < @headers.size - done < 2 * piece_objects {
+      from = piece.words.size
+      space.copy_objects(@headers[done..], edit piece)
+      done = @headers.size
+      piece.references.each(
+        from,
+        piece.words.size,
+        index => @add(space.header_of(piece.words[index])),
+      )
+    }
+
+    pieces.push(piece)
+    if done == @headers.size { break }
+
+    copied = parallel.map(
+      @headers[done..].chunks(piece_objects).list(),
+      headers => @copy_piece(space, headers),
+    )
     done = @headers.size
-    copies.references.each(from, copies.words.size, index => {
-      @add(space.header_of(copies.words[index]))
-    })
+    for (copies, others) in take copied {
+      pieces.push(copies)
+      for header in others { @add(header) }
+    }
   }
 
-  copies
+  pieces
+}
+
+// Returns copies of some objects, and those that they refer to which haven't been reached yet.
+fn Reached.copy_piece(self, space: Space, headers: [Size]) -> (Copies, List<Size>) {
+  var piece = Copies {}, others = List<Size>()
+  space.copy_objects(headers, edit piece)
+  piece.references.each(0, piece.words.size, index => {
+    header = space.header_of(piece.words[index])
+    push_if(edit others, header, not @is_reached.has(header))
+  })
+
+  (piece, others)
 }
 
 // Where each object that was reached has moved to.
@@ -107,17 +148,21 @@ pub type Moves {
 // Which of 64 words are headers that were reached, and how many of those come before them.
 data Block { is_reached: u64, before: Size }
 
-pub fn Moves.new(space: Space, reached: Reached, copies: Copies) -> Moves {
+pub fn Moves.new(space: Space, reached: Reached, pieces: [Copies]) -> Moves {
   var count: Size = 0, done: Size = 0
   blocks = reached.is_reached.words.map(is_reached => {
     Block { is_reached, before: replace(edit count, count + is_reached.count_ones()) }
   })
 
-  var new_addresses = List.filled(count, u64(0))
-  copies.headers.each(0, copies.words.size, header => {
-    new_addresses[rank(blocks, reached.headers[done])] = space.address_of(space.used + header + 1)
-    done += 1
-  })
+  var new_addresses = List.filled(count, u64(0)), start = space.used + 1
+  for piece in pieces {
+    piece.headers.each(0, piece.words.size, header => {
+      new_addresses[rank(blocks, reached.headers[done])] = space.address_of(start + header)
+      done += 1
+    })
+
+    start += piece.words.size
+  }
 
   Moves { first: space.address_of(1), used: space.used, blocks, new_addresses }
 }
