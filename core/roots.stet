@@ -25,6 +25,13 @@ data Ends { positions: Size = 0, listed: Size = 0 }
 
 pub fn Roots.new() -> Roots { Roots {} }
 
+// Has room for the roots that stacks of this size usually have.
+pub fn Roots.with_room(stack_words: Int) -> Roots {
+  var roots = Roots {}
+  roots.positions.reserve(stack_words * 3 / 8 + 32)
+  roots
+}
+
 pub inline fn Roots.add_reference(edit self, position: Size) {
   if position < listed {
     @positions.push(u32(position))

@@ -105,6 +105,10 @@ fn cost(thread: Thread) -> Int { thread.stack.size + 16 }
 
 pub fn Scan.job_count(self) -> Size { @jobs.size }
 
+pub fn Scan.root_count(self, first_job: Size, end_job: Size) -> Int {
+  @jobs[first_job..end_job].sum(job => job.roots.count())
+}
+
 // Calls `visit` with the base of each of a job's roots, in order, including those that are null.
 pub inline fn Scan.each_base(self, threads: [Thread], job: Size, visit: fn(u64)) {
   Job { first, end, roots, .. } = @jobs[job]
@@ -116,7 +120,7 @@ pub inline fn Scan.each_base(self, threads: [Thread], job: Size, visit: fn(u64))
 // Leaves out the roots whose base is null.
 pub fn Scan.list(self, threads: [Thread]) -> List<Root> {
   var found = List<Root>()
-  found.reserve_exact(@jobs.sum(job => job.roots.count()))
+  found.reserve_exact(@root_count(0, @jobs.size))
   for job in @jobs {
     for index in job.first..job.end {
       thread = threads[index]

@@ -68,28 +68,20 @@ fn Space.make_room(edit self) {
 // Objects that have been copied out of a space. Their references still lead back to it.
 pub data Copies { words: List<u64> = [], headers: Bits = Bits {}, references: Bits = Bits {} }
 
-// How many objects ahead one is fetched.
-const lookahead = 16
-
 // Copies the objects with these headers to the end of `copies`.
 pub fn Space.copy_objects(self, headers: [Size], edit copies: Copies) {
-  for i, header in headers {
-    if headers.get(i + lookahead) is some(later) {
-      @words.prefetch(later)
-      @words.prefetch(later + short_copy)
-    }
-
+  // This short loop also fetches the objects, many at a time.
+  total = headers.sum(header => 1 + Int(@words[header]))
+  copies.words.reserve(total + short_copy)
+  copies.headers.grow_to(copies.words.size + total)
+  copies.references.grow_to(copies.words.size + total)
+  for header in headers {
     (at, size) = (copies.words.size, 1 + Int(@words[header]))
     if size <= 1 + short_copy {
       copies.words.extend(@words[header..header + 1 + short_copy])
       copies.words.truncate(at + size)
     } else {
       copies.words.extend(@words[header..header + size])
-    }
-
-    if (at + size) / 64 + 2 > copies.headers.words.size {
-      copies.headers.grow_to(2 * (at + size))
-      copies.references.grow_to(2 * (at + size))
     }
 
     copies.headers.add(at)

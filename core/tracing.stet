@@ -35,7 +35,9 @@ pub fn Reached.from_roots(space: Space, threads: [Thread], scan: Scan) -> Reache
   count = scan.job_count().clamp(1, max_root_parts)
   var parts = parallel.filled_by(count, part => {
     var reached = Reached.new(space)
-    for job in part * scan.job_count() / count..(part + 1) * scan.job_count() / count {
+    (first, end) = (part * scan.job_count() / count, (part + 1) * scan.job_count() / count)
+    reached.headers.reserve(min(scan.root_count(first, end), space.used) + 1)
+    for job in first..end {
       scan.each_base(threads, job, base => reached.add_root(space, base))
     }
 
@@ -48,14 +50,7 @@ pub fn Reached.from_roots(space: Space, threads: [Thread], scan: Scan) -> Reache
 }
 
 fn Reached.add_all(edit self, other: Reached) {
-  var size = @headers.size
-  @headers.extend(other.headers)
-  for header in other.headers {
-    @headers[size] = header
-    size += Int(not @is_reached.has(header))
-  }
-
-  @headers.truncate(size)
+  for header in other.headers { push_if(edit @headers, header, not @is_reached.has(header)) }
   for i, edit word in @is_reached.words { word |= other.is_reached.words[i] }
   @has_stray |= other.has_stray
 }

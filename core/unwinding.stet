@@ -11,7 +11,7 @@ import ./tables { Table }
 import ./threads { View }
 
 const lane_count = 32
-pub const usual_segment_words = 2_048
+pub const usual_segment_words = 1_024
 
 // The frames that one lane found in a row. They cover `stack[bottom..top]`.
 type Run { top: Size, bottom: Size, first: Size, count: Size }
@@ -39,7 +39,11 @@ pub fn Guesses.new(
   require segment_words > 0
 
   var guesses = Guesses {}
-  if threads.sum(thread => thread.stack.size) <= segment_words { return guesses }
+  words = threads.sum(thread => thread.stack.size)
+  if words <= segment_words { return guesses }
+
+  // This is only a guess. A list that grows leaves smaller blocks behind on every core.
+  guesses.found.reserve(words / 12)
 
   var segments = List<Segment>()
   for thread in threads {

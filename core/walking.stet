@@ -41,7 +41,8 @@ pub fn walk(table: Table, threads: [View], first: Size) -> Walk fails BadStack {
   }
 
   guesses = Guesses.new(table, threads)
-  var state = Walk {}, frames = List<Size>()
+  var state = Walk { roots: Roots.with_room(threads.sum(thread => thread.stack.size)) }
+  var frames = List<Size>()
   for index, thread in threads {
     guesses.unwind(table, index, thread.stack, edit frames)
     state.visit_thread(table, thread, frames) catch problem {
@@ -79,7 +80,7 @@ inline fn RegisterSet.set_short_ones(edit self, registers: u16) {
 }
 
 pub type Walk {
-  pub readonly roots: Roots = Roots.new(),
+  pub readonly roots: Roots,
   // Where the next frame to visit ends.
   end: Size = 0,
   // For each register, the position where that frame finds it: in the nearest callee that saved it,
