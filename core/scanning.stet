@@ -34,7 +34,12 @@ pub fn Scan.new(
     every thread in threads { unwinding.is_known(table, thread.stack) }
   }
 
-  planned = plan(table, threads, max(threads.sum(cost) / wanted_jobs, least_job_words))
+  total = threads.sum(cost)
+  if total < 2 * least_job_words {
+    return Scan { jobs: [Job.of(table, threads, 0, threads.size)] }
+  }
+
+  planned = plan(table, threads, max(total / wanted_jobs, least_job_words))
   var walks = parallel.map(planned, job => job.try_walk(table, threads))
   var jobs = List<Job>(), done: Size = 0
   for group in planned.chunks_by(job => job.first) {
@@ -48,8 +53,7 @@ pub fn Scan.new(
       jobs.append(finished)
     } else {
       // A walk from the top either succeeds where the sections couldn't, or finds the first fault.
-      job = Job { first: group[0].first, end: group[0].end }
-      jobs.push(Job { ..job, roots: job.walk(table, threads).into_roots() })
+      jobs.push(Job.of(table, threads, group[0].first, group[0].end))
     }
   }
 
@@ -77,6 +81,11 @@ fn plan(table: Table, threads: [Thread], job_words: Size) -> List<Job> {
   jobs
 }
 
+// Walks whole threads, on this core.
+fn Job.of(table: Table, threads: [Thread], first: Size, end: Size) -> Job fails BadStack {
+  Job { first, end, roots: Job { first, end }.walk(table, threads).into_roots() }
+}
+
 fn Job.walk(self, table: Table, threads: [Thread]) -> Walk fails BadStack {
   walking.walk(table, threads[@first..@end].map(thread => thread.view()), @first)
 }
@@ -92,7 +101,7 @@ fn joined(threads: [Thread], group: [Job], take walks: List<Walk>) -> List<Job>?
 
   Job { first, end, .. } = group[0]
   var parts = group.filter_map(job => job.section), jobs = List<Job>()
-  if not sections.join(threads[first], edit parts, walks) { return none }
+  if not parts.is_empty() and not sections.join(threads[first], edit parts, walks) { return none }
   for i, walk in take walks {
     jobs.push(Job { first, end, section: parts.get(i), roots: walk.into_roots() })
   }
@@ -102,6 +111,9 @@ fn joined(threads: [Thread], group: [Job], take walks: List<Walk>) -> List<Job>?
 
 // Starting on a thread takes about as long as walking this many words.
 fn cost(thread: Thread) -> Int { thread.stack.size + 16 }
+
+// One job is quicker without a parallel loop.
+inline fn Scan.is_small(self) -> Bool { @jobs.size == 1 and @jobs[0].section is none }
 
 pub fn Scan.job_count(self) -> Size { @jobs.size }
 
@@ -144,6 +156,11 @@ pub fn Scan.list(self, threads: [Thread]) -> List<Root> {
 // `move` is given a root's job, its number in that job and its base, and returns where that object
 // is now. It has to return null for null.
 pub inline fn Scan.update(self, edit threads: [Thread], move: pure fn(Size, Size, u64) -> u64) {
+  if @is_small() {
+    update_threads(@jobs[0].roots, edit threads, (root, base) => move(0, root, base))
+    return
+  }
+
   groups = @jobs.chunks_by(job => job.first)
   var bounds = groups.map(group => Int(group[0].first))
   bounds.push(threads.size)
@@ -152,14 +169,16 @@ pub inline fn Scan.update(self, edit threads: [Thread], move: pure fn(Size, Size
     job = @jobs.partition_point(other => other.first < group[0].first)
     if group[0].section is not none {
       update_sections(group, edit part[0], (i, root, base) => move(job + i, root, base))
-      return
-    }
-
-    for index, edit thread in part {
-      found = group[0].roots.of_thread(index)
-      found.update(edit thread.stack, edit thread.registers, (root, base) => move(job, root, base))
+    } else {
+      update_threads(group[0].roots, edit part, (root, base) => move(job, root, base))
     }
   })
+}
+
+inline fn update_threads(found: Roots, edit threads: [Thread], move: fn(Size, u64) -> u64) {
+  for index, edit thread in threads {
+    found.of_thread(index).update(edit thread.stack, edit thread.registers, move)
+  }
 }
 
 inline fn update_sections(jobs: [Job], edit thread: Thread, move: pure fn(Size, Size, u64) -> u64) {
@@ -182,6 +201,16 @@ inline fn update_sections(jobs: [Job], edit thread: Thread, move: pure fn(Size, 
 
 // Calls `move` on this core, for each base that isn't null, in order.
 pub inline fn Scan.update_in_order(self, edit threads: [Thread], move: fn(u64) -> u64) {
+  if @is_small() {
+    update_threads(@jobs[0].roots, edit threads, (_, base) => if base == 0 {
+      0
+    } else {
+      move(base)
+    })
+
+    return
+  }
+
   // A collector mostly waits for its objects. With the stacks read before and written after, this
   // loop is short enough for the processor to wait for several at once.
   var bases = @bases(threads)

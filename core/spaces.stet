@@ -98,14 +98,15 @@ pub inline fn Space.replace_objects(edit self, pieces: [Copies], new_address: pu
   @start = @address_of(@used)
   @used = bounds[pieces.size]
   @words.truncate(@used)
-  parallel.parts(edit @words, bounds, (i, edit words) => {
-    // Each block is still in the cache when its references are updated.
-    for from in 0..words.size by 512 {
-      to = min(from + 512, words.size)
-      words[from..to].copy_from(pieces[i].words[from..to])
-      pieces[i].references.each(from, to, index => { words[index] = new_address(words[index]) })
-    }
-  })
+  if pieces.size == 1 {
+    pieces[0].move_to(edit @words, new_address)
+  } else {
+    parallel.parts(
+      edit @words,
+      bounds,
+      (i, edit words) => pieces[i].move_to(edit words, new_address),
+    )
+  }
 
   @headers.words.clear()
   @references.words.clear()
@@ -113,5 +114,14 @@ pub inline fn Space.replace_objects(edit self, pieces: [Copies], new_address: pu
   for i, piece in pieces {
     @headers.add_from(bounds[i], piece.words.size, piece.headers, 0)
     @references.add_from(bounds[i], piece.words.size, piece.references, 0)
+  }
+}
+
+inline fn Copies.move_to(self, edit words: [u64], new_address: fn(u64) -> u64) {
+  // Each block is still in the cache when its references are updated.
+  for from in 0..words.size by 512 {
+    to = min(from + 512, words.size)
+    words[from..to].copy_from(@words[from..to])
+    @references.each(from, to, index => { words[index] = new_address(words[index]) })
   }
 }

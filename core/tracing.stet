@@ -32,21 +32,33 @@ fn Reached.new(space: Space) -> Reached {
 }
 
 pub fn Reached.from_roots(space: Space, threads: [Thread], scan: Scan) -> Reached {
-  count = scan.job_count().clamp(1, max_root_parts)
-  var parts = parallel.filled_by(count, part => {
-    var reached = Reached.new(space)
-    (first, end) = (part * scan.job_count() / count, (part + 1) * scan.job_count() / count)
-    reached.headers.reserve(min(scan.root_count(first, end), space.used) + 1)
-    for job in first..end {
-      scan.each_base(threads, job, base => reached.add_root(space, base))
-    }
+  jobs = scan.job_count()
+  if jobs <= 1 { return Reached.from_jobs(space, threads, scan, 0, jobs) }
 
-    reached
+  count = min(jobs, max_root_parts)
+  var parts = parallel.filled_by(count, part => {
+    Reached.from_jobs(space, threads, scan, part * jobs / count, (part + 1) * jobs / count)
   })
 
   var all = parts.remove(0)
   for part in parts { all.add_all(part) }
   all
+}
+
+fn Reached.from_jobs(
+  space: Space,
+  threads: [Thread],
+  scan: Scan,
+  first: Size,
+  end: Size,
+) -> Reached {
+  var reached = Reached.new(space)
+  reached.headers.reserve(min(scan.root_count(first, end), space.used) + 1)
+  for job in first..end {
+    scan.each_base(threads, job, base => reached.add_root(space, base))
+  }
+
+  reached
 }
 
 fn Reached.add_all(edit self, other: Reached) {

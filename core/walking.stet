@@ -108,11 +108,11 @@ fn Walk.visit_thread(edit self, table: Table, thread: View, frames: [Size]) fail
   @end = thread.stack.size
   @described = RegisterSet {}
   register_count = thread.registers.size.clamp(short_registers, 256)
-  @positions.clear()
-  @derived.clear()
-  for position in thread.stack.size..thread.stack.size + register_count {
-    @positions.push(position)
-    @derived.push(Listed { position, base: position })
+  @positions.grow_to(register_count, 0)
+  @derived.grow_to(register_count, Listed { position: 0, base: 0 })
+  for number in 0..register_count {
+    position = thread.stack.size + number
+    (@positions[number], @derived[number]) = (position, Listed { position, base: position })
   }
 
   has_short_positions = thread.stack.size + short_registers <= roots.listed
