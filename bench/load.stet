@@ -264,11 +264,12 @@ fn make_garbage<M: Memory>(edit memory: M, shape: Shape, edit rng: Rng) {
   for i in 0..shape.objects {
     (references, numbers) = any_counts(shape, edit rng)
     object = memory.new_object(references, numbers)
-    for field in 0..references + numbers {
+    for field in 0..references {
       target = if field == 0 { previous } else { memory.global((i + field) % global_count) }
-      memory.write(object + 8 * u64(field), if field < references { target } else { u64(i) })
+      memory.write(object + 8 * u64(field), target)
     }
 
+    for field in references..references + numbers { memory.write(object + 8 * u64(field), u64(i)) }
     previous = object
   }
 }

@@ -87,7 +87,7 @@ pub inline fn CopyingHeap.store(edit self, address: u64, word: u64) fails BadAcc
   claim if fails { identical(self, old self) }
 
   index = @space.find_field(address) else fail :not_a_field(address)
-  if @space.references.has(index) & (word != 0) & (not @has_object(word)) {
+  if @space.references.has(index) and word != 0 and not @has_object(word) {
     fail :not_an_object(word)
   }
 
