@@ -42,7 +42,7 @@ pub fn find_roots(table: Table, threads: [Thread]) -> List<Root> fails BadStack 
 // `find_roots` returns, with the address that its object had before this call, and returns the
 // object's new address. Several roots may share an object, so it has to remember what it has moved.
 pub fn update_roots(table: Table, edit threads: [Thread], move: fn(u64) -> u64) fails BadStack {
-  tested claim if fails { identical(threads, old threads) }
+  claim if fails { identical(threads, old threads) }
   tested claim if succeeds {
     every thread in old threads { unwinding.is_known(table, thread.stack) }
   }

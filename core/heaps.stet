@@ -98,7 +98,7 @@ pub inline fn CopyingHeap.store(edit self, address: u64, word: u64) fails BadAcc
 // rest. Pass all the threads that use the heap, each stopped at a call.
 pub fn CopyingHeap.collect(edit self, table: Table, edit threads: [Thread])
     fails BadStack | BadReference {
-  tested claim if fails {
+  claim if fails {
     identical(self, old self) and identical(threads, old threads)
   }
 
