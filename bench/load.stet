@@ -2,7 +2,7 @@
 // addresses, and then collects with the package's heap and with a collector of its own. The
 // arguments are how many collections each makes, and optionally a shape (see `Shape`).
 //
-// The times go to standard error. Standard output has checksums of every address and word, so two
+// The times go to standard error. Standard output has checksums of the threads, so two
 // builds can be compared with `stet profile`.
 
 import random { Rng }
@@ -10,10 +10,10 @@ import rootmaps { CopyingHeap, Derived, Frame, Location, Saved, Table, TableBuil
 
 // `usual` is the load that the package was tuned on. The others show what that tuning costs
 // elsewhere: `unusual` has large frames and objects, and registers that frames share.
-table Shape | functions: Int | threads: Int | deepest: Int | objects: Int | scale: Int {
-  usual     | 20_000         | 200          | 20_000       | 50_000       | 1
-  tiny      | 3              | 0            | 5            | 5            | 1
-  unusual   | 2_000          | 20           | 2_000        | 5_000        | 12
+pub table Shape | functions: Int | threads: Int | deepest: Int | objects: Int | scale: Int {
+  usual         | 20_000         | 200          | 20_000       | 50_000       | 1
+  tiny          | 3              | 0            | 5            | 5            | 1
+  unusual       | 2_000          | 20           | 2_000        | 5_000        | 12
 }
 
 const global_count = 64
@@ -285,6 +285,7 @@ fn checksum<M: Memory>(memory: M, threads: [Thread]) -> u64 {
   sum
 }
 
+// Returns a checksum of the threads afterward.
 fn time_collections<M: Memory>(
   name: Str,
   take memory: M,
@@ -292,7 +293,7 @@ fn time_collections<M: Memory>(
   table: Table,
   addresses: [u64],
   count: Int,
-) {
+) -> u64 {
   var rng = random.new(2), running = 0s, collecting = 0s
   objects = live_objects(edit memory, shape, edit rng)
   var threads = any_threads(shape, table, addresses, objects, edit rng)
@@ -308,24 +309,27 @@ fn time_collections<M: Memory>(
   Log.line(
     "{name} took {running.ms()} ms to allocate and write, and {collecting.ms()} ms to collect"
   )
-  Console.print("{name}: {checksum(memory, threads).hex(16)}")
+  sum = checksum(memory, threads)
+  Console.print("{name}: {sum.hex(16)}")
+  sum
 }
 
-pub fn run(shape: Shape, count: Int) {
+// Returns the checksum for each collector.
+pub fn run(shape: Shape, count: Int) -> (u64, u64) {
   var rng = random.new(1)
   (table, addresses) = build(shape, edit rng)
   look_up(table, addresses, edit rng)
 
   capacity = 2 * shape.objects * (8 * shape.scale + 1)
   package = PackageHeap { heap: CopyingHeap.new(capacity) }
-  time_collections("collect", package, shape, table, addresses, count)
+  first = time_collections("collect", package, shape, table, addresses, count)
   own = OwnHeap { words: List.filled(2 * capacity + 2, u64(0)) }
-  time_collections("update_roots", own, shape, table, addresses, count)
+  (first, time_collections("update_roots", own, shape, table, addresses, count))
 }
 
 fn main() {
   arguments = Env.args()
   count = arguments.first()?.to_int() else fail BadArguments {}
   shape = if arguments.get(1) is some(name) { Shape.from_name("{name}") } else { Shape.usual }
-  run(shape else fail BadArguments {}, count)
+  _ = run(shape else fail BadArguments {}, count)
 }

@@ -2,6 +2,7 @@
 // and anything recursive would run out of stack.
 
 import rootmaps { CopyingHeap, Derived, Frame, TableBuilder, Thread }
+import ../bench/load
 import ../bench/main as bench
 
 const million = 1_000_000
@@ -54,7 +55,16 @@ fn many_threads_sharing_a_long_list() {
   check(length == million)
 }
 
+// These checksums came from the plain walk and collector, which ran on one core. A test's parallel
+// loops run in order, so it's here that the cores really work at the same time.
+fn the_same_addresses_as_the_plain_version() {
+  check(load.run(:usual, 3) == (0x7864_d362_2dbe_e6be, 0x8076_7e7f_ebf3_99ae))
+  check(load.run(:unusual, 3) == (0x3425_dccd_c21f_a501, 0xcdf6_1e74_6153_a09b))
+  check(load.run(:tiny, 3) == (0x19ee_668b_f8cf_fdb9, 0x5283_9e2a_a561_af90))
+}
+
 fn main() {
+  the_same_addresses_as_the_plain_version()
   bench.run(20_000)
   one_huge_frame()
   many_threads_sharing_a_long_list()
