@@ -33,12 +33,6 @@ pub type AddressMap {
   claim @pilots.size > 0 and @entry_count > 0
   claim @entries.size == @entry_count * @entry_width + 2 * margin
 
-pub fn AddressMap.new(values: Map<u64, u64>) -> AddressMap {
-  tested claim every address, value in values { result.get(address) == some(value) }
-
-  AddressMap.of_lists(values.keys(), values.values())
-}
-
 // The addresses all have to be different, or no seed would part them.
 pub fn AddressMap.of_lists(addresses: [u64], values: [u64]) -> AddressMap {
   require values.size == addresses.size

@@ -1,3 +1,9 @@
+fn AddressMap.new(values: Map<u64, u64>) -> AddressMap {
+  tested claim every address, value in values { result.get(address) == some(value) }
+
+  AddressMap.of_lists(values.keys(), values.values())
+}
+
 test "it agrees with a Map" (pairs: [(u64, u64)], others: [u64]) {
   plain = Map.of_pairs(pairs)
   map = AddressMap.new(plain)
