@@ -1,10 +1,10 @@
 // What a table builder keeps: each different description once, and which one each call has.
 
-import ./encoding
+import ./encoding { Encoded }
 
 pub type Descriptions {
-  // The encoded descriptions, end to end, with no two alike.
-  pub readonly bytes: List<u8> = [],
+  // No two of these are alike.
+  pub readonly all: Encoded = Encoded.new(),
   pub readonly count: Size = 0,
   // A hash table with linear probing, whose size is a power of two. A used slot has a description's
   // start, above a tag of 8 bits that isn't 0. The tag saves reading most of the others that it
@@ -17,24 +17,24 @@ pub type Descriptions {
 pub fn Descriptions.new() -> Descriptions { Descriptions {} }
 
 // No description is the beginning of another, so this needn't know where the one at `start` ends.
-pub inline fn Descriptions.is_at(self, start: Size, description: [u8]) -> Bool {
-  @bytes[start..].starts_with(description)
+pub inline fn Descriptions.is_at(self, start: Size, description: Encoded) -> Bool {
+  @all.bytes[start..].starts_with(description.bytes)
 }
 
 // Adds a description unless it's there already, and returns where it starts.
-pub fn Descriptions.add(edit self, description: [u8]) -> Size {
+pub fn Descriptions.add(edit self, description: Encoded) -> Size {
   if @is_at(@latest, description) { return @latest }
 
-  hash = hash_of(description)
+  hash = hash_of(description.bytes)
   slot = find_slot(@slots, hash, start => @is_at(start, description))
   if @slots[slot] != 0 {
     @latest = Int(@slots[slot] >> 8)
     return @latest
   }
 
-  @latest = @bytes.size
+  @latest = @all.bytes.size
   @slots[slot] = slot_for(@latest, hash)
-  @bytes.extend(description)
+  @all.extend(description)
   @count += 1
   if 4 * @count > 3 * @slots.size { @grow() }
   @latest
@@ -45,9 +45,9 @@ fn Descriptions.grow(edit self) {
   @slots.clear()
   @slots.grow_by(size, 0)
   var start: Size = 0
-  while start < @bytes.size {
-    end = encoding.end_of(@bytes, start)
-    hash = hash_of(@bytes[start..end])
+  while start < @all.bytes.size {
+    end = @all.end_of(start)
+    hash = hash_of(@all.bytes[start..end])
     @slots[find_slot(@slots, hash, _ => false)] = slot_for(start, hash)
     start = end
   }

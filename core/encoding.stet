@@ -45,13 +45,34 @@ pub inline fn Header.at(bytes: [u8], start: Size) -> Header {
 
 pub inline fn is_long(first_byte: u8) -> Bool { first_byte == long_marker }
 
-// Replaces `bytes` by the description of a frame, whose lists may be untidy.
-pub fn encode(frame: Frame, edit bytes: List<u8>) fails FrameProblem {
-  // Most frames need no sorting or copying to be found sound and short.
-  if encode_short(frame, edit bytes) { return }
+// Descriptions, end to end. Only `encode` makes one, so what reads them needn't check their format.
+pub type Encoded { pub readonly bytes: List<u8> = [] }
 
-  normalized = frame.normalized()
-  if not encode_short(normalized, edit bytes) { encode_long(normalized, edit bytes) }
+pub fn Encoded.new() -> Encoded { Encoded {} }
+
+pub inline fn Encoded.extend(edit self, other: Encoded) { @bytes.extend(other.bytes) }
+
+// Returns a copy that vector code can read.
+pub fn Encoded.padded(self) -> Encoded {
+  var bytes = List<u8>()
+  bytes.reserve_exact(@bytes.size + padding)
+  bytes.extend(@bytes)
+  bytes.grow_by(padding, 0)
+  Encoded { bytes }
+}
+
+// Returns the description of a frame, whose lists may be untidy.
+pub fn encode(frame: Frame) -> Encoded fails FrameProblem {
+  var bytes = List<u8>()
+  bytes.reserve(64)
+
+  // Most frames need no sorting or copying to be found sound and short.
+  if not encode_short(frame, edit bytes) {
+    normalized = frame.normalized()
+    if not encode_short(normalized, edit bytes) { encode_long(normalized, edit bytes) }
+  }
+
+  Encoded { bytes }
 }
 
 // Returns a location's short code, if it has one and is inside the frame.
@@ -174,8 +195,8 @@ fn encode_long(frame: Frame, edit bytes: List<u8>) {
 }
 
 // Replaces `frame` by the description at `start`, reusing its lists, and returns where that ends.
-// This is only given what `encode` wrote, so bytes that don't fit are a bug, and cause a panic.
-pub fn decode(bytes: [u8], start: Size, edit frame: Frame) -> Size {
+pub fn Encoded.decode(self, start: Size, edit frame: Frame) -> Size {
+  bytes = @bytes[..]
   frame.references.clear()
   frame.derived.clear()
   frame.saved.clear()
@@ -226,21 +247,21 @@ fn decode_long(bytes: [u8], start: Size, edit frame: Frame) -> Size {
 }
 
 // Returns where the description at `start` ends.
-pub fn end_of(bytes: [u8], start: Size) -> Size {
-  if is_long(bytes[start]) {
+pub fn Encoded.end_of(self, start: Size) -> Size {
+  if is_long(@bytes[start]) {
     var frame = Frame { size: 0 }
-    return decode_long(bytes, start, edit frame)
+    return decode_long(@bytes, start, edit frame)
   }
 
-  header = Header.at(bytes, start)
+  header = Header.at(@bytes, start)
   saved = header.saved_registers.count_ones()
   start + header_size + header.references + saved + 2 * Int(header.derived)
 }
 
 // Returns the size of the frame that's described at `start`.
-pub fn frame_size(bytes: [u8], start: Size) -> u32 {
-  if not is_long(bytes[start]) { return bytes[start] }
-  var reader = Reader { bytes, at: start + 1 }
+pub fn Encoded.frame_size(self, start: Size) -> u32 {
+  if not is_long(@bytes[start]) { return @bytes[start] }
+  var reader = Reader { bytes: @bytes, at: start + 1 }
   u32(reader.number())
 }
 

@@ -1,8 +1,4 @@
-fn encoded(frame: Frame) -> List<u8> {
-  var bytes: List<u8> = [99]
-  encode(frame, edit bytes)
-  bytes
-}
+fn encoded(frame: Frame) -> List<u8> { encode(frame).bytes }
 
 test "both forms, worked by hand" {
   frame = Frame {
@@ -21,7 +17,7 @@ test "the largest short frame, with every location a reference" {
   for slot in 0..frame.size { frame.references.push(:slot(slot)) }
   for register in u8(0)..each(u8(16), 17) { frame.references.push(:register(register)) }
   var decoded = Frame { size: 0 }
-  _ = decode(encoded(frame), 0, edit decoded)
+  _ = encode(frame).decode(0, edit decoded)
   expect decoded == frame.normalized()
   expect is_long(encoded(frame)[0]) == (frame.references.size > 255)
 }
@@ -34,9 +30,9 @@ test "any frame reads back the same from the long form, among other bytes" (
 ) {
   var long = List<u8>(), decoded = copy other
   encode_long(frame, edit long)
-  bytes = concat([before, long, after])
-  expect decode(bytes, before.size, edit decoded) == bytes.size - after.size
-  expect decoded == frame and frame_size(bytes, before.size) == frame.size
+  all = Encoded { bytes: concat([before, long, after]) }
+  expect all.decode(before.size, edit decoded) == all.bytes.size - after.size
+  expect decoded == frame and all.frame_size(before.size) == frame.size
 }
 
 // With so few numbers, generated entries often name the same location, or one just out of range.
@@ -69,8 +65,7 @@ test "a frame is refused or tidied just as `normalized` does it" (choice: Few, e
     }
 
     tidy = next.normalized() catch problem {
-      var bytes = List<u8>()
-      encode(next, edit bytes) catch refusal {
+      _ = encode(next) catch refusal {
         expect refusal == problem
         continue
       }
@@ -79,9 +74,9 @@ test "a frame is refused or tidied just as `normalized` does it" (choice: Few, e
     }
 
     frame = next
-    bytes = concat([[7], encoded(frame), [7]])
-    expect decode(bytes, 1, edit decoded) == bytes.size - 1 and decoded == tidy
-    expect end_of(bytes, 1) == bytes.size - 1
-    expect encoded(tidy) == encoded(frame) and frame_size(bytes, 1) == size
+    all = Encoded { bytes: concat([[7], encoded(frame), [7]]) }
+    expect all.decode(1, edit decoded) == all.bytes.size - 1 and decoded == tidy
+    expect all.end_of(1) == all.bytes.size - 1
+    expect encoded(tidy) == encoded(frame) and all.frame_size(1) == size
   }
 }

@@ -2,7 +2,7 @@
 
 import ./address_maps { AddressMap }
 import ./building { Calls, Descriptions }
-import ./encoding
+import ./encoding { Encoded }
 import ./frames { Frame, FrameProblem }
 
 pub type CallProblem =
@@ -34,38 +34,32 @@ pub fn TableBuilder.new() -> TableBuilder { TableBuilder {} }
 pub fn TableBuilder.add(edit self, return_address: u64, frame: Frame) fails BadCall {
   claim if fails { identical(self, old self) }
 
-  var bytes = List<u8>()
-  bytes.reserve(64)
-  encoding.encode(frame, edit bytes) catch problem {
+  description = encoding.encode(frame) catch problem {
     fail BadCall { return_address, problem: :bad_frame(problem) }
   }
 
   if @calls.get(return_address) is some(start) {
-    if @descriptions.is_at(start, bytes) { return }
+    if @descriptions.is_at(start, description) { return }
     fail BadCall { return_address, problem: :described_twice }
   }
 
-  @calls.add(return_address, @descriptions.add(bytes))
+  @calls.add(return_address, @descriptions.add(description))
 }
 
 // Returns a table of the calls so far. You can add more, and build again.
 pub fn TableBuilder.build(self) -> Table {
   var values = @calls.starts()
-  for edit value in values { value = (value << 8) | @descriptions.bytes[Int(value)] }
+  for edit value in values { value = (value << 8) | @descriptions.all.bytes[Int(value)] }
 
-  var descriptions = List<u8>()
-  descriptions.reserve_exact(@descriptions.bytes.size + encoding.padding)
-  descriptions.extend(@descriptions.bytes)
-  descriptions.grow_by(encoding.padding, 0)
   Table {
-    descriptions,
+    descriptions: @descriptions.all.padded(),
     index: AddressMap.of_lists(@calls.addresses(), values),
     description_count: @descriptions.count,
   }
 }
 
 pub type Table {
-  internal readonly descriptions: List<u8>,
+  internal readonly descriptions: Encoded,
   // A call's value is where its description starts, above a copy of that description's first byte.
   // That's usually the frame's size, so a walk can go on to the next frame without waiting for
   // more.
@@ -80,14 +74,14 @@ internal data Call { frame_size: u32, description: Size }
 pub fn Table.call_count(self) -> Size { @index.size }
 
 // The bytes of the descriptions and their index, without the few words of the Table itself.
-pub fn Table.byte_size(self) -> Int { @descriptions.size + @index.byte_size() }
+pub fn Table.byte_size(self) -> Int { @descriptions.bytes.size + @index.byte_size() }
 
 pub fn Table.has(self, return_address: u64) -> Bool { @index.get(return_address) is not none }
 
 // Returns a call's description, with its lists sorted and their repeats dropped.
 pub fn Table.describe(self, return_address: u64) -> Frame? {
   var frame = Frame { size: 0 }
-  _ = encoding.decode(@descriptions, (try @find(return_address)).description, edit frame)
+  _ = @descriptions.decode((try @find(return_address)).description, edit frame)
   frame
 }
 
@@ -99,5 +93,5 @@ internal inline fn Table.find(self, return_address: u64) -> Call? {
 internal inline fn Table.call_for(self, value: u64) -> Call {
   (description, first_byte) = (Int(value >> 8), u8.wrap(value))
   if not encoding.is_long(first_byte) { return Call { frame_size: first_byte, description } }
-  Call { frame_size: encoding.frame_size(@descriptions, description), description }
+  Call { frame_size: @descriptions.frame_size(description), description }
 }

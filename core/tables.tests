@@ -5,7 +5,7 @@ test "calls share a description, however it was written" {
   builder.add(0x30, Frame { size: 3, references: [:slot(0), :slot(1)] })
   table = builder.build()
   expect table.call_count() == 3 and table.description_count == 2
-  expect table.descriptions.size == 2 * 9 + encoding.padding
+  expect table.descriptions.bytes.size == 2 * 9 + encoding.padding
   expect table.describe(0x20) == Frame { size: 2, references: [:slot(0), :slot(1)] }
   expect table.has(0x30) and not table.has(0x21) and table.describe(0x21) is none
 }

@@ -6,7 +6,6 @@
 // word that's a return address. A plain number can fool it, so its frames are only used from where
 // the true chain of frames meets them.
 
-import ./encoding
 import ./tables { Table }
 import ./threads { View }
 
@@ -149,7 +148,7 @@ pub fn Guesses.unwind(self, table: Table, thread: Size, stack: [u64], edit frame
     var run = copy guess
     while run.count > 0 and run.top != end {
       if run.top > end {
-        run.top -= encoding.frame_size(table.descriptions, @found[run.first]) + 1
+        run.top -= table.descriptions.frame_size(@found[run.first]) + 1
         (run.first, run.count) = (run.first + lane_count, run.count - 1)
       } else {
         end = step(table, stack[..end], edit frames) else return

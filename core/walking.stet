@@ -115,16 +115,17 @@ fn Walk.visit_thread(edit self, table: Table, thread: View, frames: [Size]) fail
     (@positions[number], @derived[number]) = (position, Listed { position, base: position })
   }
 
+  descriptions = table.descriptions.bytes[..]
   has_short_positions = thread.stack.size + short_registers <= roots.listed
   var done = 0
   while done < frames.size {
-    if has_short_positions and not encoding.is_long(table.descriptions[frames[done]]) {
-      done += @visit_short_frames(table.descriptions, thread, frames[done..])
+    if has_short_positions and not encoding.is_long(descriptions[frames[done]]) {
+      done += @visit_short_frames(descriptions, thread, frames[done..])
       if done == frames.size { break }
     }
 
-    table.descriptions.prefetch(frames[min(done + lookahead, frames.size - 1)])
-    _ = encoding.decode(table.descriptions, frames[done], edit @frame)
+    descriptions.prefetch(frames[min(done + lookahead, frames.size - 1)])
+    _ = table.descriptions.decode(frames[done], edit @frame)
     @visit_frame(thread)
     done += 1
   }
