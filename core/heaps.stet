@@ -86,11 +86,17 @@ pub inline fn CopyingHeap.load(self, address: u64) -> u64 fails BadAccess {
 pub inline fn CopyingHeap.store(edit self, address: u64, word: u64) fails BadAccess {
   claim if fails { identical(self, old self) }
 
-  index = @space.find_field(address) else fail :not_a_field(address)
-  if @space.references.has(index) and word != 0 and not @has_object(word) {
-    fail :not_an_object(word)
+  if @space.newest.field_at(address) is some(field) {
+    @store_at(@space.newest.first + field, field < @space.newest.references, word)
+  } else {
+    index = @space.find_field(address) else fail :not_a_field(address)
+    @store_at(index, @space.references.has(index), word)
   }
+}
 
+inline fn CopyingHeap.store_at(edit self, index: Size, is_reference: Bool, word: u64)
+    fails BadAccess {
+  if is_reference and word != 0 and not @has_object(word) { fail :not_an_object(word) }
   @space.words[index] = word
 }
 

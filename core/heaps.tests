@@ -42,6 +42,28 @@ test "only objects' starts are references, and only their fields can be used" {
   }
 }
 
+test "the newest object is checked like any other, and is forgotten when it moves" {
+  var newest = CopyingHeap.new(10), threads = List<Thread>()
+  object = newest.allocate(references: each(0..3), numbers: each(0..3))
+  newest.globals = [object]
+  var older = copy newest
+  _ = older.allocate()
+  for address in object - 16..object + 48 {
+    for word in [0, 1, object] {
+      expect is_stored(edit newest, address, word) == is_stored(edit older, address, word)
+    }
+  }
+
+  newest.collect(table_of([]), edit threads)
+  expect newest.store(object, 0) fails :not_a_field(_)
+}
+
+fn is_stored(edit heap: CopyingHeap, address: u64, word: u64) -> Bool {
+  heap.store(address, word) catch _ { return false }
+  expect heap.load(address) == word
+  true
+}
+
 fn one_reference() -> Table { table_of([Frame { size: 1, references: [:slot(0)] }]) }
 
 test "a collection keeps cycles and sharing, and frees the rest" {

@@ -3,6 +3,7 @@
 // An object is a header word, which counts its fields, and then the fields. Its address is that of
 // the word after its header.
 
+import hint
 import parallel
 import ./bits { Bits }
 
@@ -24,15 +25,22 @@ pub data Space {
   // neither is a number. They have room for `words.size`, so the bit at `used` is there, and clear.
   headers: Bits = Bits {},
   references: Bits = Bits {},
+  // Most stores fill in the object that was just added, and those needn't read the bitmaps.
+  newest: Object = Object {},
 }
+
+// `first` says which word is at its address.
+pub data Object { address: u64 = 0, first: Size = 0, references: Size = 0, fields: Size = 0 }
 
 pub inline fn Space.address_of(self, index: Size) -> u64 { @start + word_size * u64(index) }
 
+// An address that's too low wraps around, and one that's out of line has its low bits rotated to
+// the top, so both give more words than any space has.
+inline fn words_between(start: u64, address: u64) -> u64 { (address -% start).rotate_right(3) }
+
 // Returns which used word starts at an address, or `used` if none does.
 inline fn Space.index_of(self, address: u64) -> Size {
-  // An address that's too low wraps around, and one that's out of line has its low bits rotated to
-  // the top, so both are too large.
-  Int(min((address -% @start).rotate_right(3), u64(@used)))
+  Int(min(words_between(@start, address), u64(@used)))
 }
 
 // Returns which word is the header of the object at an address. For null that's `used`.
@@ -46,6 +54,12 @@ pub inline fn Space.find_field(self, address: u64) -> Size? {
   if index == @used or @headers.has(index) { none } else { index }
 }
 
+// Returns which of the object's fields is at an address.
+pub inline fn Object.field_at(self, address: u64) -> Size? {
+  field = words_between(@address, address)
+  if field < u64(@fields) { Int(field) } else { none }
+}
+
 // Adds an object whose fields are all 0, and returns its address.
 pub inline fn Space.add_object(edit self, references: Size, numbers: Size) -> u64 {
   claim @used == old @used + 1 + references + numbers
@@ -56,10 +70,13 @@ pub inline fn Space.add_object(edit self, references: Size, numbers: Size) -> u6
   @words[header] = u64(references + numbers)
   @headers.add(header)
   @references.add_range(header + 1, references)
-  @address_of(header + 1)
+  address = @address_of(header + 1)
+  @newest = Object { address, first: header + 1, references, fields: references + numbers }
+  address
 }
 
 fn Space.make_room(edit self) {
+  hint.no_inline()  // This keeps `allocate` small enough to be inlined in its caller's loop.
   @words.grow_to(@used + short_copy + min(@used, max_zeroed), 0)
   @headers.grow_to(@words.size)
   @references.grow_to(@words.size)
@@ -95,6 +112,7 @@ pub inline fn Space.replace_objects(edit self, pieces: [Copies], new_address: pu
   var bounds: List<Int> = [0]
   for i, piece in pieces { bounds.push(bounds[i] + piece.words.size) }
 
+  @newest = Object {}
   @start = @address_of(@used)
   @used = bounds[pieces.size]
   @words.truncate(@used)
