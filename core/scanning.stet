@@ -15,6 +15,9 @@ pub data Root { thread: Size, place: Place, base: u64 }
 const wanted_jobs = 16
 const usual_least_job_words = 16_384
 
+// How many roots ahead a base is fetched from the core that read it.
+const lookahead = 128
+
 // The roots of the threads in `first..end`, or of one section of the thread `first`.
 type Job { first: Size, end: Size, section: Section? = none, roots: Roots = Roots.new() }
 
@@ -214,26 +217,33 @@ pub inline fn Scan.update_in_order(self, edit threads: [Thread], move: fn(u64) -
   // A collector mostly waits for its objects. With the stacks read before and written after, this
   // loop is short enough for the processor to wait for several at once.
   var bases = @bases(threads)
-  for edit part in bases {
-    for edit base in part {
-      if base != 0 { base = move(base) }
-    }
+  for i in 0..bases.size {
+    bases.prefetch(i + lookahead)
+    if bases[i] != 0 { bases[i] = move(bases[i]) }
   }
 
   @set_bases(edit threads, bases)
 }
 
-fn Scan.bases(self, threads: [Thread]) -> List<List<u64>> {
-  parallel.filled_by(@jobs.size, job => {
-    var bases = List<u64>()
-    bases.reserve_exact(@jobs[job].roots.count())
-    @each_base(threads, job, base => bases.push(base))
-    bases
+// Job i's roots are those in `bounds[i]..bounds[i + 1]`.
+fn Scan.bounds(self) -> List<Int> { List.filled_by(@jobs.size + 1, job => @root_count(0, job)) }
+
+fn Scan.bases(self, threads: [Thread]) -> List<u64> {
+  var bases = List.filled(@root_count(0, @jobs.size), u64(0))
+  parallel.parts(edit bases, @bounds(), (job, edit part) => {
+    var done = 0
+    @each_base(threads, job, base => {
+      part[done] = base
+      done += 1
+    })
   })
+
+  bases
 }
 
-fn Scan.set_bases(self, edit threads: [Thread], bases: [List<u64>]) {
-  @update(edit threads, (job, root, _) => bases[job][root])
+fn Scan.set_bases(self, edit threads: [Thread], bases: [u64]) {
+  bounds = @bounds()
+  @update(edit threads, (job, root, _) => bases[bounds[job] + root])
 }
 
 // Whether the threads have kept their sizes, and every word that isn't one of the roots.
