@@ -8,6 +8,12 @@ pub fn Bits.new(last: Size) -> Bits { Bits { words: List.filled(last / 64 + 2, u
 
 pub inline fn Bits.grow_to(edit self, last: Size) { @words.grow_to(last / 64 + 2, 0) }
 
+// Leaves room for only the first word's bits, but keeps the memory.
+pub inline fn Bits.clear(edit self) {
+  @words.truncate(2)
+  (@words[0], @words[1]) = (0, 0)
+}
+
 pub inline fn Bits.has(self, index: Size) -> Bool { (@words[index / 64] >> (index % 64)) & 1 == 1 }
 
 // Sets a bit, and returns whether it was clear.

@@ -1,7 +1,7 @@
 // A simulated heap, with a simple copying collector.
 
 import ./scanning { Root, Scan }
-import ./spaces { Space }
+import ./spaces { Copies, Space }
 import ./tables { Table }
 import ./threads { Thread }
 import ./tracing { Moves, Reached }
@@ -52,6 +52,8 @@ pub type CopyingHeap {
   // References that are held outside any thread, such as a program's global variables.
   pub globals: List<u64> = [],
   space: Space,
+  // The last collection's pieces. New ones would leave their memory scattered among the cores.
+  spare: List<Copies> = [],
 }
 
 pub fn CopyingHeap.new(capacity: Size) -> CopyingHeap {
@@ -121,7 +123,7 @@ pub fn CopyingHeap.collect(edit self, table: Table, edit threads: [Thread])
   for global in @globals { reached.add_root(@space, global) }
   if not reached.are_objects(@space) { fail @first_bad_reference(found.list(threads)) }
 
-  pieces = reached.copy_all(@space)
+  pieces = reached.copy_all(@space, replace(edit @spare, []))
   moves = Moves.new(@space, reached, pieces)
 
   // No address is used twice, so a reference that a description left out is refused when it's next
@@ -129,6 +131,7 @@ pub fn CopyingHeap.collect(edit self, table: Table, edit threads: [Thread])
   @space.replace_objects(pieces, address => moves.new_address(address))
   found.update(edit threads, (_, _, base) => moves.new_address(base))
   for edit global in @globals { global = moves.new_address(global) }
+  @spare = spaces.emptied(pieces)
 }
 
 fn CopyingHeap.first_bad_reference(self, found: [Root]) -> BadReference {

@@ -120,9 +120,7 @@ inline fn Scan.is_small(self) -> Bool { @jobs.size == 1 and @jobs[0].section is 
 
 pub fn Scan.job_count(self) -> Size { @jobs.size }
 
-pub fn Scan.root_count(self, first_job: Size, end_job: Size) -> Int {
-  @jobs[first_job..end_job].sum(job => job.roots.count())
-}
+fn Scan.roots_before(self, job: Size) -> Int { @jobs[..job].sum(other => other.roots.count()) }
 
 // Calls `visit` with the base of each of a job's roots, in order, including those that are null.
 pub inline fn Scan.each_base(self, threads: [Thread], job: Size, visit: fn(u64)) {
@@ -135,7 +133,7 @@ pub inline fn Scan.each_base(self, threads: [Thread], job: Size, visit: fn(u64))
 // Leaves out the roots whose base is null.
 pub fn Scan.list(self, threads: [Thread]) -> List<Root> {
   var found = List<Root>()
-  found.reserve_exact(@root_count(0, @jobs.size))
+  found.reserve_exact(@roots_before(@jobs.size))
   for job in @jobs {
     for index in job.first..job.end {
       thread = threads[index]
@@ -226,10 +224,10 @@ pub inline fn Scan.update_in_order(self, edit threads: [Thread], move: fn(u64) -
 }
 
 // Job i's roots are those in `bounds[i]..bounds[i + 1]`.
-fn Scan.bounds(self) -> List<Int> { List.filled_by(@jobs.size + 1, job => @root_count(0, job)) }
+fn Scan.bounds(self) -> List<Int> { List.filled_by(@jobs.size + 1, job => @roots_before(job)) }
 
 fn Scan.bases(self, threads: [Thread]) -> List<u64> {
-  var bases = List.filled(@root_count(0, @jobs.size), u64(0))
+  var bases = List.filled(@roots_before(@jobs.size), u64(0))
   parallel.parts(edit bases, @bounds(), (job, edit part) => {
     var done = 0
     @each_base(threads, job, base => {

@@ -83,7 +83,28 @@ fn Space.make_room(edit self) {
 }
 
 // Objects that have been copied out of a space. Their references still lead back to it.
-pub data Copies { words: List<u64> = [], headers: Bits = Bits {}, references: Bits = Bits {} }
+pub data Copies {
+  words: List<u64> = [],
+  headers: Bits = Bits {},
+  references: Bits = Bits {},
+  // The most words that its memory has held in earlier collections.
+  most_words: Size = 0,
+}
+
+// Returns empty pieces for the next collection to pop, so that each gets the same turn again.
+pub fn emptied(take pieces: List<Copies>) -> List<Copies> {
+  // Otherwise a large object could leave its size behind in every piece that it had been in.
+  pieces.retain(piece => 2 * piece.words.size >= piece.most_words)
+  for edit piece in pieces {
+    piece.most_words = max(piece.most_words, piece.words.size)
+    piece.words.clear()
+    piece.headers.clear()
+    piece.references.clear()
+  }
+
+  pieces.reverse()
+  pieces
+}
 
 // Copies the objects with these headers to the end of `copies`.
 pub fn Space.copy_objects(self, headers: [Size], edit copies: Copies) {
@@ -126,8 +147,8 @@ pub inline fn Space.replace_objects(edit self, pieces: [Copies], new_address: pu
     )
   }
 
-  @headers.words.clear()
-  @references.words.clear()
+  @headers.clear()
+  @references.clear()
   @make_room()
   for i, piece in pieces {
     @headers.add_from(bounds[i], piece.words.size, piece.headers, 0)

@@ -53,7 +53,7 @@ fn Reached.from_jobs(
   end: Size,
 ) -> Reached {
   var reached = Reached.new(space)
-  reached.headers.reserve(min(scan.root_count(first, end), space.used) + 1)
+  reached.headers.reserve(64)
   for job in first..end {
     scan.each_base(threads, job, base => reached.add_root(space, base))
   }
@@ -93,15 +93,16 @@ pub fn Reached.are_objects(self, space: Space) -> Bool {
 }
 
 // Adds all that the objects can reach, and returns copies of them all, in pieces. The list is also
-// the queue of work, so a long chain of objects needs no stack.
+// the queue of work, so a long chain of objects needs no stack. `spare` has empty pieces to use.
 pub fn Reached.copy_all(
   edit self,
   space: Space,
+  take spare: List<Copies>,
   piece_objects: Size = usual_piece_objects,
 ) -> List<Copies> {
   var pieces = List<Copies>(), done: Size = 0
   while done < @headers.size {
-    var piece = Copies {}
+    var piece = spare.pop() else Copies {}
     while 0 < @headers.size - done < 2 * piece_objects {
       from = piece.words.size
       space.copy_objects(@headers[done..], edit piece)
@@ -116,10 +117,12 @@ pub fn Reached.copy_all(
     pieces.push(piece)
     if done == @headers.size { break }
 
-    copied = parallel.map(
-      @headers[done..].chunks(piece_objects).list(),
-      headers => @copy_piece(space, headers),
-    )
+    level = @headers[done..].chunks(piece_objects).list()
+    var copied = level.map(_ => (spare.pop() else Copies {}, List<Size>()))
+    copied.parallel_each((i, edit part) => {
+      part = @copy_piece(space, level[i], replace(edit part.0, Copies {}))
+    })
+
     done = @headers.size
     for (copies, others) in take copied {
       pieces.push(copies)
@@ -130,9 +133,14 @@ pub fn Reached.copy_all(
   pieces
 }
 
-// Returns copies of some objects, and those that they refer to which haven't been reached yet.
-fn Reached.copy_piece(self, space: Space, headers: [Size]) -> (Copies, List<Size>) {
-  var piece = Copies {}, others = List<Size>()
+// Returns the piece with copies of some objects, and those they refer to that aren't reached yet.
+fn Reached.copy_piece(
+  self,
+  space: Space,
+  headers: [Size],
+  take piece: Copies,
+) -> (Copies, List<Size>) {
+  var others = List<Size>()
   space.copy_objects(headers, edit piece)
   piece.references.each(0, piece.words.size, index => {
     header = space.header_of(piece.words[index])

@@ -1,17 +1,23 @@
 // Returns the space after a collection, and each root's new address.
-fn collected(take space: Space, roots: [u64], piece_objects: Size) -> (Space, List<u64>) {
+fn collected(
+  take space: Space,
+  roots: [u64],
+  edit spare: List<Copies>,
+  piece_objects: Size,
+) -> (Space, List<u64>) {
   var reached = Reached.new(space)
   for root in roots { reached.add_root(space, root) }
   expect reached.are_objects(space)
-  pieces = reached.copy_all(space, piece_objects)
+  pieces = reached.copy_all(space, spare, piece_objects)
   moves = Moves.new(space, reached, pieces)
   space.replace_objects(pieces, address => moves.new_address(address))
+  spare = spaces.emptied(pieces)
   (space, roots.map(root => moves.new_address(root)))
 }
 
 type Few = Int where 1 <= it <= 4
 
-test "it makes no difference how the copying is divided" (
+test "it makes no difference how the copying is divided, or what its pieces last held" (
   objects: [(List<u8>, u8)],
   roots: [u8],
   piece_objects: Few,
@@ -25,5 +31,19 @@ test "it makes no difference how the copying is divided" (
   }
 
   starts = roots.map(root => addresses[root % addresses.size])
-  expect collected(space, starts, piece_objects) == collected(space, starts, 1 << 30)
+  var spare = List<Copies>()
+  expected = collected(space, starts, edit spare, 1 << 30)
+  spare.clear()
+  expect collected(space, starts, edit spare, piece_objects) == expected
+  _ = collected(space, addresses.reversed(), edit spare, piece_objects)
+  expect collected(space, starts, edit spare, piece_objects) == expected
+}
+
+test "a large object's memory is only kept in the last piece that it was in" {
+  var space = Space { start: 64 }, spare = List<Copies>()
+  roots = List.filled_by(8, i => space.add_object(0, if i == 0 { 500 } else { 1 }))
+  for turn in 0..roots.size {
+    _ = collected(space, roots[turn..] + roots[..turn], edit spare, 1)
+    expect spare.count(piece => piece.most_words > 500) == 1
+  }
 }
