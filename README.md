@@ -64,21 +64,36 @@ A function doesn't need to know what its caller had in a saved register. If the 
 `CopyingHeap` moves every live object in every collection, and never uses an address twice. So if a description leaves out a reference, its next use fails, and doesn't read some other object.
 
 ## Size and speed
-Equal descriptions are stored once, at about a byte for each location. Return addresses go in a perfect hash table, so a lookup reads two places in memory however many calls there are.
+Equal descriptions are stored once, at 7 bytes and about one more for each location. Return addresses go in a perfect hash table, so a lookup reads two places in memory however many calls there are. A frame is quickest to walk if it has up to 239 slots, and names only the first 16 registers.
 
-To measure it, run `stet build bench/main.stet -o tmp/bench && tmp/bench 10000`. For those 10,000 functions and 100,000 calls, one machine built a table of 6.3 bytes a call in 30 ms, and took 5 ns for a lookup. It collected a stack of 500,000 frames, picked at random, in 65 ms. A table that outgrows the processor's cache is slower, at 24 ns a lookup for a million calls. A collection keeps a list of the roots while it runs.
+A large collection uses several cores, and gives the same answers on any number of them. Your `move` is always called on your own core, in the order of `find_roots`. Set `STET_CORES=1` to use one core, which takes less memory. A collection keeps a list of the roots while it runs, and the heap keeps room for a second copy of its live objects.
+
+To measure it, run `stet build bench/load.stet -o tmp/load && tmp/load 200`. That builds a table of 210,000 calls and looks up a million addresses. Then it collects 201 threads and 50,000 live objects, 200 times with `CopyingHeap` and 200 times with a collector of its own. On one machine with four cores:
+
+| Job | Time |
+|-|-|
+| Adding the calls and building the table, which has 3.8 MB | 90 ms |
+| `has` | 35 ns |
+| `describe` | 250 ns |
+| `collect` | 4.6 ms |
+| `update_roots`, with all of the caller's collector | 6.7 ms |
+| The whole run | 3.9 s, in 41 MB |
+| The whole run on one core | 5.6 s, in 32 MB |
+
+`tmp/load 200000 tiny` times a stack of five frames, which `collect` handles in 2 us. `tmp/load 100 unusual` times large frames and objects, and bench/main.stet one very deep stack.
 
 ## What's proved
-- `collect` only succeeds if every stack is made of whole frames whose return addresses the table finds. If it fails, the heap and the threads are exactly as they were.
-- `collect` changes no word of a thread except the roots that `find_roots` lists.
-- The step that updates roots handles each one in its list once, and keeps its exact distance from its base.
-- Searching the table's index for an address can't panic.
+- If `collect` fails, the heap and the threads are exactly as they were. So are the threads if `update_roots` fails, though that's only proved for the `move` functions that this project passes.
+- The sum that gives a derived pointer its new value keeps its exact distance from its base. That it's given the right pointer and base is only tested.
+- The search of the index that `table.has` makes can't panic.
 - `allocate` fails exactly when the object doesn't fit. A failed `allocate`, `store` or `add` changes nothing.
 
 ## What's only tested
+- That `collect` and `update_roots` only succeed if every stack is made of whole frames whose return addresses the table finds.
+- That they change no word of a thread except the roots that `find_roots` lists, and update each of those once.
 - That the table finds just the descriptions that were added, and that exactly the unsound ones are refused. Both are compared with plain versions.
 - That the list of roots is right: it has every described root, none twice and no plain number, each with the right base.
-- That a collection of sound stacks succeeds, gives that step each object's new address, keeps the contents of all that can be reached, and frees the rest.
-- `update_roots`, which uses the same walk and the same update as `collect`.
+- That a collection of sound stacks succeeds, gives each root its object's new address, keeps the contents of all that can be reached, and frees the rest.
+- That it makes no difference how the work is divided among the cores.
 
-tests/machine.tests checks collections by running random programs on a simulated machine, against a model that never walks a stack. test/large.stet runs a million frames, a frame of a million slots and 100,000 threads. Most indexes in the walk and the collector are checked at run time.
+tests/comparing.tests gives sound and damaged programs to the package and to the plain walk and heap in tests/plain.tests, and compares every answer. tests/machine.tests checks collections by running random programs on a simulated machine, against a model that never walks a stack. test/large.stet runs the benchmark on real cores, and also a million frames, a frame of a million slots and 100,000 threads. Most indexes in the walk and the collector are checked at run time.
