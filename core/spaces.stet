@@ -3,7 +3,6 @@
 // An object is a header word, which counts its fields, and then the fields. Its address is that of
 // the word after its header.
 
-import hint
 import parallel
 import ./bits { Bits }
 
@@ -76,7 +75,6 @@ pub inline fn Space.add_object(edit self, references: Size, numbers: Size) -> u6
 }
 
 fn Space.make_room(edit self) {
-  hint.no_inline()  // This keeps `allocate` small enough to be inlined in its caller's loop.
   @words.grow_to(@used + short_copy + min(@used, max_zeroed), 0)
   @headers.grow_to(@words.size)
   @references.grow_to(@words.size)
