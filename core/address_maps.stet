@@ -6,6 +6,8 @@
 // own. An entry has the address's distance from the lowest address, and then its value, each in as
 // few bits as the largest needs. Together they're rounded up to whole bytes.
 
+part proofs/address_maps
+
 // Fewer buckets or fewer spare entries would make the table smaller, and pilots slower to find.
 const addresses_per_bucket = 3
 const addresses_per_spare_entry = 16
@@ -37,6 +39,11 @@ pub type AddressMap {
 pub fn AddressMap.of_lists(addresses: [u64], values: [u64]) -> AddressMap {
   require values.size == addresses.size
 
+  // Each address finds its own value, and no other address finds anything.
+  claim every i, address in addresses { result.get(address) == values[i] }
+  claim every address: u64 { result.get(address) is none or addresses.has(address) }
+  claim result.size == addresses.size
+
   lowest = addresses.min() else 0
   key_bits = bits_of((addresses.max() else 0) - lowest)
   value_bits = bits_of(values.max() else 0)
@@ -44,15 +51,13 @@ pub fn AddressMap.of_lists(addresses: [u64], values: [u64]) -> AddressMap {
   entry_count = addresses.size + addresses.size / addresses_per_spare_entry + 1
   (seed, pilots) = find_seed(addresses, lowest, entry_count)
 
-  var entries = List.filled(entry_count * entry_width + 2 * margin, u8(0))
-  for i, address in addresses {
-    key = address - lowest
-    at = margin + entry_of(hash_of(key, seed), pilots, entry_count) * entry_width
-    add_bits(edit entries, at, key)
-    add_bits(edit entries, at + entry_width - 8, values[i] << (64 - value_bits))
-  }
-
-  AddressMap {
+  keys = addresses.map(address => address - lowest)
+  places = keys.map(key => entry_of(hash_of(key, seed), pilots, entry_count))
+  layout = Layout { width: entry_width, key_bits, value_bits }
+  prove every key in keys { key <= mask_of(key_bits) }
+  prove every value in values { value <= mask_of(value_bits) }
+  entries = layout.pack(entry_count, places, keys, values)
+  map = AddressMap {
     size: addresses.size,
     lowest,
     seed,
@@ -63,6 +68,22 @@ pub fn AddressMap.of_lists(addresses: [u64], values: [u64]) -> AddressMap {
     value_shift: 64 - value_bits,
     entries,
   }
+
+  prove every i, address in addresses { map.get(address) == values[i] } by {
+    get_reads_one_entry(map, layout, address, keys[i], values[i])
+  }
+
+  prove every address: u64 { map.get(address) is none or addresses.has(address) } by {
+    entry = entry_of(hash_of(address -% lowest, seed), map.pilots, entry_count)
+    if places.find(entry) is some(i) {
+      get_reads_one_entry(map, layout, address, keys[i], values[i])
+      prove address == addresses[i]
+    } else {
+      get_reads_one_entry(map, layout, address, 0, 0)
+    }
+  }
+
+  map
 }
 
 pub inline fn AddressMap.get(self, address: u64) -> u64? {
@@ -97,9 +118,82 @@ inline fn AddressMap.locate(self, address: u64) -> Size {
 
 pub fn AddressMap.byte_size(self) -> Int { 2 * @pilots.size + @entries.size }
 
-fn bits_of(largest: u64) -> Int { max(1, largest.bit_width()) }
+fn bits_of(largest: u64) -> BitCount {
+  claim largest <= mask_of(result)
+
+  max(1, largest.bit_width())
+}
+
+type BitCount = Int where 1 <= it <= 64
+
+type Layout { width: EntryWidth, key_bits: BitCount, value_bits: BitCount }
+  where key_bits + value_bits <= 8 * width
+
+// Returns `count` entries, in which each key and its value are at the entry that `places` gives.
+fn Layout.pack(self, count: Size, places: [Int], keys: [u64], values: [u64]) -> List<u8> {
+  proved require keys.size == places.size and values.size == places.size
+  proved require every i in 0..keys.size { @fits(keys[i], values[i]) }
+  claim result.size == count * @width + 2 * margin
+  claim every i, entry in places {
+    0 <= entry < count and @holds(result, entry, keys[i], values[i])
+  }
+
+  claim every entry in 0..count { places.has(entry) or @holds(result, entry, 0, 0) }
+
+  var entries = List.filled(count * @width + 2 * margin, u8(0))
+  var is_taken = List.filled(count, false)
+  for done, entry in places {
+    invariant entries.size == count * @width + 2 * margin and is_taken.size == count
+    invariant every i in 0..done {
+      0 <= places[i] < count
+        and is_taken[places[i]]
+        and @holds(entries, places[i], keys[i], values[i])
+    }
+
+    invariant every other in 0..count {
+      if is_taken[other] { places[..done].has(other) } else { @is_blank(entries, other) }
+    }
+
+    // The search for pilots isn't proved, so its answer is checked here.
+    if replace(edit is_taken[entry], true) { panic("the pilots give each address its own entry") }
+    @fill(edit entries, entry, keys[done], values[done])
+  }
+
+  prove every entry in 0..count {
+    if @is_blank(entries, entry) { @holds(entries, entry, 0, 0) }
+  } by {
+    blank_is_zero(self, entries, entry)
+  }
+
+  entries
+}
+
+inline fn Layout.fill(self, edit entries: [u8], entry: Size, key: u64, value: u64) {
+  proved require @fits(key, value) and @is_blank(entries, entry)
+  claim @holds(entries, entry, key, value)
+  claim every other: Size, k: u64, v: u64 {
+    if other != entry and @holds(old entries, other, k, v) { @holds(entries, other, k, v) }
+  } by {
+    apart(self, old entries, entries, entry, other, k, v)
+  }
+
+  claim every other: Size {
+    if other != entry and @is_blank(old entries, other) { @is_blank(entries, other) }
+  } by {
+    apart(self, old entries, entries, entry, other, 0, 0)
+  }
+
+  at = margin + entry * @width
+  spec before = entries
+  add_bits(edit entries, at, key)
+  spec between = entries
+  add_bits(edit entries, at + @width - 8, value << (64 - @value_bits))
+  proof filled(self, before, between, entries, at, key, value)
+}
 
 inline fn add_bits(edit bytes: [u8], at: Int, bits: u64) {
+  claim has_added(old bytes, bytes, at, bits)
+
   bytes.store_le64(at, bytes.load_le64(at) | bits)
 }
 

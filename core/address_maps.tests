@@ -1,6 +1,4 @@
 fn AddressMap.new(values: Map<u64, u64>) -> AddressMap {
-  tested claim every address, value in values { result.get(address) == some(value) }
-
   AddressMap.of_lists(values.keys(), values.values())
 }
 
