@@ -1,5 +1,7 @@
 // What a compiler says about one function's frame at one call.
 
+part proofs/frames
+
 // Slots are 64-bit words, and are numbered from the start of the frame.
 pub type Location = slot(u32) | register(u8)
 
@@ -50,6 +52,57 @@ FrameProblem is Shown {
   }
 }
 
+// Whether a collector can safely follow the frame, as NOTES.md defines that.
+internal spec fn Frame.is_sound(self) -> Bool {
+  (every location in @references { @contains(location) })
+    and (every entry in @derived {
+      @contains(entry.pointer)
+        and @references.has(entry.base)
+        and (entry.pointer == entry.base or not @references.has(entry.pointer))
+    })
+    and (every a in @derived {
+      every b in @derived { a.pointer != b.pointer or a.base == b.base }
+    })
+    and (every entry in @saved { entry.slot < @size and not @is_root(:slot(entry.slot)) })
+    and every a in @saved {
+      every b in @saved { (a.register == b.register) == (a.slot == b.slot) }
+    }
+}
+
+internal spec fn Frame.contains(self, location: Location) -> Bool {
+  if location is :slot(number) { number < @size } else { true }
+}
+
+internal spec fn Frame.is_root(self, location: Location) -> Bool {
+  @references.has(location) or any entry in @derived { entry.pointer == location }
+}
+
+// Whether the frame is sound, and says nothing twice.
+internal spec fn Frame.is_tidy(self) -> Bool {
+  @is_sound()
+    and (every entry in @derived { entry.pointer != entry.base })
+    and has_no_repeats(@references)
+    and has_no_repeats(@derived)
+    and has_no_repeats(@saved)
+}
+
+internal spec fn has_no_repeats<T: Exact>(items: [T]) -> Bool {
+  every j in 0..items.size {
+    every i in 0..j { not identical(items[i], items[j]) }
+  }
+}
+
+// Whether it says all that another frame says and no more, whatever their order and repeats.
+internal spec fn Frame.means(self, given: Frame) -> Bool {
+  @size == given.size
+    and (every location in @references { given.references.has(location) })
+    and (every location in given.references { @references.has(location) })
+    and (every entry in @derived { given.derived.has(entry) })
+    and (every entry in given.derived { entry.pointer == entry.base or @derived.has(entry) })
+    and (every entry in @saved { given.saved.has(entry) })
+    and every entry in given.saved { @saved.has(entry) }
+}
+
 // A number for each location, which is small for low slots and low registers alike.
 internal fn Location.code(self) -> Int {
   match self {
@@ -61,40 +114,94 @@ internal fn Location.code(self) -> Int {
 // Returns the frame with its lists sorted and their repeats dropped, so that two descriptions that
 // mean the same are equal. Fails if no collector could safely follow it.
 internal fn Frame.normalized(self) -> Frame fails FrameProblem {
-  var references = @references.sorted_by(location => location.code())
-  references.dedup()
+  claim fails == not @is_sound()
+  claim if succeeds { result.is_tidy() and result.means(self) }
+
+  references = in_order(@references, location => location.code())
   for entry in @derived {
     if not has_sorted(references, entry.base) { fail :base_is_not_a_reference(entry.base) }
   }
 
   // Some compilers list each reference as derived from itself, which says nothing more.
-  var derived = @derived.filter(entry => entry.pointer != entry.base)
-  derived.sort_by(entry => entry.pointer.code())
-  derived.dedup()
-
-  var saved = @saved.sorted_by(entry => entry.register)
-  saved.dedup()
-  for i in 1..saved.size {
-    if saved[i].register == saved[i - 1].register { fail :saved_twice(saved[i].register) }
-  }
-
+  others = @derived.filter(entry => entry.pointer != entry.base)
+  derived = in_order(others, entry => entry.pointer.code())
+  saved = in_order(@saved, entry => Int(entry.register))
   frame = Frame { size: @size, references, derived, saved }
+  prove frame.means(self)
+  proof soundness_is_shared(frame, self)
+  prove if frame.is_sound() { frame.is_tidy() } by { sorted_is_tidy(frame) }
+  check_saved(frame.saved)
+  proof roles_decide(frame)
   check_locations(frame)
   frame
 }
 
+// Sorts by a key, and drops each item that's the same as the one before.
+inline fn in_order<T: Copy + Equal>(items: [T], key: fn(T) -> Int) -> List<T> {
+  claim every item in items { result.has(item) }
+  claim every item in result { items.has(item) }
+  claim is_in_order(result, key)
+
+  var sorted = items.sorted_by(key)
+  proof deduped_is_in_order(sorted, key)
+  sorted.dedup()
+  sorted
+}
+
+fn check_saved(saved: [Saved]) fails FrameProblem {
+  proved require is_in_order(saved, entry => Int(entry.register))
+  claim succeeds == every a in saved {
+    every b in saved { a.register != b.register or a == b }
+  }
+
+  claim if succeeds { has_no_repeats(saved) }
+
+  for i in 1..saved.size {
+    invariant every b in 0..min(i, saved.size) {
+      every a in 0..b { saved[a].register < saved[b].register }
+    }
+
+    if saved[i].register == saved[i - 1].register { fail :saved_twice(saved[i].register) }
+  }
+}
+
 fn has_sorted(locations: [Location], wanted: Location) -> Bool {
+  proved require is_in_order(locations, location => location.code())
+  claim result == locations.has(wanted)
+
   at = locations.partition_point(location => location.code() < wanted.code())
   at < locations.size and locations[at] == wanted
 }
 
 // Checks that each location with a role is inside the frame, and has no other role.
 fn check_locations(frame: Frame) fails FrameProblem {
+  claim succeeds
+    == (has_no_repeats(roles_in(frame))
+      and every location in roles_in(frame) { frame.contains(location) })
+
   var used = copy frame.references
-  for entry in frame.derived { used.push(entry.pointer) }
-  for entry in frame.saved { used.push(:slot(entry.slot)) }
+  for done, entry in frame.derived {
+    invariant used == frame.references + frame.derived[..done].map(other => other.pointer)
+
+    used.push(entry.pointer)
+  }
+
+  spec roots = used
+  for done, entry in frame.saved {
+    invariant used == roots + frame.saved[..done].map(other => Location.slot(other.slot))
+
+    used.push(:slot(entry.slot))
+  }
+
+  prove used == roles_in(frame)
   used.sort_by(location => location.code())
+  proof repeats_survive_sorting(used, roles_in(frame))
   for i, location in used {
+    invariant every a in 0..i { frame.contains(used[a]) }
+    invariant every b in 0..i {
+      every a in 0..b { used[a].code() < used[b].code() }
+    }
+
     if location is :slot(number) and number >= frame.size { fail :outside_frame(location) }
     if i > 0 and used[i - 1] == location { fail :two_roles(location) }
   }
