@@ -17,6 +17,8 @@
 //   how many derived pointers it has, and then the codes of each one's location and base
 //   how many registers it has saved, and then each one's number and slot
 
+part proofs/decoding
+
 import leb128
 import ./frames { Derived, Frame, FrameProblem, Location, Saved }
 
@@ -49,6 +51,16 @@ pub inline fn is_long(first_byte: u8) -> Bool { first_byte == long_marker }
 pub type Encoded { pub readonly bytes: List<u8> = [] }
 
 pub fn Encoded.new() -> Encoded { Encoded {} }
+
+// The frame that the bytes at `start` stand for.
+pub spec fn frame_at(bytes: [u8], start: Int) -> Frame {
+  opaque
+  if is_long(byte_at(bytes, start)) {
+    long_frame_at(bytes, start + 1)
+  } else {
+    short_frame_at(bytes, start)
+  }
+}
 
 pub inline fn Encoded.extend(edit self, other: Encoded) { @bytes.extend(other.bytes) }
 
@@ -83,7 +95,7 @@ inline fn short_code(location: Location, frame_size: u8) -> u8? {
   u8(number + short_registers * (1 - is_register))
 }
 
-inline fn location_of(short_code: u8) -> Location {
+pub inline fn location_of(short_code: u8) -> Location {
   if short_code < short_registers { return :register(short_code) }
   :slot(short_code - short_registers)
 }
@@ -166,6 +178,13 @@ inline fn register_bit(short_code: u8) -> u16 {
   u16(short_code < short_registers) << Int(short_code % short_registers)
 }
 
+// Removes a set's lowest register, and returns its number.
+inline fn take_lowest(edit registers: u16) -> u8 {
+  number = u8(registers.trailing_zeros())
+  registers &= registers -% 1
+  number
+}
+
 inline fn each_register(registers: u16, visit: fn(u8)) {
   var rest = registers
   while rest != 0 {
@@ -196,26 +215,47 @@ fn encode_long(frame: Frame, edit bytes: List<u8>) {
 
 // Replaces `frame` by the description at `start`, reusing its lists, and returns where that ends.
 pub fn Encoded.decode(self, start: Size, edit frame: Frame) -> Size {
+  claim frame == frame_at(@bytes, start)
+
+  proof unfold frame_at(@bytes, start)
   bytes = @bytes[..]
   frame.references.clear()
   frame.derived.clear()
   frame.saved.clear()
   if is_long(bytes[start]) { return decode_long(bytes, start, edit frame) }
+  decode_short(bytes, start, edit frame)
+}
 
+inline fn decode_short(bytes: [u8], start: Size, edit frame: Frame) -> Size {
+  proved require frame.references.is_empty() and frame.derived.is_empty() and frame.saved.is_empty()
+  claim frame == short_frame_at(bytes, start)
+
+  spec wanted = short_frame_at(bytes, start)
   header = Header.at(bytes, start)
   var at = start + header_size
   frame.size = header.size
   frame.references.reserve(header.references)
-  for code in bytes[at..at + header.references] { frame.references.push(location_of(code)) }
+  for done, code in bytes[at..at + header.references] {
+    invariant frame.references == wanted.references[..done]
+
+    frame.references.push(location_of(code))
+  }
+
   at += header.references
 
-  frame.saved.reserve(header.saved_registers.count_ones())
-  each_register(header.saved_registers, register => {
-    frame.saved.push(Saved { register, slot: bytes[at] })
-    at += 1
-  })
+  var rest = header.saved_registers
+  frame.saved.reserve(rest.count_ones())
+  for done in 0..header.saved_registers.count_ones() {
+    invariant frame.saved == wanted.saved[..done] and at == saves_at(bytes, start) + done
+    invariant rest == without_lowest(header.saved_registers, done)
 
-  for _ in 0..header.derived {
+    frame.saved.push(Saved { register: take_lowest(edit rest), slot: bytes[at] })
+    at += 1
+  }
+
+  for done in 0..Int(header.derived) {
+    invariant frame.derived == wanted.derived[..done] and at == pairs_at(bytes, start) + 2 * done
+
     frame.derived.push(Derived {
       pointer: location_of(bytes[at]),
       base: location_of(bytes[at + 1]),
@@ -228,17 +268,42 @@ pub fn Encoded.decode(self, start: Size, edit frame: Frame) -> Size {
 }
 
 fn decode_long(bytes: [u8], start: Size, edit frame: Frame) -> Size {
+  proved require frame.references.is_empty() and frame.derived.is_empty() and frame.saved.is_empty()
+  claim frame == long_frame_at(bytes, start + 1)
+
+  spec first = start + 1
   var reader = Reader { bytes, at: start + 1 }
+  proof unfold after_numbers(bytes, first, 2) 3
   frame.size = u32(reader.number())
   count = reader.number()
   frame.references.reserve(count)
-  for _ in 0..count { frame.references.push(reader.location()) }
-  for _ in 0..reader.number() {
+  for done in 0..count {
+    invariant reader.bytes == bytes and reader.at == after_numbers(bytes, first, 2 + done)
+    invariant frame.references.size == done
+      and every i in 0..done { frame.references[i] == location_at(bytes, first, 2 + i) }
+
+    frame.references.push(reader.location())
+  }
+
+  spec pairs = 3 + count
+  derived_count = reader.number()
+  for done in 0..derived_count {
+    invariant reader.bytes == bytes and reader.at == after_numbers(bytes, first, pairs + 2 * done)
+    invariant frame.derived.size == done
+      and every i in 0..done { frame.derived[i] == derived_at(bytes, first, pairs + 2 * i) }
+
+    proof unfold after_numbers(bytes, first, pairs + 2 * done + 2) 2
     pointer = reader.location()
     frame.derived.push(Derived { pointer, base: reader.location() })
   }
 
-  for _ in 0..reader.number() {
+  spec saves = pairs + 2 * derived_count + 1
+  for done in 0..reader.number() {
+    invariant reader.bytes == bytes and reader.at == after_numbers(bytes, first, saves + 2 * done)
+    invariant frame.saved.size == done
+      and every i in 0..done { frame.saved[i] == saved_at(bytes, first, saves + 2 * i) }
+
+    proof unfold after_numbers(bytes, first, saves + 2 * done + 2) 2
     register = u8(reader.number())
     frame.saved.push(Saved { register, slot: u32(reader.number()) })
   }
@@ -260,6 +325,9 @@ pub fn Encoded.end_of(self, start: Size) -> Size {
 
 // Returns the size of the frame that's described at `start`.
 pub fn Encoded.frame_size(self, start: Size) -> u32 {
+  claim result == frame_at(@bytes, start).size
+
+  proof unfold frame_at(@bytes, start)
   if not is_long(@bytes[start]) { return @bytes[start] }
   var reader = Reader { bytes: @bytes, at: start + 1 }
   u32(reader.number())
@@ -268,6 +336,10 @@ pub fn Encoded.frame_size(self, start: Size) -> u32 {
 type Reader { bytes: [u8], at: Int }
 
 inline fn Reader.number(edit self) -> Size {
+  claim @bytes == old @bytes and @at == after_number(@bytes, old @at)
+  claim result == number_at(@bytes, old @at)
+
+  proof short_numbers(@bytes, @at)
   first = @bytes[@at]
   if first < 128 {
     @at += 1
@@ -284,6 +356,9 @@ inline fn Reader.number(edit self) -> Size {
 }
 
 inline fn Reader.location(edit self) -> Location {
+  claim @bytes == old @bytes and @at == after_number(@bytes, old @at)
+  claim result == location_with_code(number_at(@bytes, old @at))
+
   code = @number()
   if code % 2 == 0 { :slot(u32(code / 2)) } else { :register(u8(code / 2)) }
 }
