@@ -17,7 +17,7 @@
 //   how many derived pointers it has, and then the codes of each one's location and base
 //   how many registers it has saved, and then each one's number and slot
 
-part proofs/decoding
+part proofs/decoding, proofs/long_form
 
 import leb128
 import ./frames { Derived, Frame, FrameProblem, Location, Saved }
@@ -194,23 +194,41 @@ inline fn each_register(registers: u16, visit: fn(u8)) {
 }
 
 fn encode_long(frame: Frame, edit bytes: List<u8>) {
+  claim is_long_form_at(bytes, 0, frame) and frame_at(bytes, 0) == frame
+
+  spec numbers = numbers_of(frame)
+  spec pairs = 3 + frame.references.size
+  spec saves = pairs + 2 * frame.derived.size + 1
   bytes.clear()
   bytes.push(long_marker)
+  proof unfold spelled(numbers, 2) 3
   leb128.put(edit bytes, frame.size)
   leb128.put(edit bytes, u64(frame.references.size))
-  for location in frame.references { leb128.put(edit bytes, u64(location.code())) }
+  for done, location in frame.references {
+    invariant bytes == spelled(numbers, 2 + done)
+
+    leb128.put(edit bytes, u64(location.code()))
+  }
 
   leb128.put(edit bytes, u64(frame.derived.size))
-  for entry in frame.derived {
+  for done, entry in frame.derived {
+    invariant bytes == spelled(numbers, pairs + 2 * done)
+
+    proof unfold spelled(numbers, pairs + 2 * done + 2) 2
     leb128.put(edit bytes, u64(entry.pointer.code()))
     leb128.put(edit bytes, u64(entry.base.code()))
   }
 
   leb128.put(edit bytes, u64(frame.saved.size))
-  for entry in frame.saved {
+  for done, entry in frame.saved {
+    invariant bytes == spelled(numbers, saves + 2 * done)
+
+    proof unfold spelled(numbers, saves + 2 * done + 2) 2
     leb128.put(edit bytes, entry.register)
     leb128.put(edit bytes, entry.slot)
   }
+
+  proof long_form_reads_back(bytes, 0, frame)
 }
 
 // Replaces `frame` by the description at `start`, reusing its lists, and returns where that ends.
