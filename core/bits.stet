@@ -1,5 +1,7 @@
 // A row of bits, which can be read and set 64 at a time from any position.
 
+part proofs/bits
+
 // There's always a spare word at the end, so a run of 64 can start at any bit.
 pub data Bits { words: List<u64> = [0, 0] }
 

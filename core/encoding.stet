@@ -17,9 +17,10 @@
 //   how many derived pointers it has, and then the codes of each one's location and base
 //   how many registers it has saved, and then each one's number and slot
 
-part proofs/decoding, proofs/long_form
+part short_form, proofs/decoding, proofs/long_form, proofs/short_form
 
 import leb128
+import ./bits
 import ./frames { Derived, Frame, FrameProblem, Location, Saved }
 
 pub const short_registers = 16
@@ -62,6 +63,18 @@ pub spec fn frame_at(bytes: [u8], start: Int) -> Frame {
   }
 }
 
+// Whether a whole description of a tidy frame starts there.
+pub spec fn has_frame_at(bytes: [u8], start: Int) -> Bool {
+  opaque
+  frame = frame_at(bytes, start)
+  frame.is_tidy()
+    and if is_long(byte_at(bytes, start)) {
+      is_long_form_at(bytes, start, frame)
+    } else {
+      is_short_form_at(bytes, start, frame)
+    }
+}
+
 pub inline fn Encoded.extend(edit self, other: Encoded) { @bytes.extend(other.bytes) }
 
 // Returns a copy that vector code can read.
@@ -75,24 +88,24 @@ pub fn Encoded.padded(self) -> Encoded {
 
 // Returns the description of a frame, whose lists may be untidy.
 pub fn encode(frame: Frame) -> Encoded fails FrameProblem {
+  claim fails == not frame.is_sound()
+  claim if succeeds {
+    has_frame_at(result.bytes, 0) and frame_at(result.bytes, 0).means(frame)
+  }
+
   var bytes = List<u8>()
   bytes.reserve(64)
 
   // Most frames need no sorting or copying to be found sound and short.
   if not encode_short(frame, edit bytes) {
     normalized = frame.normalized()
-    if not encode_short(normalized, edit bytes) { encode_long(normalized, edit bytes) }
+    if not encode_short(normalized, edit bytes) {
+      encode_long(normalized, edit bytes)
+      proof unfold has_frame_at(bytes, 0)
+    }
   }
 
   Encoded { bytes }
-}
-
-// Returns a location's short code, if it has one and is inside the frame.
-inline fn short_code(location: Location, frame_size: u8) -> u8? {
-  code = location.code()
-  (number, is_register) = (code >> 1, code & 1)
-  if number >= (if is_register == 1 { short_registers } else { Int(frame_size) }) { return none }
-  u8(number + short_registers * (1 - is_register))
 }
 
 pub inline fn location_of(short_code: u8) -> Location {
@@ -100,97 +113,11 @@ pub inline fn location_of(short_code: u8) -> Location {
   :slot(short_code - short_registers)
 }
 
-// A set of locations that have short codes, with a bit for each in the order of `Location.code`.
-type Locations { bits: [u64; 8] = [0; 8] }
-
-inline fn Locations.has(self, location: Location) -> Bool {
-  (@bits[location.code() >> 6] >> (location.code() & 63)) & 1 == 1
-}
-
-inline fn Locations.add(edit self, location: Location) {
-  @bits[location.code() >> 6] |= u64(1) << (location.code() & 63)
-}
-
-inline fn Locations.each_short_code(self, frame_size: u8, visit: fn(u8)) {
-  for word in 0..=Int(frame_size) / 32 {
-    var rest = @bits[word]
-    while rest != 0 {
-      code = 64 * word + rest.trailing_zeros()
-      visit(u8((code >> 1) + short_registers * (1 - (code & 1))))
-      rest &= rest - 1
-    }
-  }
-}
-
-// Returns false if the frame is too large or is unsound, and also if it repeats a saved register or
-// a derived pointer.
-fn encode_short(frame: Frame, edit bytes: List<u8>) -> Bool {
-  if frame.size > max_short_size { return false }
-  size = u8(frame.size)
-
-  var references = Locations {}, root_registers = u16(0)
-  for location in frame.references {
-    code = short_code(location, size) else return false
-    references.add(location)
-    root_registers |= register_bit(code)
-  }
-
-  var used = copy references, saved_registers = u16(0), slots = [u8(0); short_registers]
-  for entry in frame.saved {
-    if entry.register >= short_registers or entry.slot >= size { return false }
-    bit = u16(1) << Int(entry.register)
-    if saved_registers & bit != 0 or used.has(:slot(entry.slot)) { return false }
-    saved_registers |= bit
-    used.add(:slot(entry.slot))
-    slots[entry.register] = u8(entry.slot)
-  }
-
-  bytes.clear()
-  bytes.extend([size, 0, 0])
-  bytes.put_le16(root_registers)
-  bytes.put_le16(saved_registers)
-  references.each_short_code(size, code => bytes.push(code))
-  bytes[1] = u8(bytes.size - header_size)
-  each_register(saved_registers, register => bytes.push(slots[register]))
-  if frame.derived.is_empty() { return true }
-
-  var pointers = Locations {}, bases = [u8(0); 256]
-  for entry in frame.derived {
-    pointer = short_code(entry.pointer, size) else return false
-    base = short_code(entry.base, size) else return false
-    if not references.has(entry.base) { return false }
-    if pointer == base { continue }
-    if used.has(entry.pointer) { return false }
-    used.add(entry.pointer)
-    pointers.add(entry.pointer)
-    bases[pointer] = base
-    bytes[2] += 1
-    root_registers |= register_bit(pointer)
-  }
-
-  bytes.store_le16(3, root_registers)
-  pointers.each_short_code(size, pointer => bytes.extend([pointer, bases[pointer]]))
-  true
-}
-
-// It's 0 for a slot.
-inline fn register_bit(short_code: u8) -> u16 {
-  u16(short_code < short_registers) << Int(short_code % short_registers)
-}
-
 // Removes a set's lowest register, and returns its number.
 inline fn take_lowest(edit registers: u16) -> u8 {
   number = u8(registers.trailing_zeros())
   registers &= registers -% 1
   number
-}
-
-inline fn each_register(registers: u16, visit: fn(u8)) {
-  var rest = registers
-  while rest != 0 {
-    visit(u8(rest.trailing_zeros()))
-    rest &= rest - 1
-  }
 }
 
 fn encode_long(frame: Frame, edit bytes: List<u8>) {

@@ -81,3 +81,8 @@ proof fn roles_decide(frame: Frame) {
     prove frame.is_sound()
   }
 }
+
+internal proof fn adding_a_new_item<T: Exact>(items: [T], item: T) {
+  require has_no_repeats(items), every other in items { not identical(other, item) }
+  claim has_no_repeats(items + [item])
+}
