@@ -109,7 +109,7 @@ pub inline fn AddressMap.finish_get(self, at: Size, address: u64) -> u64? {
 pub inline fn AddressMap.may_have(self, address: u64) -> Bool { address -% @lowest <= @key_mask }
 
 // Returns where the only entry that could have an address starts.
-inline fn AddressMap.locate(self, address: u64) -> Size {
+pub inline fn AddressMap.locate(self, address: u64) -> Size {
   // An address below the lowest wraps around to a key that's larger than any in the table.
   entry = entry_of(hash_of(address -% @lowest, @seed), @pilots, @entry_count)
   prove (entry + 1) * @entry_width <= @entry_count * @entry_width

@@ -18,11 +18,16 @@ pub fn Descriptions.new() -> Descriptions { Descriptions {} }
 
 // No description is the beginning of another, so this needn't know where the one at `start` ends.
 pub inline fn Descriptions.is_at(self, start: Size, description: Encoded) -> Bool {
+  claim if result { appears_at(@all.bytes, description.bytes, start) }
+
   @all.bytes[start..].starts_with(description.bytes)
 }
 
 // Adds a description unless it's there already, and returns where it starts.
 pub fn Descriptions.add(edit self, description: Encoded) -> Size {
+  claim appears_at(@all.bytes, description.bytes, result)
+    and appears_at(@all.bytes, old @all.bytes, 0)
+
   if @is_at(@latest, description) { return @latest }
 
   hash = hash_of(description.bytes)
@@ -59,6 +64,8 @@ inline fn slot_for(start: Size, hash: u64) -> u64 { (u64(start) << 8) | tag_of(h
 
 // Returns the slot of the description that's wanted, or else the free slot where it belongs.
 inline fn find_slot(slots: [u64], hash: u64, is_wanted: fn(Size) -> Bool) -> Size {
+  claim result < slots.size and (slots[result] == 0 or is_wanted(Int(slots[result] >> 8)))
+
   var slot = Int(hash.mul_high(u64(slots.size)))
   while slots[slot] != 0 {
     if u8.wrap(slots[slot]) == tag_of(hash) and is_wanted(Int(slots[slot] >> 8)) { break }
@@ -85,8 +92,23 @@ pub type Calls {
   rising_starts: List<u64> = [],
   others: Map<u64, u64> = Map(),
 }
+  claim @rising_starts.size == @rising.size
+  claim every j in 0..@rising.size {
+    every i in 0..j { @rising[i] < @rising[j] }
+  }
+  claim every address, _ in @others {
+    not @rising.has(address) and @rising.size > 0 and address < @rising[@rising.size - 1]
+  }
 
-pub fn Calls.new() -> Calls { Calls {} }
+pub fn Calls.new() -> Calls {
+  claim every address: u64 { result.start_of(address) is none }
+
+  Calls {}
+}
+
+pub spec fn Calls.start_of(self, address: u64) -> u64? {
+  if @rising.find(address) is some(i) { @rising_starts.get(i) } else { @others.get(address) }
+}
 
 inline fn Calls.is_highest(self, address: u64) -> Bool {
   address > (@rising.last() else return true)
@@ -94,13 +116,24 @@ inline fn Calls.is_highest(self, address: u64) -> Bool {
 
 // Returns where a call's description starts.
 pub inline fn Calls.get(self, address: u64) -> Size? {
+  claim if @start_of(address) is some(start) {
+    result is some(found) and found == start
+  } else {
+    result is none
+  }
+
   if @is_highest(address) { return none }
   at = @rising.partition_point(other => other < address)
   Int(if @rising[at] == address { @rising_starts[at] } else { try @others.get(address) })
 }
 
-// The address has to be new.
 pub inline fn Calls.add(edit self, address: u64, start: Size) {
+  proved require @start_of(address) is none
+  claim @start_of(address) == u64(start)
+  claim every other: u64 {
+    other == address or @start_of(other) == (old self).start_of(other)
+  }
+
   if @is_highest(address) {
     @rising.push(address)
     @rising_starts.push(u64(start))
@@ -109,7 +142,11 @@ pub inline fn Calls.add(edit self, address: u64, start: Size) {
   }
 }
 
-// These two are in the same order.
-pub fn Calls.addresses(self) -> List<u64> { @rising + @others.keys() }
+// Returns every address, and in the same order, where their descriptions start.
+pub fn Calls.lists(self) -> (List<u64>, List<u64>) {
+  claim result.1.size == result.0.size
+  claim every i, address in result.0 { @start_of(address) == result.1[i] }
+  claim every address: u64 { @start_of(address) is none or result.0.has(address) }
 
-pub fn Calls.starts(self) -> List<u64> { @rising_starts + @others.values() }
+  (@rising + @others.keys(), @rising_starts + @others.values())
+}

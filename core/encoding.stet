@@ -79,6 +79,8 @@ pub inline fn Encoded.extend(edit self, other: Encoded) { @bytes.extend(other.by
 
 // Returns a copy that vector code can read.
 pub fn Encoded.padded(self) -> Encoded {
+  claim appears_at(result.bytes, @bytes, 0)
+
   var bytes = List<u8>()
   bytes.reserve_exact(@bytes.size + padding)
   bytes.extend(@bytes)

@@ -27,35 +27,98 @@ pub type TableBuilder {
   descriptions: Descriptions = Descriptions.new(),
   calls: Calls = Calls.new(),
 }
+  claim every address: u64 {
+    if @calls.start_of(address) is some(start) {
+      encoding.has_frame_at(@descriptions.all.bytes, start) and start < @descriptions.all.bytes.size
+    }
+  }
 
-pub fn TableBuilder.new() -> TableBuilder { TableBuilder {} }
+pub fn TableBuilder.new() -> TableBuilder {
+  claim every address: u64 { result.frame_for(address) is none }
+
+  TableBuilder {}
+}
+
+// The description that a return address has so far.
+pub spec fn TableBuilder.frame_for(self, return_address: u64) -> Frame? {
+  encoding.frame_at(@descriptions.all.bytes, try @calls.start_of(return_address))
+}
 
 // Describes a function's frame as it is during one of its calls. Calls may come in any order.
 pub fn TableBuilder.add(edit self, return_address: u64, frame: Frame) fails BadCall {
+  spec earlier = (old self).frame_for(return_address)
   claim if fails { identical(self, old self) }
+  claim if earlier is none { fails == not frame.is_sound() }
+  claim if succeeds {
+    frame.is_sound() and @frame_for(return_address) is some(kept) and kept.means(frame)
+  }
+
+  // No call's description is ever lost or replaced, and no other call gets one.
+  claim every other: u64 {
+    @frame_for(other) == (old self).frame_for(other)
+      or (other == return_address and earlier is none)
+  }
 
   description = encoding.encode(frame) catch problem {
     fail BadCall { return_address, problem: :bad_frame(problem) }
   }
 
   if @calls.get(return_address) is some(start) {
-    if @descriptions.is_at(start, description) { return }
-    fail BadCall { return_address, problem: :described_twice }
+    if not @descriptions.is_at(start, description) {
+      fail BadCall { return_address, problem: :described_twice }
+    }
+
+    proof encoding.moving_a_description(description.bytes, 0, @descriptions.all.bytes, start)
+    return
   }
 
-  @calls.add(return_address, @descriptions.add(description))
+  spec before = @descriptions.all.bytes
+  start = @descriptions.add(description)
+  spec after = @descriptions.all.bytes
+  proof encoding.moving_a_description(description.bytes, 0, after, start)
+  proof encoding.moving_descriptions(before, after)
+  @calls.add(return_address, start)
 }
 
 // Returns a table of the calls so far. You can add more, and build again.
 pub fn TableBuilder.build(self) -> Table {
-  var values = @calls.starts()
-  for edit value in values { value = (value << 8) | @descriptions.all.bytes[Int(value)] }
+  claim every address: u64 { result.frame_for(address) == @frame_for(address) }
 
-  Table {
-    descriptions: @descriptions.all.padded(),
-    index: AddressMap.of_lists(@calls.addresses(), values),
-    description_count: @descriptions.count,
+  (addresses, starts) = @calls.lists()
+  descriptions = @descriptions.all.padded()
+  var values = take starts
+  spec unpacked = values
+  for done, edit value in values {
+    invariant every i in 0..values.size {
+      if i < done {
+        values[i] >> 8 == unpacked[i]
+          and u8.wrap(values[i]) == encoding.byte_at(descriptions.bytes, unpacked[i])
+      } else {
+        values[i] == unpacked[i]
+      }
+    }
+
+    value = value_for(Int(value), descriptions.bytes[Int(value)])
   }
+
+  index = AddressMap.of_lists(addresses, values)
+  proof encoding.moving_descriptions(@descriptions.all.bytes, descriptions.bytes)
+  prove every address: u64 {
+    if index.get(address) is some(value) {
+      @calls.start_of(address) == value >> 8
+        and u8.wrap(value) == encoding.byte_at(descriptions.bytes, value >> 8)
+    } else {
+      @calls.start_of(address) is none
+    }
+  }
+
+  Table { descriptions, index, description_count: @descriptions.count }
+}
+
+inline fn value_for(start: Size, first_byte: u8) -> u64 {
+  claim result >> 8 == start and u8.wrap(result) == first_byte
+
+  (u64(start) << 8) | first_byte
 }
 
 pub type Table {
@@ -67,6 +130,25 @@ pub type Table {
   // How many different descriptions the calls have.
   pub readonly description_count: Size,
 }
+  claim every address: u64 {
+    if @index.get(address) is some(value) {
+      encoding.has_frame_at(@descriptions.bytes, value >> 8)
+        and u8.wrap(value) == encoding.byte_at(@descriptions.bytes, value >> 8)
+    }
+  }
+
+// The description that a return address has.
+pub spec fn Table.frame_for(self, return_address: u64) -> Frame? {
+  encoding.frame_at(@descriptions.bytes, try @start_of(return_address))
+}
+
+internal spec fn Table.start_of(self, return_address: u64) -> Int? {
+  opaque
+
+  claim if result is some(start) { encoding.has_frame_at(@descriptions.bytes, start) }
+
+  Int((try @index.get(return_address)) >> 8)
+}
 
 // A call's frame size, and where its description starts.
 internal data Call { frame_size: u32, description: Size }
@@ -76,22 +158,41 @@ pub fn Table.call_count(self) -> Size { @index.size }
 // The bytes of the descriptions and their index, without the few words of the Table itself.
 pub fn Table.byte_size(self) -> Int { @descriptions.bytes.size + @index.byte_size() }
 
-pub fn Table.has(self, return_address: u64) -> Bool { @index.get(return_address) is not none }
+pub fn Table.has(self, return_address: u64) -> Bool {
+  claim result == (@frame_for(return_address) is not none)
+
+  @index.get(return_address) is not none
+}
 
 // Returns a call's description, with its lists sorted and their repeats dropped.
 pub fn Table.describe(self, return_address: u64) -> Frame? {
+  claim result == @frame_for(return_address)
+
   var frame = Frame { size: 0 }
   _ = @descriptions.decode((try @find(return_address)).description, edit frame)
   frame
 }
 
 internal inline fn Table.find(self, return_address: u64) -> Call? {
-  @call_for(try @index.get(return_address))
+  claim @finds(return_address, result)
+
+  @finish_find(@index.locate(return_address), return_address)
 }
 
-// Returns the call that a value from the index stands for.
-internal inline fn Table.call_for(self, value: u64) -> Call {
+internal spec fn Table.finds(self, return_address: u64, found: Call?) -> Bool {
+  call = found else return @start_of(return_address) is none
+  @start_of(return_address) == call.description
+    and call.frame_size == encoding.frame_at(@descriptions.bytes, call.description).size
+}
+
+// The second half of `find`, which is given what the index's `start_get` returned.
+internal inline fn Table.finish_find(self, entry: Size, return_address: u64) -> Call? {
+  claim if entry == @index.locate(return_address) { @finds(return_address, result) }
+
+  proof unfold @start_of(return_address)
+  value = try @index.finish_get(entry, return_address)
   (description, first_byte) = (Int(value >> 8), u8.wrap(value))
+  proof encoding.first_byte_is_size(@descriptions.bytes, description)
   if not encoding.is_long(first_byte) { return Call { frame_size: first_byte, description } }
   Call { frame_size: @descriptions.frame_size(description), description }
 }

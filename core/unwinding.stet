@@ -78,8 +78,7 @@ fn Guesses.follow(edit self, table: Table, segments: [Segment]) {
       if lane.end == 0 { continue }
 
       var next = round + i
-      if table.index.finish_get(lane.entry, lane.stack[lane.end - 1]) is some(value) {
-        call = table.call_for(value)
+      if table.finish_find(lane.entry, lane.stack[lane.end - 1]) is some(call) {
         if call.frame_size < lane.end {
           @found[next] = call.description
           lane.end -= call.frame_size + 1

@@ -307,3 +307,20 @@ pub proof fn moving_a_description(from: [u8], start: Int, to: [u8], offset: Int)
 
   unfold has_frame_at(to, at)
 }
+
+pub proof fn moving_descriptions(from: [u8], to: [u8]) {
+  require appears_at(to, from, 0)
+  claim every start: Size {
+    if has_frame_at(from, start) {
+      has_frame_at(to, start) and frame_at(to, start) == frame_at(from, start)
+    }
+  } by {
+    moving_a_description(from, start, to, 0)
+  }
+}
+
+pub proof fn first_byte_is_size(bytes: [u8], start: Int) {
+  claim is_long(byte_at(bytes, start)) or frame_at(bytes, start).size == byte_at(bytes, start)
+
+  unfold frame_at(bytes, start)
+}
