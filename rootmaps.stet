@@ -7,7 +7,7 @@ import ./core/heaps
 import ./core/scanning { Scan }
 import ./core/tables
 import ./core/threads
-import ./core/unwinding
+import ./core/stacks
 import ./core/walking
 
 pub type Location = frames.Location
@@ -44,7 +44,7 @@ pub fn find_roots(table: Table, threads: [Thread]) -> List<Root> fails BadStack 
 pub fn update_roots(table: Table, edit threads: [Thread], move: fn(u64) -> u64) fails BadStack {
   claim if fails { identical(threads, old threads) }
   tested claim if succeeds {
-    every thread in old threads { unwinding.is_known(table, thread.stack) }
+    every thread in old threads { stacks.is_known(table, thread.stack) }
   }
 
   tested claim if find_roots(table, old threads) returns found {

@@ -5,7 +5,7 @@ import ./spaces { Copies, Space }
 import ./tables { Table }
 import ./threads { Thread }
 import ./tracing { Moves, Reached }
-import ./unwinding
+import ./stacks
 import ./walking { BadStack }
 
 // This leaves null and other small numbers outside the heap.
@@ -111,7 +111,7 @@ pub fn CopyingHeap.collect(edit self, table: Table, edit threads: [Thread])
   }
 
   tested claim if succeeds {
-    every thread in old threads { unwinding.is_known(table, thread.stack) }
+    every thread in old threads { stacks.is_known(table, thread.stack) }
   }
 
   tested claim if Scan.new(table, old threads) returns found {

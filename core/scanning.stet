@@ -5,7 +5,7 @@ import ./roots { Roots }
 import ./sections { Section }
 import ./tables { Table }
 import ./threads { Place, Thread, View }
-import ./unwinding
+import ./stacks
 import ./walking { BadStack, Walk }
 
 // A word that has to follow the object at `base`. For a reference, the word is `base` itself.
@@ -34,7 +34,7 @@ pub fn Scan.new(
   least_job_words: Size = usual_least_job_words,
 ) -> Scan fails BadStack {
   tested claim if succeeds {
-    every thread in threads { unwinding.is_known(table, thread.stack) }
+    every thread in threads { stacks.is_known(table, thread.stack) }
   }
 
   total = threads.sum(cost)

@@ -6,7 +6,11 @@
 // word that's a return address. A plain number can fool it, so its frames are only used from where
 // the true chain of frames meets them.
 
-import ./tables { Table }
+part proofs/unwinding
+
+import ./encoding
+import ./stacks
+import ./tables { Call, Table }
 import ./threads { View }
 
 const lane_count = 32
@@ -28,7 +32,16 @@ pub type Guesses {
 type Segment { stack: [u64], floor: Size, top: Size }
 
 // A lane that has no segment left has an `end` of 0.
-type Lane { stack: [u64], run: Size = 0, floor: Size = 0, end: Size = 0, entry: Size = 0 }
+type Lane {
+  stack: [u64],
+  run: Size = 0,
+  floor: Size = 0,
+  top: Size = 0,
+  end: Size = 0,
+  first: Size = 0,
+  count: Size = 0,
+  entry: Size = 0,
+}
 
 pub fn Guesses.new(
   table: Table,
@@ -36,6 +49,7 @@ pub fn Guesses.new(
   segment_words: Size = usual_segment_words,
 ) -> Guesses {
   require segment_words > 0
+  claim every index, thread in threads { result.is_for(table, index, thread.stack) }
 
   var guesses = Guesses {}
   words = threads.sum(thread => thread.stack.size)
@@ -45,10 +59,24 @@ pub fn Guesses.new(
   guesses.found.reserve(words / 12)
 
   var segments = List<Segment>()
-  for thread in threads {
+  for done, thread in threads {
+    invariant guesses.runs.is_empty()
+      and guesses.ends.size == done
+      and start_in(guesses.ends, done) == segments.size
+    invariant every t in 0..done {
+      guesses.ends[t] <= segments.size and every k in start_in(guesses.ends, t)..guesses.ends[t] {
+        segments[k].stack == threads[t].stack
+      }
+    }
+
+    spec earlier = segments
     size = thread.stack.size
     count = size.ceil_div(segment_words)
     for i in reverse 0..count {
+      invariant earlier.size <= segments.size and every k, segment in segments {
+        segment.stack == if k < earlier.size { earlier[k].stack } else { thread.stack }
+      }
+
       step = size.ceil_div(count)
       segments.push(Segment {
         stack: thread.stack,
@@ -65,68 +93,144 @@ pub fn Guesses.new(
 }
 
 fn Guesses.follow(edit self, table: Table, segments: [Segment]) {
+  proved require @runs.is_empty()
+  claim @ends == old @ends and are_true(@runs, table, segments, @found, @found.size)
+
   var lanes = List.filled(lane_count, Lane { stack: segments[0].stack }), busy = 0
-  for i, edit lane in lanes { busy += Int(@start_run(table, segments, edit lane, i)) }
+  for i, edit lane in lanes {
+    invariant @ends == old @ends
+      and @found == old @found
+      and are_true(@runs, table, segments, @found, @found.size)
+    invariant every j in 0..i { lanes[j].is_true(table, segments, @found, @found.size + j) }
+
+    busy += Int(lane.start_run(table, segments, edit @runs, @found.size + i))
+  }
+
   while busy > 0 {
-    for edit lane in lanes {
+    invariant @ends == old @ends
+      and lanes.size == lane_count
+      and are_true(@runs, table, segments, @found, @found.size)
+    invariant every j in 0..lane_count {
+      lanes[j].is_true(table, segments, @found, @found.size + j)
+    }
+
+    for i, edit lane in lanes {
+      invariant every j in 0..lane_count {
+        lanes[j].is_true(table, segments, @found, @found.size + j)
+      }
+
+      invariant every j in 0..i { lanes[j].has_located(table) }
+
       if lane.end > 0 { lane.entry = table.index.start_get(lane.stack[lane.end - 1]) }
     }
 
     round = @found.size
+    spec earlier = @found
     @found.grow_by(lane_count, 0)
+    proof runs_are_kept(table, segments, earlier, @found, round)
     for i, edit lane in lanes {
+      invariant @ends == old @ends
+        and @found.size == round + lane_count
+        and are_true(@runs, table, segments, @found, round + i)
+      invariant every j in 0..i {
+        lanes[j].is_true(table, segments, @found, round + lane_count + j)
+      }
+
+      invariant every j in i..lane_count {
+        lanes[j].is_true(table, segments, @found, round + j) and lanes[j].has_located(table)
+      }
+
       if lane.end == 0 { continue }
-
-      var next = round + i
-      if table.finish_find(lane.entry, lane.stack[lane.end - 1]) is some(call) {
-        if call.frame_size < lane.end {
-          @found[next] = call.description
-          lane.end -= call.frame_size + 1
-          lane.stack.prefetch(lane.end - 1)
-          if lane.end > lane.floor { continue }
-          next += lane_count
-        }
-      }
-
-      edit run = @runs[lane.run]
-      if next == run.first and lane.end < lane.stack.size {
-        // The first guess was wrong, so the lane makes another.
-        lane.end = guess_end(table, lane.stack, lane.floor, lane.end - 1)
-        (run.top, run.first) = (lane.end, next + lane_count)
-        if lane.end > lane.floor { continue }
-        next = run.first
-      }
-
-      (run.bottom, run.count) = (lane.end, (next - run.first) / lane_count)
-      if not @start_run(table, segments, edit lane, round + lane_count + i) { busy -= 1 }
+      spec before = @found
+      goes_on = lane.advance(table, edit @found, round + i)
+      proof runs_are_kept(table, segments, before, @found, round + i)
+      if goes_on { continue }
+      @runs[lane.run] = lane.run_so_far()
+      if not lane.start_run(table, segments, edit @runs, round + lane_count + i) { busy -= 1 }
     }
   }
 }
 
+inline fn Lane.run_so_far(self) -> Run {
+  Run { top: @top, bottom: @end, first: @first, count: @count }
+}
+
+// Takes a step, and notes its frame at `next`. Returns false if that ends the run.
+inline fn Lane.advance(edit self, table: Table, edit found: [Size], next: Size) -> Bool {
+  proved require @end > 0 and @has_located(table) and next == @first + lane_count * @count
+  proved require @run_so_far().is_true(table, @stack, found)
+  claim @stack == old @stack and @run == old @run and @run_so_far().is_before(next + 1)
+  claim if result { @first + lane_count * @count == next + lane_count }
+  claim @run_so_far().is_true(table, @stack, found)
+  claim found.size == old found.size
+    and every i in 0..found.size { i == next or found[i] == (old found)[i] }
+
+  spec before = found
+  spec run = @run_so_far()
+  if table.finish_find(@entry, @stack[@end - 1]) is some(call) and call.frame_size < @end {
+    found[next] = call.description
+    @count += 1
+    @end -= Int(call.frame_size) + 1
+    @stack.prefetch(@end - 1)
+    proof a_run_grows(table, @stack, before, found, run, @run_so_far(), call)
+    return @end > @floor
+  }
+
+  if @count > 0 or @end >= @stack.size { return false }
+
+  // The first guess was wrong, so the lane makes another.
+  @end = guess_end(table, @stack, @floor, @end - 1)
+  (@top, @first) = (@end, next + lane_count)
+  proof unfold @run_so_far().is_true(table, @stack, found)
+  @end > @floor
+}
+
 // Gives a lane the next segment that seems to have a frame, and returns false if none is left.
-fn Guesses.start_run(
+fn Lane.start_run(
   edit self,
   table: Table,
   segments: [Segment],
-  edit lane: Lane,
+  edit runs: List<Run>,
   first: Size,
 ) -> Bool {
   from segments
+  claim old runs.size <= runs.size and every i, run in runs {
+    if i < old runs.size { run == (old runs)[i] } else { run.count == 0 }
+  }
 
-  while segments.get(@runs.size) is some(segment) {
-    if segments.get(@runs.size + 2) is some(later) {
+  claim @end == 0
+    or (@count == 0
+      and @top == @end
+      and @first == first
+      and @run < segments.size
+      and @stack == segments[@run].stack)
+
+  while segments.get(runs.size) is some(segment) {
+    invariant old runs.size <= runs.size and every i, run in runs {
+      if i < old runs.size { run == (old runs)[i] } else { run.count == 0 }
+    }
+
+    if segments.get(runs.size + 2) is some(later) {
       for line in 0..3 { later.stack.prefetch(later.top - 1 - 8 * line) }
     }
 
     end = guess_end(table, segment.stack, segment.floor, segment.top)
-    @runs.push(Run { top: end, bottom: end, first, count: 0 })
+    runs.push(Run { top: end, bottom: end, first, count: 0 })
     if end > segment.floor {
-      lane = Lane { stack: segment.stack, run: @runs.size - 1, floor: segment.floor, end }
+      self = Lane {
+        stack: segment.stack,
+        run: runs.size - 1,
+        floor: segment.floor,
+        top: end,
+        end,
+        first,
+      }
+
       return true
     }
   }
 
-  lane.end = 0
+  @end = 0
   false
 }
 
@@ -137,29 +241,64 @@ inline fn guess_end(table: Table, stack: [u64], floor: Size, top: Size) -> Size 
   end
 }
 
+// Where the description of each frame below `end` starts, from the innermost outward.
+pub spec fn descriptions_below(table: Table, stack: [u64], end: Int) -> [Int] {
+  opaque
+
+  decreases end
+
+  frame = stacks.frame_below(table, stack, end) else return []
+  [table.start_of(stack[end - 1]) else 0] + descriptions_below(table, stack, end - 1 - frame.size)
+}
+
 // Replaces `frames` by where each frame's description starts, from the innermost outward. It stops
 // at an unknown return address, or a frame that's larger than the rest of the stack.
 pub fn Guesses.unwind(self, table: Table, thread: Size, stack: [u64], edit frames: List<Size>) {
+  proved require @is_for(table, thread, stack)
+  claim frames == descriptions_below(table, stack, stack.size)
+
+  spec all = descriptions_below(table, stack, stack.size)
   frames.clear()
   var end = stack.size
   for guess in @runs_in(thread) {
+    invariant frames + descriptions_below(table, stack, end) == all
+
     // Whichever of the two chains is higher takes a step, until they meet or the run is used up.
     var run = copy guess
     while run.count > 0 and run.top != end {
+      invariant frames + descriptions_below(table, stack, end) == all
+      invariant run.count == 0 or run.is_true(table, stack, @found)
+
       if run.top > end {
-        run.top -= table.descriptions.frame_size(@found[run.first]) + 1
+        spec whole = run
+        run.top -= Int(table.descriptions.frame_size(@found[run.first])) + 1
         (run.first, run.count) = (run.first + lane_count, run.count - 1)
+        proof a_run_shrinks(table, stack, @found, whole, run)
       } else {
-        end = step(table, stack[..end], edit frames) else return
+        end = step(table, stack, end, edit frames) else return
       }
     }
 
     if run.count == 0 { continue }
-    for i in 0..run.count { frames.push(@found[run.first + i * lane_count]) }
+    spec before = frames
+    spec below = descriptions_below(table, stack, end)
+    proof unfold run.is_true(table, stack, @found)
+    for i in 0..run.count {
+      invariant frames == before + below[..i]
+
+      frames.push(@found[run.first + i * lane_count])
+    }
+
     end = run.bottom
   }
 
-  while end > 0 { end = step(table, stack[..end], edit frames) else return }
+  while end > 0 {
+    invariant frames + descriptions_below(table, stack, end) == all
+
+    end = step(table, stack, end, edit frames) else return
+  }
+
+  proof unfold descriptions_below(table, stack, 0)
 }
 
 inline fn Guesses.runs_in(self, thread: Size) -> [Run] {
@@ -167,10 +306,15 @@ inline fn Guesses.runs_in(self, thread: Size) -> [Run] {
   @runs[if thread == 0 { 0 } else { @ends[thread - 1] }..@ends[thread]]
 }
 
-// Adds a stack's innermost frame, and returns where it starts.
-inline fn step(table: Table, stack: [u64], edit frames: List<Size>) -> Size? {
-  call = try table.find(stack[stack.size - 1])
-  start = try Size.of(stack.size - 1 - call.frame_size)
+// Adds the frame that ends at `end`, and returns where it starts.
+inline fn step(table: Table, stack: [u64], end: Size, edit frames: List<Size>) -> Size? {
+  claim old frames + descriptions_below(table, stack, end)
+    == if result is some(start) { frames + descriptions_below(table, stack, start) } else { frames }
+  claim if result is some(start) { start < end }
+
+  proof unfold descriptions_below(table, stack, end)
+  call = try table.find(stack[end - 1])
+  start = try Size.of(end - 1 - call.frame_size)
   frames.push(call.description)
   start
 }
@@ -185,9 +329,7 @@ pub fn guess_cut(table: Table, stack: [u64], floor: Size, near: Size) -> Size? {
     // A chain that starts from a plain number soon breaks off, or else joins the true one.
     var end = first + 1
     frames.clear()
-    while end > floor
-        and frames.size < 8
-        and step(table, stack[..end], edit frames) is some(start) {
+    while end > floor and frames.size < 8 and step(table, stack, end, edit frames) is some(start) {
       end = start
     }
 
@@ -195,11 +337,4 @@ pub fn guess_cut(table: Table, stack: [u64], floor: Size, near: Size) -> Size? {
   }
 
   none
-}
-
-// Whether a stack is made of whole frames, each with a return address that's in the table.
-pub spec fn is_known(table: Table, stack: [u64]) -> Bool {
-  return_address = stack.last() else return true
-  size = table.find(return_address)?.frame_size else return false
-  size < stack.size and is_known(table, stack[..stack.size - 1 - size])
 }

@@ -2,6 +2,7 @@
 
 import ./encoding { Header, header_size, short_registers }
 import ./frames { Frame, Location }
+import ./stacks
 import ./tables { Table }
 import ./roots { Listed, Roots }
 import ./threads { View }
@@ -37,7 +38,7 @@ const lookahead = 24
 // A failure numbers the threads from `first`.
 pub fn walk(table: Table, threads: [View], first: Size) -> Walk fails BadStack {
   tested claim if succeeds {
-    every thread in threads { unwinding.is_known(table, thread.stack) }
+    every thread in threads { stacks.is_known(table, thread.stack) }
   }
 
   guesses = Guesses.new(table, threads)
