@@ -40,7 +40,18 @@ internal inline fn View.place_at(self, position: Size) -> Place {
   if position < @stack.size { :stack(position) } else { :register(u8(position - @stack.size)) }
 }
 
+// It's 0 if there's no such word.
+internal spec fn View.word(self, position: Int) -> u64 {
+  (if position < @stack.size {
+    @stack.get(position)
+  } else {
+    @registers.get(position - @stack.size)
+  }) else 0
+}
+
 internal inline fn View.word_at(self, position: Size) -> u64 {
+  claim result == @word(position)
+
   if position < @stack.size { @stack[position] } else { @registers[position - @stack.size] }
 }
 

@@ -1,0 +1,172 @@
+// What follows from the rule itself, whatever the code does.
+
+part of stacks
+
+// Each frame is below all that its callees have said, and no two registers are in one place.
+internal spec fn Progress.is_orderly(self, thread: View) -> Bool {
+  opaque
+
+  claim if result {
+    0 <= @end <= thread.stack.size and @homes.size == max_registers
+  }
+
+  size = thread.stack.size
+  limit = size
+    + if @has_registers { min(thread.registers.size, max_registers) } else { max_registers }
+  0 <= @end <= size
+    and @homes.size == max_registers
+    and (every number, home in @homes { home == size + number or @end <= home < size })
+    and (every b in 0..max_registers {
+      every a in 0..b { @homes[a] != @homes[b] }
+    })
+    and every mention in @mentions {
+      @end <= mention.position < limit and @end <= mention.base < limit
+    }
+}
+
+internal proof fn the_top_is_orderly(thread: View) {
+  claim at_top(thread).is_orderly(thread)
+
+  unfold at_top(thread).is_orderly(thread)
+}
+
+pub spec fn is_saved(frame: Frame, number: Int) -> Bool {
+  any entry in frame.saved { entry.register == number }
+}
+
+pub proof fn saves_move_homes(progress: Progress, frame: Frame) {
+  spec homes = progress.homes_after(frame)
+
+  require frame.is_sound(), progress.homes.size == max_registers
+
+  claim every entry in frame.saved {
+    homes[entry.register] == progress.end - 1 - frame.size + entry.slot
+  }
+
+  claim every number in 0..max_registers {
+    is_saved(frame, number) or homes[number] == progress.homes[number]
+  }
+
+  unfold progress.homes_after(frame)
+}
+
+// The location that a frame's mention is about, and that of its base.
+pub spec fn nth_root(frame: Frame, i: Int) -> (Location, Location) {
+  require 0 <= i < frame.references.size + frame.derived.size
+
+  if i < frame.references.size { return (frame.references[i], frame.references[i]) }
+  entry = frame.derived[i - frame.references.size]
+  (entry.pointer, entry.base)
+}
+
+pub proof fn mentions_are_roots(progress: Progress, frame: Frame) {
+  require frame.is_sound()
+  claim every i, mention in progress.mentions_in(frame) {
+    (location, base) = nth_root(frame, i)
+    mention == Mention {
+      position: progress.position_of(frame, location),
+      base: progress.position_of(frame, base),
+    }
+      and frame.contains(location)
+      and frame.contains(base)
+      and frame.is_root(location)
+  } by {
+    if i >= frame.references.size {
+      prove frame.derived.has(frame.derived[i - frame.references.size])
+    }
+  }
+}
+
+// No frame mentions a word twice, and only a register can have been mentioned before.
+internal proof fn mentions_are_new(progress: Progress, thread: View, frame: Frame) {
+  spec added = progress.mentions_in(frame)
+
+  require progress.is_orderly(thread), frame.is_tidy(), frame.size < progress.end
+
+  claim are_distinct(added)
+  claim every i, mention in added {
+    match nth_root(frame, i).0 {
+      :slot(_) =>
+        mention.position < progress.end and not has_position(progress.mentions, mention.position)
+      :register(number) => mention.position == progress.homes[number]
+    }
+  }
+
+  claim every entry in frame.saved {
+    not has_position(progress.mentions + added, progress.end - 1 - frame.size + entry.slot)
+  }
+
+  unfold progress.is_orderly(thread)
+  mentions_are_roots(progress, frame)
+  prove every j in 0..added.size {
+    every i in 0..j { nth_root(frame, i).0 != nth_root(frame, j).0 }
+  }
+
+  prove every entry in frame.saved {
+    not has_position(added, progress.end - 1 - frame.size + entry.slot)
+  }
+}
+
+internal proof fn a_frame_keeps_order(progress: Progress, thread: View, frame: Frame) {
+  spec next = progress.after(frame, thread.registers.size)
+
+  require progress.is_orderly(thread), frame.is_sound(), frame.size < progress.end
+
+  claim next.is_orderly(thread)
+
+  unfold progress.is_orderly(thread)
+  mentions_are_roots(progress, frame)
+  saves_move_homes(progress, frame)
+  unfold names_only(frame, thread.registers.size)
+  prove every i in 0..progress.mentions_in(frame).size {
+    not next.has_registers
+      or (is_present(nth_root(frame, i).0, thread.registers.size)
+        and is_present(nth_root(frame, i).1, thread.registers.size))
+  }
+
+  prove every number, home in next.homes {
+    if is_saved(frame, number) {
+      next.end <= home < progress.end
+    } else {
+      home == progress.homes[number]
+    }
+  }
+
+  prove every b in 0..max_registers {
+    every a in 0..b { next.homes[a] != next.homes[b] }
+  }
+
+  unfold next.is_orderly(thread)
+}
+
+// The rest of a stack only adds to what has been said.
+internal proof fn finishing_adds(progress: Progress, table: Table, thread: View) {
+  spec all = progress.finished(table, thread)
+
+  require progress.is_orderly(thread)
+  decreases progress.end
+
+  claim all.is_orderly(thread) and (progress.has_registers or not all.has_registers)
+  claim every mention in progress.mentions { all.mentions.has(mention) }
+  claim (all.end == 0) == is_known(table, thread.stack[..progress.end])
+
+  unfold progress.finished(table, thread)
+  unfold is_known(table, thread.stack[..progress.end])
+  if frame_below(table, thread.stack, progress.end) is some(frame) {
+    tables.frames_are_tidy(table, thread.stack[progress.end - 1])
+    a_frame_keeps_order(progress, thread, frame)
+    next = progress.after(frame, thread.registers.size)
+    finishing_adds(next, table, thread)
+    prove thread.stack[..progress.end][..next.end] == thread.stack[..next.end]
+    prove every i, mention in progress.mentions { next.mentions[i] == mention }
+  }
+}
+
+internal proof fn sound_is_known(table: Table, thread: View) {
+  claim described(table, thread).is_orderly(thread)
+  claim if is_sound(table, thread) { is_known(table, thread.stack) }
+
+  the_top_is_orderly(thread)
+  finishing_adds(at_top(thread), table, thread)
+  unfold is_sound(table, thread)
+}
