@@ -1,5 +1,8 @@
 // The roots that a walk has found, at about four bytes each, and the step that updates them.
 
+part proofs/roots
+
+import ./stacks { Mention }
 import ./threads { View }
 
 // In place of a position, this stands for the next root in `Roots.listed`.
@@ -19,53 +22,103 @@ pub type Roots {
   listed: List<Listed> = [],
   ends: List<Ends> = [],
 }
+  claim are_bounds(@ends, @positions, @listed)
 
 // Where one thread's roots end in each list.
 data Ends { positions: Size = 0, listed: Size = 0 }
+
+// The roots of each thread that has been walked.
+pub spec fn Roots.ended(self) -> [List<Mention>] {
+  opaque
+
+  claim result.size == @ends.size
+
+  range_list(0, @ends.size)
+    .map(thread => @between(start_in(@ends, thread), start_in(@ends, thread + 1)))
+}
+
+// The roots so far of the thread that's being walked.
+pub spec fn Roots.open(self) -> [Mention] {
+  opaque
+  @between(start_in(@ends, @ends.size), Ends { positions: @positions.size, listed: @listed.size })
+}
+
+// How many roots the first few threads have.
+pub spec fn count_in(lists: [List<Mention>], threads: Int) -> Int {
+  claim result >= 0
+
+  if threads <= 0 or threads > lists.size {
+    0
+  } else {
+    count_in(lists, threads - 1) + lists[threads - 1].size
+  }
+}
 
 pub fn Roots.new() -> Roots { Roots {} }
 
 // Has room for the roots that stacks of this size usually have.
 pub fn Roots.with_room(stack_words: Int) -> Roots {
+  claim result.ended().is_empty() and result.open().is_empty()
+
   var roots = Roots {}
   roots.positions.reserve(stack_words * 3 / 8 + 32)
   roots
 }
 
 pub inline fn Roots.add_reference(edit self, position: Size) {
+  claim @ended() == (old self).ended()
+  claim @open() == (old self).open() + [Mention { position, base: position }]
+
   if position < listed {
     @positions.push(u32(position))
+    proof adding_references(old self, self, [u32(position)])
   } else {
     @add_listed(Listed { position, base: position })
   }
 }
 
-// `row_from(i)` returns 8 positions from the one numbered `i`. It may be asked for 16 more than
-// `count`, and those that are kept have to be below `listed`.
-pub inline fn Roots.add_references(edit self, count: u8, row_from: fn(Size) -> [u32; 8]) {
+// Adds references at the first `count` of 16 positions.
+pub inline fn Roots.add_references(edit self, first: [u32; 8], second: [u32; 8], count: Size) {
+  spec kept = (first[..] + second[..])[..count]
+  proved require count <= 16 and every position in kept { position != listed }
+  claim @ended() == (old self).ended()
+  claim @open() == (old self).open() + kept.map(position => Mention { position, base: position })
+
   size = @positions.size + count
-  (first, second) = (row_from(0), row_from(8))
   @positions.extend(first)
   @positions.extend(second)
-  if count > 16 {
-    for at in 16..Int(count) by 8 { @positions.extend(row_from(at)) }
-  }
-
   @positions.truncate(size)
+  proof adding_references(old self, self, kept)
 }
 
 pub inline fn Roots.add_listed(edit self, root: Listed) {
+  claim @ended() == (old self).ended()
+  claim @open() == (old self).open() + [Mention { position: root.position, base: root.base }]
+
   @positions.push(listed)
   @listed.push(root)
+  proof adding_a_listed_root(old self, self, root)
 }
 
 pub fn Roots.end_thread(edit self) {
+  claim @ended() == (old self).ended() + [(old self).open()] and @open().is_empty()
+
   @ends.push(Ends { positions: @positions.size, listed: @listed.size })
+  proof ending_a_thread(old self, self)
 }
 
-pub fn Roots.count(self) -> Size { @positions.size }
+pub fn Roots.count(self) -> Size {
+  claim result == count_in(@ended(), @ended().size) + @open().size
+
+  proof counts_match(self, @ends.size)
+  proof unfold @open()
+  @positions.size
+}
 
 pub fn Roots.has(self, position: Size) -> Bool {
+  claim result or every found in @ended() { not stacks.has_position(found, position) }
+
+  proof unfold @ended()
   (position < listed and @positions.has(u32(position)))
     or @listed.any(root => root.position == position)
 }
@@ -73,7 +126,16 @@ pub fn Roots.has(self, position: Size) -> Bool {
 // The roots of one thread, and how many come before them.
 pub type ThreadRoots { positions: [u32], listed: [Listed], before: Size }
 
+pub spec fn ThreadRoots.all(self) -> [Mention] { expanded(@positions, @listed) }
+
+pub spec fn ThreadRoots.first_number(self) -> Int { @before }
+
 pub inline fn Roots.of_thread(self, thread: Size) -> ThreadRoots {
+  claim thread < @ended().size and result.all() == @ended()[thread]
+  claim result.first_number() == count_in(@ended(), thread)
+
+  proof unfold @ended()
+  proof if thread < @ends.size { counts_match(self, thread) }
   (from, to) = (if thread == 0 { Ends {} } else { @ends[thread - 1] }, @ends[thread])
   ThreadRoots {
     positions: @positions[from.positions..to.positions],

@@ -233,9 +233,12 @@ simd fn Walk.visit_short_frames(
     if encoding.is_long(header.size) or named & barred != 0 { break }
 
     end -= u32(header.size) + 1
-    @roots.add_references(header.references, at => {
-      positions_of(row_at(bytes, header_size + at), low, high, end)
-    })
+    add_references(edit @roots, bytes, 0, header.references, low, high, end)
+    if header.references > 16 {
+      for at in 16..Int(header.references) by 16 {
+        add_references(edit @roots, bytes, at, header.references, low, high, end)
+      }
+    }
 
     saves = header_size + Int(header.references)
     if header.derived > 0 {
@@ -265,6 +268,20 @@ simd fn Walk.visit_short_frames(
   @described.set_short_ones(u16.wrap(barred & ~missing))
   @end = end
   done
+}
+
+inline fn add_references(
+  edit found: Roots,
+  bytes: [u8],
+  at: Size,
+  count: u8,
+  low: Row,
+  high: Row,
+  end: u32,
+) {
+  first = positions_of(row_at(bytes, header_size + at), low, high, end)
+  second = positions_of(row_at(bytes, header_size + at + 8), low, high, end)
+  found.add_references(first, second, min(count - at, 16))
 }
 
 inline fn row_at(bytes: [u8], at: Size) -> Row {

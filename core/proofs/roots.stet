@@ -1,0 +1,139 @@
+// Why the two lists of a Roots stand for the roots that were added, in order.
+
+part of roots
+
+// Each marker among the positions stands for the next of the other roots.
+spec fn expanded(positions: [u32], others: [Listed]) -> [Mention] {
+  opaque
+
+  claim result.size == positions.size
+  claim every i, position in positions {
+    result[i] == mention_for(position, others.get(positions[..i].count_of(listed)))
+  }
+
+  range_list(0, positions.size)
+    .map(i => mention_for(positions[i], others.get(positions[..i].count_of(listed))))
+}
+
+spec fn mention_for(position: u32, other: Listed?) -> Mention {
+  if position != listed { return Mention { position, base: position } }
+  root = other else return Mention { position: -1, base: -1 }
+  Mention { position: root.position, base: root.base }
+}
+
+spec fn start_in(ends: [Ends], thread: Int) -> Ends { ends.get(thread - 1) else Ends {} }
+
+spec fn are_bounds(ends: [Ends], positions: [u32], others: [Listed]) -> Bool {
+  (every t, end in ends {
+    start_in(ends, t).positions <= end.positions <= positions.size
+      and start_in(ends, t).listed <= end.listed <= others.size
+  })
+    and positions[start_in(ends, ends.size).positions..].count_of(listed)
+      == others.size - start_in(ends, ends.size).listed
+}
+
+spec fn Roots.between(self, from: Ends, to: Ends) -> [Mention] {
+  if from.positions <= to.positions <= @positions.size
+      and from.listed <= to.listed <= @listed.size {
+    expanded(@positions[from.positions..to.positions], @listed[from.listed..to.listed])
+  } else {
+    []
+  }
+}
+
+proof fn expanding_more(positions: [u32], others: [Listed], more: [u32], more_others: [Listed]) {
+  require positions.count_of(listed) == others.size
+  claim expanded(positions + more, others + more_others)
+    == expanded(positions, others) + expanded(more, more_others)
+
+  all = positions + more
+  prove every i in 0..positions.size { all[..i] == positions[..i] }
+  prove every i, position in positions {
+    position != listed or positions[..i].count_of(listed) < others.size
+  } by {
+    prove positions == positions[..i] + [position] + positions[i + 1..]
+  }
+
+  prove every i in 0..more.size {
+    all[..positions.size + i].count_of(listed) == others.size + more[..i].count_of(listed)
+  } by {
+    prove all[..positions.size + i] == positions + more[..i]
+  }
+
+  prove expanded(all, others + more_others)[..positions.size] == expanded(positions, others)
+  prove expanded(all, others + more_others)[positions.size..] == expanded(more, more_others)
+}
+
+proof fn adding(before: Roots, after: Roots, more: [u32], more_others: [Listed]) {
+  require after.ends == before.ends,
+    after.positions == before.positions + more,
+    after.listed == before.listed + more_others
+  claim after.ended() == before.ended()
+    and after.open() == before.open() + expanded(more, more_others)
+
+  start = start_in(before.ends, before.ends.size)
+  prove every t, to in before.ends {
+    after.between(start_in(before.ends, t), to) == before.between(start_in(before.ends, t), to)
+  } by {
+    from = start_in(before.ends, t)
+    prove after.positions[from.positions..to.positions]
+      == before.positions[from.positions..to.positions]
+    prove after.listed[from.listed..to.listed] == before.listed[from.listed..to.listed]
+  }
+
+  unfold before.ended()
+  unfold after.ended()
+  prove after.positions[start.positions..] == before.positions[start.positions..] + more
+  prove after.listed[start.listed..] == before.listed[start.listed..] + more_others
+  expanding_more(
+    before.positions[start.positions..],
+    before.listed[start.listed..],
+    more,
+    more_others,
+  )
+  unfold before.open()
+  unfold after.open()
+}
+
+proof fn adding_references(before: Roots, after: Roots, more: [u32]) {
+  require after.ends == before.ends,
+    after.positions == before.positions + more,
+    after.listed == before.listed
+  require every position in more { position != listed }
+  claim after.ended() == before.ended()
+  claim after.open() == before.open() + more.map(position => Mention { position, base: position })
+
+  adding(before, after, more, [])
+  prove expanded(more, []) == more.map(position => Mention { position, base: position })
+}
+
+proof fn adding_a_listed_root(before: Roots, after: Roots, root: Listed) {
+  require after.ends == before.ends,
+    after.positions == before.positions + [listed],
+    after.listed == before.listed + [root]
+  claim after.ended() == before.ended()
+  claim after.open() == before.open() + [Mention { position: root.position, base: root.base }]
+
+  adding(before, after, [listed], [root])
+  prove expanded([listed], [root]) == [Mention { position: root.position, base: root.base }]
+}
+
+proof fn ending_a_thread(before: Roots, after: Roots) {
+  require after.positions == before.positions, after.listed == before.listed
+  require after.ends
+    == before.ends + [Ends { positions: before.positions.size, listed: before.listed.size }]
+  claim after.ended() == before.ended() + [before.open()] and after.open().is_empty()
+
+  unfold before.ended()
+  unfold after.ended()
+  unfold before.open()
+  unfold after.open()
+}
+
+proof fn counts_match(roots: Roots, thread: Int) {
+  require 0 <= thread <= roots.ends.size
+  claim count_in(roots.ended(), thread) == start_in(roots.ends, thread).positions
+
+  unfold roots.ended()
+  if thread > 0 { counts_match(roots, thread - 1) }
+}
