@@ -1,8 +1,11 @@
 // Finds the roots of stopped threads, without changing anything.
 
+part short_frames, proofs/walking, proofs/short_frames
+
+import ./bits
 import ./encoding { Header, header_size, short_registers }
 import ./frames { Frame, Location }
-import ./stacks
+import ./stacks { Mention, Progress, max_registers }
 import ./tables { Table }
 import ./roots { Listed, Roots }
 import ./threads { View }
@@ -37,14 +40,16 @@ const lookahead = 24
 
 // A failure numbers the threads from `first`.
 pub fn walk(table: Table, threads: [View], first: Size) -> Walk fails BadStack {
-  tested claim if succeeds {
-    every thread in threads { stacks.is_known(table, thread.stack) }
-  }
+  claim succeeds == every thread in threads { stacks.is_sound(table, thread) }
+  claim if succeeds { result.has_walked(table, threads) }
 
   guesses = Guesses.new(table, threads)
   var state = Walk { roots: Roots.with_room(threads.sum(thread => thread.stack.size)) }
   var frames = List<Size>()
   for index, thread in threads {
+    invariant state.has_walked(table, threads[..index])
+    invariant every earlier in threads[..index] { stacks.is_sound(table, earlier) }
+
     guesses.unwind(table, index, thread.stack, edit frames)
     state.visit_thread(table, thread, frames) catch problem {
       position = state.end - 1
@@ -60,24 +65,78 @@ pub fn walk(table: Table, threads: [View], first: Size) -> Walk fails BadStack {
   state
 }
 
+pub spec fn Walk.has_walked(self, table: Table, threads: [View]) -> Bool {
+  @roots.open().is_empty()
+    and @roots.ended().size == threads.size
+    and (every t, thread in threads { stacks.are_roots(@roots.ended()[t], table, thread) })
+    and if threads.last() is some(thread) {
+      @ends_as(table, thread, @roots.ended()[threads.size - 1])
+    } else {
+      true
+    }
+}
+
+// What a walk knows when it has reached the bottom of a stack and found these roots.
+pub spec fn Walk.ends_as(self, table: Table, thread: View, found: [Mention]) -> Bool {
+  opaque
+  all = stacks.described(table, thread)
+  (@has_read_register or stacks.agree_for_any_registers(all.mentions, thread))
+    and every number in 0..min(thread.registers.size, max_registers) {
+      @positions.get(number) is some(home)
+        and all.homes.get(number) == home
+        and @described.flags()[number] == stacks.has_position(found, home)
+    }
+}
+
 type RegisterSet { bits: [u64; 4] = [0; 4] }
 
 inline fn RegisterSet.has(self, number: u8) -> Bool {
+  claim result == @flags()[number]
+
+  proof unfold @flags()
   (@bits[number / 64] >> Int(number % 64)) & 1 == 1
 }
 
 inline fn RegisterSet.add(edit self, number: u8) {
+  claim @flags() == (old self).flags().with_item_at(number, true)
+
+  proof bits.setting_a_bit(@bits[number / 64], number % 64)
   @bits[number / 64] |= u64(1) << Int(number % 64)
+  proof {
+    unfold @flags()
+    unfold (old self).flags()
+  }
 }
 
 inline fn RegisterSet.remove(edit self, number: u8) {
+  claim @flags() == (old self).flags().with_item_at(number, false)
+
+  proof bits.clearing_a_bit(@bits[number / 64], number % 64)
   @bits[number / 64] &= ~(u64(1) << Int(number % 64))
+  proof {
+    unfold @flags()
+    unfold (old self).flags()
+  }
 }
 
 inline fn RegisterSet.short_ones(self) -> u16 { u16.wrap(@bits[0]) }
 
 inline fn RegisterSet.set_short_ones(edit self, registers: u16) {
+  claim every number, flag in @flags() {
+    flag
+      == if number < short_registers {
+        has_bit(registers, number)
+      } else {
+        (old self).flags()[number]
+      }
+  }
+
+  proof setting_the_low_bits(@bits[0], registers)
   @bits[0] = (@bits[0] & ~u64(0xffff)) | registers
+  proof {
+    unfold @flags()
+    unfold (old self).flags()
+  }
 }
 
 pub type Walk {
@@ -95,6 +154,7 @@ pub type Walk {
   pub readonly has_read_register: Bool = false,
   // This is only kept for its memory.
   frame: Frame = Frame { size: 0 },
+  progress: ProofOnly<Progress> = proof_only(Progress { end: 0, homes: [] }),
 }
 
 pub fn Walk.into_roots(take self) -> Roots { take @roots }
@@ -106,68 +166,173 @@ pub fn Walk.register(self, number: u8) -> (Size, Bool) {
 
 // `frames` has where each description starts, as far out as the stack could be unwound.
 fn Walk.visit_thread(edit self, table: Table, thread: View, frames: [Size]) fails StackProblem {
+  proved require @roots.open().is_empty()
+  proved require frames == unwinding.descriptions_below(table, thread.stack, thread.stack.size)
+  claim succeeds == stacks.is_sound(table, thread)
+  claim if succeeds {
+    count = (old self).roots.ended().size
+    @roots.open().is_empty()
+      and @roots.ended().size == count + 1
+      and @roots.ended()[..count] == (old self).roots.ended()
+      and stacks.are_roots(@roots.ended()[count], table, thread)
+      and @ends_as(table, thread, @roots.ended()[count])
+  }
+
+  @start_thread(table, thread)
+  descriptions = table.descriptions.bytes[..]
+  has_short_positions = thread.stack.size + short_registers <= roots.listed
+  var done = 0
+  while done < frames.size {
+    invariant @is_on_track(table, thread) and @roots.ended() == old @roots.ended()
+    invariant 0 <= done <= frames.size
+      and frames[done..] == unwinding.descriptions_below(table, thread.stack, @end)
+
+    if has_short_positions and not encoding.is_long(descriptions[frames[done]]) {
+      done += @visit_short_frames(table, thread, frames[done..])
+      if done == frames.size { break }
+    }
+
+    descriptions.prefetch(frames[min(done + lookahead, frames.size - 1)])
+    proof the_next_frame(@progress, table, thread, frames[done..])
+    _ = table.descriptions.decode(frames[done], edit @frame)
+    @visit_frame(table, thread)
+    done += 1
+  }
+
+  proof the_last_frame(self, table, thread)
+  if @end > 0 {
+    fail if table.has(thread.stack[@end - 1]) { :truncated_frame } else { :unknown_return_address }
+  }
+
+  spec found = @roots.open()
+  @roots.end_thread()
+  proof unfold @ends_as(table, thread, found)
+}
+
+inline fn Walk.start_thread(edit self, _table: Table, thread: View) {
+  proved require @roots.open().is_empty()
+  claim @is_on_track(_table, thread) and @end == thread.stack.size and @roots == old @roots
+
   @end = thread.stack.size
   @described = RegisterSet {}
   register_count = thread.registers.size.clamp(short_registers, 256)
   @positions.grow_to(register_count, 0)
   @derived.grow_to(register_count, Listed { position: 0, base: 0 })
   for number in 0..register_count {
+    invariant @positions.size >= register_count and @derived.size >= register_count
+    invariant every n in 0..number {
+      @positions[n] == thread.stack.size + n
+        and @derived[n].position == thread.stack.size + n
+        and @derived[n].base == thread.stack.size + n
+    }
+
     position = thread.stack.size + number
     (@positions[number], @derived[number]) = (position, Listed { position, base: position })
   }
 
-  descriptions = table.descriptions.bytes[..]
-  has_short_positions = thread.stack.size + short_registers <= roots.listed
-  var done = 0
-  while done < frames.size {
-    if has_short_positions and not encoding.is_long(descriptions[frames[done]]) {
-      done += @visit_short_frames(descriptions, thread, frames[done..])
-      if done == frames.size { break }
-    }
-
-    descriptions.prefetch(frames[min(done + lookahead, frames.size - 1)])
-    _ = table.descriptions.decode(frames[done], edit @frame)
-    @visit_frame(thread)
-    done += 1
-  }
-
-  if @end > 0 {
-    fail if table.has(thread.stack[@end - 1]) { :truncated_frame } else { :unknown_return_address }
-  }
-
-  @roots.end_thread()
+  @progress = proof_only(stacks.at_top(thread))
+  proof the_top_is_on_track(@notes(), _table, thread)
 }
 
 // Visits `@frame`, which may be any frame at all.
-inline fn Walk.visit_frame(edit self, thread: View) fails StackProblem {
+inline fn Walk.visit_frame(edit self, _table: Table, thread: View) fails StackProblem {
+  proved require @is_on_track(_table, thread)
+    and stacks.frame_below(_table, thread.stack, @end) == @frame
+  claim if fails { not stacks.is_sound(_table, thread) }
+  claim if succeeds {
+    @is_on_track(_table, thread)
+      and @end == old @end - 1 - old @frame.size
+      and @roots.ended() == old @roots.ended()
+  }
+
+  spec (progress, frame) = (@progress, @frame)
+  spec next = progress.after(frame, thread.registers.size)
+  proof entering_a_frame(progress, @notes(), _table, thread, frame)
   start = @end - 1 - @frame.size
   for i in 0..@frame.references.size {
+    invariant @has_only_noted_since(old self) and @notes().have_seen(progress, thread, frame, i)
+
     location = @frame.references[i]
-    position = @position_of(thread, location, start)
-    if location is :register(number) and @is_repeat(thread, number, position) { continue }
-    @roots.add_reference(position)
+    @visit_root(thread, location, location, start, proof_only(i))
   }
 
   for i in 0..@frame.derived.size {
-    derived = @frame.derived[i]
-    base = @position_of(thread, derived.base, start)
-    root = Listed { position: @position_of(thread, derived.pointer, start), base }
-    if derived.pointer is :register(number) {
-      if @is_repeat(thread, number, base) { continue }
-      @derived[number] = root
-    }
+    invariant @has_only_noted_since(old self)
+      and @notes().have_seen(progress, thread, frame, frame.references.size + i)
 
-    @roots.add_listed(root)
+    derived = @frame.derived[i]
+    @visit_root(thread, derived.pointer, derived.base, start, proof_only(frame.references.size + i))
   }
 
   // This comes last, since the saves only affect where this frame's callers find their registers.
-  for saved in @frame.saved {
+  spec notes = @notes()
+  proof stacks.saves_move_homes(progress, frame)
+  for done, saved in @frame.saved {
+    invariant every entry in frame.saved[..done] { entry.register < thread.registers.size }
+    invariant @positions.size == old @positions.size and every number, position in @positions {
+      if any entry in frame.saved[..done] { entry.register == number } {
+        position == next.homes[number]
+      } else {
+        position == (old @positions)[number]
+      }
+    }
+
+    invariant every number, flag in @described.flags() {
+      flag
+        == (notes.described[number]
+          and not any entry in frame.saved[..done] { entry.register == number })
+    }
+
+    proof unfold stacks.names_only(frame, thread.registers.size)
     if saved.register >= thread.registers.size { fail :missing_register(saved.register) }
     @positions[saved.register] = start + saved.slot
     @described.remove(saved.register)
   }
 
   @end = start
+  @progress = proof_only(next)
+  proof leaving_a_frame(progress, notes, @notes(), _table, thread, frame)
+}
+
+// Visits the frame's root that's numbered `_n`. A reference is its own base.
+inline fn Walk.visit_root(
+  edit self,
+  thread: View,
+  location: Location,
+  base_location: Location,
+  start: Size,
+  _n: ProofOnly<Int>,
+) fails StackProblem {
+  spec progress = old @progress
+  spec frame = old @frame
+  proved require @has_homes(thread)
+    and progress.is_orderly(thread)
+    and frame.is_tidy()
+    and start == progress.end - 1 - frame.size
+  proved require 0 <= _n < frame.references.size + frame.derived.size
+    and stacks.nth_root(frame, _n) == (location, base_location)
+  proved require @notes().have_seen(progress, thread, frame, _n)
+  claim if fails { is_refused(progress, thread, frame) }
+  claim if succeeds {
+    @has_only_noted_since(old self) and @notes().have_seen(progress, thread, frame, _n + 1)
+  }
+
+  proof checking_a_root(progress, @notes(), thread, frame, _n)
+  base = @position_of(thread, base_location, start)
+  position = @position_of(thread, location, start)
+  if location is :register(number) and @is_repeat(thread, number, base) {
+    proof a_repeated_root(progress, (old self).notes(), @notes(), thread, frame, _n)
+    return
+  }
+
+  if location == base_location {
+    @roots.add_reference(position)
+  } else {
+    if location is :register(number) { @derived[number] = Listed { position, base } }
+    @roots.add_listed(Listed { position, base })
+  }
+
+  proof a_new_root(progress, (old self).notes(), @notes(), thread, frame, _n)
 }
 
 inline fn Walk.position_of(self, thread: View, location: Location, start: Size) -> Size
@@ -195,130 +360,4 @@ inline fn Walk.is_repeat(edit self, thread: View, number: u8, base: Size) -> Boo
   @has_read_register |= max(earlier, base) >= thread.stack.size
   if thread.word_at(earlier) != thread.word_at(base) { fail :conflicting_register(number) }
   true
-}
-
-type Row = [u32; 8]
-
-// Does what `visit_frame` would for as many frames as it can, and returns how many that was. It
-// stops at one that's long, or names a register that's missing or already described.
-//
-// The number of roots in a frame can't be predicted, so this takes no branch on it. It works out
-// 16 positions at once, and keeps those that it needs.
-simd fn Walk.visit_short_frames(
-  edit self,
-  descriptions: [u8],
-  thread: View,
-  frames: [Size],
-) -> Size {
-  var low = [u32(0); 8], high = [u32(0); 8]
-  edit positions = @positions[..short_registers]
-  for k in 0..8 {
-    (low[k], high[k]) = (u32(positions[k]), u32(positions[8 + k]))
-  }
-
-  // The low half has the registers that can't be roots, and the high half those that can't be
-  // saved.
-  missing = u32(u16.wrap(u32(0xffff) << min(thread.registers.size, short_registers)))
-  var barred = (missing << 16) | missing | @described.short_ones()
-  var end = u32(@end), done: Size = 0
-  while done < frames.size {
-    if frames.get(done + lookahead) is some(later) {
-      descriptions.prefetch(later)
-      descriptions.prefetch(later + 24)
-    }
-
-    bytes = descriptions[frames[done]..frames[done] + encoding.padding]
-    header = Header.at(bytes, 0)
-    named = (u32(header.saved_registers) << 16) | header.root_registers
-    if encoding.is_long(header.size) or named & barred != 0 { break }
-
-    end -= u32(header.size) + 1
-    add_references(edit @roots, bytes, 0, header.references, low, high, end)
-    if header.references > 16 {
-      for at in 16..Int(header.references) by 16 {
-        add_references(edit @roots, bytes, at, header.references, low, high, end)
-      }
-    }
-
-    saves = header_size + Int(header.references)
-    if header.derived > 0 {
-      pairs = frames[done] + saves + header.saved_registers.count_ones()
-      for i in 0..Int(header.derived) {
-        pair = row_at(descriptions, pairs + 2 * i)
-        found = positions_of(pair, low, high, end)
-        root = Listed { position: found[0], base: found[1] }
-        @roots.add_listed(root)
-        if pair[0] < short_registers { @derived[pair[0]] = root }
-      }
-    }
-
-    low_saves = u8.wrap(header.saved_registers)
-    save(edit low, low_saves, row_at(bytes, saves), end)
-    save(
-      edit high,
-      u8(header.saved_registers >> 8),
-      row_at(bytes, saves + low_saves.count_ones()),
-      end,
-    )
-    barred = (barred | header.root_registers) & ~u32(header.saved_registers)
-    done += 1
-  }
-
-  for k in 0..8 { (positions[k], positions[8 + k]) = (low[k], high[k]) }
-  @described.set_short_ones(u16.wrap(barred & ~missing))
-  @end = end
-  done
-}
-
-inline fn add_references(
-  edit found: Roots,
-  bytes: [u8],
-  at: Size,
-  count: u8,
-  low: Row,
-  high: Row,
-  end: u32,
-) {
-  first = positions_of(row_at(bytes, header_size + at), low, high, end)
-  second = positions_of(row_at(bytes, header_size + at + 8), low, high, end)
-  found.add_references(first, second, min(count - at, 16))
-}
-
-inline fn row_at(bytes: [u8], at: Size) -> Row {
-  part = bytes[at..at + 8]
-  var row = [u32(0); 8]
-  for k in 0..8 { row[k] = part[k] }
-  row
-}
-
-// Returns the position of each short code. `low` and `high` have those of the registers. Lanes past
-// the end of a list hold any bytes at all, so their sums may wrap.
-inline fn positions_of(codes: Row, low: Row, high: Row, start: u32) -> Row {
-  var row = [u32(0); 8]
-  for k in 0..8 {
-    lane = Int(codes[k] & 7)
-    in_register = if i32.wrap(codes[k]) > 7 { high[lane] } else { low[lane] }
-    in_slot = start -% short_registers +% codes[k]
-    row[k] = if i32.wrap(codes[k]) >= short_registers { in_slot } else { in_register }
-  }
-
-  row
-}
-
-// For each set of 8 registers, which of the set's members each one is, or 8 if it isn't in the set.
-const ranks: List<[u8; 8]> = List.filled_by(256, set => {
-  var row = [u8(8); 8]
-  for k in 0..8 {
-    if (set >> k) & 1 == 1 { row[k] = u8((set % (1 << k)).count_ones()) }
-  }
-
-  row
-})
-
-// Moves each register in the set to its slot. `slots` has those of the set's members, in order.
-inline fn save(edit positions: Row, set: u8, slots: Row, start: u32) {
-  rank = row_at(ranks[set], 0)
-  for k in 0..8 {
-    positions[k] = if rank[k] == 8 { positions[k] } else { start +% slots[Int(rank[k] & 7)] }
-  }
 }

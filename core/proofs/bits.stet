@@ -24,3 +24,10 @@ pub proof fn clearing_the_lowest_bit(word: u64) {
 pub spec fn is_passed(index: Int, word: Int, rest: u64) -> Bool {
   index < 64 * word or (index < 64 * word + 64 and not has_bit(rest, index % 64))
 }
+
+pub proof fn clearing_a_bit(word: u64, at: Int) {
+  require 0 <= at < 64
+  claim every k in 0..64 {
+    has_bit(word & ~(u64(1) << at), k) == (has_bit(word, k) and k != at)
+  } by bits
+}

@@ -324,3 +324,59 @@ pub proof fn first_byte_is_size(bytes: [u8], start: Int) {
 
   unfold frame_at(bytes, start)
 }
+
+// What vector code finds when it reads a short description for itself, from a slice at its start.
+pub proof fn reading_the_short_form(all: [u8], start: Size, bytes: [u8], header: Header) {
+  spec frame = frame_at(all, start)
+  spec saves = header_size + Int(header.references)
+  spec pairs = start + saves + header.saved_registers.count_ones()
+
+  require has_frame_at(all, start),
+    start + padding <= all.size,
+    bytes == all[start..start + padding]
+  require header == Header.at(bytes, 0), not is_long(header.size)
+
+  claim frame.is_tidy() and frame.size == header.size
+  claim frame.references.size == header.references and frame.derived.size == header.derived
+  claim pairs + 2 * frame.derived.size <= all.size
+  claim every i, location in frame.references { location == location_of(bytes[header_size + i]) }
+  claim every i, entry in frame.derived {
+    entry.pointer == location_of(all[pairs + 2 * i])
+      and entry.base == location_of(all[pairs + 2 * i + 1])
+  }
+
+  claim every number in u8(0)..short_registers {
+    has_bit(header.root_registers, number) == frame.is_root(:register(number))
+  }
+
+  claim are_saves(frame, header.saved_registers, bytes[saves..])
+
+  unfold has_frame_at(all, start)
+  unfold frame_at(all, start)
+  prove header.root_registers == registers_at(all, start + 3) by {
+    loads_16(bytes[0..header_size], 3)
+  }
+
+  prove header.saved_registers == registers_at(all, start + 5) by {
+    loads_16(bytes[0..header_size], 5)
+  }
+
+  registers_in_order(header.saved_registers)
+  prove header.saved_registers.count_ones() <= 16
+  prove every i, entry in frame.saved {
+    entry == Saved { register: nth_register(header.saved_registers, i), slot: bytes[saves..][i] }
+  }
+}
+
+// Whether a set has just the frame's saved registers, and `slots` starts with theirs, in order.
+pub spec fn are_saves(frame: Frame, registers: u16, slots: [u8]) -> Bool {
+  (every entry in frame.saved {
+    entry.register < short_registers
+      and has_bit(registers, entry.register)
+      and slots.get(rank_of(registers, entry.register)) is some(slot)
+      and slot == entry.slot
+  })
+    and every number in 0..short_registers {
+      not has_bit(registers, number) or any entry in frame.saved { entry.register == number }
+    }
+}

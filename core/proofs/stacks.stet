@@ -170,3 +170,14 @@ internal proof fn sound_is_known(table: Table, thread: View) {
   finishing_adds(at_top(thread), table, thread)
   unfold is_sound(table, thread)
 }
+
+// Whether frames that share a word would agree about it, whatever the registers held.
+internal spec fn agree_for_any_registers(mentions: [Mention], thread: View) -> Bool {
+  every a in mentions {
+    every b in mentions {
+      a.position != b.position
+        or a.base == b.base
+        or (max(a.base, b.base) < thread.stack.size and thread.word(a.base) == thread.word(b.base))
+    }
+  }
+}
