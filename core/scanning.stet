@@ -1,11 +1,13 @@
 // The roots of all the stopped threads, which are found and updated on several cores.
 
+part proofs/scanning
+
 import parallel
 import ./roots { Roots }
 import ./sections { Section }
 import ./tables { Table }
 import ./threads { Place, Thread, View }
-import ./stacks
+import ./stacks { Mention }
 import ./walking { BadStack, Walk }
 
 // A word that has to follow the object at `base`. For a reference, the word is `base` itself.
@@ -19,97 +21,183 @@ const usual_least_job_words = 16_384
 const lookahead = 128
 
 // The roots of the threads in `first..end`, or of one section of the thread `first`.
-type Job { first: Size, end: Size, section: Section? = none, roots: Roots = Roots.new() }
+type Job { first: Size, end: Size, section: Section? = none, roots: Roots }
 
 inline fn Job.view(self, thread: Thread) -> View {
   if @section is some(section) { section.view(thread) } else { thread.view() }
 }
 
-// The jobs are in the order of their roots.
-pub type Scan { jobs: List<Job> }
+pub type Scan {
+  // These are in the order of their roots.
+  jobs: List<Job> = [],
+  // Job i's roots have the numbers `bounds[i]..bounds[i + 1]`.
+  bounds: List<Int> = [0],
+  // A group is a job of whole threads, or all the sections of one. Group i has the jobs
+  // `groups[i]..groups[i + 1]`.
+  groups: List<Int> = [0],
+  // Each thread's roots, however they're divided among the jobs.
+  pub readonly found: ProofOnly<List<List<Mention>>> = proof_only([]),
+}
+
+// Whether the scan has the roots that the table describes, for threads that are all sound.
+pub spec fn Scan.is_of(self, table: Table, threads: [Thread]) -> Bool {
+  @found.size == threads.size and @is_laid_out(threads) and are_right(@found, table, threads, 0)
+}
 
 pub fn Scan.new(
   table: Table,
   threads: [Thread],
   least_job_words: Size = usual_least_job_words,
 ) -> Scan fails BadStack {
-  tested claim if succeeds {
-    every thread in threads { stacks.is_known(table, thread.stack) }
-  }
+  claim succeeds == every thread in threads { stacks.is_sound(table, thread.view()) }
+  claim if succeeds { result.is_of(table, threads) }
 
+  var scan = Scan {}
+  proof nothing_is_laid_out(scan, threads)
   total = threads.sum(cost)
   if total < 2 * least_job_words {
-    return Scan { jobs: [Job.of(table, threads, 0, threads.size)] }
+    scan.add_group([Job.of(table, threads, 0, threads.size)], threads)
+    return scan
   }
 
-  planned = plan(table, threads, max(total / wanted_jobs, least_job_words))
-  var walks = parallel.map(planned, job => job.try_walk(table, threads))
-  var jobs = List<Job>(), done: Size = 0
-  for group in planned.chunks_by(job => job.first) {
-    var found = List<Walk>()
-    for edit walk in walks[done..done + group.size] {
-      if walk.take() is some(whole) { found.push(whole) }
-    }
+  job_words = max(total / wanted_jobs, least_job_words)
+  starts = plan(threads, job_words)
+  var groups = walk_groups(table, threads, starts, job_words)
+  spec walked = groups
+  for done, group in take groups {
+    invariant scan.found.size == starts[done]
+      and scan.is_laid_out(threads)
+      and are_right(scan.found, table, threads, 0)
 
-    done += group.size
-    if joined(threads, group, found) is some(finished) {
-      jobs.append(finished)
-    } else {
-      // A walk from the top either succeeds where the sections couldn't, or finds the first fault.
-      jobs.push(Job.of(table, threads, group[0].first, group[0].end))
-    }
+    prove is_walked(walked[done], table, threads, starts[done], starts[done + 1])
+    scan.add_group(group, threads)
   }
 
-  Scan { jobs }
+  scan
 }
 
-fn plan(table: Table, threads: [Thread], job_words: Size) -> List<Job> {
-  var jobs = List<Job>(), words = job_words
-  for index, thread in threads {
-    if thread.stack.size >= 2 * job_words {
-      for section in sections.cut(table, thread.stack, thread.stack.size / job_words) {
-        jobs.push(Job { first: index, end: index + 1, section })
-      }
+// Returns where each group's threads start, and then where the last one's end.
+fn plan(threads: [Thread], job_words: Size) -> List<Size> {
+  claim result.size > 0 and result[0] == 0 and result[result.size - 1] == threads.size
+  claim every i in 1..result.size { result[i - 1] <= result[i] <= threads.size }
 
-      words = job_words
-    } else if words >= job_words {
-      jobs.push(Job { first: index, end: index + 1 })
-      words = cost(thread)
-    } else {
-      jobs[jobs.size - 1].end += 1
-      words += cost(thread)
+  var starts: List<Size> = [0], words = 0
+  for index, thread in threads {
+    invariant starts.size > 0
+      and starts[0] == 0
+      and every i, start in starts { start <= index and (i == 0 or starts[i - 1] <= start) }
+
+    if index > 0 and (words >= job_words or is_deep(thread, job_words)) {
+      starts.push(index)
+      words = 0
     }
+
+    words += cost(thread)
   }
 
+  starts.push(threads.size)
+  starts
+}
+
+fn is_deep(thread: Thread, job_words: Size) -> Bool { thread.stack.size >= 2 * job_words }
+
+fn walk_groups(table: Table, threads: [Thread], starts: [Size], job_words: Size) -> List<List<Job>>
+    fails BadStack {
+  claim if fails { has_unsound(table, threads) }
+  claim if succeeds {
+    result.size == starts.size - 1
+      and every i, jobs in result { is_walked(jobs, table, threads, starts[i], starts[i + 1]) }
+  }
+
+  parallel.filled_by(
+    starts.size - 1,
+    i => walk_group(table, threads, starts[i], starts[i + 1], job_words),
+  )
+}
+
+fn walk_group(table: Table, threads: [Thread], first: Size, end: Size, job_words: Size) -> List<Job>
+    fails BadStack {
+  claim if fails { has_unsound(table, threads) }
+  claim if succeeds { is_walked(result, table, threads, first, end) }
+
+  if end == first + 1
+      and is_deep(threads[first], job_words)
+      and walk_sections(table, threads, first, job_words) is some(jobs) {
+    return jobs
+  }
+
+  // A walk from the top either succeeds where the sections couldn't, or finds the first fault.
+  [Job.of(table, threads, first, end)]
+}
+
+// Returns a job for each section of a thread, if all can be walked and they fit together.
+fn walk_sections(table: Table, threads: [Thread], index: Size, job_words: Size) -> List<Job>? {
+  claim if result is some(jobs) { is_walked(jobs, table, threads, index, index + 1) }
+
+  thread = threads[index]
+  var parts = sections.cut(table, thread.stack, thread.stack.size / job_words), walks = List<Walk>()
+  var tries = parallel.map(parts, section => section.walk(table, thread))
+  for done, walk in take tries {
+    invariant walks.size == done
+      and every i in 0..done { parts[i].has_walk(table, thread.view(), walks[i]) }
+
+    walks.push(try walk)
+  }
+
+  if not sections.join(table, thread.view(), edit parts, walks) { return none }
+
+  spec all_walks = walks
+  var jobs = List<Job>()
+  for done, walk in take walks {
+    invariant jobs.size == done and every i, job in jobs {
+      job.first == index
+        and job.end == index + 1
+        and job.section == parts[i]
+        and job.roots == all_walks[i].roots
+    }
+
+    jobs.push(Job { first: index, end: index + 1, section: parts[done], roots: walk.into_roots() })
+  }
+
+  prove sections_in(jobs) == parts
+    and lists_in(jobs) == all_walks.map(walk => sections.roots_of(walk))
+  proof unfold is_group(jobs, threads)
   jobs
 }
 
 // Walks whole threads, on this core.
 fn Job.of(table: Table, threads: [Thread], first: Size, end: Size) -> Job fails BadStack {
-  Job { first, end, roots: Job { first, end }.walk(table, threads).into_roots() }
+  claim if fails { has_unsound(table, threads) }
+  claim if succeeds { is_walked([result], table, threads, first, end) }
+
+  views = threads[first..end].map(thread => thread.view())
+  prove every t, view in views { view == threads[first + t].view() }
+  job = Job { first, end, roots: walking.walk(table, views, first).into_roots() }
+  proof unfold is_group([job], threads)
+  job
 }
 
-fn Job.walk(self, table: Table, threads: [Thread]) -> Walk fails BadStack {
-  walking.walk(table, threads[@first..@end].map(thread => thread.view()), @first)
-}
+// Adds the jobs of the next few threads.
+inline fn Scan.add_group(edit self, take jobs: List<Job>, _threads: [Thread]) {
+  proved require @is_laid_out(_threads)
+    and is_group(jobs, _threads)
+    and jobs[0].first == @found.size
+  claim @is_laid_out(_threads) and @found == old @found + found_by(old jobs)
 
-fn Job.try_walk(self, table: Table, threads: [Thread]) -> Walk? {
-  if @section is some(section) { return section.walk(table, threads[@first]) }
-  @walk(table, threads) catch _ { none }
-}
+  spec added = jobs
+  for done, job in jobs {
+    invariant @bounds.size == old @bounds.size + done and @bounds[..old @bounds.size] == old @bounds
+    invariant every i in 0..done {
+      @bounds[old @bounds.size + i] == @bounds[old @bounds.size + i - 1] + jobs[i].count()
+    }
 
-// Gives the jobs that start at one thread their roots, if all were walked and they fit together.
-fn joined(threads: [Thread], group: [Job], take walks: List<Walk>) -> List<Job>? {
-  if walks.size < group.size { return none }
-
-  Job { first, end, .. } = group[0]
-  var parts = group.filter_map(job => job.section), jobs = List<Job>()
-  if not parts.is_empty() and not sections.join(threads[first], edit parts, walks) { return none }
-  for i, walk in take walks {
-    jobs.push(Job { first, end, section: parts.get(i), roots: walk.into_roots() })
+    @bounds.push(@bounds[@bounds.size - 1] + job.roots.count())
   }
 
-  jobs
+  @jobs.append(jobs)
+  @groups.push(@jobs.size)
+  @found = proof_only(@found + found_by(added))
+  proof one_more_group(old self, self, added, _threads)
 }
 
 // Starting on a thread takes about as long as walking this many words.
@@ -120,7 +208,7 @@ inline fn Scan.is_small(self) -> Bool { @jobs.size == 1 and @jobs[0].section is 
 
 pub fn Scan.job_count(self) -> Size { @jobs.size }
 
-fn Scan.roots_before(self, job: Size) -> Int { @jobs[..job].sum(other => other.roots.count()) }
+fn Scan.root_count(self) -> Size { @bounds[@jobs.size] }
 
 // Calls `visit` with the base of each of a job's roots, in order, including those that are null.
 pub inline fn Scan.each_base(self, threads: [Thread], job: Size, visit: fn(u64)) {
@@ -133,7 +221,7 @@ pub inline fn Scan.each_base(self, threads: [Thread], job: Size, visit: fn(u64))
 // Leaves out the roots whose base is null.
 pub fn Scan.list(self, threads: [Thread]) -> List<Root> {
   var found = List<Root>()
-  found.reserve_exact(@roots_before(@jobs.size))
+  found.reserve_exact(@root_count())
   for job in @jobs {
     for index in job.first..job.end {
       thread = threads[index]
@@ -223,12 +311,9 @@ pub inline fn Scan.update_in_order(self, edit threads: [Thread], move: fn(u64) -
   @set_bases(edit threads, bases)
 }
 
-// Job i's roots are those in `bounds[i]..bounds[i + 1]`.
-fn Scan.bounds(self) -> List<Int> { List.filled_by(@jobs.size + 1, job => @roots_before(job)) }
-
 fn Scan.bases(self, threads: [Thread]) -> List<u64> {
-  var bases = List.filled(@roots_before(@jobs.size), u64(0))
-  parallel.parts(edit bases, @bounds(), (job, edit part) => {
+  var bases = List.filled(@root_count(), u64(0))
+  parallel.parts(edit bases, @bounds, (job, edit part) => {
     var done = 0
     @each_base(threads, job, base => {
       part[done] = base
@@ -240,8 +325,7 @@ fn Scan.bases(self, threads: [Thread]) -> List<u64> {
 }
 
 fn Scan.set_bases(self, edit threads: [Thread], bases: [u64]) {
-  bounds = @bounds()
-  @update(edit threads, (job, root, _) => bases[bounds[job] + root])
+  @update(edit threads, (job, root, _) => bases[@bounds[job] + root])
 }
 
 // Whether the threads have kept their sizes, and every word that isn't one of the roots.

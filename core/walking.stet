@@ -82,9 +82,8 @@ pub spec fn Walk.ends_as(self, table: Table, thread: View, found: [Mention]) -> 
   all = stacks.described(table, thread)
   (@has_read_register or stacks.agree_for_any_registers(all.mentions, thread))
     and every number in 0..min(thread.registers.size, max_registers) {
-      @positions.get(number) is some(home)
-        and all.homes.get(number) == home
-        and @described.flags()[number] == stacks.has_position(found, home)
+      (home, is_described) = @sees(number)
+      all.homes.get(number) == home and is_described == stacks.has_position(found, home)
     }
 }
 
@@ -157,10 +156,20 @@ pub type Walk {
   progress: ProofOnly<Progress> = proof_only(Progress { end: 0, homes: [] }),
 }
 
-pub fn Walk.into_roots(take self) -> Roots { take @roots }
+pub spec fn Walk.sees(self, number: Int) -> (Int, Bool) {
+  (Int(@positions.get(number) else 0), @described.flags().get(number) == true)
+}
+
+pub fn Walk.into_roots(take self) -> Roots {
+  claim result == old @roots
+
+  take @roots
+}
 
 // Where a caller of the last frame would find a register, and whether that value is described.
 pub fn Walk.register(self, number: u8) -> (Size, Bool) {
+  claim result.0 == @sees(number).0 and result.1 == @sees(number).1
+
   (@positions[number], @described.has(number))
 }
 
