@@ -4,6 +4,7 @@ pub module
 
 import ./core/frames
 import ./core/heaps
+import ./core/rules
 import ./core/scanning { Scan }
 import ./core/tables
 import ./core/threads
@@ -35,7 +36,13 @@ pub type BadReference = heaps.BadReference
 // Returns each root once, thread by thread and from the innermost frame outward. Null references,
 // and pointers derived from them, are left out.
 pub fn find_roots(table: Table, threads: [Thread]) -> List<Root> fails BadStack {
-  Scan.new(table, threads).list(threads)
+  claim succeeds == rules.are_sound(table, threads)
+  claim if succeeds { rules.are_the_roots(result, table, threads) }
+
+  scan = Scan.new(table, threads)
+  roots = scan.list(threads)
+  proof scanning.the_list_is_right(scan, roots, table, threads)
+  roots
 }
 
 // Updates the threads for a collector of your own. `move` is called once for each root that

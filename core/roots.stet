@@ -144,20 +144,41 @@ pub inline fn Roots.of_thread(self, thread: Size) -> ThreadRoots {
   }
 }
 
-// Calls `visit` with each root's position and base, in order.
-pub inline fn ThreadRoots.each(self, thread: View, visit: fn(Size, u64)) {
-  var next = 0
-  stack = thread.stack.first_items(listed)
-  for i, position in @positions {
-    if @positions.get(i + lookahead) is some(later) { stack.prefetch(later) }
-    if position < stack.size {
-      visit(position, stack[position])
-    } else if position == listed {
-      visit(@listed[next].position, thread.word_at(@listed[next].base))
-      next += 1
+// Gives each root's position and base, in order.
+pub type Reader { roots: ThreadRoots, thread: View, near: [u64], at: Size = 0, next: Size = 0 }
+  claim @at <= @roots.positions.size and @next == @roots.positions[..@at].count_of(listed)
+  claim @near == @thread.stack[..min(@thread.stack.size, listed)]
+
+pub inline fn ThreadRoots.read(self, thread: View) -> Reader {
+  claim result.remaining().size == @all().size
+  claim every k, root in @all() {
+    result.remaining()[k].0 == root.position and result.remaining()[k].1 == thread.word(root.base)
+  }
+
+  Reader { roots: self, thread, near: thread.stack.first_items(listed) }
+}
+
+pub spec fn Reader.remaining(self) -> [(Int, u64)] {
+  @roots.all()[@at..].map(root => (root.position, @thread.word(root.base)))
+}
+
+pub Reader is Iterator {
+  inline fn next(edit self) -> (Size, u64)? {
+    claim if result is some(root) {
+      (old self).remaining() == [(Int(root.0), root.1)] + @remaining()
     } else {
-      visit(position, thread.word_at(position))
+      (old self).remaining().is_empty() and @remaining().is_empty()
     }
+
+    position = try @roots.positions.get(@at)
+    if @roots.positions.get(@at + lookahead) is some(later) { @near.prefetch(later) }
+    @at += 1
+    if position < @near.size { return (position, @near[position]) }
+    if position != listed { return (position, @thread.word_at(position)) }
+
+    root = @roots.listed[@next]
+    @next += 1
+    (root.position, @thread.word_at(root.base))
   }
 }
 

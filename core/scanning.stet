@@ -1,9 +1,10 @@
 // The roots of all the stopped threads, which are found and updated on several cores.
 
-part proofs/scanning
+part proofs/scanning, proofs/listing
 
 import parallel
-import ./roots { Roots }
+import ./rules
+import ./roots { Reader, Roots }
 import ./sections { Section }
 import ./tables { Table }
 import ./threads { Place, Thread, View }
@@ -210,32 +211,73 @@ pub fn Scan.job_count(self) -> Size { @jobs.size }
 
 fn Scan.root_count(self) -> Size { @bounds[@jobs.size] }
 
-// Calls `visit` with the base of each of a job's roots, in order, including those that are null.
-pub inline fn Scan.each_base(self, threads: [Thread], job: Size, visit: fn(u64)) {
-  Job { first, end, roots, .. } = @jobs[job]
-  for index in first..end {
-    roots.of_thread(index - first).each(@jobs[job].view(threads[index]), (_, base) => visit(base))
+// A root, with its base's word. Unlike a Root, it may be null.
+pub spec data Entry { thread: Int, position: Int, base: u64 }
+
+// All the roots, by their numbers.
+pub spec fn Scan.entries(self, threads: [Thread]) -> [Entry] {
+  entries_in(@found, threads, @found.size)
+}
+
+// Which threads a job has roots in.
+pub inline fn Scan.threads_of(self, job: Size, _threads: [Thread]) -> (Size, Size) {
+  proved require @is_laid_out(_threads)
+  claim result.0 <= result.1 and result.0 == @first_of(job) and result.1 == @end_of(job)
+  claim @number_at(job, result.0) == @number_of(job)
+    and @number_at(job, result.1) == @number_of(job + 1)
+
+  proof if job < @jobs.size { a_job_has_numbers(self, _threads, job) }
+  (@jobs[job].first, @jobs[job].end)
+}
+
+// Reads the roots that a job has in one of its threads.
+pub inline fn Scan.read(self, threads: [Thread], job: Size, index: Size) -> Reader {
+  spec first = @number_at(job, index)
+  proved require @is_laid_out(threads) and @first_of(job) <= index < @end_of(job)
+  claim 0 <= first
+    and first + result.remaining().size == @number_at(job, index + 1) <= @entries(threads).size
+  claim every k, root in result.remaining() {
+    @entries(threads)[first + k]
+      == Entry { thread: index, position: @place_in(job, root.0), base: root.1 }
   }
+
+  proof a_job_has_entries(self, threads, job, index)
+  @jobs[job].roots.of_thread(index - @jobs[job].first).read(@jobs[job].view(threads[index]))
 }
 
 // Leaves out the roots whose base is null.
 pub fn Scan.list(self, threads: [Thread]) -> List<Root> {
+  spec all = @entries(threads)
+  proved require @is_laid_out(threads)
+  claim are_listed(result, all, threads)
+
+  proof the_jobs_have_all(self, threads)
   var found = List<Root>()
   found.reserve_exact(@root_count())
-  for job in @jobs {
-    for index in job.first..job.end {
-      thread = threads[index]
-      job.roots.of_thread(index - job.first).each(job.view(thread), (position, base) => {
-        at = if job.section is some(section) {
+  for job in 0..@jobs.size {
+    invariant 0 <= @number_of(job) <= all.size
+      and are_listed(found, all[..@number_of(job)], threads)
+
+    (first, end) = @threads_of(job, threads)
+    for index in first..end {
+      invariant 0 <= @number_at(job, index) <= all.size
+        and are_listed(found, all[..@number_at(job, index)], threads)
+
+      spec number = @number_at(job, index)
+      for k, (position, base) in @read(threads, job, index) {
+        invariant are_listed(found, all[..number + k], threads)
+
+        prove all[..number + k + 1]
+          == all[..number + k] + [Entry { thread: index, position: @place_in(job, position), base }]
+        if base == 0 { continue }
+        at = if @jobs[job].section is some(section) {
           section.position_in_thread(position)
         } else {
           position
         }
 
-        if base != 0 {
-          found.push(Root { thread: index, place: thread.view().place_at(at), base })
-        }
-      })
+        found.push(Root { thread: index, place: threads[index].view().place_at(at), base })
+      }
     }
   }
 
@@ -290,6 +332,8 @@ inline fn update_sections(jobs: [Job], edit thread: Thread, move: pure fn(Size, 
 
 // Calls `move` on this core, for each base that isn't null, in order.
 pub inline fn Scan.update_in_order(self, edit threads: [Thread], move: fn(u64) -> u64) {
+  proved require @is_laid_out(threads)
+
   if @is_small() {
     update_threads(@jobs[0].roots, edit threads, (_, base) => if base == 0 {
       0
@@ -312,16 +356,49 @@ pub inline fn Scan.update_in_order(self, edit threads: [Thread], move: fn(u64) -
 }
 
 fn Scan.bases(self, threads: [Thread]) -> List<u64> {
+  spec all = @entries(threads)
+  proved require @is_laid_out(threads)
+  claim result.size == all.size and every n, base in result { base == all[n].base }
+
+  proof the_jobs_have_all(self, threads)
   var bases = List.filled(@root_count(), u64(0))
-  parallel.parts(edit bases, @bounds, (job, edit part) => {
-    var done = 0
-    @each_base(threads, job, base => {
-      part[done] = base
-      done += 1
+  if @is_small() {
+    @copy_bases(threads, 0, edit bases)
+  } else {
+    parallel.parts(edit bases, @bounds, (job, edit part) => {
+      invariant every n in 0..@number_of(job) { bases[n] == all[n].base }
+
+      @copy_bases(threads, job, edit part)
     })
-  })
+  }
 
   bases
+}
+
+inline fn Scan.copy_bases(self, threads: [Thread], job: Size, edit bases: [u64]) {
+  spec all = @entries(threads)
+  spec start = @number_of(job)
+  proved require @is_laid_out(threads)
+  claim every n in start..@number_of(job + 1) {
+    0 <= n < all.size and bases.get(n - start) == all[n].base
+  }
+
+  var done: Size = 0
+  (first, end) = @threads_of(job, threads)
+  for index in first..end {
+    invariant start + done == @number_at(job, index) and every n in start..start + done {
+      0 <= n < all.size and bases.get(n - start) == all[n].base
+    }
+
+    for k, (_, base) in @read(threads, job, index) {
+      invariant start + done == @number_at(job, index) + k and every n in start..start + done {
+        0 <= n < all.size and bases.get(n - start) == all[n].base
+      }
+
+      bases[done] = base
+      done += 1
+    }
+  }
 }
 
 fn Scan.set_bases(self, edit threads: [Thread], bases: [u64]) {

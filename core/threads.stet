@@ -36,7 +36,17 @@ internal data View { stack: [u64], registers: [u64] }
 
 internal inline fn Thread.view(self) -> View { View { stack: @stack, registers: @registers } }
 
+// It's -1 for a place that's past the end of the stack.
+internal spec fn View.position_of(self, place: Place) -> Int {
+  match place {
+    :stack(position) => if position < @stack.size { position } else { -1 }
+    :register(number) => @stack.size + number
+  }
+}
+
 internal inline fn View.place_at(self, position: Size) -> Place {
+  claim @position_of(result) == position
+
   if position < @stack.size { :stack(position) } else { :register(u8(position - @stack.size)) }
 }
 

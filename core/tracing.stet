@@ -32,6 +32,8 @@ fn Reached.new(space: Space) -> Reached {
 }
 
 pub fn Reached.from_roots(space: Space, threads: [Thread], scan: Scan) -> Reached {
+  proved require scan.is_laid_out(threads)
+
   jobs = scan.job_count()
   if jobs <= 1 { return Reached.from_jobs(space, threads, scan, 0, jobs) }
 
@@ -52,10 +54,15 @@ fn Reached.from_jobs(
   first: Size,
   end: Size,
 ) -> Reached {
+  proved require scan.is_laid_out(threads)
+
   var reached = Reached.new(space)
   reached.headers.reserve(64)
   for job in first..end {
-    scan.each_base(threads, job, base => reached.add_root(space, base))
+    (first_thread, end_thread) = scan.threads_of(job, threads)
+    for index in first_thread..end_thread {
+      for (_, base) in scan.read(threads, job, index) { reached.add_root(space, base) }
+    }
   }
 
   reached

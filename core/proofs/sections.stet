@@ -447,3 +447,16 @@ pub proof fn a_section_is_a_slice(sections: [Section], lists: [List<Mention>], i
     prove joined(sections, lists, count)[from..to] == joined(sections, lists, count - 1)[from..to]
   }
 }
+
+pub proof fn a_section_sees_its_thread(section: Section, thread: Thread, roots: [Mention]) {
+  spec limit = section.top - section.bottom + section.registers.size
+
+  require section.fits(thread.view(), roots)
+
+  claim every position in 0..limit {
+    section.view(thread).word(position) == thread.view().word(section.place(position))
+  }
+
+  claim every root in roots { 0 <= root.position < limit and 0 <= root.base < limit }
+  unfold section.fits(thread.view(), roots)
+}

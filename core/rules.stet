@@ -1,0 +1,43 @@
+// The terms in which the package's calls make their claims about threads.
+
+import ./scanning { Root }
+import ./stacks { Mention }
+import ./tables { Table }
+import ./threads { Thread }
+
+// Whether a collection has to accept the threads.
+pub spec fn are_sound(table: Table, threads: [Thread]) -> Bool {
+  every thread in threads { stacks.is_sound(table, thread.view()) }
+}
+
+// All that a thread's frames say about its words, repeats included.
+pub spec fn mentions(table: Table, thread: Thread) -> [Mention] {
+  stacks.described(table, thread.view()).mentions
+}
+
+// Whether the list has every described word whose base isn't null, once, and no other word.
+pub spec fn are_the_roots(roots: [Root], table: Table, threads: [Thread]) -> Bool {
+  (every root in roots {
+    root.thread < threads.size
+      and root.base != 0
+      and any mention in mentions(table, threads[root.thread]) {
+        is_for(root, mention, threads[root.thread])
+      }
+  })
+    and (every t, thread in threads {
+      every mention in mentions(table, thread) {
+        thread.view().word(mention.base) == 0
+          or any root in roots { root.thread == t and is_for(root, mention, thread) }
+      }
+    })
+    and every j in 0..roots.size {
+      every i in 0..j {
+        roots[i].thread != roots[j].thread or roots[i].place != roots[j].place
+      }
+    }
+}
+
+pub spec fn is_for(root: Root, mention: Mention, thread: Thread) -> Bool {
+  thread.view().position_of(root.place) == mention.position
+    and root.base == thread.view().word(mention.base)
+}
