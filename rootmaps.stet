@@ -48,15 +48,41 @@ pub fn find_roots(table: Table, threads: [Thread]) -> List<Root> fails BadStack 
 // Updates the threads for a collector of your own. `move` is called once for each root that
 // `find_roots` returns, with the address that its object had before this call, and returns the
 // object's new address. Several roots may share an object, so it has to remember what it has moved.
+// The threads aren't changed until its last call has returned.
 pub fn update_roots(table: Table, edit threads: [Thread], move: fn(u64) -> u64) fails BadStack {
   claim if fails { identical(threads, old threads) }
-  tested claim if succeeds {
+  claim succeeds == rules.are_sound(table, old threads)
+  claim if succeeds {
     every thread in old threads { stacks.is_known(table, thread.stack) }
   }
 
-  tested claim if find_roots(table, old threads) returns found {
-    scanning.only_roots_differ(old threads, threads, found)
+  claim if fails { scanning.ask never called }
+  claim before scanning.ask(_, base) {
+    if find_roots(table, old threads) returns roots {
+      roots.get(scanning.ask.calls.size)?.base == base
+    }
   }
 
-  Scan.new(table, threads).update_in_order(edit threads, move)
+  claim if find_roots(table, old threads) returns roots {
+    rules.have_moved(
+      old threads,
+      threads,
+      roots,
+      scanning.ask.calls.map(call => call.result else 0),
+    ) and rules.only_roots_differ(old threads, threads, roots)
+  }
+
+  proof scanning.sound_threads_are_known(table, threads)
+  scan = Scan.new(table, threads)
+  proof scanning.roots_are_distinct(scan, table, threads)
+  scan.update_in_order(edit threads, move)
+  proof if find_roots(table, old threads) returns roots {
+    scanning.the_roots_have_followed(
+      roots,
+      scan.entries(old threads),
+      old threads,
+      threads,
+      scanning.ask.calls.map(call => call.result else 0),
+    )
+  }
 }

@@ -1,5 +1,7 @@
 // A simulated heap, with a simple copying collector.
 
+import ./roots { Relocation }
+import ./rules
 import ./scanning { Root, Scan }
 import ./spaces { Copies, Space }
 import ./tables { Table }
@@ -110,15 +112,17 @@ pub fn CopyingHeap.collect(edit self, table: Table, edit threads: [Thread])
     identical(self, old self) and identical(threads, old threads)
   }
 
-  tested claim if succeeds {
+  claim succeeds or fails BadReference or not rules.are_sound(table, old threads)
+  claim if succeeds {
     every thread in old threads { stacks.is_known(table, thread.stack) }
   }
 
   tested claim if Scan.new(table, old threads) returns found {
-    scanning.only_roots_differ(old threads, threads, found.list(old threads))
+    rules.only_roots_differ(old threads, threads, found.list(old threads))
   }
 
   found = Scan.new(table, threads)
+  proof scanning.sound_threads_are_known(table, threads)
   var reached = Reached.from_roots(@space, threads, found)
   for global in @globals { reached.add_root(@space, global) }
   if not reached.are_objects(@space) { fail @first_bad_reference(found.list(threads)) }
@@ -129,7 +133,11 @@ pub fn CopyingHeap.collect(edit self, table: Table, edit threads: [Thread])
   // No address is used twice, so a reference that a description left out is refused when it's next
   // used, and can't lead to some other object.
   @space.replace_objects(pieces, address => moves.new_address(address))
-  found.update(edit threads, (_, _, base) => moves.new_address(base))
+  spec bases = found.entries(threads).map(entry => entry.base)
+  spec plan = Relocation { from: bases, to: bases.map(base => moves.address_for(base)) }
+  proof scanning.roots_are_distinct(found, table, threads)
+  proof scanning.a_plan_can_be_followed(found, plan, threads)
+  found.update(edit threads, moves, proof_only(plan))
   for edit global in @globals { global = moves.new_address(global) }
   @spare = spaces.emptied(pieces)
 }

@@ -182,33 +182,107 @@ pub Reader is Iterator {
   }
 }
 
-// `move` is given each root's number and base, and returns where that object is now. It has to
-// return null for null.
+// Says where objects are now. Several cores may ask at once.
+pub trait Mover {
+  pure new_base(self, number: Size, base: u64) -> u64
+    claim result == @answer_for(number, base)
+
+  spec answer_for(self, number: Int, base: u64) -> u64
+}
+
+// Where each root's object was, and where it's going, by the root's number.
+pub spec data Relocation { from: List<u64>, to: List<u64> }
+
+pub spec fn Relocation.is_kept_by(self, mover: any Mover) -> Bool {
+  every n, base in @from { @to.get(n) == mover.answer_for(n, base) }
+}
+
+// Whether these roots, which are numbered from `first`, have the bases that it expects.
+internal spec fn Relocation.starts_from(self, thread: View, found: [Mention], first: Int) -> Bool {
+  0 <= first
+    and first + found.size <= @from.size == @to.size
+    and every k, root in found { @from[first + k] == thread.word(root.base) }
+}
+
+// Whether each root is as far from its new base as it was from its old one, and no other word has
+// changed. A reference is at a distance of 0.
+internal spec fn is_updated(
+  before: View,
+  after: View,
+  found: [Mention],
+  new_bases: [u64],
+  first: Int,
+) -> Bool {
+  opaque
+
+  claim if result {
+    after.stack.size == before.stack.size and after.registers.size == before.registers.size
+  }
+
+  after.stack.size == before.stack.size
+    and after.registers.size == before.registers.size
+    and 0 <= first <= new_bases.size - found.size
+    and (every k, root in found {
+      after.word(root.position) -% new_bases[first + k]
+        == before.word(root.position) -% before.word(root.base)
+    })
+    and every position in 0..before.size() {
+      after.word(position) == before.word(position) or stacks.has_position(found, position)
+    }
+}
+
+// The roots of these threads are numbered from `first`.
 pub inline fn ThreadRoots.update(
   self,
   edit stack: [u64],
   edit registers: [u64],
-  move: fn(Size, u64) -> u64,
+  first: Size,
+  mover: any Mover,
+  _plan: ProofOnly<Relocation>,
 ) {
+  spec before = View { stack: old stack, registers: old registers }
+  spec start = first + @first_number()
+  spec is_ready = stacks.are_distinct(@all()) and _plan.starts_from(before, @all(), start)
+  proved require _plan.is_kept_by(mover)
+  claim if is_ready {
+    is_updated(before, View { stack, registers }, @all(), _plan.to, start)
+  }
+
   // These are read first, since a base is updated before the pointers that are derived from it.
   bases = @listed.map(root => View { stack, registers }.word_at(root.base))
 
   var next = 0
   near = min(stack.size, listed)
+  number = first + @before
+  proof unfold is_updated(before, before, @all()[..0], _plan.to, start)
   for i, position in @positions {
+    invariant next == @positions[..i].count_of(listed)
+    invariant if is_ready {
+      is_updated(before, View { stack, registers }, @all()[..i], _plan.to, start)
+    }
+
+    spec now = View { stack, registers }
+    proof if is_ready { a_root_is_untouched(before, now, @all(), _plan.to, start, i) }
     if @positions.get(i + lookahead) is some(later) { stack.prefetch(later) }
     if position < near {
-      stack[position] = move(@before + i, stack[position])
+      stack[position] = mover.new_base(number + i, stack[position])
     } else if position == listed {
       (pointer, base) = (@listed[next].position, bases[next])
-      word = follow(View { stack, registers }.word_at(pointer), base, move(@before + i, base))
+      word =
+        follow(View { stack, registers }.word_at(pointer), base, mover.new_base(number + i, base))
       threads.set_word(edit stack, edit registers, pointer, word)
       next += 1
     } else {
       edit register = registers[position - stack.size]
-      register = move(@before + i, register)
+      register = mover.new_base(number + i, register)
+    }
+
+    proof if is_ready {
+      one_more_update(before, now, View { stack, registers }, @all(), _plan.to, start, i)
     }
   }
+
+  prove @all()[..@positions.size] == @all()
 }
 
 // Addresses wrap around, as they do on a processor, so a pointer can be any distance from its base.

@@ -3,7 +3,7 @@
 import ./scanning { Root }
 import ./stacks { Mention }
 import ./tables { Table }
-import ./threads { Thread }
+import ./threads { Place, Thread }
 
 // Whether a collection has to accept the threads.
 pub spec fn are_sound(table: Table, threads: [Thread]) -> Bool {
@@ -40,4 +40,33 @@ pub spec fn are_the_roots(roots: [Root], table: Table, threads: [Thread]) -> Boo
 pub spec fn is_for(root: Root, mention: Mention, thread: Thread) -> Bool {
   thread.view().position_of(root.place) == mention.position
     and root.base == thread.view().word(mention.base)
+}
+
+// Whether the threads have kept their sizes, and every word that isn't one of the roots.
+pub spec fn only_roots_differ(before: [Thread], after: [Thread], roots: [Root]) -> Bool {
+  after.size == before.size and every t, thread in before {
+    after[t].stack.size == thread.stack.size
+      and after[t].registers.size == thread.registers.size
+      and (every i, word in thread.stack {
+        after[t].stack[i] == word
+          or any root in roots { root.thread == t and root.place is :stack(n) and n == i }
+      })
+      and every i, word in thread.registers {
+        after[t].registers[i] == word
+          or any root in roots { root.thread == t and root.place is :register(n) and n == i }
+      }
+  }
+}
+
+// Whether the word at each root's place is as far from its new base as it was from its old one.
+pub spec fn have_moved(before: [Thread], after: [Thread], roots: [Root], new_bases: [u64]) -> Bool {
+  after.size == before.size and new_bases.size == roots.size and every k, root in roots {
+    root.thread < before.size
+      and word_at(after[root.thread], root.place) -% new_bases[k]
+        == word_at(before[root.thread], root.place) -% root.base
+  }
+}
+
+spec fn word_at(thread: Thread, place: Place) -> u64 {
+  thread.view().word(thread.view().position_of(place))
 }

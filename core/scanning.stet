@@ -1,10 +1,10 @@
 // The roots of all the stopped threads, which are found and updated on several cores.
 
-part proofs/scanning, proofs/listing
+part updating, proofs/scanning, proofs/listing, proofs/updating
 
 import parallel
 import ./rules
-import ./roots { Reader, Roots }
+import ./roots { Mover, Reader, Relocation, Roots }
 import ./sections { Section }
 import ./tables { Table }
 import ./threads { Place, Thread, View }
@@ -17,9 +17,6 @@ pub data Root { thread: Size, place: Place, base: u64 }
 // There are enough jobs to keep a few cores evenly busy, unless they'd be too small to pay.
 const wanted_jobs = 16
 const usual_least_job_words = 16_384
-
-// How many roots ahead a base is fetched from the core that read it.
-const lookahead = 128
 
 // The roots of the threads in `first..end`, or of one section of the thread `first`.
 type Job { first: Size, end: Size, section: Section? = none, roots: Roots }
@@ -204,9 +201,6 @@ inline fn Scan.add_group(edit self, take jobs: List<Job>, _threads: [Thread]) {
 // Starting on a thread takes about as long as walking this many words.
 fn cost(thread: Thread) -> Int { thread.stack.size + 16 }
 
-// One job is quicker without a parallel loop.
-inline fn Scan.is_small(self) -> Bool { @jobs.size == 1 and @jobs[0].section is none }
-
 pub fn Scan.job_count(self) -> Size { @jobs.size }
 
 fn Scan.root_count(self) -> Size { @bounds[@jobs.size] }
@@ -282,141 +276,4 @@ pub fn Scan.list(self, threads: [Thread]) -> List<Root> {
   }
 
   found
-}
-
-// `move` is given a root's job, its number in that job and its base, and returns where that object
-// is now. It has to return null for null.
-pub inline fn Scan.update(self, edit threads: [Thread], move: pure fn(Size, Size, u64) -> u64) {
-  if @is_small() {
-    update_threads(@jobs[0].roots, edit threads, (root, base) => move(0, root, base))
-    return
-  }
-
-  groups = @jobs.chunks_by(job => job.first)
-  var bounds = groups.map(group => Int(group[0].first))
-  bounds.push(threads.size)
-  parallel.parts(edit threads, bounds, (number, edit part) => {
-    group = groups[number]
-    job = @jobs.partition_point(other => other.first < group[0].first)
-    if group[0].section is not none {
-      update_sections(group, edit part[0], (i, root, base) => move(job + i, root, base))
-    } else {
-      update_threads(group[0].roots, edit part, (root, base) => move(job, root, base))
-    }
-  })
-}
-
-inline fn update_threads(found: Roots, edit threads: [Thread], move: fn(Size, u64) -> u64) {
-  for index, edit thread in threads {
-    found.of_thread(index).update(edit thread.stack, edit thread.registers, move)
-  }
-}
-
-inline fn update_sections(jobs: [Job], edit thread: Thread, move: pure fn(Size, Size, u64) -> u64) {
-  // The parts of a list are counted from its start, and sections from the top of their stack.
-  parts = jobs.filter_map(job => job.section)
-  var bounds = parts.reversed().map(section => Int(section.bottom))
-  bounds.push(thread.stack.size)
-  updated = parallel.map_parts(edit thread.stack, bounds, (number, edit stack) => {
-    i = jobs.size - 1 - number
-    var registers = copy parts[i].registers
-    jobs[i].roots.of_thread(0)
-      .update(edit stack, edit registers, (root, base) => move(i, root, base))
-    registers
-  })
-
-  for i, section in parts {
-    section.store_registers(edit thread, updated[jobs.size - 1 - i])
-  }
-}
-
-// Calls `move` on this core, for each base that isn't null, in order.
-pub inline fn Scan.update_in_order(self, edit threads: [Thread], move: fn(u64) -> u64) {
-  proved require @is_laid_out(threads)
-
-  if @is_small() {
-    update_threads(@jobs[0].roots, edit threads, (_, base) => if base == 0 {
-      0
-    } else {
-      move(base)
-    })
-
-    return
-  }
-
-  // A collector mostly waits for its objects. With the stacks read before and written after, this
-  // loop is short enough for the processor to wait for several at once.
-  var bases = @bases(threads)
-  for i in 0..bases.size {
-    bases.prefetch(i + lookahead)
-    if bases[i] != 0 { bases[i] = move(bases[i]) }
-  }
-
-  @set_bases(edit threads, bases)
-}
-
-fn Scan.bases(self, threads: [Thread]) -> List<u64> {
-  spec all = @entries(threads)
-  proved require @is_laid_out(threads)
-  claim result.size == all.size and every n, base in result { base == all[n].base }
-
-  proof the_jobs_have_all(self, threads)
-  var bases = List.filled(@root_count(), u64(0))
-  if @is_small() {
-    @copy_bases(threads, 0, edit bases)
-  } else {
-    parallel.parts(edit bases, @bounds, (job, edit part) => {
-      invariant every n in 0..@number_of(job) { bases[n] == all[n].base }
-
-      @copy_bases(threads, job, edit part)
-    })
-  }
-
-  bases
-}
-
-inline fn Scan.copy_bases(self, threads: [Thread], job: Size, edit bases: [u64]) {
-  spec all = @entries(threads)
-  spec start = @number_of(job)
-  proved require @is_laid_out(threads)
-  claim every n in start..@number_of(job + 1) {
-    0 <= n < all.size and bases.get(n - start) == all[n].base
-  }
-
-  var done: Size = 0
-  (first, end) = @threads_of(job, threads)
-  for index in first..end {
-    invariant start + done == @number_at(job, index) and every n in start..start + done {
-      0 <= n < all.size and bases.get(n - start) == all[n].base
-    }
-
-    for k, (_, base) in @read(threads, job, index) {
-      invariant start + done == @number_at(job, index) + k and every n in start..start + done {
-        0 <= n < all.size and bases.get(n - start) == all[n].base
-      }
-
-      bases[done] = base
-      done += 1
-    }
-  }
-}
-
-fn Scan.set_bases(self, edit threads: [Thread], bases: [u64]) {
-  @update(edit threads, (job, root, _) => bases[@bounds[job] + root])
-}
-
-// Whether the threads have kept their sizes, and every word that isn't one of the roots.
-pub spec fn only_roots_differ(before: [Thread], after: [Thread], roots: [Root]) -> Bool {
-  after.size == before.size and every t, thread in before {
-    after[t].stack.size == thread.stack.size
-      and after[t].registers.size == thread.registers.size
-      and (every i, word in thread.stack {
-        after[t].stack[i] == word
-          or any root in roots { root.thread == t and root.place is :stack(n) and n == i }
-      })
-      and every i, word in thread.registers {
-        after[t].registers[i] == word
-          or any root in roots { root.thread == t and root.place is :register(n) and n == i }
-      }
-  }
 }

@@ -3,9 +3,10 @@
 // Each section is walked as if it were a thread of its own, and its registers stand for the values
 // that its innermost frame sees. Where those really are is worked out afterward, from the top down.
 
-part proofs/sections
+part proofs/sections, proofs/updating_sections
 
 import ./frames { Frame }
+import ./roots { Relocation }
 import ./stacks { Mention, Progress, max_registers }
 import ./tables { Table }
 import ./threads { Thread, View }
@@ -182,8 +183,24 @@ pub inline fn Section.position_in_thread(self, position: Size) -> Size {
 
 // Stores the registers that an update has changed. Other sections may see the same ones, but only
 // one has each as a root.
-pub fn Section.store_registers(self, edit thread: Thread, updated: [u64]) {
+pub fn Section.store_registers(
+  self,
+  edit thread: Thread,
+  updated: [u64],
+  _wanted: ProofOnly<List<u64>>,
+) {
+  spec is_ready = @only_wants(updated, _wanted) and _wanted.size == (old thread).view().size()
+  claim if is_ready {
+    is_closer((old thread).view(), thread.view(), _wanted)
+      and @has_stored(thread.view(), updated, _wanted)
+  }
+
   for number, word in updated {
+    invariant if is_ready {
+      is_closer((old thread).view(), thread.view(), _wanted)
+        and @has_stored(thread.view(), updated[..number], _wanted)
+    }
+
     if word != @registers[number] {
       threads.set_word(edit thread.stack, edit thread.registers, @homes[number], word)
     }

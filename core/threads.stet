@@ -36,6 +36,8 @@ internal data View { stack: [u64], registers: [u64] }
 
 internal inline fn Thread.view(self) -> View { View { stack: @stack, registers: @registers } }
 
+internal spec fn View.size(self) -> Int { @stack.size + @registers.size }
+
 // It's -1 for a place that's past the end of the stack.
 internal spec fn View.position_of(self, place: Place) -> Int {
   match place {

@@ -6,6 +6,7 @@
 
 import parallel
 import ./bits { Bits }
+import ./roots { Mover }
 import ./scanning { Scan }
 import ./spaces { Copies, Space, word_size }
 import ./threads { Thread }
@@ -196,5 +197,23 @@ inline fn rank(blocks: [Block], header: Size) -> Size {
 
 // The address has to be null, or that of an object that was reached.
 pub inline fn Moves.new_address(self, address: u64) -> u64 {
+  claim result == @address_for(address)
+
+  proof unfold @address_for(address)
   @new_addresses[rank(@blocks, Int(min((address -% @first) / word_size, u64(@used))))]
+}
+
+pub spec fn Moves.address_for(self, address: u64) -> u64 {
+  opaque
+  header = Int(min((address -% @first) / word_size, u64(@used)))
+  block = @blocks.get(header / 64) else return 0
+  @new_addresses.get(
+    block.before + (block.is_reached & ((u64(1) << (header % 64)) - 1)).count_ones()
+  ) else 0
+}
+
+pub Moves is Mover {
+  inline fn new_base(self, _number: Size, base: u64) -> u64 { @new_address(base) }
+
+  spec fn answer_for(self, _number: Int, base: u64) -> u64 { @address_for(base) }
 }

@@ -26,19 +26,19 @@ pub spec fn Section.place(self, position: Int) -> Int {
 }
 
 // The same roots, at their positions in the whole thread.
-pub spec fn Section.placed(self, roots: [Mention]) -> [Mention] {
+pub spec fn Section.placed(self, found: [Mention]) -> [Mention] {
   opaque
 
-  claim result.size == roots.size
-  claim every k, root in roots {
+  claim result.size == found.size
+  claim every k, root in found {
     result[k] == Mention { position: @place(root.position), base: @place(root.base) }
   }
 
-  roots.map(root => Mention { position: @place(root.position), base: @place(root.base) })
+  found.map(root => Mention { position: @place(root.position), base: @place(root.base) })
 }
 
 // Whether the section's registers have the words at their homes, and its roots are inside it.
-pub spec fn Section.fits(self, thread: View, roots: [Mention]) -> Bool {
+pub spec fn Section.fits(self, thread: View, found: [Mention]) -> Bool {
   opaque
 
   claim if result {
@@ -48,8 +48,10 @@ pub spec fn Section.fits(self, thread: View, roots: [Mention]) -> Bool {
   limit = @top - @bottom + @homes.size
   @bottom <= @top <= thread.stack.size
     and @registers.size == @homes.size
-    and (every number, home in @homes { @registers[number] == thread.word(home) })
-    and every root in roots { 0 <= root.position < limit and 0 <= root.base < limit }
+    and (every number, home in @homes {
+      home < thread.size() and @registers[number] == thread.word(home)
+    })
+    and every root in found { 0 <= root.position < limit and 0 <= root.base < limit }
 }
 
 // The roots of the first few sections.
@@ -191,11 +193,11 @@ spec fn Above.is_right(self, table: Table, thread: View) -> Bool {
     and stand_for(@roots, @progress.mentions, thread)
 }
 
-spec fn stand_for(roots: [Mention], mentions: [Mention], thread: View) -> Bool {
+spec fn stand_for(found: [Mention], mentions: [Mention], thread: View) -> Bool {
   opaque
-  stacks.are_distinct(roots)
-    and (every root in roots { mentions.has(root) })
-    and (every mention in mentions { stacks.has_position(roots, mention.position) })
+  stacks.are_distinct(found)
+    and (every root in found { mentions.has(root) })
+    and (every mention in mentions { stacks.has_position(found, mention.position) })
     and stacks.agree(mentions, thread)
 }
 
@@ -212,13 +214,13 @@ spec fn Above.with_section(
   table: Table,
   thread: View,
   section: Section,
-  roots: [Mention],
+  found: [Mention],
 ) -> Above {
   if not (section.bottom <= section.top <= thread.stack.size) { return self }
   inner = stacks.described(table, part_of(thread, section.bottom, section.top))
   Above {
     progress: continued(@progress, section.bottom, inner),
-    roots: @roots + section.placed(roots),
+    roots: @roots + section.placed(found),
   }
 }
 
@@ -256,29 +258,29 @@ proof fn lifting_keeps_apart(outer: Progress, bottom: Int, thread: View) {
 proof fn lifting_roots(
   outer: Progress,
   bottom: Int,
-  roots: [Mention],
+  found: [Mention],
   mentions: [Mention],
   thread: View,
 ) {
   spec limit = outer.end - bottom + max_registers
   spec (new_roots, new_mentions) =
-    (all_lifted(outer, bottom, roots), all_lifted(outer, bottom, mentions))
+    (all_lifted(outer, bottom, found), all_lifted(outer, bottom, mentions))
 
   require outer.is_orderly(thread), 0 <= bottom <= outer.end
   require every mention in mentions { 0 <= mention.position < limit and 0 <= mention.base < limit }
-  require stacks.are_distinct(roots), every root in roots { mentions.has(root) }
-  require every mention in mentions { stacks.has_position(roots, mention.position) }
+  require stacks.are_distinct(found), every root in found { mentions.has(root) }
+  require every mention in mentions { stacks.has_position(found, mention.position) }
   require stacks.agree_for_any_registers(mentions, part_of(thread, bottom, outer.end))
 
   claim stand_for(new_roots, new_mentions, thread)
 
   prove stacks.are_distinct(new_roots) by { lifting_keeps_apart(outer, bottom, thread) }
   prove every k, root in new_roots { new_mentions.has(root) } by {
-    if mentions.find(roots[k]) is some(i) { prove new_mentions[i] == root }
+    if mentions.find(found[k]) is some(i) { prove new_mentions[i] == root }
   }
 
   prove every i, mention in new_mentions { stacks.has_position(new_roots, mention.position) } by {
-    if roots.find_where(root => root.position == mentions[i].position) is some(k) {
+    if found.find_where(root => root.position == mentions[i].position) is some(k) {
       prove new_roots[k].position == mention.position
     }
   }
@@ -297,18 +299,18 @@ proof fn lifting_roots(
 }
 
 proof fn joining_roots(
-  roots: [Mention],
+  found: [Mention],
   mentions: [Mention],
   more_roots: [Mention],
   more: [Mention],
   thread: View,
 ) {
-  require stand_for(roots, mentions, thread), stand_for(more_roots, more, thread)
-  require every root in more_roots { not stacks.has_position(roots, root.position) }
-  claim stand_for(roots + more_roots, mentions + more, thread)
+  require stand_for(found, mentions, thread), stand_for(more_roots, more, thread)
+  require every root in more_roots { not stacks.has_position(found, root.position) }
+  claim stand_for(found + more_roots, mentions + more, thread)
 
-  (all_roots, all) = (roots + more_roots, mentions + more)
-  unfold stand_for(roots, mentions, thread)
+  (all_roots, all) = (found + more_roots, mentions + more)
+  unfold stand_for(found, mentions, thread)
   unfold stand_for(more_roots, more, thread)
   prove every a in mentions {
     every b in more { a.position != b.position }
@@ -321,11 +323,11 @@ proof fn joining_roots(
   unfold stand_for(all_roots, all, thread)
 }
 
-proof fn roots_are_inside(roots: [Mention], table: Table, thread: View) {
+proof fn roots_are_inside(found: [Mention], table: Table, thread: View) {
   spec all = stacks.described(table, thread)
   spec limit = thread.stack.size + min(thread.registers.size, max_registers)
 
-  require stacks.is_sound(table, thread), stacks.are_roots(roots, table, thread)
+  require stacks.is_sound(table, thread), stacks.are_roots(found, table, thread)
 
   claim all.end == 0 and all.has_registers and all.homes.size == max_registers
   claim every number, home in all.homes {
@@ -336,12 +338,12 @@ proof fn roots_are_inside(roots: [Mention], table: Table, thread: View) {
     0 <= mention.position < limit and 0 <= mention.base < limit
   }
 
-  claim every root in roots { 0 <= root.position < limit and 0 <= root.base < limit }
+  claim every root in found { 0 <= root.position < limit and 0 <= root.base < limit }
 
   stacks.sound_is_known(table, thread)
   unfold stacks.is_sound(table, thread)
   unfold all.is_orderly(thread)
-  unfold stacks.are_roots(roots, table, thread)
+  unfold stacks.are_roots(found, table, thread)
 }
 
 proof fn one_more_section(
@@ -375,14 +377,18 @@ proof fn one_more_section(
   claim next.is_right(table, thread) and next.progress.end == section.bottom
   claim next.is_seen_as(homes, is_described, thread) and section.fits(thread, roots_of(walk))
 
-  (outer, bottom, size, roots) =
+  (outer, bottom, size, found) =
     (above.progress, section.bottom, section.top - section.bottom, roots_of(walk))
   part = part_of(thread, bottom, section.top)
   inner = stacks.described(table, part)
-  added = all_lifted(outer, bottom, roots)
-  roots_are_inside(roots, table, part)
-  prove section.fits(thread, roots) by { unfold section.fits(thread, roots) }
-  prove section.placed(roots) == added
+  added = all_lifted(outer, bottom, found)
+  roots_are_inside(found, table, part)
+  prove section.fits(thread, found) by {
+    unfold outer.is_orderly(thread)
+    unfold section.fits(thread, found)
+  }
+
+  prove section.placed(found) == added
   prove next.progress.is_orderly(thread)
       and next.progress.finished(table, thread) == outer.finished(table, thread) by {
     prove continued(outer, bottom, stacks.at_top(part)).homes == outer.homes
@@ -392,9 +398,9 @@ proof fn one_more_section(
   }
 
   prove stand_for(added, all_lifted(outer, bottom, inner.mentions), thread) by {
-    unfold stacks.are_roots(roots, table, part)
-    unfold walk.ends_as(table, part, roots)
-    lifting_roots(outer, bottom, roots, inner.mentions, thread)
+    unfold stacks.are_roots(found, table, part)
+    unfold walk.ends_as(table, part, found)
+    lifting_roots(outer, bottom, found, inner.mentions, thread)
   }
 
   prove every root in above.roots { root.position >= section.top } by {
@@ -403,7 +409,7 @@ proof fn one_more_section(
   }
 
   prove every k, root in added { not stacks.has_position(above.roots, root.position) } by {
-    number = roots[k].position - size
+    number = found[k].position - size
     if number >= 0 {
       prove not was_described[number] and section.homes[number] == root.position
     }
@@ -421,8 +427,8 @@ proof fn one_more_section(
       and (is_described[number] or not stacks.has_position(next.roots, home))
   } by {
     (position, describes) = walk.sees(number)
-    prove inner.homes[number] == position and describes == stacks.has_position(roots, position) by {
-      unfold walk.ends_as(table, part, roots)
+    prove inner.homes[number] == position and describes == stacks.has_position(found, position) by {
+      unfold walk.ends_as(table, part, found)
     }
 
     prove home == lifted(outer, bottom, position)
@@ -448,15 +454,15 @@ pub proof fn a_section_is_a_slice(sections: [Section], lists: [List<Mention>], i
   }
 }
 
-pub proof fn a_section_sees_its_thread(section: Section, thread: Thread, roots: [Mention]) {
+pub proof fn a_section_sees_its_thread(section: Section, thread: Thread, found: [Mention]) {
   spec limit = section.top - section.bottom + section.registers.size
 
-  require section.fits(thread.view(), roots)
+  require section.fits(thread.view(), found)
 
   claim every position in 0..limit {
     section.view(thread).word(position) == thread.view().word(section.place(position))
   }
 
-  claim every root in roots { 0 <= root.position < limit and 0 <= root.base < limit }
-  unfold section.fits(thread.view(), roots)
+  claim every root in found { 0 <= root.position < limit and 0 <= root.base < limit }
+  unfold section.fits(thread.view(), found)
 }

@@ -1,0 +1,437 @@
+// Why updating a scan's jobs, on any cores, updates each thread's roots.
+
+part of scanning
+
+pub proof fn a_plan_can_be_followed(scan: Scan, plan: Relocation, threads: [Thread]) {
+  spec all = scan.entries(threads)
+
+  require scan.is_laid_out(threads),
+    scan.found.size == threads.size,
+    every list in scan.found { stacks.are_distinct(list) }
+  require plan.from.size == plan.to.size == all.size,
+    every n, base in plan.from { base == all[n].base }
+
+  claim scan.can_follow(plan, threads)
+
+  prove every t, list in scan.found {
+    plan.starts_from(threads[t].view(), list, roots.count_in(scan.found, t))
+  } by {
+    entries_of_a_thread(scan.found, threads, threads.size, t)
+  }
+
+  unfold scan.can_follow(plan, threads)
+}
+
+proof fn the_groups_have_all(scan: Scan, plan: Relocation, threads: [Thread]) {
+  require scan.can_follow(plan, threads)
+  claim scan.is_laid_out(threads) and scan.found.size == threads.size
+  claim scan.first_thread(0) == 0 and scan.first_thread(scan.groups.size - 1) == threads.size
+  claim every i in 0..scan.groups.size - 1 {
+    0 <= scan.first_thread(i) <= scan.first_thread(i + 1) <= threads.size
+  } by {
+    unfold scan.can_follow(plan, threads)
+    unfold scan.is_laid_out(threads)
+    prove scan.has_group(i, threads)
+  }
+
+  unfold scan.can_follow(plan, threads)
+  unfold scan.is_laid_out(threads)
+}
+
+// Whether the jobs share out a thread's roots, and a plan can be followed for those.
+spec fn are_sections_of(
+  jobs: [Job],
+  numbers: [Int],
+  thread: Thread,
+  found: [Mention],
+  plan: Relocation,
+) -> Bool {
+  (parts, lists) = (sections_in(jobs), lists_in(jobs))
+  numbers.size == jobs.size
+    and sections.cover(parts, thread.stack.size)
+    and found == sections.joined(parts, lists, jobs.size)
+    and stacks.are_distinct(found)
+    and plan.starts_from(thread.view(), found, numbers[0])
+    and every i, section in parts {
+      section.fits(thread.view(), lists[i])
+        and section.has_slice(lists[i], found, numbers[i] - numbers[0])
+    }
+}
+
+spec fn is_part_updated(
+  section: Section,
+  before: [u64],
+  after: [u64],
+  registers: [u64],
+  found: [Mention],
+  new_bases: [u64],
+  first: Int,
+) -> Bool {
+  section.bottom <= section.top <= before.size == after.size
+    and roots.is_updated(
+      View { stack: before[section.bottom..section.top], registers: section.registers },
+      View { stack: after[section.bottom..section.top], registers },
+      found,
+      new_bases,
+      first,
+    )
+}
+
+proof fn a_group_can_follow(scan: Scan, plan: Relocation, threads: [Thread], group: Int) {
+  spec (from, to) = (scan.groups[group], scan.groups[group + 1])
+  spec (first, end) = (scan.first_thread(group), scan.first_thread(group + 1))
+
+  require scan.can_follow(plan, threads), 0 <= group < scan.groups.size - 1
+
+  claim 0 <= from < to <= scan.jobs.size < scan.bounds.size
+    and 0 <= first <= end <= threads.size == scan.found.size
+  claim if scan.jobs[from].section is none {
+    scan.jobs[from].roots.ended().size == end - first and every t in 0..end - first {
+      list = scan.found[first + t]
+      number = roots.count_in(scan.found, first + t)
+      scan.jobs[from].roots.ended()[t] == list
+        and scan.bounds[from] + roots.count_in(scan.jobs[from].roots.ended(), t) == number
+        and stacks.are_distinct(list)
+        and plan.starts_from(threads[first + t].view(), list, number)
+    }
+  } else {
+    end == first + 1
+      and scan.bounds[from] == roots.count_in(scan.found, first)
+      and are_sections_of(
+        scan.jobs[from..to],
+        scan.bounds[from..to],
+        threads[first],
+        scan.found[first],
+        plan,
+      )
+  }
+
+  jobs = scan.group(group)
+  unfold scan.can_follow(plan, threads)
+  unfold scan.is_laid_out(threads)
+  prove scan.has_group(group, threads)
+  unfold is_group(jobs, threads)
+  if jobs[0].section is none {
+    prove every t in 0..end - first {
+      scan.bounds[from] + roots.count_in(jobs[0].roots.ended(), t)
+        == roots.count_in(scan.found, first + t)
+    } by {
+      counts_add_up(scan.found, first, end, t)
+    }
+  } else {
+    prove scan.found[first] == found_by(jobs)[0]
+    prove every i, section in sections_in(jobs) {
+      section.has_slice(
+        lists_in(jobs)[i],
+        scan.found[first],
+        scan.bounds[from + i] - scan.bounds[from],
+      )
+    } by {
+      prove jobs[i] == scan.jobs[from + i]
+      unfold scan.jobs[from + i].has_share(
+        threads,
+        scan.found,
+        scan.bounds[from + i],
+        scan.bounds[from + i + 1],
+      )
+    }
+  }
+}
+
+pub spec fn has_followed(before: [Thread], after: [Thread], entry: Entry, new_base: u64) -> Bool {
+  0 <= entry.thread < before.size == after.size
+    and after[entry.thread].view().word(entry.position) -% new_base
+      == before[entry.thread].view().word(entry.position) -% entry.base
+}
+
+// Whether each of these roots has followed its object, and no other word has changed.
+pub spec fn have_followed(
+  before: [Thread],
+  after: [Thread],
+  entries: [Entry],
+  new_bases: [u64],
+) -> Bool {
+  opaque
+  new_bases.size == entries.size
+    and after.size == before.size
+    and (every k, entry in entries { has_followed(before, after, entry, new_bases[k]) })
+    and every t, thread in before {
+      after[t].stack.size == thread.stack.size
+        and after[t].registers.size == thread.registers.size
+        and every position in 0..thread.view().size() {
+          after[t].view().word(position) == thread.view().word(position)
+            or any entry in entries { entry.thread == t and entry.position == position }
+        }
+    }
+}
+
+pub spec fn not_null(entries: [Entry]) -> [Entry] { entries.filter(entry => entry.base != 0) }
+
+// The new bases of the first few entries, but for those that are null.
+pub spec fn answers_in(entries: [Entry], new_bases: [u64], count: Int) -> [u64] {
+  if count <= 0 or count > min(entries.size, new_bases.size) { return [] }
+  answers_in(entries, new_bases, count - 1)
+    + if entries[count - 1].base == 0 { [] } else { [new_bases[count - 1]] }
+}
+
+proof fn counting_answers(entries: [Entry], new_bases: [u64], count: Int) {
+  require 0 <= count <= entries.size == new_bases.size
+  claim answers_in(entries, new_bases, count).size == not_null(entries[..count]).size
+
+  if count > 0 {
+    counting_answers(entries, new_bases, count - 1)
+    prove entries[..count] == entries[..count - 1] + [entries[count - 1]]
+  }
+}
+
+proof fn the_next_to_ask(entries: [Entry], new_bases: [u64], n: Int) {
+  require 0 <= n < entries.size == new_bases.size
+  claim entries[n].base == 0
+    or not_null(entries).get(answers_in(entries, new_bases, n).size) == entries[n]
+
+  counting_answers(entries, new_bases, n)
+  prove entries == entries[..n] + [entries[n]] + entries[n + 1..]
+}
+
+proof fn answers_are_kept(entries: [Entry], before: [u64], after: [u64], count: Int) {
+  require 0 <= count <= before.size == after.size, every n in 0..count { before[n] == after[n] }
+  claim answers_in(entries, before, count) == answers_in(entries, after, count)
+
+  if count > 0 { answers_are_kept(entries, before, after, count - 1) }
+}
+
+proof fn answers_line_up(
+  before: [Thread],
+  after: [Thread],
+  entries: [Entry],
+  new_bases: [u64],
+  count: Int,
+) {
+  spec kept = entries[..count].filter(entry => entry.base != 0)
+  spec answers = answers_in(entries, new_bases, count)
+
+  require 0 <= count <= entries.size == new_bases.size,
+    every n, entry in entries { has_followed(before, after, entry, new_bases[n]) }
+
+  claim answers.size == kept.size
+    and every k, entry in kept { has_followed(before, after, entry, answers[k]) }
+
+  if count > 0 {
+    answers_line_up(before, after, entries, new_bases, count - 1)
+    prove entries[..count] == entries[..count - 1] + [entries[count - 1]]
+    prove kept
+      == entries[..count - 1].filter(entry => entry.base != 0)
+        + if entries[count - 1].base == 0 { [] } else { [entries[count - 1]] }
+  }
+}
+
+pub proof fn the_entries_have_followed(
+  scan: Scan,
+  before: [Thread],
+  after: [Thread],
+  new_bases: [u64],
+) {
+  spec all = scan.entries(before)
+  spec kept = all.filter(entry => entry.base != 0)
+
+  require scan.found.size == before.size, scan.has_updated(before, after, new_bases, 0)
+  require new_bases.size == all.size, every n, entry in all { entry.base != 0 or new_bases[n] == 0 }
+
+  claim every n, entry in all { has_followed(before, after, entry, new_bases[n]) }
+  claim have_followed(before, after, kept, answers_in(all, new_bases, all.size))
+
+  prove every n, entry in all { has_followed(before, after, entry, new_bases[n]) } by {
+    each_entry_is_a_root(scan.found, before, before.size, n)
+    t = entry.thread
+    unfold roots.is_updated(
+      before[t].view(),
+      after[t].view(),
+      scan.found[t],
+      new_bases,
+      roots.count_in(scan.found, t),
+    )
+  }
+
+  answers_line_up(before, after, all, new_bases, all.size)
+  prove all[..all.size] == all
+  prove every t, thread in before {
+    every position in 0..thread.view().size() {
+      after[t].view().word(position) == thread.view().word(position)
+        or any entry in kept { entry.thread == t and entry.position == position }
+    }
+  } by {
+    unfold roots.is_updated(
+      thread.view(),
+      after[t].view(),
+      scan.found[t],
+      new_bases,
+      roots.count_in(scan.found, t),
+    )
+    if scan.found[t].find_where(root => root.position == position) is some(k) {
+      entries_of_a_thread(scan.found, before, before.size, t)
+      n = roots.count_in(scan.found, t) + k
+      prove has_followed(before, after, all[n], new_bases[n])
+      prove all[n].base == 0 or kept.has(all[n])
+    }
+  }
+
+  unfold have_followed(before, after, kept, answers_in(all, new_bases, all.size))
+}
+
+// Puts the same in the terms of a list of roots.
+pub proof fn the_roots_have_followed(
+  found: [Root],
+  all: [Entry],
+  before: [Thread],
+  after: [Thread],
+  new_bases: [u64],
+) {
+  spec kept = all.filter(entry => entry.base != 0)
+
+  require are_listed(found, all, before), have_followed(before, after, kept, new_bases)
+
+  claim rules.only_roots_differ(before, after, found)
+    and rules.have_moved(before, after, found, new_bases)
+
+  unfold have_followed(before, after, kept, new_bases)
+  prove every k, entry in kept { found[k].entry(before) == entry }
+  prove rules.have_moved(before, after, found, new_bases) by {
+    prove every k, root in found {
+      has_followed(before, after, root.entry(before), new_bases[k])
+    } by {
+      prove root.entry(before) == kept[k]
+    }
+  }
+
+  prove every t, thread in before {
+    every position in 0..thread.view().size() {
+      after[t].view().word(position) == thread.view().word(position) or any root in found {
+        root.thread == t and thread.view().position_of(root.place) == position
+      }
+    }
+  } by {
+    if kept.find_where(entry => entry.thread == t and entry.position == position) is some(k) {
+      prove found[k].entry(before) == kept[k]
+    }
+  }
+
+  prove every t, thread in before {
+    every i, word in thread.stack {
+      after[t].stack[i] == word
+        or any root in found { root.thread == t and root.place is :stack(n) and n == i }
+    }
+  } by {
+    prove after[t].view().word(i) == after[t].stack[i] and thread.view().word(i) == word
+  }
+
+  prove every t, thread in before {
+    every i, word in thread.registers {
+      after[t].registers[i] == word
+        or any root in found { root.thread == t and root.place is :register(n) and n == i }
+    }
+  } by {
+    prove after[t].view().word(thread.stack.size + i) == after[t].registers[i]
+      and thread.view().word(thread.stack.size + i) == word
+  }
+}
+
+pub proof fn sound_threads_are_known(table: Table, threads: [Thread]) {
+  claim if rules.are_sound(table, threads) {
+    every thread in threads { stacks.is_known(table, thread.stack) }
+  } by {
+    prove every thread in threads { stacks.is_known(table, thread.stack) } by {
+      stacks.sound_is_known(table, thread.view())
+    }
+  }
+}
+
+pub proof fn roots_are_distinct(scan: Scan, table: Table, threads: [Thread]) {
+  require scan.is_of(table, threads)
+  claim every t, list in scan.found { stacks.are_distinct(list) } by {
+    unfold stacks.are_roots(list, table, threads[t].view())
+  }
+}
+
+// A parallel loop's invariant can't name its results, so this says what they'll be beforehand.
+spec data Part { stack: List<u64>, registers: List<u64>, is_right: Bool }
+
+spec fn wanted_part(before: View, found: [Mention], new_bases: [u64], first: Int) -> Part {
+  opaque
+  words = sections.wanted_words(before, found, new_bases, first)
+  (stack, registers) = (words[..before.stack.size], words[before.stack.size..])
+  Part {
+    stack,
+    registers,
+    is_right: roots.is_updated(before, View { stack, registers }, found, new_bases, first),
+  }
+}
+
+spec fn wanted_for(
+  section: Section,
+  stack: [u64],
+  found: [Mention],
+  new_bases: [u64],
+  first: Int,
+) -> Part {
+  if not (section.bottom <= section.top <= stack.size <= 1 << 48) {
+    return Part { stack: [], registers: [], is_right: false }
+  }
+
+  wanted_part(
+    View { stack: stack[section.bottom..section.top], registers: section.registers },
+    found,
+    new_bases,
+    first,
+  )
+}
+
+proof fn an_update_is_wanted(
+  before: View,
+  after: View,
+  found: [Mention],
+  new_bases: [u64],
+  first: Int,
+) {
+  require stacks.are_distinct(found), roots.is_updated(before, after, found, new_bases, first)
+  claim wanted_part(before, found, new_bases, first).is_right
+  claim after.stack == wanted_part(before, found, new_bases, first).stack
+  claim after.registers == wanted_part(before, found, new_bases, first).registers
+
+  words = sections.wanted_words(before, found, new_bases, first)
+  unfold roots.is_updated(before, after, found, new_bases, first)
+  sections.what_is_wanted(before, found, new_bases, first)
+  prove every position, word in words { after.word(position) == word }
+  prove every i, word in after.stack { word == words[i] } by { prove after.word(i) == word }
+  prove every i, word in after.registers { word == words[before.stack.size + i] } by {
+    prove after.word(before.stack.size + i) == word
+  }
+
+  prove after.stack == words[..before.stack.size] and after.registers == words[before.stack.size..]
+  unfold wanted_part(before, found, new_bases, first)
+}
+
+proof fn a_wanted_part_is_updated(
+  section: Section,
+  before: [u64],
+  after: [u64],
+  registers: [u64],
+  found: [Mention],
+  new_bases: [u64],
+  first: Int,
+) {
+  spec wanted = wanted_for(section, before, found, new_bases, first)
+
+  require section.bottom <= section.top <= before.size <= 1 << 48, after.size == before.size
+  require wanted.is_right,
+    after[section.bottom..section.top] == wanted.stack,
+    registers == wanted.registers
+
+  claim is_part_updated(section, before, after, registers, found, new_bases, first)
+
+  unfold wanted_part(
+    View { stack: before[section.bottom..section.top], registers: section.registers },
+    found,
+    new_bases,
+    first,
+  )
+}
