@@ -1,6 +1,7 @@
 fn members(bits: Bits, from: Size, to: Size) -> List<Size> {
   var found = List<Size>()
-  bits.each(from, to, index => found.push(index))
+  var ones = bits.ones(from, to)
+  while ones.next() is some(index) { found.push(index) }
   found
 }
 

@@ -159,6 +159,7 @@ inline fn Copies.move_to(self, edit words: [u64], new_address: fn(u64) -> u64) {
   for from in 0..words.size by 512 {
     to = min(from + 512, words.size)
     words[from..to].copy_from(@words[from..to])
-    @references.each(from, to, index => { words[index] = new_address(words[index]) })
+    var ones = @references.ones(from, to)
+    while ones.next() is some(index) { words[index] = new_address(words[index]) }
   }
 }

@@ -71,7 +71,7 @@ fn Reached.from_jobs(
 
 fn Reached.add_all(edit self, other: Reached) {
   for header in other.headers { push_if(edit @headers, header, not @is_reached.has(header)) }
-  for i, edit word in @is_reached.words { word |= other.is_reached.words[i] }
+  @is_reached.add_all(other.is_reached)
   @has_stray |= other.has_stray
 }
 
@@ -115,11 +115,8 @@ pub fn Reached.copy_all(
       from = piece.words.size
       space.copy_objects(@headers[done..], edit piece)
       done = @headers.size
-      piece.references.each(
-        from,
-        piece.words.size,
-        index => @add(space.header_of(piece.words[index])),
-      )
+      var ones = piece.references.ones(from, piece.words.size)
+      while ones.next() is some(index) { @add(space.header_of(piece.words[index])) }
     }
 
     pieces.push(piece)
@@ -150,10 +147,11 @@ fn Reached.copy_piece(
 ) -> (Copies, List<Size>) {
   var others = List<Size>()
   space.copy_objects(headers, edit piece)
-  piece.references.each(0, piece.words.size, index => {
+  var ones = piece.references.ones(0, piece.words.size)
+  while ones.next() is some(index) {
     header = space.header_of(piece.words[index])
     push_if(edit others, header, not @is_reached.has(header))
-  })
+  }
 
   (piece, others)
 }
@@ -179,10 +177,11 @@ pub fn Moves.new(space: Space, reached: Reached, pieces: [Copies]) -> Moves {
 
   var new_addresses = List.filled(count, u64(0)), start = space.used + 1
   for piece in pieces {
-    piece.headers.each(0, piece.words.size, header => {
+    var ones = piece.headers.ones(0, piece.words.size)
+    while ones.next() is some(header) {
       new_addresses[rank(blocks, reached.headers[done])] = space.address_of(start + header)
       done += 1
-    })
+    }
 
     start += piece.words.size
   }
