@@ -3,7 +3,7 @@
 import ./roots { Relocation }
 import ./rules
 import ./scanning { Root, Scan }
-import ./spaces { Copies, Space }
+import ./spaces { Copies, Field, Space }
 import ./tables { Table }
 import ./threads { Thread }
 import ./tracing { Moves, Reached }
@@ -57,14 +57,19 @@ pub type CopyingHeap {
   // The last collection's pieces. New ones would leave their memory scattered among the cores.
   spare: List<Copies> = [],
 }
+  claim @space.is_valid()
 
 pub fn CopyingHeap.new(capacity: Size) -> CopyingHeap {
-  CopyingHeap { capacity, space: Space { start: first_address } }
+  CopyingHeap { capacity, space: Space.new(first_address) }
 }
 
 pub fn CopyingHeap.used_words(self) -> Size { @space.used }
 
-pub fn CopyingHeap.has_object(self, address: u64) -> Bool { @space.has_object(address) }
+pub fn CopyingHeap.has_object(self, address: u64) -> Bool {
+  claim result == @space.is_object(address)
+
+  @space.has_object(address)
+}
 
 // Returns the address of a new object, whose field i is at that address plus 8 * i. Its references
 // come first, and every field starts as 0. If the heap is full, collect and try again.
@@ -72,6 +77,7 @@ pub inline fn CopyingHeap.allocate(edit self, references: Size = 0, numbers: Siz
     fails HeapFull {
   claim fails == (old @used_words() + 1 + references + numbers > @capacity)
   claim if fails { identical(self, old self) }
+  claim if succeeds { @space.has_added(old @space, result, references, numbers) }
 
   needed_words = 1 + references + numbers
   free_words = @capacity - @used_words()
@@ -81,6 +87,8 @@ pub inline fn CopyingHeap.allocate(edit self, references: Size = 0, numbers: Siz
 
 // Reads the field at an address.
 pub inline fn CopyingHeap.load(self, address: u64) -> u64 fails BadAccess {
+  claim if @space.field(address) is some(field) { succeeds and result == field.word } else { fails }
+
   index = @space.find_field(address) else fail :not_a_field(address)
   @space.words[index]
 }
@@ -88,20 +96,23 @@ pub inline fn CopyingHeap.load(self, address: u64) -> u64 fails BadAccess {
 // Writes the field at an address. References are checked here, so that a collection can't meet a
 // bad one when it's half done.
 pub inline fn CopyingHeap.store(edit self, address: u64, word: u64) fails BadAccess {
+  spec before = old @space
   claim if fails { identical(self, old self) }
-
-  if @space.newest.field_at(address) is some(field) {
-    @store_at(@space.newest.first + field, field < @space.newest.references, word)
-  } else {
-    index = @space.find_field(address) else fail :not_a_field(address)
-    @store_at(index, @space.references.has(index), word)
+  claim succeeds
+    == (before.field(address) is some(field)
+      and (not field.is_reference or before.is_reference(word)))
+  claim if succeeds and before.field(address) is some(field) {
+    @space.field(address) == Field { ..field, word }
   }
-}
 
-inline fn CopyingHeap.store_at(edit self, index: Size, is_reference: Bool, word: u64)
-    fails BadAccess {
+  claim every other: u64 {
+    (other == address or @space.field(other) == before.field(other))
+      and @space.field_count(other) == before.field_count(other)
+  }
+
+  (index, is_reference) = @space.find_field_to_store(address) else fail :not_a_field(address)
   if is_reference and word != 0 and not @has_object(word) { fail :not_an_object(word) }
-  @space.words[index] = word
+  @space.set_field(index, word)
 }
 
 // Moves every object that the threads or the globals can reach, updates their roots, and frees the

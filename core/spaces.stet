@@ -3,6 +3,8 @@
 // An object is a header word, which counts its fields, and then the fields. Its address is that of
 // the word after its header.
 
+part proofs/spaces
+
 import parallel
 import ./bits { Bits }
 
@@ -18,34 +20,154 @@ pub data Space {
   // The address of the first word.
   start: u64,
   used: Size = 0,
-  // Those past `used` are zeros, and there are at least `short_copy` of them if any word is used.
   words: List<u64> = [],
   // These say what each word is, so that any address can be checked in one step. A word that's in
-  // neither is a number. They have room for `words.size`, so the bit at `used` is there, and clear.
+  // neither is a number.
   headers: Bits = Bits {},
   references: Bits = Bits {},
   // Most stores fill in the object that was just added, and those needn't read the bitmaps.
   newest: Object = Object {},
 }
 
+pub spec fn Space.is_valid(self) -> Bool {
+  @has_addresses()
+    and @has_room()
+    and @ends_in_zeros()
+    and @is_made_of_objects()
+    and @refers_to_objects()
+    and @knows_newest()
+}
+
+spec fn Space.has_addresses(self) -> Bool {
+  @start % word_size == 0 and @start + word_size * @used <= u64.max_value()
+}
+
+// A short object can be copied along with what follows it, and the bit at `used` can be read.
+spec fn Space.has_room(self) -> Bool {
+  (@used == 0 or @used + short_copy <= @words.size)
+    and @headers.has_room_for(@words.size)
+    and @references.has_room_for(@words.size)
+}
+
+// So a new object needn't be cleared.
+spec fn Space.ends_in_zeros(self) -> Bool {
+  opaque
+  (every index, word in @words { index < @used or word == 0 }) and every index: Int {
+    index < @used or not (@headers.contains(index) or @references.contains(index))
+  }
+}
+
+// Each header is followed by as many fields as it says, and then by another header or the end.
+spec fn Space.is_made_of_objects(self) -> Bool {
+  opaque
+  (@used == 0 or @headers.contains(0)) and every header in 0..@used {
+    end = header + 1 + @word(header)
+    if @headers.contains(header) {
+      not @references.contains(header)
+        and (end == @used or (end < @used and @headers.contains(end)))
+        and every index in header + 1..end { not @headers.contains(index) }
+    }
+  }
+}
+
+spec fn Space.refers_to_objects(self) -> Bool {
+  opaque
+  every index in 0..@used {
+    not @references.contains(index) or @is_reference(@word(index))
+  }
+}
+
+spec fn Space.knows_newest(self) -> Bool {
+  opaque
+  Object { address, first, references, fields } = @newest
+  fields == 0
+    or (address == @start + word_size * first
+      and first + fields <= @used
+      and every index in first..first + fields {
+        not @headers.contains(index) and @references.contains(index) == (index < first + references)
+      })
+}
+
+pub spec fn Space.word(self, index: Int) -> u64 { @words.get(index) else 0 }
+
+// Which used word starts at an address, or `used` if none does.
+pub spec fn Space.index_for(self, address: Int) -> Int {
+  offset = address - @start
+  if 0 <= offset < word_size * @used and offset % word_size == 0 {
+    offset / word_size
+  } else {
+    @used
+  }
+}
+
+pub spec fn Space.header_for(self, address: u64) -> Int { @index_for(address - word_size) }
+
+pub spec fn Space.is_object(self, address: u64) -> Bool {
+  @header_for(address) < @used and @headers.contains(@header_for(address))
+}
+
+pub spec fn Space.is_reference(self, word: u64) -> Bool { word == 0 or @is_object(word) }
+
+pub spec data Field { is_reference: Bool, word: u64 }
+
+// What a program finds at an address.
+pub spec fn Space.field(self, address: Int) -> Field? {
+  index = @index_for(address)
+  if index == @used or @headers.contains(index) { return none }
+  Field { is_reference: @references.contains(index), word: @word(index) }
+}
+
+pub spec fn Space.field_count(self, object: u64) -> Int? {
+  if @is_object(object) { Int(@word(@header_for(object))) } else { none }
+}
+
 // `first` says which word is at its address.
 pub data Object { address: u64 = 0, first: Size = 0, references: Size = 0, fields: Size = 0 }
+
+pub fn Space.new(start: u64) -> Space {
+  require start % word_size == 0
+  claim result.is_valid() and result.used == 0
+
+  space = Space { start }
+  proof a_new_space_is_valid(space)
+  space
+}
 
 pub inline fn Space.address_of(self, index: Size) -> u64 { @start + word_size * u64(index) }
 
 // An address that's too low wraps around, and one that's out of line has its low bits rotated to
 // the top, so both give more words than any space has.
-inline fn words_between(start: u64, address: u64) -> u64 { (address -% start).rotate_right(3) }
+inline fn words_between(start: u64, address: u64) -> u64 {
+  claim if (address -% start) % 8 == 0 {
+    result == (address -% start) / 8
+  } else {
+    result >= 1 << 61
+  } by bits
+
+  (address -% start).rotate_right(3)
+}
 
 // Returns which used word starts at an address, or `used` if none does.
 inline fn Space.index_of(self, address: u64) -> Size {
+  claim if @has_addresses() { result == @index_for(address) }
+
   Int(min(words_between(@start, address), u64(@used)))
 }
 
 // Returns which word is the header of the object at an address. For null that's `used`.
-pub inline fn Space.header_of(self, address: u64) -> Size { @index_of(address -% word_size) }
+pub inline fn Space.header_of(self, address: u64) -> Size {
+  claim if @has_addresses() { result == @header_for(address) }
 
-pub inline fn Space.has_object(self, address: u64) -> Bool { @headers.has(@header_of(address)) }
+  @index_of(address -% word_size)
+}
+
+pub inline fn Space.has_object(self, address: u64) -> Bool {
+  proved require @is_valid()
+  claim result == @is_object(address)
+
+  proof unfold @ends_in_zeros()
+  @headers.has(@header_of(address))
+}
 
 // Returns which word is at an address, if it's a field of some object.
 pub inline fn Space.find_field(self, address: u64) -> Size? {
@@ -54,27 +176,98 @@ pub inline fn Space.find_field(self, address: u64) -> Size? {
 }
 
 // Returns which of the object's fields is at an address.
-pub inline fn Object.field_at(self, address: u64) -> Size? {
+inline fn Object.field_at(self, address: u64) -> Size? {
   field = words_between(@address, address)
   if field < u64(@fields) { Int(field) } else { none }
 }
 
+// Returns which word is at an address and whether it's a reference, if it's a field of some object.
+pub inline fn Space.find_field_to_store(self, address: u64) -> (Size, Bool)? {
+  proved require @is_valid()
+  claim if @field(address) is some(field) {
+    result is some(found) and found.0 == @index_for(address) and found.1 == field.is_reference
+  } else {
+    result is none
+  }
+
+  proof unfold @knows_newest()
+  if @newest.field_at(address) is some(field) {
+    return (@newest.first + field, field < @newest.references)
+  }
+
+  index = try @find_field(address)
+  (index, @references.has(index))
+}
+
+pub inline fn Space.set_field(edit self, index: Size, word: u64) {
+  proved require @is_valid() and index < @used and not @headers.contains(index)
+  proved require not @references.contains(index) or @is_reference(word)
+  claim @is_valid() and self == Space { ..old self, words: (old @words).with_item_at(index, word) }
+
+  @words[index] = word
+  proof storing_a_field(old self, self, index, word)
+}
+
 // Adds an object whose fields are all 0, and returns its address.
 pub inline fn Space.add_object(edit self, references: Size, numbers: Size) -> u64 {
+  proved require @is_valid()
   claim @used == old @used + 1 + references + numbers
+    and @is_valid()
+    and @has_added(old self, result, references, numbers)
 
   header = @used
   @used += 1 + references + numbers
+  proof { unfold (old self).ends_in_zeros() }
+
+  // This panics if the addresses have run out.
+  _ = @address_of(@used)
   if @used + short_copy > @words.size { @make_room() }
   @words[header] = u64(references + numbers)
   @headers.add(header)
   @references.add_range(header + 1, references)
   address = @address_of(header + 1)
   @newest = Object { address, first: header + 1, references, fields: references + numbers }
+  proof adding_an_object(old self, self, references, numbers)
   address
 }
 
+// Whether a space has a new object of zeros, and all that it had before.
+pub spec fn Space.has_added(
+  self,
+  before: Space,
+  object: u64,
+  references: Int,
+  numbers: Int,
+) -> Bool {
+  opaque
+  not before.is_object(object)
+    and @field_count(object) == references + numbers
+    and (every i in 0..references + numbers {
+      @field(object + word_size * i) == Field { is_reference: i < references, word: 0 }
+    })
+    and every address: u64 {
+      (address == object or @field_count(address) == before.field_count(address))
+        and (object <= address or @field(address) == before.field(address))
+        and (address < object or before.field(address) is none)
+    }
+}
+
 fn Space.make_room(edit self) {
+  claim @start == old @start
+    and @used == old @used
+    and @newest == old @newest
+    and @used + short_copy <= @words.size
+    and @has_room()
+  claim old @words.size <= @words.size
+    and every index, word in @words { word == (old self).word(index) }
+  claim every index: Int {
+    @headers.contains(index) == (old self).headers.contains(index)
+  }
+
+  claim every index: Int {
+    @references.contains(index) == (old self).references.contains(index)
+  }
+
   @words.grow_to(@used + short_copy + min(@used, max_zeroed), 0)
   @headers.grow_to(@words.size)
   @references.grow_to(@words.size)
