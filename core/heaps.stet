@@ -1,12 +1,13 @@
 // A simulated heap, with a simple copying collector.
 
+import ./moves { Moves }
 import ./roots { Relocation }
 import ./rules
 import ./scanning { Root, Scan }
 import ./spaces { Copies, Field, Space }
 import ./tables { Table }
 import ./threads { Thread }
-import ./tracing { Moves, Reached }
+import ./tracing { Reached }
 import ./stacks
 import ./walking { BadStack }
 
@@ -143,7 +144,7 @@ pub fn CopyingHeap.collect(edit self, table: Table, edit threads: [Thread])
 
   // No address is used twice, so a reference that a description left out is refused when it's next
   // used, and can't lead to some other object.
-  @space.replace_objects(pieces, address => moves.new_address(address))
+  @space.replace_objects(pieces, moves)
   spec bases = found.entries(threads).map(entry => entry.base)
   spec plan = Relocation { from: bases, to: bases.map(base => moves.address_for(base)) }
   proof scanning.roots_are_distinct(found, table, threads)

@@ -3,10 +3,12 @@
 // An object is a header word, which counts its fields, and then the fields. Its address is that of
 // the word after its header.
 
-part proofs/spaces
+part copying, proofs/spaces, proofs/copying
 
 import parallel
 import ./bits { Bits }
+import ./frames
+import ./moves { Moves }
 
 pub const word_size = 8
 
@@ -271,88 +273,4 @@ fn Space.make_room(edit self) {
   @words.grow_to(@used + short_copy + min(@used, max_zeroed), 0)
   @headers.grow_to(@words.size)
   @references.grow_to(@words.size)
-}
-
-// Objects that have been copied out of a space. Their references still lead back to it.
-pub data Copies {
-  words: List<u64> = [],
-  headers: Bits = Bits {},
-  references: Bits = Bits {},
-  // The most words that its memory has held in earlier collections.
-  most_words: Size = 0,
-}
-
-// Returns empty pieces for the next collection to pop, so that each gets the same turn again.
-pub fn emptied(take pieces: List<Copies>) -> List<Copies> {
-  // Otherwise a large object could leave its size behind in every piece that it had been in.
-  pieces.retain(piece => 2 * piece.words.size >= piece.most_words)
-  for edit piece in pieces {
-    piece.most_words = max(piece.most_words, piece.words.size)
-    piece.words.clear()
-    piece.headers.clear()
-    piece.references.clear()
-  }
-
-  pieces.reverse()
-  pieces
-}
-
-// Copies the objects with these headers to the end of `copies`.
-pub fn Space.copy_objects(self, headers: [Size], edit copies: Copies) {
-  // This short loop also fetches the objects, many at a time.
-  total = headers.sum(header => 1 + Int(@words[header]))
-  copies.words.reserve(total + short_copy)
-  copies.headers.grow_to(copies.words.size + total)
-  copies.references.grow_to(copies.words.size + total)
-  for header in headers {
-    (at, size) = (copies.words.size, 1 + Int(@words[header]))
-    if size <= 1 + short_copy {
-      copies.words.extend(@words[header..header + 1 + short_copy])
-      copies.words.truncate(at + size)
-    } else {
-      copies.words.extend(@words[header..header + size])
-    }
-
-    copies.headers.add(at)
-    copies.references.add_from(at, size, @references, header)
-  }
-}
-
-// Replaces every object by the copies, at the addresses that follow this space's. `new_address`
-// says where the object at an old address is now, and has to leave null alone.
-pub inline fn Space.replace_objects(edit self, pieces: [Copies], new_address: pure fn(u64) -> u64) {
-  var bounds: List<Int> = [0]
-  for i, piece in pieces { bounds.push(bounds[i] + piece.words.size) }
-
-  @newest = Object {}
-  @start = @address_of(@used)
-  @used = bounds[pieces.size]
-  @words.truncate(@used)
-  if pieces.size == 1 {
-    pieces[0].move_to(edit @words, new_address)
-  } else {
-    parallel.parts(
-      edit @words,
-      bounds,
-      (i, edit words) => pieces[i].move_to(edit words, new_address),
-    )
-  }
-
-  @headers.clear()
-  @references.clear()
-  @make_room()
-  for i, piece in pieces {
-    @headers.add_from(bounds[i], piece.words.size, piece.headers, 0)
-    @references.add_from(bounds[i], piece.words.size, piece.references, 0)
-  }
-}
-
-inline fn Copies.move_to(self, edit words: [u64], new_address: fn(u64) -> u64) {
-  // Each block is still in the cache when its references are updated.
-  for from in 0..words.size by 512 {
-    to = min(from + 512, words.size)
-    words[from..to].copy_from(@words[from..to])
-    var ones = @references.ones(from, to)
-    while ones.next() is some(index) { words[index] = new_address(words[index]) }
-  }
 }

@@ -6,9 +6,8 @@
 
 import parallel
 import ./bits { Bits }
-import ./roots { Mover }
 import ./scanning { Scan }
-import ./spaces { Copies, Space, word_size }
+import ./spaces { Copies, Space }
 import ./threads { Thread }
 
 // Each part of the roots needs its own bitmap, and more parts would have more objects in common.
@@ -19,9 +18,9 @@ const usual_piece_objects = 2_048
 
 // Objects in the order that they were first reached. Each is known by the index of its header.
 pub type Reached {
-  headers: List<Size> = [],
+  pub readonly headers: List<Size> = [],
   // It also has `Space.used`, which stands for null, so that null needs no branch.
-  is_reached: Bits,
+  pub readonly is_reached: Bits,
   // Whether any address was neither null nor a word's.
   has_stray: Bool = false,
 }
@@ -110,7 +109,7 @@ pub fn Reached.copy_all(
 ) -> List<Copies> {
   var pieces = List<Copies>(), done: Size = 0
   while done < @headers.size {
-    var piece = spare.pop() else Copies {}
+    var piece = spare.pop() else Copies.new()
     while 0 < @headers.size - done < 2 * piece_objects {
       from = piece.words.size
       space.copy_objects(@headers[done..], edit piece)
@@ -123,9 +122,9 @@ pub fn Reached.copy_all(
     if done == @headers.size { break }
 
     level = @headers[done..].chunks(piece_objects).list()
-    var copied = level.map(_ => (spare.pop() else Copies {}, List<Size>()))
+    var copied = level.map(_ => (spare.pop() else Copies.new(), List<Size>()))
     copied.parallel_each((i, edit part) => {
-      part = @copy_piece(space, level[i], replace(edit part.0, Copies {}))
+      part = @copy_piece(space, level[i], replace(edit part.0, Copies.new()))
     })
 
     done = @headers.size
@@ -154,65 +153,4 @@ fn Reached.copy_piece(
   }
 
   (piece, others)
-}
-
-// Where each object that was reached has moved to.
-pub type Moves {
-  // The first object's old address, and how many words the old space used.
-  first: u64,
-  used: Size,
-  blocks: List<Block>,
-  // These are in the order of the old addresses, and the last is null's.
-  new_addresses: List<u64>,
-}
-
-// Which of 64 words are headers that were reached, and how many of those come before them.
-data Block { is_reached: u64, before: Size }
-
-pub fn Moves.new(space: Space, reached: Reached, pieces: [Copies]) -> Moves {
-  var count: Size = 0, done: Size = 0
-  blocks = reached.is_reached.words.map(is_reached => {
-    Block { is_reached, before: replace(edit count, count + is_reached.count_ones()) }
-  })
-
-  var new_addresses = List.filled(count, u64(0)), start = space.used + 1
-  for piece in pieces {
-    var ones = piece.headers.ones(0, piece.words.size)
-    while ones.next() is some(header) {
-      new_addresses[rank(blocks, reached.headers[done])] = space.address_of(start + header)
-      done += 1
-    }
-
-    start += piece.words.size
-  }
-
-  Moves { first: space.address_of(1), used: space.used, blocks, new_addresses }
-}
-
-inline fn rank(blocks: [Block], header: Size) -> Size {
-  block = blocks[header / 64]
-  block.before + (block.is_reached & ((u64(1) << (header % 64)) - 1)).count_ones()
-}
-
-// The address has to be null, or that of an object that was reached.
-pub inline fn Moves.new_address(self, address: u64) -> u64 {
-  claim result == @address_for(address)
-
-  proof unfold @address_for(address)
-  @new_addresses[rank(@blocks, Int(min((address -% @first) / word_size, u64(@used))))]
-}
-
-pub spec fn Moves.address_for(self, address: u64) -> u64 {
-  opaque
-  header = Int(min((address -% @first) / word_size, u64(@used)))
-  block = @blocks.get(header / 64) else return 0
-  @new_addresses.get(
-    block.before + (block.is_reached & ((u64(1) << (header % 64)) - 1)).count_ones()
-  ) else 0
-}
-
-pub Moves is Mover {
-  inline fn new_base(self, _number: Size, base: u64) -> u64 { @new_address(base) }
-
-  spec fn answer_for(self, _number: Int, base: u64) -> u64 { @address_for(base) }
 }

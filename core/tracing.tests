@@ -1,3 +1,5 @@
+import ./moves { Moves }
+
 // Returns the space after a collection, and each root's new address.
 fn collected(
   take space: Space,
@@ -10,7 +12,7 @@ fn collected(
   expect reached.are_objects(space)
   pieces = reached.copy_all(space, spare, piece_objects)
   moves = Moves.new(space, reached, pieces)
-  space.replace_objects(pieces, address => moves.new_address(address))
+  space.replace_objects(pieces, moves)
   spare = spaces.emptied(pieces)
   (space, roots.map(root => moves.new_address(root)))
 }
@@ -44,6 +46,6 @@ test "a large object's memory is only kept in the last piece that it was in" {
   roots = List.filled_by(8, i => space.add_object(0, if i == 0 { 500 } else { 1 }))
   for turn in 0..roots.size {
     _ = collected(space, roots[turn..] + roots[..turn], edit spare, 1)
-    expect spare.count(piece => piece.most_words > 500) == 1
+    expect spare.count(piece => piece.peak_words() > 500) == 1
   }
 }
