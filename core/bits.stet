@@ -90,6 +90,26 @@ pub fn Bits.add_all(edit self, other: Bits) {
   for i, edit word in @words { word |= other.words[i] }
 }
 
+// Whether each set bit but one is also set in another row.
+pub fn Bits.is_within(self, other: Bits, exception: Size) -> Bool {
+  claim result == every index: Int {
+    index == exception or other.contains(index) or not @contains(index)
+  }
+
+  for i, word in @words {
+    invariant every index in 0..64 * i {
+      index == exception or other.contains(index) or not @contains(index)
+    }
+
+    excused = if i == exception / 64 { u64(1) << (exception % 64) } else { 0 }
+    extra = word & ~other.words[i] & ~excused
+    proof finding_extra_bits(self, other, i, exception, extra)
+    if extra != 0 { return false }
+  }
+
+  true
+}
+
 // Returns the 64 bits that start at `index`.
 inline fn Bits.run_at(self, index: Size) -> u64 {
   claim every k in 0..64 { has_bit(result, k) == @contains(index + k) } by {

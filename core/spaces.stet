@@ -7,7 +7,6 @@ part copying, proofs/spaces, proofs/copying
 
 import parallel
 import ./bits { Bits }
-import ./frames
 import ./moves { Moves }
 
 pub const word_size = 8

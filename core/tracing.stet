@@ -4,9 +4,12 @@
 // their new addresses aren't left in the old objects. There are many more references than objects,
 // and a table of its own is small enough to stay in the cache while they're all updated.
 
+part proofs/tracing
+
 import parallel
 import ./bits { Bits }
-import ./scanning { Scan }
+import ./frames
+import ./scanning { Entry, Scan }
 import ./spaces { Copies, Space }
 import ./threads { Thread }
 
@@ -26,25 +29,72 @@ pub type Reached {
 }
 
 fn Reached.new(space: Space) -> Reached {
-  var is_reached = Bits.new(space.used)
-  is_reached.add(space.used)
-  Reached { is_reached }
+  claim result.is_valid(space.used) and result.is_clean(space) and result.headers.is_empty()
+
+  var reached = Reached { is_reached: Bits.new(space.used) }
+  reached.is_reached.add(space.used)
+  reached.headers.reserve(64)
+  proof unfold reached.is_valid(space.used)
+  reached
 }
 
+// Starts from the roots of the threads.
 pub fn Reached.from_roots(space: Space, threads: [Thread], scan: Scan) -> Reached {
-  proved require scan.is_laid_out(threads)
+  spec all = scan.entries(threads)
+  proved require space.is_valid() and scan.is_laid_out(threads)
+  claim result.has_roots(space, all, 0, all.size)
 
+  proof scanning.the_jobs_have_all(scan, threads)
   jobs = scan.job_count()
   if jobs <= 1 { return Reached.from_jobs(space, threads, scan, 0, jobs) }
 
   count = min(jobs, max_root_parts)
-  var parts = parallel.filled_by(count, part => {
-    Reached.from_jobs(space, threads, scan, part * jobs / count, (part + 1) * jobs / count)
-  })
+  var starts = List.filled_by(count, part => Size(part * jobs / count))
+  starts.push(jobs)
+  var parts = Reached.from_parts(space, threads, scan, starts)
+  spec found = parts
+  var reached = parts.remove(0)
+  for done, part in parts {
+    invariant reached.has_roots(space, all, 0, scan.number_of(starts[done + 1]))
 
-  var all = parts.remove(0)
-  for part in parts { all.add_all(part) }
-  all
+    prove part == found[done + 1]
+    spec before = reached
+    reached.add_all(part, proof_only(space.used))
+    proof merging_roots(
+      before,
+      part,
+      reached,
+      space,
+      all,
+      scan.number_of(starts[done + 1]),
+      scan.number_of(starts[done + 2]),
+    )
+  }
+
+  reached
+}
+
+// Part i has the roots of the jobs `starts[i]..starts[i + 1]`.
+inline fn Reached.from_parts(
+  space: Space,
+  threads: [Thread],
+  scan: Scan,
+  starts: [Size],
+) -> List<Reached> {
+  proved require space.is_valid() and scan.is_laid_out(threads)
+  claim result.size == starts.size - 1 and every i, part in result {
+    part.has_roots(
+      space,
+      scan.entries(threads),
+      scan.number_of(starts[i]),
+      scan.number_of(starts[i + 1]),
+    )
+  }
+
+  parallel.filled_by(
+    starts.size - 1,
+    i => Reached.from_jobs(space, threads, scan, starts[i], starts[i + 1]),
+  )
 }
 
 fn Reached.from_jobs(
@@ -54,39 +104,86 @@ fn Reached.from_jobs(
   first: Size,
   end: Size,
 ) -> Reached {
-  proved require scan.is_laid_out(threads)
+  spec all = scan.entries(threads)
+  spec from = scan.number_of(first)
+  require first <= end <= scan.job_count()
+  proved require space.is_valid() and scan.is_laid_out(threads)
+  claim result.has_roots(space, all, from, scan.number_of(end))
 
   var reached = Reached.new(space)
-  reached.headers.reserve(64)
+  proof {
+    scanning.the_jobs_have_all(scan, threads)
+    unfold reached.has_roots(space, all, from, from)
+  }
+
   for job in first..end {
+    invariant reached.has_roots(space, all, from, scan.number_of(job))
+
     (first_thread, end_thread) = scan.threads_of(job, threads)
     for index in first_thread..end_thread {
-      for (_, base) in scan.read(threads, job, index) { reached.add_root(space, base) }
+      invariant reached.has_roots(space, all, from, scan.number_at(job, index))
+
+      for k, (_, base) in scan.read(threads, job, index) {
+        invariant reached.has_roots(space, all, from, scan.number_at(job, index) + k)
+
+        spec before = reached
+        reached.add_root(space, base)
+        proof one_more_root(before, reached, space, all, from, scan.number_at(job, index) + k)
+      }
     }
   }
 
   reached
 }
 
-fn Reached.add_all(edit self, other: Reached) {
-  for header in other.headers { push_if(edit @headers, header, not @is_reached.has(header)) }
+fn Reached.add_all(edit self, other: Reached, _used: ProofOnly<Int>) {
+  proved require @is_valid(_used) and other.is_valid(_used)
+  claim @is_valid(_used) and @is_union_of(old self, other)
+
+  proof {
+    unfold @is_valid(_used)
+    unfold other.is_valid(_used)
+  }
+
+  for done, header in other.headers {
+    invariant frames.has_no_repeats(@headers)
+    invariant every index: Size {
+      @headers.has(index) == ((old @headers).has(index) or other.headers[..done].has(index))
+    }
+
+    push_if(edit @headers, header, not @is_reached.has(header))
+  }
+
   @is_reached.add_all(other.is_reached)
   @has_stray |= other.has_stray
+  proof unfold @is_valid(_used)
 }
 
 // The address may be anything at all, until `are_objects` has said otherwise.
 pub inline fn Reached.add_root(edit self, space: Space, address: u64) {
+  proved require space.is_valid() and @is_valid(space.used)
+  claim @is_valid(space.used) and @has_added(old self, space, address)
+
   header = space.header_of(address)
+  @add(header, proof_only(space.used))
+  spec added = self
   @has_stray |= (header == space.used) & (address != 0)
-  @add(header)
+  proof adding_a_root(old self, added, self, space, address)
 }
 
-inline fn Reached.add(edit self, header: Size) {
+inline fn Reached.add(edit self, header: Size, _used: ProofOnly<Int>) {
+  proved require @is_valid(_used) and header <= _used
+  claim @is_valid(_used) and @has_one_more(old self, header)
+
+  proof unfold @is_valid(_used)
   push_if(edit @headers, header, @is_reached.add(header))
+  proof unfold @is_valid(_used)
 }
 
 // Whether an object is new can't be predicted, so this takes no branch on it.
 inline fn push_if(edit headers: List<Size>, header: Size, is_new: Bool) {
+  claim headers == if is_new { old headers + [header] } else { old headers }
+
   size = headers.size + Int(is_new)
   headers.push(header)
   headers.truncate(size)
@@ -94,9 +191,11 @@ inline fn push_if(edit headers: List<Size>, header: Size, is_new: Bool) {
 
 // Whether every root was null or an object.
 pub fn Reached.are_objects(self, space: Space) -> Bool {
-  var others = 0
-  for i, word in @is_reached.words { others += (word & ~space.headers.words[i]).count_ones() }
-  not @has_stray and others == 1
+  proved require space.is_valid() and @is_valid(space.used)
+  claim result == @is_clean(space)
+
+  proof only_null_is_no_header(self, space)
+  not @has_stray and @is_reached.is_within(space.headers, space.used)
 }
 
 // Adds all that the objects can reach, and returns copies of them all, in pieces. The list is also
@@ -107,50 +206,218 @@ pub fn Reached.copy_all(
   take spare: List<Copies>,
   piece_objects: Size = usual_piece_objects,
 ) -> List<Copies> {
+  proved require space.is_valid() and @is_sound(space) and every piece in spare { piece.is_blank() }
+  claim @extends(old self, space) and @has_copied(space, result, @headers.size)
+
   var pieces = List<Copies>(), done: Size = 0
+  proof nothing_is_copied(self, space)
   while done < @headers.size {
-    var piece = spare.pop() else Copies.new()
-    while 0 < @headers.size - done < 2 * piece_objects {
-      from = piece.words.size
-      space.copy_objects(@headers[done..], edit piece)
-      done = @headers.size
-      var ones = piece.references.ones(from, piece.words.size)
-      while ones.next() is some(index) { @add(space.header_of(piece.words[index])) }
+    invariant @extends(old self, space)
+      and @has_copied(space, pieces, done)
+      and every piece in spare { piece.is_blank() }
+
+    spec start = self
+    spec narrow = done
+    var piece = spaces.next_piece(edit spare)
+    done = @copy_narrow_levels(space, done, edit piece, 2 * piece_objects)
+    proof {
+      extending_twice(old self, start, self, space)
+      copying_a_piece(start, self, space, pieces, piece, narrow, done)
     }
 
     pieces.push(piece)
     if done == @headers.size { break }
 
-    level = @headers[done..].chunks(piece_objects).list()
-    var copied = level.map(_ => (spare.pop() else Copies.new(), List<Size>()))
-    copied.parallel_each((i, edit part) => {
-      part = @copy_piece(space, level[i], replace(edit part.0, Copies.new()))
-    })
-
-    done = @headers.size
-    for (copies, others) in take copied {
-      pieces.push(copies)
-      for header in others { @add(header) }
-    }
+    spec middle = self
+    done = @copy_wide_level(space, done, edit pieces, edit spare, piece_objects)
+    proof extending_twice(old self, middle, self, space)
   }
 
   pieces
 }
 
-// Returns the piece with copies of some objects, and those they refer to that aren't reached yet.
+// Copies levels of fewer than `limit` objects from the one numbered `first`, and returns the number
+// of the next object.
+inline fn Reached.copy_narrow_levels(
+  edit self,
+  space: Space,
+  first: Size,
+  edit piece: Copies,
+  limit: Int,
+) -> Size {
+  proved require space.is_valid()
+    and @is_sound(space)
+    and first <= @headers.size
+    and piece.is_blank()
+  claim @extends(old self, space) and @has_piece(space, piece, first, result)
+
+  var done = first
+  proof a_blank_piece_has_nothing(self, space, piece, first)
+  while 0 < @headers.size - done < limit {
+    invariant @extends(old self, space) and @has_piece(space, piece, first, done)
+
+    spec (start, before, from_object) = (self, piece, done)
+    from = piece.words.size
+    proof a_slice_has_headers(self, space, done, @headers.size)
+    space.copy_objects(@headers[done..], edit piece)
+    done = @headers.size
+    proof copied_references_are_sound(space, piece)
+    @add_references(space, piece, from)
+    proof {
+      extending_twice(old self, start, self, space)
+      copying_a_level(start, self, space, before, piece, first, from_object)
+    }
+  }
+
+  done
+}
+
+// Adds the objects that a piece refers to, from its word numbered `from`.
+inline fn Reached.add_references(edit self, space: Space, piece: Copies, from: Size) {
+  proved require space.is_valid() and @is_sound(space) and refers_to_objects(piece, space)
+  claim @extends(old self, space) and @follows(space, piece, from, piece.words.size)
+
+  var ones = piece.references.ones(from, piece.words.size)
+  proof extending_by_nothing(self, space)
+  while ones.next() is some(index) {
+    invariant ones.bits == piece.references and ones.to == piece.words.size and from <= ones.at
+    invariant @extends(old self, space) and @follows(space, piece, from, ones.at)
+
+    spec before = self
+    @add(space.header_of(piece.words[index]), proof_only(space.used))
+    proof reaching_an_object(old self, before, self, space, space.header_for(piece.words[index]))
+  }
+}
+
+// Copies the objects from the one numbered `first` on several cores, and returns where they end.
+inline fn Reached.copy_wide_level(
+  edit self,
+  space: Space,
+  first: Size,
+  edit pieces: List<Copies>,
+  edit spare: List<Copies>,
+  piece_objects: Size,
+) -> Size {
+  require first < @headers.size
+  proved require space.is_valid()
+    and @is_sound(space)
+    and @has_copied(space, pieces, first)
+    and every piece in spare { piece.is_blank() }
+  claim @extends(old self, space)
+    and @has_copied(space, pieces, result)
+    and every piece in spare { piece.is_blank() }
+
+  end = @headers.size
+  var starts =
+    List.filled_by((end - first).ceil_div(piece_objects), i => Size(first + i * piece_objects))
+  starts.push(end)
+  var copied = @copy_pieces(space, starts, edit spare)
+  spec all = copied
+  proof extending_by_nothing(self, space)
+  for i, (piece, others) in take copied {
+    invariant @extends(old self, space) and @has_copied(space, pieces, starts[i])
+
+    prove (old self).has_wide_piece(space, all[i].0, all[i].1, starts[i], starts[i + 1])
+    spec start = self
+    @add_headers(others, proof_only(space))
+    proof {
+      extending_twice(old self, start, self, space)
+      a_wide_piece_is_followed(old self, self, space, piece, others, starts[i], starts[i + 1])
+      copying_a_piece(start, self, space, pieces, piece, starts[i], starts[i + 1])
+    }
+
+    pieces.push(piece)
+  }
+
+  end
+}
+
+inline fn Reached.add_headers(edit self, headers: [Size], _space: ProofOnly<Space>) {
+  proved require @is_sound(_space) and _space.are_headers(headers)
+  claim @extends(old self, _space) and every header in headers { @is_reached.contains(header) }
+
+  proof extending_by_nothing(self, _space)
+  for done, header in headers {
+    invariant @extends(old self, _space)
+      and every other in headers[..done] { @is_reached.contains(other) }
+
+    spec before = self
+    @add(header, proof_only(_space.used))
+    proof reaching_an_object(old self, before, self, _space, header)
+  }
+}
+
+// Piece i has the objects `starts[i]..starts[i + 1]`.
+inline fn Reached.copy_pieces(
+  self,
+  space: Space,
+  starts: [Size],
+  edit spare: List<Copies>,
+) -> List<(Copies, List<Size>)> {
+  require starts.size > 0
+  proved require space.is_valid() and @is_sound(space) and every piece in spare { piece.is_blank() }
+  claim every piece in spare { piece.is_blank() }
+  claim result.size == starts.size - 1 and every i, part in result {
+    @has_wide_piece(space, part.0, part.1, starts[i], starts[i + 1])
+  }
+
+  var copied = List<(Copies, List<Size>)>()
+  copied.reserve(starts.size)
+  for done in 0..starts.size - 1 {
+    invariant copied.size == done
+      and (every part in copied { part.0.is_blank() })
+      and every piece in spare { piece.is_blank() }
+
+    copied.push((spaces.next_piece(edit spare), []))
+  }
+
+  copied.parallel_each((i, edit part) => {
+    invariant every k in 0..i {
+      @has_wide_piece(space, copied[k].0, copied[k].1, starts[k], starts[k + 1])
+    }
+
+    invariant every k in i..copied.size { copied[k].0.is_blank() }
+
+    part.1 = @copy_piece(space, starts[i], starts[i + 1], edit part.0)
+  })
+
+  copied
+}
+
+// Copies the objects `first..end`, and returns those that they refer to that aren't reached yet.
 fn Reached.copy_piece(
   self,
   space: Space,
-  headers: [Size],
-  take piece: Copies,
-) -> (Copies, List<Size>) {
-  var others = List<Size>()
-  space.copy_objects(headers, edit piece)
+  first: Size,
+  end: Size,
+  edit copies: Copies,
+) -> List<Size> {
+  require first <= end <= @headers.size
+  proved require space.is_valid() and @is_sound(space)
+  claim if (old copies).is_blank() { @has_wide_piece(space, copies, result, first, end) }
+
+  // Neighbouring pieces share a cache line, so each is filled on this core's own stack.
+  var piece = replace(edit copies, Copies.new()), others = List<Size>()
+  spec is_ready = piece.is_blank()
+  proof {
+    spaces.a_blank_piece_mirrors(piece, space)
+    a_slice_has_headers(self, space, first, end)
+  }
+
+  space.copy_objects(@headers[first..end], edit piece)
+  proof if is_ready { copied_references_are_sound(space, piece) }
   var ones = piece.references.ones(0, piece.words.size)
   while ones.next() is some(index) {
+    invariant ones.bits == piece.references and ones.to == piece.words.size and 0 <= ones.at
+    invariant if is_ready {
+      space.are_headers(others) and @would_follow(space, piece, others, ones.at)
+    }
+
     header = space.header_of(piece.words[index])
     push_if(edit others, header, not @is_reached.has(header))
   }
 
-  (piece, others)
+  copies = piece
+  proof unfold @has_wide_piece(space, copies, others, first, end)
+  others
 }

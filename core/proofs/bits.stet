@@ -74,3 +74,40 @@ proof fn writing_a_run(low: u64, high: u64, at: Int, run: u64) {
     has_bit(high | ((run >> 1) >> (63 - at)), k) == (has_bit(high, k) or has_bit(run, k + 64 - at))
   } by bits
 }
+
+proof fn leaving_out_bits(word: u64, a: u64, b: u64) {
+  claim every k in 0..64 {
+    has_bit(word & ~a & ~b, k) == (has_bit(word, k) and not has_bit(a, k) and not has_bit(b, k))
+  } by bits
+}
+
+proof fn finding_extra_bits(bits: Bits, other: Bits, i: Int, exception: Size, extra: u64) {
+  spec excused = if i == exception / 64 { u64(1) << (exception % 64) } else { u64(0) }
+  spec first = 64 * i + extra.trailing_zeros()
+
+  require 0 <= i < min(bits.words.size, other.words.size),
+    extra == bits.words[i] & ~other.words[i] & ~excused
+
+  claim if extra == 0 {
+    every index in 64 * i..64 * i + 64 {
+      index == exception or other.contains(index) or not bits.contains(index)
+    }
+  }
+
+  claim if extra != 0 {
+    first != exception and bits.contains(first) and not other.contains(first)
+  }
+
+  zero_has_no_bits()
+  setting_a_bit(0, exception % 64)
+  leaving_out_bits(bits.words[i], other.words[i], excused)
+  prove every index in 64 * i..64 * i + 64 {
+    has_bit(extra, index - 64 * i)
+      == (index != exception and bits.contains(index) and not other.contains(index))
+  } by {
+    unfold bits.contains(index)
+    unfold other.contains(index)
+  }
+
+  if extra != 0 { clearing_the_lowest_bit(extra) }
+}

@@ -178,3 +178,15 @@ pub spec fn Space.is_image_of(self, before: Space, sources: [Int], moves: Moves)
         == (0 <= index < @used and before.references.contains(sources[index]))
     }
 }
+
+// What tracing needs to know of a valid space.
+pub proof fn references_lead_to_headers(space: Space) {
+  require space.is_valid()
+  claim space.header_for(0) == space.used and not space.headers.contains(space.used)
+  claim every index: Int {
+    not space.references.contains(index) or space.is_reference(space.word(index))
+  }
+
+  unfold space.ends_in_zeros()
+  unfold space.refers_to_objects()
+}

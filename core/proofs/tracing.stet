@@ -1,0 +1,390 @@
+// Why tracing copies each object that can be reached, once.
+
+part of tracing
+
+// Whether the list and the bits say the same, for a space that has used this many words.
+pub spec fn Reached.is_valid(self, used: Int) -> Bool {
+  opaque
+
+  claim if result {
+    @is_reached.words.size == used / 64 + 2 and @is_reached.contains(used)
+  }
+
+  @is_reached.words.size == used / 64 + 2
+    and frames.has_no_repeats(@headers)
+    and @is_reached.contains(used)
+    and (every header in @headers { header < used and @is_reached.contains(header) })
+    and every index: Int {
+      index == used or not @is_reached.contains(index) or any header in @headers { header == index }
+    }
+}
+
+pub spec fn Reached.is_clean(self, space: Space) -> Bool {
+  not @has_stray and every header in @headers { space.headers.contains(header) }
+}
+
+pub spec fn Reached.is_sound(self, space: Space) -> Bool {
+  @is_valid(space.used) and @is_clean(space)
+}
+
+pub spec fn Reached.reaches(self, space: Space, address: u64) -> Bool {
+  @is_reached.contains(space.header_for(address))
+}
+
+pub spec fn Reached.includes(self, other: Reached) -> Bool {
+  every index: Int {
+    @is_reached.contains(index) or not other.is_reached.contains(index)
+  }
+}
+
+spec fn Reached.has_one_more(self, before: Reached, header: Size) -> Bool {
+  @has_stray == before.has_stray
+    and @headers
+      == (if before.is_reached.contains(header) {
+        before.headers[..]
+      } else {
+        before.headers + [header]
+      })
+    and every index: Int {
+      @is_reached.contains(index) == (index == header or before.is_reached.contains(index))
+    }
+}
+
+pub spec fn Reached.has_added(self, before: Reached, space: Space, address: u64) -> Bool {
+  @includes(before)
+    and @reaches(space, address)
+    and @is_clean(space) == (before.is_clean(space) and space.is_reference(address))
+}
+
+proof fn adding_a_root(
+  before: Reached,
+  added: Reached,
+  after: Reached,
+  space: Space,
+  address: u64,
+) {
+  spec header = space.header_for(address)
+
+  require space.is_valid(),
+    before.is_valid(space.used),
+    added.is_valid(space.used),
+    added.has_one_more(before, header)
+  require after
+    == Reached { ..added, has_stray: added.has_stray or (header == space.used and address != 0) }
+
+  claim after.is_valid(space.used) and after.has_added(before, space, address)
+
+  spaces.references_lead_to_headers(space)
+  prove after.is_valid(space.used) by {
+    unfold added.is_valid(space.used)
+    unfold after.is_valid(space.used)
+  }
+
+  prove every i, other in before.headers { after.headers[i] == other }
+  prove header == space.used or after.headers.has(header) by { unfold added.is_valid(space.used) }
+}
+
+// Whether it has just started from the roots that are numbered `from..to`.
+pub spec fn Reached.has_roots(self, space: Space, roots: [Entry], from: Int, to: Int) -> Bool {
+  opaque
+
+  claim if result { @is_valid(space.used) and 0 <= from <= to }
+
+  @is_valid(space.used)
+    and 0 <= from <= to
+    and (every n in from..min(to, roots.size) { @reaches(space, roots[n].base) })
+    and @is_clean(space)
+      == every n in from..min(to, roots.size) { space.is_reference(roots[n].base) }
+}
+
+proof fn one_more_root(
+  before: Reached,
+  after: Reached,
+  space: Space,
+  roots: [Entry],
+  from: Int,
+  n: Int,
+) {
+  require before.has_roots(space, roots, from, n),
+    n < roots.size,
+    after.is_valid(space.used),
+    after.has_added(before, space, roots[n].base)
+  claim after.has_roots(space, roots, from, n + 1)
+
+  unfold before.has_roots(space, roots, from, n)
+  unfold after.has_roots(space, roots, from, n + 1)
+}
+
+spec fn Reached.is_union_of(self, a: Reached, b: Reached) -> Bool {
+  @includes(a)
+    and @includes(b)
+    and @has_stray == (a.has_stray or b.has_stray)
+    and (every header in @headers { a.headers.has(header) or b.headers.has(header) })
+    and (every header in a.headers { @headers.has(header) })
+    and every header in b.headers { @headers.has(header) }
+}
+
+proof fn merging_roots(
+  a: Reached,
+  b: Reached,
+  both: Reached,
+  space: Space,
+  roots: [Entry],
+  middle: Int,
+  to: Int,
+) {
+  require a.has_roots(space, roots, 0, middle),
+    b.has_roots(space, roots, middle, to),
+    both.is_valid(space.used),
+    both.is_union_of(a, b)
+  claim both.has_roots(space, roots, 0, to)
+
+  prove both.is_clean(space) == (a.is_clean(space) and b.is_clean(space))
+
+  unfold a.has_roots(space, roots, 0, middle)
+  unfold b.has_roots(space, roots, middle, to)
+  unfold both.has_roots(space, roots, 0, to)
+}
+
+proof fn only_null_is_no_header(reached: Reached, space: Space) {
+  require reached.is_valid(space.used)
+  claim (every header in reached.headers { space.headers.contains(header) }) == every index: Int {
+    index == space.used or space.headers.contains(index) or not reached.is_reached.contains(index)
+  }
+
+  unfold reached.is_valid(space.used)
+}
+
+// Whether it's sound, and has only gained objects.
+pub spec fn Reached.extends(self, before: Reached, space: Space) -> Bool {
+  opaque
+
+  claim if result { @is_sound(space) and before.headers.size <= @headers.size }
+
+  @is_sound(space) and @includes(before) and before.headers.is_prefix_of(@headers)
+}
+
+proof fn extending_by_nothing(reached: Reached, space: Space) {
+  require reached.is_sound(space)
+  claim reached.extends(reached, space)
+
+  unfold reached.extends(reached, space)
+}
+
+proof fn extending_twice(a: Reached, b: Reached, c: Reached, space: Space) {
+  require b.extends(a, space), c.extends(b, space)
+  claim c.extends(a, space)
+
+  unfold b.extends(a, space)
+  unfold c.extends(b, space)
+  unfold c.extends(a, space)
+}
+
+proof fn reaching_an_object(
+  first: Reached,
+  before: Reached,
+  after: Reached,
+  space: Space,
+  header: Size,
+) {
+  require before.extends(first, space),
+    after.is_valid(space.used),
+    after.has_one_more(before, header)
+  require header == space.used or space.headers.contains(header)
+  claim after.extends(first, space)
+
+  unfold before.extends(first, space)
+  unfold after.extends(first, space)
+}
+
+proof fn a_slice_has_headers(reached: Reached, space: Space, first: Int, end: Int) {
+  require reached.is_sound(space), 0 <= first <= end <= reached.headers.size
+  claim space.are_headers(reached.headers[first..end])
+
+  unfold reached.is_valid(space.used)
+}
+
+spec fn refers_to_objects(piece: Copies, space: Space) -> Bool {
+  space.header_for(0) == space.used and every index, word in piece.words {
+    not piece.references.contains(index) or space.is_reference(word)
+  }
+}
+
+proof fn copied_references_are_sound(space: Space, piece: Copies) {
+  require space.is_valid(), piece.mirror(space)
+  claim refers_to_objects(piece, space)
+
+  spaces.references_lead_to_headers(space)
+  unfold piece.mirror(space)
+}
+
+// Whether it has reached what a piece's words `from..to` refer to.
+spec fn Reached.follows(self, space: Space, piece: Copies, from: Int, to: Int) -> Bool {
+  every index in max(from, 0)..min(to, piece.words.size) {
+    not piece.references.contains(index) or @reaches(space, piece.words[index])
+  }
+}
+
+spec fn Reached.would_follow(self, space: Space, piece: Copies, others: [Size], to: Int) -> Bool {
+  every index in 0..min(to, piece.words.size) {
+    not piece.references.contains(index)
+      or @reaches(space, piece.words[index])
+      or any header in others { header == space.header_for(piece.words[index]) }
+  }
+}
+
+// Whether it has reached what any of these words of the space refer to.
+pub spec fn Reached.is_closed_over(self, space: Space, sources: [Int]) -> Bool {
+  every source in sources {
+    not space.references.contains(source) or @reaches(space, space.word(source))
+  }
+}
+
+// Whether the piece has the objects `first..end`, and all that they refer to has been reached.
+spec fn Reached.has_piece(self, space: Space, piece: Copies, first: Int, end: Int) -> Bool {
+  opaque
+
+  claim if result { 0 <= first <= end <= @headers.size and piece.mirror(space) }
+
+  0 <= first <= end <= @headers.size
+    and piece.mirror(space)
+    and piece.sources == space.words_of(@headers[first..end])
+    and @is_closed_over(space, piece.sources)
+}
+
+// The same, once `others` have been added.
+spec fn Reached.has_wide_piece(
+  self,
+  space: Space,
+  piece: Copies,
+  others: [Size],
+  first: Int,
+  end: Int,
+) -> Bool {
+  opaque
+
+  claim if result { space.are_headers(others) }
+
+  0 <= first <= end <= @headers.size
+    and piece.mirror(space)
+    and piece.sources == space.words_of(@headers[first..end])
+    and space.are_headers(others)
+    and @would_follow(space, piece, others, piece.words.size)
+}
+
+// Whether the pieces have the first few objects, and all that those refer to has been reached.
+pub spec fn Reached.has_copied(self, space: Space, pieces: [Copies], count: Int) -> Bool {
+  opaque
+
+  claim if result { 0 <= count <= @headers.size }
+
+  sources = spaces.sources_in(pieces, pieces.size)
+  0 <= count <= @headers.size
+    and (every piece in pieces { piece.mirror(space) })
+    and sources == space.words_of(@headers[..count])
+    and @is_closed_over(space, sources)
+}
+
+proof fn nothing_is_copied(reached: Reached, space: Space) {
+  require reached.is_sound(space)
+  claim reached.has_copied(space, [], 0) and reached.extends(reached, space)
+
+  extending_by_nothing(reached, space)
+  unfold reached.has_copied(space, [], 0)
+}
+
+proof fn a_blank_piece_has_nothing(reached: Reached, space: Space, piece: Copies, first: Int) {
+  require reached.is_sound(space), piece.is_blank(), 0 <= first <= reached.headers.size
+  claim reached.has_piece(space, piece, first, first) and reached.extends(reached, space)
+
+  extending_by_nothing(reached, space)
+  spaces.a_blank_piece_mirrors(piece, space)
+  unfold reached.has_piece(space, piece, first, first)
+}
+
+proof fn copying_a_level(
+  before: Reached,
+  after: Reached,
+  space: Space,
+  shorter: Copies,
+  piece: Copies,
+  first: Int,
+  middle: Int,
+) {
+  spec end = before.headers.size
+
+  require before.has_piece(space, shorter, first, middle),
+    after.extends(before, space),
+    piece.mirror(space)
+  require piece.sources == shorter.sources + space.words_of(before.headers[middle..])
+  require after.follows(space, piece, shorter.words.size, piece.words.size)
+
+  claim after.has_piece(space, piece, first, end)
+
+  unfold before.has_piece(space, shorter, first, middle)
+  unfold after.extends(before, space)
+  prove after.headers[first..end] == before.headers[first..middle] + before.headers[middle..]
+  spaces.words_of_both(space, before.headers[first..middle], before.headers[middle..])
+  prove every i, source in piece.sources {
+    not space.references.contains(source) or after.reaches(space, space.word(source))
+  } by {
+    if i < shorter.sources.size {
+      prove shorter.sources[i] == source
+    } else {
+      unfold piece.mirror(space)
+    }
+  }
+
+  unfold after.has_piece(space, piece, first, end)
+}
+
+proof fn a_wide_piece_is_followed(
+  before: Reached,
+  after: Reached,
+  space: Space,
+  piece: Copies,
+  others: [Size],
+  first: Int,
+  end: Int,
+) {
+  require before.has_wide_piece(space, piece, others, first, end), after.extends(before, space)
+  require every header in others { after.is_reached.contains(header) }
+  claim after.has_piece(space, piece, first, end)
+
+  unfold before.has_wide_piece(space, piece, others, first, end)
+  unfold after.extends(before, space)
+  prove after.headers[first..end] == before.headers[first..end]
+  prove every i, source in piece.sources {
+    not space.references.contains(source) or after.reaches(space, space.word(source))
+  } by {
+    unfold piece.mirror(space)
+    prove piece.words[i] == space.word(source)
+      and piece.references.contains(i) == space.references.contains(source)
+  }
+
+  unfold after.has_piece(space, piece, first, end)
+}
+
+proof fn copying_a_piece(
+  before: Reached,
+  after: Reached,
+  space: Space,
+  pieces: [Copies],
+  piece: Copies,
+  first: Int,
+  end: Int,
+) {
+  require before.has_copied(space, pieces, first),
+    after.extends(before, space),
+    after.has_piece(space, piece, first, end)
+  claim after.has_copied(space, pieces + [piece], end)
+
+  unfold before.has_copied(space, pieces, first)
+  unfold after.extends(before, space)
+  unfold after.has_piece(space, piece, first, end)
+  prove after.headers[..end] == before.headers[..first] + after.headers[first..end]
+  spaces.words_of_both(space, before.headers[..first], after.headers[first..end])
+  spaces.one_more_piece(pieces, piece, pieces.size)
+  prove after.is_closed_over(space, spaces.sources_in(pieces, pieces.size))
+  unfold after.has_copied(space, pieces + [piece], end)
+}
