@@ -1,14 +1,16 @@
 // A simulated heap, with a simple copying collector.
 
+part proofs/heaps
+
 import ./moves { Moves }
 import ./roots { Relocation }
 import ./rules
-import ./scanning { Root, Scan }
+import ./scanning { Entry, Root, Scan }
 import ./spaces { Copies, Field, Space }
 import ./tables { Table }
 import ./threads { Thread }
 import ./tracing { Reached }
-import ./stacks
+import ./stacks { Mention }
 import ./walking { BadStack }
 
 // This leaves null and other small numbers outside the heap.
@@ -59,6 +61,7 @@ pub type CopyingHeap {
   spare: List<Copies> = [],
 }
   claim @space.is_valid()
+  claim every piece in @spare { piece.is_blank() }
 
 pub fn CopyingHeap.new(capacity: Size) -> CopyingHeap {
   CopyingHeap { capacity, space: Space.new(first_address) }
@@ -124,34 +127,110 @@ pub fn CopyingHeap.collect(edit self, table: Table, edit threads: [Thread])
     identical(self, old self) and identical(threads, old threads)
   }
 
-  claim succeeds or fails BadReference or not rules.are_sound(table, old threads)
+  claim succeeds == (old self).can_collect(table, old threads)
   claim if succeeds {
     every thread in old threads { stacks.is_known(table, thread.stack) }
   }
 
-  tested claim if Scan.new(table, old threads) returns found {
-    rules.only_roots_differ(old threads, threads, found.list(old threads))
-  }
+  claim if succeeds { rules.keep_their_numbers(table, old threads, threads) }
+  claim if succeeds { rules.keep_their_distances(table, old threads, threads) }
+  claim if succeeds { @has_kept_all(old self, table, old threads, threads) }
 
   found = Scan.new(table, threads)
   proof scanning.sound_threads_are_known(table, threads)
-  var reached = Reached.from_roots(@space, threads, found)
-  for global in @globals { reached.add_root(@space, global) }
+  var reached = @reach_roots(threads, found)
+  proof when_roots_are_objects(self, found, table, threads)
   if not reached.are_objects(@space) { fail @first_bad_reference(found.list(threads)) }
 
+  spec from_roots = reached
   pieces = reached.copy_all(@space, replace(edit @spare, []))
   moves = Moves.new(@space, reached, pieces)
+  spec sources = spaces.sources_in(pieces, pieces.size)
+  spec bases = found.entries(threads).map(entry => entry.base)
+  spec plan = Relocation { from: bases, to: bases.map(base => moves.address_for(base)) }
+  proof {
+    tracing.what_was_copied(reached, @space, pieces)
+    the_roots_are_kept(old self, found.entries(threads), from_roots, reached, sources)
+    scanning.roots_are_distinct(found, table, threads)
+    scanning.a_plan_can_be_followed(found, plan, threads)
+  }
 
   // No address is used twice, so a reference that a description left out is refused when it's next
   // used, and can't lead to some other object.
   @space.replace_objects(pieces, moves)
-  spec bases = found.entries(threads).map(entry => entry.base)
-  spec plan = Relocation { from: bases, to: bases.map(base => moves.address_for(base)) }
-  proof scanning.roots_are_distinct(found, table, threads)
-  proof scanning.a_plan_can_be_followed(found, plan, threads)
   found.update(edit threads, moves, proof_only(plan))
-  for edit global in @globals { global = moves.new_address(global) }
+  move_globals(edit @globals, moves)
   @spare = spaces.emptied(pieces)
+  proof {
+    spaces.everything_has_moved(old @space, @space, sources, moves)
+    a_collection_is_right(
+      old self,
+      self,
+      found,
+      table,
+      old threads,
+      threads,
+      sources,
+      moves,
+      plan.to,
+    )
+  }
+}
+
+// Whether the stacks are sound, and each root and global is null or an object.
+pub spec fn CopyingHeap.can_collect(self, table: Table, threads: [Thread]) -> Bool {
+  rules.are_sound(table, threads)
+    and rules.all_refer_into(@space, table, threads)
+    and every global in @globals { @space.is_reference(global) }
+}
+
+// Whether some of the objects have moved with their contents, and every root and global has
+// followed one of those. They refer only to each other, so they include all that can be reached.
+pub spec fn CopyingHeap.has_kept_all(
+  self,
+  before: CopyingHeap,
+  table: Table,
+  old_threads: [Thread],
+  threads: [Thread],
+) -> Bool {
+  any moved: SpecMap<u64, u64> { @has_followed(before, table, old_threads, threads, moved) }
+}
+
+spec fn CopyingHeap.has_followed(
+  self,
+  before: CopyingHeap,
+  table: Table,
+  old_threads: [Thread],
+  threads: [Thread],
+  moved: SpecMap<u64, u64>,
+) -> Bool {
+  opaque
+  @space.has_moved(before.space, moved)
+    and rules.follow_their_objects(table, old_threads, threads, moved)
+    and @globals.size == before.globals.size
+    and every i, global in before.globals { moved.get(global) == @globals[i] }
+}
+
+inline fn CopyingHeap.reach_roots(self, threads: [Thread], found: Scan) -> Reached {
+  spec all = found.entries(threads)
+  proved require found.is_laid_out(threads)
+  claim result.is_valid(@space.used) and has_reached(result, @space, all, @globals)
+
+  var reached = Reached.from_roots(@space, threads, found)
+  proof unfold reached.has_roots(@space, all, 0, all.size)
+  for done, global in @globals {
+    invariant reached.is_valid(@space.used) and has_reached(reached, @space, all, @globals[..done])
+
+    reached.add_root(@space, global)
+  }
+
+  reached
+}
+
+inline fn move_globals(edit globals: [u64], moves: Moves) {
+  claim every i, global in globals { global == moves.address_for((old globals)[i]) }
+
+  for edit global in globals { global = moves.new_address(global) }
 }
 
 fn CopyingHeap.first_bad_reference(self, found: [Root]) -> BadReference {

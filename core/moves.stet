@@ -1,5 +1,8 @@
 // The table of new addresses.
 
+part proofs/moves
+
+import ./bits { Bits }
 import ./roots { Mover }
 import ./spaces { Copies, Space, word_size }
 import ./tracing { Reached }
@@ -18,26 +21,93 @@ pub type Moves {
 data Block { is_reached: u64, before: Size }
 
 pub fn Moves.new(space: Space, reached: Reached, pieces: [Copies]) -> Moves {
-  var count: Size = 0, done: Size = 0
-  blocks = reached.is_reached.words.map(is_reached => {
-    Block { is_reached, before: replace(edit count, count + is_reached.count_ones()) }
-  })
+  spec sources = spaces.sources_in(pieces, pieces.size)
+  proved require space.is_valid()
+    and reached.is_sound(space)
+    and reached.has_copied(space, pieces, reached.headers.size)
+  claim space.can_move(sources, result)
 
-  var new_addresses = List.filled(count, u64(0)), start = space.used + 1
-  for piece in pieces {
+  proof tracing.what_was_copied(reached, space, pieces)
+  (blocks, count) = blocks_of(reached.is_reached)
+  var new_addresses = List.filled(count, u64(0)), done: Size = 0, start: Size = 0
+  proof nothing_has_an_address(space, blocks, new_addresses, sources)
+  for i, piece in pieces {
+    invariant start == spaces.sources_in(pieces, i).size
+      and are_filled(new_addresses, space, blocks, sources, start, done)
+
+    proof spaces.a_piece_is_a_slice(space, pieces, i)
     var ones = piece.headers.ones(0, piece.words.size)
-    while ones.next() is some(header) {
-      new_addresses[rank(blocks, reached.headers[done])] = space.address_of(start + header)
+    loop {
+      invariant ones.bits == piece.headers
+        and ones.to == piece.words.size
+        and 0 <= ones.at <= ones.to
+      invariant are_filled(new_addresses, space, blocks, sources, start + ones.at, done)
+
+      spec from = start + ones.at
+      next = ones.next()
+      proof skipping_fields(
+        new_addresses,
+        space,
+        blocks,
+        sources,
+        from,
+        start + (next else piece.words.size),
+        done,
+      )
+      header = next else break
+      spec before = new_addresses
+      proof the_next_object(before, space, blocks, sources, reached.headers, start + header, done)
+      new_addresses[rank(blocks, reached.headers[done])] =
+        space.address_of(space.used + 1 + start + header)
+      proof one_more_address(
+        before,
+        new_addresses,
+        space,
+        reached.is_reached,
+        blocks,
+        sources,
+        start + header,
+        done,
+      )
       done += 1
     }
 
     start += piece.words.size
   }
 
-  Moves { first: space.address_of(1), used: space.used, blocks, new_addresses }
+  moves = Moves { first: space.address_of(1), used: space.used, blocks, new_addresses }
+  proof all_have_addresses(moves, space, sources, done)
+  moves
+}
+
+// Also returns how many bits are set.
+inline fn blocks_of(is_reached: Bits) -> (List<Block>, Size) {
+  claim have_ranks(result.0, is_reached)
+
+  var blocks = List.filled(is_reached.words.size, Block { is_reached: 0, before: 0 })
+  var count: Size = 0
+  for i, word in is_reached.words {
+    invariant blocks.size == is_reached.words.size
+    invariant every k in 0..i {
+      blocks[k].is_reached == is_reached.words[k] and blocks[k].after() <= count
+    }
+
+    invariant every k in 0..i {
+      every j in 0..k { blocks[j].after() <= blocks[k].before }
+    }
+
+    blocks[i] = Block { is_reached: word, before: count }
+    count += word.count_ones()
+  }
+
+  proof ranks_rise(blocks, is_reached)
+  (blocks, count)
 }
 
 inline fn rank(blocks: [Block], header: Size) -> Size {
+  claim result == rank_in(blocks, header)
+
+  proof unfold rank_in(blocks, header)
   block = blocks[header / 64]
   block.before + (block.is_reached & ((u64(1) << (header % 64)) - 1)).count_ones()
 }
@@ -52,11 +122,12 @@ pub inline fn Moves.new_address(self, address: u64) -> u64 {
 
 pub spec fn Moves.address_for(self, address: u64) -> u64 {
   opaque
-  header = Int(min((address -% @first) / word_size, u64(@used)))
-  block = @blocks.get(header / 64) else return 0
-  @new_addresses.get(
-    block.before + (block.is_reached & ((u64(1) << (header % 64)) - 1)).count_ones()
-  ) else 0
+  @address_at(Int(min((address -% @first) / word_size, u64(@used))))
+}
+
+// The new address of the object that has this header.
+pub spec fn Moves.address_at(self, header: Int) -> u64 {
+  @new_addresses.get(rank_in(@blocks, header)) else 0
 }
 
 pub Moves is Mover {

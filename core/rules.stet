@@ -1,6 +1,7 @@
 // The terms in which the package's calls make their claims about threads.
 
 import ./scanning { Root }
+import ./spaces { Space }
 import ./stacks { Mention }
 import ./tables { Table }
 import ./threads { Place, Thread }
@@ -69,4 +70,55 @@ pub spec fn have_moved(before: [Thread], after: [Thread], roots: [Root], new_bas
 
 spec fn word_at(thread: Thread, place: Place) -> u64 {
   thread.view().word(thread.view().position_of(place))
+}
+
+// Whether every reference that a frame describes is null or an object.
+pub spec fn all_refer_into(space: Space, table: Table, threads: [Thread]) -> Bool {
+  every thread in threads {
+    every mention in mentions(table, thread) {
+      space.is_reference(thread.view().word(mention.base))
+    }
+  }
+}
+
+// Whether each described word is as far from its object's new address as it was from the old one.
+pub spec fn follow_their_objects(
+  table: Table,
+  before: [Thread],
+  after: [Thread],
+  moved: SpecMap<u64, u64>,
+) -> Bool {
+  after.size == before.size and every t, thread in before {
+    every mention in mentions(table, thread) {
+      moved.get(thread.view().word(mention.base)) is some(new_base)
+        and after[t].view().word(mention.position) -% new_base == distance(thread, mention)
+    }
+  }
+}
+
+// Whether each derived pointer is as far as it was from the word that's now in its base.
+pub spec fn keep_their_distances(table: Table, before: [Thread], after: [Thread]) -> Bool {
+  after.size == before.size and every t, thread in before {
+    every mention in mentions(table, thread) {
+      distance(after[t], mention) == distance(thread, mention)
+    }
+  }
+}
+
+pub spec fn distance(thread: Thread, mention: Mention) -> u64 {
+  thread.view().word(mention.position) -% thread.view().word(mention.base)
+}
+
+// Whether the threads have kept their sizes, and every word that no frame ties to an object.
+pub spec fn keep_their_numbers(table: Table, before: [Thread], after: [Thread]) -> Bool {
+  after.size == before.size and every t, thread in before {
+    after[t].stack.size == thread.stack.size
+      and after[t].registers.size == thread.registers.size
+      and every position in 0..thread.view().size() {
+        after[t].view().word(position) == thread.view().word(position)
+          or any mention in mentions(table, thread) {
+            mention.position == position and thread.view().word(mention.base) != 0
+          }
+      }
+  }
 }

@@ -3,10 +3,11 @@
 // An object is a header word, which counts its fields, and then the fields. Its address is that of
 // the word after its header.
 
-part copying, proofs/spaces, proofs/copying
+part copying, proofs/spaces, proofs/copying, proofs/moving
 
 import parallel
 import ./bits { Bits }
+import ./frames
 import ./moves { Moves }
 
 pub const word_size = 8
@@ -272,4 +273,36 @@ fn Space.make_room(edit self) {
   @words.grow_to(@used + short_copy + min(@used, max_zeroed), 0)
   @headers.grow_to(@words.size)
   @references.grow_to(@words.size)
+}
+
+// Whether the objects in `moved` are at their new addresses, with the same contents, and refer only
+// to each other. It leads from old addresses to new ones, and from null to null.
+pub spec fn Space.has_moved(self, before: Space, moved: SpecMap<u64, u64>) -> Bool {
+  opaque
+  moved.get(0) == 0
+    and (every from, to in moved { from == 0 or @has_copy_of(before, from, to, moved) })
+    and (every a, new_a in moved {
+      every b, new_b in moved { a == b or new_a != new_b }
+    })
+    and every address: u64 { not (@is_object(address) and before.is_object(address)) }
+}
+
+spec fn Space.has_copy_of(
+  self,
+  before: Space,
+  from: u64,
+  to: u64,
+  moved: SpecMap<u64, u64>,
+) -> Bool {
+  count = before.field_count(from) else return false
+  @field_count(to) == count and every i in 0..count {
+    is_copy(before.field(from + word_size * i), @field(to + word_size * i), moved)
+  }
+}
+
+spec fn is_copy(before: Field?, after: Field?, moved: SpecMap<u64, u64>) -> Bool {
+  before is some(was)
+    and after is some(now)
+    and now.is_reference == was.is_reference
+    and if was.is_reference { moved.get(was.word) == now.word } else { now.word == was.word }
 }

@@ -1,4 +1,4 @@
-// Why copies of whole objects, with their references updated, make a valid space like the old one.
+// Why the pieces hold the objects word for word, and so does the space that they then make.
 
 part of spaces
 

@@ -241,3 +241,20 @@ pub proof fn a_mention_has_an_entry(
       == entry_for(mention, t, threads[t])
   }
 }
+
+pub proof fn an_entry_has_a_mention(scan: Scan, table: Table, threads: [Thread], n: Int) {
+  spec entry = scan.entries(threads)[n]
+
+  require scan.is_of(table, threads), 0 <= n < scan.entries(threads).size
+
+  claim 0 <= entry.thread < threads.size
+    and any mention in rules.mentions(table, threads[entry.thread]) {
+      mention.position == entry.position
+        and threads[entry.thread].view().word(mention.base) == entry.base
+    }
+
+  each_entry_is_a_root(scan.found, threads, threads.size, n)
+  unfold stacks.are_roots(scan.found[entry.thread], table, threads[entry.thread].view())
+  prove rules.mentions(table, threads[entry.thread])
+    .has(scan.found[entry.thread][n - roots.count_in(scan.found, entry.thread)])
+}

@@ -181,3 +181,41 @@ internal spec fn agree_for_any_registers(mentions: [Mention], thread: View) -> B
     }
   }
 }
+
+pub spec fn has_its_bases(mentions: [Mention]) -> Bool {
+  every mention in mentions {
+    mentions.has(Mention { position: mention.base, base: mention.base })
+  }
+}
+
+proof fn a_frame_has_its_bases(progress: Progress, frame: Frame) {
+  spec added = progress.mentions_in(frame)
+
+  require frame.is_sound()
+
+  claim has_its_bases(added)
+
+  mentions_are_roots(progress, frame)
+  prove every i, mention in added {
+    added.has(Mention { position: mention.base, base: mention.base })
+  } by {
+    prove frame.references.has(nth_root(frame, i).1)
+    if frame.references.find(nth_root(frame, i).1) is some(k) {
+      prove added[k] == Mention { position: mention.base, base: mention.base }
+    }
+  }
+}
+
+// Every base is also described as a reference.
+internal proof fn bases_are_references(progress: Progress, table: Table, thread: View) {
+  require has_its_bases(progress.mentions)
+  decreases progress.end
+  claim has_its_bases(progress.finished(table, thread).mentions)
+
+  unfold progress.finished(table, thread)
+  if frame_below(table, thread.stack, progress.end) is some(frame) {
+    tables.frames_are_tidy(table, thread.stack[progress.end - 1])
+    a_frame_has_its_bases(progress, frame)
+    bases_are_references(progress.after(frame, thread.registers.size), table, thread)
+  }
+}

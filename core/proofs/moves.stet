@@ -1,0 +1,196 @@
+// Why each object that was reached finds its own new address, and null finds null.
+
+part of moves
+
+spec fn Block.after(self) -> Int { @before + @is_reached.count_ones() }
+
+spec fn ones_below(word: u64, at: Int) -> Int {
+  require 0 <= at < 64
+
+  (word & ((u64(1) << at) - 1)).count_ones()
+}
+
+spec fn rank_in(blocks: [Block], header: Int) -> Int {
+  opaque
+  if header < 0 { return -1 }
+  block = blocks.get(header / 64) else return -1
+  block.before + ones_below(block.is_reached, header % 64)
+}
+
+// Whether no two set bits have the same rank.
+spec fn have_ranks(blocks: [Block], set: Bits) -> Bool {
+  opaque
+  every a: Int {
+    every b: Int {
+      if a < b and set.contains(a) and set.contains(b) { rank_in(blocks, a) < rank_in(blocks, b) }
+    }
+  }
+}
+
+proof fn counting_one_more(word: u64, at: Int) {
+  require 0 <= at < 64
+  claim (if at < 63 { ones_below(word, at + 1) } else { word.count_ones() })
+    == ones_below(word, at) + Int(has_bit(word, at)) by bits
+}
+
+proof fn counts_rise(word: u64, a: Int, b: Int) {
+  require 0 <= a < b <= 64, has_bit(word, a)
+  claim ones_below(word, a) < if b < 64 { ones_below(word, b) } else { word.count_ones() }
+
+  counting_one_more(word, b - 1)
+  if b > a + 1 { counts_rise(word, a, b - 1) }
+}
+
+proof fn ranks_rise(blocks: [Block], set: Bits) {
+  require blocks.size == set.words.size,
+    every k, block in blocks { block.is_reached == set.words[k] }
+  require every k in 0..blocks.size {
+    every j in 0..k { blocks[j].after() <= blocks[k].before }
+  }
+
+  claim have_ranks(blocks, set)
+
+  prove every a: Int {
+    every b: Int {
+      if a < b and set.contains(a) and set.contains(b) { rank_in(blocks, a) < rank_in(blocks, b) }
+    }
+  } by {
+    unfold set.contains(a)
+    unfold rank_in(blocks, a)
+    unfold rank_in(blocks, b)
+    counts_rise(set.words[a / 64], a % 64, if a / 64 == b / 64 { b % 64 } else { 64 })
+  }
+
+  unfold have_ranks(blocks, set)
+}
+
+// Whether the table has the `done` objects among the first `end` words of the copies.
+spec fn are_filled(
+  new_addresses: [u64],
+  space: Space,
+  blocks: [Block],
+  sources: [Int],
+  end: Int,
+  done: Int,
+) -> Bool {
+  opaque
+
+  claim if result { 0 <= end <= sources.size }
+
+  0 <= end <= sources.size
+    and done == space.headers_among(sources[..end]).size
+    and (new_addresses.get(rank_in(blocks, space.used)) else 0) == 0
+    and every i in 0..end {
+      not space.headers.contains(sources[i])
+        or (new_addresses.get(rank_in(blocks, sources[i])) else 0) == space.address_after_moving(i)
+    }
+}
+
+proof fn nothing_has_an_address(
+  space: Space,
+  blocks: [Block],
+  new_addresses: [u64],
+  sources: [Int],
+) {
+  require every address in new_addresses { address == 0 }
+  claim are_filled(new_addresses, space, blocks, sources, 0, 0)
+
+  unfold are_filled(new_addresses, space, blocks, sources, 0, 0)
+}
+
+proof fn skipping_fields(
+  new_addresses: [u64],
+  space: Space,
+  blocks: [Block],
+  sources: [Int],
+  from: Int,
+  to: Int,
+  done: Int,
+) {
+  require are_filled(new_addresses, space, blocks, sources, from, done), from <= to <= sources.size
+  require every i in from..to { not space.headers.contains(sources[i]) }
+  claim are_filled(new_addresses, space, blocks, sources, to, done)
+
+  prove sources[..to] == sources[..from] + sources[from..to]
+  prove space.headers_among(sources[from..to]).is_empty()
+
+  unfold are_filled(new_addresses, space, blocks, sources, from, done)
+  unfold are_filled(new_addresses, space, blocks, sources, to, done)
+}
+
+proof fn the_next_object(
+  new_addresses: [u64],
+  space: Space,
+  blocks: [Block],
+  sources: [Int],
+  headers: [Size],
+  i: Int,
+  done: Int,
+) {
+  require are_filled(new_addresses, space, blocks, sources, i, done),
+    i < sources.size,
+    space.headers.contains(sources[i])
+  require space.headers_among(sources) == headers
+  claim 0 <= done < headers.size and headers[done] == sources[i]
+
+  prove sources == sources[..i] + [sources[i]] + sources[i + 1..]
+
+  unfold are_filled(new_addresses, space, blocks, sources, i, done)
+}
+
+proof fn one_more_address(
+  before: [u64],
+  after: [u64],
+  space: Space,
+  set: Bits,
+  blocks: [Block],
+  sources: [Int],
+  i: Int,
+  done: Int,
+) {
+  spec slot = rank_in(blocks, sources[i])
+
+  require are_filled(before, space, blocks, sources, i, done),
+    i < sources.size,
+    space.headers.contains(sources[i])
+  require have_ranks(blocks, set), space.are_whole(sources), set.contains(space.used)
+  require every source in sources { set.contains(source) or not space.headers.contains(source) }
+  require 0 <= slot < before.size,
+    after.size == before.size,
+    after[slot] == space.address_after_moving(i)
+  require every k, address in after { k == slot or address == before[k] }
+
+  claim are_filled(after, space, blocks, sources, i + 1, done + 1)
+
+  prove sources[i] < space.used and every j in 0..i { sources[j] != sources[i] } by {
+    unfold space.are_whole(sources)
+  }
+
+  prove rank_in(blocks, space.used) != slot by { unfold have_ranks(blocks, set) }
+  prove every j in 0..i {
+    not space.headers.contains(sources[j]) or rank_in(blocks, sources[j]) != slot
+  } by {
+    unfold have_ranks(blocks, set)
+  }
+
+  prove sources[..i + 1] == sources[..i] + [sources[i]]
+  unfold are_filled(before, space, blocks, sources, i, done)
+  unfold are_filled(after, space, blocks, sources, i + 1, done + 1)
+}
+
+proof fn all_have_addresses(moves: Moves, space: Space, sources: [Int], done: Int) {
+  require space.is_valid(), moves.first == space.start + word_size, moves.used == space.used
+  require are_filled(moves.new_addresses, space, moves.blocks, sources, sources.size, done)
+  require space.are_whole(sources), space.keeps_what_is_referred_to(sources)
+  claim space.can_move(sources, moves)
+
+  prove every address: u64 {
+    not space.is_reference(address)
+      or moves.address_for(address) == moves.address_at(space.header_for(address))
+  } by {
+    unfold moves.address_for(address)
+  }
+
+  unfold are_filled(moves.new_addresses, space, moves.blocks, sources, sources.size, done)
+  unfold space.can_move(sources, moves)
+}
