@@ -83,17 +83,30 @@ To measure it, run `stet build bench/load.stet -o tmp/load && tmp/load 200`. Tha
 `tmp/load 200000 tiny` times a stack of five frames, which `collect` handles in 2 us. `tmp/load 100 unusual` times large frames and objects, and bench/main.stet one very deep stack.
 
 ## What's proved
-- If `collect` fails, the heap and the threads are exactly as they were. So are the threads if `update_roots` fails, though that's only proved for the `move` functions that this project passes.
-- The sum that gives a derived pointer its new value keeps its exact distance from its base. That it's given the right pointer and base is only tested.
-- The search of the index that `table.has` makes can't panic.
-- `allocate` fails exactly when the object doesn't fit. A failed `allocate`, `store` or `add` changes nothing.
+These hold however the work is divided among the cores. They're about calls that return or fail, and not those that panic. core/stacks.stet says what a table means for a stack, and core/rules.stet has the other terms that the claims use.
+
+**The table**
+- `add` accepts a new address exactly when its frame is sound. No call's description is ever lost or replaced, and a failed `add` changes nothing.
+- `has` and `describe` find each address that was added, with a description that means the same as the one that was given. They find no other address.
+
+**The roots**
+- `find_roots` and `update_roots` succeed exactly when every stack is sound: it's made of whole frames with known return addresses, which name only registers that the thread has, and agree about those that they share.
+- `find_roots` lists every described word whose base isn't null, once, with that base, and lists no other word. That includes the registers that callees saved.
+- `update_roots` calls `move` once for each of those roots, in that order. Each root ends up as far from the answer as it was from its old base, and no other word changes. If it fails, it hasn't called `move` or changed a thread. This is only proved for the `move` functions that this project passes, and `stet prove` in your project proves it for yours.
+
+**The heap**
+- `allocate` fails exactly when the object doesn't fit, and otherwise adds an object of zeros. `load` and `store` accept exactly the objects' fields, and a reference field only takes null or an object. Neither `allocate` nor `store` changes any other field, and a failed one changes nothing.
+- `collect` succeeds exactly when every stack is sound, and each root and global is null or an object. If it fails, the heap and the threads are exactly as they were.
+- After `collect`, each root and global leads to the new address of the same object. All that they can reach has kept its contents, objects that were distinct still are, and no old address leads to an object.
+- Each derived pointer is as far as it was from the word that's now in its base, and no word changes unless a frame describes it.
+
+## What's checked at run time
+- The search for a perfect hash isn't proved. `build` checks its answer every time, and would panic if two addresses shared an entry.
+- Most indexes in the walk and the collector, so a bug there would panic.
 
 ## What's only tested
-- That `collect` and `update_roots` only succeed if every stack is made of whole frames whose return addresses the table finds.
-- That they change no word of a thread except the roots that `find_roots` lists, and update each of those once.
-- That the table finds just the descriptions that were added, and that exactly the unsound ones are refused. Both are compared with plain versions.
-- That the list of roots is right: it has every described root, none twice and no plain number, each with the right base.
-- That a collection of sound stacks succeeds, gives each root its object's new address, keeps the contents of all that can be reached, and frees the rest.
-- That it makes no difference how the work is divided among the cores.
+- That equal descriptions are stored once, and that a call may be added again with the same one.
+- That a collection frees all that can't be reached.
+- The order of the roots and of the new addresses, and which fault a failure names.
 
-tests/comparing.tests gives sound and damaged programs to the package and to the plain walk and heap in tests/plain.tests, and compares every answer. tests/machine.tests checks collections by running random programs on a simulated machine, against a model that never walks a stack. test/large.stet runs the benchmark on real cores, and also a million frames, a frame of a million slots and 100,000 threads. Most indexes in the walk and the collector are checked at run time.
+tests/comparing.tests gives sound and damaged programs to the package and to the plain walk and heap in tests/plain.tests, and compares every answer. tests/machine.tests checks collections by running random programs on a simulated machine, against a model that never walks a stack. test/large.stet runs the benchmark on real cores, and also a million frames, a frame of a million slots and 100,000 threads.
