@@ -100,9 +100,13 @@ These hold however the work is divided among the cores. They're about calls that
 - After `collect`, each root and global leads to the new address of the same object. All that they can reach has kept its contents, objects that were distinct still are, and no old address leads to an object.
 - Each derived pointer is as far as it was from the word that's now in its base, and no word changes unless a frame describes it.
 
+**No collection is left half done**
+- `collect` and `update_roots` each make their changes in one last step, which can't fail or panic. So a panic in your `move`, or in a check of the package's own, comes before anything has moved. This doesn't cover running out of memory.
+
 ## What's checked at run time
 - The search for a perfect hash isn't proved. `build` checks its answer every time, and would panic if two addresses shared an entry.
-- Most indexes in the walk and the collector, so a bug there would panic.
+- Most indexes in the walk and in finding what can be reached, so a bug there would panic, before anything has moved.
+- That the heap hasn't used up all 2^64 addresses.
 
 ## What's only tested
 - That equal descriptions are stored once, and that a call may be added again with the same one.

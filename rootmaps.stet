@@ -74,7 +74,7 @@ pub fn update_roots(table: Table, edit threads: [Thread], move: fn(u64) -> u64) 
 
   proof scanning.sound_threads_are_known(table, threads)
   scan = Scan.new(table, threads)
-  proof scanning.roots_are_distinct(scan, table, threads)
+  proof scanning.a_scan_can_update(scan, table, threads)
   scan.update_in_order(edit threads, move)
   proof if find_roots(table, old threads) returns roots {
     scanning.the_roots_have_followed(

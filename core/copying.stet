@@ -12,6 +12,7 @@ pub type Copies {
   // Which of the space's words each one is a copy of.
   pub readonly sources: ProofOnly<List<Int>> = proof_only([]),
 }
+  claim @headers.has_room_for(@words.size) and @references.has_room_for(@words.size)
 
 pub fn Copies.new() -> Copies { Copies {} }
 
@@ -81,6 +82,10 @@ pub fn Space.copy_objects(self, headers: [Size], edit copies: Copies) {
   for done, header in headers {
     invariant copies.sources == old copies.sources + @words_of(headers[..done])
     invariant if (old copies).mirror(self) { copies.mirror(self) }
+    invariant copies.words.size
+      == old copies.words.size + headers[..done].sum(other => 1 + Int(@words[other]))
+    invariant copies.headers.has_room_for(old copies.words.size + total)
+      and copies.references.has_room_for(old copies.words.size + total)
 
     spec before = copies
     (at, size) = (copies.words.size, 1 + Int(@words[header]))
@@ -97,20 +102,26 @@ pub fn Space.copy_objects(self, headers: [Size], edit copies: Copies) {
     proof if before.mirror(self) { copying_an_object(self, before, copies, header) }
     prove headers[..done + 1][..done] == headers[..done]
   }
+
+  prove headers[..headers.size] == headers and copies.words.size == old copies.words.size + total
+}
+
+// Whether this many words of copies fit in its memory, and in the addresses that follow its own.
+pub spec fn Space.has_room_to_move(self, count: Int) -> Bool {
+  count <= @used and @start + word_size * (@used + count) <= u64.max_value()
 }
 
 // Replaces every object by the copies, at the addresses that follow this space's.
 pub inline fn Space.replace_objects(edit self, pieces: [Copies], moves: Moves) {
   spec sources = sources_in(pieces, pieces.size)
-  proved require @has_addresses() and every piece in pieces { piece.mirror(self) }
+  proved require @is_valid() and @has_room_to_move(sources.size)
+  proved require every piece in pieces { piece.mirror(self) }
   claim @is_image_of(old self, sources, moves)
+  claim never panics
 
   spec before = self
   bounds = bounds_of(pieces, proof_only(before))
   used = bounds[pieces.size]
-
-  // This panics if the addresses have run out, before anything has changed.
-  _ = @address_of(@used + used)
   (@start, @used, @newest) = (@address_of(@used), used, Object {})
   @words.truncate(used)
   move_all(pieces, bounds, edit @words, moves, proof_only(before))
@@ -141,15 +152,23 @@ pub inline fn Space.replace_objects(edit self, pieces: [Copies], moves: Moves) {
 // Piece i will be the words `bounds[i]..bounds[i + 1]`.
 inline fn bounds_of(pieces: [Copies], _space: ProofOnly<Space>) -> List<Int> {
   proved require every piece in pieces { piece.mirror(_space) }
+  proved require sources_in(pieces, pieces.size).size <= _space.used
   claim result.size == pieces.size + 1
     and every i, bound in result { bound == sources_in(pieces, i).size }
+  claim every i in 1..result.size { result[i - 1] <= result[i] <= result[pieces.size] }
+  claim never panics
 
   var bounds: List<Int> = [0]
   for i, piece in pieces {
     invariant bounds.size == i + 1
       and every k, bound in bounds { bound == sources_in(pieces, k).size }
 
+    proof a_piece_is_a_slice(_space, pieces, i)
     bounds.push(bounds[i] + piece.words.size)
+  }
+
+  prove every i in 1..bounds.size { bounds[i - 1] <= bounds[i] <= bounds[pieces.size] } by {
+    a_piece_is_a_slice(_space, pieces, i - 1)
   }
 
   bounds
@@ -163,12 +182,13 @@ inline fn move_all(
   _space: ProofOnly<Space>,
 ) {
   spec sources = sources_in(pieces, pieces.size)
-  require words.size == bounds[bounds.size - 1]
   proved require every piece in pieces { piece.mirror(_space) }
   proved require bounds.size == pieces.size + 1
     and every i, bound in bounds { bound == sources_in(pieces, i).size }
-  claim words.size == sources.size
-    and every index, word in words { word == _space.moved_word(sources[index], moves) }
+  proved require words.size == sources.size
+    and every i in 1..bounds.size { bounds[i - 1] <= bounds[i] <= words.size }
+  claim every index, word in words { word == _space.moved_word(sources[index], moves) }
+  claim never panics
 
   if pieces.size == 1 {
     proof a_piece_is_a_slice(_space, pieces, 0)
@@ -186,7 +206,9 @@ inline fn move_all(
 }
 
 inline fn Copies.move_to(self, edit words: [u64], moves: Moves) {
-  claim every index, word in words { index < @words.size and word == @moved_word(index, moves) }
+  require words.size <= @words.size
+  claim every index, word in words { word == @moved_word(index, moves) }
+  claim never panics
 
   // Each block is still in the cache when its references are updated.
   var from: Size = 0

@@ -151,16 +151,11 @@ pub fn CopyingHeap.collect(edit self, table: Table, edit threads: [Thread])
   proof {
     tracing.what_was_copied(reached, @space, pieces)
     the_roots_are_kept(old self, found.entries(threads), from_roots, reached, sources)
-    scanning.roots_are_distinct(found, table, threads)
+    scanning.a_scan_can_update(found, table, threads)
     scanning.a_plan_can_be_followed(found, plan, threads)
   }
 
-  // No address is used twice, so a reference that a description left out is refused when it's next
-  // used, and can't lead to some other object.
-  @space.replace_objects(pieces, moves)
-  found.update(edit threads, moves, proof_only(plan))
-  move_globals(edit @globals, moves)
-  @spare = spaces.emptied(pieces)
+  @move_everything(edit threads, found, pieces, moves, proof_only(plan))
   proof {
     spaces.everything_has_moved(old @space, @space, sources, moves)
     a_collection_is_right(
@@ -175,6 +170,34 @@ pub fn CopyingHeap.collect(edit self, table: Table, edit threads: [Thread])
       plan.to,
     )
   }
+}
+
+// Makes every change that a caller can see. All that could fail or panic has to come before this,
+// so that a collection is never left half done.
+inline fn CopyingHeap.move_everything(
+  edit self,
+  edit threads: [Thread],
+  found: Scan,
+  take pieces: List<Copies>,
+  moves: Moves,
+  plan: ProofOnly<Relocation>,
+) {
+  spec sources = spaces.sources_in(old pieces, old pieces.size)
+  proved require @space.can_move(sources, moves) and @space.has_room_to_move(sources.size)
+  proved require every piece in pieces { piece.mirror(@space) }
+  proved require plan.is_kept_by(moves) and found.can_follow(plan, threads)
+  claim never panics
+  claim @space.is_image_of(old @space, sources, moves)
+    and found.has_updated(old threads, threads, plan.to, 0)
+  claim @globals == (old @globals).map(global => moves.address_for(global))
+
+  // No address is used twice, so a reference that a description left out is refused when it's next
+  // used, and can't lead to some other object.
+  @space.replace_objects(pieces, moves)
+  found.update(edit threads, moves, plan)
+  move_globals(edit @globals, moves)
+  @spare = spaces.emptied(pieces)
+  proof spaces.everything_has_moved(old @space, @space, sources, moves)
 }
 
 // Whether the stacks are sound, and each root and global is null or an object.

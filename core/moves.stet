@@ -16,6 +16,7 @@ pub type Moves {
   // These are in the order of the old addresses, and the last is null's.
   new_addresses: List<u64>,
 }
+  claim have_room(@blocks, @used, @new_addresses.size)
 
 // Which of 64 words are headers that were reached, and how many of those come before them.
 data Block { is_reached: u64, before: Size }
@@ -25,13 +26,14 @@ pub fn Moves.new(space: Space, reached: Reached, pieces: [Copies]) -> Moves {
   proved require space.is_valid()
     and reached.is_sound(space)
     and reached.has_copied(space, pieces, reached.headers.size)
-  claim space.can_move(sources, result)
+  claim space.can_move(sources, result) and space.has_room_to_move(sources.size)
 
   proof tracing.what_was_copied(reached, space, pieces)
   (blocks, count) = blocks_of(reached.is_reached)
   var new_addresses = List.filled(count, u64(0)), done: Size = 0, start: Size = 0
   proof nothing_has_an_address(space, blocks, new_addresses, sources)
   for i, piece in pieces {
+    invariant new_addresses.size == count
     invariant start == spaces.sources_in(pieces, i).size
       and are_filled(new_addresses, space, blocks, sources, start, done)
 
@@ -75,6 +77,8 @@ pub fn Moves.new(space: Space, reached: Reached, pieces: [Copies]) -> Moves {
     start += piece.words.size
   }
 
+  // This panics if the addresses have run out, before anything has moved.
+  _ = space.address_of(space.used + start)
   moves = Moves { first: space.address_of(1), used: space.used, blocks, new_addresses }
   proof all_have_addresses(moves, space, sources, done)
   moves
@@ -83,6 +87,9 @@ pub fn Moves.new(space: Space, reached: Reached, pieces: [Copies]) -> Moves {
 // Also returns how many bits are set.
 inline fn blocks_of(is_reached: Bits) -> (List<Block>, Size) {
   claim have_ranks(result.0, is_reached)
+  claim every last: Size {
+    not is_reached.contains(last) or have_room(result.0, last, result.1)
+  }
 
   var blocks = List.filled(is_reached.words.size, Block { is_reached: 0, before: 0 })
   var count: Size = 0
@@ -101,6 +108,12 @@ inline fn blocks_of(is_reached: Bits) -> (List<Block>, Size) {
   }
 
   proof ranks_rise(blocks, is_reached)
+  prove every last: Size {
+    not is_reached.contains(last) or have_room(blocks, last, count)
+  } by {
+    ranks_have_room(blocks, is_reached, last, count)
+  }
+
   (blocks, count)
 }
 
@@ -115,8 +128,13 @@ inline fn rank(blocks: [Block], header: Size) -> Size {
 // The address has to be null, or that of an object that was reached.
 pub inline fn Moves.new_address(self, address: u64) -> u64 {
   claim result == @address_for(address)
+  claim never panics
 
-  proof unfold @address_for(address)
+  proof {
+    unfold @address_for(address)
+    unfold have_room(@blocks, @used, @new_addresses.size)
+  }
+
   @new_addresses[rank(@blocks, Int(min((address -% @first) / word_size, u64(@used))))]
 }
 
@@ -134,4 +152,6 @@ pub Moves is Mover {
   inline fn new_base(self, _number: Size, base: u64) -> u64 { @new_address(base) }
 
   spec fn answer_for(self, _number: Int, base: u64) -> u64 { @address_for(base) }
+
+  spec fn has_answers(self, _count: Int) -> Bool { true }
 }

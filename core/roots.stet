@@ -8,6 +8,9 @@ import ./threads { View }
 // In place of a position, this stands for the next root in `Roots.listed`.
 pub const listed = 0xffff_ffff
 
+// A root's number is a Size.
+pub const max_roots = 1 << 56
+
 // How many roots ahead a stack word is fetched.
 const lookahead = 64
 
@@ -125,17 +128,19 @@ pub fn Roots.has(self, position: Size) -> Bool {
 
 // The roots of one thread, and how many come before them.
 pub type ThreadRoots { positions: [u32], listed: [Listed], before: Size }
+  claim @positions.count_of(listed) == @listed.size
 
 pub spec fn ThreadRoots.all(self) -> [Mention] { expanded(@positions, @listed) }
 
 pub spec fn ThreadRoots.first_number(self) -> Int { @before }
 
 pub inline fn Roots.of_thread(self, thread: Size) -> ThreadRoots {
-  claim thread < @ended().size and result.all() == @ended()[thread]
-  claim result.first_number() == count_in(@ended(), thread)
+  proved require thread < @ended().size
+  claim result.all() == @ended()[thread] and result.first_number() == count_in(@ended(), thread)
+  claim never panics
 
   proof unfold @ended()
-  proof if thread < @ends.size { counts_match(self, thread) }
+  proof counts_match(self, thread)
   (from, to) = (if thread == 0 { Ends {} } else { @ends[thread - 1] }, @ends[thread])
   ThreadRoots {
     positions: @positions[from.positions..to.positions],
@@ -188,19 +193,28 @@ pub trait Mover {
     claim result == @answer_for(number, base)
 
   spec answer_for(self, number: Int, base: u64) -> u64
+
+  // Whether it can be asked about each number below `count`.
+  spec has_answers(self, count: Int) -> Bool
 }
 
 // Where each root's object was, and where it's going, by the root's number.
 pub spec data Relocation { from: List<u64>, to: List<u64> }
 
 pub spec fn Relocation.is_kept_by(self, mover: any Mover) -> Bool {
-  every n, base in @from { @to.get(n) == mover.answer_for(n, base) }
+  mover.has_answers(@from.size)
+    and every n, base in @from { @to.get(n) == mover.answer_for(n, base) }
 }
 
-// Whether these roots, which are numbered from `first`, have the bases that it expects.
+// Whether it has these roots, which are numbered from `first`, and they're among `size` words.
+pub spec fn Relocation.covers(self, size: Int, found: [Mention], first: Int) -> Bool {
+  0 <= first and first + found.size <= @from.size <= max_roots and stacks.are_inside(found, size)
+}
+
+// Whether they also have the bases that it expects.
 internal spec fn Relocation.starts_from(self, thread: View, found: [Mention], first: Int) -> Bool {
-  0 <= first
-    and first + found.size <= @from.size == @to.size
+  @covers(thread.size(), found, first)
+    and @to.size == @from.size
     and every k, root in found { @from[first + k] == thread.word(root.base) }
 }
 
@@ -244,9 +258,14 @@ pub inline fn ThreadRoots.update(
   spec start = first + @first_number()
   spec is_ready = stacks.are_distinct(@all()) and _plan.starts_from(before, @all(), start)
   proved require _plan.is_kept_by(mover)
+  proved require _plan.covers(stack.size + registers.size, @all(), start)
   claim if is_ready {
     is_updated(before, View { stack, registers }, @all(), _plan.to, start)
   }
+
+  claim never panics
+
+  proof listed_roots_are_inside(self, before.size())
 
   // These are read first, since a base is updated before the pointers that are derived from it.
   bases = @listed.map(root => View { stack, registers }.word_at(root.base))

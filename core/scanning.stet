@@ -36,6 +36,7 @@ pub type Scan {
   // Each thread's roots, however they're divided among the jobs.
   pub readonly found: ProofOnly<List<List<Mention>>> = proof_only([]),
 }
+  claim every bound in @bounds { bound <= roots.max_roots }
 
 // Whether the scan has the roots that the table describes, for threads that are all sound.
 pub spec fn Scan.is_of(self, table: Table, threads: [Thread]) -> Bool {
@@ -185,11 +186,12 @@ inline fn Scan.add_group(edit self, take jobs: List<Job>, _threads: [Thread]) {
   spec added = jobs
   for done, job in jobs {
     invariant @bounds.size == old @bounds.size + done and @bounds[..old @bounds.size] == old @bounds
+    invariant every bound in @bounds { bound <= roots.max_roots }
     invariant every i in 0..done {
       @bounds[old @bounds.size + i] == @bounds[old @bounds.size + i - 1] + jobs[i].count()
     }
 
-    @bounds.push(@bounds[@bounds.size - 1] + job.roots.count())
+    @bounds.push(Size(@bounds[@bounds.size - 1] + job.roots.count()))
   }
 
   @jobs.append(jobs)

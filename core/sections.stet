@@ -189,17 +189,14 @@ pub fn Section.store_registers(
   updated: [u64],
   _wanted: ProofOnly<List<u64>>,
 ) {
-  spec is_ready = @only_wants(updated, _wanted) and _wanted.size == (old thread).view().size()
-  claim if is_ready {
-    is_closer((old thread).view(), thread.view(), _wanted)
-      and @has_stored(thread.view(), updated, _wanted)
-  }
+  proved require @only_wants(updated, _wanted) and _wanted.size == thread.view().size()
+  claim is_closer((old thread).view(), thread.view(), _wanted)
+    and @has_stored(thread.view(), updated, _wanted)
+  claim never panics
 
   for number, word in updated {
-    invariant if is_ready {
-      is_closer((old thread).view(), thread.view(), _wanted)
-        and @has_stored(thread.view(), updated[..number], _wanted)
-    }
+    invariant is_closer((old thread).view(), thread.view(), _wanted)
+      and @has_stored(thread.view(), updated[..number], _wanted)
 
     if word != @registers[number] {
       threads.set_word(edit thread.stack, edit thread.registers, @homes[number], word)

@@ -159,6 +159,11 @@ pub spec fn are_distinct(roots: [Mention]) -> Bool {
   }
 }
 
+// Whether each root, and its base, is one of a thread's `size` words.
+pub spec fn are_inside(roots: [Mention], size: Int) -> Bool {
+  every root in roots { 0 <= root.position < size and 0 <= root.base < size }
+}
+
 pub spec fn has_position(roots: [Mention], position: Int) -> Bool {
   any root in roots { root.position == position }
 }

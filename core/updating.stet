@@ -5,7 +5,14 @@ part of scanning
 // How many roots ahead a base is fetched from the core that read it.
 const lookahead = 128
 
-// Whether the scan's roots are distinct words of these threads, with the bases that a plan expects.
+// Whether the scan's roots are distinct words of these threads.
+pub spec fn Scan.can_update(self, threads: [Thread]) -> Bool {
+  @is_laid_out(threads) and @found.size == threads.size and every t, list in @found {
+    stacks.are_distinct(list) and stacks.are_inside(list, threads[t].view().size())
+  }
+}
+
+// Whether they also have the bases that a plan expects.
 pub spec fn Scan.can_follow(self, plan: Relocation, threads: [Thread]) -> Bool {
   opaque
   @is_laid_out(threads) and @found.size == threads.size and every t, list in @found {
@@ -44,6 +51,7 @@ pub inline fn Scan.update(
   proved require plan.is_kept_by(mover)
   proved require @can_follow(plan, threads)
   claim @has_updated(old threads, threads, plan.to, 0)
+  claim never panics
 
   before: ProofOnly<List<Thread>> = proof_only(threads)
   proof the_groups_have_all(self, plan, threads)
@@ -104,6 +112,7 @@ inline fn Scan.update_group(
     and first <= @first_thread(group + 1) <= _all.size
   proved require threads == _all[first..@first_thread(group + 1)]
   claim @has_updated(old threads, threads, plan.to, first)
+  claim never panics
 
   (from, to) = (@groups[group], @groups[group + 1])
   proof a_group_can_follow(self, plan, _all, group)
@@ -149,15 +158,19 @@ inline fn update_sections(
   proved require plan.is_kept_by(mover)
   proved require are_sections_of(jobs, numbers, thread, _found, plan)
   claim roots.is_updated((old thread).view(), thread.view(), _found, plan.to, numbers[0])
+  claim never panics
 
   parts = jobs.map(job => job.section else panic("a group's jobs all have sections, or none has"))
   spec lists = lists_in(jobs)
   spec wanted = sections.wanted_words((old thread).view(), _found, plan.to, numbers[0])
   prove parts == sections_in(jobs)
   prove every i, section in parts {
-    stacks.are_distinct(lists[i]) and plan.starts_from(section.view(thread), lists[i], numbers[i])
+    has_room(jobs[i].roots, section, numbers[i], plan)
+      and is_ready(section, section.view(thread).stack, lists[i], numbers[i], plan)
   } by {
     sections.a_section_can_follow(section, thread, lists[i], _found, plan, numbers[0], numbers[i])
+    unfold has_room(jobs[i].roots, section, numbers[i], plan)
+    unfold is_ready(section, section.view(thread).stack, lists[i], numbers[i], plan)
   }
 
   updated = update_parts(jobs, parts, numbers, edit thread.stack, mover, plan)
@@ -222,12 +235,8 @@ inline fn update_parts(
   proved require jobs.size == parts.size == numbers.size and sections.cover(parts, stack.size)
   proved require every i, section in parts {
     section.bottom <= section.top <= stack.size
-      and stacks.are_distinct(lists[i])
-      and plan.starts_from(
-        View { stack: stack[section.bottom..section.top], registers: section.registers },
-        lists[i],
-        numbers[i],
-      )
+      and has_room(jobs[i].roots, section, numbers[i], plan)
+      and is_ready(section, stack[section.bottom..section.top], lists[i], numbers[i], plan)
   }
 
   claim result.size == parts.size and every i, section in parts {
@@ -242,13 +251,18 @@ inline fn update_parts(
     )
   }
 
+  claim never panics
+
   last = parts.size - 1
-  bounds = List.filled_by(
-    parts.size + 1,
-    k => Int(if k <= last { parts[last - k].bottom } else { stack.size }),
-  )
+  var bounds = parts.map(section => Int(section.bottom))
+  bounds.reverse()
+  bounds.push(stack.size)
   prove every k in 0..parts.size {
     bounds[k] == parts[last - k].bottom and bounds[k + 1] == parts[last - k].top
+  }
+
+  prove every k in 1..bounds.size { 0 <= bounds[k - 1] <= bounds[k] <= stack.size } by {
+    prove bounds[k - 1] == parts[last - (k - 1)].bottom and bounds[k] == parts[last - (k - 1)].top
   }
 
   spec wanted = range_list(0, parts.size)
@@ -294,16 +308,24 @@ inline fn update_part(
 ) -> List<u64> {
   spec list = found.ended().first() else []
   spec before = View { stack: old stack, registers: section.registers }
-  spec is_ready = stacks.are_distinct(list) and plan.starts_from(before, list, first)
   spec wanted = wanted_part(before, list, plan.to, first)
   proved require plan.is_kept_by(mover)
-  claim if is_ready {
+  proved require stack.size == section.top - section.bottom
+    and has_room(found, section, first, plan)
+  claim if is_ready(section, old stack, list, first, plan) {
     wanted.is_right and stack == wanted.stack and result == wanted.registers
+  }
+
+  claim never panics
+
+  proof {
+    unfold has_room(found, section, first, plan)
+    unfold is_ready(section, stack, list, first, plan)
   }
 
   var registers = copy section.registers
   found.of_thread(0).update(edit stack, edit registers, first, mover, plan)
-  proof if is_ready {
+  proof if is_ready(section, old stack, list, first, plan) {
     an_update_is_wanted(before, View { stack, registers }, list, plan.to, first)
   }
 
@@ -363,15 +385,15 @@ Answers is Mover {
   inline fn new_base(self, number: Size, _base: u64) -> u64 { @bases[number] }
 
   spec fn answer_for(self, number: Int, _base: u64) -> u64 { @bases.get(number) else 0 }
+
+  spec fn has_answers(self, count: Int) -> Bool { count <= @bases.size }
 }
 
 // Calls `move` on this core, for each base that isn't null, in order. No thread is changed until
 // the last call has returned.
 pub inline fn Scan.update_in_order(self, edit threads: [Thread], move: fn(u64) -> u64) {
   spec all = @entries(old threads)
-  proved require @is_laid_out(threads)
-    and @found.size == threads.size
-    and every list in @found { stacks.are_distinct(list) }
+  proved require @can_update(threads)
   claim before ask(_, base) { not_null(all).get(ask.calls.size)?.base == base }
   claim have_followed(
     old threads,

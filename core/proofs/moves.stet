@@ -64,6 +64,39 @@ proof fn ranks_rise(blocks: [Block], set: Bits) {
   unfold have_ranks(blocks, set)
 }
 
+// Whether every word up to `last` has a rank below `count`, so that any address can be looked up.
+spec fn have_room(blocks: [Block], last: Int, count: Int) -> Bool {
+  opaque
+  last / 64 < blocks.size and every header in 0..last + 1 { rank_in(blocks, header) < count }
+}
+
+proof fn counts_never_fall(word: u64, a: Int, b: Int) {
+  require 0 <= a <= b < 64
+  claim ones_below(word, a) <= ones_below(word, b) <= word.count_ones() by bits
+}
+
+proof fn ranks_have_room(blocks: [Block], set: Bits, last: Size, count: Int) {
+  require blocks.size == set.words.size
+  require every k, block in blocks { block.is_reached == set.words[k] and block.after() <= count }
+  require every k in 0..blocks.size {
+    every j in 0..k { blocks[j].after() <= blocks[k].before }
+  }
+
+  claim not set.contains(last) or have_room(blocks, last, count)
+
+  if set.contains(last) {
+    unfold set.contains(last)
+    counts_rise(set.words[last / 64], last % 64, 64)
+    prove every header in 0..last + 1 { rank_in(blocks, header) < count } by {
+      unfold rank_in(blocks, header)
+      limit = if header / 64 == last / 64 { last % 64 } else { 63 }
+      counts_never_fall(set.words[header / 64], header % 64, limit)
+    }
+
+    unfold have_room(blocks, last, count)
+  }
+}
+
 // Whether the table has the `done` objects among the first `end` words of the copies.
 spec fn are_filled(
   new_addresses: [u64],

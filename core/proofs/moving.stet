@@ -80,6 +80,43 @@ pub proof fn objects_are_whole(space: Space, headers: [Size]) {
   }
 }
 
+proof fn objects_are_apart(space: Space, headers: [Size]) {
+  spec sources = space.words_of(headers)
+
+  require space.is_valid(), space.are_headers(headers), frames.has_no_repeats(headers)
+
+  claim frames.has_no_repeats(sources)
+  claim every source in sources {
+    0 <= source < space.used
+      and any header in headers { header <= source <= header + space.word(header) }
+  }
+
+  if headers.last() is some(last) {
+    others = headers[..headers.size - 1]
+    objects_are_apart(space, others)
+    an_object_is_whole(space, last)
+    prove every header in others {
+      header + space.word(header) < last or last + space.word(last) < header
+    } by {
+      an_object_is_whole(space, header)
+    }
+
+    earlier = space.words_of(others)
+    prove every source in earlier { source < last or last + space.word(last) < source }
+    prove every i, source in sources {
+      source == if i < earlier.size { earlier[i] } else { last + i - earlier.size }
+    }
+  }
+}
+
+pub proof fn copies_fit(space: Space, headers: [Size]) {
+  require space.is_valid(), space.are_headers(headers), frames.has_no_repeats(headers)
+  claim space.words_of(headers).size <= space.used
+
+  objects_are_apart(space, headers)
+  pigeonhole_in_range(space.words_of(headers), source => source, 0, space.used)
+}
+
 // Whether an address is null, or that of an object whose words are among these.
 pub spec fn Space.keeps(self, sources: [Int], address: u64) -> Bool {
   address == 0 or (@is_object(address) and sources.has(@header_for(address)))

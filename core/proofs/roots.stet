@@ -27,6 +27,8 @@ spec fn are_bounds(ends: [Ends], positions: [u32], others: [Listed]) -> Bool {
   (every t, end in ends {
     start_in(ends, t).positions <= end.positions <= positions.size
       and start_in(ends, t).listed <= end.listed <= others.size
+      and positions[start_in(ends, t).positions..end.positions].count_of(listed)
+        == end.listed - start_in(ends, t).listed
   })
     and positions[start_in(ends, ends.size).positions..].count_of(listed)
       == others.size - start_in(ends, ends.size).listed
@@ -136,6 +138,24 @@ proof fn counts_match(roots: Roots, thread: Int) {
 
   unfold roots.ended()
   if thread > 0 { counts_match(roots, thread - 1) }
+}
+
+// Where the marker numbered `k` is.
+spec fn marker_at(positions: [u32], k: Int) -> Int {
+  require 0 <= k < positions.count_of(listed)
+  claim 0 <= result < positions.size
+    and positions[result] == listed
+    and positions[..result].count_of(listed) == k
+
+  others = positions[..positions.size - 1]
+  if k < others.count_of(listed) { marker_at(others, k) } else { others.size }
+}
+
+proof fn listed_roots_are_inside(found: ThreadRoots, size: Int) {
+  require stacks.are_inside(found.all(), size)
+  claim every k, root in found.listed { root.base < size } by {
+    prove found.all()[marker_at(found.positions, k)].base == root.base
+  }
 }
 
 proof fn a_root_is_untouched(

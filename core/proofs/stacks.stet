@@ -162,6 +162,16 @@ internal proof fn finishing_adds(progress: Progress, table: Table, thread: View)
   }
 }
 
+internal proof fn roots_are_inside(roots: [Mention], table: Table, thread: View) {
+  require is_sound(table, thread), are_roots(roots, table, thread)
+  claim are_distinct(roots) and are_inside(roots, thread.size())
+
+  sound_is_known(table, thread)
+  unfold is_sound(table, thread)
+  unfold described(table, thread).is_orderly(thread)
+  unfold are_roots(roots, table, thread)
+}
+
 internal proof fn sound_is_known(table: Table, thread: View) {
   claim described(table, thread).is_orderly(thread)
   claim if is_sound(table, thread) { is_known(table, thread.stack) }

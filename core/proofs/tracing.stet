@@ -396,7 +396,7 @@ pub proof fn what_was_copied(reached: Reached, space: Space, pieces: [Copies]) {
     reached.is_sound(space),
     reached.has_copied(space, pieces, reached.headers.size)
 
-  claim every piece in pieces { piece.mirror(space) }
+  claim sources.size <= space.used and every piece in pieces { piece.mirror(space) }
   claim space.are_whole(sources)
     and space.headers_among(sources) == reached.headers
     and space.keeps_what_is_referred_to(sources)
@@ -414,6 +414,7 @@ pub proof fn what_was_copied(reached: Reached, space: Space, pieces: [Copies]) {
   unfold reached.is_valid(space.used)
   prove reached.headers[..reached.headers.size] == reached.headers
   spaces.objects_are_whole(space, reached.headers)
+  spaces.copies_fit(space, reached.headers)
   spaces.references_lead_to_headers(space)
   prove every header in reached.headers { sources.has(header) }
   prove every source in sources {
