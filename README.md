@@ -97,7 +97,7 @@ These hold however the work is divided among the cores. They're about calls that
 **The heap**
 - `allocate` fails exactly when the object doesn't fit, and otherwise adds an object of zeros. `load` and `store` accept exactly the objects' fields, and a reference field only takes null or an object. Neither `allocate` nor `store` changes any other field, and a failed one changes nothing.
 - `collect` succeeds exactly when every stack is sound, and each root and global is null or an object. If it fails, the heap and the threads are exactly as they were.
-- After `collect`, each root and global leads to the new address of the same object. All that they can reach has kept its contents, objects that were distinct still are, and no old address leads to an object.
+- After `collect`, each root and global leads to the new address of the same object. All that they can reach has kept its contents, objects that were distinct still are, and no old address leads to an object. No other object is left.
 - Each derived pointer is as far as it was from the word that's now in its base, and no word changes unless a frame describes it.
 
 **No collection is left half done**
@@ -110,7 +110,6 @@ These hold however the work is divided among the cores. They're about calls that
 
 ## What's only tested
 - That equal descriptions are stored once, and that a call may be added again with the same one.
-- That a collection frees all that can't be reached.
 - The order of the roots and of the new addresses, and which fault a failure names.
 
 tests/comparing.tests gives sound and damaged programs to the package and to the plain walk and heap in tests/plain.tests, and compares every answer. tests/machine.tests checks collections by running random programs on a simulated machine, against a model that never walks a stack. test/large.stet runs the benchmark on real cores, and also a million frames, a frame of a million slots and 100,000 threads.

@@ -158,6 +158,7 @@ pub fn CopyingHeap.collect(edit self, table: Table, edit threads: [Thread])
   @move_everything(edit threads, found, pieces, moves, proof_only(plan))
   proof {
     spaces.everything_has_moved(old @space, @space, sources, moves)
+    no_garbage_is_kept(old self, found, table, old threads, from_roots, reached, sources, moves)
     a_collection_is_right(
       old self,
       self,
@@ -209,6 +210,7 @@ pub spec fn CopyingHeap.can_collect(self, table: Table, threads: [Thread]) -> Bo
 
 // Whether some of the objects have moved with their contents, and every root and global has
 // followed one of those. They refer only to each other, so they include all that can be reached.
+// They're also the only objects left, and none of them is garbage.
 pub spec fn CopyingHeap.has_kept_all(
   self,
   before: CopyingHeap,
@@ -231,7 +233,26 @@ spec fn CopyingHeap.has_followed(
   @space.has_moved(before.space, moved)
     and rules.follow_their_objects(table, old_threads, threads, moved)
     and @globals.size == before.globals.size
-    and every i, global in before.globals { moved.get(global) == @globals[i] }
+    and (every i, global in before.globals { moved.get(global) == @globals[i] })
+    and before.can_reach_all(moved, table, old_threads)
+}
+
+// An object can be reached if it's in every set that has the roots, the globals and all that its
+// own members refer to.
+spec fn CopyingHeap.can_reach_all(
+  self,
+  moved: SpecMap<u64, u64>,
+  table: Table,
+  threads: [Thread],
+) -> Bool {
+  opaque
+  every live: SpecSet<u64> {
+    if rules.all_are_in(live, table, threads)
+        and (every global in @globals { global == 0 or live.has(global) })
+        and @space.is_closed(live) {
+      every from, _ in moved { from == 0 or live.has(from) }
+    }
+  }
 }
 
 inline fn CopyingHeap.reach_roots(self, threads: [Thread], found: Scan) -> Reached {

@@ -81,6 +81,15 @@ pub spec fn all_refer_into(space: Space, table: Table, threads: [Thread]) -> Boo
   }
 }
 
+// Whether every reference that a frame describes is null or in the set.
+pub spec fn all_are_in(live: SpecSet<u64>, table: Table, threads: [Thread]) -> Bool {
+  every thread in threads {
+    every mention in mentions(table, thread) {
+      thread.view().word(mention.base) == 0 or live.has(thread.view().word(mention.base))
+    }
+  }
+}
+
 // Whether each described word is as far from its object's new address as it was from the old one.
 pub spec fn follow_their_objects(
   table: Table,

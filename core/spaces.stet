@@ -276,7 +276,8 @@ fn Space.make_room(edit self) {
 }
 
 // Whether the objects in `moved` are at their new addresses, with the same contents, and refer only
-// to each other. It leads from old addresses to new ones, and from null to null.
+// to each other, and there are no others. It leads from old addresses to new ones, and from null to
+// null.
 pub spec fn Space.has_moved(self, before: Space, moved: SpecMap<u64, u64>) -> Bool {
   opaque
   moved.get(0) == 0
@@ -284,7 +285,22 @@ pub spec fn Space.has_moved(self, before: Space, moved: SpecMap<u64, u64>) -> Bo
     and (every a, new_a in moved {
       every b, new_b in moved { a == b or new_a != new_b }
     })
+    and (every address: u64 {
+      not @is_object(address) or any _, to in moved { to == address }
+    })
     and every address: u64 { not (@is_object(address) and before.is_object(address)) }
+}
+
+// Whether a set of addresses has all that its objects refer to, apart from null.
+pub spec fn Space.is_closed(self, live: SpecSet<u64>) -> Bool {
+  opaque
+  every object: u64 {
+    every i in 0..(@field_count(object) else 0) {
+      if live.has(object) and @field(object + word_size * i) is some(field) and field.is_reference {
+        field.word == 0 or live.has(field.word)
+      }
+    }
+  }
 }
 
 spec fn Space.has_copy_of(

@@ -261,7 +261,11 @@ inline fn Reached.copy_narrow_levels(
     proof a_slice_has_headers(self, space, done, @headers.size)
     space.copy_objects(@headers[done..], edit piece)
     done = @headers.size
-    proof copied_references_are_sound(space, piece)
+    proof {
+      copied_references_are_sound(space, piece)
+      a_level_can_be_reached(self, space, before, piece, first, from_object)
+    }
+
     @add_references(space, piece, from)
     proof {
       extending_twice(old self, start, self, space)
@@ -275,6 +279,7 @@ inline fn Reached.copy_narrow_levels(
 // Adds the objects that a piece refers to, from its word numbered `from`.
 inline fn Reached.add_references(edit self, space: Space, piece: Copies, from: Size) {
   proved require space.is_valid() and @is_sound(space) and refers_to_objects(piece, space)
+  proved require @leads_to_references(space, piece)
   claim @extends(old self, space) and @follows(space, piece, from, piece.words.size)
 
   var ones = piece.references.ones(from, piece.words.size)
@@ -318,6 +323,7 @@ inline fn Reached.copy_wide_level(
     invariant @extends(old self, space) and @has_copied(space, pieces, starts[i])
 
     prove (old self).has_wide_piece(space, all[i].0, all[i].1, starts[i], starts[i + 1])
+    proof it_still_leads_there(old self, self, space, others)
     spec start = self
     @add_headers(others, proof_only(space))
     proof {
@@ -334,6 +340,7 @@ inline fn Reached.copy_wide_level(
 
 inline fn Reached.add_headers(edit self, headers: [Size], _space: ProofOnly<Space>) {
   proved require @is_sound(_space) and _space.are_headers(headers)
+  proved require every header in headers { @leads_to(_space, header) }
   claim @extends(old self, _space) and every header in headers { @is_reached.contains(header) }
 
   proof extending_by_nothing(self, _space)
@@ -405,12 +412,18 @@ fn Reached.copy_piece(
   }
 
   space.copy_objects(@headers[first..end], edit piece)
-  proof if is_ready { copied_references_are_sound(space, piece) }
+  proof if is_ready {
+    copied_references_are_sound(space, piece)
+    references_can_be_reached(self, space, piece, first, end)
+  }
+
   var ones = piece.references.ones(0, piece.words.size)
   while ones.next() is some(index) {
     invariant ones.bits == piece.references and ones.to == piece.words.size and 0 <= ones.at
     invariant if is_ready {
-      space.are_headers(others) and @would_follow(space, piece, others, ones.at)
+      space.are_headers(others)
+        and @would_follow(space, piece, others, ones.at)
+        and every other in others { @leads_to(space, other) }
     }
 
     header = space.header_of(piece.words[index])

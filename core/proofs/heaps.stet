@@ -10,6 +10,10 @@ spec fn are_references(space: Space, entries: [Entry], globals: [u64]) -> Bool {
 spec fn has_reached(reached: Reached, space: Space, entries: [Entry], globals: [u64]) -> Bool {
   reached.is_clean(space) == are_references(space, entries, globals)
     and (every entry in entries { reached.reaches(space, entry.base) })
+    and (every header in reached.headers {
+      (any entry in entries { header == space.header_for(entry.base) })
+        or any global in globals { header == space.header_for(global) }
+    })
     and every global in globals { reached.reaches(space, global) }
 }
 
@@ -74,6 +78,71 @@ proof fn the_roots_are_kept(
   unfold heap.keeps_roots(entries, sources)
 }
 
+proof fn the_roots_are_live(
+  heap: CopyingHeap,
+  scan: Scan,
+  table: Table,
+  threads: [Thread],
+  reached: Reached,
+  live: SpecSet<u64>,
+) {
+  spec (space, all) = (heap.space, scan.entries(threads))
+
+  require scan.is_of(table, threads),
+    has_reached(reached, space, all, heap.globals),
+    reached.is_clean(space)
+  require rules.all_are_in(live, table, threads), space.is_closed(live)
+  require every global in heap.globals { global == 0 or live.has(global) }
+
+  claim reached.is_inside(space, live)
+
+  spaces.references_lead_to_headers(space)
+  prove every n, entry in all { space.is_live(live, space.header_for(entry.base)) } by {
+    scanning.an_entry_has_a_mention(scan, table, threads, n)
+    spaces.a_header_has_one_address(space, entry.base)
+  }
+
+  prove every global in heap.globals { space.is_live(live, space.header_for(global)) } by {
+    spaces.a_header_has_one_address(space, global)
+  }
+
+  unfold reached.is_inside(space, live)
+}
+
+proof fn no_garbage_is_kept(
+  heap: CopyingHeap,
+  scan: Scan,
+  table: Table,
+  threads: [Thread],
+  first: Reached,
+  last: Reached,
+  sources: [Int],
+  moves: Moves,
+) {
+  spec moved = heap.space.forwarding(sources, moves, sources.size)
+
+  require scan.is_of(table, threads),
+    has_reached(first, heap.space, scan.entries(threads), heap.globals)
+  require first.is_clean(heap.space), last.extends(first, heap.space)
+  require heap.space.headers_among(sources) == last.headers
+  require every from, _ in moved { heap.space.keeps(sources, from) }
+
+  claim heap.can_reach_all(moved, table, threads)
+
+  prove every live: SpecSet<u64> {
+    if rules.all_are_in(live, table, threads)
+        and (every global in heap.globals { global == 0 or live.has(global) })
+        and heap.space.is_closed(live) {
+      every from, _ in moved { from == 0 or live.has(from) }
+    }
+  } by {
+    the_roots_are_live(heap, scan, table, threads, first, live)
+    tracing.what_is_kept_is_live(first, last, heap.space, sources, live)
+  }
+
+  unfold heap.can_reach_all(moved, table, threads)
+}
+
 proof fn following_keeps_distances(
   table: Table,
   before: [Thread],
@@ -114,6 +183,7 @@ proof fn a_collection_is_right(
   require new_bases.size == all.size,
     every n, entry in all { new_bases[n] == moves.address_for(entry.base) }
   require after.space.has_moved(before.space, moved), moves.address_for(0) == 0
+  require before.can_reach_all(moved, table, old_threads)
   require every address: u64 {
     not before.space.keeps(sources, address) or moved.get(address) == moves.address_for(address)
   }

@@ -117,6 +117,57 @@ pub proof fn copies_fit(space: Space, headers: [Size]) {
   pigeonhole_in_range(space.words_of(headers), source => source, 0, space.used)
 }
 
+// The address of the object that has this header.
+pub spec fn Space.object_at(self, header: Int) -> u64 {
+  u64.wrap(@start + word_size * (header + 1))
+}
+
+// Whether the set has the object with this header, or it's the one that stands for null.
+pub spec fn Space.is_live(self, live: SpecSet<u64>, header: Int) -> Bool {
+  header == @used or live.has(@object_at(header))
+}
+
+pub proof fn a_header_has_one_address(space: Space, address: u64) {
+  require space.is_valid()
+  claim not space.is_object(address) or space.object_at(space.header_for(address)) == address
+}
+
+proof fn a_field_is_live(space: Space, live: SpecSet<u64>, header: Int, index: Int) {
+  require space.is_valid(), space.is_closed(live), space.is_live(live, header)
+  require 0 <= header < space.used, space.headers.contains(header)
+  require header <= index <= header + space.word(header), space.references.contains(index)
+  claim space.is_live(live, space.header_for(space.word(index)))
+
+  (object, i) = (space.object_at(header), index - header - 1)
+  an_object_is_whole(space, header)
+  references_lead_to_headers(space)
+  a_header_has_one_address(space, space.word(index))
+  prove space.header_for(object) == header and space.field_count(object) == space.word(header)
+  prove space.index_for(object + word_size * i) == index
+  prove space.field(object + word_size * i) == Field { is_reference: true, word: space.word(index) }
+  unfold space.is_closed(live)
+}
+
+pub proof fn what_is_referred_to_is_live(space: Space, live: SpecSet<u64>, headers: [Size]) {
+  require space.is_valid(), space.is_closed(live), space.are_headers(headers)
+  require every header in headers { space.is_live(live, header) }
+  claim every source in space.words_of(headers) {
+    not space.references.contains(source)
+      or space.is_live(live, space.header_for(space.word(source)))
+  }
+
+  if headers.last() is some(last) {
+    what_is_referred_to_is_live(space, live, headers[..headers.size - 1])
+    prove every source in range_list(last, last + 1 + space.word(last)) {
+      if space.references.contains(source) {
+        space.is_live(live, space.header_for(space.word(source)))
+      }
+    } by {
+      a_field_is_live(space, live, last, source)
+    }
+  }
+}
+
 // Whether an address is null, or that of an object whose words are among these.
 pub spec fn Space.keeps(self, sources: [Int], address: u64) -> Bool {
   address == 0 or (@is_object(address) and sources.has(@header_for(address)))
@@ -230,7 +281,7 @@ pub spec fn Space.forwarding(self, sources: [Int], moves: Moves, count: Int) -> 
   }
 
   (others, header) = (@forwarding(sources, moves, count - 1), sources[count - 1])
-  address = u64.wrap(@start + word_size * (header + 1))
+  address = @object_at(header)
   if @is_object(address) and @header_for(address) == header {
     others.with_entry(address, moves.address_for(address))
   } else {
@@ -257,7 +308,7 @@ pub proof fn what_is_forwarded(space: Space, sources: [Int], moves: Moves, count
     prove sources[..count] == sources[..count - 1] + [sources[count - 1]]
     prove every address: u64 {
       if space.is_object(address) and space.header_for(address) == sources[count - 1] {
-        address == u64.wrap(space.start + word_size * (sources[count - 1] + 1))
+        address == space.object_at(sources[count - 1])
       }
     }
   }
@@ -309,6 +360,24 @@ proof fn an_object_is_copied(
   }
 }
 
+proof fn an_object_is_a_copy(before: Space, after: Space, sources: [Int], moves: Moves, to: u64) {
+  spec from = before.object_at(sources.get(after.header_for(to)) else 0)
+
+  require before.is_valid(),
+    before.can_move(sources, moves),
+    after.is_image_of(before, sources, moves),
+    after.is_object(to)
+
+  claim before.keeps(sources, from) and moves.address_for(from) == to
+
+  unfold before.can_move(sources, moves)
+  unfold after.is_image_of(before, sources, moves)
+  header = sources[after.header_for(to)]
+  prove 0 <= header < before.used by { unfold before.are_whole(sources) }
+  prove before.header_for(from) == header and before.is_object(from)
+  prove moves.address_for(from) == moves.address_at(header)
+}
+
 pub proof fn everything_has_moved(before: Space, after: Space, sources: [Int], moves: Moves) {
   spec moved = before.forwarding(sources, moves, sources.size)
 
@@ -320,6 +389,8 @@ pub proof fn everything_has_moved(before: Space, after: Space, sources: [Int], m
   claim every address: u64 {
     not before.keeps(sources, address) or moved.get(address) == moves.address_for(address)
   }
+
+  claim every from, _ in moved { before.keeps(sources, from) }
 
   the_image_is_valid(before, after, sources, moves)
   where_it_goes(before, after, sources, moves, 0)
@@ -342,6 +413,15 @@ pub proof fn everything_has_moved(before: Space, after: Space, sources: [Int], m
 
   prove every address: u64 { not (after.is_object(address) and before.is_object(address)) } by {
     unfold after.is_image_of(before, sources, moves)
+  }
+
+  prove every address: u64 {
+    if after.is_object(address) {
+      any _, to in moved { to == address }
+    }
+  } by {
+    an_object_is_a_copy(before, after, sources, moves, address)
+    prove moved.get(before.object_at(sources.get(after.header_for(address)) else 0)) == address
   }
 
   unfold after.has_moved(before, moved)

@@ -53,6 +53,9 @@ spec fn Reached.has_one_more(self, before: Reached, header: Size) -> Bool {
 pub spec fn Reached.has_added(self, before: Reached, space: Space, address: u64) -> Bool {
   @includes(before)
     and @reaches(space, address)
+    and (every header in @headers {
+      before.headers.has(header) or header == space.header_for(address)
+    })
     and @is_clean(space) == (before.is_clean(space) and space.is_reference(address))
 }
 
@@ -93,6 +96,9 @@ pub spec fn Reached.has_roots(self, space: Space, roots: [Entry], from: Int, to:
   @is_valid(space.used)
     and 0 <= from <= to
     and (every n in from..min(to, roots.size) { @reaches(space, roots[n].base) })
+    and (every header in @headers {
+      any n in from..min(to, roots.size) { header == space.header_for(roots[n].base) }
+    })
     and @is_clean(space)
       == every n in from..min(to, roots.size) { space.is_reference(roots[n].base) }
 }
@@ -155,13 +161,65 @@ proof fn only_null_is_no_header(reached: Reached, space: Space) {
   unfold reached.is_valid(space.used)
 }
 
-// Whether it's sound, and has only gained objects.
+// Whether the set has all of its objects, and all that those refer to, however indirectly.
+pub spec fn Reached.is_inside(self, space: Space, live: SpecSet<u64>) -> Bool {
+  opaque
+  space.is_closed(live) and every header in @headers { space.is_live(live, header) }
+}
+
+// Whether its objects lead to the one with this header, so that no such set can leave that out.
+spec fn Reached.leads_to(self, space: Space, header: Int) -> Bool {
+  opaque
+  every live: SpecSet<u64> { not @is_inside(space, live) or space.is_live(live, header) }
+}
+
+spec fn Reached.leads_to_references(self, space: Space, piece: Copies) -> Bool {
+  every index, word in piece.words {
+    not piece.references.contains(index) or @leads_to(space, space.header_for(word))
+  }
+}
+
+proof fn references_can_be_reached(
+  reached: Reached,
+  space: Space,
+  piece: Copies,
+  first: Int,
+  end: Int,
+) {
+  require space.is_valid(), reached.is_sound(space), 0 <= first <= end <= reached.headers.size
+  require piece.mirror(space), piece.sources == space.words_of(reached.headers[first..end])
+  claim reached.leads_to_references(space, piece)
+
+  a_slice_has_headers(reached, space, first, end)
+  prove every index, word in piece.words {
+    if piece.references.contains(index) { reached.leads_to(space, space.header_for(word)) }
+  } by {
+    source = piece.sources[index]
+    prove word == space.word(source) and space.references.contains(source) by {
+      unfold piece.mirror(space)
+    }
+
+    prove every live: SpecSet<u64> {
+      if reached.is_inside(space, live) { space.is_live(live, space.header_for(word)) }
+    } by {
+      unfold reached.is_inside(space, live)
+      spaces.what_is_referred_to_is_live(space, live, reached.headers[first..end])
+    }
+
+    unfold reached.leads_to(space, space.header_for(word))
+  }
+}
+
+// Whether it's sound, and has only gained objects that it already led to.
 pub spec fn Reached.extends(self, before: Reached, space: Space) -> Bool {
   opaque
 
   claim if result { @is_sound(space) and before.headers.size <= @headers.size }
 
-  @is_sound(space) and @includes(before) and before.headers.is_prefix_of(@headers)
+  @is_sound(space)
+    and @includes(before)
+    and before.headers.is_prefix_of(@headers)
+    and every live: SpecSet<u64> { not before.is_inside(space, live) or @is_inside(space, live) }
 }
 
 proof fn extending_by_nothing(reached: Reached, space: Space) {
@@ -180,6 +238,23 @@ proof fn extending_twice(a: Reached, b: Reached, c: Reached, space: Space) {
   unfold c.extends(a, space)
 }
 
+proof fn it_still_leads_there(before: Reached, after: Reached, space: Space, headers: [Size]) {
+  require after.extends(before, space), every header in headers { before.leads_to(space, header) }
+  claim every header in headers { after.leads_to(space, header) } by {
+    prove every live: SpecSet<u64> {
+      if after.is_inside(space, live) { before.is_inside(space, live) }
+    } by {
+      unfold after.extends(before, space)
+      prove every i, other in before.headers { after.headers[i] == other }
+      unfold after.is_inside(space, live)
+      unfold before.is_inside(space, live)
+    }
+
+    unfold before.leads_to(space, header)
+    unfold after.leads_to(space, header)
+  }
+}
+
 proof fn reaching_an_object(
   first: Reached,
   before: Reached,
@@ -190,10 +265,18 @@ proof fn reaching_an_object(
   require before.extends(first, space),
     after.is_valid(space.used),
     after.has_one_more(before, header)
-  require header == space.used or space.headers.contains(header)
+  require header == space.used or space.headers.contains(header), first.leads_to(space, header)
   claim after.extends(first, space)
 
   unfold before.extends(first, space)
+  prove every live: SpecSet<u64> {
+    if first.is_inside(space, live) { after.is_inside(space, live) }
+  } by {
+    unfold first.leads_to(space, header)
+    unfold before.is_inside(space, live)
+    unfold after.is_inside(space, live)
+  }
+
   unfold after.extends(first, space)
 }
 
@@ -263,12 +346,15 @@ spec fn Reached.has_wide_piece(
 ) -> Bool {
   opaque
 
-  claim if result { space.are_headers(others) }
+  claim if result {
+    space.are_headers(others) and every header in others { @leads_to(space, header) }
+  }
 
   0 <= first <= end <= @headers.size
     and piece.mirror(space)
     and piece.sources == space.words_of(@headers[first..end])
     and space.are_headers(others)
+    and (every header in others { @leads_to(space, header) })
     and @would_follow(space, piece, others, piece.words.size)
 }
 
@@ -300,6 +386,27 @@ proof fn a_blank_piece_has_nothing(reached: Reached, space: Space, piece: Copies
   extending_by_nothing(reached, space)
   spaces.a_blank_piece_mirrors(piece, space)
   unfold reached.has_piece(space, piece, first, first)
+}
+
+proof fn a_level_can_be_reached(
+  reached: Reached,
+  space: Space,
+  shorter: Copies,
+  piece: Copies,
+  first: Int,
+  middle: Int,
+) {
+  require space.is_valid(),
+    reached.is_sound(space),
+    reached.has_piece(space, shorter, first, middle)
+  require piece.mirror(space),
+    piece.sources == shorter.sources + space.words_of(reached.headers[middle..])
+  claim reached.leads_to_references(space, piece)
+
+  unfold reached.has_piece(space, shorter, first, middle)
+  prove reached.headers[first..] == reached.headers[first..middle] + reached.headers[middle..]
+  spaces.words_of_both(space, reached.headers[first..middle], reached.headers[middle..])
+  references_can_be_reached(reached, space, piece, first, reached.headers.size)
 }
 
 proof fn copying_a_level(
@@ -428,4 +535,23 @@ pub proof fn what_was_copied(reached: Reached, space: Space, pieces: [Copies]) {
   }
 
   unfold space.keeps_what_is_referred_to(sources)
+}
+
+pub proof fn what_is_kept_is_live(
+  first: Reached,
+  last: Reached,
+  space: Space,
+  sources: [Int],
+  live: SpecSet<u64>,
+) {
+  require space.is_valid(), last.extends(first, space), first.is_inside(space, live)
+  require space.headers_among(sources) == last.headers
+  claim every address: u64 {
+    if address != 0 and space.keeps(sources, address) { live.has(address) }
+  } by {
+    unfold last.extends(first, space)
+    unfold last.is_inside(space, live)
+    spaces.a_header_has_one_address(space, address)
+    prove space.headers_among(sources).has(space.header_for(address))
+  }
 }
