@@ -96,6 +96,7 @@ These hold however the work is divided among the cores. They're about calls that
 
 **The heap**
 - `allocate` fails exactly when the object doesn't fit, and otherwise adds an object of zeros. `load` and `store` accept exactly the objects' fields, and a reference field only takes null or an object. Neither `allocate` nor `store` changes any other field, and a failed one changes nothing.
+- The heap never uses more than its capacity, and no address can make `load`, `store`, `has_object` or the table's `has` panic.
 - `collect` succeeds exactly when every stack is sound, and each root and global is null or an object. If it fails, the heap and the threads are exactly as they were.
 - After `collect`, each root and global leads to the new address of the same object. All that they can reach has kept its contents, objects that were distinct still are, and no old address leads to an object. No other object is left.
 - Each derived pointer is as far as it was from the word that's now in its base, and no word changes unless a frame describes it.

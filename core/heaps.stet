@@ -60,10 +60,13 @@ pub type CopyingHeap {
   // The last collection's pieces. New ones would leave their memory scattered among the cores.
   spare: List<Copies> = [],
 }
-  claim @space.is_valid()
+  claim @space.is_valid() and @space.used <= @capacity
   claim every piece in @spare { piece.is_blank() }
 
 pub fn CopyingHeap.new(capacity: Size) -> CopyingHeap {
+  claim result.capacity == capacity and result.used_words() == 0 and result.globals.is_empty()
+  claim every address: u64 { not result.has_object(address) }
+
   CopyingHeap { capacity, space: Space.new(first_address) }
 }
 
@@ -71,6 +74,7 @@ pub fn CopyingHeap.used_words(self) -> Size { @space.used }
 
 pub fn CopyingHeap.has_object(self, address: u64) -> Bool {
   claim result == @space.is_object(address)
+  claim never panics
 
   @space.has_object(address)
 }
@@ -82,6 +86,11 @@ pub inline fn CopyingHeap.allocate(edit self, references: Size = 0, numbers: Siz
   claim fails == (old @used_words() + 1 + references + numbers > @capacity)
   claim if fails { identical(self, old self) }
   claim if succeeds { @space.has_added(old @space, result, references, numbers) }
+  claim if succeeds {
+    @used_words() == old @used_words() + 1 + references + numbers
+  }
+
+  claim @capacity == old @capacity and @globals == old @globals
 
   needed_words = 1 + references + numbers
   free_words = @capacity - @used_words()
@@ -92,6 +101,7 @@ pub inline fn CopyingHeap.allocate(edit self, references: Size = 0, numbers: Siz
 // Reads the field at an address.
 pub inline fn CopyingHeap.load(self, address: u64) -> u64 fails BadAccess {
   claim if @space.field(address) is some(field) { succeeds and result == field.word } else { fails }
+  claim never panics
 
   index = @space.find_field(address) else fail :not_a_field(address)
   @space.words[index]
@@ -113,6 +123,9 @@ pub inline fn CopyingHeap.store(edit self, address: u64, word: u64) fails BadAcc
     (other == address or @space.field(other) == before.field(other))
       and @space.field_count(other) == before.field_count(other)
   }
+
+  claim @capacity == old @capacity and @globals == old @globals
+  claim never panics
 
   (index, is_reference) = @space.find_field_to_store(address) else fail :not_a_field(address)
   if is_reference and word != 0 and not @has_object(word) { fail :not_an_object(word) }
@@ -198,7 +211,10 @@ inline fn CopyingHeap.move_everything(
   found.update(edit threads, moves, plan)
   move_globals(edit @globals, moves)
   @spare = spaces.emptied(pieces)
-  proof spaces.everything_has_moved(old @space, @space, sources, moves)
+  proof {
+    spaces.everything_has_moved(old @space, @space, sources, moves)
+    unfold @space.is_image_of(old @space, sources, moves)
+  }
 }
 
 // Whether the stacks are sound, and each root and global is null or an object.

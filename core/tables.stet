@@ -168,6 +168,7 @@ pub fn Table.byte_size(self) -> Int { @descriptions.bytes.size + @index.byte_siz
 
 pub fn Table.has(self, return_address: u64) -> Bool {
   claim result == (@frame_for(return_address) is not none)
+  claim never panics
 
   @index.get(return_address) is not none
 }
