@@ -2,7 +2,8 @@
 // that a caller can see.
 
 import random { Rng }
-import rootmaps { CopyingHeap, Derived, Frame, Location, Saved, Table, TableBuilder, Thread }
+import rootmaps { BadCall, CopyingHeap, Derived, Frame, Location, Saved, Table, TableBuilder }
+import rootmaps { Thread }
 import ./plain { PlainHeap }
 
 data Limits { calls: Int, threads: Int, depth: Int, objects: Int, damage: F64 }
@@ -220,6 +221,70 @@ fn compare(seed: u64, limits: Limits) {
     expect threads == expected
     program.compare_heaps()
   }
+}
+
+// Says the same in another order, and with a repeat of some entry in each list or none.
+fn Program.reworded(edit self, frame: Frame) -> Frame {
+  var other = plain.tidied(frame)
+  if @rng.chance(0.3) and @rng.choice(other.references) is some(location) {
+    other.derived.push(Derived { pointer: location, base: location })
+  }
+
+  reword(edit other.references, edit @rng)
+  reword(edit other.derived, edit @rng)
+  reword(edit other.saved, edit @rng)
+  other
+}
+
+fn reword<T: Copy + Owned>(edit entries: List<T>, edit rng: Rng) {
+  if rng.chance(0.3) and not entries.is_empty() { entries.push(entries[rng.below(entries.size)]) }
+  rng.shuffle(edit entries)
+}
+
+// The sound frames that differ from a tidy one only in its size, or in the last entry of a list.
+fn neighbours(frame: Frame) -> List<Frame> {
+  var found: List<Frame> = [Frame { ..frame, size: frame.size + 1 }]
+  if frame.references.last() is some(last) and not frame.derived.any(entry => entry.base == last) {
+    found.push(Frame { ..frame, references: frame.references[..frame.references.size - 1] })
+  }
+
+  if not frame.derived.is_empty() {
+    found.push(Frame { ..frame, derived: frame.derived[..frame.derived.size - 1] })
+  }
+
+  if not frame.saved.is_empty() {
+    found.push(Frame { ..frame, saved: frame.saved[..frame.saved.size - 1] })
+  }
+
+  found
+}
+
+test "a description is stored once however it's worded, and never mistaken for another" (
+  seed: u64,
+) {
+  var program =
+    Program.new(seed, Limits { calls: 40, threads: 0, depth: 0, objects: 0, damage: 0.5 })
+  before = program.compile()
+  var calls = program.frames.entry_list()
+  program.rng.shuffle(edit calls)
+  for call in calls {
+    program.builder.add(call.key, program.reworded(call.value))
+    for other in neighbours(call.value) {
+      expect program.builder.add(call.key, other) fails BadCall { problem: :described_twice, .. }
+    }
+  }
+
+  expect program.builder.build().byte_size() == before.byte_size()
+
+  // No address of `compile`'s has the top bit.
+  for call in calls {
+    program.builder.add(call.key | (1 << 63), program.reworded(call.value))
+  }
+
+  after = program.builder.build()
+  expect after.call_count() == 2 * calls.size
+  expect after.description_count == before.description_count
+  for call in calls { expect after.describe(call.key | (1 << 63)) == call.value }
 }
 
 test "small programs get the plain version's answers" (seed: u64) {
