@@ -5,7 +5,7 @@ pub module
 import ./core/frames
 import ./core/heaps
 import ./core/rules
-import ./core/scanning { Scan }
+import ./core/scanning
 import ./core/tables
 import ./core/threads
 import ./core/stacks
@@ -39,10 +39,7 @@ pub fn find_roots(table: Table, threads: [Thread]) -> List<Root> fails BadStack 
   claim succeeds == rules.are_sound(table, threads)
   claim if succeeds { rules.are_the_roots(result, table, threads) }
 
-  scan = Scan.new(table, threads)
-  roots = scan.list(threads)
-  proof scanning.the_list_is_right(scan, roots, table, threads)
-  roots
+  scanning.list_roots(table, threads)
 }
 
 // Updates the threads for a collector of your own. `move` is called once for each root that
@@ -72,17 +69,5 @@ pub fn update_roots(table: Table, edit threads: [Thread], move: fn(u64) -> u64) 
     ) and rules.only_roots_differ(old threads, threads, roots)
   }
 
-  proof scanning.sound_threads_are_known(table, threads)
-  scan = Scan.new(table, threads)
-  proof scanning.a_scan_can_update(scan, table, threads)
-  scan.update_in_order(edit threads, move)
-  proof if find_roots(table, old threads) returns roots {
-    scanning.the_roots_have_followed(
-      roots,
-      scan.entries(old threads),
-      old threads,
-      threads,
-      scanning.ask.calls.map(call => call.result else 0),
-    )
-  }
+  scanning.move_roots(table, edit threads, move)
 }

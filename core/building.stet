@@ -127,7 +127,7 @@ pub inline fn Calls.get(self, address: u64) -> Size? {
   Int(if @rising[at] == address { @rising_starts[at] } else { try @others.get(address) })
 }
 
-pub inline fn Calls.add(edit self, address: u64, start: Size) {
+internal inline fn Calls.add(edit self, address: u64, start: Size) {
   proved require @start_of(address) is none
   claim @start_of(address) == u64(start)
   claim every other: u64 {

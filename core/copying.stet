@@ -55,7 +55,7 @@ inline fn Copies.clear(edit self) {
   proof unfold @is_blank()
 }
 
-pub inline fn next_piece(edit spare: List<Copies>) -> Copies {
+internal inline fn next_piece(edit spare: List<Copies>) -> Copies {
   proved require every piece in spare { piece.is_blank() }
   claim result.is_blank() and every piece in spare { piece.is_blank() }
 
@@ -64,7 +64,7 @@ pub inline fn next_piece(edit spare: List<Copies>) -> Copies {
 }
 
 // Copies the objects with these headers to the end of `copies`.
-pub fn Space.copy_objects(self, headers: [Size], edit copies: Copies) {
+internal fn Space.copy_objects(self, headers: [Size], edit copies: Copies) {
   proved require @is_valid() and @are_headers(headers)
   claim copies.sources == old copies.sources + @words_of(headers)
   claim if (old copies).mirror(self) { copies.mirror(self) }
@@ -112,7 +112,7 @@ pub spec fn Space.has_room_to_move(self, count: Int) -> Bool {
 }
 
 // Replaces every object by the copies, at the addresses that follow this space's.
-pub inline fn Space.replace_objects(edit self, pieces: [Copies], moves: Moves) {
+internal inline fn Space.replace_objects(edit self, pieces: [Copies], moves: Moves) {
   spec sources = sources_in(pieces, pieces.size)
   proved require @is_valid() and @has_room_to_move(sources.size)
   proved require every piece in pieces { piece.mirror(self) }

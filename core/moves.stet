@@ -21,7 +21,7 @@ pub type Moves {
 // Which of 64 words are headers that were reached, and how many of those come before them.
 data Block { is_reached: u64, before: Size }
 
-pub fn Moves.new(space: Space, reached: Reached, pieces: [Copies]) -> Moves {
+internal fn Moves.new(space: Space, reached: Reached, pieces: [Copies]) -> Moves {
   spec sources = spaces.sources_in(pieces, pieces.size)
   proved require space.is_valid()
     and reached.is_sound(space)

@@ -81,7 +81,7 @@ pub inline fn Roots.add_reference(edit self, position: Size) {
 }
 
 // Adds references at the first `count` of 16 positions.
-pub inline fn Roots.add_references(edit self, first: [u32; 8], second: [u32; 8], count: Size) {
+internal inline fn Roots.add_references(edit self, first: [u32; 8], second: [u32; 8], count: Size) {
   spec kept = (first[..] + second[..])[..count]
   proved require count <= 16 and every position in kept { position != listed }
   claim @ended() == (old self).ended()
@@ -134,7 +134,7 @@ pub spec fn ThreadRoots.all(self) -> [Mention] { expanded(@positions, @listed) }
 
 pub spec fn ThreadRoots.first_number(self) -> Int { @before }
 
-pub inline fn Roots.of_thread(self, thread: Size) -> ThreadRoots {
+internal inline fn Roots.of_thread(self, thread: Size) -> ThreadRoots {
   proved require thread < @ended().size
   claim result.all() == @ended()[thread] and result.first_number() == count_in(@ended(), thread)
   claim never panics
@@ -246,7 +246,7 @@ internal spec fn is_updated(
 }
 
 // The roots of these threads are numbered from `first`.
-pub inline fn ThreadRoots.update(
+internal inline fn ThreadRoots.update(
   self,
   edit stack: [u64],
   edit registers: [u64],

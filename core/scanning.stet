@@ -18,6 +18,32 @@ pub data Root { thread: Size, place: Place, base: u64 }
 const wanted_jobs = 16
 const usual_least_job_words = 16_384
 
+// These two are all that rootmaps.stet calls. A function that has a `proved require` stays
+// `internal`, or each program that imports the package would spend minutes proving it again.
+pub inline fn list_roots(table: Table, threads: [Thread]) -> List<Root> fails BadStack {
+  scan = Scan.new(table, threads)
+  found = scan.list(threads)
+  proof the_list_is_right(scan, found, table, threads)
+  found
+}
+
+pub inline fn move_roots(table: Table, edit threads: [Thread], move: fn(u64) -> u64)
+    fails BadStack {
+  proof sound_threads_are_known(table, threads)
+  scan = Scan.new(table, threads)
+  proof a_scan_can_update(scan, table, threads)
+  scan.update_in_order(edit threads, move)
+  proof if list_roots(table, old threads) returns found {
+    the_roots_have_followed(
+      found,
+      scan.entries(old threads),
+      old threads,
+      threads,
+      ask.calls.map(call => call.result else 0),
+    )
+  }
+}
+
 // The roots of the threads in `first..end`, or of one section of the thread `first`.
 type Job { first: Size, end: Size, section: Section? = none, roots: Roots }
 
@@ -216,7 +242,7 @@ pub spec fn Scan.entries(self, threads: [Thread]) -> [Entry] {
 }
 
 // Which threads a job has roots in.
-pub inline fn Scan.threads_of(self, job: Size, _threads: [Thread]) -> (Size, Size) {
+internal inline fn Scan.threads_of(self, job: Size, _threads: [Thread]) -> (Size, Size) {
   proved require @is_laid_out(_threads)
   claim result.0 <= result.1 and result.0 == @first_of(job) and result.1 == @end_of(job)
   claim @number_at(job, result.0) == @number_of(job)
@@ -227,7 +253,7 @@ pub inline fn Scan.threads_of(self, job: Size, _threads: [Thread]) -> (Size, Siz
 }
 
 // Reads the roots that a job has in one of its threads.
-pub inline fn Scan.read(self, threads: [Thread], job: Size, index: Size) -> Reader {
+internal inline fn Scan.read(self, threads: [Thread], job: Size, index: Size) -> Reader {
   spec first = @number_at(job, index)
   proved require @is_laid_out(threads) and @first_of(job) <= index < @end_of(job)
   claim 0 <= first
@@ -242,7 +268,7 @@ pub inline fn Scan.read(self, threads: [Thread], job: Size, index: Size) -> Read
 }
 
 // Leaves out the roots whose base is null.
-pub fn Scan.list(self, threads: [Thread]) -> List<Root> {
+internal fn Scan.list(self, threads: [Thread]) -> List<Root> {
   spec all = @entries(threads)
   proved require @is_laid_out(threads)
   claim are_listed(result, all, threads)

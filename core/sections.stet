@@ -57,7 +57,7 @@ pub fn Section.walk(self, table: Table, thread: Thread) -> Walk? {
 
 // Fills in the sections' registers. Returns false if they don't cover the stack, or two describe
 // the same value of a register.
-pub fn join(_table: Table, thread: View, edit sections: [Section], walks: [Walk]) -> Bool {
+internal fn join(_table: Table, thread: View, edit sections: [Section], walks: [Walk]) -> Bool {
   spec lists = walks.map(walk => roots_of(walk))
   proved require walks.size == sections.size
   proved require every i, section in sections { section.has_walk(_table, thread, walks[i]) }
@@ -183,7 +183,7 @@ pub inline fn Section.position_in_thread(self, position: Size) -> Size {
 
 // Stores the registers that an update has changed. Other sections may see the same ones, but only
 // one has each as a root.
-pub fn Section.store_registers(
+internal fn Section.store_registers(
   self,
   edit thread: Thread,
   updated: [u64],

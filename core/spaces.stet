@@ -163,7 +163,7 @@ pub inline fn Space.header_of(self, address: u64) -> Size {
   @index_of(address -% word_size)
 }
 
-pub inline fn Space.has_object(self, address: u64) -> Bool {
+internal inline fn Space.has_object(self, address: u64) -> Bool {
   proved require @is_valid()
   claim result == @is_object(address)
 
@@ -184,7 +184,7 @@ inline fn Object.field_at(self, address: u64) -> Size? {
 }
 
 // Returns which word is at an address and whether it's a reference, if it's a field of some object.
-pub inline fn Space.find_field_to_store(self, address: u64) -> (Size, Bool)? {
+internal inline fn Space.find_field_to_store(self, address: u64) -> (Size, Bool)? {
   proved require @is_valid()
   claim if @field(address) is some(field) {
     result is some(found) and found.0 == @index_for(address) and found.1 == field.is_reference
@@ -201,7 +201,7 @@ pub inline fn Space.find_field_to_store(self, address: u64) -> (Size, Bool)? {
   (index, @references.has(index))
 }
 
-pub inline fn Space.set_field(edit self, index: Size, word: u64) {
+internal inline fn Space.set_field(edit self, index: Size, word: u64) {
   proved require @is_valid() and index < @used and not @headers.contains(index)
   proved require not @references.contains(index) or @is_reference(word)
   claim @is_valid() and self == Space { ..old self, words: (old @words).with_item_at(index, word) }
@@ -211,7 +211,7 @@ pub inline fn Space.set_field(edit self, index: Size, word: u64) {
 }
 
 // Adds an object whose fields are all 0, and returns its address.
-pub inline fn Space.add_object(edit self, references: Size, numbers: Size) -> u64 {
+internal inline fn Space.add_object(edit self, references: Size, numbers: Size) -> u64 {
   proved require @is_valid()
   claim @used == old @used + 1 + references + numbers
     and @is_valid()

@@ -39,7 +39,7 @@ fn Reached.new(space: Space) -> Reached {
 }
 
 // Starts from the roots of the threads.
-pub fn Reached.from_roots(space: Space, threads: [Thread], scan: Scan) -> Reached {
+internal fn Reached.from_roots(space: Space, threads: [Thread], scan: Scan) -> Reached {
   spec all = scan.entries(threads)
   proved require space.is_valid() and scan.is_laid_out(threads)
   claim result.has_roots(space, all, 0, all.size)
@@ -160,7 +160,7 @@ fn Reached.add_all(edit self, other: Reached, _used: ProofOnly<Int>) {
 }
 
 // The address may be anything at all, until `are_objects` has said otherwise.
-pub inline fn Reached.add_root(edit self, space: Space, address: u64) {
+internal inline fn Reached.add_root(edit self, space: Space, address: u64) {
   proved require space.is_valid() and @is_valid(space.used)
   claim @is_valid(space.used) and @has_added(old self, space, address)
 
@@ -190,7 +190,7 @@ inline fn push_if(edit headers: List<Size>, header: Size, is_new: Bool) {
 }
 
 // Whether every root was null or an object.
-pub fn Reached.are_objects(self, space: Space) -> Bool {
+internal fn Reached.are_objects(self, space: Space) -> Bool {
   proved require space.is_valid() and @is_valid(space.used)
   claim result == @is_clean(space)
 
@@ -200,7 +200,7 @@ pub fn Reached.are_objects(self, space: Space) -> Bool {
 
 // Adds all that the objects can reach, and returns copies of them all, in pieces. The list is also
 // the queue of work, so a long chain of objects needs no stack. `spare` has empty pieces to use.
-pub fn Reached.copy_all(
+internal fn Reached.copy_all(
   edit self,
   space: Space,
   take spare: List<Copies>,

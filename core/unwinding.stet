@@ -253,7 +253,13 @@ pub spec fn descriptions_below(table: Table, stack: [u64], end: Int) -> [Int] {
 
 // Replaces `frames` by where each frame's description starts, from the innermost outward. It stops
 // at an unknown return address, or a frame that's larger than the rest of the stack.
-pub fn Guesses.unwind(self, table: Table, thread: Size, stack: [u64], edit frames: List<Size>) {
+internal fn Guesses.unwind(
+  self,
+  table: Table,
+  thread: Size,
+  stack: [u64],
+  edit frames: List<Size>,
+) {
   proved require @is_for(table, thread, stack)
   claim frames == descriptions_below(table, stack, stack.size)
 

@@ -42,7 +42,7 @@ pub spec fn Scan.has_updated(
     }
 }
 
-pub inline fn Scan.update(
+internal inline fn Scan.update(
   self,
   edit threads: [Thread],
   mover: any Mover,
@@ -391,7 +391,7 @@ Answers is Mover {
 
 // Calls `move` on this core, for each base that isn't null, in order. No thread is changed until
 // the last call has returned.
-pub inline fn Scan.update_in_order(self, edit threads: [Thread], move: fn(u64) -> u64) {
+internal inline fn Scan.update_in_order(self, edit threads: [Thread], move: fn(u64) -> u64) {
   spec all = @entries(old threads)
   proved require @can_update(threads)
   claim before ask(_, base) { not_null(all).get(ask.calls.size)?.base == base }
