@@ -13,6 +13,7 @@
 5. Each root is updated once, however many times it's described.
 6. An unknown return address, on any stack, stops the collection before anything moves.
 7. A description that repeats is stored once, and finding one doesn't take more steps as the program grows.
+8. A collection is never left half done. If it fails or panics, nothing has moved.
 
 ## Other rules
 - A frame is unsound if it names a slot outside itself, gives a location two roles, saves a register in two slots, or has a base that it doesn't list as a reference. So a pointer that's computed from a derived pointer has to name the original base.

@@ -83,7 +83,7 @@ To measure it, run `stet build bench/load.stet -o tmp/load && tmp/load 200`. Tha
 `tmp/load 200000 tiny` times a stack of five frames, which `collect` handles in 2 us. `tmp/load 100 unusual` times large frames and objects, and bench/main.stet one very deep stack.
 
 ## What's proved
-These hold however the work is divided among the cores. They're about calls that return or fail, and not those that panic. core/stacks.stet says what a table means for a stack, and core/rules.stet has the other terms that the claims use.
+These hold for input of any size, including what's divided among the cores. Unless one says that a call can't panic, it's about the calls that return or fail. core/frames.stet defines a sound frame, core/stacks.stet says what a table means for a stack, and core/rules.stet has the other terms that the claims use.
 
 **The table**
 - `add` accepts a new address exactly when its frame is sound. No call's description is ever lost or replaced, and a failed `add` changes nothing.
@@ -92,25 +92,30 @@ These hold however the work is divided among the cores. They're about calls that
 **The roots**
 - `find_roots` and `update_roots` succeed exactly when every stack is sound: it's made of whole frames with known return addresses, which name only registers that the thread has, and agree about those that they share.
 - `find_roots` lists every described word whose base isn't null, once, with that base, and lists no other word. That includes the registers that callees saved.
-- `update_roots` calls `move` once for each of those roots, in that order. Each root ends up as far from the answer as it was from its old base, and no other word changes. If it fails, it hasn't called `move` or changed a thread. This is only proved for the `move` functions that this project passes, and `stet prove` in your project proves it for yours.
+- `update_roots` asks for each of those roots' new base once, in that order. Each root ends up as far from the answer as it was from its old base, and no other word changes. If it fails, it hasn't asked or changed a thread. This is only proved for the `move` functions that this project passes, and that each question is exactly one call of `move` is only tested.
 
 **The heap**
 - `allocate` fails exactly when the object doesn't fit, and otherwise adds an object of zeros. `load` and `store` accept exactly the objects' fields, and a reference field only takes null or an object. Neither `allocate` nor `store` changes any other field, and a failed one changes nothing.
 - The heap never uses more than its capacity, and no address can make `load`, `store`, `has_object` or the table's `has` panic.
 - `collect` succeeds exactly when every stack is sound, and each root and global is null or an object. If it fails, the heap and the threads are exactly as they were.
-- After `collect`, each root and global leads to the new address of the same object. All that they can reach has kept its contents, objects that were distinct still are, and no old address leads to an object. No other object is left.
-- Each derived pointer is as far as it was from the word that's now in its base, and no word changes unless a frame describes it.
+- After `collect`, each reference and global leads to the new address of the same object. All that they can reach has kept its contents, and objects that were distinct still are. No other object is left, and none is at an old object's address.
+- Each derived pointer is then as far as it was from the word that's now in its base, and no word of a thread has changed unless a frame describes it.
 
 **No collection is left half done**
-- `collect` and `update_roots` each make their changes in one last step, which can't fail or panic. So a panic in your `move`, or in a check of the package's own, comes before anything has moved. This doesn't cover running out of memory.
+- The step in which `collect` moves the objects and the roots can't fail or panic, and nor can the one in which `update_roots` stores the roots. That doesn't cover running out of memory.
+- Each is its function's last step, and the only one that changes an object, a global or a thread. So a panic in your `move`, or in one of the checks below, comes before anything has moved. That order is plain from the code, but no claim says it.
 
 ## What's checked at run time
-- The search for a perfect hash isn't proved. `build` checks its answer every time, and would panic if two addresses shared an entry.
-- Most indexes in the walk and in finding what can be reached, so a bug there would panic, before anything has moved.
+A call panics if one of these fails.
+- That no two addresses share an entry of the perfect hash table. The search for it isn't proved, so `build` checks its answer every time.
+- Most indexes and sums in building a table, reading a description, walking the stacks and finding what can be reached.
 - That the heap hasn't used up all 2^64 addresses.
 
 ## What's only tested
-- That equal descriptions are stored once, and that a call may be added again with the same one.
-- The order of the roots and of the new addresses, and which fault a failure names.
+- That those checks pass, for sound and damaged stacks alike, and that every call ends.
+- That equal descriptions are stored once, and that a call may be added again with the same one. So are `call_count`, `description_count` and `byte_size`.
+- The order of a description's lists, of the roots and of the new addresses, and which fault a failure names.
 
-tests/comparing.tests gives sound and damaged programs to the package and to the plain walk and heap in tests/plain.tests, and compares every answer. tests/machine.tests checks collections by running random programs on a simulated machine, against a model that never walks a stack. test/large.stet runs the benchmark on real cores, and also a million frames, a frame of a million slots and 100,000 threads.
+That a lookup takes no more steps in a larger table is neither proved nor tested. `has` has no loop, and bench/load.stet times it.
+
+tests/comparing.tests gives sound and damaged programs to the package and to the plain walk and heap in tests/plain.tests, and compares every answer. tests/machine.tests checks collections by running random programs on a simulated machine, against a model that never walks a stack. test/large.stet runs the benchmark on real cores, and also a million frames, a frame of a million slots and 100,000 threads. test/importing.sh runs the example above in a program of its own.
