@@ -54,8 +54,6 @@ pub fn AddressMap.of_lists(addresses: [u64], values: [u64]) -> AddressMap {
   keys = addresses.map(address => address - lowest)
   places = keys.map(key => entry_of(hash_of(key, seed), pilots, entry_count))
   layout = Layout { width: entry_width, key_bits, value_bits }
-  prove every key in keys { key <= mask_of(key_bits) }
-  prove every value in values { value <= mask_of(value_bits) }
   entries = layout.pack(entry_count, places, keys, values)
   map = AddressMap {
     size: addresses.size,
@@ -143,7 +141,6 @@ fn Layout.pack(self, count: Size, places: [Int], keys: [u64], values: [u64]) -> 
   var entries = List.filled(count * @width + 2 * margin, u8(0))
   var is_taken = List.filled(count, false)
   for done, entry in places {
-    invariant entries.size == count * @width + 2 * margin and is_taken.size == count
     invariant every i in 0..done {
       0 <= places[i] < count
         and is_taken[places[i]]
@@ -157,12 +154,6 @@ fn Layout.pack(self, count: Size, places: [Int], keys: [u64], values: [u64]) -> 
     // The search for pilots isn't proved, so its answer is checked here.
     if replace(edit is_taken[entry], true) { panic("the pilots give each address its own entry") }
     @fill(edit entries, entry, keys[done], values[done])
-  }
-
-  prove every entry in 0..count {
-    if @is_blank(entries, entry) { @holds(entries, entry, 0, 0) }
-  } by {
-    blank_is_zero(self, entries, entry)
   }
 
   entries
@@ -179,8 +170,6 @@ inline fn Layout.fill(self, edit entries: [u8], entry: Size, key: u64, value: u6
 
   claim every other: Size {
     if other != entry and @is_blank(old entries, other) { @is_blank(entries, other) }
-  } by {
-    apart(self, old entries, entries, entry, other, 0, 0)
   }
 
   at = margin + entry * @width

@@ -24,15 +24,11 @@ pub fn Bits.new(last: Size) -> Bits {
   claim result.is_empty() and result.words.size == last / 64 + 2
 
   bits = Bits { words: List.filled(last / 64 + 2, u64(0)) }
-  proof zeros_are_empty(bits)
   bits
 }
 
 pub inline fn Bits.grow_to(edit self, last: Size) {
-  claim @has_room_for(last)
-      and every index: Int { @contains(index) == (old self).contains(index) } by {
-    zeros_add_nothing(old self, self)
-  }
+  claim @has_room_for(last) and every index: Int { @contains(index) == (old self).contains(index) }
 
   @words.grow_to(last / 64 + 2, 0)
 }
@@ -43,13 +39,11 @@ pub inline fn Bits.clear(edit self) {
 
   @words.truncate(2)
   (@words[0], @words[1]) = (0, 0)
-  proof zeros_are_empty(self)
 }
 
 pub inline fn Bits.has(self, index: Size) -> Bool {
   claim result == @contains(index)
 
-  proof unfold @contains(index)
   (@words[index / 64] >> (index % 64)) & 1 == 1
 }
 
@@ -58,17 +52,11 @@ pub inline fn Bits.add(edit self, index: Size) -> ignorable Bool {
   claim result == not (old self).contains(index) and @words.size == old @words.size
   claim every other: Int {
     @contains(other) == (other == index or (old self).contains(other))
-  } by {
-    unfold @contains(other)
-    unfold (old self).contains(other)
   }
 
   before = @words[index / 64]
   after = before | (u64(1) << (index % 64))
-  proof {
-    setting_a_bit(before, index % 64)
-    unfold @contains(index)
-  }
+  proof setting_a_bit(before, index % 64)
 
   @words[index / 64] = after
   after != before
@@ -82,9 +70,6 @@ pub fn Bits.add_all(edit self, other: Bits) {
     @contains(index) == (other.contains(index) or (old self).contains(index))
   } by {
     merging_words((old self).words.get(index / 64) else 0, other.words.get(index / 64) else 0)
-    unfold @contains(index)
-    unfold other.contains(index)
-    unfold (old self).contains(index)
   }
 
   for i, edit word in @words { word |= other.words[i] }
@@ -97,10 +82,6 @@ pub fn Bits.is_within(self, other: Bits, exception: Size) -> Bool {
   }
 
   for i, word in @words {
-    invariant every index in 0..64 * i {
-      index == exception or other.contains(index) or not @contains(index)
-    }
-
     excused = if i == exception / 64 { u64(1) << (exception % 64) } else { 0 }
     extra = word & ~other.words[i] & ~excused
     proof finding_extra_bits(self, other, i, exception, extra)
@@ -112,9 +93,7 @@ pub fn Bits.is_within(self, other: Bits, exception: Size) -> Bool {
 
 // Returns the 64 bits that start at `index`.
 inline fn Bits.run_at(self, index: Size) -> u64 {
-  claim every k in 0..64 { has_bit(result, k) == @contains(index + k) } by {
-    unfold @contains(index + k)
-  }
+  claim every k in 0..64 { has_bit(result, k) == @contains(index + k) }
 
   pair = @words[index / 64..index / 64 + 2]
   proof reading_a_run(pair[0], pair[1], index % 64)
@@ -127,13 +106,9 @@ inline fn Bits.add_run(edit self, index: Size, run: u64) {
     @contains(other)
       == ((index <= other < index + 64 and has_bit(run, other - index))
         or (old self).contains(other))
-  } by {
-    unfold @contains(other)
-    unfold (old self).contains(other)
   }
 
   edit pair = @words[index / 64..index / 64 + 2]
-  proof writing_a_run(pair[0], pair[1], index % 64, run)
   pair[0] |= run <<% (index % 64)
   pair[1] |= (run >> 1) >> (63 - index % 64)
 }
@@ -153,7 +128,6 @@ pub inline fn Bits.add_range(edit self, index: Size, count: Size) {
   }
 
   var done: Size = 0
-  proof the_largest_word_is_full()
   while count - done >= 64 {
     invariant done <= count and done % 64 == 0 and @words.size == old @words.size
     invariant every other: Int {

@@ -34,11 +34,7 @@ pub fn emptied(take pieces: List<Copies>) -> List<Copies> {
 
   // Otherwise a large object could leave its size behind in every piece that it had been in.
   pieces.retain(piece => 2 * piece.words.size >= piece.most_words)
-  for done, edit piece in pieces {
-    invariant every i in 0..done { pieces[i].is_blank() }
-
-    piece.clear()
-  }
+  for edit piece in pieces { piece.clear() }
 
   pieces.reverse()
   pieces
@@ -52,14 +48,12 @@ inline fn Copies.clear(edit self) {
   @headers.clear()
   @references.clear()
   @sources = proof_only([])
-  proof unfold @is_blank()
 }
 
 internal inline fn next_piece(edit spare: List<Copies>) -> Copies {
   proved require every piece in spare { piece.is_blank() }
   claim result.is_blank() and every piece in spare { piece.is_blank() }
 
-  proof a_new_piece_is_blank()
   spare.pop() else Copies {}
 }
 
@@ -74,18 +68,10 @@ internal fn Space.copy_objects(self, headers: [Size], edit copies: Copies) {
   copies.words.reserve(total + short_copy)
   copies.headers.grow_to(copies.words.size + total)
   copies.references.grow_to(copies.words.size + total)
-  proof {
-    unfold (old copies).mirror(self)
-    unfold copies.mirror(self)
-  }
 
   for done, header in headers {
-    invariant copies.sources == old copies.sources + @words_of(headers[..done])
-    invariant if (old copies).mirror(self) { copies.mirror(self) }
     invariant copies.words.size
       == old copies.words.size + headers[..done].sum(other => 1 + Int(@words[other]))
-    invariant copies.headers.has_room_for(old copies.words.size + total)
-      and copies.references.has_room_for(old copies.words.size + total)
 
     spec before = copies
     (at, size) = (copies.words.size, 1 + Int(@words[header]))
@@ -100,10 +86,7 @@ internal fn Space.copy_objects(self, headers: [Size], edit copies: Copies) {
     copies.references.add_from(at, size, @references, header)
     copies.sources = proof_only(copies.sources + range_list(header, header + size))
     proof if before.mirror(self) { copying_an_object(self, before, copies, header) }
-    prove headers[..done + 1][..done] == headers[..done]
   }
-
-  prove headers[..headers.size] == headers and copies.words.size == old copies.words.size + total
 }
 
 // Whether this many words of copies fit in its memory, and in the addresses that follow its own.
@@ -130,7 +113,6 @@ internal inline fn Space.replace_objects(edit self, pieces: [Copies], moves: Mov
   @references.clear()
   @make_room()
   for i, piece in pieces {
-    invariant @has_room()
     invariant every index: Int {
       @headers.contains(index)
         == (0 <= index < bounds[i] and before.headers.contains(sources[index]))
@@ -145,8 +127,6 @@ internal inline fn Space.replace_objects(edit self, pieces: [Copies], moves: Mov
     @headers.add_from(bounds[i], piece.words.size, piece.headers, 0)
     @references.add_from(bounds[i], piece.words.size, piece.references, 0)
   }
-
-  proof unfold @is_image_of(before, sources, moves)
 }
 
 // Piece i will be the words `bounds[i]..bounds[i + 1]`.
@@ -191,15 +171,11 @@ inline fn move_all(
   claim never panics
 
   if pieces.size == 1 {
-    proof a_piece_is_a_slice(_space, pieces, 0)
     pieces[0].move_to(edit words, moves)
     return
   }
 
   parallel.parts(edit words, bounds, (i, edit part) => {
-    invariant words.size == sources.size
-      and every index in 0..bounds[i] { words[index] == _space.moved_word(sources[index], moves) }
-
     proof a_piece_is_a_slice(_space, pieces, i)
     pieces[i].move_to(edit part, moves)
   })

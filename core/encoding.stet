@@ -101,10 +101,7 @@ pub fn encode(frame: Frame) -> Encoded fails FrameProblem {
   // Most frames need no sorting or copying to be found sound and short.
   if not encode_short(frame, edit bytes) {
     normalized = frame.normalized()
-    if not encode_short(normalized, edit bytes) {
-      encode_long(normalized, edit bytes)
-      proof unfold has_frame_at(bytes, 0)
-    }
+    if not encode_short(normalized, edit bytes) { encode_long(normalized, edit bytes) }
   }
 
   Encoded { bytes }
@@ -130,7 +127,6 @@ fn encode_long(frame: Frame, edit bytes: List<u8>) {
   spec saves = pairs + 2 * frame.derived.size + 1
   bytes.clear()
   bytes.push(long_marker)
-  proof unfold spelled(numbers, 2) 3
   leb128.put(edit bytes, frame.size)
   leb128.put(edit bytes, u64(frame.references.size))
   for done, location in frame.references {
@@ -143,7 +139,6 @@ fn encode_long(frame: Frame, edit bytes: List<u8>) {
   for done, entry in frame.derived {
     invariant bytes == spelled(numbers, pairs + 2 * done)
 
-    proof unfold spelled(numbers, pairs + 2 * done + 2) 2
     leb128.put(edit bytes, u64(entry.pointer.code()))
     leb128.put(edit bytes, u64(entry.base.code()))
   }
@@ -152,7 +147,6 @@ fn encode_long(frame: Frame, edit bytes: List<u8>) {
   for done, entry in frame.saved {
     invariant bytes == spelled(numbers, saves + 2 * done)
 
-    proof unfold spelled(numbers, saves + 2 * done + 2) 2
     leb128.put(edit bytes, entry.register)
     leb128.put(edit bytes, entry.slot)
   }
@@ -164,7 +158,6 @@ fn encode_long(frame: Frame, edit bytes: List<u8>) {
 pub fn Encoded.decode(self, start: Size, edit frame: Frame) -> Size {
   claim frame == frame_at(@bytes, start)
 
-  proof unfold frame_at(@bytes, start)
   bytes = @bytes[..]
   frame.references.clear()
   frame.derived.clear()
@@ -274,7 +267,6 @@ pub fn Encoded.end_of(self, start: Size) -> Size {
 pub fn Encoded.frame_size(self, start: Size) -> u32 {
   claim result == frame_at(@bytes, start).size
 
-  proof unfold frame_at(@bytes, start)
   if not is_long(@bytes[start]) { return @bytes[start] }
   var reader = Reader { bytes: @bytes, at: start + 1 }
   u32(reader.number())

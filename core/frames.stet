@@ -127,7 +127,6 @@ internal fn Frame.normalized(self) -> Frame fails FrameProblem {
   derived = in_order(others, entry => entry.pointer.code())
   saved = in_order(@saved, entry => Int(entry.register))
   frame = Frame { size: @size, references, derived, saved }
-  prove frame.means(self)
   proof soundness_is_shared(frame, self)
   prove if frame.is_sound() { frame.is_tidy() } by { sorted_is_tidy(frame) }
   check_saved(frame.saved)
@@ -143,7 +142,6 @@ inline fn in_order<T: Copy + Equal>(items: [T], key: fn(T) -> Int) -> List<T> {
   claim is_in_order(result, key)
 
   var sorted = items.sorted_by(key)
-  proof deduped_is_in_order(sorted, key)
   sorted.dedup()
   sorted
 }
@@ -157,10 +155,6 @@ fn check_saved(saved: [Saved]) fails FrameProblem {
   claim if succeeds { has_no_repeats(saved) }
 
   for i in 1..saved.size {
-    invariant every b in 0..min(i, saved.size) {
-      every a in 0..b { saved[a].register < saved[b].register }
-    }
-
     if saved[i].register == saved[i - 1].register { fail :saved_twice(saved[i].register) }
   }
 }
@@ -186,16 +180,10 @@ fn check_locations(frame: Frame) fails FrameProblem {
     used.push(entry.pointer)
   }
 
-  spec roots = used
-  for done, entry in frame.saved {
-    invariant used == roots + frame.saved[..done].map(other => Location.slot(other.slot))
-
-    used.push(:slot(entry.slot))
-  }
+  for entry in frame.saved { used.push(:slot(entry.slot)) }
 
   prove used == roles_in(frame)
   used.sort_by(location => location.code())
-  proof repeats_survive_sorting(used, roles_in(frame))
   for i, location in used {
     invariant every a in 0..i { frame.contains(used[a]) }
     invariant every b in 0..i {

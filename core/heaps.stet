@@ -163,7 +163,6 @@ pub fn CopyingHeap.collect(edit self, table: Table, edit threads: [Thread])
   spec plan = Relocation { from: bases, to: bases.map(base => moves.address_for(base)) }
   proof {
     tracing.what_was_copied(reached, @space, pieces)
-    the_roots_are_kept(old self, found.entries(threads), from_roots, reached, sources)
     scanning.a_scan_can_update(found, table, threads)
     scanning.a_plan_can_be_followed(found, plan, threads)
   }
@@ -211,10 +210,7 @@ inline fn CopyingHeap.move_everything(
   found.update(edit threads, moves, plan)
   move_globals(edit @globals, moves)
   @spare = spaces.emptied(pieces)
-  proof {
-    spaces.everything_has_moved(old @space, @space, sources, moves)
-    unfold @space.is_image_of(old @space, sources, moves)
-  }
+  proof spaces.everything_has_moved(old @space, @space, sources, moves)
 }
 
 // Whether the stacks are sound, and each root and global is null or an object.
@@ -277,12 +273,7 @@ inline fn CopyingHeap.reach_roots(self, threads: [Thread], found: Scan) -> Reach
   claim result.is_valid(@space.used) and has_reached(result, @space, all, @globals)
 
   var reached = Reached.from_roots(@space, threads, found)
-  proof unfold reached.has_roots(@space, all, 0, all.size)
-  for done, global in @globals {
-    invariant reached.is_valid(@space.used) and has_reached(reached, @space, all, @globals[..done])
-
-    reached.add_root(@space, global)
-  }
+  for global in @globals { reached.add_root(@space, global) }
 
   reached
 }

@@ -31,20 +31,13 @@ internal fn Moves.new(space: Space, reached: Reached, pieces: [Copies]) -> Moves
   proof tracing.what_was_copied(reached, space, pieces)
   (blocks, count) = blocks_of(reached.is_reached)
   var new_addresses = List.filled(count, u64(0)), done: Size = 0, start: Size = 0
-  proof nothing_has_an_address(space, blocks, new_addresses, sources)
   for i, piece in pieces {
-    invariant new_addresses.size == count
     invariant start == spaces.sources_in(pieces, i).size
       and are_filled(new_addresses, space, blocks, sources, start, done)
 
     proof spaces.a_piece_is_a_slice(space, pieces, i)
     var ones = piece.headers.ones(0, piece.words.size)
     loop {
-      invariant ones.bits == piece.headers
-        and ones.to == piece.words.size
-        and 0 <= ones.at <= ones.to
-      invariant are_filled(new_addresses, space, blocks, sources, start + ones.at, done)
-
       spec from = start + ones.at
       next = ones.next()
       proof skipping_fields(
@@ -94,7 +87,6 @@ inline fn blocks_of(is_reached: Bits) -> (List<Block>, Size) {
   var blocks = List.filled(is_reached.words.size, Block { is_reached: 0, before: 0 })
   var count: Size = 0
   for i, word in is_reached.words {
-    invariant blocks.size == is_reached.words.size
     invariant every k in 0..i {
       blocks[k].is_reached == is_reached.words[k] and blocks[k].after() <= count
     }
@@ -129,11 +121,6 @@ inline fn rank(blocks: [Block], header: Size) -> Size {
 pub inline fn Moves.new_address(self, address: u64) -> u64 {
   claim result == @address_for(address)
   claim never panics
-
-  proof {
-    unfold @address_for(address)
-    unfold have_room(@blocks, @used, @new_addresses.size)
-  }
 
   @new_addresses[rank(@blocks, Int(min((address -% @first) / word_size, u64(@used))))]
 }

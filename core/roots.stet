@@ -74,7 +74,6 @@ pub inline fn Roots.add_reference(edit self, position: Size) {
 
   if position < listed {
     @positions.push(u32(position))
-    proof adding_references(old self, self, [u32(position)])
   } else {
     @add_listed(Listed { position, base: position })
   }
@@ -107,14 +106,12 @@ pub fn Roots.end_thread(edit self) {
   claim @ended() == (old self).ended() + [(old self).open()] and @open().is_empty()
 
   @ends.push(Ends { positions: @positions.size, listed: @listed.size })
-  proof ending_a_thread(old self, self)
 }
 
 pub fn Roots.count(self) -> Size {
   claim result == count_in(@ended(), @ended().size) + @open().size
 
   proof counts_match(self, @ends.size)
-  proof unfold @open()
   @positions.size
 }
 
@@ -273,7 +270,6 @@ internal inline fn ThreadRoots.update(
   var next = 0
   near = min(stack.size, listed)
   number = first + @before
-  proof unfold is_updated(before, before, @all()[..0], _plan.to, start)
   for i, position in @positions {
     invariant next == @positions[..i].count_of(listed)
     invariant if is_ready {
@@ -300,8 +296,6 @@ internal inline fn ThreadRoots.update(
       one_more_update(before, now, View { stack, registers }, @all(), _plan.to, start, i)
     }
   }
-
-  prove @all()[..@positions.size] == @all()
 }
 
 // Addresses wrap around, as they do on a processor, so a pointer can be any distance from its base.

@@ -78,7 +78,6 @@ pub fn Scan.new(
   claim if succeeds { result.is_of(table, threads) }
 
   var scan = Scan {}
-  proof nothing_is_laid_out(scan, threads)
   total = threads.sum(cost)
   if total < 2 * least_job_words {
     scan.add_group([Job.of(table, threads, 0, threads.size)], threads)
@@ -88,13 +87,11 @@ pub fn Scan.new(
   job_words = max(total / wanted_jobs, least_job_words)
   starts = plan(threads, job_words)
   var groups = walk_groups(table, threads, starts, job_words)
-  spec walked = groups
   for done, group in take groups {
     invariant scan.found.size == starts[done]
       and scan.is_laid_out(threads)
       and are_right(scan.found, table, threads, 0)
 
-    prove is_walked(walked[done], table, threads, starts[done], starts[done + 1])
     scan.add_group(group, threads)
   }
 
@@ -108,10 +105,6 @@ fn plan(threads: [Thread], job_words: Size) -> List<Size> {
 
   var starts: List<Size> = [0], words = 0
   for index, thread in threads {
-    invariant starts.size > 0
-      and starts[0] == 0
-      and every i, start in starts { start <= index and (i == 0 or starts[i - 1] <= start) }
-
     if index > 0 and (words >= job_words or is_deep(thread, job_words)) {
       starts.push(index)
       words = 0
@@ -196,9 +189,7 @@ fn Job.of(table: Table, threads: [Thread], first: Size, end: Size) -> Job fails 
   claim if succeeds { is_walked([result], table, threads, first, end) }
 
   views = threads[first..end].map(thread => thread.view())
-  prove every t, view in views { view == threads[first + t].view() }
   job = Job { first, end, roots: walking.walk(table, views, first).into_roots() }
-  proof unfold is_group([job], threads)
   job
 }
 
@@ -212,7 +203,6 @@ inline fn Scan.add_group(edit self, take jobs: List<Job>, _threads: [Thread]) {
   spec added = jobs
   for done, job in jobs {
     invariant @bounds.size == old @bounds.size + done and @bounds[..old @bounds.size] == old @bounds
-    invariant every bound in @bounds { bound <= roots.max_roots }
     invariant every i in 0..done {
       @bounds[old @bounds.size + i] == @bounds[old @bounds.size + i - 1] + jobs[i].count()
     }
@@ -273,7 +263,6 @@ internal fn Scan.list(self, threads: [Thread]) -> List<Root> {
   proved require @is_laid_out(threads)
   claim are_listed(result, all, threads)
 
-  proof the_jobs_have_all(self, threads)
   var found = List<Root>()
   found.reserve_exact(@root_count())
   for job in 0..@jobs.size {

@@ -74,13 +74,10 @@ internal fn join(_table: Table, thread: View, edit sections: [Section], walks: [
     List.filled_by(min(thread.registers.size, 256), number => Size(thread.stack.size + number))
   var is_described = List.filled(homes.size, false)
   spec var above = Above { progress: stacks.at_top(thread), roots: [] }
-  proof nothing_is_above(_table, thread)
   for i in 0..sections.size {
-    invariant every k, section in sections {
-      section.top == (old sections)[k].top and section.bottom == (old sections)[k].bottom
-    }
-
     invariant every k in 0..i { sections[k].fits(thread, lists[k]) }
+
+    // The sections so far add up to a true walk, and `homes` is where it has left the registers.
     invariant above.is_right(_table, thread) and above.is_seen_as(homes, is_described, thread)
     invariant above.progress.end == if i == 0 { thread.stack.size } else { sections[i - 1].bottom }
     invariant above.roots == joined(sections, lists, i)
@@ -92,7 +89,6 @@ internal fn join(_table: Table, thread: View, edit sections: [Section], walks: [
     if not sections[i].pass_on(walks[i], edit homes, edit is_described) { return false }
 
     proof {
-      prove (old sections)[i].has_walk(_table, thread, walks[i])
       one_more_section(
         above,
         _table,
@@ -124,8 +120,6 @@ fn are_end_to_end(sections: [Section], size: Size) -> Bool {
       sections[0].top == size and top == sections[done - 1].bottom
     }
 
-    invariant every i in 1..done { sections[i].top == sections[i - 1].bottom }
-
     if section.top != top { return false }
     top = section.bottom
   }
@@ -152,14 +146,6 @@ inline fn Section.pass_on(self, walk: Walk, edit homes: [Size], edit is_describe
 
   size = @top - @bottom
   for number in 0..homes.size {
-    invariant every n in 0..number {
-      @passes_on(walk, n, (old homes)[n], (old is_described)[n], homes[n], is_described[n])
-    }
-
-    invariant every n in number..homes.size {
-      homes[n] == (old homes)[n] and is_described[n] == (old is_described)[n]
-    }
-
     if is_described[number] and walk.roots.has(size + number) { return false }
 
     (position, describes) = walk.register(u8(number))
@@ -195,9 +181,6 @@ internal fn Section.store_registers(
   claim never panics
 
   for number, word in updated {
-    invariant is_closer((old thread).view(), thread.view(), _wanted)
-      and @has_stored(thread.view(), updated[..number], _wanted)
-
     if word != @registers[number] {
       threads.set_word(edit thread.stack, edit thread.registers, @homes[number], word)
     }

@@ -13,7 +13,6 @@ fn encode_short(frame: Frame, edit bytes: List<u8>) -> Bool {
   size = u8(frame.size)
 
   var references = Locations {}, saves = Saves {}, pointers = Pointers {}
-  proof starts_empty()
   if not references.add_all(frame.references, size) { return false }
   var used = copy references
   if not saves.add_all(frame.saved, size, edit used) { return false }
@@ -28,16 +27,12 @@ fn encode_short(frame: Frame, edit bytes: List<u8>) -> Bool {
   saves.put_slots(edit bytes)
 
   var codes = List<u8>()
-  spec reference_registers = root_registers
   pointer_registers = pointers.set.put_codes(size, edit codes)
   root_registers |= pointer_registers
   pointers.put_pairs(codes, edit bytes)
   (bytes[1], bytes[2]) = (reference_count, u8(codes.size))
   (bytes[3], bytes[4]) = (u8.wrap(root_registers), u8(root_registers >> 8))
   proof {
-    halves_join(root_registers)
-    halves_join(saves.registers)
-    registers_merge(reference_registers, pointer_registers)
     references_read_back(bytes, frame, references, reference_codes)
     saves_read_back(bytes, frame, saves)
     pointers_read_back(bytes, frame, pointers, codes)
@@ -65,19 +60,14 @@ type Locations { bits: [u64; 8] = [0; 8] }
 inline fn Locations.has(self, location: Location) -> Bool {
   claim result == @contains(location)
 
-  proof unfold @contains(location)
   (@bits[location.code() >> 6] >> (location.code() & 63)) & 1 == 1
 }
 
 inline fn Locations.add(edit self, location: Location) {
   claim every other: Location {
     @contains(other) == (other == location or (old self).contains(other))
-  } by {
-    unfold @contains(other)
-    unfold (old self).contains(other)
   }
 
-  proof bits.setting_a_bit(@bits[location.code() / 64 % 8], location.code() % 64)
   @bits[location.code() >> 6] |= u64(1) << (location.code() & 63)
 }
 
@@ -93,12 +83,7 @@ inline fn Locations.add_all(edit self, locations: [Location], frame_size: u8) ->
     }
   }
 
-  for done, location in locations {
-    invariant every other in locations[..done] { is_short(other, frame_size) }
-    invariant every other: Location {
-      @contains(other) == (locations[..done].has(other) or (old self).contains(other))
-    }
-
+  for location in locations {
     if short_code(location, frame_size) is none { return false }
     @add(location)
   }
@@ -121,9 +106,7 @@ inline fn Locations.put_codes(self, frame_size: u8, edit codes: List<u8>) -> u16
 
   var registers = u16(0)
   spec var added = List<u8>()
-  proof zero_has_no_bits()
   for word in 0..Int(frame_size) / 32 + 1 {
-    invariant codes == old codes + added and frames.has_no_repeats(added)
     invariant every code: u8 {
       added.has(code) == (@contains(location_of(code)) and location_of(code).code() < 64 * word)
     }
@@ -133,13 +116,6 @@ inline fn Locations.put_codes(self, frame_size: u8, edit codes: List<u8>) -> u16
     }
 
     var rest = @bits[word]
-    prove every code: u8 {
-      if location_of(code).code() / 64 == word {
-        @contains(location_of(code)) == has_bit(rest, location_of(code).code() % 64)
-      }
-    } by {
-      unfold @contains(location_of(code))
-    }
 
     while rest != 0 {
       invariant codes == old codes + added and frames.has_no_repeats(added)
@@ -149,25 +125,18 @@ inline fn Locations.put_codes(self, frame_size: u8, edit codes: List<u8>) -> u16
           == (@contains(location_of(code)) and bits.is_passed(location_of(code).code(), word, rest))
       }
 
-      invariant every number in u8(0)..short_registers {
-        has_bit(registers, number) == added.has(number)
-      }
-
       number = 64 * word + rest.trailing_zeros()
       proof bits.clearing_the_lowest_bit(rest)
       code = u8((number >> 1) + short_registers * (1 - (number & 1)))
       proof member_at(self, frame_size, number, code)
       prove not added.has(code)
-      proof frames.adding_a_new_item(added, code)
       codes.push(code)
       spec added += [code]
-      proof adding_a_register(registers, code)
       registers |= register_bit(code)
       rest &= rest - 1
     }
   }
 
-  prove codes[old codes.size..] == added
   registers
 }
 
@@ -186,13 +155,9 @@ inline fn Saves.add_all(edit self, saved: [Saved], frame_size: u8, edit used: Lo
     @are(saved) and take_slots(saved, frame_size, old used, used)
   }
 
-  proof zero_has_no_bits()
-  for done, entry in saved {
-    invariant @are(saved[..done]) and take_slots(saved[..done], frame_size, old used, used)
-
+  for entry in saved {
     if entry.register >= short_registers or entry.slot >= frame_size { return false }
     bit = register_bit(entry.register)
-    proof adding_a_register(@registers, entry.register)
     if @registers & bit != 0 or used.has(:slot(entry.slot)) { return false }
     @registers |= bit
     used.add(:slot(entry.slot))
@@ -212,10 +177,6 @@ inline fn Saves.put_slots(self, edit bytes: List<u8>) {
   for done in 0..@registers.count_ones() {
     invariant bytes.size == old bytes.size + done and bytes[..old bytes.size] == old bytes
     invariant rest == without_lowest(@registers, done)
-    invariant every i in 0..done {
-      nth_register(@registers, i) < short_registers
-        and bytes[old bytes.size + i] == @slots[nth_register(@registers, i)]
-    }
 
     bytes.push(@slots[take_lowest(edit rest)])
   }
@@ -237,8 +198,7 @@ inline fn Pointers.add_all(
     @are(derived) and are_free(derived, frame_size, references, old used)
   }
 
-  for done, entry in derived {
-    invariant @are(derived[..done]) and are_free(derived[..done], frame_size, references, old used)
+  for entry in derived {
     invariant every location: Location {
       used.contains(location) == ((old used).contains(location) or @set.contains(location))
     }
@@ -261,10 +221,5 @@ inline fn Pointers.put_pairs(self, codes: [u8], edit bytes: List<u8>) {
   claim bytes.size == old bytes.size + 2 * codes.size and bytes[..old bytes.size] == old bytes
   claim @are_listed_at(bytes, old bytes.size, codes)
 
-  for done, code in codes {
-    invariant bytes.size == old bytes.size + 2 * done and bytes[..old bytes.size] == old bytes
-    invariant @are_listed_at(bytes, old bytes.size, codes[..done])
-
-    bytes.extend([code, @bases[code]])
-  }
+  for code in codes { bytes.extend([code, @bases[code]]) }
 }

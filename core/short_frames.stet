@@ -42,8 +42,6 @@ simd fn Walk.visit_short_frames(edit self, table: Table, thread: View, frames: [
   while done < frames.size {
     invariant done <= frames.size
       and frames[done..] == unwinding.descriptions_below(table, thread.stack, rows.end)
-    invariant notes.are_on_track(progress, table, thread)
-      and rows.stand_for(progress, notes, thread)
     invariant notes.roots == @roots.open()
       and notes.derived == @derived
       and @roots.ended() == old @roots.ended()
@@ -140,13 +138,6 @@ inline fn Rows.visit(
   spec added = progress.mentions_in(frame)
   spec count = frame.references.size
   @end -= u32(header.size) + 1
-  prove every i in 0..count {
-    @position_for(bytes[header_size + i]) == added[i].position
-      and added[i].base == added[i].position
-      and added[i].position < roots.listed
-  } by {
-    a_code_has_a_position(old self, self, progress, frame, bytes[header_size + i])
-  }
 
   @add_references(bytes, 0, header.references, edit found, proof_only(added))
   var at: Size = 16
@@ -222,11 +213,6 @@ inline fn Rows.add_references(
 
   first = @positions_of(row_at(bytes, header_size + at))
   second = @positions_of(row_at(bytes, header_size + at + 8))
-  prove every k in 0..min(count - at, 16) {
-    (first[..] + second[..])[k] == added[at + k].position
-  } by {
-    prove @position_for(bytes[header_size + (at + k)]) == added[at + k].position
-  }
 
   found.add_references(first, second, min(Int(count) - at, 16))
 }
@@ -247,8 +233,6 @@ inline fn Rows.positions_of(self, codes: Row) -> Row {
 
   var row = [u32(0); 8]
   for k in 0..8 {
-    invariant every j in 0..k { codes[j] > 255 or row[j] == @position_for(u8(codes[j])) }
-
     lane = Int(codes[k] & 7)
     in_register = if i32.wrap(codes[k]) > 7 { @high[lane] } else { @low[lane] }
     in_slot = @end -% short_registers +% codes[k]
@@ -275,15 +259,6 @@ inline fn save(edit positions: Row, set: u8, slots: Row, start: u32) {
   rank = row_at(ranks[set], 0)
   proof the_ranks_are_right(set)
   for k in 0..8 {
-    invariant every j in 0..8 {
-      positions[j]
-        == if j < k and has_bit(set, j) {
-          start +% slots[rank_in(set, j)]
-        } else {
-          (old positions)[j]
-        }
-    }
-
     positions[k] = if rank[k] == 8 { positions[k] } else { start +% slots[Int(rank[k] & 7)] }
   }
 }

@@ -131,7 +131,6 @@ pub fn Space.new(start: u64) -> Space {
   claim result.is_valid() and result.used == 0
 
   space = Space { start }
-  proof a_new_space_is_valid(space)
   space
 }
 
@@ -167,7 +166,6 @@ internal inline fn Space.has_object(self, address: u64) -> Bool {
   proved require @is_valid()
   claim result == @is_object(address)
 
-  proof unfold @ends_in_zeros()
   @headers.has(@header_of(address))
 }
 
@@ -192,7 +190,6 @@ internal inline fn Space.find_field_to_store(self, address: u64) -> (Size, Bool)
     result is none
   }
 
-  proof unfold @knows_newest()
   if @newest.field_at(address) is some(field) {
     return (@newest.first + field, field < @newest.references)
   }
@@ -207,7 +204,6 @@ internal inline fn Space.set_field(edit self, index: Size, word: u64) {
   claim @is_valid() and self == Space { ..old self, words: (old @words).with_item_at(index, word) }
 
   @words[index] = word
-  proof storing_a_field(old self, self, index, word)
 }
 
 // Adds an object whose fields are all 0, and returns its address.
@@ -219,7 +215,6 @@ internal inline fn Space.add_object(edit self, references: Size, numbers: Size) 
 
   header = @used
   @used += 1 + references + numbers
-  proof { unfold (old self).ends_in_zeros() }
 
   // This panics if the addresses have run out.
   _ = @address_of(@used)

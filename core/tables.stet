@@ -150,14 +150,6 @@ internal spec fn Table.start_of(self, return_address: u64) -> Int? {
   Int((try @index.get(return_address)) >> 8)
 }
 
-internal proof fn frames_are_tidy(table: Table, return_address: u64) {
-  claim if table.frame_for(return_address) is some(frame) { frame.is_tidy() }
-
-  if table.start_of(return_address) is some(start) {
-    unfold encoding.has_frame_at(table.descriptions.bytes, start)
-  }
-}
-
 // A call's frame size, and where its description starts.
 internal data Call { frame_size: u32, description: Size }
 

@@ -34,7 +34,6 @@ fn Reached.new(space: Space) -> Reached {
   var reached = Reached { is_reached: Bits.new(space.used) }
   reached.is_reached.add(space.used)
   reached.headers.reserve(64)
-  proof unfold reached.is_valid(space.used)
   reached
 }
 
@@ -44,7 +43,6 @@ internal fn Reached.from_roots(space: Space, threads: [Thread], scan: Scan) -> R
   proved require space.is_valid() and scan.is_laid_out(threads)
   claim result.has_roots(space, all, 0, all.size)
 
-  proof scanning.the_jobs_have_all(scan, threads)
   jobs = scan.job_count()
   if jobs <= 1 { return Reached.from_jobs(space, threads, scan, 0, jobs) }
 
@@ -52,12 +50,8 @@ internal fn Reached.from_roots(space: Space, threads: [Thread], scan: Scan) -> R
   var starts = List.filled_by(count, part => Size(part * jobs / count))
   starts.push(jobs)
   var parts = Reached.from_parts(space, threads, scan, starts)
-  spec found = parts
   var reached = parts.remove(0)
   for done, part in parts {
-    invariant reached.has_roots(space, all, 0, scan.number_of(starts[done + 1]))
-
-    prove part == found[done + 1]
     spec before = reached
     reached.add_all(part, proof_only(space.used))
     proof merging_roots(
@@ -111,24 +105,15 @@ fn Reached.from_jobs(
   claim result.has_roots(space, all, from, scan.number_of(end))
 
   var reached = Reached.new(space)
-  proof {
-    scanning.the_jobs_have_all(scan, threads)
-    unfold reached.has_roots(space, all, from, from)
-  }
+  proof scanning.the_jobs_have_all(scan, threads)
 
   for job in first..end {
-    invariant reached.has_roots(space, all, from, scan.number_of(job))
-
     (first_thread, end_thread) = scan.threads_of(job, threads)
     for index in first_thread..end_thread {
-      invariant reached.has_roots(space, all, from, scan.number_at(job, index))
-
       for k, (_, base) in scan.read(threads, job, index) {
         invariant reached.has_roots(space, all, from, scan.number_at(job, index) + k)
 
-        spec before = reached
         reached.add_root(space, base)
-        proof one_more_root(before, reached, space, all, from, scan.number_at(job, index) + k)
       }
     }
   }
@@ -139,11 +124,6 @@ fn Reached.from_jobs(
 fn Reached.add_all(edit self, other: Reached, _used: ProofOnly<Int>) {
   proved require @is_valid(_used) and other.is_valid(_used)
   claim @is_valid(_used) and @is_union_of(old self, other)
-
-  proof {
-    unfold @is_valid(_used)
-    unfold other.is_valid(_used)
-  }
 
   for done, header in other.headers {
     invariant frames.has_no_repeats(@headers)
@@ -156,7 +136,6 @@ fn Reached.add_all(edit self, other: Reached, _used: ProofOnly<Int>) {
 
   @is_reached.add_all(other.is_reached)
   @has_stray |= other.has_stray
-  proof unfold @is_valid(_used)
 }
 
 // The address may be anything at all, until `are_objects` has said otherwise.
@@ -166,18 +145,14 @@ internal inline fn Reached.add_root(edit self, space: Space, address: u64) {
 
   header = space.header_of(address)
   @add(header, proof_only(space.used))
-  spec added = self
   @has_stray |= (header == space.used) & (address != 0)
-  proof adding_a_root(old self, added, self, space, address)
 }
 
 inline fn Reached.add(edit self, header: Size, _used: ProofOnly<Int>) {
   proved require @is_valid(_used) and header <= _used
   claim @is_valid(_used) and @has_one_more(old self, header)
 
-  proof unfold @is_valid(_used)
   push_if(edit @headers, header, @is_reached.add(header))
-  proof unfold @is_valid(_used)
 }
 
 // Whether an object is new can't be predicted, so this takes no branch on it.
@@ -194,7 +169,6 @@ internal fn Reached.are_objects(self, space: Space) -> Bool {
   proved require space.is_valid() and @is_valid(space.used)
   claim result == @is_clean(space)
 
-  proof only_null_is_no_header(self, space)
   not @has_stray and @is_reached.is_within(space.headers, space.used)
 }
 
@@ -210,27 +184,20 @@ internal fn Reached.copy_all(
   claim @extends(old self, space) and @has_copied(space, result, @headers.size)
 
   var pieces = List<Copies>(), done: Size = 0
-  proof nothing_is_copied(self, space)
   while done < @headers.size {
-    invariant @extends(old self, space)
-      and @has_copied(space, pieces, done)
-      and every piece in spare { piece.is_blank() }
+    // The first `done` objects have been copied, and all that they refer to is in the queue.
+    invariant @extends(old self, space) and @has_copied(space, pieces, done)
 
     spec start = self
     spec narrow = done
     var piece = spaces.next_piece(edit spare)
     done = @copy_narrow_levels(space, done, edit piece, 2 * piece_objects)
-    proof {
-      extending_twice(old self, start, self, space)
-      copying_a_piece(start, self, space, pieces, piece, narrow, done)
-    }
+    proof copying_a_piece(start, self, space, pieces, piece, narrow, done)
 
     pieces.push(piece)
     if done == @headers.size { break }
 
-    spec middle = self
     done = @copy_wide_level(space, done, edit pieces, edit spare, piece_objects)
-    proof extending_twice(old self, middle, self, space)
   }
 
   pieces
@@ -252,25 +219,15 @@ inline fn Reached.copy_narrow_levels(
   claim @extends(old self, space) and @has_piece(space, piece, first, result)
 
   var done = first
-  proof a_blank_piece_has_nothing(self, space, piece, first)
   while 0 < @headers.size - done < limit {
-    invariant @extends(old self, space) and @has_piece(space, piece, first, done)
-
     spec (start, before, from_object) = (self, piece, done)
     from = piece.words.size
-    proof a_slice_has_headers(self, space, done, @headers.size)
     space.copy_objects(@headers[done..], edit piece)
     done = @headers.size
-    proof {
-      copied_references_are_sound(space, piece)
-      a_level_can_be_reached(self, space, before, piece, first, from_object)
-    }
+    proof a_level_can_be_reached(self, space, before, piece, first, from_object)
 
     @add_references(space, piece, from)
-    proof {
-      extending_twice(old self, start, self, space)
-      copying_a_level(start, self, space, before, piece, first, from_object)
-    }
+    proof copying_a_level(start, self, space, before, piece, first, from_object)
   }
 
   done
@@ -283,14 +240,10 @@ inline fn Reached.add_references(edit self, space: Space, piece: Copies, from: S
   claim @extends(old self, space) and @follows(space, piece, from, piece.words.size)
 
   var ones = piece.references.ones(from, piece.words.size)
-  proof extending_by_nothing(self, space)
   while ones.next() is some(index) {
-    invariant ones.bits == piece.references and ones.to == piece.words.size and from <= ones.at
     invariant @extends(old self, space) and @follows(space, piece, from, ones.at)
 
-    spec before = self
     @add(space.header_of(piece.words[index]), proof_only(space.used))
-    proof reaching_an_object(old self, before, self, space, space.header_for(piece.words[index]))
   }
 }
 
@@ -317,17 +270,11 @@ inline fn Reached.copy_wide_level(
     List.filled_by((end - first).ceil_div(piece_objects), i => Size(first + i * piece_objects))
   starts.push(end)
   var copied = @copy_pieces(space, starts, edit spare)
-  spec all = copied
-  proof extending_by_nothing(self, space)
   for i, (piece, others) in take copied {
-    invariant @extends(old self, space) and @has_copied(space, pieces, starts[i])
-
-    prove (old self).has_wide_piece(space, all[i].0, all[i].1, starts[i], starts[i + 1])
     proof it_still_leads_there(old self, self, space, others)
     spec start = self
     @add_headers(others, proof_only(space))
     proof {
-      extending_twice(old self, start, self, space)
       a_wide_piece_is_followed(old self, self, space, piece, others, starts[i], starts[i + 1])
       copying_a_piece(start, self, space, pieces, piece, starts[i], starts[i + 1])
     }
@@ -343,11 +290,7 @@ inline fn Reached.add_headers(edit self, headers: [Size], _space: ProofOnly<Spac
   proved require every header in headers { @leads_to(_space, header) }
   claim @extends(old self, _space) and every header in headers { @is_reached.contains(header) }
 
-  proof extending_by_nothing(self, _space)
-  for done, header in headers {
-    invariant @extends(old self, _space)
-      and every other in headers[..done] { @is_reached.contains(other) }
-
+  for header in headers {
     spec before = self
     @add(header, proof_only(_space.used))
     proof reaching_an_object(old self, before, self, _space, header)
@@ -379,12 +322,6 @@ inline fn Reached.copy_pieces(
   }
 
   copied.parallel_each((i, edit part) => {
-    invariant every k in 0..i {
-      @has_wide_piece(space, copied[k].0, copied[k].1, starts[k], starts[k + 1])
-    }
-
-    invariant every k in i..copied.size { copied[k].0.is_blank() }
-
     part.1 = @copy_piece(space, starts[i], starts[i + 1], edit part.0)
   })
 
@@ -406,10 +343,6 @@ fn Reached.copy_piece(
   // Neighbouring pieces share a cache line, so each is filled on this core's own stack.
   var piece = replace(edit copies, Copies.new()), others = List<Size>()
   spec is_ready = piece.is_blank()
-  proof {
-    spaces.a_blank_piece_mirrors(piece, space)
-    a_slice_has_headers(self, space, first, end)
-  }
 
   space.copy_objects(@headers[first..end], edit piece)
   proof if is_ready {
@@ -419,7 +352,6 @@ fn Reached.copy_piece(
 
   var ones = piece.references.ones(0, piece.words.size)
   while ones.next() is some(index) {
-    invariant ones.bits == piece.references and ones.to == piece.words.size and 0 <= ones.at
     invariant if is_ready {
       space.are_headers(others)
         and @would_follow(space, piece, others, ones.at)
@@ -431,6 +363,5 @@ fn Reached.copy_piece(
   }
 
   copies = piece
-  proof unfold @has_wide_piece(space, copies, others, first, end)
   others
 }

@@ -69,14 +69,9 @@ pub fn Guesses.new(
       }
     }
 
-    spec earlier = segments
     size = thread.stack.size
     count = size.ceil_div(segment_words)
     for i in reverse 0..count {
-      invariant earlier.size <= segments.size and every k, segment in segments {
-        segment.stack == if k < earlier.size { earlier[k].stack } else { thread.stack }
-      }
-
       step = size.ceil_div(count)
       segments.push(Segment {
         stack: thread.stack,
@@ -98,11 +93,6 @@ fn Guesses.follow(edit self, table: Table, segments: [Segment]) {
 
   var lanes = List.filled(lane_count, Lane { stack: segments[0].stack }), busy = 0
   for i, edit lane in lanes {
-    invariant @ends == old @ends
-      and @found == old @found
-      and are_true(@runs, table, segments, @found, @found.size)
-    invariant every j in 0..i { lanes[j].is_true(table, segments, @found, @found.size + j) }
-
     busy += Int(lane.start_run(table, segments, edit @runs, @found.size + i))
   }
 
@@ -115,10 +105,6 @@ fn Guesses.follow(edit self, table: Table, segments: [Segment]) {
     }
 
     for i, edit lane in lanes {
-      invariant every j in 0..lane_count {
-        lanes[j].is_true(table, segments, @found, @found.size + j)
-      }
-
       invariant every j in 0..i { lanes[j].has_located(table) }
 
       if lane.end > 0 { lane.entry = table.index.start_get(lane.stack[lane.end - 1]) }
@@ -181,7 +167,6 @@ inline fn Lane.advance(edit self, table: Table, edit found: [Size], next: Size) 
   // The first guess was wrong, so the lane makes another.
   @end = guess_end(table, @stack, @floor, @end - 1)
   (@top, @first) = (@end, next + lane_count)
-  proof unfold @run_so_far().is_true(table, @stack, found)
   @end > @floor
 }
 
@@ -206,10 +191,6 @@ fn Lane.start_run(
       and @stack == segments[@run].stack)
 
   while segments.get(runs.size) is some(segment) {
-    invariant old runs.size <= runs.size and every i, run in runs {
-      if i < old runs.size { run == (old runs)[i] } else { run.count == 0 }
-    }
-
     if segments.get(runs.size + 2) is some(later) {
       for line in 0..3 { later.stack.prefetch(later.top - 1 - 8 * line) }
     }
@@ -276,10 +257,8 @@ internal fn Guesses.unwind(
       invariant run.count == 0 or run.is_true(table, stack, @found)
 
       if run.top > end {
-        spec whole = run
         run.top -= Int(table.descriptions.frame_size(@found[run.first])) + 1
         (run.first, run.count) = (run.first + lane_count, run.count - 1)
-        proof a_run_shrinks(table, stack, @found, whole, run)
       } else {
         end = step(table, stack, end, edit frames) else return
       }
@@ -288,7 +267,6 @@ internal fn Guesses.unwind(
     if run.count == 0 { continue }
     spec before = frames
     spec below = descriptions_below(table, stack, end)
-    proof unfold run.is_true(table, stack, @found)
     for i in 0..run.count {
       invariant frames == before + below[..i]
 
@@ -298,13 +276,7 @@ internal fn Guesses.unwind(
     end = run.bottom
   }
 
-  while end > 0 {
-    invariant frames + descriptions_below(table, stack, end) == all
-
-    end = step(table, stack, end, edit frames) else return
-  }
-
-  proof unfold descriptions_below(table, stack, 0)
+  while end > 0 { end = step(table, stack, end, edit frames) else return }
 }
 
 inline fn Guesses.runs_in(self, thread: Size) -> [Run] {
@@ -318,7 +290,6 @@ inline fn step(table: Table, stack: [u64], end: Size, edit frames: List<Size>) -
     == if result is some(start) { frames + descriptions_below(table, stack, start) } else { frames }
   claim if result is some(start) { start < end }
 
-  proof unfold descriptions_below(table, stack, end)
   call = try table.find(stack[end - 1])
   start = try Size.of(end - 1 - call.frame_size)
   frames.push(call.description)

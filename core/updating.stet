@@ -54,28 +54,15 @@ internal inline fn Scan.update(
   claim never panics
 
   before: ProofOnly<List<Thread>> = proof_only(threads)
-  proof the_groups_have_all(self, plan, threads)
 
   // One group is quicker without a parallel loop.
   if @groups.size == 2 {
-    prove before[@first_thread(0)..@first_thread(1)] == before
     @update_group(0, edit threads, mover, plan, before)
     return
   }
 
   bounds = @thread_bounds(threads)
   parallel.parts(edit threads, bounds, (group, edit part) => {
-    invariant threads.size == before.size
-    invariant every t in 0..bounds[group] {
-      roots.is_updated(
-        before[t].view(),
-        threads[t].view(),
-        @found[t],
-        plan.to,
-        roots.count_in(@found, t),
-      )
-    }
-
     invariant every t in bounds[group]..threads.size { threads[t] == before[t] }
 
     @update_group(group, edit part, mover, plan, before)
@@ -86,13 +73,6 @@ internal inline fn Scan.update(
 fn Scan.thread_bounds(self, threads: [Thread]) -> List<Int> {
   proved require @is_laid_out(threads) and @found.size == threads.size
   claim result.size == @groups.size and every i, bound in result { bound == @first_thread(i) }
-
-  proof unfold @is_laid_out(threads)
-  prove every i in 0..@groups.size - 1 {
-    @groups[i] < @jobs.size and @jobs[@groups[i]].first == @first_thread(i)
-  } by {
-    prove @has_group(i, threads)
-  }
 
   @groups.map(job => Int(@jobs.get(job)?.first else threads.size))
 }
@@ -129,18 +109,6 @@ inline fn Scan.update_group(
   }
 
   for index, edit thread in threads {
-    invariant every t in 0..index {
-      roots.is_updated(
-        (old threads)[t].view(),
-        threads[t].view(),
-        @found[first + t],
-        plan.to,
-        roots.count_in(@found, first + t),
-      )
-    }
-
-    invariant every t in index..threads.size { threads[t] == (old threads)[t] }
-
     @jobs[from].roots.of_thread(index)
       .update(edit thread.stack, edit thread.registers, @bounds[from], mover, plan)
   }
@@ -169,8 +137,6 @@ inline fn update_sections(
       and is_ready(section, section.view(thread).stack, lists[i], numbers[i], plan)
   } by {
     sections.a_section_can_follow(section, thread, lists[i], _found, plan, numbers[0], numbers[i])
-    unfold has_room(jobs[i].roots, section, numbers[i], plan)
-    unfold is_ready(section, section.view(thread).stack, lists[i], numbers[i], plan)
   }
 
   updated = update_parts(jobs, parts, numbers, edit thread.stack, mover, plan)
@@ -192,11 +158,6 @@ inline fn update_sections(
   }
 
   for i, section in parts {
-    invariant sections.is_closer(between.view(), thread.view(), wanted)
-    invariant every k in 0..i {
-      parts[k].has_stored(thread.view(), updated[parts.size - 1 - k], wanted)
-    }
-
     proof sections.changed_registers_are_wanted(
       section,
       old thread,
@@ -318,11 +279,6 @@ inline fn update_part(
 
   claim never panics
 
-  proof {
-    unfold has_room(found, section, first, plan)
-    unfold is_ready(section, stack, list, first, plan)
-  }
-
   var registers = copy section.registers
   found.of_thread(0).update(edit stack, edit registers, first, mover, plan)
   proof if is_ready(section, old stack, list, first, plan) {
@@ -337,14 +293,11 @@ fn Scan.bases(self, threads: [Thread]) -> List<u64> {
   proved require @is_laid_out(threads)
   claim result.size == all.size and every n, base in result { base == all[n].base }
 
-  proof the_jobs_have_all(self, threads)
   var bases = List.filled(@root_count(), u64(0))
   if @jobs.size == 1 {
     @copy_bases(threads, 0, edit bases)
   } else {
     parallel.parts(edit bases, @bounds, (job, edit part) => {
-      invariant every n in 0..@number_of(job) { bases[n] == all[n].base }
-
       @copy_bases(threads, job, edit part)
     })
   }
@@ -367,11 +320,7 @@ inline fn Scan.copy_bases(self, threads: [Thread], job: Size, edit bases: [u64])
       0 <= n < all.size and bases.get(n - start) == all[n].base
     }
 
-    for k, (_, base) in @read(threads, job, index) {
-      invariant start + done == @number_at(job, index) + k and every n in start..start + done {
-        0 <= n < all.size and bases.get(n - start) == all[n].base
-      }
-
+    for (_, base) in @read(threads, job, index) {
       bases[done] = base
       done += 1
     }
@@ -423,11 +372,9 @@ inline fn ask_in_order(edit bases: [u64], move: fn(u64) -> u64, _all: ProofOnly<
     invariant every n, base in bases { base == _all[n].base or (n < i and _all[n].base != 0) }
     invariant ask.calls.map(call => call.result else 0) == answers_in(_all, bases, i)
 
-    spec earlier = bases
     proof the_next_to_ask(_all, bases, i)
     bases.prefetch(i + lookahead)
     if bases[i] != 0 { bases[i] = ask(move, bases[i]) }
-    proof answers_are_kept(_all, earlier, bases, i)
   }
 }
 

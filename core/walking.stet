@@ -47,9 +47,6 @@ pub fn walk(table: Table, threads: [View], first: Size) -> Walk fails BadStack {
   var state = Walk { roots: Roots.with_room(threads.sum(thread => thread.stack.size)) }
   var frames = List<Size>()
   for index, thread in threads {
-    invariant state.has_walked(table, threads[..index])
-    invariant every earlier in threads[..index] { stacks.is_sound(table, earlier) }
-
     guesses.unwind(table, index, thread.stack, edit frames)
     state.visit_thread(table, thread, frames) catch problem {
       position = state.end - 1
@@ -92,30 +89,19 @@ type RegisterSet { bits: [u64; 4] = [0; 4] }
 inline fn RegisterSet.has(self, number: u8) -> Bool {
   claim result == @flags()[number]
 
-  proof unfold @flags()
   (@bits[number / 64] >> Int(number % 64)) & 1 == 1
 }
 
 inline fn RegisterSet.add(edit self, number: u8) {
   claim @flags() == (old self).flags().with_item_at(number, true)
 
-  proof bits.setting_a_bit(@bits[number / 64], number % 64)
   @bits[number / 64] |= u64(1) << Int(number % 64)
-  proof {
-    unfold @flags()
-    unfold (old self).flags()
-  }
 }
 
 inline fn RegisterSet.remove(edit self, number: u8) {
   claim @flags() == (old self).flags().with_item_at(number, false)
 
-  proof bits.clearing_a_bit(@bits[number / 64], number % 64)
   @bits[number / 64] &= ~(u64(1) << Int(number % 64))
-  proof {
-    unfold @flags()
-    unfold (old self).flags()
-  }
 }
 
 inline fn RegisterSet.short_ones(self) -> u16 { u16.wrap(@bits[0]) }
@@ -132,10 +118,7 @@ inline fn RegisterSet.set_short_ones(edit self, registers: u16) {
 
   proof setting_the_low_bits(@bits[0], registers)
   @bits[0] = (@bits[0] & ~u64(0xffff)) | registers
-  proof {
-    unfold @flags()
-    unfold (old self).flags()
-  }
+  proof unfold @flags()
 }
 
 pub type Walk {
@@ -193,8 +176,6 @@ fn Walk.visit_thread(edit self, table: Table, thread: View, frames: [Size]) fail
   var done = 0
   while done < frames.size {
     invariant @is_on_track(table, thread) and @roots.ended() == old @roots.ended()
-    invariant 0 <= done <= frames.size
-      and frames[done..] == unwinding.descriptions_below(table, thread.stack, @end)
 
     if has_short_positions and not encoding.is_long(descriptions[frames[done]]) {
       done += @visit_short_frames(table, thread, frames[done..])
@@ -202,7 +183,6 @@ fn Walk.visit_thread(edit self, table: Table, thread: View, frames: [Size]) fail
     }
 
     descriptions.prefetch(frames[min(done + lookahead, frames.size - 1)])
-    proof the_next_frame(@progress, table, thread, frames[done..])
     _ = table.descriptions.decode(frames[done], edit @frame)
     @visit_frame(table, thread)
     done += 1
@@ -213,9 +193,7 @@ fn Walk.visit_thread(edit self, table: Table, thread: View, frames: [Size]) fail
     fail if table.has(thread.stack[@end - 1]) { :truncated_frame } else { :unknown_return_address }
   }
 
-  spec found = @roots.open()
   @roots.end_thread()
-  proof unfold @ends_as(table, thread, found)
 }
 
 inline fn Walk.start_thread(edit self, _table: Table, thread: View) {
@@ -228,13 +206,6 @@ inline fn Walk.start_thread(edit self, _table: Table, thread: View) {
   @positions.grow_to(register_count, 0)
   @derived.grow_to(register_count, Listed { position: 0, base: 0 })
   for number in 0..register_count {
-    invariant @positions.size >= register_count and @derived.size >= register_count
-    invariant every n in 0..number {
-      @positions[n] == thread.stack.size + n
-        and @derived[n].position == thread.stack.size + n
-        and @derived[n].base == thread.stack.size + n
-    }
-
     position = thread.stack.size + number
     (@positions[number], @derived[number]) = (position, Listed { position, base: position })
   }
@@ -259,8 +230,6 @@ inline fn Walk.visit_frame(edit self, _table: Table, thread: View) fails StackPr
   proof entering_a_frame(progress, @notes(), _table, thread, frame)
   start = @end - 1 - @frame.size
   for i in 0..@frame.references.size {
-    invariant @has_only_noted_since(old self) and @notes().have_seen(progress, thread, frame, i)
-
     location = @frame.references[i]
     @visit_root(thread, location, location, start, proof_only(i))
   }
@@ -277,7 +246,6 @@ inline fn Walk.visit_frame(edit self, _table: Table, thread: View) fails StackPr
   spec notes = @notes()
   proof stacks.saves_move_homes(progress, frame)
   for done, saved in @frame.saved {
-    invariant every entry in frame.saved[..done] { entry.register < thread.registers.size }
     invariant @positions.size == old @positions.size and every number, position in @positions {
       if any entry in frame.saved[..done] { entry.register == number } {
         position == next.homes[number]
@@ -286,13 +254,6 @@ inline fn Walk.visit_frame(edit self, _table: Table, thread: View) fails StackPr
       }
     }
 
-    invariant every number, flag in @described.flags() {
-      flag
-        == (notes.described[number]
-          and not any entry in frame.saved[..done] { entry.register == number })
-    }
-
-    proof unfold stacks.names_only(frame, thread.registers.size)
     if saved.register >= thread.registers.size { fail :missing_register(saved.register) }
     @positions[saved.register] = start + saved.slot
     @described.remove(saved.register)

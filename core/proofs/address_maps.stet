@@ -24,8 +24,6 @@ proof fn shifted_bytes(word: u64, bytes: Int) {
   claim every k in 0..8 {
     byte_of(shifted(word, bytes), k)
       == if 0 <= k - bytes < 8 { byte_of(word, k - bytes) } else { 0 }
-  } by {
-    cases bytes
   }
 }
 
@@ -55,15 +53,8 @@ proof fn fields_are_apart(layout: Layout, key: u64, value: u64) {
   claim (high | shifted(key, 8 - layout.width)) >> (64 - layout.value_bits) == value
 
   (width, key_bits, value_bits) = (layout.width, layout.key_bits, layout.value_bits)
-  value_misses_key(value, width, key_bits, value_bits)
   key_misses_value(key, width, key_bits, value_bits)
   low_bits_ignore(key, shifted(high, width - 8), key_bits)
-  high_bits_ignore(value, shifted(key, 8 - width), value_bits)
-}
-
-proof fn value_misses_key(value: u64, width: EntryWidth, key_bits: BitCount, value_bits: BitCount) {
-  require key_bits + value_bits <= 8 * width
-  claim shifted(value <<% (64 - value_bits), width - 8) & mask_of(key_bits) == 0 by bits
 }
 
 proof fn key_misses_value(key: u64, width: EntryWidth, key_bits: BitCount, value_bits: BitCount) {
@@ -74,11 +65,6 @@ proof fn key_misses_value(key: u64, width: EntryWidth, key_bits: BitCount, value
 proof fn low_bits_ignore(key: u64, other: u64, bits: BitCount) {
   require key <= mask_of(bits), other & mask_of(bits) == 0
   claim (key | other) & mask_of(bits) == key by bits
-}
-
-proof fn high_bits_ignore(value: u64, other: u64, bits: BitCount) {
-  require value <= mask_of(bits), other >> (64 - bits) == 0
-  claim ((value <<% (64 - bits)) | other) >> (64 - bits) == value by bits
 }
 
 spec fn Layout.is_inside(self, bytes: [u8], at: Int) -> Bool {
@@ -131,9 +117,6 @@ proof fn filled(
 
   (width, high) = (layout.width, value <<% (64 - layout.value_bits))
   fields_are_apart(layout, key, value)
-  prove every i in 0..before.size {
-    between[i] == if at <= i < at + 8 { before[i] | byte_of(key, i - at) } else { before[i] }
-  }
 
   prove every i in 0..before.size {
     after[i]
@@ -165,29 +148,13 @@ proof fn filled(
   }
 }
 
-proof fn blank_is_zero(layout: Layout, entries: [u8], entry: Int) {
-  require layout.is_blank(entries, entry)
-  claim layout.holds(entries, entry, 0, 0)
-
-  reads_zeros(layout, entries, margin + entry * layout.width)
-}
-
-proof fn reads_zeros(layout: Layout, bytes: [u8], at: Int) {
-  require layout.is_zeros(bytes, at)
-  claim layout.reads(bytes, at, 0, 0) by { cases layout.width }
-}
-
 proof fn reads_same(layout: Layout, a: [u8], b: [u8], at: Int, key: u64, value: u64) {
   require layout.reads(a, at, key, value), a.size == b.size
   require every i in at..at + layout.width { a[i] == b[i] }
   claim layout.reads(b, at, key, value)
 
   end = at + layout.width - 8
-  loaded_word_has_bytes(a, at)
-  loaded_word_has_bytes(b, at)
   low_bytes_decide(layout, a.load_le64(at), b.load_le64(at))
-  loaded_word_has_bytes(a, end)
-  loaded_word_has_bytes(b, end)
   high_bytes_decide(layout, a.load_le64(end), b.load_le64(end))
 }
 
@@ -200,7 +167,6 @@ proof fn apart(layout: Layout, a: [u8], b: [u8], entry: Int, other: Int, key: u6
   claim if layout.is_blank(a, other) { layout.is_blank(b, other) }
 
   there = margin + other * layout.width
-  prove there + layout.width <= at or at + layout.width <= there
   if layout.holds(a, other, key, value) { reads_same(layout, a, b, there, key, value) }
 }
 

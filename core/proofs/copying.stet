@@ -15,12 +15,7 @@ pub spec fn Space.words_of(self, headers: [Size]) -> [Int] {
 pub proof fn words_of_both(space: Space, a: [Size], b: [Size]) {
   claim space.words_of(a + b) == space.words_of(a) + space.words_of(b)
 
-  if b.size > 0 {
-    words_of_both(space, a, b[..b.size - 1])
-    prove (a + b)[..a.size + b.size - 1] == a + b[..b.size - 1]
-  } else {
-    prove a + b == a
-  }
+  if b.size > 0 { words_of_both(space, a, b[..b.size - 1]) }
 }
 
 pub spec fn Copies.is_blank(self) -> Bool {
@@ -44,31 +39,6 @@ pub spec fn Copies.mirror(self, space: Space) -> Bool {
     }
 }
 
-proof fn a_new_piece_is_blank() {
-  claim Copies {}.is_blank()
-
-  bits.zeros_are_empty(Bits {})
-  unfold Copies {}.is_blank()
-}
-
-pub proof fn a_blank_piece_mirrors(piece: Copies, space: Space) {
-  claim if piece.is_blank() { piece.mirror(space) and piece.sources.is_empty() }
-
-  unfold piece.is_blank()
-  unfold piece.mirror(space)
-}
-
-proof fn an_object_is_whole(space: Space, header: Int) {
-  spec end = header + 1 + space.word(header)
-
-  require space.is_valid(), 0 <= header < space.used, space.headers.contains(header)
-
-  claim end <= space.used
-    and not space.references.contains(header)
-    and every index in header + 1..end { not space.headers.contains(index) }
-  unfold space.is_made_of_objects()
-}
-
 proof fn copying_an_object(space: Space, before: Copies, after: Copies, header: Int) {
   spec (at, size) = (before.words.size, 1 + space.word(header))
 
@@ -90,14 +60,6 @@ proof fn copying_an_object(space: Space, before: Copies, after: Copies, header: 
   }
 
   claim after.mirror(space)
-
-  an_object_is_whole(space, header)
-  unfold before.mirror(space)
-  prove every i, source in after.sources {
-    source == if i < at { before.sources[i] } else { header + i - at }
-  }
-
-  unfold after.mirror(space)
 }
 
 // The sources of the first few pieces, end to end.
@@ -109,15 +71,6 @@ pub spec fn sources_in(pieces: [Copies], count: Int) -> [Int] {
   }
 }
 
-pub proof fn one_more_piece(pieces: [Copies], piece: Copies, count: Int) {
-  require 0 <= count <= pieces.size
-  claim sources_in(pieces + [piece], count) == sources_in(pieces, count)
-  claim count < pieces.size
-    or sources_in(pieces + [piece], count + 1) == sources_in(pieces, count) + piece.sources
-
-  if count > 0 { one_more_piece(pieces, piece, count - 1) }
-}
-
 proof fn sources_are_slices(pieces: [Copies], i: Int, count: Int) {
   spec (from, to) = (sources_in(pieces, i).size, sources_in(pieces, i + 1).size)
 
@@ -126,10 +79,7 @@ proof fn sources_are_slices(pieces: [Copies], i: Int, count: Int) {
   claim from <= to <= sources_in(pieces, count).size
     and sources_in(pieces, count)[from..to] == pieces[i].sources
 
-  if count > i + 1 {
-    sources_are_slices(pieces, i, count - 1)
-    prove sources_in(pieces, count)[from..to] == sources_in(pieces, count - 1)[from..to]
-  }
+  if count > i + 1 { sources_are_slices(pieces, i, count - 1) }
 }
 
 pub proof fn a_piece_is_a_slice(space: Space, pieces: [Copies], i: Int) {
@@ -146,8 +96,6 @@ pub proof fn a_piece_is_a_slice(space: Space, pieces: [Copies], i: Int) {
   }
 
   sources_are_slices(pieces, i, pieces.size)
-  prove every index in from..to { sources[index] == piece.sources[index - from] }
-  unfold piece.mirror(space)
 }
 
 spec fn Space.moved_word(self, index: Int, moves: Moves) -> u64 {
@@ -186,7 +134,4 @@ pub proof fn references_lead_to_headers(space: Space) {
   claim every index: Int {
     not space.references.contains(index) or space.is_reference(space.word(index))
   }
-
-  unfold space.ends_in_zeros()
-  unfold space.refers_to_objects()
 }

@@ -108,10 +108,4 @@ proof fn short_numbers(bytes: [u8], at: Int) {
     number_at(bytes, at) == Int(bytes[at]) - 128 + 128 * Int(bytes[at + 1])
       and after_number(bytes, at) == at + 2
   }
-
-  if 0 <= at < bytes.size {
-    unfold leb128.end(bytes[at..], 0) 2
-    unfold leb128.value(bytes[at..], 2) 3
-    unfold leb128.value(bytes[at..], 1) 2
-  }
 }

@@ -24,7 +24,6 @@ proof fn when_roots_are_objects(heap: CopyingHeap, scan: Scan, table: Table, thr
 
   claim heap.can_collect(table, threads) == are_references(heap.space, all, heap.globals)
 
-  prove rules.are_sound(table, threads)
   if rules.all_refer_into(heap.space, table, threads) {
     prove every n, entry in all { heap.space.is_reference(entry.base) } by {
       scanning.an_entry_has_a_mention(scan, table, threads, n)
@@ -48,36 +47,6 @@ spec fn CopyingHeap.keeps_roots(self, entries: [Entry], sources: [Int]) -> Bool 
     and every global in @globals { @space.keeps(sources, global) }
 }
 
-proof fn the_roots_are_kept(
-  heap: CopyingHeap,
-  entries: [Entry],
-  first: Reached,
-  last: Reached,
-  sources: [Int],
-) {
-  require has_reached(first, heap.space, entries, heap.globals),
-    first.is_clean(heap.space),
-    last.extends(first, heap.space)
-  require every address: u64 {
-    if heap.space.is_reference(address) and last.reaches(heap.space, address) {
-      heap.space.keeps(sources, address)
-    }
-  }
-
-  claim heap.keeps_roots(entries, sources)
-
-  unfold last.extends(first, heap.space)
-  prove every entry in entries {
-    last.reaches(heap.space, entry.base) and heap.space.keeps(sources, entry.base)
-  }
-
-  prove every global in heap.globals {
-    last.reaches(heap.space, global) and heap.space.keeps(sources, global)
-  }
-
-  unfold heap.keeps_roots(entries, sources)
-}
-
 proof fn the_roots_are_live(
   heap: CopyingHeap,
   scan: Scan,
@@ -96,17 +65,9 @@ proof fn the_roots_are_live(
 
   claim reached.is_inside(space, live)
 
-  spaces.references_lead_to_headers(space)
   prove every n, entry in all { space.is_live(live, space.header_for(entry.base)) } by {
     scanning.an_entry_has_a_mention(scan, table, threads, n)
-    spaces.a_header_has_one_address(space, entry.base)
   }
-
-  prove every global in heap.globals { space.is_live(live, space.header_for(global)) } by {
-    spaces.a_header_has_one_address(space, global)
-  }
-
-  unfold reached.is_inside(space, live)
 }
 
 proof fn no_garbage_is_kept(
@@ -136,11 +97,12 @@ proof fn no_garbage_is_kept(
       every from, _ in moved { from == 0 or live.has(from) }
     }
   } by {
+    // Such a set has all that the trace started from, and each step of it stays inside the set.
     the_roots_are_live(heap, scan, table, threads, first, live)
+
+    // So it has every object that was copied.
     tracing.what_is_kept_is_live(first, last, heap.space, sources, live)
   }
-
-  unfold heap.can_reach_all(moved, table, threads)
 }
 
 proof fn following_keeps_distances(
@@ -159,7 +121,6 @@ proof fn following_keeps_distances(
   } by {
     stacks.bases_are_references(stacks.at_top(thread.view()), table, thread.view())
     prove rules.mentions(table, thread).has(Mention { position: mention.base, base: mention.base })
-    prove moved.get(thread.view().word(mention.base)) == after[t].view().word(mention.base)
   }
 }
 
@@ -196,10 +157,6 @@ proof fn a_collection_is_right(
   claim after.has_kept_all(before, table, old_threads, threads)
 
   scanning.the_entries_have_followed(scan, old_threads, threads, new_bases)
-  prove (every entry in all { moved.get(entry.base) == moves.address_for(entry.base) })
-      and every global in before.globals { moved.get(global) == moves.address_for(global) } by {
-    unfold before.keeps_roots(all, sources)
-  }
 
   prove every t, thread in old_threads {
     every mention in rules.mentions(table, thread) {
@@ -208,16 +165,11 @@ proof fn a_collection_is_right(
     }
   } by {
     scanning.a_mention_has_an_entry(scan, table, old_threads, t, mention)
-    if all.find(scanning.entry_for(mention, t, thread)) is some(n) {
-      prove scanning.has_followed(old_threads, threads, all[n], new_bases[n])
-    }
   }
 
   following_keeps_distances(table, old_threads, threads, moved)
   numbers_are_kept(scan, table, old_threads, threads, scanning.answers_in(all, new_bases, all.size))
-  prove after.has_followed(before, table, old_threads, threads, moved) by {
-    unfold after.has_followed(before, table, old_threads, threads, moved)
-  }
+  prove after.has_followed(before, table, old_threads, threads, moved)
 }
 
 proof fn numbers_are_kept(
@@ -234,7 +186,6 @@ proof fn numbers_are_kept(
 
   claim rules.keep_their_numbers(table, before, after)
 
-  unfold scanning.have_followed(before, after, kept, new_bases)
   prove every t, thread in before {
     every position in 0..thread.view().size() {
       after[t].view().word(position) == thread.view().word(position)

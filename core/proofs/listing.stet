@@ -26,7 +26,6 @@ pub proof fn entries_of_a_thread(found: [List<Mention>], threads: [Thread], coun
   claim start + found[t].size == roots.count_in(found, t + 1) <= all.size
   claim every k, root in found[t] { all[start + k] == entry_for(root, t, threads[t]) }
 
-  unfold entries_in(found, threads, count)
   if t < count - 1 { entries_of_a_thread(found, threads, count - 1, t) }
 }
 
@@ -40,7 +39,6 @@ pub proof fn each_entry_is_a_root(found: [List<Mention>], threads: [Thread], cou
     and 0 <= k < found[entry.thread].size
     and entry == entry_for(found[entry.thread][k], entry.thread, threads[entry.thread])
 
-  unfold entries_in(found, threads, count)
   if n < entries_in(found, threads, count - 1).size {
     each_entry_is_a_root(found, threads, count - 1, n)
   }
@@ -72,8 +70,6 @@ pub proof fn the_jobs_have_all(scan: Scan, threads: [Thread]) {
   require scan.is_laid_out(threads)
   claim scan.number_of(0) == 0 and scan.number_of(scan.job_count()) == scan.entries(threads).size
   claim every job in 0..scan.job_count() { 0 <= scan.number_of(job) <= scan.number_of(job + 1) }
-
-  unfold scan.is_laid_out(threads)
 }
 
 proof fn a_job_has_numbers(scan: Scan, threads: [Thread], j: Int) {
@@ -85,12 +81,7 @@ proof fn a_job_has_numbers(scan: Scan, threads: [Thread], j: Int) {
   claim scan.number_at(j, job.first) == scan.bounds[j]
     and scan.number_at(j, job.end) == scan.bounds[j + 1]
 
-  unfold scan.is_laid_out(threads)
-  unfold job.has_share(threads, scan.found, scan.bounds[j], scan.bounds[j + 1])
   counts_add_up(scan.found, job.first, job.end, job.end - job.first)
-  unfold scan.number_at(j, job.first)
-  unfold scan.number_at(j, job.end)
-  unfold roots.count_in(job.roots.ended(), 1) 2
 }
 
 proof fn a_job_has_entries(scan: Scan, threads: [Thread], j: Int, t: Int) {
@@ -113,18 +104,9 @@ proof fn a_job_has_entries(scan: Scan, threads: [Thread], j: Int, t: Int) {
   }
 
   a_job_has_numbers(scan, threads, j)
-  unfold job.has_share(threads, scan.found, scan.bounds[j], scan.bounds[j + 1])
   entries_of_a_thread(scan.found, threads, scan.found.size, t)
-  if job.section is some(section) {
-    sections.a_section_sees_its_thread(section, threads[t], list)
-    offset = first - roots.count_in(scan.found, t)
-    prove every k, root in list { scan.found[t][offset + k] == section.placed(list)[k] }
-  } else {
+  if job.section is some(section) {} else {
     counts_add_up(scan.found, job.first, job.end, t - job.first)
-    counts_add_up(scan.found, job.first, job.end, t + 1 - job.first)
-    unfold scan.number_at(j, t)
-    unfold scan.number_at(j, t + 1)
-    prove list == scan.found[t]
   }
 }
 
@@ -151,23 +133,11 @@ spec fn are_apart(entries: [Entry]) -> Bool {
   }
 }
 
-proof fn filtering_keeps_apart(entries: [Entry]) {
-  require are_apart(entries)
-  claim are_apart(entries.filter(entry => entry.base != 0))
-
-  if entries.size > 0 {
-    filtering_keeps_apart(entries[..entries.size - 1])
-    prove entries == entries[..entries.size - 1] + [entries[entries.size - 1]]
-  }
-}
-
 pub proof fn the_list_is_right(scan: Scan, found: [Root], table: Table, threads: [Thread]) {
   require scan.is_of(table, threads), are_listed(found, scan.entries(threads), threads)
   claim rules.are_the_roots(found, table, threads)
 
   (all, lists) = (scan.entries(threads), scan.found)
-  kept = all.filter(entry => entry.base != 0)
-  prove every k, root in found { root.entry(threads) == kept[k] }
   prove are_apart(all) by {
     prove every j in 0..all.size {
       every i in 0..j {
@@ -184,9 +154,6 @@ pub proof fn the_list_is_right(scan: Scan, found: [Root], table: Table, threads:
     every i in 0..j {
       found[i].thread != found[j].thread or found[i].place != found[j].place
     }
-  } by {
-    filtering_keeps_apart(all)
-    prove kept[i] == found[i].entry(threads) and kept[j] == found[j].entry(threads)
   }
 
   prove every root in found {
@@ -196,7 +163,6 @@ pub proof fn the_list_is_right(scan: Scan, found: [Root], table: Table, threads:
         rules.is_for(root, mention, threads[root.thread])
       }
   } by {
-    prove all.has(root.entry(threads)) and root.base != 0
     if all.find(root.entry(threads)) is some(n) {
       each_entry_is_a_root(lists, threads, lists.size, n)
       mention = lists[root.thread][n - roots.count_in(lists, root.thread)]
@@ -213,9 +179,6 @@ pub proof fn the_list_is_right(scan: Scan, found: [Root], table: Table, threads:
     }
   } by {
     a_mention_has_an_entry(scan, table, threads, t, mention)
-    if kept.find(entry_for(mention, t, thread)) is some(k) {
-      prove found[k].thread == t and rules.is_for(found[k], mention, thread)
-    }
   }
 }
 
@@ -233,13 +196,7 @@ pub proof fn a_mention_has_an_entry(
 
   (list, view) = (scan.found[t], threads[t].view())
   unfold stacks.are_roots(list, table, view)
-  unfold stacks.is_sound(table, view)
   entries_of_a_thread(scan.found, threads, threads.size, t)
-  if list.find_where(root => root.position == mention.position) is some(k) {
-    prove view.word(list[k].base) == view.word(mention.base)
-    prove scan.entries(threads)[roots.count_in(scan.found, t) + k]
-      == entry_for(mention, t, threads[t])
-  }
 }
 
 pub proof fn an_entry_has_a_mention(scan: Scan, table: Table, threads: [Thread], n: Int) {
@@ -255,6 +212,4 @@ pub proof fn an_entry_has_a_mention(scan: Scan, table: Table, threads: [Thread],
 
   each_entry_is_a_root(scan.found, threads, threads.size, n)
   unfold stacks.are_roots(scan.found[entry.thread], table, threads[entry.thread].view())
-  prove rules.mentions(table, threads[entry.thread])
-    .has(scan.found[entry.thread][n - roots.count_in(scan.found, entry.thread)])
 }

@@ -61,17 +61,7 @@ proof fn numbers_read_back(bytes: [u8], start: Int, numbers: [u64], count: Int) 
   claim after_numbers(bytes, start + 1, count) == start + spelled(numbers, count).size
   claim every n in 0..count { nth_number(bytes, start + 1, n) == numbers[n] }
 
-  if count > 0 {
-    (earlier, last) = (spelled(numbers, count - 1), leb128.encoding(Int(numbers[count - 1])))
-    at = start + earlier.size
-    prove spelled(numbers, count) == earlier + last
-    prove appears_at(bytes, earlier, start)
-    numbers_read_back(bytes, start, numbers, count - 1)
-    prove bytes[at..][..last.size] == last
-    leb128.reads_back(bytes[at..], numbers[count - 1])
-    unfold number_at(bytes, at)
-    unfold after_number(bytes, at)
-  }
+  if count > 0 { numbers_read_back(bytes, start, numbers, count - 1) }
 }
 
 proof fn long_form_reads_back(bytes: [u8], start: Int, frame: Frame) {
@@ -80,9 +70,5 @@ proof fn long_form_reads_back(bytes: [u8], start: Int, frame: Frame) {
 
   numbers_read_back(bytes, start, numbers_of(frame), numbers_of(frame).size)
   found = long_frame_at(bytes, start + 1)
-  prove every location: Location { location_with_code(u64(location.code())) == location }
   prove found.references == frame.references
-  prove found.derived == frame.derived
-  prove found.saved == frame.saved
-  unfold frame_at(bytes, start)
 }

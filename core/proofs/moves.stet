@@ -55,13 +55,8 @@ proof fn ranks_rise(blocks: [Block], set: Bits) {
       if a < b and set.contains(a) and set.contains(b) { rank_in(blocks, a) < rank_in(blocks, b) }
     }
   } by {
-    unfold set.contains(a)
-    unfold rank_in(blocks, a)
-    unfold rank_in(blocks, b)
     counts_rise(set.words[a / 64], a % 64, if a / 64 == b / 64 { b % 64 } else { 64 })
   }
-
-  unfold have_ranks(blocks, set)
 }
 
 // Whether every word up to `last` has a rank below `count`, so that any address can be looked up.
@@ -85,15 +80,11 @@ proof fn ranks_have_room(blocks: [Block], set: Bits, last: Size, count: Int) {
   claim not set.contains(last) or have_room(blocks, last, count)
 
   if set.contains(last) {
-    unfold set.contains(last)
     counts_rise(set.words[last / 64], last % 64, 64)
     prove every header in 0..last + 1 { rank_in(blocks, header) < count } by {
-      unfold rank_in(blocks, header)
       limit = if header / 64 == last / 64 { last % 64 } else { 63 }
       counts_never_fall(set.words[header / 64], header % 64, limit)
     }
-
-    unfold have_room(blocks, last, count)
   }
 }
 
@@ -119,18 +110,6 @@ spec fn are_filled(
     }
 }
 
-proof fn nothing_has_an_address(
-  space: Space,
-  blocks: [Block],
-  new_addresses: [u64],
-  sources: [Int],
-) {
-  require every address in new_addresses { address == 0 }
-  claim are_filled(new_addresses, space, blocks, sources, 0, 0)
-
-  unfold are_filled(new_addresses, space, blocks, sources, 0, 0)
-}
-
 proof fn skipping_fields(
   new_addresses: [u64],
   space: Space,
@@ -143,12 +122,6 @@ proof fn skipping_fields(
   require are_filled(new_addresses, space, blocks, sources, from, done), from <= to <= sources.size
   require every i in from..to { not space.headers.contains(sources[i]) }
   claim are_filled(new_addresses, space, blocks, sources, to, done)
-
-  prove sources[..to] == sources[..from] + sources[from..to]
-  prove space.headers_among(sources[from..to]).is_empty()
-
-  unfold are_filled(new_addresses, space, blocks, sources, from, done)
-  unfold are_filled(new_addresses, space, blocks, sources, to, done)
 }
 
 proof fn the_next_object(
@@ -167,8 +140,6 @@ proof fn the_next_object(
   claim 0 <= done < headers.size and headers[done] == sources[i]
 
   prove sources == sources[..i] + [sources[i]] + sources[i + 1..]
-
-  unfold are_filled(new_addresses, space, blocks, sources, i, done)
 }
 
 proof fn one_more_address(
@@ -194,21 +165,6 @@ proof fn one_more_address(
   require every k, address in after { k == slot or address == before[k] }
 
   claim are_filled(after, space, blocks, sources, i + 1, done + 1)
-
-  prove sources[i] < space.used and every j in 0..i { sources[j] != sources[i] } by {
-    unfold space.are_whole(sources)
-  }
-
-  prove rank_in(blocks, space.used) != slot by { unfold have_ranks(blocks, set) }
-  prove every j in 0..i {
-    not space.headers.contains(sources[j]) or rank_in(blocks, sources[j]) != slot
-  } by {
-    unfold have_ranks(blocks, set)
-  }
-
-  prove sources[..i + 1] == sources[..i] + [sources[i]]
-  unfold are_filled(before, space, blocks, sources, i, done)
-  unfold are_filled(after, space, blocks, sources, i + 1, done + 1)
 }
 
 proof fn all_have_addresses(moves: Moves, space: Space, sources: [Int], done: Int) {
@@ -216,14 +172,4 @@ proof fn all_have_addresses(moves: Moves, space: Space, sources: [Int], done: In
   require are_filled(moves.new_addresses, space, moves.blocks, sources, sources.size, done)
   require space.are_whole(sources), space.keeps_what_is_referred_to(sources)
   claim space.can_move(sources, moves)
-
-  prove every address: u64 {
-    not space.is_reference(address)
-      or moves.address_for(address) == moves.address_at(space.header_for(address))
-  } by {
-    unfold moves.address_for(address)
-  }
-
-  unfold are_filled(moves.new_addresses, space, moves.blocks, sources, sources.size, done)
-  unfold space.can_move(sources, moves)
 }

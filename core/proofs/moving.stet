@@ -42,24 +42,9 @@ proof fn one_more_is_whole(space: Space, sources: [Int], header: Int) {
 
   claim space.are_whole(all) and space.headers_among(all) == space.headers_among(sources) + [header]
 
-  an_object_is_whole(space, header)
-  prove every i, source in all {
-    source == if i < sources.size { sources[i] } else { header + i - sources.size }
-  }
-
   prove space.headers_among(added) == [header] by {
-    prove added == [header] + added[1..]
     prove space.headers_among(added[1..]).is_empty()
   }
-
-  unfold space.are_whole(sources)
-  prove every i in 0..all.size {
-    not space.headers.contains(all[i]) or space.is_whole_at(all, i)
-  } by {
-    if i < sources.size { prove space.is_whole_at(sources, i) } else { prove i == sources.size }
-  }
-
-  unfold space.are_whole(all)
 }
 
 pub proof fn objects_are_whole(space: Space, headers: [Size]) {
@@ -72,11 +57,7 @@ pub proof fn objects_are_whole(space: Space, headers: [Size]) {
   if headers.last() is some(header) {
     others = headers[..headers.size - 1]
     objects_are_whole(space, others)
-    prove not space.headers_among(space.words_of(others)).has(header)
     one_more_is_whole(space, space.words_of(others), header)
-    prove headers == others + [header]
-  } else {
-    unfold space.are_whole(sources)
   }
 }
 
@@ -94,18 +75,6 @@ proof fn objects_are_apart(space: Space, headers: [Size]) {
   if headers.last() is some(last) {
     others = headers[..headers.size - 1]
     objects_are_apart(space, others)
-    an_object_is_whole(space, last)
-    prove every header in others {
-      header + space.word(header) < last or last + space.word(last) < header
-    } by {
-      an_object_is_whole(space, header)
-    }
-
-    earlier = space.words_of(others)
-    prove every source in earlier { source < last or last + space.word(last) < source }
-    prove every i, source in sources {
-      source == if i < earlier.size { earlier[i] } else { last + i - earlier.size }
-    }
   }
 }
 
@@ -139,13 +108,7 @@ proof fn a_field_is_live(space: Space, live: SpecSet<u64>, header: Int, index: I
   claim space.is_live(live, space.header_for(space.word(index)))
 
   (object, i) = (space.object_at(header), index - header - 1)
-  an_object_is_whole(space, header)
-  references_lead_to_headers(space)
-  a_header_has_one_address(space, space.word(index))
-  prove space.header_for(object) == header and space.field_count(object) == space.word(header)
   prove space.index_for(object + word_size * i) == index
-  prove space.field(object + word_size * i) == Field { is_reference: true, word: space.word(index) }
-  unfold space.is_closed(live)
 }
 
 pub proof fn what_is_referred_to_is_live(space: Space, live: SpecSet<u64>, headers: [Size]) {
@@ -221,8 +184,6 @@ proof fn where_it_goes(before: Space, after: Space, sources: [Int], moves: Moves
       and after.is_object(to)
   }
 
-  unfold before.can_move(sources, moves)
-  unfold after.is_image_of(before, sources, moves)
   prove moves.address_for(address) == moves.address_at(before.header_for(address))
 }
 
@@ -232,24 +193,12 @@ proof fn the_image_is_valid(before: Space, after: Space, sources: [Int], moves: 
     after.is_image_of(before, sources, moves)
   claim after.is_valid()
 
-  prove before.are_whole(sources) and before.keeps_what_is_referred_to(sources) by {
-    unfold before.can_move(sources, moves)
-  }
-
-  unfold after.is_image_of(before, sources, moves)
-  prove after.ends_in_zeros() by { unfold after.ends_in_zeros() }
-  prove after.knows_newest() by { unfold after.knows_newest() }
   prove every index in 0..after.used {
     not after.references.contains(index) or after.is_reference(after.word(index))
   } by {
-    prove before.keeps(sources, before.word(sources[index])) by {
-      unfold before.keeps_what_is_referred_to(sources)
-    }
-
-    where_it_goes(before, after, sources, moves, before.word(sources[index]))
+    prove before.keeps(sources, before.word(sources[index]))
   }
 
-  unfold after.refers_to_objects()
   prove every header in 0..after.used {
     end = header + 1 + after.word(header)
     if after.headers.contains(header) {
@@ -257,17 +206,7 @@ proof fn the_image_is_valid(before: Space, after: Space, sources: [Int], moves: 
         and (end == after.used or (end < after.used and after.headers.contains(end)))
         and every index in header + 1..end { not after.headers.contains(index) }
     }
-  } by {
-    prove 0 <= sources[header] < before.used and before.is_whole_at(sources, header) by {
-      unfold before.are_whole(sources)
-    }
-
-    an_object_is_whole(before, sources[header])
-    prove after.word(header) == before.word(sources[header])
   }
-
-  prove after.used == 0 or after.headers.contains(0) by { unfold before.are_whole(sources) }
-  unfold after.is_made_of_objects()
 }
 
 // The old and new address of each object whose header is among the first few sources, and of null.
@@ -302,16 +241,7 @@ pub proof fn what_is_forwarded(space: Space, sources: [Int], moves: Moves, count
     }
   }
 
-  unfold space.forwarding(sources, moves, count)
-  if count > 0 {
-    what_is_forwarded(space, sources, moves, count - 1)
-    prove sources[..count] == sources[..count - 1] + [sources[count - 1]]
-    prove every address: u64 {
-      if space.is_object(address) and space.header_for(address) == sources[count - 1] {
-        address == space.object_at(sources[count - 1])
-      }
-    }
-  }
+  if count > 0 { what_is_forwarded(space, sources, moves, count - 1) }
 }
 
 proof fn an_object_is_copied(
@@ -337,14 +267,9 @@ proof fn an_object_is_copied(
 
   (header, at) = (before.header_for(from), before.copy_of(sources, from))
   where_it_goes(before, after, sources, moves, from)
-  an_object_is_whole(before, header)
-  prove before.are_whole(sources) and before.keeps_what_is_referred_to(sources) by {
-    unfold before.can_move(sources, moves)
-  }
+  prove before.are_whole(sources) and before.keeps_what_is_referred_to(sources)
 
-  prove before.is_whole_at(sources, at) by { unfold before.are_whole(sources) }
-  unfold after.is_image_of(before, sources, moves)
-  prove after.field_count(to) == before.word(header)
+  prove before.is_whole_at(sources, at)
   prove every i in 0..before.word(header) {
     is_copy(before.field(from + word_size * i), after.field(to + word_size * i), moved)
   } by {
@@ -352,11 +277,6 @@ proof fn an_object_is_copied(
     prove before.index_for(from + word_size * i) == index
       and after.index_for(to + word_size * i) == at + 1 + i
       and sources[at + 1 + i] == index
-    prove not before.references.contains(index) or before.keeps(sources, before.word(index)) by {
-      unfold before.keeps_what_is_referred_to(sources)
-    }
-
-    prove after.word(at + 1 + i) == before.moved_word(index, moves)
   }
 }
 
@@ -369,13 +289,6 @@ proof fn an_object_is_a_copy(before: Space, after: Space, sources: [Int], moves:
     after.is_object(to)
 
   claim before.keeps(sources, from) and moves.address_for(from) == to
-
-  unfold before.can_move(sources, moves)
-  unfold after.is_image_of(before, sources, moves)
-  header = sources[after.header_for(to)]
-  prove 0 <= header < before.used by { unfold before.are_whole(sources) }
-  prove before.header_for(from) == header and before.is_object(from)
-  prove moves.address_for(from) == moves.address_at(header)
 }
 
 pub proof fn everything_has_moved(before: Space, after: Space, sources: [Int], moves: Moves) {
@@ -393,9 +306,7 @@ pub proof fn everything_has_moved(before: Space, after: Space, sources: [Int], m
   claim every from, _ in moved { before.keeps(sources, from) }
 
   the_image_is_valid(before, after, sources, moves)
-  where_it_goes(before, after, sources, moves, 0)
   what_is_forwarded(before, sources, moves, sources.size)
-  prove sources[..sources.size] == sources
   prove every from, to in moved {
     before.keeps(sources, from) and to == moves.address_for(from)
   }
@@ -411,18 +322,11 @@ pub proof fn everything_has_moved(before: Space, after: Space, sources: [Int], m
     where_it_goes(before, after, sources, moves, b)
   }
 
-  prove every address: u64 { not (after.is_object(address) and before.is_object(address)) } by {
-    unfold after.is_image_of(before, sources, moves)
-  }
-
   prove every address: u64 {
     if after.is_object(address) {
       any _, to in moved { to == address }
     }
   } by {
     an_object_is_a_copy(before, after, sources, moves, address)
-    prove moved.get(before.object_at(sources.get(after.header_for(address)) else 0)) == address
   }
-
-  unfold after.has_moved(before, moved)
 }

@@ -48,22 +48,9 @@ proof fn expanding_more(positions: [u32], others: [Listed], more: [u32], more_ot
   claim expanded(positions + more, others + more_others)
     == expanded(positions, others) + expanded(more, more_others)
 
-  all = positions + more
-  prove every i in 0..positions.size { all[..i] == positions[..i] }
   prove every i, position in positions {
     position != listed or positions[..i].count_of(listed) < others.size
-  } by {
-    prove positions == positions[..i] + [position] + positions[i + 1..]
   }
-
-  prove every i in 0..more.size {
-    all[..positions.size + i].count_of(listed) == others.size + more[..i].count_of(listed)
-  } by {
-    prove all[..positions.size + i] == positions + more[..i]
-  }
-
-  prove expanded(all, others + more_others)[..positions.size] == expanded(positions, others)
-  prove expanded(all, others + more_others)[positions.size..] == expanded(more, more_others)
 }
 
 proof fn adding(before: Roots, after: Roots, more: [u32], more_others: [Listed]) {
@@ -84,17 +71,12 @@ proof fn adding(before: Roots, after: Roots, more: [u32], more_others: [Listed])
   }
 
   unfold before.ended()
-  unfold after.ended()
-  prove after.positions[start.positions..] == before.positions[start.positions..] + more
-  prove after.listed[start.listed..] == before.listed[start.listed..] + more_others
   expanding_more(
     before.positions[start.positions..],
     before.listed[start.listed..],
     more,
     more_others,
   )
-  unfold before.open()
-  unfold after.open()
 }
 
 proof fn adding_references(before: Roots, after: Roots, more: [u32]) {
@@ -104,9 +86,6 @@ proof fn adding_references(before: Roots, after: Roots, more: [u32]) {
   require every position in more { position != listed }
   claim after.ended() == before.ended()
   claim after.open() == before.open() + more.map(position => Mention { position, base: position })
-
-  adding(before, after, more, [])
-  prove expanded(more, []) == more.map(position => Mention { position, base: position })
 }
 
 proof fn adding_a_listed_root(before: Roots, after: Roots, root: Listed) {
@@ -117,26 +96,12 @@ proof fn adding_a_listed_root(before: Roots, after: Roots, root: Listed) {
   claim after.open() == before.open() + [Mention { position: root.position, base: root.base }]
 
   adding(before, after, [listed], [root])
-  prove expanded([listed], [root]) == [Mention { position: root.position, base: root.base }]
-}
-
-proof fn ending_a_thread(before: Roots, after: Roots) {
-  require after.positions == before.positions, after.listed == before.listed
-  require after.ends
-    == before.ends + [Ends { positions: before.positions.size, listed: before.listed.size }]
-  claim after.ended() == before.ended() + [before.open()] and after.open().is_empty()
-
-  unfold before.ended()
-  unfold after.ended()
-  unfold before.open()
-  unfold after.open()
 }
 
 proof fn counts_match(roots: Roots, thread: Int) {
   require 0 <= thread <= roots.ends.size
   claim count_in(roots.ended(), thread) == start_in(roots.ends, thread).positions
 
-  unfold roots.ended()
   if thread > 0 { counts_match(roots, thread - 1) }
 }
 
@@ -170,8 +135,6 @@ proof fn a_root_is_untouched(
     stacks.are_distinct(found),
     is_updated(before, now, found[..i], new_bases, first)
   claim now.word(found[i].position) == before.word(found[i].position)
-
-  unfold is_updated(before, now, found[..i], new_bases, first)
 }
 
 proof fn one_more_update(
@@ -199,8 +162,4 @@ proof fn one_more_update(
   }
 
   claim is_updated(before, after, found[..i + 1], new_bases, first)
-
-  unfold is_updated(before, now, found[..i], new_bases, first)
-  prove every k in 0..i { after.word(found[k].position) == now.word(found[k].position) }
-  unfold is_updated(before, after, found[..i + 1], new_bases, first)
 }

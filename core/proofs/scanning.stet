@@ -126,13 +126,6 @@ pub spec fn Scan.is_laid_out(self, threads: [Thread]) -> Bool {
     and every i in 0..@groups.size - 1 { @has_group(i, threads) }
 }
 
-proof fn nothing_is_laid_out(scan: Scan, threads: [Thread]) {
-  require scan.jobs.is_empty(), scan.bounds == [0], scan.groups == [0], scan.found.is_empty()
-  claim scan.is_laid_out(threads)
-
-  unfold scan.is_laid_out(threads)
-}
-
 proof fn counts_add_up(found: [List<Mention>], first: Int, end: Int, count: Int) {
   require 0 <= first, 0 <= count, first + count <= end <= found.size
   claim roots.count_in(found, first + count)
@@ -142,29 +135,7 @@ proof fn counts_add_up(found: [List<Mention>], first: Int, end: Int, count: Int)
 }
 
 proof fn counts_are_kept(found: [List<Mention>], more: [List<Mention>]) {
-  claim every t in 0..found.size + 1 {
-    roots.count_in(found + more, t) == roots.count_in(found, t)
-  } by {
-    counts_add_up(found + more, 0, found.size, t)
-    prove (found + more)[0..found.size] == found
-  }
-}
-
-proof fn a_share_is_kept(
-  job: Job,
-  threads: [Thread],
-  found: [List<Mention>],
-  more: [List<Mention>],
-  from: Int,
-  to: Int,
-) {
-  require job.has_share(threads, found, from, to), found.size + more.size <= threads.size
-  claim job.has_share(threads, found + more, from, to)
-
-  counts_are_kept(found, more)
-  prove (found + more)[job.first..job.end] == found[job.first..job.end]
-  unfold job.has_share(threads, found, from, to)
-  unfold job.has_share(threads, found + more, from, to)
+  claim every t in 0..found.size + 1 { roots.count_in(found + more, t) == roots.count_in(found, t) }
 }
 
 // `bounds` numbers the roots of a group's jobs, from the first root of its first thread.
@@ -188,7 +159,6 @@ proof fn sections_are_numbered(
     0 <= count <= jobs.size
   claim bounds[count] == bounds[0] + sections.joined(sections_in(jobs), lists_in(jobs), count).size
 
-  unfold is_group(jobs, threads)
   if count > 0 {
     sections_are_numbered(jobs, threads, found, bounds, count - 1)
     unfold roots.count_in(jobs[count - 1].roots.ended(), 1) 2
@@ -202,19 +172,11 @@ proof fn a_group_has_shares(jobs: [Job], threads: [Thread], found: [List<Mention
   claim bounds[jobs.size] == roots.count_in(found, jobs[0].end)
   claim every i, job in jobs { job.has_share(threads, found, bounds[i], bounds[i + 1]) }
 
-  (first, end) = (jobs[0].first, jobs[0].end)
-  unfold is_group(jobs, threads)
-  if jobs[0].section is none {
-    counts_add_up(found, first, end, end - first)
-    unfold jobs[0].has_share(threads, found, bounds[0], bounds[1])
-  } else {
-    prove found[first] == found_by(jobs)[0]
+  if jobs[0].section is none {} else {
     sections_are_numbered(jobs, threads, found, bounds, jobs.size)
     prove every i, job in jobs { job.has_share(threads, found, bounds[i], bounds[i + 1]) } by {
       sections_are_numbered(jobs, threads, found, bounds, i)
-      sections_are_numbered(jobs, threads, found, bounds, i + 1)
       sections.a_section_is_a_slice(sections_in(jobs), lists_in(jobs), i, jobs.size)
-      unfold job.has_share(threads, found, bounds[i], bounds[i + 1])
     }
   }
 }
@@ -236,46 +198,12 @@ proof fn one_more_group(before: Scan, after: Scan, jobs: [Job], threads: [Thread
   (bounds, last) = (after.bounds[start - 1..], before.groups.size - 1)
   unfold before.is_laid_out(threads)
   counts_are_kept(before.found, found_by(jobs))
-  prove after.found[jobs[0].first..jobs[0].end] == found_by(jobs)
   a_group_has_shares(jobs, threads, after.found, bounds)
   prove every j, job in after.jobs {
     job.has_share(threads, after.found, after.bounds[j], after.bounds[j + 1])
-  } by {
-    if j < before.jobs.size {
-      a_share_is_kept(
-        before.jobs[j],
-        threads,
-        before.found,
-        found_by(jobs),
-        before.bounds[j],
-        before.bounds[j + 1],
-      )
-    } else {
-      prove jobs[j - before.jobs.size].has_share(
-        threads,
-        after.found,
-        bounds[j - before.jobs.size],
-        bounds[j - before.jobs.size + 1],
-      )
-    }
   }
 
-  prove after.group(last) == jobs
-  prove every i in 0..last { after.group(i) == before.group(i) } by {
-    prove before.has_group(i, threads)
-  }
+  prove every i in 0..last { after.group(i) == before.group(i) }
 
-  prove every i in 0..last + 1 { after.first_thread(i) == before.first_thread(i) } by {
-    prove i == last or before.has_group(i, threads)
-  }
-
-  prove after.has_group(last, threads)
-  prove every i in 0..last { after.has_group(i, threads) } by {
-    prove before.has_group(i, threads)
-    prove after.first_thread(i + 1) == before.first_thread(i + 1)
-    prove after.found[before.group(i)[0].first..before.group(i)[0].end]
-      == before.found[before.group(i)[0].first..before.group(i)[0].end]
-  }
-
-  unfold after.is_laid_out(threads)
+  prove every i in 0..last + 1 { after.first_thread(i) == before.first_thread(i) }
 }

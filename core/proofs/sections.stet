@@ -132,25 +132,7 @@ proof fn a_frame_continues(
 
   claim whole.after(frame, register_count) == continued(outer, bottom, next)
 
-  prove whole.homes_after(frame) == next.homes.map(home => lifted(outer, bottom, home)) by {
-    stacks.saves_move_homes(whole, frame)
-    stacks.saves_move_homes(inner, frame)
-    prove every number in 0..max_registers {
-      whole.homes_after(frame)[number] == lifted(outer, bottom, next.homes[number])
-    }
-  }
-
-  prove whole.mentions_in(frame) == all_lifted(outer, bottom, inner.mentions_in(frame)) by {
-    stacks.mentions_are_roots(whole, frame)
-    stacks.mentions_are_roots(inner, frame)
-    prove every i in 0..inner.mentions_in(frame).size {
-      whole.mentions_in(frame)[i] == all_lifted(outer, bottom, inner.mentions_in(frame))[i]
-    }
-  }
-
-  prove all_lifted(outer, bottom, next.mentions)
-    == all_lifted(outer, bottom, inner.mentions)
-      + all_lifted(outer, bottom, inner.mentions_in(frame))
+  prove whole.homes_after(frame) == next.homes.map(home => lifted(outer, bottom, home))
 }
 
 proof fn a_section_continues(
@@ -170,15 +152,9 @@ proof fn a_section_continues(
   claim last.is_orderly(thread)
     and last.finished(table, thread) == continued(outer, bottom, inner).finished(table, thread)
 
-  whole = continued(outer, bottom, inner)
-  unfold inner.finished(table, part)
   if stacks.frame_below(table, part.stack, inner.end) is some(frame) {
-    tables.frames_are_tidy(table, part.stack[inner.end - 1])
-    prove stacks.frame_below(table, thread.stack, whole.end) == frame
-    unfold whole.finished(table, thread)
     a_frame_continues(outer, bottom, inner, frame, thread.registers.size)
     stacks.a_frame_keeps_order(inner, part, frame)
-    stacks.a_frame_keeps_order(whole, thread, frame)
     a_section_continues(outer, bottom, inner.after(frame, thread.registers.size), table, thread)
   }
 }
@@ -224,35 +200,9 @@ spec fn Above.with_section(
   }
 }
 
-proof fn nothing_is_above(table: Table, thread: View) {
-  claim Above { progress: stacks.at_top(thread), roots: [] }.is_right(table, thread)
-
-  stacks.the_top_is_orderly(thread)
-  unfold stand_for([], [], thread)
-}
-
 proof fn everything_is_above(above: Above, table: Table, thread: View) {
   require above.is_right(table, thread), above.progress.end == 0
   claim stacks.is_sound(table, thread) and stacks.are_roots(above.roots, table, thread)
-
-  unfold above.progress.finished(table, thread)
-  unfold stand_for(above.roots, above.progress.mentions, thread)
-  unfold stacks.is_sound(table, thread)
-  unfold stacks.are_roots(above.roots, table, thread)
-}
-
-proof fn lifting_keeps_apart(outer: Progress, bottom: Int, thread: View) {
-  spec limit = outer.end - bottom + max_registers
-
-  require outer.is_orderly(thread), 0 <= bottom <= outer.end
-
-  claim every a in 0..limit {
-    every b in 0..limit {
-      a == b or lifted(outer, bottom, a) != lifted(outer, bottom, b)
-    }
-  }
-
-  unfold outer.is_orderly(thread)
 }
 
 proof fn lifting_roots(
@@ -273,29 +223,6 @@ proof fn lifting_roots(
   require stacks.agree_for_any_registers(mentions, part_of(thread, bottom, outer.end))
 
   claim stand_for(new_roots, new_mentions, thread)
-
-  prove stacks.are_distinct(new_roots) by { lifting_keeps_apart(outer, bottom, thread) }
-  prove every k, root in new_roots { new_mentions.has(root) } by {
-    if mentions.find(found[k]) is some(i) { prove new_mentions[i] == root }
-  }
-
-  prove every i, mention in new_mentions { stacks.has_position(new_roots, mention.position) } by {
-    if found.find_where(root => root.position == mentions[i].position) is some(k) {
-      prove new_roots[k].position == mention.position
-    }
-  }
-
-  prove every i, a in new_mentions {
-    every j, b in new_mentions {
-      a.position != b.position or thread.word(a.base) == thread.word(b.base)
-    }
-  } by {
-    prove a.position != b.position or mentions[i].position == mentions[j].position by {
-      lifting_keeps_apart(outer, bottom, thread)
-    }
-  }
-
-  unfold stand_for(new_roots, new_mentions, thread)
 }
 
 proof fn joining_roots(
@@ -308,19 +235,6 @@ proof fn joining_roots(
   require stand_for(found, mentions, thread), stand_for(more_roots, more, thread)
   require every root in more_roots { not stacks.has_position(found, root.position) }
   claim stand_for(found + more_roots, mentions + more, thread)
-
-  (all_roots, all) = (found + more_roots, mentions + more)
-  unfold stand_for(found, mentions, thread)
-  unfold stand_for(more_roots, more, thread)
-  prove every a in mentions {
-    every b in more { a.position != b.position }
-  }
-
-  prove stacks.agree(all, thread)
-  prove stacks.are_distinct(all_roots)
-  prove every root in all_roots { all.has(root) }
-  prove every mention in all { stacks.has_position(all_roots, mention.position) }
-  unfold stand_for(all_roots, all, thread)
 }
 
 proof fn roots_are_inside(found: [Mention], table: Table, thread: View) {
@@ -341,9 +255,6 @@ proof fn roots_are_inside(found: [Mention], table: Table, thread: View) {
   claim every root in found { 0 <= root.position < limit and 0 <= root.base < limit }
 
   stacks.sound_is_known(table, thread)
-  unfold stacks.is_sound(table, thread)
-  unfold all.is_orderly(thread)
-  unfold stacks.are_roots(found, table, thread)
 }
 
 proof fn one_more_section(
@@ -383,29 +294,21 @@ proof fn one_more_section(
   inner = stacks.described(table, part)
   added = all_lifted(outer, bottom, found)
   roots_are_inside(found, table, part)
-  prove section.fits(thread, found) by {
-    unfold outer.is_orderly(thread)
-    unfold section.fits(thread, found)
-  }
 
   prove section.placed(found) == added
   prove next.progress.is_orderly(thread)
       and next.progress.finished(table, thread) == outer.finished(table, thread) by {
     prove continued(outer, bottom, stacks.at_top(part)).homes == outer.homes
-    prove continued(outer, bottom, stacks.at_top(part)) == outer
-    stacks.the_top_is_orderly(part)
     a_section_continues(outer, bottom, stacks.at_top(part), table, thread)
   }
 
   prove stand_for(added, all_lifted(outer, bottom, inner.mentions), thread) by {
-    unfold stacks.are_roots(found, table, part)
     unfold walk.ends_as(table, part, found)
     lifting_roots(outer, bottom, found, inner.mentions, thread)
   }
 
   prove every root in above.roots { root.position >= section.top } by {
     unfold stand_for(above.roots, outer.mentions, thread)
-    unfold outer.is_orderly(thread)
   }
 
   prove every k, root in added { not stacks.has_position(above.roots, root.position) } by {
@@ -427,16 +330,8 @@ proof fn one_more_section(
       and (is_described[number] or not stacks.has_position(next.roots, home))
   } by {
     (position, describes) = walk.sees(number)
-    prove inner.homes[number] == position and describes == stacks.has_position(found, position) by {
-      unfold walk.ends_as(table, part, found)
-    }
 
     prove home == lifted(outer, bottom, position)
-    prove describes or not stacks.has_position(added, home) by {
-      lifting_keeps_apart(outer, bottom, thread)
-    }
-
-    prove is_described[number] or not stacks.has_position(above.roots, home)
   }
 }
 
@@ -448,21 +343,5 @@ pub proof fn a_section_is_a_slice(sections: [Section], lists: [List<Mention>], i
   claim from <= to <= joined(sections, lists, count).size
   claim joined(sections, lists, count)[from..to] == sections[i].placed(lists[i])
 
-  if count > i + 1 {
-    a_section_is_a_slice(sections, lists, i, count - 1)
-    prove joined(sections, lists, count)[from..to] == joined(sections, lists, count - 1)[from..to]
-  }
-}
-
-pub proof fn a_section_sees_its_thread(section: Section, thread: Thread, found: [Mention]) {
-  spec limit = section.top - section.bottom + section.registers.size
-
-  require section.fits(thread.view(), found)
-
-  claim every position in 0..limit {
-    section.view(thread).word(position) == thread.view().word(section.place(position))
-  }
-
-  claim every root in found { 0 <= root.position < limit and 0 <= root.base < limit }
-  unfold section.fits(thread.view(), found)
+  if count > i + 1 { a_section_is_a_slice(sections, lists, i, count - 1) }
 }

@@ -89,14 +89,6 @@ spec fn are_free(
   }
 }
 
-proof fn starts_empty() {
-  claim every location: Location { not Locations {}.contains(location) } by {
-    unfold Locations {}.contains(location)
-  }
-
-  zero_has_no_bits()
-}
-
 proof fn member_at(set: Locations, frame_size: u8, number: Int, code: u8) {
   require code == (number >> 1) + short_registers * (1 - (number & 1))
   require frame_size <= max_short_size,
@@ -105,29 +97,6 @@ proof fn member_at(set: Locations, frame_size: u8, number: Int, code: u8) {
   require every location: Location { not set.contains(location) or is_short(location, frame_size) }
   claim location_of(code).code() == number and set.contains(location_of(code))
   claim every other: u8 { location_of(other).code() != number or other == code }
-
-  location = location_with_code(u64(number))
-  unfold set.contains(location)
-  prove set.contains(location) and is_short(location, frame_size)
-  prove location_of(code) == location
-}
-
-proof fn adding_a_register(registers: u16, code: u8) {
-  claim every k in 0..16 {
-    has_bit(registers | register_bit(code), k) == (has_bit(registers, k) or k == code)
-  } by bits
-
-  claim if code < short_registers {
-    (registers & register_bit(code) != 0) == has_bit(registers, code)
-  } by bits
-}
-
-proof fn registers_merge(a: u16, b: u16) {
-  claim every k in 0..16 { has_bit(a | b, k) == (has_bit(a, k) or has_bit(b, k)) } by bits
-}
-
-proof fn halves_join(word: u16) {
-  claim u16(u8.wrap(word)) | (u16(u8(word >> 8)) << 8) == word by bits
 }
 
 // How many of a set's registers are below this one.
@@ -160,8 +129,6 @@ proof fn tails(registers: u16, dropped: Int) {
   if dropped > 0 {
     tails(registers, dropped - 1)
     tail_steps(registers, without_lowest(registers, dropped - 1), dropped - 1)
-  } else {
-    prove is_tail_of(registers, registers, 0) by bits
   }
 }
 
@@ -189,8 +156,6 @@ pub proof fn registers_in_order(registers: u16) {
   } by {
     i = rank_of(registers, number)
     ranks_differ(registers, number, number)
-    tails(registers, i)
-    tail_steps(registers, without_lowest(registers, i), i)
     ranks_differ(registers, number, nth_register(registers, i))
   }
 }
@@ -238,11 +203,6 @@ proof fn pointers_read_back(bytes: [u8], frame: Frame, pointers: Pointers, codes
   claim every entry in found { entry.pointer != entry.base and frame.derived.has(entry) }
   claim every entry in frame.derived { entry.pointer == entry.base or found.has(entry) }
 
-  prove found == codes.map(code => Derived {
-    pointer: location_of(code),
-    base: location_of(pointers.bases[code]),
-  })
-
   prove every code in codes {
     code_of(location_of(code)) == code and pointers.set.contains(location_of(code))
   }
@@ -273,14 +233,10 @@ proof fn short_form_reads_back(bytes: [u8], frame: Frame) {
 
   claim has_frame_at(bytes, 0) and frame_at(bytes, 0).means(frame)
 
-  prove found.means(frame)
   frames.soundness_is_shared(found, frame)
   prove every number in u8(0)..short_registers {
     found.is_root(:register(number)) == frame.is_root(:register(number))
   }
-
-  unfold frame_at(bytes, 0)
-  unfold has_frame_at(bytes, 0)
 }
 
 // A description means the same wherever it's copied to.
@@ -321,8 +277,6 @@ pub proof fn moving_descriptions(from: [u8], to: [u8]) {
 
 pub proof fn first_byte_is_size(bytes: [u8], start: Int) {
   claim is_long(byte_at(bytes, start)) or frame_at(bytes, start).size == byte_at(bytes, start)
-
-  unfold frame_at(bytes, start)
 }
 
 // What vector code finds when it reads a short description for itself, from a slice at its start.

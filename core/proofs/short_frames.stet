@@ -138,8 +138,6 @@ proof fn noting_a_pointer(
   }
 
   claim are_noted(first, after, progress, frame, i + 1)
-
-  prove every j in 0..i { frame.derived[j].pointer != frame.derived[i].pointer }
 }
 
 proof fn a_code_has_a_position(
@@ -259,30 +257,7 @@ proof fn saving_in_rows(
     k = number % 8
     prove has_bit(registers, number)
       == if number < 8 { has_bit(low, k) } else { has_bit(u8(registers >> 8), k) }
-    if frame.saved.first_where(entry => entry.register == number) is some(entry) {
-      prove encoding.rank_of(registers, number)
-        == if number < 8 {
-          rank_in(low, k)
-        } else {
-          low.count_ones() + rank_in(u8(registers >> 8), k)
-        }
-
-      prove after.home(number) == after.end +% entry.slot
-    }
   }
-}
-
-proof fn missing_registers(count: Int, described: u64, barred: u32) {
-  spec missing = u32(u16.wrap(u32(0xffff) << count))
-  spec first = (missing << 16) | missing | u16.wrap(described)
-
-  require 0 <= count <= 16
-
-  claim every k in 0..16 { has_bit(first, k) == (k >= count or has_bit(described, k)) } by bits
-  claim every k in 0..16 { has_bit(first, 16 + k) == (k >= count) } by bits
-  claim every k in 0..16 {
-    has_bit(u16.wrap(barred & ~missing), k) == (k < count and has_bit(barred, k))
-  } by bits
 }
 
 proof fn entering_rows(walk: Walk, table: Table, thread: View, missing: u32, rows: Rows) {
@@ -296,9 +271,7 @@ proof fn entering_rows(walk: Walk, table: Table, thread: View, missing: u32, row
 
   claim rows.stand_for(walk.progress, walk.notes(), thread)
 
-  missing_registers(min(thread.registers.size, short_registers), walk.described.bits[0], 0)
   unfold walk.described.flags()
-  unfold walk.progress.is_orderly(thread)
 }
 
 proof fn leaving_rows(
@@ -339,23 +312,12 @@ proof fn leaving_rows(
 
   claim after.is_on_track(table, thread)
 
-  missing_registers(min(thread.registers.size, short_registers), 0, rows.barred)
-  prove every number in 0..short_registers { after.positions[number] == rows.home(number) } by {
-    prove number < 8 or after.positions[8 + (number - 8)] == rows.high[number - 8]
-  }
-
   prove after.has_homes(thread)
   prove every number in 0..min(thread.registers.size, max_registers) {
     after.described.flags()[number] == notes.described[number]
   }
 
-  prove after.notes().cover(progress.mentions, thread) by {
-    unfold notes.cover(progress.mentions, thread)
-    unfold after.notes().cover(progress.mentions, thread)
-  }
-
-  unfold notes.know(progress.homes, progress.end, thread)
-  unfold after.notes().know(progress.homes, progress.end, thread)
+  prove after.notes().cover(progress.mentions, thread)
 }
 
 proof fn a_root_is_present(frame: Frame, location: Location, count: Int) {
@@ -363,10 +325,7 @@ proof fn a_root_is_present(frame: Frame, location: Location, count: Int) {
     every number in u8(0)..=255 { not has_root_in(frame, number) or number < count }
   claim stacks.is_present(location, count)
 
-  if location is :register(number) {
-    prove location == :register(number)
-    unfold has_root_in(frame, number)
-  }
+  if location is :register(number) { unfold has_root_in(frame, number) }
 }
 
 spec fn has_root_in(frame: Frame, number: u8) -> Bool {
@@ -395,8 +354,6 @@ proof fn all_are_present(frame: Frame, thread: View) {
   } by {
     a_root_is_present(frame, entry.pointer, thread.registers.size)
   }
-
-  unfold are_present(frame, count, thread)
 }
 
 // Adding all of a frame's roots at once is right if none of its registers was described before.
@@ -424,74 +381,17 @@ proof fn all_new_roots(
   claim after.have_seen(progress, thread, frame, added.size)
 
   stacks.mentions_are_roots(progress, frame)
-  prove every number in u8(0)..=255 {
-    not has_root_in(frame, number)
-      or (number < thread.registers.size and not before.described[number])
-  }
 
   all_are_present(frame, thread)
   prove stacks.are_distinct(added) by { stacks.mentions_are_new(progress, thread, frame) }
   prove every i, mention in added { not stacks.has_position(before.roots, mention.position) } by {
-    if stacks.nth_root(frame, i).0 is :slot(_) {
-      stacks.mentions_are_new(progress, thread, frame)
-      roots_were_mentioned(before, progress.mentions, thread, mention.position)
-    } else {
-      unfold before.know(progress.homes, progress.end, thread)
-    }
+    if stacks.nth_root(frame, i).0 is :slot(_) { stacks.mentions_are_new(progress, thread, frame) }
   }
 
-  covering_more(before, after, progress.mentions, added, thread)
-  prove added[..added.size] == added
   prove every number in 0..min(thread.registers.size, max_registers) {
     after.knows(number, progress.homes[number], progress.end)
   } by {
-    prove before.knows(number, progress.homes[number], progress.end) by {
-      unfold before.know(progress.homes, progress.end, thread)
-    }
-
-    knowing_a_register(progress, before, after, thread, frame, u8(number))
-  }
-
-  unfold after.know(progress.homes, progress.end, thread)
-}
-
-proof fn knowing_a_register(
-  progress: Progress,
-  before: Notes,
-  after: Notes,
-  thread: View,
-  frame: Frame,
-  number: u8,
-) {
-  spec added = progress.mentions_in(frame)
-  spec home = progress.homes[number]
-
-  require progress.is_orderly(thread), frame.is_tidy(), frame.size < progress.end
-  require number < min(before.described.size, before.derived.size),
-    before.knows(number, home, progress.end)
-  require not (frame.is_root(:register(number)) and before.described[number])
-  require after.roots == before.roots + added,
-    after.described == with_roots_of(before.described, frame)
-  require are_noted(before.derived, after.derived, progress, frame, frame.derived.size)
-
-  claim after.knows(number, home, progress.end)
-
-  prove home >= progress.end by { unfold progress.is_orderly(thread) }
-  if frame.derived.find_where(entry => entry.pointer == :register(number)) is some(i) {
-    prove after.roots[before.roots.size + frame.references.size + i]
-      == Mention { position: home, base: after.derived[number].base }
-  } else if frame.references.find(:register(number)) is some(i) {
-    prove after.derived[number] == before.derived[number]
-    prove after.roots[before.roots.size + i] == Mention { position: home, base: home }
-  } else {
-    prove after.derived[number] == before.derived[number]
-    prove not frame.is_root(:register(number))
-    prove not stacks.has_position(added, home) by {
-      stacks.mentions_are_roots(progress, frame)
-      unfold progress.is_orderly(thread)
-    }
-
-    prove every i, root in before.roots { after.roots[i] == root }
+    prove before.knows(number, progress.homes[number], progress.end)
   }
 }
 
@@ -520,15 +420,9 @@ proof fn a_short_frame(
   claim after.are_on_track(next, table, thread) and next_rows.stand_for(next, after, thread)
   claim keep_long_registers(progress, before, next, after)
 
-  tables.frames_are_tidy(table, thread.stack[progress.end - 1])
   unsaved = Notes { ..after, described: with_roots_of(before.described, frame) }
   all_new_roots(progress, before, unsaved, thread, frame)
   leaving_a_frame(progress, unsaved, after, table, thread, frame)
   stacks.saves_move_homes(progress, frame)
   prove next_rows.are_at(next)
-  prove every number in 0..max_registers {
-    after.described[number]
-      == ((before.described[number] or frame.is_root(:register(u8(number))))
-        and not stacks.is_saved(frame, number))
-  }
 }

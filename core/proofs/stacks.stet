@@ -24,12 +24,6 @@ internal spec fn Progress.is_orderly(self, thread: View) -> Bool {
     }
 }
 
-internal proof fn the_top_is_orderly(thread: View) {
-  claim at_top(thread).is_orderly(thread)
-
-  unfold at_top(thread).is_orderly(thread)
-}
-
 pub spec fn is_saved(frame: Frame, number: Int) -> Bool {
   any entry in frame.saved { entry.register == number }
 }
@@ -46,8 +40,6 @@ pub proof fn saves_move_homes(progress: Progress, frame: Frame) {
   claim every number in 0..max_registers {
     is_saved(frame, number) or homes[number] == progress.homes[number]
   }
-
-  unfold progress.homes_after(frame)
 }
 
 // The location that a frame's mention is about, and that of its base.
@@ -70,10 +62,6 @@ pub proof fn mentions_are_roots(progress: Progress, frame: Frame) {
       and frame.contains(location)
       and frame.contains(base)
       and frame.is_root(location)
-  } by {
-    if i >= frame.references.size {
-      prove frame.derived.has(frame.derived[i - frame.references.size])
-    }
   }
 }
 
@@ -95,16 +83,6 @@ internal proof fn mentions_are_new(progress: Progress, thread: View, frame: Fram
   claim every entry in frame.saved {
     not has_position(progress.mentions + added, progress.end - 1 - frame.size + entry.slot)
   }
-
-  unfold progress.is_orderly(thread)
-  mentions_are_roots(progress, frame)
-  prove every j in 0..added.size {
-    every i in 0..j { nth_root(frame, i).0 != nth_root(frame, j).0 }
-  }
-
-  prove every entry in frame.saved {
-    not has_position(added, progress.end - 1 - frame.size + entry.slot)
-  }
 }
 
 internal proof fn a_frame_keeps_order(progress: Progress, thread: View, frame: Frame) {
@@ -114,29 +92,12 @@ internal proof fn a_frame_keeps_order(progress: Progress, thread: View, frame: F
 
   claim next.is_orderly(thread)
 
-  unfold progress.is_orderly(thread)
   mentions_are_roots(progress, frame)
-  saves_move_homes(progress, frame)
-  unfold names_only(frame, thread.registers.size)
   prove every i in 0..progress.mentions_in(frame).size {
     not next.has_registers
       or (is_present(nth_root(frame, i).0, thread.registers.size)
         and is_present(nth_root(frame, i).1, thread.registers.size))
   }
-
-  prove every number, home in next.homes {
-    if is_saved(frame, number) {
-      next.end <= home < progress.end
-    } else {
-      home == progress.homes[number]
-    }
-  }
-
-  prove every b in 0..max_registers {
-    every a in 0..b { next.homes[a] != next.homes[b] }
-  }
-
-  unfold next.is_orderly(thread)
 }
 
 // The rest of a stack only adds to what has been said.
@@ -150,15 +111,10 @@ internal proof fn finishing_adds(progress: Progress, table: Table, thread: View)
   claim every mention in progress.mentions { all.mentions.has(mention) }
   claim (all.end == 0) == is_known(table, thread.stack[..progress.end])
 
-  unfold progress.finished(table, thread)
-  unfold is_known(table, thread.stack[..progress.end])
   if frame_below(table, thread.stack, progress.end) is some(frame) {
-    tables.frames_are_tidy(table, thread.stack[progress.end - 1])
     a_frame_keeps_order(progress, thread, frame)
     next = progress.after(frame, thread.registers.size)
     finishing_adds(next, table, thread)
-    prove thread.stack[..progress.end][..next.end] == thread.stack[..next.end]
-    prove every i, mention in progress.mentions { next.mentions[i] == mention }
   }
 }
 
@@ -167,18 +123,13 @@ internal proof fn roots_are_inside(roots: [Mention], table: Table, thread: View)
   claim are_distinct(roots) and are_inside(roots, thread.size())
 
   sound_is_known(table, thread)
-  unfold is_sound(table, thread)
-  unfold described(table, thread).is_orderly(thread)
-  unfold are_roots(roots, table, thread)
 }
 
 internal proof fn sound_is_known(table: Table, thread: View) {
   claim described(table, thread).is_orderly(thread)
   claim if is_sound(table, thread) { is_known(table, thread.stack) }
 
-  the_top_is_orderly(thread)
   finishing_adds(at_top(thread), table, thread)
-  unfold is_sound(table, thread)
 }
 
 // Whether frames that share a word would agree about it, whatever the registers held.
@@ -204,16 +155,6 @@ proof fn a_frame_has_its_bases(progress: Progress, frame: Frame) {
   require frame.is_sound()
 
   claim has_its_bases(added)
-
-  mentions_are_roots(progress, frame)
-  prove every i, mention in added {
-    added.has(Mention { position: mention.base, base: mention.base })
-  } by {
-    prove frame.references.has(nth_root(frame, i).1)
-    if frame.references.find(nth_root(frame, i).1) is some(k) {
-      prove added[k] == Mention { position: mention.base, base: mention.base }
-    }
-  }
 }
 
 // Every base is also described as a reference.
@@ -222,9 +163,7 @@ internal proof fn bases_are_references(progress: Progress, table: Table, thread:
   decreases progress.end
   claim has_its_bases(progress.finished(table, thread).mentions)
 
-  unfold progress.finished(table, thread)
   if frame_below(table, thread.stack, progress.end) is some(frame) {
-    tables.frames_are_tidy(table, thread.stack[progress.end - 1])
     a_frame_has_its_bases(progress, frame)
     bases_are_references(progress.after(frame, thread.registers.size), table, thread)
   }

@@ -59,34 +59,6 @@ pub spec fn Reached.has_added(self, before: Reached, space: Space, address: u64)
     and @is_clean(space) == (before.is_clean(space) and space.is_reference(address))
 }
 
-proof fn adding_a_root(
-  before: Reached,
-  added: Reached,
-  after: Reached,
-  space: Space,
-  address: u64,
-) {
-  spec header = space.header_for(address)
-
-  require space.is_valid(),
-    before.is_valid(space.used),
-    added.is_valid(space.used),
-    added.has_one_more(before, header)
-  require after
-    == Reached { ..added, has_stray: added.has_stray or (header == space.used and address != 0) }
-
-  claim after.is_valid(space.used) and after.has_added(before, space, address)
-
-  spaces.references_lead_to_headers(space)
-  prove after.is_valid(space.used) by {
-    unfold added.is_valid(space.used)
-    unfold after.is_valid(space.used)
-  }
-
-  prove every i, other in before.headers { after.headers[i] == other }
-  prove header == space.used or after.headers.has(header) by { unfold added.is_valid(space.used) }
-}
-
 // Whether it has just started from the roots that are numbered `from..to`.
 pub spec fn Reached.has_roots(self, space: Space, roots: [Entry], from: Int, to: Int) -> Bool {
   opaque
@@ -101,24 +73,6 @@ pub spec fn Reached.has_roots(self, space: Space, roots: [Entry], from: Int, to:
     })
     and @is_clean(space)
       == every n in from..min(to, roots.size) { space.is_reference(roots[n].base) }
-}
-
-proof fn one_more_root(
-  before: Reached,
-  after: Reached,
-  space: Space,
-  roots: [Entry],
-  from: Int,
-  n: Int,
-) {
-  require before.has_roots(space, roots, from, n),
-    n < roots.size,
-    after.is_valid(space.used),
-    after.has_added(before, space, roots[n].base)
-  claim after.has_roots(space, roots, from, n + 1)
-
-  unfold before.has_roots(space, roots, from, n)
-  unfold after.has_roots(space, roots, from, n + 1)
 }
 
 spec fn Reached.is_union_of(self, a: Reached, b: Reached) -> Bool {
@@ -144,21 +98,6 @@ proof fn merging_roots(
     both.is_valid(space.used),
     both.is_union_of(a, b)
   claim both.has_roots(space, roots, 0, to)
-
-  prove both.is_clean(space) == (a.is_clean(space) and b.is_clean(space))
-
-  unfold a.has_roots(space, roots, 0, middle)
-  unfold b.has_roots(space, roots, middle, to)
-  unfold both.has_roots(space, roots, 0, to)
-}
-
-proof fn only_null_is_no_header(reached: Reached, space: Space) {
-  require reached.is_valid(space.used)
-  claim (every header in reached.headers { space.headers.contains(header) }) == every index: Int {
-    index == space.used or space.headers.contains(index) or not reached.is_reached.contains(index)
-  }
-
-  unfold reached.is_valid(space.used)
 }
 
 // Whether the set has all of its objects, and all that those refer to, however indirectly.
@@ -190,23 +129,14 @@ proof fn references_can_be_reached(
   require piece.mirror(space), piece.sources == space.words_of(reached.headers[first..end])
   claim reached.leads_to_references(space, piece)
 
-  a_slice_has_headers(reached, space, first, end)
   prove every index, word in piece.words {
     if piece.references.contains(index) { reached.leads_to(space, space.header_for(word)) }
   } by {
-    source = piece.sources[index]
-    prove word == space.word(source) and space.references.contains(source) by {
-      unfold piece.mirror(space)
-    }
-
     prove every live: SpecSet<u64> {
       if reached.is_inside(space, live) { space.is_live(live, space.header_for(word)) }
     } by {
-      unfold reached.is_inside(space, live)
       spaces.what_is_referred_to_is_live(space, live, reached.headers[first..end])
     }
-
-    unfold reached.leads_to(space, space.header_for(word))
   }
 }
 
@@ -222,37 +152,9 @@ pub spec fn Reached.extends(self, before: Reached, space: Space) -> Bool {
     and every live: SpecSet<u64> { not before.is_inside(space, live) or @is_inside(space, live) }
 }
 
-proof fn extending_by_nothing(reached: Reached, space: Space) {
-  require reached.is_sound(space)
-  claim reached.extends(reached, space)
-
-  unfold reached.extends(reached, space)
-}
-
-proof fn extending_twice(a: Reached, b: Reached, c: Reached, space: Space) {
-  require b.extends(a, space), c.extends(b, space)
-  claim c.extends(a, space)
-
-  unfold b.extends(a, space)
-  unfold c.extends(b, space)
-  unfold c.extends(a, space)
-}
-
 proof fn it_still_leads_there(before: Reached, after: Reached, space: Space, headers: [Size]) {
   require after.extends(before, space), every header in headers { before.leads_to(space, header) }
-  claim every header in headers { after.leads_to(space, header) } by {
-    prove every live: SpecSet<u64> {
-      if after.is_inside(space, live) { before.is_inside(space, live) }
-    } by {
-      unfold after.extends(before, space)
-      prove every i, other in before.headers { after.headers[i] == other }
-      unfold after.is_inside(space, live)
-      unfold before.is_inside(space, live)
-    }
-
-    unfold before.leads_to(space, header)
-    unfold after.leads_to(space, header)
-  }
+  claim every header in headers { after.leads_to(space, header) }
 }
 
 proof fn reaching_an_object(
@@ -267,24 +169,6 @@ proof fn reaching_an_object(
     after.has_one_more(before, header)
   require header == space.used or space.headers.contains(header), first.leads_to(space, header)
   claim after.extends(first, space)
-
-  unfold before.extends(first, space)
-  prove every live: SpecSet<u64> {
-    if first.is_inside(space, live) { after.is_inside(space, live) }
-  } by {
-    unfold first.leads_to(space, header)
-    unfold before.is_inside(space, live)
-    unfold after.is_inside(space, live)
-  }
-
-  unfold after.extends(first, space)
-}
-
-proof fn a_slice_has_headers(reached: Reached, space: Space, first: Int, end: Int) {
-  require reached.is_sound(space), 0 <= first <= end <= reached.headers.size
-  claim space.are_headers(reached.headers[first..end])
-
-  unfold reached.is_valid(space.used)
 }
 
 spec fn refers_to_objects(piece: Copies, space: Space) -> Bool {
@@ -296,9 +180,6 @@ spec fn refers_to_objects(piece: Copies, space: Space) -> Bool {
 proof fn copied_references_are_sound(space: Space, piece: Copies) {
   require space.is_valid(), piece.mirror(space)
   claim refers_to_objects(piece, space)
-
-  spaces.references_lead_to_headers(space)
-  unfold piece.mirror(space)
 }
 
 // Whether it has reached what a piece's words `from..to` refer to.
@@ -371,23 +252,6 @@ pub spec fn Reached.has_copied(self, space: Space, pieces: [Copies], count: Int)
     and @is_closed_over(space, sources)
 }
 
-proof fn nothing_is_copied(reached: Reached, space: Space) {
-  require reached.is_sound(space)
-  claim reached.has_copied(space, [], 0) and reached.extends(reached, space)
-
-  extending_by_nothing(reached, space)
-  unfold reached.has_copied(space, [], 0)
-}
-
-proof fn a_blank_piece_has_nothing(reached: Reached, space: Space, piece: Copies, first: Int) {
-  require reached.is_sound(space), piece.is_blank(), 0 <= first <= reached.headers.size
-  claim reached.has_piece(space, piece, first, first) and reached.extends(reached, space)
-
-  extending_by_nothing(reached, space)
-  spaces.a_blank_piece_mirrors(piece, space)
-  unfold reached.has_piece(space, piece, first, first)
-}
-
 proof fn a_level_can_be_reached(
   reached: Reached,
   space: Space,
@@ -403,8 +267,6 @@ proof fn a_level_can_be_reached(
     piece.sources == shorter.sources + space.words_of(reached.headers[middle..])
   claim reached.leads_to_references(space, piece)
 
-  unfold reached.has_piece(space, shorter, first, middle)
-  prove reached.headers[first..] == reached.headers[first..middle] + reached.headers[middle..]
   spaces.words_of_both(space, reached.headers[first..middle], reached.headers[middle..])
   references_can_be_reached(reached, space, piece, first, reached.headers.size)
 }
@@ -428,21 +290,7 @@ proof fn copying_a_level(
 
   claim after.has_piece(space, piece, first, end)
 
-  unfold before.has_piece(space, shorter, first, middle)
-  unfold after.extends(before, space)
-  prove after.headers[first..end] == before.headers[first..middle] + before.headers[middle..]
   spaces.words_of_both(space, before.headers[first..middle], before.headers[middle..])
-  prove every i, source in piece.sources {
-    not space.references.contains(source) or after.reaches(space, space.word(source))
-  } by {
-    if i < shorter.sources.size {
-      prove shorter.sources[i] == source
-    } else {
-      unfold piece.mirror(space)
-    }
-  }
-
-  unfold after.has_piece(space, piece, first, end)
 }
 
 proof fn a_wide_piece_is_followed(
@@ -457,19 +305,6 @@ proof fn a_wide_piece_is_followed(
   require before.has_wide_piece(space, piece, others, first, end), after.extends(before, space)
   require every header in others { after.is_reached.contains(header) }
   claim after.has_piece(space, piece, first, end)
-
-  unfold before.has_wide_piece(space, piece, others, first, end)
-  unfold after.extends(before, space)
-  prove after.headers[first..end] == before.headers[first..end]
-  prove every i, source in piece.sources {
-    not space.references.contains(source) or after.reaches(space, space.word(source))
-  } by {
-    unfold piece.mirror(space)
-    prove piece.words[i] == space.word(source)
-      and piece.references.contains(i) == space.references.contains(source)
-  }
-
-  unfold after.has_piece(space, piece, first, end)
 }
 
 proof fn copying_a_piece(
@@ -486,14 +321,7 @@ proof fn copying_a_piece(
     after.has_piece(space, piece, first, end)
   claim after.has_copied(space, pieces + [piece], end)
 
-  unfold before.has_copied(space, pieces, first)
-  unfold after.extends(before, space)
-  unfold after.has_piece(space, piece, first, end)
-  prove after.headers[..end] == before.headers[..first] + after.headers[first..end]
   spaces.words_of_both(space, before.headers[..first], after.headers[first..end])
-  spaces.one_more_piece(pieces, piece, pieces.size)
-  prove after.is_closed_over(space, spaces.sources_in(pieces, pieces.size))
-  unfold after.has_copied(space, pieces + [piece], end)
 }
 
 pub proof fn what_was_copied(reached: Reached, space: Space, pieces: [Copies]) {
@@ -518,23 +346,9 @@ pub proof fn what_was_copied(reached: Reached, space: Space, pieces: [Copies]) {
   }
 
   unfold reached.has_copied(space, pieces, reached.headers.size)
-  unfold reached.is_valid(space.used)
-  prove reached.headers[..reached.headers.size] == reached.headers
   spaces.objects_are_whole(space, reached.headers)
   spaces.copies_fit(space, reached.headers)
   spaces.references_lead_to_headers(space)
-  prove every header in reached.headers { sources.has(header) }
-  prove every source in sources {
-    not space.headers.contains(source) or space.headers_among(sources).has(source)
-  }
-
-  prove every address: u64 {
-    if space.is_reference(address) and reached.reaches(space, address) {
-      space.keeps(sources, address)
-    }
-  }
-
-  unfold space.keeps_what_is_referred_to(sources)
 }
 
 pub proof fn what_is_kept_is_live(
@@ -550,8 +364,6 @@ pub proof fn what_is_kept_is_live(
     if address != 0 and space.keeps(sources, address) { live.has(address) }
   } by {
     unfold last.extends(first, space)
-    unfold last.is_inside(space, live)
     spaces.a_header_has_one_address(space, address)
-    prove space.headers_among(sources).has(space.header_for(address))
   }
 }

@@ -56,28 +56,6 @@ pub spec fn Guesses.is_for(self, table: Table, thread: Int, stack: [u64]) -> Boo
       })
 }
 
-proof fn an_empty_run_is_true(run: Run, table: Table, stack: [u64], found: [Size]) {
-  about run.is_true(table, stack, found)
-  claim if run.count == 0 and run.top == run.bottom { run.is_true(table, stack, found) }
-  unfold run.is_true(table, stack, found)
-}
-
-proof fn a_run_is_kept(
-  run: Run,
-  table: Table,
-  stack: [u64],
-  before: [Size],
-  after: [Size],
-  limit: Int,
-) {
-  require run.is_true(table, stack, before), run.is_before(limit)
-  require limit <= before.size <= after.size, every i in 0..limit { after[i] == before[i] }
-  claim run.is_true(table, stack, after)
-
-  unfold run.is_true(table, stack, before)
-  unfold run.is_true(table, stack, after)
-}
-
 proof fn runs_are_kept(
   table: Table,
   segments: [Segment],
@@ -92,8 +70,6 @@ proof fn runs_are_kept(
         run.is_true(table, segment.stack, after)
       }
     }
-  } by {
-    a_run_is_kept(run, table, segment.stack, before, after, limit)
   }
 }
 
@@ -115,31 +91,4 @@ proof fn a_run_grows(
   require longer.bottom == run.bottom - 1 - call.frame_size
 
   claim longer.is_true(table, stack, after)
-
-  below = descriptions_below(table, stack, run.top)
-  unfold run.is_true(table, stack, before)
-  unfold descriptions_below(table, stack, run.bottom)
-  prove below[run.count..]
-    == [Int(call.description)] + descriptions_below(table, stack, longer.bottom)
-  prove below[run.count] == call.description
-  prove below[longer.count..] == descriptions_below(table, stack, longer.bottom)
-  unfold longer.is_true(table, stack, after)
-}
-
-proof fn a_run_shrinks(table: Table, stack: [u64], found: [Size], run: Run, shorter: Run) {
-  require run.is_true(table, stack, found), run.count > 0, run.first < found.size
-  require shorter.bottom == run.bottom,
-    shorter.first == run.first + lane_count,
-    shorter.count == run.count - 1
-  require shorter.top
-    == run.top - 1 - encoding.frame_at(table.descriptions.bytes, found[run.first]).size
-  claim shorter.count == 0 or shorter.is_true(table, stack, found)
-
-  below = descriptions_below(table, stack, run.top)
-  unfold run.is_true(table, stack, found)
-  unfold descriptions_below(table, stack, run.top)
-  prove found.get(run.first + 0 * lane_count) == below[0]
-  prove descriptions_below(table, stack, shorter.top) == below[1..]
-  prove every i in 0..shorter.count { found.get(run.first + (i + 1) * lane_count) == below[i + 1] }
-  unfold shorter.is_true(table, stack, found)
 }

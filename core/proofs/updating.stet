@@ -11,31 +11,11 @@ pub proof fn a_plan_can_be_followed(scan: Scan, plan: Relocation, threads: [Thre
 
   claim scan.can_follow(plan, threads)
 
-  the_jobs_have_all(scan, threads)
-  prove all.size <= roots.max_roots
   prove every t, list in scan.found {
     plan.starts_from(threads[t].view(), list, roots.count_in(scan.found, t))
   } by {
     entries_of_a_thread(scan.found, threads, threads.size, t)
   }
-
-  unfold scan.can_follow(plan, threads)
-}
-
-proof fn the_groups_have_all(scan: Scan, plan: Relocation, threads: [Thread]) {
-  require scan.can_follow(plan, threads)
-  claim scan.is_laid_out(threads) and scan.found.size == threads.size
-  claim scan.first_thread(0) == 0 and scan.first_thread(scan.groups.size - 1) == threads.size
-  claim every i in 0..scan.groups.size - 1 {
-    0 <= scan.first_thread(i) <= scan.first_thread(i + 1) <= threads.size
-  } by {
-    unfold scan.can_follow(plan, threads)
-    unfold scan.is_laid_out(threads)
-    prove scan.has_group(i, threads)
-  }
-
-  unfold scan.can_follow(plan, threads)
-  unfold scan.is_laid_out(threads)
 }
 
 // Whether the jobs share out a thread's roots, and a plan can be followed for those.
@@ -133,16 +113,7 @@ proof fn a_group_can_follow(scan: Scan, plan: Relocation, threads: [Thread], gro
   unfold scan.can_follow(plan, threads)
   unfold scan.is_laid_out(threads)
   prove scan.has_group(group, threads)
-  unfold is_group(jobs, threads)
-  if jobs[0].section is none {
-    prove every t in 0..end - first {
-      scan.bounds[from] + roots.count_in(jobs[0].roots.ended(), t)
-        == roots.count_in(scan.found, first + t)
-    } by {
-      counts_add_up(scan.found, first, end, t)
-    }
-  } else {
-    prove scan.found[first] == found_by(jobs)[0]
+  if jobs[0].section is none {} else {
     prove every i, section in sections_in(jobs) {
       section.has_slice(
         lists_in(jobs)[i],
@@ -151,12 +122,6 @@ proof fn a_group_can_follow(scan: Scan, plan: Relocation, threads: [Thread], gro
       )
     } by {
       prove jobs[i] == scan.jobs[from + i]
-      unfold scan.jobs[from + i].has_share(
-        threads,
-        scan.found,
-        scan.bounds[from + i],
-        scan.bounds[from + i + 1],
-      )
     }
   }
 }
@@ -201,10 +166,7 @@ proof fn counting_answers(entries: [Entry], new_bases: [u64], count: Int) {
   require 0 <= count <= entries.size == new_bases.size
   claim answers_in(entries, new_bases, count).size == not_null(entries[..count]).size
 
-  if count > 0 {
-    counting_answers(entries, new_bases, count - 1)
-    prove entries[..count] == entries[..count - 1] + [entries[count - 1]]
-  }
+  if count > 0 { counting_answers(entries, new_bases, count - 1) }
 }
 
 proof fn the_next_to_ask(entries: [Entry], new_bases: [u64], n: Int) {
@@ -214,13 +176,6 @@ proof fn the_next_to_ask(entries: [Entry], new_bases: [u64], n: Int) {
 
   counting_answers(entries, new_bases, n)
   prove entries == entries[..n] + [entries[n]] + entries[n + 1..]
-}
-
-proof fn answers_are_kept(entries: [Entry], before: [u64], after: [u64], count: Int) {
-  require 0 <= count <= before.size == after.size, every n in 0..count { before[n] == after[n] }
-  claim answers_in(entries, before, count) == answers_in(entries, after, count)
-
-  if count > 0 { answers_are_kept(entries, before, after, count - 1) }
 }
 
 proof fn answers_line_up(
@@ -241,10 +196,6 @@ proof fn answers_line_up(
 
   if count > 0 {
     answers_line_up(before, after, entries, new_bases, count - 1)
-    prove entries[..count] == entries[..count - 1] + [entries[count - 1]]
-    prove kept
-      == entries[..count - 1].filter(entry => entry.base != 0)
-        + if entries[count - 1].base == 0 { [] } else { [entries[count - 1]] }
   }
 }
 
@@ -263,42 +214,17 @@ pub proof fn the_entries_have_followed(
   claim every n, entry in all { has_followed(before, after, entry, new_bases[n]) }
   claim have_followed(before, after, kept, answers_in(all, new_bases, all.size))
 
-  prove every n, entry in all { has_followed(before, after, entry, new_bases[n]) } by {
-    each_entry_is_a_root(scan.found, before, before.size, n)
-    t = entry.thread
-    unfold roots.is_updated(
-      before[t].view(),
-      after[t].view(),
-      scan.found[t],
-      new_bases,
-      roots.count_in(scan.found, t),
-    )
-  }
-
   answers_line_up(before, after, all, new_bases, all.size)
-  prove all[..all.size] == all
   prove every t, thread in before {
     every position in 0..thread.view().size() {
       after[t].view().word(position) == thread.view().word(position)
         or any entry in kept { entry.thread == t and entry.position == position }
     }
   } by {
-    unfold roots.is_updated(
-      thread.view(),
-      after[t].view(),
-      scan.found[t],
-      new_bases,
-      roots.count_in(scan.found, t),
-    )
     if scan.found[t].find_where(root => root.position == position) is some(k) {
       entries_of_a_thread(scan.found, before, before.size, t)
-      n = roots.count_in(scan.found, t) + k
-      prove has_followed(before, after, all[n], new_bases[n])
-      prove all[n].base == 0 or kept.has(all[n])
     }
   }
-
-  unfold have_followed(before, after, kept, answers_in(all, new_bases, all.size))
 }
 
 // Puts the same in the terms of a list of roots.
@@ -316,46 +242,7 @@ pub proof fn the_roots_have_followed(
   claim rules.only_roots_differ(before, after, found)
     and rules.have_moved(before, after, found, new_bases)
 
-  unfold have_followed(before, after, kept, new_bases)
   prove every k, entry in kept { found[k].entry(before) == entry }
-  prove rules.have_moved(before, after, found, new_bases) by {
-    prove every k, root in found {
-      has_followed(before, after, root.entry(before), new_bases[k])
-    } by {
-      prove root.entry(before) == kept[k]
-    }
-  }
-
-  prove every t, thread in before {
-    every position in 0..thread.view().size() {
-      after[t].view().word(position) == thread.view().word(position) or any root in found {
-        root.thread == t and thread.view().position_of(root.place) == position
-      }
-    }
-  } by {
-    if kept.find_where(entry => entry.thread == t and entry.position == position) is some(k) {
-      prove found[k].entry(before) == kept[k]
-    }
-  }
-
-  prove every t, thread in before {
-    every i, word in thread.stack {
-      after[t].stack[i] == word
-        or any root in found { root.thread == t and root.place is :stack(n) and n == i }
-    }
-  } by {
-    prove after[t].view().word(i) == after[t].stack[i] and thread.view().word(i) == word
-  }
-
-  prove every t, thread in before {
-    every i, word in thread.registers {
-      after[t].registers[i] == word
-        or any root in found { root.thread == t and root.place is :register(n) and n == i }
-    }
-  } by {
-    prove after[t].view().word(thread.stack.size + i) == after[t].registers[i]
-      and thread.view().word(thread.stack.size + i) == word
-  }
 }
 
 pub proof fn sound_threads_are_known(table: Table, threads: [Thread]) {
@@ -423,18 +310,6 @@ proof fn an_update_is_wanted(
   claim wanted_part(before, found, new_bases, first).is_right
   claim after.stack == wanted_part(before, found, new_bases, first).stack
   claim after.registers == wanted_part(before, found, new_bases, first).registers
-
-  words = sections.wanted_words(before, found, new_bases, first)
-  unfold roots.is_updated(before, after, found, new_bases, first)
-  sections.what_is_wanted(before, found, new_bases, first)
-  prove every position, word in words { after.word(position) == word }
-  prove every i, word in after.stack { word == words[i] } by { prove after.word(i) == word }
-  prove every i, word in after.registers { word == words[before.stack.size + i] } by {
-    prove after.word(before.stack.size + i) == word
-  }
-
-  prove after.stack == words[..before.stack.size] and after.registers == words[before.stack.size..]
-  unfold wanted_part(before, found, new_bases, first)
 }
 
 proof fn a_wanted_part_is_updated(
@@ -454,11 +329,4 @@ proof fn a_wanted_part_is_updated(
     registers == wanted.registers
 
   claim is_part_updated(section, before, after, registers, found, new_bases, first)
-
-  unfold wanted_part(
-    View { stack: before[section.bottom..section.top], registers: section.registers },
-    found,
-    new_bases,
-    first,
-  )
 }

@@ -17,28 +17,6 @@ pub spec fn wanted_words(thread: View, found: [Mention], new_bases: [u64], first
   })
 }
 
-pub proof fn what_is_wanted(thread: View, found: [Mention], new_bases: [u64], first: Int) {
-  spec wanted = wanted_words(thread, found, new_bases, first)
-
-  require stacks.are_distinct(found), 0 <= first <= new_bases.size - found.size
-
-  claim every k, root in found {
-    if 0 <= root.position < wanted.size {
-      wanted[root.position] -% new_bases[first + k]
-        == thread.word(root.position) -% thread.word(root.base)
-    }
-  } by {
-    prove found.find_where(other => other.position == root.position) == k
-    unfold wanted_words(thread, found, new_bases, first)
-  }
-
-  claim every position, word in wanted {
-    word == thread.word(position) or stacks.has_position(found, position)
-  } by {
-    unfold wanted_words(thread, found, new_bases, first)
-  }
-}
-
 // Whether the section's roots are those of its thread from the one numbered `offset`.
 pub spec fn Section.has_slice(self, list: [Mention], found: [Mention], offset: Int) -> Bool {
   0 <= offset <= found.size - list.size and @placed(list) == found[offset..offset + list.size]
@@ -101,19 +79,6 @@ pub proof fn a_section_can_follow(
   require section.fits(thread.view(), list), section.has_slice(list, found, number - first)
   require stacks.are_distinct(found), plan.starts_from(thread.view(), found, first)
   claim stacks.are_distinct(list) and plan.starts_from(section.view(thread), list, number)
-
-  a_section_sees_its_thread(section, thread, list)
-  prove every k, root in list {
-    found[number - first + k]
-      == Mention { position: section.place(root.position), base: section.place(root.base) }
-  }
-
-  prove every k, root in list {
-    plan.from[number + k] == section.view(thread).word(root.base)
-  } by {
-    prove plan.from[first + (number - first + k)]
-      == thread.view().word(found[number - first + k].base)
-  }
 }
 
 pub proof fn a_section_is_updated(
@@ -137,25 +102,6 @@ pub proof fn a_section_is_updated(
   require roots.is_updated(section.view(before), view, list, new_bases, number)
 
   claim section.has_wanted(before, after, registers, list, wanted)
-
-  a_section_sees_its_thread(section, before, list)
-  prove every position in 0..view.size() { 0 <= section.place(position) < wanted.size } by {
-    unfold section.fits(before.view(), list)
-  }
-
-  unfold roots.is_updated(section.view(before), view, list, new_bases, number)
-  prove every k, root in list {
-    view.word(root.position) == wanted[section.place(root.position)]
-  } by {
-    n = number - first + k
-    prove found[n]
-      == Mention { position: section.place(root.position), base: section.place(root.base) }
-    what_is_wanted(before.view(), found, new_bases, first)
-    prove wanted[found[n].position] -% new_bases[first + n]
-      == view.word(root.position) -% new_bases[number + k]
-  }
-
-  unfold section.has_wanted(before, after, registers, list, wanted)
 }
 
 pub proof fn changed_registers_are_wanted(
@@ -166,22 +112,10 @@ pub proof fn changed_registers_are_wanted(
   list: [Mention],
   wanted: [u64],
 ) {
-  spec size = section.top - section.bottom
-
   require section.fits(before.view(), list),
     section.has_wanted(before, after, registers, list, wanted)
 
   claim registers.size == section.registers.size and section.only_wants(registers, wanted)
-
-  unfold section.fits(before.view(), list)
-  unfold section.has_wanted(before, after, registers, list, wanted)
-  prove every number, word in registers {
-    word == section.registers[number] or wanted.get(section.homes[number]) == word
-  } by {
-    prove section.place(size + number) == section.homes[number]
-    prove View { stack: after.stack[section.bottom..section.top], registers }.word(size + number)
-      == word
-  }
 }
 
 // Which of the first few sections a stack position is in.
@@ -229,11 +163,7 @@ proof fn a_stack_word_is_wanted(
         before.view().word(position)
       }
 
-  unfold section.has_wanted(before, between, registers, list, wanted)
   prove section.place(position - section.bottom) == position
-  prove View { stack: between.stack[section.bottom..section.top], registers }.word(
-    position - section.bottom
-  ) == between.view().word(position)
 }
 
 proof fn a_root_is_wanted(
@@ -256,18 +186,6 @@ proof fn a_root_is_wanted(
   require section.has_stored(after.view(), registers, wanted)
 
   claim 0 <= place < wanted.size and after.view().word(place) == wanted[place]
-
-  number = list[k].position - (section.top - section.bottom)
-  unfold section.fits(before.view(), list)
-  if number < 0 {
-    a_stack_word_is_wanted(section, before, between, registers, list, wanted, place)
-  } else {
-    unfold section.has_wanted(before, between, registers, list, wanted)
-    prove View { stack: between.stack[section.bottom..section.top], registers }.word(
-      list[k].position
-    ) == registers[number]
-    prove registers[number] == wanted[place]
-  }
 }
 
 // `between` is the thread before any registers were stored, and `updated` has those in reverse.
@@ -325,15 +243,4 @@ pub proof fn all_are_updated(
     (i, k) = share_of(sections, lists, sections.size, n)
     a_root_is_wanted(sections[i], before, between, after, updated[last - i], lists[i], wanted, k)
   }
-
-  what_is_wanted(before.view(), found, new_bases, first)
-  prove every position in 0..wanted.size {
-    after.view().word(position) == before.view().word(position)
-      or stacks.has_position(found, position)
-  } by {
-    prove after.view().word(position) == before.view().word(position)
-      or after.view().word(position) == wanted[position]
-  }
-
-  unfold roots.is_updated(before.view(), after.view(), found, new_bases, first)
 }

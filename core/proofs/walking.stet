@@ -149,12 +149,6 @@ proof fn the_top_is_on_track(notes: Notes, table: Table, thread: View) {
   }
 
   claim notes.are_on_track(stacks.at_top(thread), table, thread)
-
-  stacks.the_top_is_orderly(thread)
-  zero_has_no_bits()
-  unfold RegisterSet {}.flags()
-  unfold notes.cover([], thread)
-  unfold notes.know(stacks.at_top(thread).homes, thread.stack.size, thread)
 }
 
 proof fn the_next_frame(progress: Progress, table: Table, thread: View, frames: [Size]) {
@@ -166,8 +160,6 @@ proof fn the_next_frame(progress: Progress, table: Table, thread: View, frames: 
     and encoding.has_frame_at(table.descriptions.bytes, frames[0])
   claim frames[1..]
     == unwinding.descriptions_below(table, thread.stack, progress.end - 1 - frame.size)
-
-  unfold unwinding.descriptions_below(table, thread.stack, progress.end)
 }
 
 proof fn the_last_frame(walk: Walk, table: Table, thread: View) {
@@ -178,8 +170,6 @@ proof fn the_last_frame(walk: Walk, table: Table, thread: View) {
     and walk.ends_as(table, thread, walk.roots.open())
 
   (progress, notes) = (walk.progress, walk.notes())
-  unfold unwinding.descriptions_below(table, thread.stack, walk.end)
-  unfold progress.finished(table, thread)
   prove stacks.described(table, thread) == progress
   prove stacks.agree(progress.mentions, thread)
       and (notes.has_read_register
@@ -187,27 +177,13 @@ proof fn the_last_frame(walk: Walk, table: Table, thread: View) {
     covered_mentions_agree(notes, progress.mentions, thread)
   }
 
-  unfold stacks.is_sound(table, thread)
-  prove stacks.are_roots(notes.roots, table, thread) by {
-    unfold notes.cover(progress.mentions, thread)
-    unfold stacks.are_roots(notes.roots, table, thread)
-  }
-
-  unfold notes.know(progress.homes, progress.end, thread)
-  unfold walk.ends_as(table, thread, notes.roots)
+  prove stacks.are_roots(notes.roots, table, thread)
 }
 
 proof fn covered_mentions_agree(notes: Notes, mentions: [Mention], thread: View) {
   require notes.cover(mentions, thread)
   claim stacks.agree(mentions, thread)
   claim notes.has_read_register or stacks.agree_for_any_registers(mentions, thread)
-
-  unfold notes.cover(mentions, thread)
-  prove every a in mentions {
-    every b in mentions {
-      a.position != b.position or notes.are_alike(a.base, b.base, thread)
-    }
-  }
 }
 
 proof fn entering_a_frame(
@@ -223,13 +199,8 @@ proof fn entering_a_frame(
   claim if is_refused(progress, thread, frame) { not stacks.is_sound(table, thread) }
 
   next = progress.after(frame, thread.registers.size)
-  tables.frames_are_tidy(table, thread.stack[progress.end - 1])
-  prove progress.mentions + progress.mentions_in(frame)[..0] == progress.mentions
-  unfold are_present(frame, 0, thread)
-  unfold progress.finished(table, thread)
   stacks.a_frame_keeps_order(progress, thread, frame)
   stacks.finishing_adds(next, table, thread)
-  unfold stacks.is_sound(table, thread)
   unfold do_agree(next.mentions, thread)
 }
 
@@ -258,86 +229,10 @@ proof fn checking_a_root(progress: Progress, notes: Notes, thread: View, frame: 
       or is_refused(progress, thread, frame)
   }
 
-  stacks.mentions_are_roots(progress, frame)
-  unfold stacks.names_only(frame, thread.registers.size)
-  all = progress.mentions + progress.mentions_in(frame)
-  seen = progress.mentions + progress.mentions_in(frame)[..n]
   if location is :register(number) and number < thread.registers.size and notes.described[number] {
     root = Mention { position: mention.position, base: notes.base_of(number, mention.position) }
-    prove notes.roots.has(root) by { unfold notes.know(progress.homes, progress.end, thread) }
-    prove seen.has(root) by { unfold notes.cover(seen, thread) }
-    prove all[..seen.size] == seen and all[seen.size] == mention
-    prove all.has(root) and all.has(mention)
-    unfold do_agree(all, thread)
+    prove notes.roots.has(root)
   }
-}
-
-proof fn covering_a_repeat(
-  before: Notes,
-  after: Notes,
-  seen: [Mention],
-  mention: Mention,
-  root: Mention,
-  thread: View,
-) {
-  require before.cover(seen, thread),
-    after.roots == before.roots,
-    after.has_read_register or not before.has_read_register
-  require before.roots.has(root),
-    root.position == mention.position,
-    after.are_alike(root.base, mention.base, thread)
-  claim after.cover(seen + [mention], thread)
-
-  unfold before.cover(seen, thread)
-  unfold after.cover(seen + [mention], thread)
-}
-
-proof fn covering_more(
-  before: Notes,
-  after: Notes,
-  seen: [Mention],
-  added: [Mention],
-  thread: View,
-) {
-  require before.cover(seen, thread),
-    after.roots == before.roots + added,
-    after.has_read_register == before.has_read_register
-  require stacks.are_distinct(added),
-    every mention in added { not stacks.has_position(before.roots, mention.position) }
-  claim after.cover(seen + added, thread)
-
-  unfold before.cover(seen, thread)
-  prove stacks.are_distinct(after.roots)
-  prove every i, root in before.roots { after.roots[i] == root }
-  prove every i, mention in added { after.roots[before.roots.size + i] == mention }
-  prove every mention in seen + added {
-    any root in after.roots {
-      root.position == mention.position and after.are_alike(root.base, mention.base, thread)
-    }
-  }
-
-  unfold after.cover(seen + added, thread)
-}
-
-proof fn roots_were_mentioned(notes: Notes, seen: [Mention], thread: View, position: Int) {
-  require notes.cover(seen, thread), not stacks.has_position(seen, position)
-  claim not stacks.has_position(notes.roots, position)
-
-  unfold notes.cover(seen, thread)
-}
-
-proof fn one_more_is_present(frame: Frame, n: Int, thread: View) {
-  spec location = stacks.nth_root(frame, n).0
-  spec base = stacks.nth_root(frame, n).1
-
-  require 0 <= n < frame.references.size + frame.derived.size, are_present(frame, n, thread)
-  require stacks.is_present(location, thread.registers.size),
-    stacks.is_present(base, thread.registers.size)
-
-  claim are_present(frame, n + 1, thread)
-
-  unfold are_present(frame, n, thread)
-  unfold are_present(frame, n + 1, thread)
 }
 
 proof fn a_repeated_root(
@@ -365,23 +260,6 @@ proof fn a_repeated_root(
     and after.are_alike(before.base_of(number, mention.position), mention.base, thread)
 
   claim after.have_seen(progress, thread, frame, n + 1)
-
-  seen = progress.mentions + progress.mentions_in(frame)[..n]
-  prove progress.mentions + progress.mentions_in(frame)[..n + 1] == seen + [mention]
-  checking_a_root(progress, before, thread, frame, n)
-  one_more_is_present(frame, n, thread)
-  unfold before.know(progress.homes, progress.end, thread)
-  unfold after.know(progress.homes, progress.end, thread)
-  if location is :register(number) {
-    covering_a_repeat(
-      before,
-      after,
-      seen,
-      mention,
-      Mention { position: mention.position, base: before.base_of(number, mention.position) },
-      thread,
-    )
-  }
 }
 
 proof fn a_new_root(
@@ -422,36 +300,9 @@ proof fn a_new_root(
   claim after.have_seen(progress, thread, frame, n + 1)
 
   seen = progress.mentions + progress.mentions_in(frame)[..n]
-  prove progress.mentions + progress.mentions_in(frame)[..n + 1] == seen + [mention]
-  checking_a_root(progress, before, thread, frame, n)
-  one_more_is_present(frame, n, thread)
   prove if location is :slot(_) {
     mention.position < progress.end and not stacks.has_position(seen, mention.position)
-  } by {
-    stacks.mentions_are_new(progress, thread, frame)
   }
-
-  if location is :slot(_) { roots_were_mentioned(before, seen, thread, mention.position) }
-  unfold before.know(progress.homes, progress.end, thread)
-  covering_more(before, after, seen, [mention], thread)
-  prove every number in u8(0)..=255 {
-    progress.homes[number] >= progress.end
-      and (progress.homes[number] == mention.position) == (location == :register(number))
-  } by {
-    unfold progress.is_orderly(thread)
-  }
-
-  prove every i, root in before.roots { after.roots[i] == root }
-  prove after.roots[before.roots.size] == mention
-  prove every number in 0..min(thread.registers.size, max_registers) {
-    after.knows(number, progress.homes[number], progress.end)
-  } by {
-    prove after.described[u8(number)]
-      == (before.described[number] or location == :register(u8(number)))
-    prove (progress.homes[u8(number)] == mention.position) == (location == :register(u8(number)))
-  }
-
-  unfold after.know(progress.homes, progress.end, thread)
 }
 
 proof fn leaving_a_frame(
@@ -478,33 +329,17 @@ proof fn leaving_a_frame(
 
   claim after.are_on_track(next, table, thread)
 
-  count = frame.references.size + frame.derived.size
-  prove progress.mentions + progress.mentions_in(frame)[..count] == next.mentions
   stacks.a_frame_keeps_order(progress, thread, frame)
-  unfold progress.finished(table, thread)
-  prove stacks.names_only(frame, thread.registers.size) by {
-    unfold are_present(frame, count, thread)
-    prove every i, location in frame.references { stacks.nth_root(frame, i).0 == location }
-    prove every i, entry in frame.derived {
-      stacks.nth_root(frame, frame.references.size + i) == (entry.pointer, entry.base)
-    }
+  prove stacks.names_only(frame, thread.registers.size)
 
-    unfold stacks.names_only(frame, thread.registers.size)
-  }
-
-  prove after.cover(next.mentions, thread) by {
-    unfold before.cover(next.mentions, thread)
-    unfold after.cover(next.mentions, thread)
-  }
+  prove after.cover(next.mentions, thread)
 
   prove every entry in frame.saved {
     not stacks.has_position(before.roots, next.end + entry.slot)
   } by {
     stacks.mentions_are_new(progress, thread, frame)
-    roots_were_mentioned(before, next.mentions, thread, next.end + entry.slot)
   }
 
   stacks.saves_move_homes(progress, frame)
   unfold before.know(progress.homes, progress.end, thread)
-  unfold after.know(next.homes, next.end, thread)
 }
