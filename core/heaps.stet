@@ -62,6 +62,7 @@ pub type CopyingHeap {
 }
   claim @space.is_valid() and @space.used <= @capacity
   claim every piece in @spare { piece.is_blank() }
+  claim every pub method { @capacity == old @capacity }
 
 pub fn CopyingHeap.new(capacity: Size) -> CopyingHeap {
   claim result.capacity == capacity and result.used_words() == 0 and result.globals.is_empty()
@@ -90,7 +91,7 @@ pub inline fn CopyingHeap.allocate(edit self, references: Size = 0, numbers: Siz
     @used_words() == old @used_words() + 1 + references + numbers
   }
 
-  claim @capacity == old @capacity and @globals == old @globals
+  claim @globals == old @globals
 
   needed_words = 1 + references + numbers
   free_words = @capacity - @used_words()
@@ -124,7 +125,7 @@ pub inline fn CopyingHeap.store(edit self, address: u64, word: u64) fails BadAcc
       and @space.field_count(other) == before.field_count(other)
   }
 
-  claim @capacity == old @capacity and @globals == old @globals
+  claim @globals == old @globals
   claim never panics
 
   (index, is_reference) = @space.find_field_to_store(address) else fail :not_a_field(address)
