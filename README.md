@@ -98,7 +98,8 @@ These hold for input of any size, including what's divided among the cores. Unle
 - `allocate` fails exactly when the object doesn't fit, and otherwise adds an object of zeros. `load` and `store` accept exactly the objects' fields, and a reference field only takes null or an object. Neither `allocate` nor `store` changes any other field, and a failed one changes nothing.
 - The objects never take more words than the capacity that the heap was made with, and no address can make `load`, `store`, `has_object` or the table's `has` panic.
 - `collect` succeeds exactly when every stack is sound, and each root and global is null or an object. If it fails, the heap and the threads are exactly as they were.
-- After `collect`, each reference and global leads to the new address of the same object. All that they can reach has kept its contents, and objects that were distinct still are. No other object is left, and none is at an old object's address.
+- After `collect`, each reference and global leads to the new address of the same object. All that they can reach has kept its contents, and objects that were distinct still are. No other object is left.
+- An address that an object or a field had before a collection never leads to either again in that heap.
 - Each derived pointer is then as far as it was from the word that's now in its base, and no word of a thread has changed unless a frame describes it.
 
 **No collection is left half done**

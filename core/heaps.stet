@@ -64,6 +64,16 @@ pub type CopyingHeap {
   claim every piece in @spare { piece.is_blank() }
   claim every pub method { @capacity == old @capacity }
 
+  // A stale address never leads to an object or a field again, however many calls follow.
+  claim every address: u64 {
+    if @space.is_retired(address) { not @space.is_in_use(address) }
+  }
+  claim every pub method {
+    every address: u64 {
+      if (old @space).is_retired(address) { @space.is_retired(address) }
+    }
+  }
+
 pub fn CopyingHeap.new(capacity: Size) -> CopyingHeap {
   claim result.capacity == capacity and result.used_words() == 0 and result.globals.is_empty()
   claim every address: u64 { not result.has_object(address) }
@@ -149,6 +159,9 @@ pub fn CopyingHeap.collect(edit self, table: Table, edit threads: [Thread])
   claim if succeeds { rules.keep_their_numbers(table, old threads, threads) }
   claim if succeeds { rules.keep_their_distances(table, old threads, threads) }
   claim if succeeds { @has_kept_all(old self, table, old threads, threads) }
+  claim every address: u64 {
+    if succeeds and (old @space).is_in_use(address) { @space.is_retired(address) }
+  }
 
   found = Scan.new(table, threads)
   proof scanning.sound_threads_are_known(table, threads)

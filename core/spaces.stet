@@ -123,6 +123,14 @@ pub spec fn Space.field_count(self, object: u64) -> Int? {
   if @is_object(object) { Int(@word(@header_for(object))) } else { none }
 }
 
+// Whether an address is an object's or a field's.
+pub spec fn Space.is_in_use(self, address: u64) -> Bool {
+  @is_object(address) or @field(address) is not none
+}
+
+// Whether the space has left an address behind. Its own first word is a header.
+pub spec fn Space.is_retired(self, address: u64) -> Bool { address <= @start }
+
 // `first` says which word is at its address.
 pub data Object { address: u64 = 0, first: Size = 0, references: Size = 0, fields: Size = 0 }
 
