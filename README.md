@@ -119,4 +119,4 @@ A call panics if one of these fails.
 
 That a lookup takes no more steps in a larger table is neither proved nor tested. `has` has no loop, and bench/load.stet times it.
 
-tests/comparing.tests gives sound and damaged programs to the package and to the plain walk and heap in tests/plain.tests, and compares every answer. tests/machine.tests checks collections by running random programs on a simulated machine, against a model that never walks a stack. test/large.stet runs the benchmark on real cores, and also a million frames, a frame of a million slots and 100,000 threads. test/importing.sh runs the example above in a program of its own.
+tests/comparing.tests gives sound and damaged programs to the package and to the plain walk and heap in tests/plain.tests, and compares every answer. tests/machine.tests checks collections by running random programs on a simulated machine, against a model that never walks a stack. test/large.stet runs the benchmark on real cores, and also a million frames, a frame of a million slots, 100,000 threads, and unknown return addresses among numbers that look like known ones. test/importing.sh runs the example above in a program of its own.

@@ -1,7 +1,7 @@
 // Runs the package on large programs of several shapes. Anything quadratic would take hours here,
 // and anything recursive would run out of stack.
 
-import rootmaps { CopyingHeap, Derived, Frame, TableBuilder, Thread }
+import rootmaps { BadStack, CopyingHeap, Derived, Frame, TableBuilder, Thread }
 import ../bench/load
 import ../bench/main as bench
 
@@ -55,6 +55,47 @@ fn many_threads_sharing_a_long_list() {
   check(length == million)
 }
 
+// Every plain number here is a return address, so the cores guess wrongly where frames end. The
+// threads also have more registers than a frame can name.
+fn unknown_addresses_among_decoys() {
+  var builder = TableBuilder.new(), heap = CopyingHeap.new(10)
+  builder.add(1, Frame { size: 4, references: [:slot(0)] })
+  builder.add(2, Frame { size: 0, references: [:register(255)] })
+  (table, object) = (builder.build(), heap.allocate())
+  sound = List.filled(4, decoy_thread(object, object))
+
+  // The last thread's fault is the quickest to find, but an earlier thread's has to be named.
+  for position in [4, 50_004, 99_999] {
+    var threads = copy sound
+    (threads[1].stack[position], threads[3].stack[100_000]) = (3, 3)
+    damaged = copy threads
+    heap.collect(table, edit threads) catch BadStack(problem) {
+      check(
+        problem
+          == BadStack { thread: 1, position, return_address: 3, problem: :unknown_return_address }
+      )
+      check(threads == damaged and heap.has_object(object))
+      continue
+    }
+
+    check(false)
+  }
+
+  var threads = copy sound
+  heap.collect(table, edit threads)
+  moved = threads[0].stack[0]
+  check(moved != object and heap.has_object(moved))
+  check(threads == List.filled(4, decoy_thread(moved, object)))
+}
+
+fn decoy_thread(reference: u64, number: u64) -> Thread {
+  var thread = Thread { registers: List.filled(300, number) }
+  thread.registers[255] = reference
+  for _ in 0..20_000 { thread.push_frame([reference, 2, 1, 1], 1) }
+  thread.push_frame([], 2)
+  thread
+}
+
 // These checksums came from the plain walk and collector, which ran on one core. A test's parallel
 // loops run in order, so it's here that the cores really work at the same time.
 fn the_same_addresses_as_the_plain_version() {
@@ -68,4 +109,5 @@ fn main() {
   bench.run(20_000)
   one_huge_frame()
   many_threads_sharing_a_long_list()
+  unknown_addresses_among_decoys()
 }
