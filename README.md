@@ -44,7 +44,7 @@ A `Frame` says what one function holds during one call. A location is `:slot(n)`
 | `derived` | `Derived { pointer, base }`: `pointer` was computed from the reference in `base`, and may be outside the object. |
 | `saved` | `Saved { register, slot }`: the function has put its caller's value of that register in that slot. |
 
-A function doesn't need to know what its caller had in a saved register. If the caller lists `:register(3)`, the walk finds that value in the slot of the nearest callee that saved it, or in the register itself if none did. So a function that overwrites a register has to say where it saved it.
+A function doesn't need to know what its caller had in a saved register. If the caller lists `:register(3)`, the walk finds that value in the slot of the nearest callee that saved it, or in the register itself if none did. So a function that overwrites a register has to say where it saved it. Otherwise it shares that value with its caller, and the value is updated if either of them lists it.
 
 ## Calls
 | Call | What it does |
@@ -59,9 +59,9 @@ A function doesn't need to know what its caller had in a saved register. If the 
 | `heap.globals` | A list of your references that aren't in any thread. |
 | `heap.collect(table, edit threads)` | Moves all that can be reached, and frees the rest. Pass every thread. It fails with `BadStack` or `BadReference`. |
 | `rootmaps.find_roots(table, threads)` | Lists each root's thread, place and base, and changes nothing. |
-| `rootmaps.update_roots(table, edit threads, move)` | Updates the roots for a collector of your own. `move` is given a root's old base, and returns the new one. Several roots may share an object, so it has to remember what it has moved. |
+| `rootmaps.update_roots(table, edit threads, move)` | Updates the roots for a collector of your own. `move` is given a root's old base, and returns the new one. Several roots may share an object, so it has to remember what it has moved. If it gives one base two answers, nothing fails, and a derived pointer loses its distance. |
 
-`CopyingHeap` moves every live object in every collection, and never uses an address twice. So if a description leaves out a reference, its next use fails, and doesn't read some other object.
+`CopyingHeap` moves every live object in every collection, and never uses an address twice. So if a description leaves out a reference, its next use fails, and doesn't read some other object. But every heap starts at the same address, so one can't tell another's references from its own.
 
 ## Size and speed
 Equal descriptions are stored once, at 7 bytes and about one more for each location. Return addresses go in a perfect hash table, so a lookup reads two places in memory however many calls there are. A frame is quickest to walk if it has up to 239 slots, and names only the first 16 registers.

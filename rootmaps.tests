@@ -69,3 +69,11 @@ test "nothing moves if the last frame of the last thread is unknown" {
 
   expect stopped == before and moves == 0
 }
+
+test "a register that frames share is updated if any of them lists it" {
+  (silent, listing) = (Frame { size: 0 }, Frame { size: 0, references: [:register(0)] })
+  table = table_of(each([silent, listing], [listing, silent]))
+  var stopped = [thread_of([100, 100], [[], []])]
+  update_roots(table, edit stopped, address => address + 1)
+  expect stopped[0].registers == [101, 100]
+}
