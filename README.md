@@ -50,7 +50,8 @@ A function doesn't need to know what its caller had in a saved register. If the 
 | Call | What it does |
 |-|-|
 | `builder.add(return_address, frame)` | Describes a call. It fails with `BadCall` if the frame is unsound, or the address already has a different one. |
-| `builder.build()` | Returns the `Table`. |
+| `builder.remove(first, last)` | Removes every call from one address to another, both included, and returns how many. |
+| `builder.build()` | Returns the `Table`, which never changes. It only has the descriptions that its calls use. |
 | `table.has(address)`, `table.describe(address)` | Look up a return address. |
 | `table.call_count()`, `table.description_count`, `table.byte_size()` | Say how much was shared. |
 | `CopyingHeap.new(capacity)` | Makes a heap of at most that many words. An object takes one more word than it has fields. |

@@ -142,6 +142,28 @@ internal inline fn Calls.add(edit self, address: u64, start: Size) {
   }
 }
 
+pub fn Calls.count(self) -> Int { @rising.size + @others.size }
+
+// Removes the calls from `first` to `last`, both included.
+pub fn Calls.remove(edit self, first: u64, last: u64) {
+  if first > last { return }
+
+  from = @rising.partition_point(address => address < first)
+  to = @rising.partition_point(address => address <= last)
+  was_highest_removed = to == @rising.size
+  @rising.remove_range(from, to)
+  @rising_starts.remove_range(from, to)
+  @others.retain((address, _) => address < first or address > last)
+
+  // `get` and `add` rely on the highest address being the last of `rising`.
+  if was_highest_removed and @others.keys().max() is some(highest) {
+    if @rising.last() is some(previous) and previous > highest { return }
+    @rising.push(highest)
+    @rising_starts.push(@others[highest])
+    @others.swap_remove(highest)
+  }
+}
+
 // Returns every address, and in the same order, where their descriptions start.
 pub fn Calls.lists(self) -> (List<u64>, List<u64>) {
   claim result.1.size == result.0.size

@@ -263,6 +263,11 @@ pub fn Encoded.end_of(self, start: Size) -> Size {
   start + header_size + header.references + saved + 2 * Int(header.derived)
 }
 
+// Returns a copy of the description at `start`.
+pub fn Encoded.one_at(self, start: Size) -> Encoded {
+  Encoded { bytes: @bytes[start..@end_of(start)] }
+}
+
 // Returns the size of the frame that's described at `start`.
 pub fn Encoded.frame_size(self, start: Size) -> u32 {
   claim result == frame_at(@bytes, start).size

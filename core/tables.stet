@@ -4,6 +4,7 @@ import ./address_maps { AddressMap }
 import ./building { Calls, Descriptions }
 import ./encoding { Encoded }
 import ./frames { Frame, FrameProblem }
+import ./modules { Module }
 
 pub type CallProblem =
   | bad_frame(FrameProblem)
@@ -26,6 +27,10 @@ BadCall is Shown {
 pub type TableBuilder {
   descriptions: Descriptions = Descriptions.new(),
   calls: Calls = Calls.new(),
+  // A removed call leaves its description behind until the builder is compacted.
+  has_leftovers: Bool = false,
+  // How many bytes the descriptions took just after that.
+  compacted_size: Size = 0,
 }
   claim every address: u64 {
     if @calls.start_of(address) is some(start) {
@@ -80,8 +85,52 @@ pub fn TableBuilder.add(edit self, return_address: u64, frame: Frame) fails BadC
   @calls.add(return_address, start)
 }
 
-// Returns a table of the calls so far. You can add more, and build again.
+// Gives each of a module's calls its description, unless its address already has one.
+fn TableBuilder.insert(edit self, module: Module) {
+  // Many calls may share a large description, so each is only looked for once.
+  var starts = List<Size?>.filled(module.descriptions.size, none)
+  for i, address in module.addresses {
+    if @calls.get(address) is not none { continue }
+
+    choice = module.choices[i]
+    start = starts[choice] else @descriptions.add(module.descriptions[choice])
+    starts[choice] = start
+    @calls.add(address, start)
+  }
+}
+
+// Removes every call from the address `first` to `last`, both included, and returns how many there
+// were. It removes none if `first` is above `last`.
+pub fn TableBuilder.remove(edit self, first: u64, last: u64) -> Int {
+  before = @calls.count()
+  @calls.remove(first, last)
+  removed = before - @calls.count()
+  if removed == 0 { return 0 }
+
+  // Compacting visits every call and description, so it waits until about as much has been added.
+  @has_leftovers = true
+  if @descriptions.all.bytes.size > 2 * @compacted_size + @calls.count() { self = @compacted() }
+  removed
+}
+
+// Returns a builder of the same calls, with only the descriptions that they have.
+fn TableBuilder.compacted(self) -> TableBuilder {
+  (addresses, starts) = @calls.lists()
+  calls = List.filled_by(addresses.size, i => (addresses[i], starts[i]))
+  var builder = TableBuilder.new()
+  builder.insert(Module.of(calls, @descriptions.all))
+  builder.compacted_size = builder.descriptions.all.bytes.size
+  builder
+}
+
+// Returns a table of the calls so far. You can add or remove more, and build again.
 pub fn TableBuilder.build(self) -> Table {
+  claim every address: u64 { result.frame_for(address) == @frame_for(address) }
+
+  if @has_leftovers { @compacted().pack() } else { @pack() }
+}
+
+fn TableBuilder.pack(self) -> Table {
   claim every address: u64 { result.frame_for(address) == @frame_for(address) }
 
   (addresses, starts) = @calls.lists()

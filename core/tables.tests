@@ -78,3 +78,59 @@ test "descriptions of both forms are still shared after the builder has grown" {
     expect table.describe(u64(call) * 7 % 1_201)?.size == 1 + call % 400
   }
 }
+
+test "a call that came out of order is still found once the highest is removed" {
+  var builder = TableBuilder.new()
+  for address in [u64(10), 50, 30, 20] { builder.add(address, Frame { size: u32(address) }) }
+
+  // The first removal compacts the builder, which would put the calls in order.
+  builder.compacted_size = 1_000
+  expect builder.remove(40, 50) == 1
+  expect builder.add(each(u64(10), 20, 30), Frame { size: 0 }) fails BadCall { .. }
+  builder.add(50, Frame { size: 10 })
+  table = builder.build()
+  expect table.call_count() == 4 and table.description_count == 3
+}
+
+type Change = add(Few, Few) | remove(Few, Few)
+
+test "with removals, it behaves like a Map of frames" (changes: [Change], is_lazy: Bool) {
+  var builder = TableBuilder.new(), plain = Map<u64, Frame>()
+  if is_lazy { builder.compacted_size = 1_000 }
+  for change in changes {
+    match change {
+      :add(address, kind) => {
+        frame = Frame { size: 100 * u32(kind) + 1, references: [:slot(0)] }
+        if plain.get(address) is some(earlier) and earlier != frame {
+          expect builder.add(address, frame) fails BadCall { problem: :described_twice, .. }
+        } else {
+          builder.add(address, frame)
+          plain[address] = frame
+        }
+      }
+      :remove(first, last) => {
+        kept = plain.filter((address, _) => not (first <= address <= last))
+        expect builder.remove(first, last) == plain.size - kept.size
+        plain = kept
+      }
+    }
+
+    (table, used) = (builder.build(), Set.of(plain.values()).keys())
+    for other in u64(0)..8 { expect table.describe(other) == plain.get(other) }
+    expect table.call_count() == plain.size and table.description_count == used.size
+    expect table.descriptions.bytes.size
+      == used.sum(frame => encoding.encode(frame).bytes.size) + encoding.padding
+  }
+}
+
+test "what removed calls leave behind doesn't pile up" {
+  var builder = TableBuilder.new()
+  for call in u32(0)..100 { builder.add(call, Frame { size: call }) }
+  for round in u32(1_000)..3_000 {
+    builder.add(500, Frame { size: round })
+    expect builder.remove(500, 500) == 1
+    expect builder.descriptions.all.bytes.size <= 2 * 700 + 100
+  }
+
+  expect builder.build().description_count == 100
+}
