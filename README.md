@@ -54,6 +54,7 @@ A function doesn't need to know what its caller had in a saved register. If the 
 | `builder.build()` | Returns the `Table`, which never changes. It only has the descriptions that its calls use. |
 | `table.has(address)`, `table.describe(address)` | Look up a return address. |
 | `table.call_count()`, `table.description_count`, `table.byte_size()` | Say how much was shared. |
+| `table.save()` | Returns the table as bytes, which depend only on which addresses have which descriptions. |
 | `CopyingHeap.new(capacity)` | Makes a heap of at most that many words. An object takes one more word than it has fields. |
 | `heap.allocate(references, numbers)` | Returns a new object's address. Field `i` is at that plus `8 * i`, and its references come first. It fails with `HeapFull`, and then you can collect and try again. |
 | `heap.load(address)`, `heap.store(address, word)` | Read and write a field. They fail with `BadAccess` for any other address, or for a reference that isn't null or an object. |
@@ -63,6 +64,35 @@ A function doesn't need to know what its caller had in a saved register. If the 
 | `rootmaps.update_roots(table, edit threads, move)` | Updates the roots for a collector of your own. `move` is given a root's old base, and returns the new one. Several roots may share an object, so it has to remember what it has moved. If it gives one base two answers, nothing fails, and a derived pointer loses its distance. |
 
 `CopyingHeap` moves every live object in every collection, and never uses an address twice. So if a description leaves out a reference, its next use fails, and doesn't read some other object. But every heap starts at the same address, so one can't tell another's references from its own.
+
+## The saved bytes
+This is version 1, which later versions will still load.
+
+| Bytes | What they hold |
+|-|-|
+| 4 | The mark, `RMAP` in ASCII. |
+| 1 | The version, 1. |
+| 8 | How many bytes there are in all, from the mark to the checksum, lowest byte first. |
+| any | The lists below. |
+| 4 | The CRC-32 of all the bytes before it, lowest byte first. It's the CRC of zlib, gzip and PNG. |
+
+A list is a count, and then that many numbers. Counts and numbers are unsigned LEB128: seven bits to a byte, lowest first, with the top bit set in every byte but the last. Each is below 2^64, and takes at most 10 bytes. The first two lists have a number for each call, in rising order of address:
+
+1. Its address, less that of the call before it. The first is just the address, and only it may be 0.
+2. Which frame it has, counting from 0.
+
+The rest are the frames, with four lists for each. In these, slot n is written as the location 2n, and register n as 2n + 1.
+
+1. The frame's size. Then a mask below 2^16, in which bit n is set if register n is saved. Then the slot of each of those registers, from the lowest register up.
+2. For each other saved register, its number and then its slot.
+3. The location of each reference.
+4. For each derived pointer, its location and then its base's.
+
+`save` writes each number in as few bytes as it can, and each different frame once, in the order that the calls first use them. It gives registers 0 to 15 in the mask. It sorts the other three lists by register, location and pointer, without repeats or a reference that's derived from itself. Your tool needn't do any of that, but every frame has to be sound, even one that no call uses.
+
+This is a table with one call, at 0x40, whose frame has 1 slot and a reference in register 3:
+
+    52 4d 41 50  01  1c 00 00 00 00 00 00 00  01 40  01 00  02 01 00  00  01 07  00  98 68 91 13
 
 ## Size and speed
 Equal descriptions are stored once, at 7 bytes and about one more for each location. Return addresses go in a perfect hash table, so a lookup reads two places in memory however many calls there are. A frame is quickest to walk if it has up to 239 slots, and names only the first 16 registers.

@@ -114,6 +114,20 @@ pub inline fn AddressMap.locate(self, address: u64) -> Size {
   margin + entry * @entry_width
 }
 
+// Returns each address and its value, in no particular order.
+pub fn AddressMap.pairs(self) -> List<(u64, u64)> {
+  var pairs = List<(u64, u64)>()
+  for entry in 0..@entry_count {
+    at = margin + entry * @entry_width
+    address = @lowest +% (@entries.load_le64(at) & @key_mask)
+
+    // An unused entry reads as the lowest address, whose own entry is elsewhere.
+    if @locate(address) == at and @get(address) is some(value) { pairs.push((address, value)) }
+  }
+
+  pairs
+}
+
 pub fn AddressMap.byte_size(self) -> Int { 2 * @pilots.size + @entries.size }
 
 fn bits_of(largest: u64) -> BitCount {

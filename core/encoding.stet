@@ -113,7 +113,7 @@ pub inline fn location_of(short_code: u8) -> Location {
 }
 
 // Removes a set's lowest register, and returns its number.
-inline fn take_lowest(edit registers: u16) -> u8 {
+pub inline fn take_lowest(edit registers: u16) -> u8 {
   number = u8(registers.trailing_zeros())
   registers &= registers -% 1
   number

@@ -1,6 +1,10 @@
 // Some calls and their descriptions, on their way out of a table or into a builder.
 
 import ./encoding { Encoded }
+import ./envelopes
+import ./frames { Frame }
+import ./number_lists
+import ./saved_frames
 
 pub type Module {
   // These rise.
@@ -22,4 +26,18 @@ internal fn Module.of(take calls: List<(u64, u64)>, all: Encoded) -> Module {
   }
 
   Module { addresses: calls.map(call => call.0), choices, descriptions }
+}
+
+// Returns the bytes of a saved table, as README.md lays them out.
+pub fn Module.to_bytes(self) -> List<u8> {
+  gaps =
+    List.filled_by(@addresses.size, i => @addresses[i] - if i == 0 { 0 } else { @addresses[i - 1] })
+  var lists: List<List<u64>> = [gaps, @choices.map(choice => u64(choice))]
+  var frame = Frame { size: 0 }
+  for description in @descriptions {
+    _ = description.decode(0, edit frame)
+    lists.append(saved_frames.to_lists(frame))
+  }
+
+  envelopes.seal(number_lists.to_bytes(lists))
 }

@@ -207,6 +207,13 @@ pub fn Table.call_count(self) -> Size { @index.size }
 // The bytes of the descriptions and their index, without the few words of the Table itself.
 pub fn Table.byte_size(self) -> Int { @descriptions.bytes.size + @index.byte_size() }
 
+// Returns bytes that `TableBuilder.load` accepts. They depend only on which addresses have which
+// descriptions.
+pub fn Table.save(self) -> List<u8> {
+  calls = @index.pairs().map(((address, value)) => (address, value >> 8))
+  Module.of(calls, @descriptions).to_bytes()
+}
+
 pub fn Table.has(self, return_address: u64) -> Bool {
   claim result == (@frame_for(return_address) is not none)
   claim never panics
