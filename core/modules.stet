@@ -4,7 +4,31 @@ import ./encoding { Encoded }
 import ./envelopes
 import ./frames { Frame }
 import ./number_lists
-import ./saved_frames
+import ./saved_frames { lists_per_frame }
+
+// A load is refused for the first of these that applies.
+pub type BadLoad =
+  | no_mark
+  | unknown_version(u8)
+  | damaged
+  // A call would land above 2^64 - 1.
+  | too_high
+  // This is the lowest address where a call would land on one that has a different description.
+  | described_twice(u64)
+
+BadLoad is Shown {
+  fn text(self) -> Text {
+    reason = match self {
+      :no_mark => "they aren't a saved table"
+      :unknown_version(version) => "their version, {version}, isn't known"
+      :damaged => "they're damaged"
+      :too_high => "a call would land above the highest address"
+      :described_twice(address) => "0x{address.hex(1)} already has a different description"
+    }
+
+    "can't load the bytes: {reason}"
+  }
+}
 
 pub type Module {
   // These rise.
@@ -40,4 +64,41 @@ pub fn Module.to_bytes(self) -> List<u8> {
   }
 
   envelopes.seal(number_lists.to_bytes(lists))
+}
+
+// Reads a saved table. Nothing about the bytes is trusted, even if their checksum is right.
+pub fn Module.from_bytes(bytes: [u8]) -> Module fails BadLoad {
+  numbers = number_lists.numbers_in(envelopes.unseal(bytes)) else fail :damaged
+  lists = number_lists.split(numbers) else fail :damaged
+  if lists.size % lists_per_frame != 2 or lists[1].size != lists[0].size { fail :damaged }
+
+  addresses = addresses_from(lists[0]) else fail :damaged
+  descriptions = descriptions_from(lists[2..]) else fail :damaged
+  if lists[1].any(choice => choice >= u64(descriptions.size)) { fail :damaged }
+  Module { addresses, choices: lists[1].map(choice => Size(choice)), descriptions }
+}
+
+// Returns none if an address comes twice, or doesn't fit in 64 bits.
+fn addresses_from(gaps: [u64]) -> List<u64>? {
+  var addresses = List<u64>(), address = u64(0)
+  addresses.reserve(gaps.size)
+  for i, gap in gaps {
+    if gap == 0 and i > 0 { return none }
+    address = try address.checked_add(gap)
+    addresses.push(address)
+  }
+
+  addresses
+}
+
+// Returns none unless all the lists are sound frames.
+fn descriptions_from(lists: [[u64]]) -> List<Encoded>? {
+  var descriptions = List<Encoded>(), frame = Frame { size: 0 }
+  for i in 0..lists.size / lists_per_frame {
+    at = lists_per_frame * i
+    if not saved_frames.from_lists(lists[at..at + lists_per_frame], edit frame) { return none }
+    descriptions.push(encoding.encode(frame) catch _ { return none })
+  }
+
+  descriptions
 }
