@@ -50,6 +50,7 @@ A function doesn't need to know what its caller had in a saved register. If the 
 | Call | What it does |
 |-|-|
 | `builder.add(return_address, frame)` | Describes a call. It fails with `BadCall` if the frame is unsound, or the address already has a different one. |
+| `builder.load(bytes, base)` | Adds each call of a saved table, at `base` plus its address. An address that already has the same description is still one call. It fails with `BadLoad`, and then nothing has changed. |
 | `builder.remove(first, last)` | Removes every call from one address to another, both included, and returns how many. |
 | `builder.build()` | Returns the `Table`, which never changes. It only has the descriptions that its calls use. |
 | `table.has(address)`, `table.describe(address)` | Look up a return address. |
@@ -62,6 +63,15 @@ A function doesn't need to know what its caller had in a saved register. If the 
 | `heap.collect(table, edit threads)` | Moves all that can be reached, and frees the rest. Pass every thread. It fails with `BadStack` or `BadReference`. |
 | `rootmaps.find_roots(table, threads)` | Lists each root's thread, place and base, and changes nothing. |
 | `rootmaps.update_roots(table, edit threads, move)` | Updates the roots for a collector of your own. `move` is given a root's old base, and returns the new one. Several roots may share an object, so it has to remember what it has moved. If it gives one base two answers, nothing fails, and a derived pointer loses its distance. |
+
+A `BadLoad` is the first of these that applies:
+
+| `BadLoad` | Why |
+|-|-|
+| `:no_mark`, `:unknown_version(n)` | The bytes aren't a saved table that this version can read. |
+| `:damaged` | They were cut short, added to or changed, or they break the layout below, hold an unsound frame or give an address twice. |
+| `:too_high` | A call would land above 2^64 - 1. |
+| `:described_twice(address)` | This is the lowest address that already has a different description. |
 
 `CopyingHeap` moves every live object in every collection, and never uses an address twice. So if a description leaves out a reference, its next use fails, and doesn't read some other object. But every heap starts at the same address, so one can't tell another's references from its own.
 

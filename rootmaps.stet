@@ -4,6 +4,7 @@ pub module
 
 import ./core/frames
 import ./core/heaps
+import ./core/modules
 import ./core/rules
 import ./core/scanning
 import ./core/tables
@@ -21,6 +22,7 @@ pub type TableBuilder = tables.TableBuilder
 pub type Table = tables.Table
 pub type BadCall = tables.BadCall
 pub type CallProblem = tables.CallProblem
+pub type BadLoad = modules.BadLoad
 
 pub type Thread = threads.Thread
 pub type Place = threads.Place

@@ -102,3 +102,9 @@ fn descriptions_from(lists: [[u64]]) -> List<Encoded>? {
 
   descriptions
 }
+
+// Adds `base` to every address.
+pub fn Module.move_to(edit self, base: u64) fails BadLoad {
+  if @addresses.last() is some(highest) and highest > u64.max_value() - base { fail :too_high }
+  for edit address in @addresses { address += base }
+}

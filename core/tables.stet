@@ -4,7 +4,7 @@ import ./address_maps { AddressMap }
 import ./building { Calls, Descriptions }
 import ./encoding { Encoded }
 import ./frames { Frame, FrameProblem }
-import ./modules { Module }
+import ./modules { BadLoad, Module }
 
 pub type CallProblem =
   | bad_frame(FrameProblem)
@@ -83,6 +83,29 @@ pub fn TableBuilder.add(edit self, return_address: u64, frame: Frame) fails BadC
   proof encoding.moving_a_description(description.bytes, 0, after, start)
   proof encoding.moving_descriptions(before, after)
   @calls.add(return_address, start)
+}
+
+// Adds each call of a saved table at `base` plus its address. If it fails, nothing has changed.
+pub fn TableBuilder.load(edit self, bytes: [u8], base: u64) fails BadLoad {
+  var module = Module.from_bytes(bytes)
+  module.move_to(base)
+  if @first_clash(module) is some(address) { fail :described_twice(address) }
+  @insert(module)
+}
+
+// Returns the lowest of a module's addresses that has a different description here.
+fn TableBuilder.first_clash(self, module: Module) -> u64? {
+  // Many calls may share a large description, so this remembers where each was found.
+  var starts = List<Size?>.filled(module.descriptions.size, none)
+  for i, address in module.addresses {
+    start = @calls.get(address) else continue
+    choice = module.choices[i]
+    if starts[choice] == start { continue }
+    if not @descriptions.is_at(start, module.descriptions[choice]) { return address }
+    starts[choice] = start
+  }
+
+  none
 }
 
 // Gives each of a module's calls its description, unless its address already has one.

@@ -1,7 +1,9 @@
 // Saving tables, and loading and unloading them. The frames and modules are the ticket's.
 
 import codec
-import rootmaps { Derived, Frame, Location, Saved, Table, TableBuilder }
+import rootmaps {
+  BadLoad, BadStack, CopyingHeap, Derived, Frame, Location, Saved, Table, TableBuilder, Thread,
+}
 
 const p = Frame {
   size: 3,
@@ -53,6 +55,16 @@ fn module_a() -> List<u8> { table_with([(0x10, p), (0x24, p), (0x40, q)]).save()
 
 fn module_b() -> List<u8> { table_with([(0, r), (0x18, p), (0x30, s)]).save() }
 
+fn from_hex(text: Str) -> List<u8> { codec.from_hex(text) else panic("it isn't hex") }
+
+fn loaded(bytes: [u8], base: u64) -> TableBuilder {
+  var builder = TableBuilder.new()
+  builder.load(bytes, base)
+  builder
+}
+
+fn counts(table: Table) -> (Int, Int) { (table.call_count(), table.description_count) }
+
 test "the bytes are laid out as README.md says" {
   expect codec.hex(table_with([]).save()) == empty_v1
   expect codec.hex(module_b()) == b_v1
@@ -82,4 +94,193 @@ test "frames that save many registers don't make the bytes larger than the table
 
   table = builder.build()
   expect table.description_count == 1_000 and table.save().size <= table.byte_size()
+}
+
+test "what version 1 saved still loads" {
+  expect counts(loaded(from_hex(empty_v1), 0).build()) == (0, 0)
+
+  b = loaded(from_hex(b_v1), 0).build()
+  expect counts(b) == (3, 3) and b.describe(0) == r and b.describe(0x18) == p
+  expect b.describe(0x30) == s
+
+  table = loaded(from_hex(full_v1), 0).build()
+  expect counts(table) == (2, 1) and table.describe(each(128, top)) == full
+}
+
+test "a module's calls land at its base" {
+  table = loaded(module_a(), 0x40_0000).build()
+  expect counts(table) == (3, 2) and not table.has(0x10) and not table.has(0x40_0000)
+  expect table.describe(0x40_0010) == p and table.describe(0x40_0024) == p
+  expect table.describe(0x40_0040) == q
+  expect loaded(module_a(), 0).build().save() == module_a()
+}
+
+test "a stack is collected across modules, until one is unloaded" {
+  var builder = loaded(module_b(), 0x7f00_0000_0000)
+  builder.load(module_a(), 0x50_0000)
+  builder.load(module_a(), 0x40_0000)
+  table = builder.build()
+  expect counts(table) == (9, 4) and table.describe(0x7f00_0000_0030) == s
+
+  var heap = CopyingHeap.new(100)
+  (x, y) = (heap.allocate(numbers: 1), heap.allocate(numbers: 1))
+  heap.store(x, 42)
+  heap.store(y, 7)
+  registers: List<u64> = [0, 0, 0, 5]
+  stack: List<u64> = [x, x + 800, x, 0x40_0010, 9, 0x40_0040, y, 0, 0x7f00_0000_0000]
+  var threads = [Thread { registers, stack }]
+  heap.collect(table, edit threads)
+  moved = copy threads[0]
+  (new_x, new_y) = (moved.stack[0], moved.stack[6])
+  expect moved.stack == [new_x, new_x + 800, x, 0x40_0010, 9, 0x40_0040, new_y, 0, 0x7f00_0000_0000]
+  expect new_x != x and heap.load(new_x) == 42 and new_y != y and heap.load(new_y) == 7
+  expect moved.registers == registers
+
+  expect builder.remove(0x7f00_0000_0000, 0x7f00_0000_0030) == 3
+  var without_b = loaded(module_a(), 0x40_0000)
+  without_b.load(module_a(), 0x50_0000)
+  later = builder.build()
+  expect counts(later) == (6, 2) and later.save() == without_b.build().save()
+  expect heap.collect(later, edit threads) fails BadStack {
+    return_address: 0x7f00_0000_0000,
+    problem: :unknown_return_address,
+    ..,
+  }
+
+  expect threads[0] == moved and heap.load(new_x) == 42 and heap.load(new_y) == 7
+
+  heap.collect(table, edit threads)
+  expect threads[0].stack[0] != new_x and heap.load(threads[0].stack[0]) == 42
+  builder.load(module_a(), 0x7eff_ffff_fff0)
+  expect builder.build().describe(0x7f00_0000_0000) == p and table.describe(0x7f00_0000_0000) == r
+}
+
+test "modules may share a call, but not give it two descriptions" {
+  var builder = loaded(module_a(), 0x40_0000)
+  expect builder.load(module_b(), 0x40_0028) fails :described_twice(0x40_0040)
+  expect builder.load(module_b(), 0x40_0010) fails :described_twice(0x40_0010)
+  expect counts(builder.build()) == (3, 2) and not builder.build().has(0x40_0028)
+
+  builder.load(module_b(), 0x3f_fff8)
+  expect counts(builder.build()) == (5, 4)
+  expect builder.remove(0x40_0010, 0x40_0010) == 1 and builder.build().describe(0x40_0024) == p
+}
+
+test "addresses don't wrap" {
+  var builder = TableBuilder.new()
+  expect builder.load(module_a(), top - 0x3f) fails :too_high
+  expect counts(builder.build()) == (0, 0)
+  builder.load(module_a(), top - 0x40)
+  expect builder.build().describe(top) == q
+
+  expect builder.remove(top, 0) == 0 and builder.remove(0, top) == 3
+  empty = builder.build()
+  expect counts(empty) == (0, 0) and empty.save() == table_with([]).save()
+  builder.load(empty.save(), top)
+  expect counts(builder.build()) == (0, 0)
+}
+
+test "bytes that were cut short, added to or changed are refused" {
+  var builder = loaded(module_a(), 0x40_0000)
+  (b, before) = (module_b(), builder.build().save())
+  for size in 0..4 { expect builder.load(b[..size], 0) fails :no_mark }
+  for size in 4..b.size { expect builder.load(b[..size], 0) fails :damaged }
+  expect builder.load(b + [0], 0) fails :damaged
+
+  for at in 0..b.size {
+    for byte in u8(0)..=255 {
+      if byte == b[at] { continue }
+      var changed = copy b
+      changed[at] = byte
+      wanted: BadLoad = if at < 4 {
+        :no_mark
+      } else if at == 4 {
+        :unknown_version(byte)
+      } else {
+        :damaged
+      }
+
+      expect refusal(edit builder, changed, 0) == wanted
+    }
+  }
+
+  expect builder.build().save() == before and counts(builder.build()) == (3, 2)
+}
+
+fn refusal(edit builder: TableBuilder, bytes: [u8], base: u64) -> BadLoad? {
+  builder.load(bytes, base) catch problem { return problem }
+  none
+}
+
+test "bytes that are written by hand load, unless their frame is unsound" {
+  header = "524d4150" + "01" + "1c00000000000000" + "0140" + "0100"
+  var builder = loaded(from_hex(header + "020100" + "00" + "0107" + "00" + "98689113"), 0)
+  expect builder.load(
+    from_hex(header + "020100" + "00" + "0102" + "00" + "dd9ce66e"),
+    0x100,
+  ) fails :damaged
+  expect counts(builder.build()) == (1, 1) and builder.build().describe(0x40) == q
+}
+
+test "the first refusal that applies is the one that's given" {
+  var builder = TableBuilder.new(), bytes = module_b()
+  builder.add(top - 0x2f, q)
+  expect builder.load(bytes, top - 0x2f) fails :too_high
+  bytes.push(0)
+  expect builder.load(bytes, top - 0x2f) fails :damaged
+  bytes[4] = 2
+  expect builder.load(bytes, top - 0x2f) fails :unknown_version(2)
+  bytes[0] = 0
+  expect builder.load(bytes, top - 0x2f) fails :no_mark
+  expect "{BadLoad.described_twice(0xab)}"
+    == "can't load the bytes: 0xab already has a different description"
+}
+
+// With so few numbers, generated modules often overlap, and some don't fit below the top.
+type Few = u8 where it < 6
+type Step = add(Few, Few) | load(List<(Few, Few)>, Few) | remove(Few, Few)
+
+fn frame_of(kind: Few) -> Frame { [p, q, r, s, full, Frame { size: 0 }][kind] }
+
+// What the ticket says that a load does to a Map of frames.
+fn plain_load(edit plain: Map<u64, Frame>, module: Map<u64, Frame>, base: u64) -> BadLoad? {
+  if module.any((address, _) => address.checked_add(base) is none) { return :too_high }
+  for address in module.keys().sorted() {
+    if plain.get(base + address) is some(earlier) and earlier != module[address] {
+      return :described_twice(base + address)
+    }
+  }
+
+  for address, frame in module { plain[base + address] = frame }
+  none
+}
+
+test "a builder behaves like a Map of frames" (steps: [Step], is_at_top: Bool) {
+  lowest = if is_at_top { top - 7 } else { 0 }
+  var builder = TableBuilder.new(), plain = Map<u64, Frame>()
+  for step in steps {
+    match step {
+      :add(offset, kind) => if not plain.has(lowest + offset) {
+        builder.add(lowest + offset, frame_of(kind))
+        plain[lowest + offset] = frame_of(kind)
+      }
+      :load(calls, offset) => {
+        module = Map.of(calls, ((address, kind)) => (u64(address), frame_of(kind)))
+        bytes = table_with(module.into_list()).save()
+        expect refusal(edit builder, bytes, lowest + offset)
+          == plain_load(edit plain, module, lowest + offset)
+      }
+      :remove(from, to) => {
+        (first, last) = (lowest + from, lowest + to + 2)
+        kept = plain.filter((address, _) => not (first <= address <= last))
+        expect builder.remove(first, last) == plain.size - kept.size
+        plain = kept
+      }
+    }
+
+    table = builder.build()
+    expect counts(table) == (plain.size, Set.of(plain.values()).size)
+    expect plain.all((address, frame) => table.describe(address) == frame)
+    expect table.save() == table_with(plain.into_list()).save()
+  }
 }
