@@ -87,7 +87,7 @@ fn hash_of(bytes: [u8]) -> u64 {
 
 // Compilers usually give their calls in order of address, and those need no hash table.
 pub type Calls {
-  // Each of these was higher than any address before it.
+  // Each of these was higher than any address before it, or came in a module that filled a gap.
   rising: List<u64> = [],
   rising_starts: List<u64> = [],
   others: Map<u64, u64> = Map(),
@@ -142,6 +142,31 @@ internal inline fn Calls.add(edit self, address: u64, start: Size) {
   }
 }
 
+// Moving this many calls along takes about as long as putting one in the hash table.
+const moves_per_call = 256
+
+// Returns where some rising addresses fit into `rising` all together, as most modules do. If they
+// fit, none of them has a call yet.
+pub fn Calls.gap_for(self, addresses: [u64]) -> Size? {
+  (lowest, highest) = (try addresses.first(), try addresses.last())
+  at = @rising.partition_point(address => address < lowest)
+  is_gap = @others.is_empty() and (at == @rising.size or @rising[at] > highest)
+  if is_gap and @rising.size - at <= moves_per_call * addresses.size { at } else { none }
+}
+
+// Adds calls whose addresses rise, apart from those that it already has.
+internal fn Calls.add_all(edit self, addresses: [u64], take starts: List<u64>) {
+  if @gap_for(addresses) is some(at) {
+    @rising.replace_range(at, at, addresses)
+    @rising_starts.replace_range(at, at, starts)
+    return
+  }
+
+  for i, address in addresses {
+    if @get(address) is none { @add(address, Int(starts[i])) }
+  }
+}
+
 pub fn Calls.count(self) -> Int { @rising.size + @others.size }
 
 // Removes the calls from `first` to `last`, both included.
@@ -170,5 +195,5 @@ pub fn Calls.lists(self) -> (List<u64>, List<u64>) {
   claim every i, address in result.0 { @start_of(address) == result.1[i] }
   claim every address: u64 { @start_of(address) is none or result.0.has(address) }
 
-  (@rising + @others.keys(), @rising_starts + @others.values())
+  (copy @rising + @others.keys(), copy @rising_starts + @others.values())
 }

@@ -95,14 +95,16 @@ pub fn TableBuilder.load(edit self, bytes: [u8], base: u64) fails BadLoad {
 
 // Returns the lowest of a module's addresses that has a different description here.
 fn TableBuilder.first_clash(self, module: Module) -> u64? {
+  if @calls.gap_for(module.addresses) is not none { return none }
+
   // Many calls may share a large description, so this remembers where each was found.
-  var starts = List<Size?>.filled(module.descriptions.size, none)
+  var known = List<Size?>.filled(module.descriptions.size, none)
   for i, address in module.addresses {
     start = @calls.get(address) else continue
     choice = module.choices[i]
-    if starts[choice] == start { continue }
+    if known[choice] == start { continue }
     if not @descriptions.is_at(start, module.descriptions[choice]) { return address }
-    starts[choice] = start
+    known[choice] = start
   }
 
   none
@@ -111,15 +113,14 @@ fn TableBuilder.first_clash(self, module: Module) -> u64? {
 // Gives each of a module's calls its description, unless its address already has one.
 fn TableBuilder.insert(edit self, module: Module) {
   // Many calls may share a large description, so each is only looked for once.
-  var starts = List<Size?>.filled(module.descriptions.size, none)
-  for i, address in module.addresses {
-    if @calls.get(address) is not none { continue }
-
-    choice = module.choices[i]
-    start = starts[choice] else @descriptions.add(module.descriptions[choice])
-    starts[choice] = start
-    @calls.add(address, start)
+  var known = List<Size?>.filled(module.descriptions.size, none), starts = List<u64>()
+  for choice in module.choices {
+    start = known[choice] else @descriptions.add(module.descriptions[choice])
+    known[choice] = start
+    starts.push(u64(start))
   }
+
+  @calls.add_all(module.addresses, starts)
 }
 
 // Removes every call from the address `first` to `last`, both included, and returns how many there

@@ -1,3 +1,5 @@
+import ./fixtures
+
 test "calls share a description, however it was written" {
   var builder = TableBuilder.new()
   builder.add(0x10, Frame { size: 2, references: [:slot(0), :slot(1)] })
@@ -133,4 +135,16 @@ test "what removed calls leave behind doesn't pile up" {
   }
 
   expect builder.build().description_count == 100
+}
+
+test "a module that's far down a large table is loaded and removed like any other" {
+  var builder = TableBuilder.new()
+  for call in u64(0)..1_000 { builder.add(10 * call, Frame { size: 1 }) }
+  (before, module) =
+    (builder.build().save(), fixtures.table_of([Frame { size: 2 }, Frame { size: 3 }]).save())
+  base = each(u64(0), 9_000, 9_990)
+  builder.load(module, base)
+  expect builder.load(module, base + 1) fails BadLoad.described_twice(base + 2)
+  expect builder.build().describe(base + 2) == Frame { size: 3 }
+  expect builder.remove(base + 1, base + 2) == 2 and builder.build().save() == before
 }

@@ -4,6 +4,7 @@
 import rootmaps { BadStack, CopyingHeap, Derived, Frame, TableBuilder, Thread }
 import ../bench/load
 import ../bench/main as bench
+import ../bench/modules
 
 const million = 1_000_000
 
@@ -107,6 +108,7 @@ fn the_same_addresses_as_the_plain_version() {
 fn main() {
   the_same_addresses_as_the_plain_version()
   bench.run(20_000)
+  modules.run(0.6)
   one_huge_frame()
   many_threads_sharing_a_long_list()
   unknown_addresses_among_decoys()
