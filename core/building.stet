@@ -2,6 +2,8 @@
 
 import ./encoding { Encoded }
 
+const max_probes = 128
+
 pub type Descriptions {
   // No two of these are alike.
   pub readonly all: Encoded = Encoded.new(),
@@ -10,6 +12,9 @@ pub type Descriptions {
   // start, above a tag of 8 bits that isn't 0. The tag saves reading most of the others that it
   // meets.
   slots: List<u64> = List.filled(8, u64(0)),
+  // The starts of the descriptions that found no free slot nearby. Anyone can write a module whose
+  // descriptions collide in `slots`, but a Map's hash has a random key.
+  crowded: Map<List<u8>, Size> = Map(),
   // Neighbouring calls often have the same description.
   latest: Size = 0,
 }
@@ -32,13 +37,19 @@ pub fn Descriptions.add(edit self, description: Encoded) -> Size {
 
   hash = hash_of(description.bytes)
   slot = find_slot(@slots, hash, start => @is_at(start, description))
-  if @slots[slot] != 0 {
-    @latest = Int(@slots[slot] >> 8)
-    return @latest
+  found = if slot is some(at) { start_in(@slots[at]) } else { @crowded.get(description.bytes) }
+  if found is some(start) {
+    @latest = start
+    return start
   }
 
   @latest = @all.bytes.size
-  @slots[slot] = slot_for(@latest, hash)
+  if slot is some(at) {
+    @slots[at] = slot_for(@latest, hash)
+  } else {
+    @crowded[description.bytes] = @latest
+  }
+
   @all.extend(description)
   @count += 1
   if 4 * @count > 3 * @slots.size { @grow() }
@@ -49,11 +60,17 @@ fn Descriptions.grow(edit self) {
   size = 2 * @slots.size
   @slots.clear()
   @slots.grow_by(size, 0)
+  @crowded.clear()
   var start: Size = 0
   while start < @all.bytes.size {
     end = @all.end_of(start)
     hash = hash_of(@all.bytes[start..end])
-    @slots[find_slot(@slots, hash, _ => false)] = slot_for(start, hash)
+    if find_slot(@slots, hash, _ => false) is some(slot) {
+      @slots[slot] = slot_for(start, hash)
+    } else {
+      @crowded.put(@all.bytes[start..end], start)
+    }
+
     start = end
   }
 }
@@ -62,17 +79,25 @@ inline fn tag_of(hash: u64) -> u8 { max(u8.wrap(hash), 1) }
 
 inline fn slot_for(start: Size, hash: u64) -> u64 { (u64(start) << 8) | tag_of(hash) }
 
-// Returns the slot of the description that's wanted, or else the free slot where it belongs.
-inline fn find_slot(slots: [u64], hash: u64, is_wanted: fn(Size) -> Bool) -> Size {
-  claim result < slots.size and (slots[result] == 0 or is_wanted(Int(slots[result] >> 8)))
+inline fn start_in(slot: u64) -> Size? {
+  if slot == 0 { none } else { Int(slot >> 8) }
+}
+
+// Returns the slot of the description that's wanted, or else the free slot where it belongs, or
+// none if neither is nearby.
+inline fn find_slot(slots: [u64], hash: u64, is_wanted: fn(Size) -> Bool) -> Size? {
+  claim if result is some(slot) {
+    slot < slots.size and (slots[slot] == 0 or is_wanted(Int(slots[slot] >> 8)))
+  }
 
   var slot = Int(hash.mul_high(u64(slots.size)))
-  while slots[slot] != 0 {
-    if u8.wrap(slots[slot]) == tag_of(hash) and is_wanted(Int(slots[slot] >> 8)) { break }
+  for _ in 0..max_probes {
+    if slots[slot] == 0 { return slot }
+    if u8.wrap(slots[slot]) == tag_of(hash) and is_wanted(Int(slots[slot] >> 8)) { return slot }
     slot = (slot + 1) & (slots.size - 1)
   }
 
-  slot
+  none
 }
 
 fn hash_of(bytes: [u8]) -> u64 {
