@@ -1,0 +1,102 @@
+// Checks what only a real run shows about modules: the memory that a builder keeps, and the time
+// and memory that awkward bytes take. Anything quadratic would take many minutes here.
+
+import rootmaps { BadLoad, Frame, TableBuilder }
+import unix { Process }
+import ../core/envelopes
+import ../core/number_lists
+
+const million = 1_000_000
+
+fn check(holds: Bool, rule: Str) {
+  if not holds { panic("it should be so that {rule}") }
+}
+
+fn refusal(edit builder: TableBuilder, bytes: [u8], base: u64) -> BadLoad? {
+  builder.load(bytes, base) catch problem { return problem }
+  none
+}
+
+fn peak_memory() -> Int {
+  :ok(_, _, bytes) = Process.resource_usage() else panic("the memory can't be measured")
+  bytes
+}
+
+// Every round's descriptions are new. Keeping them would take over 20 MB.
+fn come_and_go(edit builder: TableBuilder, first_round: u32, end_round: u32) {
+  for round in first_round..end_round {
+    var compiler = TableBuilder.new()
+    for call in u32(0)..100 {
+      compiler.add(8 * call, Frame { size: 100 + round, references: [:slot(call)] })
+    }
+
+    // Half of the modules are below the calls that stay, and half are above.
+    base = if round % 2 == 0 { u64(0) } else { u64(round) << 24 }
+    builder.load(compiler.build().save(), base)
+    check(builder.remove(base, base + 0xffff) == 100, "a module's calls are all removed")
+  }
+}
+
+fn modules_without_end() {
+  var builder = TableBuilder.new()
+  for (offset, size) in [(0x10, 3), (0x24, 3), (0x40, 1)] {
+    builder.add(0x40_0000 + u64(offset), Frame { size: u32(size) })
+  }
+
+  come_and_go(edit builder, 0, 100)
+  early = peak_memory()
+  come_and_go(edit builder, 100, 10_000)
+  check(peak_memory() - early < million, "the builder doesn't grow")
+  table = builder.build()
+  check(table.call_count() == 3 and table.description_count == 2, "only the first calls are left")
+}
+
+// Each byte here is a whole list, which is the most that a byte can ask for.
+fn nothing_but_empty_lists() {
+  bytes = envelopes.seal(List.filled(4 * million + 2, u8(0)))
+  var builder = TableBuilder.new()
+  before = peak_memory()
+  check(refusal(edit builder, bytes, 0) == :damaged, "empty lists aren't frames")
+  check(peak_memory() - before < 64 * bytes.size, "memory is in proportion to the bytes")
+}
+
+fn a_million_calls_sharing_two_huge_frames() {
+  references = List.filled_by(million, slot => 2 * u64(slot))
+  bytes = envelopes.seal(number_lists.to_bytes([
+    List.filled(million, u64(2)),
+    List.filled_by(million, call => u64(call % 2)),
+    [million, 0],
+    [],
+    references,
+    [],
+    [million + 1, 0],
+    [],
+    references,
+    [],
+  ]))
+
+  // The second load lands on the first, and the third between its calls.
+  var builder = TableBuilder.new()
+  for base in [u64(0), 0, 1] { builder.load(bytes, base) }
+  check(refusal(edit builder, bytes, 2) == :described_twice(4), "the lowest clash is named")
+  check(builder.remove(0, 1) == 0 and builder.remove(3, 3) == 1, "the range is exact")
+  table = builder.build()
+  check(table.call_count() == 2 * million - 1 and table.description_count == 2, "they're shared")
+  check(table.save().size < 2 * bytes.size, "they're saved once")
+}
+
+fn many_tiny_modules_in_falling_order() {
+  var compiler = TableBuilder.new(), builder = TableBuilder.new()
+  compiler.add(0, Frame { size: 1 })
+  bytes = compiler.build().save()
+  for base in reverse u64(0)..million { builder.load(bytes, base) }
+  check(builder.build().call_count() == million, "every module is loaded")
+}
+
+// The peak only rises, so the checks of memory come first.
+fn main() {
+  modules_without_end()
+  nothing_but_empty_lists()
+  a_million_calls_sharing_two_huge_frames()
+  many_tiny_modules_in_falling_order()
+}
