@@ -32,6 +32,44 @@ fn main() {
 
 demo/main.stet adds a saved register and an unknown return address. Build it with `stet build demo/main.stet -o tmp/demo`.
 
+## From compiler to runtime
+A compiler describes a module's calls by their offsets, and saves that table with the module's code. The runtime loads it wherever the code is placed, and removes its calls when it unloads the code.
+
+```stet
+import gc/rootmaps { CopyingHeap, Frame, TableBuilder, Thread }
+
+// The compiler writes these bytes into the plugin's file.
+fn compile_plugin() -> List<u8> {
+  var builder = TableBuilder.new()
+  builder.add(0x10, Frame { size: 1, references: [:slot(0)] })
+  builder.add(0x24, Frame { size: 2 })
+  builder.build().save()
+}
+
+fn run_plugin(saved: [u8], base: u64, code_size: u64) {
+  // The runtime keeps one builder for all its modules, and builds again when they change.
+  var builder = TableBuilder.new()
+  builder.load(saved, base)
+  var table = builder.build()
+
+  var heap = CopyingHeap.new(1_000), threads = [Thread {}]
+  object = heap.allocate(numbers: 1)
+  heap.store(object, 42)
+  threads[0].push_frame([object], base + 0x10)
+  heap.collect(table, edit threads)
+  Console.print("{heap.load(threads[0].stack[0])}")  // 42
+
+  // Once no thread is in the plugin, the runtime can forget it.
+  removed = builder.remove(base, base + code_size - 1)
+  table = builder.build()
+  Console.print("{removed} {table.has(base + 0x10)}")  // 2 false
+}
+
+fn main() {
+  run_plugin(compile_plugin(), 0x7f00_0000_0000, 0x1000)
+}
+```
+
 ## Frames and stacks
 A `Thread` is its `registers` and its `stack`, which are lists of 64-bit words. The stack grows at its end. Each frame is its slots, followed by the return address of the call that it's making, so the last word is where the call to the collector returns.
 

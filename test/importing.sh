@@ -1,5 +1,5 @@
 #!/bin/sh
-# Runs README.md's example in a program of its own, and checks that proving that program doesn't
+# Runs README.md's examples in a program of their own, and checks that proving that program doesn't
 # mean proving the package again, which takes minutes.
 set -eu
 package=$PWD
@@ -10,8 +10,20 @@ stet new "$folder/user" tool empty > /dev/null
 cd "$folder/user"
 stet add "$package" gc/rootmaps > /dev/null
 rm -f src/main.tests
-sed -n '/^```stet/,/^```$/p' "$package/README.md" | grep -v '^```' | sed '$d' > src/main.stet
+
+example() {
+  awk -v wanted="$1" '/^```/ { inside = /stet/ && ++count == wanted; next } inside' "$package/README.md"
+}
+
+example 2 > src/main.stet
+printed=$(stet run src/main.stet)
+test "$printed" = "42
+2 false"
+
+example 1 | sed '$d' > src/main.stet
 cat >> src/main.stet <<'END'
+  builder.load(table.save(), 0x1000)
+  _ = builder.remove(0, 1)
   rootmaps.update_roots(table, edit threads, _ => 64)
   Console.print("{rootmaps.find_roots(table, threads).map(root => root.base)}")
 }
