@@ -116,8 +116,32 @@ pub inline fn AddressMap.locate(self, address: u64) -> Size {
 
 // Returns each address and its value, in no particular order.
 pub fn AddressMap.pairs(self) -> List<(u64, u64)> {
+  claim every pair in result { @get(pair.0) == pair.1 }
+  claim every address: u64 {
+    @get(address) is none or any pair in result { pair.0 == address }
+  }
+
+  claim every j in 0..result.size {
+    every i in 0..j { result[i].0 != result[j].0 }
+  }
+
   var pairs = List<(u64, u64)>()
   for entry in 0..@entry_count {
+    invariant every pair in pairs {
+      @get(pair.0) == pair.1 and @locate(pair.0) < margin + entry * @entry_width
+    }
+
+    invariant every address: u64 {
+      if @get(address) is some(value)
+          and entry_of(hash_of(address -% @lowest, @seed), @pilots, @entry_count) < entry {
+        pairs.has((address, value))
+      }
+    }
+
+    invariant every j in 0..pairs.size {
+      every i in 0..j { pairs[i].0 != pairs[j].0 }
+    }
+
     at = margin + entry * @entry_width
     address = @lowest +% (@entries.load_le64(at) & @key_mask)
 

@@ -1,6 +1,8 @@
 // What a table builder keeps: each different description once, and which one each call has.
 
 import ./encoding { Encoded }
+import ./frames
+import ./modules { rises }
 
 const max_probes = 128
 
@@ -18,12 +20,13 @@ pub type Descriptions {
   // Neighbouring calls often have the same description.
   latest: Size = 0,
 }
+  claim every bytes, start in @crowded { appears_at(@all.bytes, bytes, start) }
 
 pub fn Descriptions.new() -> Descriptions { Descriptions {} }
 
 // No description is the beginning of another, so this needn't know where the one at `start` ends.
 pub inline fn Descriptions.is_at(self, start: Size, description: Encoded) -> Bool {
-  claim if result { appears_at(@all.bytes, description.bytes, start) }
+  claim result == appears_at(@all.bytes, description.bytes, start)
 
   @all.bytes[start..].starts_with(description.bytes)
 }
@@ -57,6 +60,8 @@ pub fn Descriptions.add(edit self, description: Encoded) -> Size {
 }
 
 fn Descriptions.grow(edit self) {
+  claim @all == old @all
+
   size = 2 * @slots.size
   @slots.clear()
   @slots.grow_by(size, 0)
@@ -173,6 +178,14 @@ const moves_per_call = 256
 // Returns where some rising addresses fit into `rising` all together, as most modules do. If they
 // fit, none of them has a call yet.
 pub fn Calls.gap_for(self, addresses: [u64]) -> Size? {
+  claim if result is some(at) and rises(addresses) {
+    at <= @rising.size and @others.is_empty() and every address in addresses {
+      @start_of(address) is none and every i, other in @rising {
+        if i < at { other < address } else { other > address }
+      }
+    }
+  }
+
   (lowest, highest) = (try addresses.first(), try addresses.last())
   at = @rising.partition_point(address => address < lowest)
   is_gap = @others.is_empty() and (at == @rising.size or @rising[at] > highest)
@@ -181,14 +194,31 @@ pub fn Calls.gap_for(self, addresses: [u64]) -> Size? {
 
 // Adds calls whose addresses rise, apart from those that it already has.
 internal fn Calls.add_all(edit self, addresses: [u64], take starts: List<u64>) {
+  proved require rises(addresses) and starts.size == addresses.size
+  claim every i, address in addresses {
+    @start_of(address) == ((old self).start_of(address) else (old starts)[i])
+  }
+
+  claim every other: u64 {
+    addresses.has(other) or @start_of(other) == (old self).start_of(other)
+  }
+
   if @gap_for(addresses) is some(at) {
     @rising.replace_range(at, at, addresses)
     @rising_starts.replace_range(at, at, starts)
     return
   }
 
-  for i, address in addresses {
-    if @get(address) is none { @add(address, Int(starts[i])) }
+  for done, address in addresses {
+    invariant every i in 0..done {
+      @start_of(addresses[i]) == ((old self).start_of(addresses[i]) else starts[i])
+    }
+
+    invariant every other: u64 {
+      addresses[..done].has(other) or @start_of(other) == (old self).start_of(other)
+    }
+
+    if @get(address) is none { @add(address, Int(starts[done])) }
   }
 }
 
@@ -196,6 +226,10 @@ pub fn Calls.count(self) -> Int { @rising.size + @others.size }
 
 // Removes the calls from `first` to `last`, both included.
 pub fn Calls.remove(edit self, first: u64, last: u64) {
+  claim every address: u64 {
+    @start_of(address) == if first <= address <= last { none } else { (old self).start_of(address) }
+  }
+
   if first > last { return }
 
   from = @rising.partition_point(address => address < first)
@@ -219,6 +253,7 @@ pub fn Calls.lists(self) -> (List<u64>, List<u64>) {
   claim result.1.size == result.0.size
   claim every i, address in result.0 { @start_of(address) == result.1[i] }
   claim every address: u64 { @start_of(address) is none or result.0.has(address) }
+  claim frames.has_no_repeats(result.0)
 
   (copy @rising + @others.keys(), copy @rising_starts + @others.values())
 }

@@ -210,6 +210,7 @@ inline fn decode_short(bytes: [u8], start: Size, edit frame: Frame) -> Size {
 fn decode_long(bytes: [u8], start: Size, edit frame: Frame) -> Size {
   proved require frame.references.is_empty() and frame.derived.is_empty() and frame.saved.is_empty()
   claim frame == long_frame_at(bytes, start + 1)
+  claim result == after_numbers(bytes, start + 1, numbers_of(frame).size)
 
   spec first = start + 1
   var reader = Reader { bytes, at: start + 1 }
@@ -253,18 +254,27 @@ fn decode_long(bytes: [u8], start: Size, edit frame: Frame) -> Size {
 
 // Returns where the description at `start` ends.
 pub fn Encoded.end_of(self, start: Size) -> Size {
+  claim result == end_at(@bytes, start)
+
   if is_long(@bytes[start]) {
     var frame = Frame { size: 0 }
     return decode_long(@bytes, start, edit frame)
   }
 
   header = Header.at(@bytes, start)
+  proof loads_16(@bytes[start..start + header_size], 5)
   saved = header.saved_registers.count_ones()
   start + header_size + header.references + saved + 2 * Int(header.derived)
 }
 
 // Returns a copy of the description at `start`.
 pub fn Encoded.one_at(self, start: Size) -> Encoded {
+  claim if has_frame_at(@bytes, start) {
+    has_frame_at(result.bytes, 0) and frame_at(result.bytes, 0) == frame_at(@bytes, start)
+  } by {
+    cutting_out_a_description(@bytes, start, result.bytes)
+  }
+
   Encoded { bytes: @bytes[start..@end_of(start)] }
 }
 

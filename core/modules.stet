@@ -31,25 +31,60 @@ BadLoad is Shown {
 }
 
 pub type Module {
-  // These rise.
   pub readonly addresses: List<u64>,
   // For each address, the index of its description.
   pub readonly choices: List<Size>,
   pub readonly descriptions: List<Encoded>,
 }
+  claim rises(@addresses) and @choices.size == @addresses.size
+  claim every choice in @choices { choice < @descriptions.size }
+  claim every description in @descriptions { encoding.has_frame_at(description.bytes, 0) }
+
+pub spec fn rises(addresses: [u64]) -> Bool {
+  every j in 0..addresses.size {
+    every i in 0..j { addresses[i] < addresses[j] }
+  }
+}
+
+// The description of the call at `addresses[index]`.
+pub spec fn Module.frame(self, index: Int) -> Frame {
+  require 0 <= index < @addresses.size
+
+  encoding.frame_at(@descriptions[@choices[index]].bytes, 0)
+}
 
 // Gathers some calls, each of which is an address and where its description starts in `all`. The
 // descriptions are listed in the order of their first use, so their order in `all` leaves no trace.
-internal fn Module.of(take calls: List<(u64, u64)>, all: Encoded) -> Module {
-  calls.sort_by(call => call.0)
+internal fn Module.of(calls: [(u64, u64)], all: Encoded) -> Module {
+  proved require every j in 0..calls.size {
+    every i in 0..j { calls[i].0 != calls[j].0 }
+  }
+
+  proved require every call in calls { encoding.has_frame_at(all.bytes, call.1) }
+  claim every call in calls { result.addresses.has(call.0) }
+  claim every i, address in result.addresses {
+    any call in calls {
+      call.0 == address and result.frame(i) == encoding.frame_at(all.bytes, call.1)
+    }
+  }
+
+  sorted = calls.sorted_by(call => call.0)
   var choices = List<Size>(), descriptions = List<Encoded>(), choice_at = Map<u64, Size>()
-  for (_, start) in calls {
+  for done, (_, start) in sorted {
+    invariant choices.size == done
+      and every i in 0..done { choice_at.get(sorted[i].1) == choices[i] }
+    invariant every description in descriptions { encoding.has_frame_at(description.bytes, 0) }
+    invariant every at, choice in choice_at {
+      choice < descriptions.size
+        and encoding.frame_at(descriptions[choice].bytes, 0) == encoding.frame_at(all.bytes, at)
+    }
+
     choice = choice_at.get_or_insert(start, descriptions.size)
     if choice == descriptions.size { descriptions.push(all.one_at(Int(start))) }
     choices.push(choice)
   }
 
-  Module { addresses: calls.map(call => call.0), choices, descriptions }
+  Module { addresses: sorted.map(call => call.0), choices, descriptions }
 }
 
 // Returns the bytes of a saved table, as README.md lays them out.
@@ -80,9 +115,13 @@ pub fn Module.from_bytes(bytes: [u8]) -> Module fails BadLoad {
 
 // Returns none if an address comes twice, or doesn't fit in 64 bits.
 fn addresses_from(gaps: [u64]) -> List<u64>? {
+  claim if result is some(addresses) { rises(addresses) and addresses.size == gaps.size }
+
   var addresses = List<u64>(), address = u64(0)
   addresses.reserve(gaps.size)
   for i, gap in gaps {
+    invariant rises(addresses) and addresses.size == i and address == (addresses.last() else 0)
+
     if gap == 0 and i > 0 { return none }
     address = try address.checked_add(gap)
     addresses.push(address)
@@ -93,6 +132,10 @@ fn addresses_from(gaps: [u64]) -> List<u64>? {
 
 // Returns none unless all the lists are sound frames.
 fn descriptions_from(lists: [[u64]]) -> List<Encoded>? {
+  claim if result is some(descriptions) {
+    every description in descriptions { encoding.has_frame_at(description.bytes, 0) }
+  }
+
   var descriptions = List<Encoded>(), frame = Frame { size: 0 }
   for i in 0..lists.size / lists_per_frame {
     at = lists_per_frame * i
@@ -105,6 +148,15 @@ fn descriptions_from(lists: [[u64]]) -> List<Encoded>? {
 
 // Adds `base` to every address.
 pub fn Module.move_to(edit self, base: u64) fails BadLoad {
+  claim if any address in old @addresses { base + address > u64.max_value() } {
+    fails :too_high
+  } else {
+    succeeds
+      and @choices == old @choices
+      and @descriptions == old @descriptions
+      and every i, address in old @addresses { @addresses[i] == base + address }
+  }
+
   if @addresses.last() is some(highest) and highest > u64.max_value() - base { fail :too_high }
   for edit address in @addresses { address += base }
 }

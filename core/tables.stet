@@ -87,6 +87,20 @@ pub fn TableBuilder.add(edit self, return_address: u64, frame: Frame) fails BadC
 
 // Adds each call of a saved table at `base` plus its address. If it fails, nothing has changed.
 pub fn TableBuilder.load(edit self, bytes: [u8], base: u64) fails BadLoad {
+  claim if fails { identical(self, old self) }
+  claim if succeeds { Module.from_bytes(bytes) succeeds }
+  claim if succeeds and Module.from_bytes(bytes) returns saved {
+    (every i, address in saved.addresses {
+      base + address <= u64.max_value() and @frame_for(base + address) == saved.frame(i)
+    })
+      and every other: u64 {
+        @frame_for(other) == (old self).frame_for(other)
+          or ((old self).frame_for(other) is none
+            and other >= base
+            and saved.addresses.has(other - base))
+      }
+  }
+
   var module = Module.from_bytes(bytes)
   module.move_to(base)
   if @first_clash(module) is some(address) { fail :described_twice(address) }
@@ -95,29 +109,80 @@ pub fn TableBuilder.load(edit self, bytes: [u8], base: u64) fails BadLoad {
 
 // Returns the lowest of a module's addresses that has a different description here.
 fn TableBuilder.first_clash(self, module: Module) -> u64? {
+  claim if result is none {
+    every i, address in module.addresses {
+      @frame_for(address) is none or @frame_for(address) == module.frame(i)
+    }
+  }
+
   if @calls.gap_for(module.addresses) is not none { return none }
 
   // Many calls may share a large description, so this remembers where each was found.
   var known = List<Size?>.filled(module.descriptions.size, none)
   for i, address in module.addresses {
+    invariant are_at(module.descriptions, known, @descriptions.all.bytes)
+    invariant every k in 0..i {
+      @frame_for(module.addresses[k]) is none or @frame_for(module.addresses[k]) == module.frame(k)
+    }
+
     start = @calls.get(address) else continue
     choice = module.choices[i]
-    if known[choice] == start { continue }
-    if not @descriptions.is_at(start, module.descriptions[choice]) { return address }
+    if known[choice] != start and not @descriptions.is_at(start, module.descriptions[choice]) {
+      return address
+    }
+
+    proof encoding.moving_a_description(
+      module.descriptions[choice].bytes,
+      0,
+      @descriptions.all.bytes,
+      start,
+    )
     known[choice] = start
   }
 
   none
 }
 
+// Whether each description that has a start is there.
+spec fn are_at(descriptions: [Encoded], starts: [Size?], all: [u8]) -> Bool {
+  starts.size == descriptions.size and every i, known in starts {
+    if known is some(start) { appears_at(all, descriptions[i].bytes, start) }
+  }
+}
+
 // Gives each of a module's calls its description, unless its address already has one.
 fn TableBuilder.insert(edit self, module: Module) {
+  claim every i, address in module.addresses {
+    @frame_for(address) == ((old self).frame_for(address) else module.frame(i))
+  }
+
+  claim every other: u64 {
+    module.addresses.has(other) or @frame_for(other) == (old self).frame_for(other)
+  }
+
   // Many calls may share a large description, so each is only looked for once.
   var known = List<Size?>.filled(module.descriptions.size, none), starts = List<u64>()
-  for choice in module.choices {
+  spec before = @descriptions.all.bytes
+  for done, choice in module.choices {
+    invariant appears_at(@descriptions.all.bytes, before, 0)
+    invariant are_at(module.descriptions, known, @descriptions.all.bytes)
+    invariant starts.size == done and every i in 0..done {
+      known[module.choices[i]] is some(start) and start == starts[i]
+    }
+
     start = known[choice] else @descriptions.add(module.descriptions[choice])
     known[choice] = start
     starts.push(u64(start))
+  }
+
+  spec after = @descriptions.all.bytes
+  proof encoding.moving_descriptions(before, after)
+  prove every i, start in starts {
+    encoding.has_frame_at(after, start)
+      and start < after.size
+      and encoding.frame_at(after, start) == module.frame(i)
+  } by {
+    encoding.moving_a_description(module.descriptions[module.choices[i]].bytes, 0, after, start)
   }
 
   @calls.add_all(module.addresses, starts)
@@ -126,6 +191,11 @@ fn TableBuilder.insert(edit self, module: Module) {
 // Removes every call from the address `first` to `last`, both included, and returns how many there
 // were. It removes none if `first` is above `last`.
 pub fn TableBuilder.remove(edit self, first: u64, last: u64) -> Int {
+  claim every address: u64 {
+    @frame_for(address)
+      == if first <= address <= last { none } else { (old self).frame_for(address) }
+  }
+
   before = @calls.count()
   @calls.remove(first, last)
   removed = before - @calls.count()
@@ -139,6 +209,8 @@ pub fn TableBuilder.remove(edit self, first: u64, last: u64) -> Int {
 
 // Returns a builder of the same calls, with only the descriptions that they have.
 fn TableBuilder.compacted(self) -> TableBuilder {
+  claim every address: u64 { result.frame_for(address) == @frame_for(address) }
+
   (addresses, starts) = @calls.lists()
   calls = List.filled_by(addresses.size, i => (addresses[i], starts[i]))
   var builder = TableBuilder.new()

@@ -99,6 +99,14 @@ spec fn long_frame_at(bytes: [u8], first: Int) -> Frame {
   }
 }
 
+spec fn end_at(bytes: [u8], start: Int) -> Int {
+  if is_long(byte_at(bytes, start)) {
+    after_numbers(bytes, start + 1, numbers_of(long_frame_at(bytes, start + 1)).size)
+  } else {
+    pairs_at(bytes, start) + 2 * byte_at(bytes, start + 2)
+  }
+}
+
 proof fn short_numbers(bytes: [u8], at: Int) {
   claim if 0 <= at < bytes.size and bytes[at] < 128 {
     number_at(bytes, at) == bytes[at] and after_number(bytes, at) == at + 1

@@ -264,6 +264,31 @@ pub proof fn moving_a_description(from: [u8], start: Int, to: [u8], offset: Int)
   unfold has_frame_at(to, at)
 }
 
+proof fn cutting_out_a_description(from: [u8], start: Int, to: [u8]) {
+  require has_frame_at(from, start), appears_at(from, to, start)
+  require start + to.size == end_at(from, start)
+  claim has_frame_at(to, 0) and frame_at(to, 0) == frame_at(from, start)
+
+  frame = frame_at(from, start)
+  unfold has_frame_at(from, start)
+  unfold frame_at(from, start)
+  if is_long(byte_at(from, start)) {
+    numbers_read_back(from, start, numbers_of(frame), numbers_of(frame).size)
+    prove is_long_form_at(to, 0, frame)
+    long_form_reads_back(to, 0, frame)
+  } else {
+    prove every i in 0..to.size { byte_at(from, start + i) == byte_at(to, i) }
+    prove registers_at(to, 3) == registers_at(from, start + 3)
+      and registers_at(to, 5) == registers_at(from, start + 5)
+    prove short_frame_at(to, 0).references == short_frame_at(from, start).references
+    prove short_frame_at(to, 0).derived == short_frame_at(from, start).derived
+    prove short_frame_at(to, 0).saved == short_frame_at(from, start).saved
+    unfold frame_at(to, 0)
+  }
+
+  unfold has_frame_at(to, 0)
+}
+
 pub proof fn moving_descriptions(from: [u8], to: [u8]) {
   require appears_at(to, from, 0)
   claim every start: Size {
