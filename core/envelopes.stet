@@ -11,8 +11,42 @@ const length_at = 5
 const body_at = 13
 const checksum_size = 4
 
+// What lies between the header and the checksum, if they're both right.
+pub spec fn body_of(bytes: [u8]) -> [u8]? {
+  opaque
+
+  end = bytes.size - 4
+  is_whole = end >= 13
+    and bytes[..5] == ['R', 'M', 'A', 'P', 1]
+    and little_endian(bytes[5..13]) == bytes.size
+    and little_endian(bytes[end..]) == crc.crc32_of(0, bytes[..end])
+  if is_whole { bytes[13..end] } else { none }
+}
+
+// Bytes that were cut short, were added to, or had any one byte changed, have no body.
+pub proof fn damage_shows(bytes: [u8], more: [u8], at: Int, byte: u8) {
+  require body_of(bytes) is not none, 0 <= at < bytes.size
+  claim body_of(bytes[..at]) is none
+  claim more.is_empty() or body_of(bytes + more) is none
+  claim byte == bytes[at] or body_of(bytes.with_item_at(at, byte)) is none
+
+  (end, changed) = (bytes.size - 4, bytes.with_item_at(at, byte))
+  unfold body_of(bytes)
+  prove at < 13 or bytes[..at][5..13] == bytes[5..13]
+  prove (bytes + more)[5..13] == bytes[5..13]
+  if at < end {
+    crc.crc32_shows_change(0, bytes[..end], at, byte)
+    prove changed[..end] == bytes[..end].with_item_at(at, byte) and changed[end..] == bytes[end..]
+  } else {
+    prove changed[..end] == bytes[..end]
+    prove byte == bytes[at] or little_endian(changed[end..]) != little_endian(bytes[end..])
+  }
+}
+
 // Returns the body, with a header before it and a checksum after it.
 pub fn seal(body: [u8]) -> List<u8> {
+  claim body_of(result) == body
+
   var bytes = List<u8>()
   bytes.extend(mark)
   bytes.push(version)
@@ -24,6 +58,18 @@ pub fn seal(body: [u8]) -> List<u8> {
 
 // Returns the body that `seal` was given.
 pub fn unseal(bytes: [u8]) -> [u8] fails BadLoad {
+  claim if not bytes.starts_with("RMAP") {
+    fails :no_mark
+  } else if bytes.size > 4 and bytes[4] != 1 {
+    fails :unknown_version(_)
+  } else if body_of(bytes) is some(body) {
+    succeeds and result == body
+  } else {
+    fails :damaged
+  }
+
+  claim never panics
+
   if not bytes.starts_with(mark) { fail :no_mark }
   if bytes.get(version_at) is some(found) and found != version { fail :unknown_version(found) }
 
