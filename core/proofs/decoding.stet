@@ -18,7 +18,7 @@ pub spec fn pairs_at(bytes: [u8], start: Int) -> Int {
   saves_at(bytes, start) + registers_at(bytes, start + 5).count_ones()
 }
 
-spec fn without_lowest(registers: u16, count: Int) -> u16 {
+pub spec fn without_lowest(registers: u16, count: Int) -> u16 {
   if count <= 0 { return registers }
   rest = without_lowest(registers, count - 1)
   rest & (rest -% 1)
