@@ -61,7 +61,7 @@ pub fn unseal(bytes: [u8]) -> [u8] fails BadLoad {
   claim if not bytes.starts_with("RMAP") {
     fails :no_mark
   } else if bytes.size > 4 and bytes[4] != 1 {
-    fails :unknown_version(_)
+    fails :unknown_version(found) and found == bytes[4]
   } else if body_of(bytes) is some(body) {
     succeeds and result == body
   } else {

@@ -1,5 +1,7 @@
 // Some calls and their descriptions, on their way out of a table or into a builder.
 
+part proofs/modules
+
 import ./encoding { Encoded }
 import ./envelopes
 import ./frames { Frame }
@@ -89,20 +91,62 @@ internal fn Module.of(calls: [(u64, u64)], all: Encoded) -> Module {
 
 // Returns the bytes of a saved table, as README.md lays them out.
 pub fn Module.to_bytes(self) -> List<u8> {
-  gaps =
-    List.filled_by(@addresses.size, i => @addresses[i] - if i == 0 { 0 } else { @addresses[i - 1] })
-  var lists: List<List<u64>> = [gaps, @choices.map(choice => u64(choice))]
+  claim calls_in(result) is some(calls)
+    and calls.size == @addresses.size
+    and every i, call in calls {
+      call.address == @addresses[i] and call.frame.means(@frame(i))
+    }
+
+  var lists: List<List<u64>> = [gaps_between(@addresses), @choices.map(choice => u64(choice))]
   var frame = Frame { size: 0 }
-  for description in @descriptions {
+  spec calls = lists
+  for done, description in @descriptions {
+    invariant lists.size == 2 + 4 * done and lists[0] == calls[0] and lists[1] == calls[1]
+    invariant every i in 0..done {
+      is_sound_frame(lists[2..], i)
+        and frame_in(lists[2..], i).means(encoding.frame_at(@descriptions[i].bytes, 0))
+    }
+
     _ = description.decode(0, edit frame)
-    lists.append(saved_frames.to_lists(frame))
+    spec before = lists[2..]
+    more = saved_frames.to_lists(frame)
+    spec added = more
+    lists.append(more)
+    proof one_more_frame(before, added, lists[2..], frame, done)
   }
 
+  prove is_table(lists)
   envelopes.seal(number_lists.to_bytes(lists))
+}
+
+fn gaps_between(addresses: [u64]) -> List<u64> {
+  proved require rises(addresses)
+  claim result.size == addresses.size and are_gaps(result)
+  claim every i, address in addresses { address == result[..i + 1].sum() }
+
+  var gaps = List<u64>(), previous = u64(0)
+  for done, address in addresses {
+    invariant gaps.size == done and are_gaps(gaps) and previous == gaps.sum()
+    invariant previous == if done == 0 { 0 } else { addresses[done - 1] }
+    invariant every i in 0..done { addresses[i] == gaps[..i + 1].sum() }
+
+    gaps.push(address - previous)
+    previous = address
+  }
+
+  gaps
 }
 
 // Reads a saved table. Nothing about the bytes is trusted, even if their checksum is right.
 pub fn Module.from_bytes(bytes: [u8]) -> Module fails BadLoad {
+  claim if calls_in(bytes) is some(calls) {
+    succeeds and result.addresses.size == calls.size and every i, call in calls {
+      result.addresses[i] == call.address and result.frame(i).means(call.frame)
+    }
+  } else {
+    fails problem and problem == problem_with(bytes)
+  }
+
   numbers = number_lists.numbers_in(envelopes.unseal(bytes)) else fail :damaged
   lists = number_lists.split(numbers) else fail :damaged
   if lists.size % lists_per_frame != 2 or lists[1].size != lists[0].size { fail :damaged }
@@ -115,12 +159,19 @@ pub fn Module.from_bytes(bytes: [u8]) -> Module fails BadLoad {
 
 // Returns none if an address comes twice, or doesn't fit in 64 bits.
 fn addresses_from(gaps: [u64]) -> List<u64>? {
-  claim if result is some(addresses) { rises(addresses) and addresses.size == gaps.size }
+  claim (result is not none) == are_gaps(gaps)
+  claim if result is some(addresses) {
+    rises(addresses)
+      and addresses.size == gaps.size
+      and every i, address in addresses { address == gaps[..i + 1].sum() }
+  }
 
   var addresses = List<u64>(), address = u64(0)
   addresses.reserve(gaps.size)
   for i, gap in gaps {
     invariant rises(addresses) and addresses.size == i and address == (addresses.last() else 0)
+    invariant address == gaps[..i].sum() and every k in 1..i { gaps[k] > 0 }
+    invariant every k in 0..i { addresses[k] == gaps[..k + 1].sum() }
 
     if gap == 0 and i > 0 { return none }
     address = try address.checked_add(gap)
@@ -132,14 +183,19 @@ fn addresses_from(gaps: [u64]) -> List<u64>? {
 
 // Returns none unless all the lists are sound frames.
 fn descriptions_from(lists: [[u64]]) -> List<Encoded>? {
+  claim (result is not none) == every i in 0..lists.size / 4 { is_sound_frame(lists, i) }
   claim if result is some(descriptions) {
-    every description in descriptions { encoding.has_frame_at(description.bytes, 0) }
+    descriptions.size == lists.size / 4 and describe(descriptions, lists)
   }
 
   var descriptions = List<Encoded>(), frame = Frame { size: 0 }
   for i in 0..lists.size / lists_per_frame {
+    invariant descriptions.size == i and describe(descriptions, lists)
+
     at = lists_per_frame * i
+    proof unfold is_sound_frame(lists, i)
     if not saved_frames.from_lists(lists[at..at + lists_per_frame], edit frame) { return none }
+    prove frame == frame_in(lists, i)
     descriptions.push(encoding.encode(frame) catch _ { return none })
   }
 
