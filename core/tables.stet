@@ -1,10 +1,12 @@
 // The table that leads from a return address to the description of its frame.
 
+part proofs/tables
+
 import ./address_maps { AddressMap }
 import ./building { Calls, Descriptions }
 import ./encoding { Encoded }
 import ./frames { Frame, FrameProblem }
-import ./modules { BadLoad, Module }
+import ./modules { BadLoad, Module, SavedCall }
 
 pub type CallProblem =
   | bad_frame(FrameProblem)
@@ -88,17 +90,24 @@ pub fn TableBuilder.add(edit self, return_address: u64, frame: Frame) fails BadC
 // Adds each call of a saved table at `base` plus its address. If it fails, nothing has changed.
 pub fn TableBuilder.load(edit self, bytes: [u8], base: u64) fails BadLoad {
   claim if fails { identical(self, old self) }
-  claim if succeeds { Module.from_bytes(bytes) succeeds }
-  claim if succeeds and Module.from_bytes(bytes) returns saved {
-    (every i, address in saved.addresses {
-      base + address <= u64.max_value() and @frame_for(base + address) == saved.frame(i)
-    })
-      and every other: u64 {
-        @frame_for(other) == (old self).frame_for(other)
-          or ((old self).frame_for(other) is none
-            and other >= base
-            and saved.addresses.has(other - base))
-      }
+  claim if modules.calls_in(bytes) is some(calls) {
+    if any call in calls { base + call.address > u64.max_value() } {
+      fails :too_high
+    } else if succeeds {
+      every call in calls { @has_loaded(call, base) }
+    } else {
+      fails :described_twice(address) and (old self).may_clash_first(address, calls, base)
+    }
+  } else {
+    fails problem and problem == modules.problem_with(bytes)
+  }
+
+  // No call's description is lost or replaced, and only the module's calls get one.
+  claim every other: u64 {
+    @frame_for(other) == (old self).frame_for(other)
+      or ((old self).frame_for(other) is none
+        and modules.calls_in(bytes) is some(calls)
+        and any call in calls { base + call.address == other })
   }
 
   var module = Module.from_bytes(bytes)
@@ -109,10 +118,14 @@ pub fn TableBuilder.load(edit self, bytes: [u8], base: u64) fails BadLoad {
 
 // Returns the lowest of a module's addresses that has a different description here.
 fn TableBuilder.first_clash(self, module: Module) -> u64? {
-  claim if result is none {
-    every i, address in module.addresses {
-      @frame_for(address) is none or @frame_for(address) == module.frame(i)
-    }
+  claim if result is some(clash) {
+    module.addresses.has(clash) and @frame_for(clash) is not none
+  }
+
+  claim every i, address in module.addresses {
+    (result is some(clash) and clash <= address)
+      or @frame_for(address) is none
+      or @frame_for(address) == module.frame(i)
   }
 
   if @calls.gap_for(module.addresses) is not none { return none }
@@ -306,6 +319,8 @@ pub fn Table.byte_size(self) -> Int { @descriptions.bytes.size + @index.byte_siz
 // Returns bytes that `TableBuilder.load` accepts. They depend only on which addresses have which
 // descriptions.
 pub fn Table.save(self) -> List<u8> {
+  claim modules.calls_in(result) is some(calls) and @is_saved_as(calls)
+
   calls = @index.pairs().map(((address, value)) => (address, value >> 8))
   Module.of(calls, @descriptions).to_bytes()
 }
