@@ -147,6 +147,9 @@ pub fn Module.from_bytes(bytes: [u8]) -> Module fails BadLoad {
     fails problem and problem == problem_with(bytes)
   }
 
+  claim never panics
+  claim terminates
+
   numbers = number_lists.numbers_in(envelopes.unseal(bytes)) else fail :damaged
   lists = number_lists.split(numbers) else fail :damaged
   if lists.size % lists_per_frame != 2 or lists[1].size != lists[0].size { fail :damaged }

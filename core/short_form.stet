@@ -44,6 +44,7 @@ fn encode_short(frame: Frame, edit bytes: List<u8>) -> Bool {
 
 // Returns a location's short code, if it has one and is inside the frame.
 inline fn short_code(location: Location, frame_size: u8) -> u8? {
+  proved require frame_size <= max_short_size
   claim if result is some(code) {
     is_short(location, frame_size) and location_of(code) == location
   }
@@ -73,6 +74,7 @@ inline fn Locations.add(edit self, location: Location) {
 
 // Returns false if one has no short code.
 inline fn Locations.add_all(edit self, locations: [Location], frame_size: u8) -> Bool {
+  proved require frame_size <= max_short_size
   claim if result {
     every location in locations { is_short(location, frame_size) }
   }
@@ -99,7 +101,7 @@ inline fn Locations.put_codes(self, frame_size: u8, edit codes: List<u8>) -> u16
   }
 
   claim old codes.size <= codes.size and codes[..old codes.size] == old codes
-  claim @are_listed_in(codes[old codes.size..])
+  claim @are_listed_in(codes[old codes.size..]) and codes.size - old codes.size <= 255
   claim every number in u8(0)..short_registers {
     has_bit(result, number) == @contains(:register(number))
   }
@@ -127,6 +129,8 @@ inline fn Locations.put_codes(self, frame_size: u8, edit codes: List<u8>) -> u16
 
       number = 64 * word + rest.trailing_zeros()
       proof bits.clearing_the_lowest_bit(rest)
+      prove @contains(location_with_code(u64(number)))
+      prove (number >> 1) + short_registers * (1 - (number & 1)) <= 255
       code = u8((number >> 1) + short_registers * (1 - (number & 1)))
       proof member_at(self, frame_size, number, code)
       prove not added.has(code)
@@ -137,6 +141,7 @@ inline fn Locations.put_codes(self, frame_size: u8, edit codes: List<u8>) -> u16
     }
   }
 
+  proof pigeonhole_in_range(added, code => Int(code), 0, 255)
   registers
 }
 
@@ -173,6 +178,7 @@ inline fn Saves.put_slots(self, edit bytes: List<u8>) {
     and bytes[..old bytes.size] == old bytes
   claim @are_listed_at(bytes, old bytes.size)
 
+  proof registers_in_order(@registers)
   var rest = @registers
   for done in 0..@registers.count_ones() {
     invariant bytes.size == old bytes.size + done and bytes[..old bytes.size] == old bytes
@@ -193,6 +199,7 @@ inline fn Pointers.add_all(
   references: Locations,
   edit used: Locations,
 ) -> Bool {
+  proved require frame_size <= max_short_size
   proved require every location: Location { not @set.contains(location) }
   claim if result {
     @are(derived) and are_free(derived, frame_size, references, old used)
