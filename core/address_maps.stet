@@ -138,10 +138,6 @@ pub fn AddressMap.pairs(self) -> List<(u64, u64)> {
       }
     }
 
-    invariant every j in 0..pairs.size {
-      every i in 0..j { pairs[i].0 != pairs[j].0 }
-    }
-
     at = margin + entry * @entry_width
     address = @lowest +% (@entries.load_le64(at) & @key_mask)
 

@@ -210,10 +210,6 @@ internal fn Calls.add_all(edit self, addresses: [u64], take starts: List<u64>) {
   }
 
   for done, address in addresses {
-    invariant every i in 0..done {
-      @start_of(addresses[i]) == ((old self).start_of(addresses[i]) else starts[i])
-    }
-
     invariant every other: u64 {
       addresses[..done].has(other) or @start_of(other) == (old self).start_of(other)
     }

@@ -262,7 +262,6 @@ pub fn Encoded.end_of(self, start: Size) -> Size {
   }
 
   header = Header.at(@bytes, start)
-  proof loads_16(@bytes[start..start + header_size], 5)
   saved = header.saved_registers.count_ones()
   start + header_size + header.references + saved + 2 * Int(header.derived)
 }

@@ -30,17 +30,9 @@ pub proof fn damage_shows(bytes: [u8], more: [u8], at: Int, byte: u8) {
   claim more.is_empty() or body_of(bytes + more) is none
   claim byte == bytes[at] or body_of(bytes.with_item_at(at, byte)) is none
 
-  (end, changed) = (bytes.size - 4, bytes.with_item_at(at, byte))
-  unfold body_of(bytes)
-  prove at < 13 or bytes[..at][5..13] == bytes[5..13]
-  prove (bytes + more)[5..13] == bytes[5..13]
-  if at < end {
-    crc.crc32_shows_change(0, bytes[..end], at, byte)
-    prove changed[..end] == bytes[..end].with_item_at(at, byte) and changed[end..] == bytes[end..]
-  } else {
-    prove changed[..end] == bytes[..end]
-    prove byte == bytes[at] or little_endian(changed[end..]) != little_endian(bytes[end..])
-  }
+  // The length shows the first two, and the checksum the third.
+  end = bytes.size - 4
+  if at < end { crc.crc32_shows_change(0, bytes[..end], at, byte) }
 }
 
 // Returns the body, with a header before it and a checksum after it.

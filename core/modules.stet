@@ -75,7 +75,6 @@ internal fn Module.of(calls: [(u64, u64)], all: Encoded) -> Module {
   for done, (_, start) in sorted {
     invariant choices.size == done
       and every i in 0..done { choice_at.get(sorted[i].1) == choices[i] }
-    invariant every description in descriptions { encoding.has_frame_at(description.bytes, 0) }
     invariant every at, choice in choice_at {
       choice < descriptions.size
         and encoding.frame_at(descriptions[choice].bytes, 0) == encoding.frame_at(all.bytes, at)
@@ -115,7 +114,6 @@ pub fn Module.to_bytes(self) -> List<u8> {
     proof one_more_frame(before, added, lists[2..], frame, done)
   }
 
-  prove is_table(lists)
   envelopes.seal(number_lists.to_bytes(lists))
 }
 
@@ -128,7 +126,6 @@ fn gaps_between(addresses: [u64]) -> List<u64> {
   for done, address in addresses {
     invariant gaps.size == done and are_gaps(gaps) and previous == gaps.sum()
     invariant previous == if done == 0 { 0 } else { addresses[done - 1] }
-    invariant every i in 0..done { addresses[i] == gaps[..i + 1].sum() }
 
     gaps.push(address - previous)
     previous = address
@@ -174,7 +171,6 @@ fn addresses_from(gaps: [u64]) -> List<u64>? {
   for i, gap in gaps {
     invariant rises(addresses) and addresses.size == i and address == (addresses.last() else 0)
     invariant address == gaps[..i].sum() and every k in 1..i { gaps[k] > 0 }
-    invariant every k in 0..i { addresses[k] == gaps[..k + 1].sum() }
 
     if gap == 0 and i > 0 { return none }
     address = try address.checked_add(gap)
@@ -196,7 +192,6 @@ fn descriptions_from(lists: [[u64]]) -> List<Encoded>? {
     invariant descriptions.size == i and describe(descriptions, lists)
 
     at = lists_per_frame * i
-    proof unfold is_sound_frame(lists, i)
     if not saved_frames.from_lists(lists[at..at + lists_per_frame], edit frame) { return none }
     prove frame == frame_in(lists, i)
     descriptions.push(encoding.encode(frame) catch _ { return none })

@@ -37,12 +37,7 @@ pub fn numbers_in(bytes: [u8]) -> List<u64>? {
 
   var numbers = List<u64>(), at = 0
   numbers.reserve(bytes.size)
-  while at < bytes.size {
-    invariant 0 <= numbers.size <= at <= bytes.size
-
-    numbers.push(try leb128.read(bytes, edit at))
-  }
-
+  while at < bytes.size { numbers.push(try leb128.read(bytes, edit at)) }
   numbers
 }
 
@@ -54,8 +49,6 @@ pub fn split(numbers: [u64]) -> List<[u64]>? {
 
   var lists = List<[u64]>(), at = 0
   while at < numbers.size {
-    invariant 0 <= lists.size <= at <= numbers.size
-
     if numbers[at] >= u64(numbers.size - at) { return none }
     end = at + 1 + Int(numbers[at])
     lists.push(numbers[at + 1..end])

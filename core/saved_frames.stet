@@ -25,7 +25,6 @@ pub fn to_lists(frame: Frame) -> List<List<u64>> {
     in_pairs(frame.derived, entry => u64(entry.pointer.code()), entry => u64(entry.base.code())),
   ]
 
-  prove is_frame(lists)
   prove frame_in(lists).references == frame.references
   prove frame_in(lists).derived == frame.derived
   prove listed_saves(lists[1]) == others
@@ -111,9 +110,6 @@ pub fn from_lists(lists: [[u64]], edit frame: Frame) -> Bool {
 
   for i in 0..others.size / 2 {
     invariant frame.saved == masked_saves(head) + listed_saves(others)[..i]
-    invariant every k in 0..i {
-      others[2 * k] <= 255 and others[2 * k + 1] <= u32.max_value()
-    }
 
     register = u8.of(others[2 * i]) else return false
     frame.saved.push(Saved { register, slot: u32.of(others[2 * i + 1]) else return false })

@@ -109,10 +109,6 @@ inline fn Locations.put_codes(self, frame_size: u8, edit codes: List<u8>) -> u16
   var registers = u16(0)
   spec var added = List<u8>()
   for word in 0..Int(frame_size) / 32 + 1 {
-    invariant every code: u8 {
-      added.has(code) == (@contains(location_of(code)) and location_of(code).code() < 64 * word)
-    }
-
     invariant every number in u8(0)..short_registers {
       has_bit(registers, number) == added.has(number)
     }
@@ -121,7 +117,6 @@ inline fn Locations.put_codes(self, frame_size: u8, edit codes: List<u8>) -> u16
 
     while rest != 0 {
       invariant codes == old codes + added and frames.has_no_repeats(added)
-      invariant every k in 0..64 { not has_bit(rest, k) or has_bit(@bits[word], k) }
       invariant every code: u8 {
         added.has(code)
           == (@contains(location_of(code)) and bits.is_passed(location_of(code).code(), word, rest))
@@ -130,7 +125,6 @@ inline fn Locations.put_codes(self, frame_size: u8, edit codes: List<u8>) -> u16
       number = 64 * word + rest.trailing_zeros()
       proof bits.clearing_the_lowest_bit(rest)
       prove @contains(location_with_code(u64(number)))
-      prove (number >> 1) + short_registers * (1 - (number & 1)) <= 255
       code = u8((number >> 1) + short_registers * (1 - (number & 1)))
       proof member_at(self, frame_size, number, code)
       prove not added.has(code)

@@ -133,10 +133,8 @@ fn TableBuilder.first_clash(self, module: Module) -> u64? {
   // Many calls may share a large description, so this remembers where each was found.
   var known = List<Size?>.filled(module.descriptions.size, none)
   for i, address in module.addresses {
+    // This is why a start that's known needs no comparing.
     invariant are_at(module.descriptions, known, @descriptions.all.bytes)
-    invariant every k in 0..i {
-      @frame_for(module.addresses[k]) is none or @frame_for(module.addresses[k]) == module.frame(k)
-    }
 
     start = @calls.get(address) else continue
     choice = module.choices[i]
@@ -177,7 +175,6 @@ fn TableBuilder.insert(edit self, module: Module) {
   var known = List<Size?>.filled(module.descriptions.size, none), starts = List<u64>()
   spec before = @descriptions.all.bytes
   for done, choice in module.choices {
-    invariant appears_at(@descriptions.all.bytes, before, 0)
     invariant are_at(module.descriptions, known, @descriptions.all.bytes)
     invariant starts.size == done and every i in 0..done {
       known[module.choices[i]] is some(start) and start == starts[i]

@@ -68,17 +68,7 @@ proof fn one_more_frame(before: [[u64]], added: [[u64]], after: [[u64]], frame: 
   claim every i in 0..count {
     is_sound_frame(after, i) == is_sound_frame(before, i)
       and frame_in(after, i) == frame_in(before, i)
-  } by {
-    prove after[4 * i..4 * i + 4] == before[4 * i..4 * i + 4]
-    unfold frame_in(after, i)
-    unfold frame_in(before, i)
-    unfold is_sound_frame(after, i)
-    unfold is_sound_frame(before, i)
   }
 
-  prove after[4 * count..4 * count + 4] == added
-
-  unfold frame_in(after, count)
   frames.soundness_is_shared(saved_frames.frame_in(added), frame)
-  unfold is_sound_frame(after, count)
 }

@@ -24,7 +24,6 @@ proof fn numbers_read_back(numbers: [u64]) {
 
   if numbers.first() is some(first) {
     prove spelled(numbers) == leb128.encoding(first) + spelled(numbers[1..])
-    leb128.reads_back(spelled(numbers), first)
     numbers_read_back(numbers[1..])
   }
 }
