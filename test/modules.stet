@@ -1,7 +1,7 @@
 // Checks what only a real run shows about modules: the memory that a builder keeps, and the time
 // and memory that awkward bytes take. Anything quadratic would take many minutes here.
 
-import rootmaps { BadLoad, Frame, TableBuilder }
+import rootmaps { BadLoad, Derived, Frame, TableBuilder }
 import unix { Process }
 import ../core/envelopes
 import ../core/number_lists
@@ -38,10 +38,14 @@ fn come_and_go(edit builder: TableBuilder, first_round: u32, end_round: u32) {
 }
 
 fn modules_without_end() {
-  var builder = TableBuilder.new()
-  for (offset, size) in [(0x10, 3), (0x24, 3), (0x40, 1)] {
-    builder.add(0x40_0000 + u64(offset), Frame { size: u32(size) })
+  derived = Derived { pointer: :slot(1), base: :slot(0) }
+  var compiler = TableBuilder.new(), builder = TableBuilder.new()
+  for offset in [u64(0x10), 0x24] {
+    compiler.add(offset, Frame { size: 3, references: [:slot(0)], derived: [derived] })
   }
+
+  compiler.add(0x40, Frame { size: 1, references: [:register(3)] })
+  builder.load(compiler.build().save(), 0x40_0000)
 
   come_and_go(edit builder, 0, 100)
   early = peak_memory()
