@@ -1,7 +1,7 @@
 # Notes
 
 ## Open questions about the spec
-None.
+- Should `build` stay quick for addresses that were chosen to slow it? No bytes can slow a load, but a module whose addresses were worked out against the table's hash can slow the `build` after it: 20,000 took 3 s. A compiler wouldn't produce them, and a seed that can't be predicted would slow every build, so it's left.
 
 ## Rules that must always hold
 1. A return address finds exactly the description that I gave for it, unless I've removed it, and any other address finds none.
@@ -38,3 +38,4 @@ None.
 - Bytes that end inside the mark lack it. Bytes that have the mark and end before the version are damaged.
 - A builder doesn't remember which module a call came from. So if two modules share a call, removing the range of either removes it.
 - Loading modules and building once takes about as long as adding their calls singly and building, or less, in any order. A table whose frames have up to 20 slots, and whose calls are 5 to 90 bytes apart, saves to no more bytes than its `byte_size`.
+- Bytes from another tool may repeat a frame, or have one that no call uses. Such a frame isn't kept, but the bytes are damaged if it's unsound.

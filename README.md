@@ -1,5 +1,5 @@
 # rootmaps
-Precise stack root maps, for compilers that want a moving collector. You describe each function's frame at each call. The package packs the descriptions into one small table, walks simulated stacks with it, and updates every root as objects move, using its copying collector or yours.
+Precise stack root maps, for compilers that want a moving collector. You describe each function's frame at each call. The package packs the descriptions into one small table, walks simulated stacks with it, and updates every root as objects move, using its copying collector or yours. A table can be saved, and loaded at any address.
 
 Add it to a program with `stet add DIR gc/rootmaps`, where DIR is this folder.
 
@@ -122,7 +122,7 @@ This is version 1, which later versions will still load.
 | 1 | The version, 1. |
 | 8 | How many bytes there are in all, from the mark to the checksum, lowest byte first. |
 | any | The lists below. |
-| 4 | The CRC-32 of all the bytes before it, lowest byte first. It's the CRC of zlib, gzip and PNG. |
+| 4 | The CRC-32 of all the bytes before it, lowest byte first. It's the CRC of zlib, gzip and PNG, and shows accidents but not forgery. |
 
 A list is a count, and then that many numbers. Counts and numbers are unsigned LEB128: seven bits to a byte, lowest first, with the top bit set in every byte but the last. Each is below 2^64, and takes at most 10 bytes. The first two lists have a number for each call, in rising order of address:
 
@@ -161,12 +161,22 @@ To measure it, run `stet build bench/load.stet -o tmp/load && tmp/load 200`. Tha
 
 `tmp/load 200000 tiny` times a stack of five frames, which `collect` handles in 2 us. `tmp/load 100 unusual` times large frames and objects, and bench/main.stet one very deep stack.
 
+bench/modules.stet times 200 modules of 1,000 calls. Loading them and building takes about 25 ms if they have 9,000 descriptions, and 65 ms if they have 160,000. That's about as long as adding the calls singly in the same order, or less. Saving the whole table takes 15 to 55 ms. One `remove` may visit every call in the builder, so remove a module as one range. A `build` after it also has to find which descriptions are still used, so it takes longer.
+
 ## What's proved
-These hold for input of any size, including what's divided among the cores. Unless one says that a call can't panic, it's about the calls that return or fail. core/frames.stet defines a sound frame, core/stacks.stet says what a table means for a stack, and core/rules.stet has the other terms that the claims use.
+These hold for input of any size, including what's divided among the cores. Unless one says that a call can't panic, it's about the calls that return or fail. core/frames.stet defines a sound frame, core/stacks.stet says what a table means for a stack, core/proofs/modules.stet says what saved bytes mean, and core/rules.stet has the other terms that the claims use.
 
 **The table**
-- `add` accepts a new address exactly when its frame is sound. No call's description is ever lost or replaced, and a failed `add` changes nothing.
-- `has` and `describe` find each address that was added, with a description that means the same as the one that was given. They find no other address.
+- `add` accepts a new address exactly when its frame is sound. It never loses or replaces a call's description, and a failed `add` changes nothing.
+- `has` and `describe` find each address that was added or loaded and hasn't been removed, with a description that means the same as the one that was given. They find no other address.
+
+**Modules**
+- `save` writes the table's calls and no others, in the layout above. Loading those bytes gives each call a description that means the same, at exactly the base plus its address. That load succeeds if every call lands on a free address below 2^64.
+- `load` refuses bytes for their mark, their version or damage exactly when they break the layout or hold an unsound frame. Otherwise it refuses them as too high exactly when a call would land above 2^64 - 1. Bytes that were cut short, were added to or had any one byte changed always break the layout.
+- A load never loses or replaces a description, and adds only the module's calls. A refused one changes nothing, and every frame in a table is sound.
+- If a load names an address, one of its calls would land there, the address is taken, and no lower one clashes. That the description there really differs is only tested.
+- No bytes can make `load` panic or loop for ever while it reads and checks them. The rest of a load, which puts the calls in the builder, is only tested for that.
+- After `remove`, the addresses in its range have no description, and every other has the one that it had.
 
 **The roots**
 - `find_roots` and `update_roots` succeed exactly when every stack is sound: it's made of whole frames with known return addresses, which name only registers that the thread has, and agree about those that they share.
@@ -188,14 +198,16 @@ These hold for input of any size, including what's divided among the cores. Unle
 ## What's checked at run time
 A call panics if one of these fails.
 - That no two addresses share an entry of the perfect hash table. The search for it isn't proved, so `build` checks its answer every time.
-- Most indexes and sums in building a table, reading a description, walking the stacks and finding what can be reached.
+- Most indexes and sums in adding, loading and removing calls, building and saving a table, reading a description, walking the stacks and finding what can be reached.
 - That the heap hasn't used up all 2^64 addresses.
 
 ## What's only tested
 - That those checks pass, for sound and damaged stacks alike, and that every call ends.
-- That equal descriptions are stored once, and that a call may be added again with the same one. So are `call_count`, `description_count` and `byte_size`.
+- That equal descriptions are stored once, and that a call may be added or loaded again with the same one. So are `call_count`, `description_count`, `byte_size` and the count that `remove` returns.
+- That the same calls always save to the same bytes, and how many bytes those are.
+- That a table keeps no description that only removed calls had, that a builder doesn't keep growing, and that a load's time and memory are in proportion to its bytes.
 - The order of a description's lists, of the roots and of the new addresses, and which fault a failure names.
 
 That a lookup takes no more steps in a larger table is neither proved nor tested. `has` has no loop, and bench/load.stet times it.
 
-tests/comparing.tests gives sound and damaged programs to the package and to the plain walk and heap in tests/plain.tests, and compares every answer. tests/machine.tests checks collections by running random programs on a simulated machine, against a model that never walks a stack. test/large.stet runs the benchmark on real cores, and also a million frames, a frame of a million slots, 100,000 threads, and unknown return addresses among numbers that look like known ones. test/importing.sh runs the example above in a program of its own.
+tests/comparing.tests gives sound and damaged programs to the package and to the plain walk and heap in tests/plain.tests, and compares every answer. tests/machine.tests checks collections by running random programs on a simulated machine, against a model that never walks a stack. test/large.stet runs the benchmark on real cores, and also a million frames, a frame of a million slots, 100,000 threads, and unknown return addresses among numbers that look like known ones. tests/modules.tests compares a builder with a plain Map as modules come and go, and keeps bytes that version 1 saved. test/modules.stet measures memory over 10,000 modules, and loads large and awkward bytes. test/importing.sh runs the examples above in a program of their own.
