@@ -16,7 +16,7 @@ pub data Saved { register: u8, slot: u32 }
 pub data Frame {
   // How many slots the frame has, not counting the return address.
   size: u32,
-  // Each of these holds an object's address, or 0 for null.
+  // Each of these holds an object's address, 0 for null, or a small integer.
   references: List<Location> = [],
   derived: List<Derived> = [],
   saved: List<Saved> = [],

@@ -227,7 +227,7 @@ inline fn CopyingHeap.move_everything(
   proof spaces.everything_has_moved(old @space, @space, sources, moves)
 }
 
-// Whether the stacks are sound, and each root and global is null or an object.
+// Whether the stacks are sound, and each root and global is null, a small integer or an object.
 pub spec fn CopyingHeap.can_collect(self, table: Table, threads: [Thread]) -> Bool {
   rules.are_sound(table, threads)
     and rules.all_refer_into(@space, table, threads)
@@ -298,8 +298,17 @@ inline fn move_globals(edit globals: [u64], moves: Moves) {
   for edit global in globals { global = moves.new_address(global) }
 }
 
+inline fn CopyingHeap.is_bad_reference(self, word: u64) -> Bool {
+  claim result == not @space.is_reference(word)
+
+  spaces.needs_object(word) and not @has_object(word)
+}
+
 fn CopyingHeap.first_bad_reference(self, found: [Root]) -> BadReference {
-  if found.first_where(root => not @has_object(root.base)) is some(root) { return :in_thread(root) }
-  index = @globals.find_where(global => global != 0 and not @has_object(global))
+  if found.first_where(root => @is_bad_reference(root.base)) is some(root) {
+    return :in_thread(root)
+  }
+
+  index = @globals.find_where(global => @is_bad_reference(global))
   :in_global(index else panic("some root isn't an object"))
 }

@@ -120,7 +120,7 @@ test "a bad stack or a bad root stops the collection before anything moves" {
     == "stack word 0 of thread 1 follows 0x10000010, which isn't an object"
 
   threads[1] = Thread {}
-  heap.globals = [object, 1]
+  heap.globals = [object, 2]
   expect refusal(edit heap, edit threads) == "global 1 isn't null or an object"
 }
 

@@ -117,16 +117,19 @@ inline fn rank(blocks: [Block], header: Size) -> Size {
   block.before + (block.is_reached & ((u64(1) << (header % 64)) - 1)).count_ones()
 }
 
-// The address has to be null, or that of an object that was reached.
+// The address has to be null, a small integer, or that of an object that was reached.
 pub inline fn Moves.new_address(self, address: u64) -> u64 {
   claim result == @address_for(address)
   claim never panics
 
-  @new_addresses[rank(@blocks, Int(min((address -% @first) / word_size, u64(@used))))]
+  // Whether it's a small integer can't be predicted, so the table is read either way.
+  found = @new_addresses[rank(@blocks, Int(min((address -% @first) / word_size, u64(@used))))]
+  if spaces.has_integer_mark(address) { address } else { found }
 }
 
 pub spec fn Moves.address_for(self, address: u64) -> u64 {
   opaque
+  if spaces.is_small_integer(address) { return address }
   @address_at(Int(min((address -% @first) / word_size, u64(@used))))
 }
 

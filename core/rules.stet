@@ -72,7 +72,7 @@ spec fn word_at(thread: Thread, place: Place) -> u64 {
   thread.view().word(thread.view().position_of(place))
 }
 
-// Whether every reference that a frame describes is null or an object.
+// Whether every reference that a frame describes is null, a small integer or an object.
 pub spec fn all_refer_into(space: Space, table: Table, threads: [Thread]) -> Bool {
   every thread in threads {
     every mention in mentions(table, thread) {

@@ -108,7 +108,13 @@ pub spec fn Space.is_object(self, address: u64) -> Bool {
   @header_for(address) < @used and @headers.contains(@header_for(address))
 }
 
-pub spec fn Space.is_reference(self, word: u64) -> Bool { word == 0 or @is_object(word) }
+// Objects are never at odd addresses, so a reference can hold the small integer n as 2n + 1.
+pub spec fn is_small_integer(word: u64) -> Bool { word % 2 == 1 }
+
+// Whether a word is null or a small integer.
+pub spec fn leads_nowhere(word: u64) -> Bool { word == 0 or is_small_integer(word) }
+
+pub spec fn Space.is_reference(self, word: u64) -> Bool { leads_nowhere(word) or @is_object(word) }
 
 pub spec data Field { is_reference: Bool, word: u64 }
 
@@ -163,11 +169,25 @@ inline fn Space.index_of(self, address: u64) -> Size {
   Int(min(words_between(@start, address), u64(@used)))
 }
 
-// Returns which word is the header of the object at an address. For null that's `used`.
+// Returns which word is the header of the object at an address. For null or a small integer that's
+// `used`.
 pub inline fn Space.header_of(self, address: u64) -> Size {
   claim if @has_addresses() { result == @header_for(address) }
 
   @index_of(address -% word_size)
+}
+
+pub inline fn has_integer_mark(word: u64) -> Bool {
+  claim result == is_small_integer(word)
+
+  word & 1 == 1
+}
+
+// Whether a reference that holds this word has to lead to an object.
+pub inline fn needs_object(word: u64) -> Bool {
+  claim result == not leads_nowhere(word)
+
+  (word != 0) & (not has_integer_mark(word))
 }
 
 internal inline fn Space.has_object(self, address: u64) -> Bool {

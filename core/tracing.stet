@@ -22,9 +22,9 @@ const usual_piece_objects = 2_048
 // Objects in the order that they were first reached. Each is known by the index of its header.
 pub type Reached {
   pub readonly headers: List<Size> = [],
-  // It also has `Space.used`, which stands for null, so that null needs no branch.
+  // It also has `Space.used`, which stands for null and small integers, so they need no branch.
   pub readonly is_reached: Bits,
-  // Whether any address was neither null nor a word's.
+  // Whether any address wasn't null, a small integer or a word's.
   has_stray: Bool = false,
 }
 
@@ -145,7 +145,7 @@ internal inline fn Reached.add_root(edit self, space: Space, address: u64) {
 
   header = space.header_of(address)
   @add(header, proof_only(space.used))
-  @has_stray |= (header == space.used) & (address != 0)
+  @has_stray |= (header == space.used) & spaces.needs_object(address)
 }
 
 inline fn Reached.add(edit self, header: Size, _used: ProofOnly<Int>) {
@@ -164,7 +164,7 @@ inline fn push_if(edit headers: List<Size>, header: Size, is_new: Bool) {
   headers.truncate(size)
 }
 
-// Whether every root was null or an object.
+// Whether every root was null, a small integer or an object.
 internal fn Reached.are_objects(self, space: Space) -> Bool {
   proved require space.is_valid() and @is_valid(space.used)
   claim result == @is_clean(space)

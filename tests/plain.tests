@@ -120,6 +120,10 @@ pub fn PlainHeap.has_object(self, address: u64) -> Bool {
   @index_of(address) is some(index) and @kinds.get(index - 1) == :header
 }
 
+fn PlainHeap.is_reference(self, word: u64) -> Bool {
+  word == 0 or word % 2 == 1 or @has_object(word)
+}
+
 fn PlainHeap.field_at(self, address: u64) -> Size fails BadAccess {
   index = @index_of(address) else fail :not_a_field(address)
   if @kinds.get(index) is not some(:reference | :number) { fail :not_a_field(address) }
@@ -155,11 +159,11 @@ pub fn PlainHeap.collect(edit self, frames: Map<u64, Frame>, edit threads: [Thre
     fails BadStack | BadReference {
   roots = find_roots(frames, threads)
   for root in roots {
-    if not @has_object(root.base) { fail BadReference.in_thread(root) }
+    if not @is_reference(root.base) { fail BadReference.in_thread(root) }
   }
 
   for index, global in @globals {
-    if global != 0 and not @has_object(global) { fail BadReference.in_global(index) }
+    if not @is_reference(global) { fail BadReference.in_global(index) }
   }
 
   var to = PlainHeap { capacity: @capacity, start: @address_of(@words.size) }
@@ -178,6 +182,7 @@ pub fn PlainHeap.collect(edit self, frames: Map<u64, Frame>, edit threads: [Thre
 }
 
 fn PlainHeap.move(self, address: u64, edit to: PlainHeap, edit moved: Map<u64, u64>) -> u64 {
+  if address % 2 == 1 { return address }
   moved.get_or_insert_by(address, () => {
     header = Int((address - @start) / 8) - 1
     end = header + 1 + Int(@words[header])
