@@ -26,7 +26,7 @@ HeapFull is Shown {
 
 pub type BadAccess =
   | not_a_field(u64)
-  // A reference field can only hold null or an object's address.
+  // A reference field can only hold null, a small integer or an object's address.
   | not_an_object(u64)
 
 BadAccess is Shown {
@@ -139,7 +139,7 @@ pub inline fn CopyingHeap.store(edit self, address: u64, word: u64) fails BadAcc
   claim never panics
 
   (index, is_reference) = @space.find_field_to_store(address) else fail :not_a_field(address)
-  if is_reference and word != 0 and not @has_object(word) { fail :not_an_object(word) }
+  if is_reference and @is_bad_reference(word) { fail :not_an_object(word) }
   @space.set_field(index, word)
 }
 

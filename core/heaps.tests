@@ -19,15 +19,17 @@ test "a heap can be filled exactly, and no further" {
   expect heap.has_object(empty) and heap.used_words() == 4
 }
 
-test "only objects' starts are references, and only their fields can be used" {
+test "only objects' starts and odd words are references, and only fields can be used" {
   var heap = CopyingHeap.new(10)
   first = heap.allocate(references: 1, numbers: 1)
   empty = heap.allocate()
   last = heap.allocate(numbers: 1)
   nearby = List.filled_by(100, offset => first - 24 + u64(offset))
-  for address in nearby + [1, u64.max_value()] {
-    if [first, empty, last].has(address) {
+  for address in nearby + [1, 2, u64.max_value() - 1, u64.max_value()] {
+    expect heap.has_object(address) == [first, empty, last].has(address)
+    if [first, empty, last].has(address) or address % 2 == 1 {
       heap.store(first, address)
+      expect heap.load(first) == address
     } else {
       expect heap.store(first, address) fails :not_an_object(_)
     }
@@ -49,7 +51,7 @@ test "the newest object is checked like any other, and is forgotten when it move
   var older = copy newest
   _ = older.allocate()
   for address in object - 16..object + 48 {
-    for word in [0, 1, object] {
+    for word in [0, 1, 2, object] {
       expect is_stored(edit newest, address, word) == is_stored(edit older, address, word)
     }
   }

@@ -147,9 +147,7 @@ pub fn PlainHeap.load(self, address: u64) -> u64 fails BadAccess { @words[@field
 
 pub fn PlainHeap.store(edit self, address: u64, word: u64) fails BadAccess {
   index = @field_at(address)
-  if @kinds[index] is :reference and word != 0 and not @has_object(word) {
-    fail :not_an_object(word)
-  }
+  if @kinds[index] is :reference and not @is_reference(word) { fail :not_an_object(word) }
 
   @words[index] = word
 }

@@ -77,6 +77,53 @@ test "a root or a global that's next to an object neither follows it nor keeps i
   expect heap.used_words() == if kept == x { 2 } else { 0 }
 }
 
+test "a reference field takes a small integer, which isn't an object or a field" {
+  var (heap, x) = new_heap()
+  y = heap.allocate(references: 1)
+  for word in [1, largest, x + 1] {
+    heap.store(y, word)
+    expect heap.load(y) == word
+  }
+
+  bad = each(2, x + 8)
+  expect heap.store(y, bad) fails :not_an_object(_)
+  expect heap.load(y) == x + 1 and not heap.has_object(x + 1)
+  expect heap.load(x + 1) fails :not_a_field(_)
+}
+
+test "a list of small integers survives, and they take no room" {
+  var (heap, _) = new_heap()
+  var head = u64(1), threads = List<Thread>()
+  for word in [u64(7), 5, 3] {
+    cell = heap.allocate(references: 2)
+    heap.store(cell, word)
+    heap.store(cell + 8, head)
+    head = cell
+  }
+
+  heap.globals = [head, 9, 0]
+  for _ in 0..3 {
+    heap.collect(frames(), edit threads)
+    var at = heap.globals[0]
+    for word in [u64(3), 5, 7] {
+      expect heap.load(at) == word
+      at = heap.load(at + 8)
+    }
+
+    expect at == 1 and heap.globals[1..] == [9, 0] and heap.used_words() == 9
+  }
+}
+
+test "one more than an object's address keeps nothing alive, in a slot, a global or a field" {
+  var (heap, x) = new_heap()
+  y = heap.allocate(references: 1)
+  heap.store(y, x + 1)
+  heap.globals = [x + 1]
+  stack = collected(edit heap, [y, x + 1, 7, 0x10]).stack
+  expect stack[1] == x + 1 and heap.globals == [x + 1] and heap.load(stack[0]) == x + 1
+  expect not heap.has_object(x) and heap.used_words() == 2
+}
+
 test "an odd derived pointer follows its object, and one from a small integer stays" (
   distance: u64,
 ) {
