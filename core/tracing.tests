@@ -25,7 +25,8 @@ test "it makes no difference how the copying is divided, or what its pieces last
   piece_objects: Few,
 ) {
   var space = Space { start: 64 }
-  addresses = objects.map(((links, numbers)) => space.add_object(links.size, numbers % 70)) + [0]
+  var addresses = objects.map(((links, numbers)) => space.add_object(links.size, numbers % 70))
+  addresses.extend([0, space.address_of(1) + 1])  // These are null and a small integer.
   for i, (links, _) in objects {
     for field, link in links {
       space.words[space.header_of(addresses[i]) + 1 + field] = addresses[link % addresses.size]

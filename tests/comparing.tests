@@ -14,6 +14,8 @@ type Program {
   registers: Int,
   // The chance that a frame names a register that it hasn't saved.
   sharing: F64,
+  // The chance that a reference holds a small integer.
+  integers: F64,
   builder: TableBuilder = TableBuilder.new(),
   frames: Map<u64, Frame> = Map(),
   heap: CopyingHeap,
@@ -25,9 +27,10 @@ fn Program.new(seed: u64, limits: Limits) -> Program {
   var rng = random.new(seed)
   registers = rng.choice([0, 3, 16, 16, 16, 17, 70, 256]) else 0
   sharing = rng.choice([0.0, 0.0, 0.1, 0.6]) else 0.0
+  integers = rng.choice([0.0, 0.1, 0.5]) else 0.0
   capacity = limits.objects * rng.between(5, 60)
   heap = CopyingHeap.new(capacity)
-  Program { rng, limits, registers, sharing, heap, plain: PlainHeap { capacity } }
+  Program { rng, limits, registers, sharing, integers, heap, plain: PlainHeap { capacity } }
 }
 
 // Most are small, and the rest are near the sizes at which a fast version changes its method.
@@ -97,13 +100,18 @@ fn Program.compile(edit self) -> Table {
   table
 }
 
-fn Program.any_reference(edit self) -> u64 {
+fn Program.any_object(edit self) -> u64 {
   if @rng.chance(0.1) { 0 } else { @rng.choice(@objects) else 0 }
+}
+
+// Most of the small integers are close to an object, or to null.
+fn Program.any_reference(edit self) -> u64 {
+  if @rng.chance(@integers) { @any_address() | 1 } else { @any_object() }
 }
 
 fn Program.any_address(edit self) -> u64 {
   if @rng.chance(0.1) { return @rng.next() }
-  @any_reference() +% u64.wrap(@rng.between(-3, 12) * (@rng.choice([1, 8, 8]) else 0))
+  @any_object() +% u64.wrap(@rng.between(-3, 12) * (@rng.choice([1, 8, 8]) else 0))
 }
 
 // Every slot and register looks like a reference, so that any mix of frames has sound roots.
@@ -163,7 +171,7 @@ fn Program.compare_heaps(edit self) {
   for index in 0..@plain.words.size + 3 {
     address = @plain.address_of(index)
     expect @heap.has_object(address) == @plain.has_object(address)
-    expect (@heap.load(address) catch _ { 1 }) == (@plain.load(address) catch _ { 1 })
+    expect (@heap.load(address) catch _ { 2 }) == (@plain.load(address) catch _ { 2 })
     if @plain.has_object(address) { @objects.push(address) }
   }
 }

@@ -10,12 +10,13 @@ import rootmaps { Thread }
 
 const register_count = 4
 
-// An object is known by its position in `Machine.objects`, and `none` is null.
-type Value = number(u64) | reference(Size?) | derived(Location, u64)
+// An object is known by its position in `Machine.objects`, and a small integer by its word.
+type Target = null | object(Size) | integer(u64)
+type Value = number(u64) | reference(Target) | derived(Location, u64)
 
 // In the heap, an object's fields are its links, its own position, and a number that looks like
 // an address.
-data Object { links: List<Size?>, decoy: u64 }
+data Object { links: List<Target>, decoy: u64 }
 
 data Call { return_address: u64, frame: Frame, values: Map<Location, Value> }
 
@@ -36,13 +37,23 @@ fn Machine.new(seed: u64) -> Machine {
   Machine { rng: random.new(seed), threads: [thread, thread], calls: [[], []] }
 }
 
-fn Machine.any_object(edit self) -> Size? {
-  if @rng.chance(0.15) { none } else { @rng.choice(@addresses.keys()) }
+fn Machine.any_object(edit self) -> Target {
+  if @rng.chance(0.85) and @rng.choice(@addresses.keys()) is some(id) { :object(id) } else { :null }
 }
 
-fn Machine.address_of(self, object: Size?) -> u64 {
-  id = object else return 0
-  @addresses.get(id) else panic("only objects that are known to be alive are used")
+// A small integer is within a word of an object's address, or of null.
+fn Machine.any_target(edit self) -> Target {
+  object = @any_object()
+  if @rng.chance(0.8) { return object }
+  :integer(@word_for(object) +% u64.wrap(2 * @rng.between(-4, 3) + 1))
+}
+
+fn Machine.word_for(self, target: Target) -> u64 {
+  match target {
+    :null => 0
+    :object(id) => @addresses.get(id) else panic("only objects that are known to be alive are used")
+    :integer(word) => word
+  }
 }
 
 fn Machine.allocate(edit self) {
@@ -50,18 +61,18 @@ fn Machine.allocate(edit self) {
   address = @heap.allocate(references: link_count, numbers: 2)
   id = @objects.size
   @addresses[id] = address
-  decoy = @address_of(@any_object())
-  @objects.push(Object { links: List.filled(link_count, none), decoy })
+  decoy = @word_for(@any_object())
+  @objects.push(Object { links: List.filled(link_count, Target.null), decoy })
   @heap.store(address + 8 * u64(link_count), u64(id))
   @heap.store(address + 8 * u64(link_count + 1), decoy)
 }
 
 fn Machine.link(edit self) {
-  id = @any_object() else return
+  :object(id) = @any_object() else return
   for field in 0..@objects[id].links.size {
-    target = @any_object()
+    target = @any_target()
     @objects[id].links[field] = target
-    @heap.store(@address_of(id) + 8 * u64(field), @address_of(target))
+    @heap.store(@word_for(:object(id)) + 8 * u64(field), @word_for(target))
   }
 }
 
@@ -86,7 +97,7 @@ fn Machine.enter(edit self, thread: Size) {
 
   var values = Map<Location, Value>(), words = Map<Location, u64>()
   for location in locations {
-    object = @any_object()
+    target = @any_target()
     if @rng.chance(0.3) and @rng.choice(frame.references) is some(base) {
       distance = if @rng.chance(0.2) { @rng.next() } else { u64.wrap(@rng.between(-99, 99)) }
       frame.derived.push(Derived { pointer: location, base })
@@ -94,11 +105,11 @@ fn Machine.enter(edit self, thread: Size) {
       words[location] = (words.get(base) else panic("a base is filled first")) +% distance
     } else if @rng.chance(0.6) {
       frame.references.push(location)
-      values[location] = :reference(object)
-      words[location] = @address_of(object)
+      values[location] = :reference(target)
+      words[location] = @word_for(target)
     } else {
-      values[location] = :number(@address_of(object))
-      words[location] = @address_of(object)
+      values[location] = :number(@word_for(target))
+      words[location] = @word_for(target)
     }
   }
 
@@ -153,7 +164,7 @@ fn Machine.check(edit self) {
         match value {
           :number(number) => expect word == number
           :derived(base, distance) => expect word -% word_at(thread, call, base) == distance
-          :reference(object) => @check_reference(word, object)
+          :reference(target) => @check_reference(word, target)
         }
       }
 
@@ -164,8 +175,8 @@ fn Machine.check(edit self) {
   }
 }
 
-fn Machine.check_reference(edit self, word: u64, object: Size?) {
-  if object is some(id) and not @addresses.has(id) {
+fn Machine.check_reference(edit self, word: u64, target: Target) {
+  if target is :object(id) and not @addresses.has(id) {
     @addresses[id] = word
     links = copy @objects[id].links
     expect @heap.has_object(word) and @heap.load(word + 8 * u64(links.size)) == u64(id)
@@ -173,7 +184,7 @@ fn Machine.check_reference(edit self, word: u64, object: Size?) {
     for field, link in links { @check_reference(@heap.load(word + 8 * u64(field)), link) }
   }
 
-  expect word == @address_of(object)
+  expect word == @word_for(target)
 }
 
 fn Machine.collect(edit self) {
