@@ -85,6 +85,7 @@ pub fn CopyingHeap.used_words(self) -> Size { @space.used }
 
 pub fn CopyingHeap.has_object(self, address: u64) -> Bool {
   claim result == @space.is_object(address)
+  claim address % 2 == 0 or not result
   claim never panics
 
   @space.has_object(address)
@@ -158,6 +159,8 @@ pub fn CopyingHeap.collect(edit self, table: Table, edit threads: [Thread])
 
   claim if succeeds { rules.keep_their_numbers(table, old threads, threads) }
   claim if succeeds { rules.keep_their_distances(table, old threads, threads) }
+  claim if succeeds { rules.keep_their_integers(table, old threads, threads) }
+  claim every i, global in old @globals { global % 2 == 0 or @globals.get(i) == global }
   claim if succeeds { @has_kept_all(old self, table, old threads, threads) }
   claim every address: u64 {
     if succeeds and (old @space).is_in_use(address) { @space.is_retired(address) }
@@ -259,12 +262,12 @@ spec fn CopyingHeap.has_followed(
   @space.has_moved(before.space, moved)
     and rules.follow_their_objects(table, old_threads, threads, moved)
     and @globals.size == before.globals.size
-    and (every i, global in before.globals { moved.get(global) == @globals[i] })
+    and (every i, global in before.globals { spaces.after_moving(global, moved) == @globals[i] })
     and before.can_reach_all(moved, table, old_threads)
 }
 
-// An object can be reached if it's in every set that has the roots, the globals and all that its
-// own members refer to.
+// An object can be reached if it's in every set that has all the objects that the roots, the
+// globals and its own members refer to.
 spec fn CopyingHeap.can_reach_all(
   self,
   moved: SpecMap<u64, u64>,
@@ -274,7 +277,7 @@ spec fn CopyingHeap.can_reach_all(
   opaque
   every live: SpecSet<u64> {
     if rules.all_are_in(live, table, threads)
-        and (every global in @globals { global == 0 or live.has(global) })
+        and (every global in @globals { spaces.leads_nowhere(global) or live.has(global) })
         and @space.is_closed(live) {
       every from, _ in moved { from == 0 or live.has(from) }
     }

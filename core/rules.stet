@@ -81,11 +81,12 @@ pub spec fn all_refer_into(space: Space, table: Table, threads: [Thread]) -> Boo
   }
 }
 
-// Whether every reference that a frame describes is null or in the set.
+// Whether every reference that a frame describes is null, a small integer or in the set.
 pub spec fn all_are_in(live: SpecSet<u64>, table: Table, threads: [Thread]) -> Bool {
   every thread in threads {
     every mention in mentions(table, thread) {
-      thread.view().word(mention.base) == 0 or live.has(thread.view().word(mention.base))
+      spaces.leads_nowhere(thread.view().word(mention.base))
+        or live.has(thread.view().word(mention.base))
     }
   }
 }
@@ -99,7 +100,7 @@ pub spec fn follow_their_objects(
 ) -> Bool {
   after.size == before.size and every t, thread in before {
     every mention in mentions(table, thread) {
-      moved.get(thread.view().word(mention.base)) is some(new_base)
+      spaces.after_moving(thread.view().word(mention.base), moved) is some(new_base)
         and after[t].view().word(mention.position) -% new_base == distance(thread, mention)
     }
   }
@@ -116,6 +117,16 @@ pub spec fn keep_their_distances(table: Table, before: [Thread], after: [Thread]
 
 pub spec fn distance(thread: Thread, mention: Mention) -> u64 {
   thread.view().word(mention.position) -% thread.view().word(mention.base)
+}
+
+// Whether each reference that held an odd word is unchanged, along with what's derived from it.
+pub spec fn keep_their_integers(table: Table, before: [Thread], after: [Thread]) -> Bool {
+  after.size == before.size and every t, thread in before {
+    every mention in mentions(table, thread) {
+      thread.view().word(mention.base) % 2 == 0
+        or after[t].view().word(mention.position) == thread.view().word(mention.position)
+    }
+  }
 }
 
 // Whether the threads have kept their sizes, and every word that no frame ties to an object.

@@ -300,7 +300,7 @@ fn Space.make_room(edit self) {
 
 // Whether the objects in `moved` are at their new addresses, with the same contents, and refer only
 // to each other, and there are no others. It leads from old addresses to new ones, and from null to
-// null.
+// null. It has no small integers, which stay as they are.
 pub spec fn Space.has_moved(self, before: Space, moved: SpecMap<u64, u64>) -> Bool {
   opaque
   moved.get(0) == 0
@@ -314,13 +314,18 @@ pub spec fn Space.has_moved(self, before: Space, moved: SpecMap<u64, u64>) -> Bo
     and every address: u64 { not (@is_object(address) and before.is_object(address)) }
 }
 
-// Whether a set of addresses has all that its objects refer to, apart from null.
+// What a reference holds once the objects in `moved` have moved.
+pub spec fn after_moving(word: u64, moved: SpecMap<u64, u64>) -> u64? {
+  if is_small_integer(word) { word } else { moved.get(word) }
+}
+
+// Whether a set of addresses has all the objects that its own refer to.
 pub spec fn Space.is_closed(self, live: SpecSet<u64>) -> Bool {
   opaque
   every object: u64 {
     every i in 0..(@field_count(object) else 0) {
       if live.has(object) and @field(object + word_size * i) is some(field) and field.is_reference {
-        field.word == 0 or live.has(field.word)
+        leads_nowhere(field.word) or live.has(field.word)
       }
     }
   }
@@ -343,5 +348,9 @@ spec fn is_copy(before: Field?, after: Field?, moved: SpecMap<u64, u64>) -> Bool
   before is some(was)
     and after is some(now)
     and now.is_reference == was.is_reference
-    and if was.is_reference { moved.get(was.word) == now.word } else { now.word == was.word }
+    and if was.is_reference {
+      after_moving(was.word, moved) == now.word
+    } else {
+      now.word == was.word
+    }
 }

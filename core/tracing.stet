@@ -113,7 +113,9 @@ fn Reached.from_jobs(
       for k, (_, base) in scan.read(threads, job, index) {
         invariant reached.has_roots(space, all, from, scan.number_at(job, index) + k)
 
+        spec before = reached
         reached.add_root(space, base)
+        proof one_more_root(before, reached, space, all, from, scan.number_at(job, index) + k)
       }
     }
   }

@@ -61,7 +61,7 @@ proof fn the_roots_are_live(
     has_reached(reached, space, all, heap.globals),
     reached.is_clean(space)
   require rules.all_are_in(live, table, threads), space.is_closed(live)
-  require every global in heap.globals { global == 0 or live.has(global) }
+  require every global in heap.globals { spaces.leads_nowhere(global) or live.has(global) }
 
   claim reached.is_inside(space, live)
 
@@ -86,13 +86,15 @@ proof fn no_garbage_is_kept(
     has_reached(first, heap.space, scan.entries(threads), heap.globals)
   require first.is_clean(heap.space), last.extends(first, heap.space)
   require heap.space.headers_among(sources) == last.headers
-  require every from, _ in moved { heap.space.keeps(sources, from) }
+  require every from, _ in moved {
+    heap.space.keeps(sources, from) and not spaces.is_small_integer(from)
+  }
 
   claim heap.can_reach_all(moved, table, threads)
 
   prove every live: SpecSet<u64> {
     if rules.all_are_in(live, table, threads)
-        and (every global in heap.globals { global == 0 or live.has(global) })
+        and (every global in heap.globals { spaces.leads_nowhere(global) or live.has(global) })
         and heap.space.is_closed(live) {
       every from, _ in moved { from == 0 or live.has(from) }
     }
@@ -146,7 +148,8 @@ proof fn a_collection_is_right(
   require after.space.has_moved(before.space, moved), moves.address_for(0) == 0
   require before.can_reach_all(moved, table, old_threads)
   require every address: u64 {
-    not before.space.keeps(sources, address) or moved.get(address) == moves.address_for(address)
+    not before.space.keeps(sources, address)
+      or spaces.after_moving(address, moved) == moves.address_for(address)
   }
 
   require after.globals.size == before.globals.size,
@@ -154,13 +157,14 @@ proof fn a_collection_is_right(
 
   claim rules.keep_their_numbers(table, old_threads, threads)
     and rules.keep_their_distances(table, old_threads, threads)
+  claim rules.keep_their_integers(table, old_threads, threads)
   claim after.has_kept_all(before, table, old_threads, threads)
 
   scanning.the_entries_have_followed(scan, old_threads, threads, new_bases)
 
   prove every t, thread in old_threads {
     every mention in rules.mentions(table, thread) {
-      moved.get(thread.view().word(mention.base)) is some(new_base)
+      spaces.after_moving(thread.view().word(mention.base), moved) is some(new_base)
         and threads[t].view().word(mention.position) -% new_base == rules.distance(thread, mention)
     }
   } by {

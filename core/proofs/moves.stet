@@ -1,4 +1,5 @@
-// Why each object that was reached finds its own new address, and null finds null.
+// Why each object that was reached finds its own new address, null finds null, and a small integer
+// stays as it is.
 
 part of moves
 

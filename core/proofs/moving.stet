@@ -91,7 +91,7 @@ pub spec fn Space.object_at(self, header: Int) -> u64 {
   u64.wrap(@start + word_size * (header + 1))
 }
 
-// Whether the set has the object with this header, or it's the one that stands for null.
+// Whether the set has the object with this header, or it's the one that stands for no object.
 pub spec fn Space.is_live(self, live: SpecSet<u64>, header: Int) -> Bool {
   header == @used or live.has(@object_at(header))
 }
@@ -131,9 +131,9 @@ pub proof fn what_is_referred_to_is_live(space: Space, live: SpecSet<u64>, heade
   }
 }
 
-// Whether an address is null, or that of an object whose words are among these.
+// Whether an address is null, a small integer, or that of an object whose words are among these.
 pub spec fn Space.keeps(self, sources: [Int], address: u64) -> Bool {
-  address == 0 or (@is_object(address) and sources.has(@header_for(address)))
+  leads_nowhere(address) or (@is_object(address) and sources.has(@header_for(address)))
 }
 
 pub spec fn Space.keeps_what_is_referred_to(self, sources: [Int]) -> Bool {
@@ -153,7 +153,12 @@ pub spec fn Space.can_move(self, sources: [Int], moves: Moves) -> Bool {
     and moves.address_at(@used) == 0
     and (every address: u64 {
       not @is_reference(address)
-        or moves.address_for(address) == moves.address_at(@header_for(address))
+        or moves.address_for(address)
+          == if is_small_integer(address) {
+            address
+          } else {
+            moves.address_at(@header_for(address))
+          }
     })
     and every i, source in sources {
       not @headers.contains(source) or moves.address_at(source) == @address_after_moving(i)
@@ -174,8 +179,8 @@ proof fn where_it_goes(before: Space, after: Space, sources: [Int], moves: Moves
     after.is_image_of(before, sources, moves),
     before.keeps(sources, address)
 
-  claim if address == 0 {
-    to == 0
+  claim if leads_nowhere(address) {
+    to == address
   } else {
     0 <= i < sources.size
       and sources[i] == before.header_for(address)
@@ -184,7 +189,8 @@ proof fn where_it_goes(before: Space, after: Space, sources: [Int], moves: Moves
       and after.is_object(to)
   }
 
-  prove moves.address_for(address) == moves.address_at(before.header_for(address))
+  prove is_small_integer(address)
+    or moves.address_for(address) == moves.address_at(before.header_for(address))
 }
 
 proof fn the_image_is_valid(before: Space, after: Space, sources: [Int], moves: Moves) {
@@ -231,10 +237,10 @@ pub spec fn Space.forwarding(self, sources: [Int], moves: Moves, count: Int) -> 
 pub proof fn what_is_forwarded(space: Space, sources: [Int], moves: Moves, count: Int) {
   spec moved = space.forwarding(sources, moves, count)
 
-  require 0 <= count <= sources.size
+  require space.has_addresses(), 0 <= count <= sources.size
 
   claim every address: u64 {
-    if space.keeps(sources[..count], address) {
+    if space.keeps(sources[..count], address) and not is_small_integer(address) {
       moved.get(address) == moves.address_for(address)
     } else {
       not moved.has(address)
@@ -258,9 +264,9 @@ proof fn an_object_is_copied(
     before.can_move(sources, moves),
     after.is_image_of(before, sources, moves),
     before.keeps(sources, from),
-    from != 0
+    not leads_nowhere(from)
   require every address: u64 {
-    not before.keeps(sources, address) or moved.get(address) == moves.address_for(address)
+    not before.keeps(sources, address) or after_moving(address, moved) == moves.address_for(address)
   }
 
   claim after.has_copy_of(before, from, to, moved)
@@ -288,7 +294,7 @@ proof fn an_object_is_a_copy(before: Space, after: Space, sources: [Int], moves:
     after.is_image_of(before, sources, moves),
     after.is_object(to)
 
-  claim before.keeps(sources, from) and moves.address_for(from) == to
+  claim before.keeps(sources, from) and not is_small_integer(from) and moves.address_for(from) == to
 }
 
 pub proof fn everything_has_moved(before: Space, after: Space, sources: [Int], moves: Moves) {
@@ -300,15 +306,15 @@ pub proof fn everything_has_moved(before: Space, after: Space, sources: [Int], m
 
   claim after.is_valid() and after.has_moved(before, moved) and moves.address_for(0) == 0
   claim every address: u64 {
-    not before.keeps(sources, address) or moved.get(address) == moves.address_for(address)
+    not before.keeps(sources, address) or after_moving(address, moved) == moves.address_for(address)
   }
 
-  claim every from, _ in moved { before.keeps(sources, from) }
+  claim every from, _ in moved { before.keeps(sources, from) and not is_small_integer(from) }
 
   the_image_is_valid(before, after, sources, moves)
   what_is_forwarded(before, sources, moves, sources.size)
   prove every from, to in moved {
-    before.keeps(sources, from) and to == moves.address_for(from)
+    before.keeps(sources, from) and not is_small_integer(from) and to == moves.address_for(from)
   }
 
   prove every from, to in moved { from == 0 or after.has_copy_of(before, from, to, moved) } by {

@@ -75,6 +75,19 @@ pub spec fn Reached.has_roots(self, space: Space, roots: [Entry], from: Int, to:
       == every n in from..min(to, roots.size) { space.is_reference(roots[n].base) }
 }
 
+proof fn one_more_root(
+  before: Reached,
+  after: Reached,
+  space: Space,
+  roots: [Entry],
+  from: Int,
+  n: Int,
+) {
+  require before.has_roots(space, roots, from, n), n < roots.size
+  require after.is_valid(space.used), after.has_added(before, space, roots[n].base)
+  claim after.has_roots(space, roots, from, n + 1)
+}
+
 spec fn Reached.is_union_of(self, a: Reached, b: Reached) -> Bool {
   @includes(a)
     and @includes(b)
@@ -172,8 +185,10 @@ proof fn reaching_an_object(
 }
 
 spec fn refers_to_objects(piece: Copies, space: Space) -> Bool {
-  space.header_for(0) == space.used and every index, word in piece.words {
-    not piece.references.contains(index) or space.is_reference(word)
+  every index, word in piece.words {
+    not piece.references.contains(index)
+      or space.header_for(word) == space.used
+      or space.is_object(word)
   }
 }
 
@@ -361,7 +376,7 @@ pub proof fn what_is_kept_is_live(
   require space.is_valid(), last.extends(first, space), first.is_inside(space, live)
   require space.headers_among(sources) == last.headers
   claim every address: u64 {
-    if address != 0 and space.keeps(sources, address) { live.has(address) }
+    if not spaces.leads_nowhere(address) and space.keeps(sources, address) { live.has(address) }
   } by {
     unfold last.extends(first, space)
     spaces.a_header_has_one_address(space, address)
