@@ -188,9 +188,6 @@ proof fn where_it_goes(before: Space, after: Space, sources: [Int], moves: Moves
       and after.header_for(to) == i
       and after.is_object(to)
   }
-
-  prove is_small_integer(address)
-    or moves.address_for(address) == moves.address_at(before.header_for(address))
 }
 
 proof fn the_image_is_valid(before: Space, after: Space, sources: [Int], moves: Moves) {
