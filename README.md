@@ -78,7 +78,7 @@ A `Frame` says what one function holds during one call. A location is `:slot(n)`
 | Field | What it says |
 |-|-|
 | `size` | How many slots the frame has, not counting the return address. |
-| `references` | These locations hold an object's address, or 0 for null. |
+| `references` | These locations hold an object's address, 0 for null, or a small integer. |
 | `derived` | `Derived { pointer, base }`: `pointer` was computed from the reference in `base`, and may be outside the object. |
 | `saved` | `Saved { register, slot }`: the function has put its caller's value of that register in that slot. |
 
@@ -96,7 +96,7 @@ A function doesn't need to know what its caller had in a saved register. If the 
 | `table.save()` | Returns the table as bytes, which depend only on which addresses have which descriptions. |
 | `CopyingHeap.new(capacity)` | Makes a heap of at most that many words. An object takes one more word than it has fields. |
 | `heap.allocate(references, numbers)` | Returns a new object's address. Field `i` is at that plus `8 * i`, and its references come first. It fails with `HeapFull`, and then you can collect and try again. |
-| `heap.load(address)`, `heap.store(address, word)` | Read and write a field. They fail with `BadAccess` for any other address, or for a reference that isn't null or an object. |
+| `heap.load(address)`, `heap.store(address, word)` | Read and write a field. They fail with `BadAccess` for any other address, or for a reference that isn't null, a small integer or an object. |
 | `heap.globals` | A list of your references that aren't in any thread. |
 | `heap.collect(table, edit threads)` | Moves all that can be reached, and frees the rest. Pass every thread. It fails with `BadStack` or `BadReference`. |
 | `rootmaps.find_roots(table, threads)` | Lists each root's thread, place and base, and changes nothing. |
@@ -112,6 +112,31 @@ A `BadLoad` is the first of these that applies:
 | `:described_twice(address)` | This is the lowest address that already has a different description. |
 
 `CopyingHeap` moves every live object in every collection, and never uses an address twice. So if a description leaves out a reference, its next use fails, and doesn't read some other object. But every heap starts at the same address, so one can't tell another's references from its own.
+
+## Small integers
+Objects are never at odd addresses, so `CopyingHeap` takes any odd word in a reference as a small integer. Store n as 2n + 1, in a reference field, a global, or a slot or register that a frame lists in `references`, saved or not. There's nothing to switch on. A collection leaves the word exactly as it is, and it keeps no object alive and takes no room.
+
+```stet
+import gc/rootmaps { CopyingHeap, Frame, TableBuilder, Thread }
+
+fn main() {
+  // The compiler can't tell which these slots will hold, so it lists both as references.
+  var builder = TableBuilder.new()
+  builder.add(0x10, Frame { size: 2, references: [:slot(0), :slot(1)] })
+
+  var heap = CopyingHeap.new(1_000), threads = [Thread {}]
+  cell = heap.allocate(references: 1)
+  heap.store(cell, 2 * 7 + 1)
+  threads[0].push_frame([cell, 2 * 42 + 1], 0x10)
+
+  heap.collect(builder.build(), edit threads)
+  stack = threads[0].stack
+  Console.print("{heap.load(stack[0]) >> 1} {stack[1] >> 1} {heap.used_words()}")  // 7 42 2
+}
+```
+
+- An object's address plus 1 is a small integer too, and doesn't follow the object. List such a pointer in `derived`, where it follows its base whether it's odd or even. One that's derived from a small integer isn't changed.
+- `find_roots` and `update_roots` know nothing of this mark, since your collector may have its own. They treat an odd word like any other base, so have your `move` return a small integer as it is.
 
 ## The saved bytes
 This is version 1, which later versions will still load.
@@ -163,6 +188,8 @@ To measure it, run `stet build bench/load.stet -o tmp/load && tmp/load 200`. Tha
 
 bench/modules.stet times 200 modules of 1,000 calls. Loading them and building takes about 25 ms if they have 9,000 descriptions, and 65 ms if they have 160,000. That's about as long as adding the calls singly in the same order, or less. Saving the whole table takes 15 to 55 ms. One `remove` may visit every call in the builder, so remove a module as one range. A `build` after it also has to find which descriptions are still used, so it takes longer.
 
+`build` doesn't stay quick for addresses that were worked out against the table's hash. 20,000 of those took 1.5 to 3 s, where ordinary ones take 2 ms, and that's no upper bound. A compiler wouldn't produce them, but a module that you don't trust could have them. Its `load` is still quick, and it's each `build` while the builder has its calls that may be slow.
+
 ## What's proved
 These hold for input of any size, including what's divided among the cores. Unless one says that a call can't panic, it's about the calls that return or fail. core/frames.stet defines a sound frame, core/stacks.stet says what a table means for a stack, core/proofs/modules.stet says what saved bytes mean, and core/rules.stet has the other terms that the claims use.
 
@@ -184,10 +211,11 @@ These hold for input of any size, including what's divided among the cores. Unle
 - `update_roots` asks for each of those roots' new base once, in that order. Each root ends up as far from the answer as it was from its old base, and no other word changes. If it fails, it hasn't asked or changed a thread. This is only proved for the `move` functions that this project passes, and that each question is exactly one call of `move` is only tested.
 
 **The heap**
-- `allocate` fails exactly when the object doesn't fit, and otherwise adds an object of zeros. `load` and `store` accept exactly the objects' fields, and a reference field only takes null or an object. Neither `allocate` nor `store` changes any other field, and a failed one changes nothing.
+- `allocate` fails exactly when the object doesn't fit, and otherwise adds an object of zeros. `load` and `store` accept exactly the objects' fields, and a reference field takes exactly null, a small integer or an object. No object is at an odd address. Neither `allocate` nor `store` changes any other field, and a failed one changes nothing.
 - The objects never take more words than the capacity that the heap was made with, and no address can make `load`, `store`, `has_object` or the table's `has` panic.
-- `collect` succeeds exactly when every stack is sound, and each root and global is null or an object. If it fails, the heap and the threads are exactly as they were.
-- After `collect`, each reference and global leads to the new address of the same object. All that they can reach has kept its contents, and objects that were distinct still are. No other object is left.
+- `collect` succeeds exactly when every stack is sound, and each root and global is null, a small integer or an object. If it fails, the heap and the threads are exactly as they were.
+- After `collect`, each reference and global that led to an object leads to its new address. All that they can reach has kept its contents, and objects that were distinct still are. No other object is left, so a small integer keeps none alive.
+- `collect` never changes a small integer in a root, a global or a field of an object that survives, or a pointer that's derived from one.
 - An address that an object or a field had before a collection never leads to either again in that heap.
 - Each derived pointer is then as far as it was from the word that's now in its base, and no word of a thread has changed unless a frame describes it.
 
@@ -206,8 +234,8 @@ A call panics if one of these fails.
 - That equal descriptions are stored once, and that a call may be added or loaded again with the same one. So are `call_count`, `description_count`, `byte_size` and the count that `remove` returns.
 - That the same calls always save to the same bytes, and how many bytes those are.
 - That a table keeps no description that only removed calls had, that a builder doesn't keep growing, and that a load's time and memory are in proportion to its bytes.
-- The order of a description's lists, of the roots and of the new addresses, and which fault a failure names.
+- The order of a description's lists, of the roots and of the new addresses, and which fault a failure names, including that it's never a small integer.
 
 That a lookup takes no more steps in a larger table is neither proved nor tested. `has` has no loop, and bench/load.stet times it.
 
-tests/comparing.tests gives sound and damaged programs to the package and to the plain walk and heap in tests/plain.tests, and compares every answer. tests/machine.tests checks collections by running random programs on a simulated machine, against a model that never walks a stack. test/large.stet runs the benchmark on real cores, and also a million frames, a frame of a million slots, 100,000 threads, and unknown return addresses among numbers that look like known ones. tests/modules.tests compares a builder with a plain Map as modules come and go, and keeps bytes that version 1 saved. test/modules.stet measures memory over 10,000 modules, and loads large and awkward bytes. test/importing.sh runs the examples above in a program of their own.
+tests/comparing.tests gives sound and damaged programs to the package and to the plain walk and heap in tests/plain.tests, and compares every answer. tests/machine.tests checks collections by running random programs on a simulated machine, against a model that never walks a stack. test/large.stet runs the benchmark on real cores, and also a million frames, a frame of a million slots, 100,000 threads, and unknown return addresses among numbers that look like known ones. tests/modules.tests compares a builder with a plain Map as modules come and go, and keeps bytes that version 1 saved. test/modules.stet measures memory over 10,000 modules, and loads large and awkward bytes. tests/small_integers.tests puts small integers in each place that takes one, and test/small_integers.stet collects 200,000 frames of them, on several cores and on one. test/importing.sh runs the examples above in a program of their own.

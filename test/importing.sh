@@ -20,6 +20,10 @@ printed=$(stet run src/main.stet)
 test "$printed" = "42
 2 false"
 
+example 3 > src/main.stet
+printed=$(stet run src/main.stet)
+test "$printed" = "7 42 2"
+
 example 1 | sed '$d' > src/main.stet
 cat >> src/main.stet <<'END'
   builder.load(table.save(), 0x1000)
