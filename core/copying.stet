@@ -75,6 +75,9 @@ internal fn Space.copy_objects(self, headers: [Size], edit copies: Copies) {
 
     spec before = copies
     (at, size) = (copies.words.size, 1 + Int(@words[header]))
+
+    // The bitmaps have room for this object, since it's part of the total.
+    prove at + size <= old copies.words.size + total
     if size <= 1 + short_copy {
       copies.words.extend(@words[header..header + 1 + short_copy])
       copies.words.truncate(at + size)
