@@ -191,36 +191,48 @@ bench/modules.stet times 200 modules of 1,000 calls. Loading them and building t
 `build` doesn't stay quick for addresses that were worked out against the table's hash. 20,000 of those took 1.5 to 3 s, where ordinary ones take 2 ms, and that's no upper bound. A compiler wouldn't produce them, but a module that you don't trust could have them. Its `load` is still quick, and it's each `build` while the builder has its calls that may be slow.
 
 ## What's proved
-These hold for input of any size, including what's divided among the cores. Unless one says that a call can't panic, it's about the calls that return or fail. core/frames.stet defines a sound frame, core/stacks.stet says what a table means for a stack, core/proofs/modules.stet says what saved bytes mean, and core/rules.stet has the other terms that the claims use.
+These rules hold for input of any size, on any number of cores. They share three gaps:
+- A rule doesn't say that a call won't panic or run for ever, unless it mentions that. None covers running out of memory.
+- The rules trust your descriptions. A reference that you leave out isn't updated, and keeps nothing alive.
+- The rules about `update_roots` are only proved for the `move` functions that this project passes to it, and not for yours.
+
+core/frames.stet defines a sound frame, core/stacks.stet says what a table means for a stack, core/proofs/modules.stet says what saved bytes mean, and core/rules.stet has the other terms that the claims use.
 
 **The table**
 - `add` accepts a new address exactly when its frame is sound. It never loses or replaces a call's description, and a failed `add` changes nothing.
-- `has` and `describe` find each address that was added or loaded and hasn't been removed, with a description that means the same as the one that was given. They find no other address.
+- `has` and `describe` find each address that was added or loaded and hasn't been removed, with a description that means the same as the one that was given. They find no other address, and `has` can't panic.
 
 **Modules**
-- `save` writes the table's calls and no others, in the layout above. Loading those bytes gives each call a description that means the same, at exactly the base plus its address. That load succeeds if every call lands on a free address below 2^64.
+- `save` writes the table's calls and no others, in the layout above.
+- Loading those bytes puts each call at exactly the base plus its address, with a description that means the same. It succeeds if every call lands on a free address below 2^64.
 - `load` refuses bytes for their mark, their version or damage exactly when they break the layout or hold an unsound frame. Otherwise it refuses them as too high exactly when a call would land above 2^64 - 1. Bytes that were cut short, were added to or had any one byte changed always break the layout.
 - A load never loses or replaces a description, and adds only the module's calls. A refused one changes nothing, and every frame in a table is sound.
-- If a load names an address, one of its calls would land there, the address is taken, and no lower one clashes. That the description there really differs is only tested.
-- No bytes can make `load` panic or loop for ever while it reads and checks them. The rest of a load, which puts the calls in the builder, is only tested for that.
+- If a load fails with `:described_twice(address)`, one of its calls would land there, that address is taken, and no lower one clashes. That the two descriptions really differ is only tested.
+- No bytes can make `load` panic or loop for ever while it reads them and looks for damage. For the later steps, which add the base, look for clashes and put the calls in the builder, that's only tested.
 - After `remove`, the addresses in its range have no description, and every other has the one that it had.
 
 **The roots**
 - `find_roots` and `update_roots` succeed exactly when every stack is sound: it's made of whole frames with known return addresses, which name only registers that the thread has, and agree about those that they share.
-- `find_roots` lists every described word whose base isn't null, once, with that base, and lists no other word. That includes the registers that callees saved.
-- `update_roots` asks for each of those roots' new base once, in that order. Each root ends up as far from the answer as it was from its old base, and no other word changes. If it fails, it hasn't asked or changed a thread. This is only proved for the `move` functions that this project passes, and that each question is exactly one call of `move` is only tested.
+- `find_roots` lists each reference and derived pointer once, with its base, even if it's in a register that a callee saved. A reference is its own base. It leaves out those whose base is null, and lists no other word.
+- `update_roots` asks for a new base once for each of those roots, in that order. That each question is exactly one call of `move` is only tested.
+- Each root ends up as far from its new base as it was from its old one, and no other word changes. If `update_roots` fails, it has asked nothing and changed no thread.
 
 **The heap**
-- `allocate` fails exactly when the object doesn't fit, and otherwise adds an object of zeros. `load` and `store` accept exactly the objects' fields, and a reference field takes exactly null, a small integer or an object. No object is at an odd address. Neither `allocate` nor `store` changes any other field, and a failed one changes nothing.
-- The objects never take more words than the capacity that the heap was made with, and no address can make `load`, `store`, `has_object` or the table's `has` panic.
-- `collect` succeeds exactly when every stack is sound, and each root and global is null, a small integer or an object. If it fails, the heap and the threads are exactly as they were.
+- `allocate` fails exactly when the object doesn't fit, and otherwise adds an object of zeros. No object is at an odd address, and the objects never take more words than the heap's capacity.
+- `load` and `store` accept exactly the objects' fields, and a reference field takes exactly null, a small integer or an object.
+- Neither `allocate` nor `store` changes any other field, and a failed one changes nothing.
+- No address can make `load`, `store` or `has_object` panic.
+
+**A collection**
+- `collect` succeeds exactly when every stack is sound, and each global and each reference in a frame is null, a small integer or an object. A derived pointer may hold any word. If it fails, the heap and the threads are exactly as they were.
 - After `collect`, each reference and global that led to an object leads to its new address. All that they can reach has kept its contents, and objects that were distinct still are. No other object is left, so a small integer keeps none alive.
-- `collect` never changes a small integer in a root, a global or a field of an object that survives, or a pointer that's derived from one.
+- Each derived pointer keeps its exact distance from its base. So an odd word that a frame lists in `derived` moves with its base, and isn't kept as a small integer.
+- A small integer never changes if it's in a frame's `references`, a global or a field of an object that survives. Nor does a pointer that's derived from one.
+- A word of a thread never changes unless some frame lists it as a reference or a derived pointer.
 - An address that an object or a field had before a collection never leads to either again in that heap.
-- Each derived pointer is then as far as it was from the word that's now in its base, and no word of a thread has changed unless a frame describes it.
 
 **No collection is left half done**
-- The step in which `collect` moves the objects and the roots can't fail or panic, and nor can the one in which `update_roots` stores the roots. That doesn't cover running out of memory.
+- The step in which `collect` moves the objects and the roots can't fail or panic, and nor can the one in which `update_roots` stores the roots.
 - Each is its function's last step, and the only one that changes an object, a global or a thread. So a panic in your `move`, or in one of the checks below, comes before anything has moved. That order is plain from the code, but no claim says it.
 
 ## What's checked at run time
