@@ -2,7 +2,8 @@
 
 import codec
 import rootmaps {
-  BadLoad, BadStack, CopyingHeap, Derived, Frame, Location, Saved, Table, TableBuilder, Thread,
+  BadCall, BadLoad, BadStack, CopyingHeap, Derived, Frame, Location, Saved, Table, TableBuilder,
+  Thread,
 }
 
 const p = Frame {
@@ -164,6 +165,23 @@ test "modules may share a call, but not give it two descriptions" {
   builder.load(module_b(), 0x3f_fff8)
   expect counts(builder.build()) == (5, 4)
   expect builder.remove(0x40_0010, 0x40_0010) == 1 and builder.build().describe(0x40_0024) == p
+}
+
+test "a range may take parts of several modules" {
+  bytes = table_with(List.filled_by(10, call => {
+    (u64(16 * call), Frame { size: u32(call + 1), references: [:slot(0)] })
+  })).save()
+
+  var builder = TableBuilder.new()
+  for base in [u64(0x2_0000), 0, 0x1_0000] { builder.load(bytes, base) }
+  expect builder.remove(0x90, 0x2_0000) == 12 and counts(builder.build()) == (18, 10)
+  expect builder.remove(0x2_0090, top) == 1 and counts(builder.build()) == (17, 9)
+
+  expect builder.add(0x2_0080, Frame { size: 50 }) fails BadCall { problem: :described_twice, .. }
+  builder.add(0x2_0090, Frame { size: 50 })
+  expect builder.load(bytes, 0x2_0000) fails :described_twice(0x2_0090)
+  builder.load(bytes, 0x1_0000)
+  expect counts(builder.build()) == (28, 11)
 }
 
 test "addresses don't wrap" {
