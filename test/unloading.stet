@@ -1,6 +1,7 @@
-// Checks that unloading is quick, however many calls stay. The modules and the limits are the
-// ticket's.
+// Checks that unloading is quick, however many calls stay: in random lives of a builder, and in the
+// ticket's cases.
 
+import random { Rng }
 import rootmaps { Frame, Table, TableBuilder }
 import unix { Process }
 
@@ -41,14 +42,14 @@ fn Order.of(self, count: Size) -> List<u64> {
 
 fn frame_of(size: u64) -> Frame { Frame { size: u32(size), references: [:slot(0)] } }
 
-// Ten calls, 16 bytes apart, each with one more slot than the one before.
-fn add_module(edit builder: TableBuilder, base: u64, first_size: u64 = 1) {
-  for call in u64(0)..10 { builder.add(base + 16 * call, frame_of(first_size + call)) }
+// Its calls are 16 bytes apart, and each has one more slot than the one before.
+fn add_module(edit builder: TableBuilder, base: u64, first_size: u64 = 1, calls: u64 = 10) {
+  for call in u64(0)..calls { builder.add(base + 16 * call, frame_of(first_size + call)) }
 }
 
-fn saved_module(first_size: u64 = 1) -> List<u8> {
+fn saved_module(first_size: u64 = 1, calls: u64 = 10) -> List<u8> {
   var compiler = TableBuilder.new()
-  add_module(edit compiler, 0, first_size)
+  add_module(edit compiler, 0, first_size, calls)
   compiler.build().save()
 }
 
@@ -131,7 +132,115 @@ fn unload_modules_that_share_no_description() {
   }
 }
 
+// A life has this many modules, of 1 to 7 calls, so it has about as many calls as the cases above.
+const life_size = 100_000
+
+// A round takes one kind of step, once for each module.
+type Step =
+  | replace
+  // One module comes and goes, while all the others stay.
+  | replace_one
+  | remove_last_calls
+  | remove_gap
+  | unload
+  // The range also covers all the modules that went before.
+  | unload_from_zero
+
+// A module, as a compiler made it.
+type Kind { first_size: u64, calls: u64, bytes: List<u8> }
+
+// A builder, and what it should have: each module's first frame size, and how many calls are left.
+type Life {
+  rng: Rng,
+  kinds: [Kind],
+  chance_of_adding_singly: F64,
+  builder: TableBuilder = TableBuilder.new(),
+  first_sizes: List<u64> = List.filled(life_size, u64(0)),
+  calls: List<u64> = List.filled(life_size, u64(0)),
+}
+
+fn Life.any_order(edit self) -> List<u64> {
+  var modules = Order.rising.of(life_size)
+  match @rng.below(4) {
+    0 => @rng.shuffle(edit modules)
+    1 => modules.sort_by_int(module => (Int(module) - life_size / 2).abs())
+    else => {}
+  }
+
+  if @rng.chance(0.5) { modules.reverse() }
+  modules
+}
+
+fn Life.place(edit self, module: u64) {
+  kind = @kinds[@rng.below(@kinds.size)]
+  if @rng.chance(@chance_of_adding_singly) {
+    add_module(edit @builder, base_of(module), kind.first_size, kind.calls)
+  } else {
+    @builder.load(kind.bytes, base_of(module))
+  }
+
+  @first_sizes[module] = kind.first_size
+  @calls[module] = kind.calls
+}
+
+// Removes from the address `first` to a module's end, which should leave it `kept` calls at most.
+fn Life.remove(edit self, first: u64, module: u64, kept: u64) {
+  left = min(@calls[module], kept)
+  removed = @builder.remove(first, base_of(module) + 0xffff)
+  check(removed == @calls[module] - left, "a removal counts the calls in its range")
+  @calls[module] = left
+}
+
+fn Life.run_round(edit self, step: Step) {
+  modules = match step {
+    :replace_one => List.filled(life_size, @any_order()[0])
+    :unload_from_zero => Order.rising.of(life_size)
+    else => @any_order()
+  }
+
+  check_time("a round of {step.name}", 3s, modules, module => {
+    kept = match step {
+      :remove_last_calls => u64(@rng.between(1, 6))
+      :remove_gap => 7
+      else => 0
+    }
+
+    @remove(if step is :unload_from_zero { 0 } else { base_of(module) + 16 * kept }, module, kept)
+    if step is :replace | :replace_one { @place(module) }
+  })
+
+  var singly = TableBuilder.new()
+  for module, calls in @calls {
+    add_module(edit singly, base_of(u64(module)), @first_sizes[module], calls)
+  }
+
+  check(@builder.build().save() == singly.build().save(), "just the removed calls have gone")
+}
+
+// Modules share a few descriptions or have many, and are loaded, added singly or both.
+fn random_lives() {
+  kinds = List.filled_by(life_size, kind => {
+    (first_size, calls) = (u64(7 * kind + 1), u64(kind % 7 + 1))
+    Kind { first_size, calls, bytes: saved_module(first_size, calls) }
+  })
+
+  for seed in 0..6 {
+    var life = Life {
+      rng: random.new(u64(seed)),
+      kinds: if seed < 3 { kinds[..7] } else { kinds[..] },
+      chance_of_adding_singly: F64(seed % 3) / 2.0,
+    }
+
+    var steps: List<Step> = [:replace, :replace_one, :remove_last_calls, :remove_gap]
+    life.rng.shuffle(edit steps)
+    steps.push(if seed % 2 == 0 { :unload } else { :unload_from_zero })
+    for module in life.any_order() { life.place(module) }
+    for step in steps { life.run_round(step) }
+  }
+}
+
 fn main() {
+  random_lives()
   for loading in Order.all {
     for removing in Order.all { unload_every_module(loading, removing) }
   }
