@@ -19,6 +19,7 @@ None.
 13. A table's bytes depend only on which addresses have which descriptions, and bytes that any version saved load in every later one.
 14. A table keeps no description that only removed calls had, and a builder that loads and unloads modules without end doesn't keep growing.
 15. A collection never changes a small integer, and never takes one for an object, however close it is to an object's address.
+16. Unloading modules one at a time takes time about in proportion to their calls, in any order.
 
 ## Other rules
 - To the package's heap, any odd word in a reference field, a global or a location that a frame lists as a reference is a small integer. It keeps nothing alive and takes no room. An even word there has to be null or an object, and a refusal never names a small integer.
@@ -41,6 +42,7 @@ None.
 - A load is refused for the first of these that applies: no mark or an unknown version, damage, a call above 2^64 - 1, and an address that has a different description, of which the lowest is named.
 - Bytes that end inside the mark lack it. Bytes that have the mark and end before the version are damaged.
 - A builder doesn't remember which module a call came from. So if two modules share a call, removing the range of either removes it.
+- Averaged over many removals, one takes time for the calls that it removes, and hardly more because many others stay. That holds whether they were loaded or added singly, and for a range that holds none.
 - Loading modules and building once takes about as long as adding their calls singly and building, or less, in any order. A table whose frames have up to 20 slots, and whose calls are 5 to 90 bytes apart, saves to no more bytes than its `byte_size`.
 - `build` needn't stay quick for addresses that were chosen to slow it.
 - Bytes from another tool may repeat a frame, or have one that no call uses. Such a frame isn't kept, but the bytes are damaged if it's unsound.

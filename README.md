@@ -186,7 +186,9 @@ To measure it, run `stet build bench/load.stet -o tmp/load && tmp/load 200`. Tha
 
 `tmp/load 200000 tiny` times a stack of five frames, which `collect` handles in 2 us. `tmp/load 100 unusual` times large frames and objects, and bench/main.stet one very deep stack.
 
-bench/modules.stet times 200 modules of 1,000 calls. Loading them and building takes about 25 ms if they have 9,000 descriptions, and 65 ms if they have 160,000. That's about as long as adding the calls singly in the same order, or less. Saving the whole table takes 15 to 55 ms. One `remove` may visit every call in the builder, so remove a module as one range. A `build` after it also has to find which descriptions are still used, so it takes longer.
+bench/modules.stet times 200 modules of 1,000 calls. Loading them and building takes about 25 ms if they have 9,000 descriptions, and 65 ms if they have 160,000. That's about as long as adding the calls singly in the same order, or less. Saving the whole table takes 15 to 55 ms.
+
+Averaged over many removals, one takes time for the calls that it removes, and hardly more because many others stay. Unloading 40,000 modules of 10 calls one at a time takes 30 to 80 ms in all, in any order. A single `remove` may take longer, since it first puts in order the calls that have come since the last one, and now and then it drops the descriptions that are no longer used. With 400,000 new calls, that takes up to about 20 ms, or 150 ms if each has a description of its own.
 
 `build` doesn't stay quick for addresses that were worked out against the table's hash. 20,000 of those took 1.5 to 3 s, where ordinary ones take 2 ms, and that's no upper bound. A compiler wouldn't produce them, but a module that you don't trust could have them. Its `load` is still quick, and it's each `build` while the builder has its calls that may be slow.
 
@@ -246,8 +248,9 @@ A call panics if one of these fails.
 - That equal descriptions are stored once, and that a call may be added or loaded again with the same one. So are `call_count`, `description_count`, `byte_size` and the count that `remove` returns.
 - That the same calls always save to the same bytes, and how many bytes those are.
 - That a table keeps no description that only removed calls had, that a builder doesn't keep growing, and that a load's time and memory are in proportion to its bytes.
+- That removing takes time about in proportion to the calls that are removed.
 - The order of a description's lists, of the roots and of the new addresses, and which fault a failure names, including that it's never a small integer.
 
 That a lookup takes no more steps in a larger table is neither proved nor tested. `has` has no loop, and bench/load.stet times it.
 
-tests/comparing.tests gives sound and damaged programs to the package and to the plain walk and heap in tests/plain.tests, and compares every answer. tests/machine.tests checks collections by running random programs on a simulated machine, against a model that never walks a stack. test/large.stet runs the benchmark on real cores, and also a million frames, a frame of a million slots, 100,000 threads, and unknown return addresses among numbers that look like known ones. tests/modules.tests compares a builder with a plain Map as modules come and go, and keeps bytes that version 1 saved. test/modules.stet measures memory over 10,000 modules, and loads large and awkward bytes. tests/small_integers.tests puts small integers in each place that takes one, and test/small_integers.stet collects 200,000 frames of them, on several cores and on one. test/importing.sh runs the examples above in a program of their own.
+tests/comparing.tests gives sound and damaged programs to the package and to the plain walk and heap in tests/plain.tests, and compares every answer. tests/machine.tests checks collections by running random programs on a simulated machine, against a model that never walks a stack. test/large.stet runs the benchmark on real cores, and also a million frames, a frame of a million slots, 100,000 threads, and unknown return addresses among numbers that look like known ones. tests/modules.tests compares a builder with a plain Map as modules come and go, and keeps bytes that version 1 saved. test/modules.stet measures memory as a million modules come and go, and loads large and awkward bytes. test/unloading.stet times removals among 400,000 calls, in many orders. tests/small_integers.tests puts small integers in each place that takes one, and test/small_integers.stet collects 200,000 frames of them, on several cores and on one. test/importing.sh runs the examples above in a program of their own.

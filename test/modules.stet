@@ -1,6 +1,7 @@
 // Checks what only a real run shows about modules: the memory that a builder keeps, and the time
 // and memory that awkward bytes take. Anything quadratic would take many minutes here.
 
+import random
 import rootmaps { BadLoad, Derived, Frame, TableBuilder }
 import unix { Process }
 import ../core/envelopes
@@ -55,6 +56,26 @@ fn modules_without_end() {
   check(table.call_count() == 3 and table.description_count == 2, "only the first calls are left")
 }
 
+// These share their descriptions, so the builder is never compacted. Each comes at a new address,
+// and goes at a random time. Keeping even a word for each would take 8 MB.
+fn small_modules_without_end() {
+  var compiler = TableBuilder.new(), builder = TableBuilder.new(), rng = random.new(1)
+  for call in u32(0)..10 { compiler.add(16 * call, Frame { size: call }) }
+  bytes = compiler.build().save()
+  var bases = List<u64>(), early = 0
+  for module in u64(0)..million {
+    if module == 20_000 { early = peak_memory() }
+    builder.load(bytes, module << 16)
+    bases.push(module << 16)
+    if bases.size > 1_000 {
+      base = bases.swap_remove(rng.below(bases.size))
+      check(builder.remove(base, base + 0xffff) == 10, "a module's calls are all removed")
+    }
+  }
+
+  check(peak_memory() - early < million, "the builder doesn't grow")
+}
+
 // Each byte here is a whole list, which is the most that a byte can ask for.
 fn nothing_but_empty_lists() {
   bytes = envelopes.seal(List.filled(4 * million + 2, u8(0)))
@@ -100,6 +121,7 @@ fn many_tiny_modules_in_falling_order() {
 // The peak only rises, so the checks of memory come first.
 fn main() {
   modules_without_end()
+  small_modules_without_end()
   nothing_but_empty_lists()
   a_million_calls_sharing_two_huge_frames()
   many_tiny_modules_in_falling_order()
