@@ -35,8 +35,10 @@ demo/main.stet adds a saved register and an unknown return address. Build it wit
 ## From compiler to runtime
 A compiler describes a module's calls by their offsets, and saves that table with the module's code. The runtime loads it wherever the code is placed, and removes its calls when it unloads the code.
 
+**Build only when you need a table,** such as just before a collection, and only if something has changed. A `build` takes time for every call in the builder, however few have changed. So building after each of 10,000 small loads takes about 20 s, where building after every hundredth takes 0.2 s.
+
 ```stet
-import gc/rootmaps { CopyingHeap, Frame, TableBuilder, Thread }
+import gc/rootmaps { CopyingHeap, Frame, Table, TableBuilder, Thread }
 
 // The compiler writes these bytes into the plugin's file.
 fn compile_plugin() -> List<u8> {
@@ -46,27 +48,49 @@ fn compile_plugin() -> List<u8> {
   builder.build().save()
 }
 
-fn run_plugin(saved: [u8], base: u64, code_size: u64) {
-  // The runtime keeps one builder for all its modules, and builds again when they change.
-  var builder = TableBuilder.new()
-  builder.load(saved, base)
-  var table = builder.build()
+// The runtime keeps one builder for all its modules. Loading and unloading don't build a table.
+type Runtime {
+  builder: TableBuilder = TableBuilder.new(),
+  table: Table = TableBuilder.new().build(),
+  has_changed: Bool = false,
+  heap: CopyingHeap = CopyingHeap.new(1_000),
+  threads: List<Thread> = [Thread {}],
+}
 
-  var heap = CopyingHeap.new(1_000), threads = [Thread {}]
-  object = heap.allocate(numbers: 1)
-  heap.store(object, 42)
-  threads[0].push_frame([object], base + 0x10)
-  heap.collect(table, edit threads)
-  Console.print("{heap.load(threads[0].stack[0])}")  // 42
+fn Runtime.load(edit self, saved: [u8], base: u64) {
+  @builder.load(saved, base)
+  @has_changed = true
+}
 
-  // Once no thread is in the plugin, the runtime can forget it.
-  removed = builder.remove(base, base + code_size - 1)
-  table = builder.build()
-  Console.print("{removed} {table.has(base + 0x10)}")  // 2 false
+fn Runtime.unload(edit self, base: u64, code_size: u64) {
+  if @builder.remove(base, base + code_size - 1) > 0 { @has_changed = true }
+}
+
+fn Runtime.collect(edit self) {
+  if @has_changed {
+    @table = @builder.build()
+    @has_changed = false
+  }
+
+  @heap.collect(@table, edit @threads)
 }
 
 fn main() {
-  run_plugin(compile_plugin(), 0x7f00_0000_0000, 0x1000)
+  base: u64 = 0x7f00_0000_0000
+  var runtime = Runtime {}
+  runtime.load(compile_plugin(), base)
+
+  object = runtime.heap.allocate(numbers: 1)
+  runtime.heap.store(object, 42)
+  runtime.threads[0].push_frame([object], base + 0x10)
+  runtime.collect()
+  Console.print("{runtime.heap.load(runtime.threads[0].stack[0])}")  // 42
+
+  // Once no thread is in the plugin, the runtime can forget it.
+  runtime.threads[0].stack.clear()
+  runtime.unload(base, 0x1000)
+  runtime.collect()
+  Console.print("{runtime.table.has(base + 0x10)}")  // false
 }
 ```
 
@@ -90,7 +114,7 @@ A function doesn't need to know what its caller had in a saved register. If the 
 | `builder.add(return_address, frame)` | Describes a call. It fails with `BadCall` if the frame is unsound, or the address already has a different one. |
 | `builder.load(bytes, base)` | Adds each call of a saved table, at `base` plus its address. An address that already has the same description is still one call. It fails with `BadLoad`, and then nothing has changed. |
 | `builder.remove(first, last)` | Removes every call from one address to another, both included, and returns how many. |
-| `builder.build()` | Returns the `Table`, which never changes. It only has the descriptions that its calls use. |
+| `builder.build()` | Returns the `Table`, which never changes. It only has the descriptions that its calls use. It takes time for every call in the builder. |
 | `table.has(address)`, `table.describe(address)` | Look up a return address. |
 | `table.call_count()`, `table.description_count`, `table.byte_size()` | Say how much was shared. |
 | `table.save()` | Returns the table as bytes, which depend only on which addresses have which descriptions. |
@@ -188,7 +212,7 @@ To measure it, run `stet build bench/load.stet -o tmp/load && tmp/load 200`. Tha
 
 bench/modules.stet times 200 modules of 1,000 calls. Loading them and building takes about 25 ms if they have 9,000 descriptions, and 65 ms if they have 160,000. That's about as long as adding the calls singly in the same order, or less. Saving the whole table takes 15 to 55 ms.
 
-Averaged over many removals, one takes time for the calls that it removes, and hardly more because many others stay. Unloading 40,000 modules of 10 calls one at a time takes 30 to 80 ms in all, in any order. A single `remove` may take longer, since it first puts in order the calls that have come since the last one, and now and then it drops the descriptions that are no longer used. With 400,000 new calls, that takes up to about 20 ms, or 150 ms if each has a description of its own.
+Averaged over many removals, one takes time for the calls that it removes, and hardly more because many others stay. Unloading 40,000 modules of 10 calls one at a time takes 30 to 80 ms in all, in any order. A single `remove` may take longer, since it first puts in order the calls that have come since the last one, and now and then it drops the descriptions that are no longer used. With 400,000 new calls, that takes up to about 20 ms, or 150 ms if each has a description of its own. A `build` after a removal also has to find which descriptions are still used, so it takes longer.
 
 `build` doesn't stay quick for addresses that were worked out against the table's hash. 20,000 of those took 1.5 to 3 s, where ordinary ones take 2 ms, and that's no upper bound. A compiler wouldn't produce them, but a module that you don't trust could have them. Its `load` is still quick, and it's each `build` while the builder has its calls that may be slow.
 

@@ -18,7 +18,26 @@ example() {
 example 2 > src/main.stet
 printed=$(stet run src/main.stet)
 test "$printed" = "42
-2 false"
+false"
+
+# A runtime that copies that example mustn't build for each load or unload, nor for a collection
+# when nothing has changed. Any of those would take minutes here.
+example 2 | sed '/^fn main/,$d' > src/main.stet
+cat >> src/main.stet <<'END'
+fn main() {
+  var runtime = Runtime {}
+  saved = compile_plugin()
+  for module in u64(0)..100_000 { runtime.load(saved, module << 16) }
+  for _ in 0..100_000 { runtime.collect() }
+  for module in u64(1)..100_000 { runtime.unload(module << 16, 0x1000) }
+  runtime.collect()
+  Console.print("{runtime.table.call_count()}")
+}
+END
+
+stet build src/main.stet -o "$folder/jit"
+printed=$(timeout 30 "$folder/jit")
+test "$printed" = "2"
 
 example 3 > src/main.stet
 printed=$(stet run src/main.stet)
