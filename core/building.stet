@@ -222,10 +222,11 @@ pub fn Calls.remove(edit self, first: u64, last: u64) {
     if first <= address <= last { before.value_of(address) is none or addresses.has(address) }
   }
 
-  for done, address in addresses {
+  // Going down, the map never shifts a call that's about to be removed.
+  for at, address in reverse addresses {
     invariant @ordered.is_valid() and every other: u64 {
       @ordered.value_of(other)
-        == if addresses[..done].has(other) { none } else { before.value_of(other) }
+        == if addresses[at..].has(other) { none } else { before.value_of(other) }
     }
 
     _ = @ordered.remove(address)
