@@ -43,6 +43,6 @@ None.
 - Bytes that end inside the mark lack it. Bytes that have the mark and end before the version are damaged.
 - A builder doesn't remember which module a call came from. So if two modules share a call, removing the range of either removes it.
 - Averaged over many removals, one takes time for the calls that it removes, and hardly more because many others stay. That holds whether they were loaded or added singly, and for a range that holds none.
-- Loading modules and building once takes about as long as adding their calls singly and building, or less, in any order. A table whose frames have up to 20 slots, and whose calls are 5 to 90 bytes apart, saves to no more bytes than its `byte_size`.
+- Loading modules of 1,000 calls or more and building once takes about as long as adding their calls singly and building, or less, in any order. A table whose frames have up to 20 slots, and whose calls are 5 to 90 bytes apart, saves to no more bytes than its `byte_size`.
 - `build` needn't stay quick for addresses that were chosen to slow it.
 - Bytes from another tool may repeat a frame, or have one that no call uses. Such a frame isn't kept, but the bytes are damaged if it's unsound.

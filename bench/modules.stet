@@ -1,5 +1,5 @@
 // Times loading 200 modules of 1,000 calls, against adding the same calls singly, and then
-// unloading them. It panics if the two give different tables.
+// unloading them. It panics if the two give different tables. Then it times smaller modules.
 
 import random { Rng }
 import rootmaps { Derived, Frame, Location, Saved, Table, TableBuilder }
@@ -33,9 +33,9 @@ fn any_frame(edit rng: Rng) -> Frame {
 }
 
 // `variety` is how likely a call's frame is to differ from the one before.
-fn any_module(base: u64, variety: F64, edit rng: Rng) -> Module {
+fn any_module(base: u64, call_count: Size, variety: F64, edit rng: Rng) -> Module {
   var offset = u64(0), frame = any_frame(edit rng), builder = TableBuilder.new()
-  calls = List.filled_by(calls_per_module, _ => {
+  calls = List.filled_by(call_count, _ => {
     offset += u64(rng.between(5, 90))
     if rng.chance(variety) { frame = any_frame(edit rng) }
     builder.add(offset, frame)
@@ -77,7 +77,10 @@ inline fn time<E>(job: Str, work: fn() fails E) fails E {
 
 pub fn run(variety: F64) {
   var rng = random.new(1)
-  in_order = List.filled_by(module_count, i => any_module(u64(i) * module_span, variety, edit rng))
+  in_order = List.filled_by(
+    module_count,
+    i => any_module(u64(i) * module_span, calls_per_module, variety, edit rng),
+  )
   var shuffled = copy in_order
   rng.shuffle(edit shuffled)
 
@@ -101,6 +104,18 @@ pub fn run(variety: F64) {
   if removed != module_count * calls_per_module { panic("some calls weren't removed") }
 }
 
+// There are as many calls in all as in `run`.
+fn run_small(call_count: Size) {
+  var rng = random.new(1)
+  modules = List.filled_by(module_count * calls_per_module / call_count, i => {
+    any_module(u64(i) * module_span, call_count, 0.6, edit rng)
+  })
+
+  time("add modules of {call_count} and build", () => { _ = add_singly(modules) })
+  time("load modules of {call_count} and build", () => { _ = load_all(modules).build() })
+}
+
 fn main() {
   for variety in [0.05, 0.6, 1.0] { run(variety) }
+  for call_count in [1, 10, 100] { run_small(call_count) }
 }
