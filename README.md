@@ -196,6 +196,8 @@ Equal descriptions are stored once, at 7 bytes and about one more for each locat
 
 A large collection uses several cores, and gives the same answers on any number of them. Your `move` is always called on your own core, in the order of `find_roots`. Set `STET_CORES=1` to use one core, which takes less memory. A collection keeps a list of the roots while it runs, and the heap keeps room for a second copy of its live objects.
 
+**On several cores, memory can creep up over many collections,** so leave room for that if you set a memory limit. One program replaced its globals before each collection by 4,096 to 64,095 new objects of 0 to 2 numbers, but gave one of them, at random, 500,000. On one core it stayed at 28 MB through 100,000 collections. On four, its peak was 30 MB after 100 collections, 59 MB after 100,000 and 69 MB after 800,000. The rise slows, but no bound is known.
+
 To measure it, run `stet build bench/load.stet -o tmp/load && tmp/load 200`. That builds a table of 210,000 calls and looks up a million addresses. Then it collects 201 threads and 50,000 live objects, 200 times with `CopyingHeap` and 200 times with a collector of its own. On one machine with four cores:
 
 | Job | Time |
