@@ -57,7 +57,7 @@ test "$printed" = "true 42
 800 true
 [64, 64]"
 
-stet prove > proved.txt
+stet prove > proved.txt 2>&1 || { cat proved.txt; exit 1; }
 if grep '^Proved' proved.txt; then
   echo "a function that has a proved require should be internal, and not pub"
   exit 1
