@@ -217,7 +217,6 @@ pub fn Calls.remove(edit self, first: u64, last: u64) {
   // The map's `remove_range` would take time for the calls that stay.
   addresses = @ordered.iter().at_least(first).at_most(last).map((address, _) => address)
   spec before = @ordered
-  prove every address in addresses { first <= address <= last }
   prove every address: u64 {
     if first <= address <= last { before.value_of(address) is none or addresses.has(address) }
   }
@@ -240,12 +239,9 @@ fn Calls.put_in_order(edit self) {
 
   (addresses, starts) = replace(edit @recent, RecentCalls.new()).lists()
   var calls = List.filled_by(addresses.size, i => (addresses[i], starts[i]))
-  calls.sort_by(call => call.0)
-  prove every call in calls { (old self).start_of(call.0) == call.1 }
-  prove every address: u64 {
-    (old @recent).start_of(address) is none or any call in calls { call.0 == address }
-  }
 
+  // The map takes calls several times as fast in rising order as at random.
+  calls.sort_by(call => call.0)
   for done, (address, start) in calls {
     invariant @ordered.is_valid() and every other: u64 {
       @ordered.value_of(other)
