@@ -216,7 +216,7 @@ bench/modules.stet times 200 modules of 1,000 calls. Loading them and building t
 
 Smaller modules cost more to load than to add singly, since each load has some work of its own. Loading modules of one call and building takes about twice as long as adding their calls and building, or a little more: about 100 ms against 48 ms for the benchmark's 200,000. Modules of 10 calls take about 1.3 times as long, and those of 100 hardly longer.
 
-Averaged over many removals, one takes time for the calls that it removes, and hardly more because many others stay. Unloading 40,000 modules of 10 calls one at a time takes 30 to 80 ms in all, in any order. A single `remove` may take longer, since it first puts in order the calls that have come since the last one, and now and then it drops the descriptions that are no longer used. With 400,000 new calls, that takes up to about 20 ms, or 150 ms if each has a description of its own. A `build` after a removal also has to find which descriptions are still used, so it takes longer.
+Averaged over many removals, one takes time for the calls that it removes, and hardly more because many others stay. Unloading 40,000 modules of 10 calls one at a time takes 30 to 90 ms in all, in any order. A single `remove` may take longer, since it first puts in order the calls that have come since the last one, and now and then it drops the descriptions that are no longer used. With 400,000 new calls, that takes about 25 ms, or 160 ms if each has a description of its own. After a removal, a `build` also has to find which descriptions are still used, so it takes longer. So does adding single calls at random among the older ones, by up to about two and a half times.
 
 `build` doesn't stay quick for addresses that were worked out against the table's hash. 20,000 of those took 1.5 to 3 s, where ordinary ones take 2 ms, and that's no upper bound. A compiler wouldn't produce them, but a module that you don't trust could have them. Its `load` is still quick, and it's each `build` while the builder has its calls that may be slow.
 

@@ -1,4 +1,5 @@
 # Reviews
+The owner has since settled all nine points below. README.md and NOTES.md say what holds now.
 
 ## 2027-01-07, after small integers
 I found no bug.
