@@ -185,7 +185,7 @@ The rest are the frames, with four lists for each. In these, slot n is written a
 3. The location of each reference.
 4. For each derived pointer, its location and then its base's.
 
-`save` writes each number in as few bytes as it can, and each different frame once, in the order that the calls first use them. It gives registers 0 to 15 in the mask. It sorts the other three lists by register, location and pointer, without repeats or a reference that's derived from itself. Your tool needn't do any of that, but every frame has to be sound, even one that no call uses.
+`save` writes each number in as few bytes as it can, and each different frame once, in the order that the calls first use them. It gives registers 0 to 15 in the mask. It sorts the other three lists by register, location and pointer, without repeats or a reference that's derived from itself. Your tool needn't do any of that, and a frame that's repeated or that no call uses isn't kept. But every frame has to be sound, even one that no call uses.
 
 This is a table with one call, at 0x40, whose frame has 1 slot and a reference in register 3:
 
@@ -212,7 +212,7 @@ To measure it, run `stet build bench/load.stet -o tmp/load && tmp/load 200`. Tha
 
 `tmp/load 200000 tiny` times a stack of five frames, which `collect` handles in 2 us. `tmp/load 100 unusual` times large frames and objects, and bench/main.stet one very deep stack.
 
-bench/modules.stet times 200 modules of 1,000 calls. Loading them and building takes about 25 ms if they have 9,000 descriptions, and 65 ms if they have 160,000. That's about as long as adding the calls singly in the same order, or less. Saving the whole table takes 15 to 55 ms.
+bench/modules.stet times 200 modules of 1,000 calls. Loading them and building takes about 25 ms if they have 9,000 descriptions, and 65 ms if they have 160,000. For modules of 1,000 calls or more, in any order, that's about as long as adding the calls singly and building, or less. Saving the whole table takes 15 to 55 ms.
 
 Smaller modules cost more to load than to add singly, since each load has some work of its own. Loading modules of one call and building takes about twice as long as adding their calls and building, or a little more: about 100 ms against 48 ms for the benchmark's 200,000. Modules of 10 calls take about 1.3 times as long, and those of 100 hardly longer.
 

@@ -52,7 +52,7 @@ FrameProblem is Shown {
   }
 }
 
-// Whether a collector can safely follow the frame, as NOTES.md defines that.
+// Whether a collector can safely follow the frame. NOTES.md says in words when one is unsound.
 internal spec fn Frame.is_sound(self) -> Bool {
   (every location in @references { @contains(location) })
     and (every entry in @derived {

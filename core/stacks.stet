@@ -128,7 +128,7 @@ internal spec fn described(table: Table, thread: View) -> Progress {
   at_top(thread).finished(table, thread)
 }
 
-// Whether a collection has to accept the thread, as NOTES.md defines that.
+// Whether a collection has to accept the thread. NOTES.md says in words when a stack is unsound.
 internal spec fn is_sound(table: Table, thread: View) -> Bool {
   opaque
   all = described(table, thread)
