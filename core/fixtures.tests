@@ -4,11 +4,15 @@ import ./frames { Frame }
 import ./tables { Table, TableBuilder }
 import ./threads { Thread }
 
+pub fn table_with(calls: [(u64, Frame)]) -> Table {
+  var builder = TableBuilder.new()
+  for (address, frame) in calls { builder.add(address, frame) }
+  builder.build()
+}
+
 // Gives the frames the return addresses 1, 2, 3 and so on.
 pub fn table_of(frames: [Frame]) -> Table {
-  var builder = TableBuilder.new()
-  for i, frame in frames { builder.add(u64(i + 1), frame) }
-  builder.build()
+  table_with(List.filled_by(frames.size, i => (u64(i + 1), frames[i])))
 }
 
 // Gives the frames the same return addresses as `table_of`, from the outermost.

@@ -5,12 +5,9 @@ import rootmaps { BadStack, CopyingHeap, Derived, Frame, TableBuilder, Thread }
 import ../bench/load
 import ../bench/main as bench
 import ../bench/modules
+import ./helpers { check }
 
 const million = 1_000_000
-
-fn check(holds: Bool) {
-  if not holds { panic("a large collection gave a wrong answer") }
-}
 
 // Half of the frame's slots are references, and the rest are derived from them.
 fn one_huge_frame() {
@@ -29,7 +26,8 @@ fn one_huge_frame() {
   heap.collect(builder.build(), edit threads)
   for slot in 0..million by 2 {
     object = threads[0].stack[slot + 1]
-    check(heap.load(object) == u64(slot) and threads[0].stack[slot] == object - u64(slot))
+    check(heap.load(object) == u64(slot), "a huge frame's objects survive")
+    check(threads[0].stack[slot] == object - u64(slot), "its pointers keep their distances")
   }
 }
 
@@ -45,7 +43,7 @@ fn many_threads_sharing_a_long_list() {
   builder.add(1, Frame { size: 0, references: [:register(0)] })
   var threads = List.filled(100_000, Thread { registers: [head], stack: [1] })
   heap.collect(builder.build(), edit threads)
-  check(threads.all(thread => thread == threads[0]))
+  check(threads.all(thread => thread == threads[0]), "every thread follows the same list")
 
   var at = threads[0].registers[0], length = 0
   while at != 0 {
@@ -53,7 +51,7 @@ fn many_threads_sharing_a_long_list() {
     length += 1
   }
 
-  check(length == million)
+  check(length == million, "the whole list survives")
 }
 
 // Every plain number here is a return address, so the cores guess wrongly where frames end. The
@@ -71,22 +69,20 @@ fn unknown_addresses_among_decoys() {
     (threads[1].stack[position], threads[3].stack[100_000]) = (3, 3)
     damaged = copy threads
     heap.collect(table, edit threads) catch BadStack(problem) {
-      check(
-        problem
-          == BadStack { thread: 1, position, return_address: 3, problem: :unknown_return_address }
-      )
-      check(threads == damaged and heap.has_object(object))
+      first = BadStack { thread: 1, position, return_address: 3, problem: :unknown_return_address }
+      check(problem == first, "the first fault is named")
+      check(threads == damaged and heap.has_object(object), "a refusal moves nothing")
       continue
     }
 
-    check(false)
+    check(false, "an unknown return address is refused")
   }
 
   var threads = copy sound
   heap.collect(table, edit threads)
   moved = threads[0].stack[0]
-  check(moved != object and heap.has_object(moved))
-  check(threads == List.filled(4, decoy_thread(moved, object)))
+  check(moved != object and heap.has_object(moved), "the object moves")
+  check(threads == List.filled(4, decoy_thread(moved, object)), "only the references change")
 }
 
 fn decoy_thread(reference: u64, number: u64) -> Thread {
@@ -100,9 +96,15 @@ fn decoy_thread(reference: u64, number: u64) -> Thread {
 // These checksums came from the plain walk and collector, which ran on one core. A test's parallel
 // loops run in order, so it's here that the cores really work at the same time.
 fn the_same_addresses_as_the_plain_version() {
-  check(load.run(:usual, 3) == (0x7864_d362_2dbe_e6be, 0x8076_7e7f_ebf3_99ae))
-  check(load.run(:unusual, 3) == (0x3425_dccd_c21f_a501, 0xcdf6_1e74_6153_a09b))
-  check(load.run(:tiny, 3) == (0x19ee_668b_f8cf_fdb9, 0x5283_9e2a_a561_af90))
+  checksums: List<(load.Shape, u64, u64)> = [
+    (:usual, 0x7864_d362_2dbe_e6be, 0x8076_7e7f_ebf3_99ae),
+    (:unusual, 0x3425_dccd_c21f_a501, 0xcdf6_1e74_6153_a09b),
+    (:tiny, 0x19ee_668b_f8cf_fdb9, 0x5283_9e2a_a561_af90),
+  ]
+
+  for (shape, collected, updated) in checksums {
+    check(load.run(shape, 3) == (collected, updated), "the {shape.name} shape has its checksums")
+  }
 }
 
 fn main() {

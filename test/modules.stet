@@ -2,21 +2,13 @@
 // and memory that awkward bytes take. Anything quadratic would take many minutes here.
 
 import random
-import rootmaps { BadLoad, Derived, Frame, TableBuilder }
+import rootmaps { Derived, Frame, TableBuilder }
 import unix { Process }
 import ../core/envelopes
 import ../core/number_lists
+import ./helpers { check, counts, refusal_of_load }
 
 const million = 1_000_000
-
-fn check(holds: Bool, rule: Str) {
-  if not holds { panic("it should be so that {rule}") }
-}
-
-fn refusal(edit builder: TableBuilder, bytes: [u8], base: u64) -> BadLoad? {
-  builder.load(bytes, base) catch problem { return problem }
-  none
-}
 
 fn peak_memory() -> Int {
   :ok(_, _, bytes) = Process.resource_usage() else panic("the memory can't be measured")
@@ -52,8 +44,7 @@ fn modules_without_end() {
   early = peak_memory()
   come_and_go(edit builder, 100, 10_000)
   check(peak_memory() - early < million, "the builder doesn't grow")
-  table = builder.build()
-  check(table.call_count() == 3 and table.description_count == 2, "only the first calls are left")
+  check(counts(builder.build()) == (3, 2), "only the first calls are left")
 }
 
 // These share their descriptions, so the builder is never compacted. Each comes at a new address,
@@ -81,7 +72,7 @@ fn nothing_but_empty_lists() {
   bytes = envelopes.seal(List.filled(4 * million + 2, u8(0)))
   var builder = TableBuilder.new()
   before = peak_memory()
-  check(refusal(edit builder, bytes, 0) == :damaged, "empty lists aren't frames")
+  check(refusal_of_load(edit builder, bytes, 0) == :damaged, "empty lists aren't frames")
   check(peak_memory() - before < 64 * bytes.size, "memory is in proportion to the bytes")
 }
 
@@ -103,10 +94,10 @@ fn a_million_calls_sharing_two_huge_frames() {
   // The second load lands on the first, and the third between its calls.
   var builder = TableBuilder.new()
   for base in [u64(0), 0, 1] { builder.load(bytes, base) }
-  check(refusal(edit builder, bytes, 2) == :described_twice(4), "the lowest clash is named")
+  check(refusal_of_load(edit builder, bytes, 2) == :described_twice(4), "the lowest clash is named")
   check(builder.remove(0, 1) == 0 and builder.remove(3, 3) == 1, "the range is exact")
   table = builder.build()
-  check(table.call_count() == 2 * million - 1 and table.description_count == 2, "they're shared")
+  check(counts(table) == (2 * million - 1, 2), "they're shared")
   check(table.save().size < 2 * bytes.size, "they're saved once")
 }
 

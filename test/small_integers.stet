@@ -2,15 +2,10 @@
 // one_core.sh runs it again on just one.
 
 import rootmaps { CopyingHeap, Frame, TableBuilder, Thread }
+import ./helpers { check }
 
 const thread_count = 200
 const depth = 1_000
-
-fn check(holds: Bool) {
-  if not holds {
-    panic("a collection with small integers gave a wrong answer")
-  }
-}
 
 fn main() {
   var builder = TableBuilder.new(), heap = CopyingHeap.new(1_000_000)
@@ -28,10 +23,12 @@ fn main() {
 
   heap.collect(builder.build(), edit threads)
   moved = heap.load(threads[0].stack[0] + 8)
-  check(moved != x and heap.load(moved) == 42 and heap.used_words() == 600_002)
+  check(moved != x and heap.load(moved) == 42, "the shared object moves")
+  check(heap.used_words() == 600_002, "small integers take no room")
   for i in 0..thread_count * depth {
     (frame, integer) = (threads[i / depth].stack[4 * (i % depth)..][..4], u64(2 * i + 1))
-    check(frame[1..] == [integer, 7, 0x10])
-    check(heap.load(frame[0]) == integer and heap.load(frame[0] + 8) == moved)
+    check(frame[1..] == [integer, 7, 0x10], "a frame's small integer and number don't change")
+    check(heap.load(frame[0]) == integer, "a field's small integer doesn't change")
+    check(heap.load(frame[0] + 8) == moved, "a field follows its object")
   }
 }

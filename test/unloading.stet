@@ -1,21 +1,14 @@
-// Checks that unloading is quick, however many calls stay: in random lives of a builder, and in the
-// ticket's cases.
+// Checks that unloading is quick, however many calls stay: among 40,000 modules of 10 calls, in
+// several orders, and in random lives of a builder.
 
 import random { Rng }
-import rootmaps { Frame, Table, TableBuilder }
+import rootmaps { Frame, TableBuilder }
 import unix { Process }
+import ./helpers { check, counts }
 
 const module_count = 40_000
 
 type Order = rising | falling | shuffled
-
-fn check(holds: Bool, rule: Str) {
-  if holds { return }
-
-  // A built program's panic doesn't show its values.
-  Log.line("it should be so that {rule}")
-  panic("a rule about unloading was broken")
-}
 
 // Other scripts run beside this one, so the clock would also count the wait for a core.
 fn processor_time() -> Duration {
@@ -65,8 +58,6 @@ fn loaded(order: Order) -> TableBuilder {
 fn unload(edit builder: TableBuilder, module: u64) {
   check(builder.remove(base_of(module), base_of(module) + 0xffff) == 10, "a module has 10 calls")
 }
-
-fn counts(table: Table) -> (Int, Int) { (table.call_count(), table.description_count) }
 
 fn unload_every_module(loading: Order, removing: Order) {
   var builder = loaded(loading)

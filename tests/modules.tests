@@ -1,10 +1,11 @@
-// Saving tables, and loading and unloading them. The frames and modules are the ticket's.
+// Saving tables, and loading and unloading them.
 
 import codec
 import rootmaps {
-  BadCall, BadLoad, BadStack, CopyingHeap, Derived, Frame, Location, Saved, Table, TableBuilder,
-  Thread,
+  BadCall, BadLoad, BadStack, CopyingHeap, Derived, Frame, Location, Saved, TableBuilder, Thread,
 }
+import ../core/fixtures { table_with }
+import ../test/helpers { counts, refusal_of_load }
 
 const p = Frame {
   size: 3,
@@ -46,12 +47,6 @@ const full_v1 = "524d4150013400000000000000"
   + "04058180020403041002ff0101020007020907"
   + "61af597e"
 
-fn table_with(calls: [(u64, Frame)]) -> Table {
-  var builder = TableBuilder.new()
-  for (address, frame) in calls { builder.add(address, frame) }
-  builder.build()
-}
-
 fn module_a() -> List<u8> { table_with([(0x10, p), (0x24, p), (0x40, q)]).save() }
 
 fn module_b() -> List<u8> { table_with([(0, r), (0x18, p), (0x30, s)]).save() }
@@ -63,8 +58,6 @@ fn loaded(bytes: [u8], base: u64) -> TableBuilder {
   builder.load(bytes, base)
   builder
 }
-
-fn counts(table: Table) -> (Int, Int) { (table.call_count(), table.description_count) }
 
 test "the bytes are laid out as README.md says" {
   expect codec.hex(table_with([]).save()) == empty_v1
@@ -218,16 +211,11 @@ test "bytes that were cut short, added to or changed are refused" {
         :damaged
       }
 
-      expect refusal(edit builder, changed, 0) == wanted
+      expect refusal_of_load(edit builder, changed, 0) == wanted
     }
   }
 
   expect builder.build().save() == before and counts(builder.build()) == (3, 2)
-}
-
-fn refusal(edit builder: TableBuilder, bytes: [u8], base: u64) -> BadLoad? {
-  builder.load(bytes, base) catch problem { return problem }
-  none
 }
 
 test "bytes that are written by hand load, unless their frame is unsound" {
@@ -260,7 +248,7 @@ type Step = add(Few, Few) | load(List<(Few, Few)>, Few) | remove(Few, Few)
 
 fn frame_of(kind: Few) -> Frame { [p, q, r, s, full, Frame { size: 0 }][kind] }
 
-// What the ticket says that a load does to a Map of frames.
+// What README.md says that a load does to a Map of frames.
 fn plain_load(edit plain: Map<u64, Frame>, module: Map<u64, Frame>, base: u64) -> BadLoad? {
   if module.any((address, _) => address.checked_add(base) is none) { return :too_high }
   for address in module.keys().sorted() {
@@ -285,7 +273,7 @@ test "a builder behaves like a Map of frames" (steps: [Step], is_at_top: Bool) {
       :load(calls, offset) => {
         module = Map.of(calls, ((address, kind)) => (u64(address), frame_of(kind)))
         bytes = table_with(module.into_list()).save()
-        expect refusal(edit builder, bytes, lowest + offset)
+        expect refusal_of_load(edit builder, bytes, lowest + offset)
           == plain_load(edit plain, module, lowest + offset)
       }
       :remove(from, to) => {
