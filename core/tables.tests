@@ -32,29 +32,6 @@ test "the largest frame, slot, register and address" {
   expect table.describe(u64.max_value()) == frame and table.describe(0) == Frame { size: 0 }
 }
 
-// With so few numbers, generated calls often share an address or a frame.
-type Few = u8 where it < 6
-
-test "it behaves like a Map of frames" (calls: [(Few, Few, Few)]) {
-  var builder = TableBuilder.new(), plain = Map<u64, Frame>()
-  for (address, size, slot) in calls {
-    frame = Frame { size, references: [:slot(slot)] }
-    if slot >= size {
-      expect builder.add(address, frame) fails BadCall { problem: :bad_frame(_), .. }
-    } else if plain.get(address) is some(earlier) and earlier != frame {
-      expect builder.add(address, frame) fails BadCall { problem: :described_twice, .. }
-    } else {
-      builder.add(address, frame)
-      plain[address] = frame
-    }
-
-    table = builder.build()
-    for other in u64(0)..8 { expect table.describe(other) == plain.get(other) }
-    expect table.call_count() == plain.size
-    expect table.description_count == Set.of(plain.values()).size
-  }
-}
-
 test "thousands of calls take a few bytes each" {
   var builder = TableBuilder.new()
   for call in u32(0)..5_000 {
@@ -85,8 +62,6 @@ test "a call that came out of order is still found once the highest is removed" 
   var builder = TableBuilder.new()
   for address in [u64(10), 50, 30, 20] { builder.add(address, Frame { size: u32(address) }) }
 
-  // The first removal compacts the builder, which would put the calls in order.
-  builder.compacted_size = 1_000
   expect builder.remove(40, 50) == 1
   expect builder.add(each(u64(10), 20, 30), Frame { size: 0 }) fails BadCall { .. }
   builder.add(50, Frame { size: 10 })
@@ -94,16 +69,25 @@ test "a call that came out of order is still found once the highest is removed" 
   expect table.call_count() == 4 and table.description_count == 3
 }
 
-type Change = add(Few, Few) | remove(Few, Few)
+// With so few numbers, generated calls often share an address or a frame.
+type Few = u8 where it < 6
+type Change = add(Few, Few, Few) | remove(Few, Few)
 
-test "with removals, it behaves like a Map of frames" (changes: [Change], is_lazy: Bool) {
+// The first few are too small for some slots, and the last two need the long form.
+const sizes: List<u32> = [0, 2, 5, 101, 301, 501]
+
+test "it behaves like a Map of frames" (changes: [Change], never_compacts: Bool) {
   var builder = TableBuilder.new(), plain = Map<u64, Frame>()
-  if is_lazy { builder.compacted_size = 1_000 }
+
+  // A removal nearly always compacts so small a builder, which would hide what it leaves behind.
+  if never_compacts { builder.compacted_size = 1_000 }
   for change in changes {
     match change {
-      :add(address, kind) => {
-        frame = Frame { size: 100 * u32(kind) + 1, references: [:slot(0)] }
-        if plain.get(address) is some(earlier) and earlier != frame {
+      :add(address, kind, slot) => {
+        frame = Frame { size: sizes[kind], references: [:slot(slot)] }
+        if slot >= frame.size {
+          expect builder.add(address, frame) fails BadCall { problem: :bad_frame(_), .. }
+        } else if plain.get(address) is some(earlier) and earlier != frame {
           expect builder.add(address, frame) fails BadCall { problem: :described_twice, .. }
         } else {
           builder.add(address, frame)

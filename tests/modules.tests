@@ -7,19 +7,27 @@ import rootmaps {
 import ../core/fixtures { table_with }
 import ../test/helpers { counts, refusal_of_load }
 
-const p = Frame {
+const top = u64.max_value()
+
+const with_derived = Frame {
   size: 3,
   references: [:slot(0)],
   derived: [Derived { pointer: :slot(1), base: :slot(0) }],
 }
 
-const q = Frame { size: 1, references: [:register(3)] }
-const r = Frame { size: 2, references: [:slot(1)], saved: [Saved { register: 3, slot: 0 }] }
-const s = Frame { size: 300, references: [:register(200), :slot(299)] }
-const top = u64.max_value()
+const in_register = Frame { size: 1, references: [:register(3)] }
+
+const with_saved = Frame {
+  size: 2,
+  references: [:slot(1)],
+  saved: [Saved { register: 3, slot: 0 }],
+}
+
+// It's too large for the short form.
+const large = Frame { size: 300, references: [:register(200), :slot(299)] }
 
 // It uses every list of a saved frame.
-const full = Frame {
+const with_everything = Frame {
   size: 5,
   references: [:slot(0), :register(3)],
   derived: [Derived { pointer: :register(4), base: :register(3) }],
@@ -42,14 +50,18 @@ const b_v1 = "524d4150013500000000000000"
   + "02ac020000029103d60400"
   + "b4ca6cb4"
 
-const full_v1 = "524d4150013400000000000000"
+const everything_v1 = "524d4150013400000000000000"
   + "028001fffeffffffffffffff01020000"
   + "04058180020403041002ff0101020007020907"
   + "61af597e"
 
-fn module_a() -> List<u8> { table_with([(0x10, p), (0x24, p), (0x40, q)]).save() }
+fn module_a() -> List<u8> {
+  table_with([(0x10, with_derived), (0x24, with_derived), (0x40, in_register)]).save()
+}
 
-fn module_b() -> List<u8> { table_with([(0, r), (0x18, p), (0x30, s)]).save() }
+fn module_b() -> List<u8> {
+  table_with([(0, with_saved), (0x18, with_derived), (0x30, large)]).save()
+}
 
 fn from_hex(text: Str) -> List<u8> { codec.from_hex(text) else panic("it isn't hex") }
 
@@ -62,17 +74,21 @@ fn loaded(bytes: [u8], base: u64) -> TableBuilder {
 test "the bytes are laid out as README.md says" {
   expect codec.hex(table_with([]).save()) == empty_v1
   expect codec.hex(module_b()) == b_v1
-  expect codec.hex(table_with([(top, full), (128, full)]).save()) == full_v1
+  expect codec.hex(table_with([(top, with_everything), (128, with_everything)]).save())
+    == everything_v1
 }
 
 test "the bytes don't depend on order, wording or what was removed" {
-  wordy = Frame { ..p, references: [:slot(0), :slot(0)] }
-  expect table_with([(0x40, q), (0x24, wordy), (0x10, wordy)]).save() == module_a()
+  wordy = Frame { ..with_derived, references: [:slot(0), :slot(0)] }
+  expect table_with([(0x40, in_register), (0x24, wordy), (0x10, wordy)]).save() == module_a()
 
   var builder = TableBuilder.new()
-  for (address, frame) in [(0x24, s), (0x40, q), (0x10, p)] { builder.add(u64(address), frame) }
+  for (address, frame) in [(0x24, large), (0x40, in_register), (0x10, with_derived)] {
+    builder.add(u64(address), frame)
+  }
+
   expect builder.remove(0x11, 0x3f) == 1
-  builder.add(0x24, p)
+  builder.add(0x24, with_derived)
   expect builder.build().save() == module_a()
 }
 
@@ -94,18 +110,18 @@ test "what version 1 saved still loads" {
   expect counts(loaded(from_hex(empty_v1), 0).build()) == (0, 0)
 
   b = loaded(from_hex(b_v1), 0).build()
-  expect counts(b) == (3, 3) and b.describe(0) == r and b.describe(0x18) == p
-  expect b.describe(0x30) == s
+  expect counts(b) == (3, 3) and b.describe(0) == with_saved and b.describe(0x18) == with_derived
+  expect b.describe(0x30) == large
 
-  table = loaded(from_hex(full_v1), 0).build()
-  expect counts(table) == (2, 1) and table.describe(each(128, top)) == full
+  table = loaded(from_hex(everything_v1), 0).build()
+  expect counts(table) == (2, 1) and table.describe(each(128, top)) == with_everything
 }
 
 test "a module's calls land at its base" {
   table = loaded(module_a(), 0x40_0000).build()
   expect counts(table) == (3, 2) and not table.has(0x10) and not table.has(0x40_0000)
-  expect table.describe(0x40_0010) == p and table.describe(0x40_0024) == p
-  expect table.describe(0x40_0040) == q
+  expect table.describe(0x40_0010) == with_derived and table.describe(0x40_0024) == with_derived
+  expect table.describe(0x40_0040) == in_register
   expect loaded(module_a(), 0).build().save() == module_a()
 }
 
@@ -114,7 +130,7 @@ test "a stack is collected across modules, until one is unloaded" {
   builder.load(module_a(), 0x50_0000)
   builder.load(module_a(), 0x40_0000)
   table = builder.build()
-  expect counts(table) == (9, 4) and table.describe(0x7f00_0000_0030) == s
+  expect counts(table) == (9, 4) and table.describe(0x7f00_0000_0030) == large
 
   var heap = CopyingHeap.new(100)
   (x, y) = (heap.allocate(numbers: 1), heap.allocate(numbers: 1))
@@ -146,7 +162,8 @@ test "a stack is collected across modules, until one is unloaded" {
   heap.collect(table, edit threads)
   expect threads[0].stack[0] != new_x and heap.load(threads[0].stack[0]) == 42
   builder.load(module_a(), 0x7eff_ffff_fff0)
-  expect builder.build().describe(0x7f00_0000_0000) == p and table.describe(0x7f00_0000_0000) == r
+  expect builder.build().describe(0x7f00_0000_0000) == with_derived
+    and table.describe(0x7f00_0000_0000) == with_saved
 }
 
 test "modules may share a call, but not give it two descriptions" {
@@ -157,7 +174,8 @@ test "modules may share a call, but not give it two descriptions" {
 
   builder.load(module_b(), 0x3f_fff8)
   expect counts(builder.build()) == (5, 4)
-  expect builder.remove(0x40_0010, 0x40_0010) == 1 and builder.build().describe(0x40_0024) == p
+  expect builder.remove(0x40_0010, 0x40_0010) == 1
+    and builder.build().describe(0x40_0024) == with_derived
 }
 
 test "a range may take parts of several modules" {
@@ -182,7 +200,7 @@ test "addresses don't wrap" {
   expect builder.load(module_a(), top - 0x3f) fails :too_high
   expect counts(builder.build()) == (0, 0)
   builder.load(module_a(), top - 0x40)
-  expect builder.build().describe(top) == q
+  expect builder.build().describe(top) == in_register
 
   expect builder.remove(top, 0) == 0 and builder.remove(0, top) == 3
   empty = builder.build()
@@ -225,12 +243,12 @@ test "bytes that are written by hand load, unless their frame is unsound" {
     from_hex(header + "020100" + "00" + "0102" + "00" + "dd9ce66e"),
     0x100,
   ) fails :damaged
-  expect counts(builder.build()) == (1, 1) and builder.build().describe(0x40) == q
+  expect counts(builder.build()) == (1, 1) and builder.build().describe(0x40) == in_register
 }
 
 test "the first refusal that applies is the one that's given" {
   var builder = TableBuilder.new(), bytes = module_b()
-  builder.add(top - 0x2f, q)
+  builder.add(top - 0x2f, in_register)
   expect builder.load(bytes, top - 0x2f) fails :too_high
   bytes.push(0)
   expect builder.load(bytes, top - 0x2f) fails :damaged
@@ -246,7 +264,9 @@ test "the first refusal that applies is the one that's given" {
 type Few = u8 where it < 6
 type Step = add(Few, Few) | load(List<(Few, Few)>, Few) | remove(Few, Few)
 
-fn frame_of(kind: Few) -> Frame { [p, q, r, s, full, Frame { size: 0 }][kind] }
+fn frame_of(kind: Few) -> Frame {
+  [with_derived, in_register, with_saved, large, with_everything, Frame { size: 0 }][kind]
+}
 
 // What README.md says that a load does to a Map of frames.
 fn plain_load(edit plain: Map<u64, Frame>, module: Map<u64, Frame>, base: u64) -> BadLoad? {
