@@ -1,4 +1,4 @@
-// Short ways for tests to write tables and threads.
+// Short ways for tests to write tables and threads, and to read failures.
 
 import ./frames { Frame }
 import ./tables { Table, TableBuilder }
@@ -20,4 +20,10 @@ pub fn thread_of(registers: [u64], frames: [List<u64>]) -> Thread {
   var thread = Thread { registers }
   for i, slots in frames { thread.push_frame(slots, u64(i + 1)) }
   thread
+}
+
+// Returns the text of a call's failure, or "it succeeded".
+pub fn failure_of<E: Shown>(call: fn() fails E) -> Text {
+  call() catch problem { return "{problem}" }
+  "it succeeded"
 }

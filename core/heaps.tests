@@ -1,5 +1,5 @@
-import ./fixtures { table_of, thread_of }
-import ./frames { Derived, Frame }
+import ./fixtures { table_of, table_with, thread_of }
+import ./frames { Derived, Frame, Saved }
 
 test "an object's fields start as 0, and keep what's stored" {
   var heap = CopyingHeap.new(10)
@@ -99,6 +99,28 @@ test "a derived pointer that lands on another object doesn't follow it or keep i
   heap.collect(table, edit threads)
   moved = threads[0].stack[0]
   expect moved != base and threads[0].stack[1] == moved - 32 and heap.used_words() == 1
+}
+
+test "a saved register is only a root if the caller's frame is there to list it" {
+  table = table_with([
+    (0x10, Frame { size: 1, saved: [Saved { register: 0, slot: 0 }] }),
+    (0x20, Frame { size: 0, references: [:register(0)] }),
+  ])
+
+  var heap = CopyingHeap.new(100)
+  x = heap.allocate(numbers: 1)
+  heap.store(x, 42)
+  var other_heap = copy heap
+
+  var whole = [Thread { registers: [6], stack: [0x20, x, 0x10] }]
+  heap.collect(table, edit whole)
+  moved = whole[0].stack[1]
+  expect whole[0] == Thread { registers: [6], stack: [0x20, moved, 0x10] }
+  expect moved != x and heap.load(moved) == 42 and heap.used_words() == 2
+
+  var cut = [Thread { registers: [6], stack: [x, 0x10] }]
+  other_heap.collect(table, edit cut)
+  expect cut[0] == Thread { registers: [6], stack: [x, 0x10] } and other_heap.used_words() == 0
 }
 
 test "a collection makes room in a full heap" {

@@ -4,6 +4,7 @@
 import random { Rng }
 import rootmaps { BadCall, CopyingHeap, Derived, Frame, Location, Saved, Table, TableBuilder }
 import rootmaps { Thread }
+import ../core/fixtures { failure_of }
 import ./plain { PlainHeap }
 
 data Limits { calls: Int, threads: Int, depth: Int, objects: Int, damage: F64 }
@@ -137,11 +138,6 @@ fn answer<T: Shown, E: Shown>(call: fn() -> T fails E) -> Text {
   "{call() catch problem { return "{problem}" }}"
 }
 
-fn done<E: Shown>(call: fn() fails E) -> Text {
-  call() catch problem { return "{problem}" }
-  "done"
-}
-
 fn Program.allocate_and_store(edit self) {
   for _ in 0..@rng.between(@limits.objects / 2, @limits.objects) {
     (references, numbers) = (@any_size() / @rng.between(1, 3), @any_size() / @rng.between(1, 3))
@@ -161,7 +157,8 @@ fn Program.allocate_and_store(edit self) {
 
     address = @any_address()
     word = if @rng.chance(0.5) { @any_reference() } else { @any_address() }
-    expect done(() => @heap.store(address, word)) == done(() => @plain.store(address, word))
+    expect failure_of(() => @heap.store(address, word))
+      == failure_of(() => @plain.store(address, word))
   }
 }
 
@@ -180,7 +177,7 @@ fn Program.compare_walks(self, table: Table, threads: [Thread]) {
   var updated = copy threads, expected = copy threads, asked = List<u64>()
   roots = plain.find_roots(@frames, threads) catch problem {
     expect answer(() => rootmaps.find_roots(table, threads).size) == "{problem}"
-    expect done(() => rootmaps.update_roots(table, edit updated, _ => 1)) == "{problem}"
+    expect failure_of(() => rootmaps.update_roots(table, edit updated, _ => 1)) == "{problem}"
     expect updated == threads
     return
   }
@@ -223,8 +220,8 @@ fn compare(seed: u64, limits: Limits) {
     program.compare_walks(table, threads)
 
     var expected = copy threads
-    expect done(() => program.heap.collect(table, edit threads))
-      == done(() => program.plain.collect(program.frames, edit expected))
+    expect failure_of(() => program.heap.collect(table, edit threads))
+      == failure_of(() => program.plain.collect(program.frames, edit expected))
 
     expect threads == expected
     program.compare_heaps()

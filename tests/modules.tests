@@ -4,7 +4,7 @@ import codec
 import rootmaps {
   BadCall, BadLoad, BadStack, CopyingHeap, Derived, Frame, Location, Saved, TableBuilder, Thread,
 }
-import ../core/fixtures { table_with }
+import ../core/fixtures { failure_of, table_with }
 import ../test/helpers { counts, refusal_of_load }
 
 const top = u64.max_value()
@@ -55,6 +55,12 @@ const everything_v1 = "524d4150013400000000000000"
   + "04058180020403041002ff0101020007020907"
   + "61af597e"
 
+const edges_v1 = "524d4150013000000000000000"
+  + "021010020001"
+  + "03ef018080020000021fdc0300"
+  + "02f001000210000221de0300"
+  + "1bf5d33a"
+
 fn module_a() -> List<u8> {
   table_with([(0x10, with_derived), (0x24, with_derived), (0x40, in_register)]).save()
 }
@@ -76,6 +82,16 @@ test "the bytes are laid out as README.md says" {
   expect codec.hex(module_b()) == b_v1
   expect codec.hex(table_with([(top, with_everything), (128, with_everything)]).save())
     == everything_v1
+}
+
+test "so are the largest frame that has the short form, and one just past it" {
+  frames = [(u32(239), u8(15)), (240, 16)].map(((size, register)) => Frame {
+    size,
+    references: [:slot(size - 1), :register(register)],
+    saved: [Saved { register, slot: 0 }],
+  })
+
+  expect codec.hex(table_with([(0x10, frames[0]), (0x20, frames[1])]).save()) == edges_v1
 }
 
 test "the bytes don't depend on order, wording or what was removed" {
@@ -195,6 +211,23 @@ test "a range may take parts of several modules" {
   expect counts(builder.build()) == (28, 11)
 }
 
+test "a load sees the calls from before a removal, and those since in any order" {
+  (a, b) = (Frame { size: 1 }, Frame { size: 2 })
+  var builder = TableBuilder.new()
+  for address in [u64(0x10), 0x30, 0x90] { builder.add(address, a) }
+  expect builder.remove(0x90, 0x90) == 1
+  for address in [u64(0x40), 0x20] { builder.add(address, a) }
+
+  bytes = table_with([(0, b), (0x10, b)]).save()
+  for base in [u64(0x10), 0x20, 0x30, 0x40] {
+    expect builder.load(bytes, base) fails BadLoad.described_twice(base)
+  }
+
+  builder.load(bytes, 0x18)
+  expect builder.build().call_count() == 6 and builder.remove(0x18, 0x30) == 4
+  expect builder.build().save() == table_with([(0x10, a), (0x40, a)]).save()
+}
+
 test "addresses don't wrap" {
   var builder = TableBuilder.new()
   expect builder.load(module_a(), top - 0x3f) fails :too_high
@@ -258,6 +291,18 @@ test "the first refusal that applies is the one that's given" {
   expect builder.load(bytes, top - 0x2f) fails :no_mark
   expect "{BadLoad.described_twice(0xab)}"
     == "can't load the bytes: 0xab already has a different description"
+}
+
+test "a refusal says why" {
+  var builder = TableBuilder.new()
+  (start, bytes) = ("can't load the bytes: ", from_hex(edges_v1))
+  var newer = copy bytes
+  newer[4] = 2
+  expect failure_of(() => builder.load([], 0)) == "{start}they aren't a saved table"
+  expect failure_of(() => builder.load(newer, 0)) == "{start}their version, 2, isn't known"
+  expect failure_of(() => builder.load(bytes[..bytes.size - 1], 0)) == "{start}they're damaged"
+  expect failure_of(() => builder.load(bytes, top - 0x1f))
+    == "{start}a call would land above the highest address"
 }
 
 // With so few numbers, generated modules often overlap, and some don't fit below the top.
