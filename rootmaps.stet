@@ -2,6 +2,7 @@
 
 pub module
 
+import ./core/building
 import ./core/frames
 import ./core/heaps
 import ./core/modules
@@ -18,10 +19,10 @@ pub type Saved = frames.Saved
 pub type Frame = frames.Frame
 pub type FrameProblem = frames.FrameProblem
 
-pub type TableBuilder = tables.TableBuilder
+pub type TableBuilder = building.TableBuilder
 pub type Table = tables.Table
-pub type BadCall = tables.BadCall
-pub type CallProblem = tables.CallProblem
+pub type BadCall = building.BadCall
+pub type CallProblem = building.CallProblem
 pub type BadLoad = modules.BadLoad
 
 pub type Thread = threads.Thread

@@ -1,370 +1,246 @@
-// What a table builder keeps: each different description once, and which one each call has.
+// The builder of tables, to which calls are added, loaded and removed. It keeps each different
+// description once (descriptions.stet), and for each call where its description starts
+// (calls.stet).
 
-import sorted { SortedMap }
+part proofs/building
+
+import ./calls { Calls }
+import ./descriptions { Descriptions }
 import ./encoding { Encoded }
-import ./frames
-import ./modules { rises }
+import ./frames { Frame, FrameProblem }
+import ./modules { BadLoad, Module, SavedCall }
+import ./tables { Table }
 
-const max_probes = 128
+pub type CallProblem =
+  | bad_frame(FrameProblem)
+  // The address already has a different description, and a walk could only follow one of them.
+  | described_twice
 
-pub type Descriptions {
-  // No two of these are alike.
-  pub readonly all: Encoded = Encoded.new(),
-  pub readonly count: Size = 0,
-  // A hash table with linear probing, whose size is a power of two. A used slot has a description's
-  // start, above a tag of 8 bits that isn't 0. The tag saves reading most of the others that it
-  // meets.
-  slots: List<u64> = List.filled(8, u64(0)),
-  // The starts of the descriptions that found no free slot nearby. Anyone can write a module whose
-  // descriptions collide in `slots`, but a Map's hash has a random key.
-  crowded: Map<List<u8>, Size> = Map(),
-  // Neighbouring calls often have the same description.
-  latest: Size = 0,
-}
-  claim every bytes, start in @crowded { appears_at(@all.bytes, bytes, start) }
+pub data BadCall { return_address: u64, problem: CallProblem }
 
-pub fn Descriptions.new() -> Descriptions { Descriptions {} }
-
-// No description is the beginning of another, so this needn't know where the one at `start` ends.
-pub inline fn Descriptions.is_at(self, start: Size, description: Encoded) -> Bool {
-  claim result == appears_at(@all.bytes, description.bytes, start)
-
-  @all.bytes[start..].starts_with(description.bytes)
-}
-
-// Adds a description unless it's there already, and returns where it starts.
-pub fn Descriptions.add(edit self, description: Encoded) -> Size {
-  claim appears_at(@all.bytes, description.bytes, result)
-    and appears_at(@all.bytes, old @all.bytes, 0)
-
-  if @is_at(@latest, description) { return @latest }
-
-  hash = hash_of(description.bytes)
-  slot = find_slot(@slots, hash, start => @is_at(start, description))
-  found = if slot is some(at) { start_in(@slots[at]) } else { @crowded.get(description.bytes) }
-  if found is some(start) {
-    @latest = start
-    return start
-  }
-
-  @latest = @all.bytes.size
-  if slot is some(at) {
-    @slots[at] = slot_for(@latest, hash)
-  } else {
-    @crowded[description.bytes] = @latest
-  }
-
-  @all.extend(description)
-  @count += 1
-  if 4 * @count > 3 * @slots.size { @grow() }
-  @latest
-}
-
-fn Descriptions.grow(edit self) {
-  claim @all == old @all
-
-  size = 2 * @slots.size
-  @slots.clear()
-  @slots.grow_by(size, 0)
-  @crowded.clear()
-  var start: Size = 0
-  while start < @all.bytes.size {
-    end = @all.end_of(start)
-    hash = hash_of(@all.bytes[start..end])
-    if find_slot(@slots, hash, _ => false) is some(slot) {
-      @slots[slot] = slot_for(start, hash)
-    } else {
-      @crowded.put(@all.bytes[start..end], start)
+BadCall is Shown {
+  fn text(self) -> Text {
+    reason = match @problem {
+      :bad_frame(problem) => "{problem}"
+      :described_twice => "it already has a different description"
     }
 
-    start = end
+    "can't add the call that returns to 0x{@return_address.hex(1)}: {reason}"
   }
 }
 
-inline fn tag_of(hash: u64) -> u8 { max(u8.wrap(hash), 1) }
-
-inline fn slot_for(start: Size, hash: u64) -> u64 { (u64(start) << 8) | tag_of(hash) }
-
-inline fn start_in(slot: u64) -> Size? {
-  if slot == 0 { none } else { Int(slot >> 8) }
+pub type TableBuilder {
+  descriptions: Descriptions = Descriptions.new(),
+  calls: Calls = Calls.new(),
+  // A removed call leaves its description behind until the builder is compacted.
+  has_leftovers: Bool = false,
+  // How many bytes the descriptions took just after that.
+  compacted_size: Size = 0,
 }
-
-// Returns the slot of the description that's wanted, or else the free slot where it belongs, or
-// none if neither is nearby.
-inline fn find_slot(slots: [u64], hash: u64, is_wanted: fn(Size) -> Bool) -> Size? {
-  claim if result is some(slot) {
-    slot < slots.size and (slots[slot] == 0 or is_wanted(Int(slots[slot] >> 8)))
+  claim every address: u64 {
+    if @calls.start_of(address) is some(start) {
+      encoding.has_frame_at(@descriptions.all.bytes, start) and start < @descriptions.all.bytes.size
+    }
   }
 
-  var slot = Int(hash.mul_high(u64(slots.size)))
-  for _ in 0..max_probes {
-    if slots[slot] == 0 { return slot }
-    if u8.wrap(slots[slot]) == tag_of(hash) and is_wanted(Int(slots[slot] >> 8)) { return slot }
-    slot = (slot + 1) & (slots.size - 1)
+pub fn TableBuilder.new() -> TableBuilder {
+  claim every address: u64 { result.frame_for(address) is none }
+
+  TableBuilder {}
+}
+
+// The description that a return address has so far.
+pub spec fn TableBuilder.frame_for(self, return_address: u64) -> Frame? {
+  encoding.frame_at(@descriptions.all.bytes, try @calls.start_of(return_address))
+}
+
+// Describes a function's frame as it is during one of its calls. Calls may come in any order.
+pub fn TableBuilder.add(edit self, return_address: u64, frame: Frame) fails BadCall {
+  spec earlier = (old self).frame_for(return_address)
+  claim if fails { identical(self, old self) }
+  claim if earlier is none { fails == not frame.is_sound() }
+  claim if succeeds {
+    frame.is_sound() and @frame_for(return_address) is some(kept) and kept.means(frame)
+  }
+
+  // No call's description is ever lost or replaced, and no other call gets one.
+  claim every other: u64 {
+    @frame_for(other) == (old self).frame_for(other)
+      or (other == return_address and earlier is none)
+  }
+
+  description = encoding.encode(frame) catch problem {
+    fail BadCall { return_address, problem: :bad_frame(problem) }
+  }
+
+  if @calls.get(return_address) is some(start) {
+    if not @descriptions.is_at(start, description) {
+      fail BadCall { return_address, problem: :described_twice }
+    }
+
+    proof encoding.moving_a_description(description.bytes, 0, @descriptions.all.bytes, start)
+    return
+  }
+
+  spec before = @descriptions.all.bytes
+  start = @descriptions.add(description)
+  spec after = @descriptions.all.bytes
+  proof encoding.moving_a_description(description.bytes, 0, after, start)
+  proof encoding.moving_descriptions(before, after)
+  @calls.add(return_address, start)
+}
+
+// Adds each call of a saved table at `base` plus its address. If it fails, nothing has changed.
+pub fn TableBuilder.load(edit self, bytes: [u8], base: u64) fails BadLoad {
+  claim if fails { identical(self, old self) }
+  claim if modules.calls_in(bytes) is some(calls) {
+    if any call in calls { base + call.address > u64.max_value() } {
+      fails :too_high
+    } else if succeeds {
+      every call in calls { @has_loaded(call, base) }
+    } else {
+      fails :described_twice(address) and (old self).may_clash_first(address, calls, base)
+    }
+  } else {
+    fails problem and problem == modules.problem_with(bytes)
+  }
+
+  // No call's description is lost or replaced, and only the module's calls get one.
+  claim every other: u64 {
+    @frame_for(other) == (old self).frame_for(other)
+      or ((old self).frame_for(other) is none
+        and modules.calls_in(bytes) is some(calls)
+        and any call in calls { base + call.address == other })
+  }
+
+  var module = Module.from_bytes(bytes)
+  module.move_to(base)
+  if @first_clash(module) is some(address) { fail :described_twice(address) }
+  @insert(module)
+}
+
+// Returns the lowest of a module's addresses that has a different description here.
+fn TableBuilder.first_clash(self, module: Module) -> u64? {
+  claim if result is some(clash) {
+    module.addresses.has(clash) and @frame_for(clash) is not none
+  }
+
+  claim every i, address in module.addresses {
+    (result is some(clash) and clash <= address)
+      or @frame_for(address) is none
+      or @frame_for(address) == module.frame(i)
+  }
+
+  if @calls.gap_for(module.addresses) is not none { return none }
+
+  // Many calls may share a large description, so this remembers where each was found.
+  var known = List<Size?>.filled(module.descriptions.size, none)
+  for i, address in module.addresses {
+    // This is why a start that's known needs no comparing.
+    invariant are_at(module.descriptions, known, @descriptions.all.bytes)
+
+    start = @calls.get(address) else continue
+    choice = module.choices[i]
+    if known[choice] != start and not @descriptions.is_at(start, module.descriptions[choice]) {
+      return address
+    }
+
+    proof encoding.moving_a_description(
+      module.descriptions[choice].bytes,
+      0,
+      @descriptions.all.bytes,
+      start,
+    )
+    known[choice] = start
   }
 
   none
 }
 
-fn hash_of(bytes: [u8]) -> u64 {
-  var hash = u64(bytes.size)
-  for at in 0..bytes.size by 8 {
-    mixed = hash ^ bytes[at..].load_le64_padded()
-    hash = (mixed *% 0x9e37_79b9_7f4a_7c15) ^ mixed.mul_high(0x9e37_79b9_7f4a_7c15)
+// Whether each description that has a start is there.
+spec fn are_at(descriptions: [Encoded], starts: [Size?], all: [u8]) -> Bool {
+  starts.size == descriptions.size and every i, known in starts {
+    if known is some(start) { appears_at(all, descriptions[i].bytes, start) }
+  }
+}
+
+// Gives each of a module's calls its description, unless its address already has one.
+fn TableBuilder.insert(edit self, module: Module) {
+  claim every i, address in module.addresses {
+    @frame_for(address) == ((old self).frame_for(address) else module.frame(i))
   }
 
-  hash
+  claim every other: u64 {
+    module.addresses.has(other) or @frame_for(other) == (old self).frame_for(other)
+  }
+
+  // Many calls may share a large description, so each is only looked for once.
+  var known = List<Size?>.filled(module.descriptions.size, none), starts = List<u64>()
+  spec before = @descriptions.all.bytes
+  for done, choice in module.choices {
+    invariant are_at(module.descriptions, known, @descriptions.all.bytes)
+    invariant starts.size == done and every i in 0..done {
+      known[module.choices[i]] is some(start) and start == starts[i]
+    }
+
+    start = known[choice] else @descriptions.add(module.descriptions[choice])
+    known[choice] = start
+    starts.push(u64(start))
+  }
+
+  spec after = @descriptions.all.bytes
+  proof encoding.moving_descriptions(before, after)
+  prove every i, start in starts {
+    encoding.has_frame_at(after, start)
+      and start < after.size
+      and encoding.frame_at(after, start) == module.frame(i)
+  } by {
+    encoding.moving_a_description(module.descriptions[module.choices[i]].bytes, 0, after, start)
+  }
+
+  @calls.add_all(module.addresses, starts)
 }
 
-// Where each call's description starts. Removing a range needs the calls in order, but keeping them
-// so would make adding up to four times as slow. So each is put in order once, by the next removal.
-pub type Calls {
-  recent: RecentCalls = RecentCalls.new(),
-  ordered: SortedMap<u64, u64> = SortedMap.new(),
-}
-  claim @ordered.is_valid()
+// Removes every call from the address `first` to `last`, both included, and returns how many there
+// were. It removes none if `first` is above `last`.
+pub fn TableBuilder.remove(edit self, first: u64, last: u64) -> Int {
   claim every address: u64 {
-    @recent.start_of(address) is none or @ordered.value_of(address) is none
+    @frame_for(address)
+      == if first <= address <= last { none } else { (old self).frame_for(address) }
   }
 
-pub fn Calls.new() -> Calls {
-  claim every address: u64 { result.start_of(address) is none }
+  before = @calls.count()
+  @calls.remove(first, last)
+  removed = before - @calls.count()
+  if removed == 0 { return 0 }
 
-  Calls {}
+  // Compacting visits every call and description, so it waits until about as much has been added.
+  @has_leftovers = true
+  if @descriptions.all.bytes.size > 2 * @compacted_size + @calls.count() { self = @compacted() }
+  removed
 }
 
-pub spec fn Calls.start_of(self, address: u64) -> u64? {
-  @recent.start_of(address) else @ordered.value_of(address)
+// Returns a builder of the same calls, with only the descriptions that they have.
+fn TableBuilder.compacted(self) -> TableBuilder {
+  claim every address: u64 { result.frame_for(address) == @frame_for(address) }
+
+  (addresses, starts) = @calls.lists()
+  calls = List.filled_by(addresses.size, i => (addresses[i], starts[i]))
+  var builder = TableBuilder.new()
+  builder.insert(Module.of(calls, @descriptions.all))
+  builder.compacted_size = builder.descriptions.all.bytes.size
+  builder
 }
 
-// Returns where a call's description starts.
-pub inline fn Calls.get(self, address: u64) -> Size? {
-  claim if @start_of(address) is some(start) {
-    result is some(found) and found == start
-  } else {
-    result is none
-  }
+// Returns a table of the calls so far. You can add or remove more, and build again.
+pub fn TableBuilder.build(self) -> Table {
+  claim every address: u64 { result.frame_for(address) == @frame_for(address) }
 
-  if @recent.get(address) is some(start) { return start }
-
-  // A new call is often the highest, and then this saves a search.
-  if address > (try @ordered.last()).key { return none }
-  Int(try @ordered.get(address))
+  if @has_leftovers { @compacted().pack() } else { @pack() }
 }
 
-internal inline fn Calls.add(edit self, address: u64, start: Size) {
-  proved require @start_of(address) is none
-  claim @start_of(address) == u64(start)
-  claim every other: u64 {
-    other == address or @start_of(other) == (old self).start_of(other)
-  }
+fn TableBuilder.pack(self) -> Table {
+  claim every address: u64 { result.frame_for(address) == @frame_for(address) }
 
-  @recent.add(address, start)
-}
-
-// Returns where some rising addresses fit among the recent calls all together, as most modules do.
-// If they fit, none of them has a call yet.
-pub fn Calls.gap_for(self, addresses: [u64]) -> Size? {
-  claim if result is some(at) and rises(addresses) {
-    @recent.fits_at(addresses, at) and every address in addresses { @start_of(address) is none }
-  }
-
-  at = try @recent.gap_for(addresses)
-  if @has_ordered_in(try addresses.first(), try addresses.last()) { none } else { at }
-}
-
-fn Calls.has_ordered_in(self, first: u64, last: u64) -> Bool {
-  claim result or every address: u64 {
-    if first <= address <= last { @ordered.value_of(address) is none }
-  }
-
-  @ordered.iter().at_least(first).first() is some(entry) and entry.key <= last
-}
-
-// Adds calls whose addresses rise, apart from those that it already has.
-internal fn Calls.add_all(edit self, addresses: [u64], take starts: List<u64>) {
-  proved require rises(addresses) and starts.size == addresses.size
-  claim every i, address in addresses {
-    @start_of(address) == ((old self).start_of(address) else (old starts)[i])
-  }
-
-  claim every other: u64 {
-    addresses.has(other) or @start_of(other) == (old self).start_of(other)
-  }
-
-  if @gap_for(addresses) is some(at) { return @recent.insert(at, addresses, starts) }
-
-  for done, address in addresses {
-    invariant every other: u64 {
-      addresses[..done].has(other) or @start_of(other) == (old self).start_of(other)
-    }
-
-    if @get(address) is none { @add(address, Int(starts[done])) }
-  }
-}
-
-pub fn Calls.count(self) -> Int { @recent.count() + @ordered.size }
-
-// Removes the calls from `first` to `last`, both included.
-pub fn Calls.remove(edit self, first: u64, last: u64) {
-  claim every address: u64 {
-    @start_of(address) == if first <= address <= last { none } else { (old self).start_of(address) }
-  }
-
-  if first > last { return }
-  if @recent.count() > 0 { @put_in_order() }
-
-  // The map's `remove_range` would take time for the calls that stay.
-  addresses = @ordered.iter().at_least(first).at_most(last).map((address, _) => address)
-  spec before = @ordered
-  prove every address: u64 {
-    if first <= address <= last { before.value_of(address) is none or addresses.has(address) }
-  }
-
-  // Going down, the map never shifts a call that's about to be removed.
-  for at, address in reverse addresses {
-    invariant @ordered.is_valid() and every other: u64 {
-      @ordered.value_of(other)
-        == if addresses[at..].has(other) { none } else { before.value_of(other) }
-    }
-
-    _ = @ordered.remove(address)
-  }
-}
-
-fn Calls.put_in_order(edit self) {
-  claim every address: u64 {
-    @recent.start_of(address) is none and @start_of(address) == (old self).start_of(address)
-  }
-
-  (addresses, starts) = replace(edit @recent, RecentCalls.new()).lists()
-  var calls = List.filled_by(addresses.size, i => (addresses[i], starts[i]))
-
-  // The map takes calls several times as fast in rising order as at random.
-  calls.sort_by(call => call.0)
-  for done, (address, start) in calls {
-    invariant @ordered.is_valid() and every other: u64 {
-      @ordered.value_of(other)
-        == if any call in calls[..done] { call.0 == other } {
-          (old self).start_of(other)
-        } else {
-          (old @ordered).value_of(other)
-        }
-    }
-
-    _ = @ordered.put(address, start)
-  }
-}
-
-// Returns every address, and in the same order, where their descriptions start.
-pub fn Calls.lists(self) -> (List<u64>, List<u64>) {
-  claim result.1.size == result.0.size
-  claim every i, address in result.0 { @start_of(address) == result.1[i] }
-  claim every address: u64 { @start_of(address) is none or result.0.has(address) }
-  claim frames.has_no_repeats(result.0)
-
-  (addresses, starts) = @recent.lists()
-  (@ordered.keys() + addresses, @ordered.values() + starts)
-}
-
-// The calls that have come since the last removal. Compilers usually give theirs in order of
-// address, and those need no hash table.
-type RecentCalls {
-  // Each of these was higher than any address before it, or came in a module that filled a gap.
-  rising: List<u64> = [],
-  rising_starts: List<u64> = [],
-  others: Map<u64, u64> = Map(),
-}
-  claim @rising_starts.size == @rising.size
-  claim every j in 0..@rising.size {
-    every i in 0..j { @rising[i] < @rising[j] }
-  }
-  claim every address, _ in @others {
-    not @rising.has(address) and @rising.size > 0 and address < @rising[@rising.size - 1]
-  }
-
-fn RecentCalls.new() -> RecentCalls {
-  claim every address: u64 { result.start_of(address) is none }
-
-  RecentCalls {}
-}
-
-spec fn RecentCalls.start_of(self, address: u64) -> u64? {
-  if @rising.find(address) is some(i) { @rising_starts.get(i) } else { @others.get(address) }
-}
-
-inline fn RecentCalls.is_highest(self, address: u64) -> Bool {
-  address > (@rising.last() else return true)
-}
-
-// Returns where a call's description starts.
-inline fn RecentCalls.get(self, address: u64) -> Size? {
-  claim if @start_of(address) is some(start) {
-    result is some(found) and found == start
-  } else {
-    result is none
-  }
-
-  if @is_highest(address) { return none }
-  at = @rising.partition_point(other => other < address)
-  Int(if @rising[at] == address { @rising_starts[at] } else { try @others.get(address) })
-}
-
-inline fn RecentCalls.add(edit self, address: u64, start: Size) {
-  proved require @start_of(address) is none
-  claim @start_of(address) == u64(start)
-  claim every other: u64 {
-    other == address or @start_of(other) == (old self).start_of(other)
-  }
-
-  if @is_highest(address) {
-    @rising.push(address)
-    @rising_starts.push(u64(start))
-  } else {
-    @others[address] = u64(start)
-  }
-}
-
-// Moving this many calls along takes about as long as putting one in the hash table.
-const moves_per_call = 256
-
-// Whether the addresses have no calls, and belong in `rising` just before position `at`.
-spec fn RecentCalls.fits_at(self, addresses: [u64], at: Int) -> Bool {
-  at <= @rising.size and @others.is_empty() and every address in addresses {
-    @start_of(address) is none and every i, other in @rising {
-      if i < at { other < address } else { other > address }
-    }
-  }
-}
-
-fn RecentCalls.gap_for(self, addresses: [u64]) -> Size? {
-  claim if result is some(at) and rises(addresses) { @fits_at(addresses, at) }
-
-  (lowest, highest) = (try addresses.first(), try addresses.last())
-  at = @rising.partition_point(address => address < lowest)
-  is_gap = @others.is_empty() and (at == @rising.size or @rising[at] > highest)
-  if is_gap and @rising.size - at <= moves_per_call * addresses.size { at } else { none }
-}
-
-fn RecentCalls.insert(edit self, at: Size, addresses: [u64], take starts: List<u64>) {
-  proved require rises(addresses) and starts.size == addresses.size and @fits_at(addresses, at)
-  claim every i, address in addresses { @start_of(address) == (old starts)[i] }
-  claim every other: u64 {
-    addresses.has(other) or @start_of(other) == (old self).start_of(other)
-  }
-
-  @rising.replace_range(at, at, addresses)
-  @rising_starts.replace_range(at, at, starts)
-}
-
-fn RecentCalls.count(self) -> Int { @rising.size + @others.size }
-
-// Returns every address, and in the same order, where their descriptions start.
-fn RecentCalls.lists(self) -> (List<u64>, List<u64>) {
-  claim result.1.size == result.0.size
-  claim every i, address in result.0 { @start_of(address) == result.1[i] }
-  claim every address: u64 { @start_of(address) is none or result.0.has(address) }
-  claim frames.has_no_repeats(result.0)
-
-  (copy @rising + @others.keys(), copy @rising_starts + @others.values())
+  Table.of(@calls, @descriptions)
 }

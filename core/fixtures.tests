@@ -1,7 +1,8 @@
 // Short ways for tests to write tables and threads, and to read failures.
 
+import ./building { TableBuilder }
 import ./frames { Frame }
-import ./tables { Table, TableBuilder }
+import ./tables { Table }
 import ./threads { Thread }
 
 pub fn table_with(calls: [(u64, Frame)]) -> Table {

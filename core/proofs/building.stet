@@ -1,18 +1,6 @@
-// What saving and loading promise, each alone and one after the other.
+// What loading promises, both alone and after saving.
 
-part of tables
-
-// Whether these are the table's calls, and no others.
-spec fn Table.is_saved_as(self, calls: [SavedCall]) -> Bool {
-  (every call in calls {
-    0 <= call.address <= u64.max_value()
-      and @frame_for(u64(call.address)) is some(frame)
-      and call.frame.means(frame)
-  })
-    and every address: u64 {
-      @frame_for(address) is none or any call in calls { call.address == address }
-    }
-}
+part of building
 
 spec fn TableBuilder.has_loaded(self, call: SavedCall, base: u64) -> Bool {
   0 <= base + call.address <= u64.max_value()
