@@ -114,27 +114,29 @@ pub inline fn AddressMap.locate(self, address: u64) -> Size {
   margin + entry * @entry_width
 }
 
+pub data Pair { address: u64, value: u64 }
+
 // Returns each address and its value, in no particular order.
-pub fn AddressMap.pairs(self) -> List<(u64, u64)> {
-  claim every pair in result { @get(pair.0) == pair.1 }
+pub fn AddressMap.pairs(self) -> List<Pair> {
+  claim every pair in result { @get(pair.address) == pair.value }
   claim every address: u64 {
-    @get(address) is none or any pair in result { pair.0 == address }
+    @get(address) is none or any pair in result { pair.address == address }
   }
 
   claim every j in 0..result.size {
-    every i in 0..j { result[i].0 != result[j].0 }
+    every i in 0..j { result[i].address != result[j].address }
   }
 
-  var pairs = List<(u64, u64)>()
+  var pairs = List<Pair>()
   for entry in 0..@entry_count {
     invariant every pair in pairs {
-      @get(pair.0) == pair.1 and @locate(pair.0) < margin + entry * @entry_width
+      @get(pair.address) == pair.value and @locate(pair.address) < margin + entry * @entry_width
     }
 
     invariant every address: u64 {
       if @get(address) is some(value)
           and entry_of(hash_of(address -% @lowest, @seed), @pilots, @entry_count) < entry {
-        pairs.has((address, value))
+        pairs.has(Pair { address, value })
       }
     }
 
@@ -142,7 +144,9 @@ pub fn AddressMap.pairs(self) -> List<(u64, u64)> {
     address = @lowest +% (@entries.load_le64(at) & @key_mask)
 
     // An unused entry reads as the lowest address, whose own entry is elsewhere.
-    if @locate(address) == at and @get(address) is some(value) { pairs.push((address, value)) }
+    if @locate(address) == at and @get(address) is some(value) {
+      pairs.push(Pair { address, value })
+    }
   }
 
   pairs

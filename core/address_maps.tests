@@ -5,7 +5,8 @@ fn AddressMap.new(values: Map<u64, u64>) -> AddressMap {
 test "it agrees with a Map" (pairs: [(u64, u64)], others: [u64]) {
   plain = Map.of_pairs(pairs)
   map = AddressMap.new(plain)
-  expect map.size == plain.size and map.pairs().sorted() == plain.into_list().sorted()
+  expect map.size == plain.size
+  expect map.pairs().map(pair => (pair.address, pair.value)).sorted() == plain.into_list().sorted()
   for address in plain.keys() + others {
     expect map.get(address) == plain.get(address)
 

@@ -4,7 +4,7 @@
 
 part proofs/building
 
-import ./calls { Calls }
+import ./calls { Call, Calls }
 import ./descriptions { Descriptions }
 import ./encoding { Encoded }
 import ./frames { Frame, FrameProblem }
@@ -87,7 +87,7 @@ pub fn TableBuilder.add(edit self, return_address: u64, frame: Frame) fails BadC
   spec after = @descriptions.all.bytes
   proof encoding.moving_a_description(description.bytes, 0, after, start)
   proof encoding.moving_descriptions(before, after)
-  @calls.add(return_address, start)
+  @calls.add(Call { address: return_address, start })
 }
 
 // Adds each call of a saved table at `base` plus its address. If it fails, nothing has changed.
@@ -131,7 +131,7 @@ fn TableBuilder.first_clash(self, module: Module) -> u64? {
       or @frame_for(address) == module.frame(i)
   }
 
-  if @calls.gap_for(module.addresses) is not none { return none }
+  if @calls.has_gap_for(module.addresses) { return none }
 
   // Many calls may share a large description, so this remembers where each was found.
   var known = List<Size?>.filled(module.descriptions.size, none)
@@ -175,17 +175,15 @@ fn TableBuilder.insert(edit self, module: Module) {
   }
 
   // Many calls may share a large description, so each is only looked for once.
-  var known = List<Size?>.filled(module.descriptions.size, none), starts = List<u64>()
+  var known = List<Size?>.filled(module.descriptions.size, none), starts = List<Size>()
   spec before = @descriptions.all.bytes
   for done, choice in module.choices {
     invariant are_at(module.descriptions, known, @descriptions.all.bytes)
-    invariant starts.size == done and every i in 0..done {
-      known[module.choices[i]] is some(start) and start == starts[i]
-    }
+    invariant starts.size == done and every i in 0..done { known[module.choices[i]] == starts[i] }
 
     start = known[choice] else @descriptions.add(module.descriptions[choice])
     known[choice] = start
-    starts.push(u64(start))
+    starts.push(start)
   }
 
   spec after = @descriptions.all.bytes
@@ -224,10 +222,8 @@ pub fn TableBuilder.remove(edit self, first: u64, last: u64) -> Int {
 fn TableBuilder.compacted(self) -> TableBuilder {
   claim every address: u64 { result.frame_for(address) == @frame_for(address) }
 
-  (addresses, starts) = @calls.lists()
-  calls = List.filled_by(addresses.size, i => (addresses[i], starts[i]))
   var builder = TableBuilder.new()
-  builder.insert(Module.of(calls, @descriptions.all))
+  builder.insert(Module.of(@calls.list(), @descriptions.all))
   builder.compacted_size = builder.descriptions.all.bytes.size
   builder
 }
@@ -242,5 +238,5 @@ pub fn TableBuilder.build(self) -> Table {
 fn TableBuilder.pack(self) -> Table {
   claim every address: u64 { result.frame_for(address) == @frame_for(address) }
 
-  Table.of(@calls, @descriptions)
+  Table.of(@calls.list(), @descriptions.all, @descriptions.count)
 }

@@ -1,14 +1,26 @@
 // The calls that a table builder has, and where each one's description starts.
 
 import sorted { SortedMap }
-import ./frames
 import ./modules { rises }
 
-// Where each call's description starts. Removing a range needs the calls in order, but keeping them
-// so would make adding up to four times as slow. So each is put in order once, by the next removal.
+// A return address, and where its description starts among the bytes of them all.
+pub data Call { address: u64, start: Size }
+
+pub spec fn are_distinct(calls: [Call]) -> Bool {
+  every j in 0..calls.size {
+    every i in 0..j { calls[i].address != calls[j].address }
+  }
+}
+
+pub spec fn has_address(calls: [Call], address: u64) -> Bool {
+  any call in calls { call.address == address }
+}
+
+// Removing a range needs the calls in order, but keeping them so would make adding up to four times
+// as slow. So each is put in order once, by the next removal.
 pub type Calls {
   recent: RecentCalls = RecentCalls.new(),
-  ordered: SortedMap<u64, u64> = SortedMap.new(),
+  ordered: SortedMap<u64, Size> = SortedMap.new(),
 }
   claim @ordered.is_valid()
   claim every address: u64 {
@@ -21,38 +33,43 @@ pub fn Calls.new() -> Calls {
   Calls {}
 }
 
-pub spec fn Calls.start_of(self, address: u64) -> u64? {
+pub spec fn Calls.start_of(self, address: u64) -> Size? {
   @recent.start_of(address) else @ordered.value_of(address)
 }
 
 // Returns where a call's description starts.
 pub inline fn Calls.get(self, address: u64) -> Size? {
-  claim if @start_of(address) is some(start) {
-    result is some(found) and found == start
-  } else {
-    result is none
-  }
+  claim result == @start_of(address)
 
   if @recent.get(address) is some(start) { return start }
 
   // A new call is often the highest, and then this saves a search.
   if address > (try @ordered.last()).key { return none }
-  Int(try @ordered.get(address))
+  try @ordered.get(address)
 }
 
-internal inline fn Calls.add(edit self, address: u64, start: Size) {
-  proved require @start_of(address) is none
-  claim @start_of(address) == u64(start)
+internal inline fn Calls.add(edit self, call: Call) {
+  proved require @start_of(call.address) is none
+  claim @start_of(call.address) == call.start
   claim every other: u64 {
-    other == address or @start_of(other) == (old self).start_of(other)
+    other == call.address or @start_of(other) == (old self).start_of(other)
   }
 
-  @recent.add(address, start)
+  @recent.add(call)
+}
+
+// Whether some rising addresses fill a gap. It may say no even though all of them are free.
+pub inline fn Calls.has_gap_for(self, addresses: [u64]) -> Bool {
+  claim if result and rises(addresses) {
+    every address in addresses { @start_of(address) is none }
+  }
+
+  @gap_for(addresses) is not none
 }
 
 // Returns where some rising addresses fit among the recent calls all together, as most modules do.
 // If they fit, none of them has a call yet.
-pub fn Calls.gap_for(self, addresses: [u64]) -> Size? {
+fn Calls.gap_for(self, addresses: [u64]) -> Size? {
   claim if result is some(at) and rises(addresses) {
     @recent.fits_at(addresses, at) and every address in addresses { @start_of(address) is none }
   }
@@ -69,8 +86,9 @@ fn Calls.has_ordered_in(self, first: u64, last: u64) -> Bool {
   @ordered.iter().at_least(first).first() is some(entry) and entry.key <= last
 }
 
-// Adds calls whose addresses rise, apart from those that it already has.
-internal fn Calls.add_all(edit self, addresses: [u64], take starts: List<u64>) {
+// Adds a module's calls, apart from those that it already has. They come as two lists because a
+// module and `RecentCalls` both keep their addresses by themselves, so they can be copied whole.
+internal fn Calls.add_all(edit self, addresses: [u64], take starts: List<Size>) {
   proved require rises(addresses) and starts.size == addresses.size
   claim every i, address in addresses {
     @start_of(address) == ((old self).start_of(address) else (old starts)[i])
@@ -87,7 +105,7 @@ internal fn Calls.add_all(edit self, addresses: [u64], take starts: List<u64>) {
       addresses[..done].has(other) or @start_of(other) == (old self).start_of(other)
     }
 
-    if @get(address) is none { @add(address, Int(starts[done])) }
+    if @get(address) is none { @add(Call { address, start: starts[done] }) }
   }
 }
 
@@ -125,48 +143,44 @@ fn Calls.put_in_order(edit self) {
     @recent.start_of(address) is none and @start_of(address) == (old self).start_of(address)
   }
 
-  (addresses, starts) = replace(edit @recent, RecentCalls.new()).lists()
-  var calls = List.filled_by(addresses.size, i => (addresses[i], starts[i]))
+  var calls = replace(edit @recent, RecentCalls.new()).list()
 
   // The map takes calls several times as fast in rising order as at random.
-  calls.sort_by(call => call.0)
-  for done, (address, start) in calls {
+  calls.sort_by(call => call.address)
+  for done, call in calls {
     invariant @ordered.is_valid() and every other: u64 {
       @ordered.value_of(other)
-        == if any call in calls[..done] { call.0 == other } {
+        == if has_address(calls[..done], other) {
           (old self).start_of(other)
         } else {
           (old @ordered).value_of(other)
         }
     }
 
-    _ = @ordered.put(address, start)
+    _ = @ordered.put(call.address, call.start)
   }
 }
 
-// Returns every address, and in the same order, where their descriptions start.
-pub fn Calls.lists(self) -> (List<u64>, List<u64>) {
-  claim result.1.size == result.0.size
-  claim every i, address in result.0 { @start_of(address) == result.1[i] }
-  claim every address: u64 { @start_of(address) is none or result.0.has(address) }
-  claim frames.has_no_repeats(result.0)
+// Returns every call, in no particular order.
+pub fn Calls.list(self) -> List<Call> {
+  claim every call in result { @start_of(call.address) == call.start }
+  claim every address: u64 { @start_of(address) is none or has_address(result, address) }
+  claim are_distinct(result)
 
-  (addresses, starts) = @recent.lists()
-  (@ordered.keys() + addresses, @ordered.values() + starts)
+  if @ordered.is_empty() { return @recent.list() }
+  @ordered.iter().map((address, start) => Call { address, start }) + @recent.list()
 }
 
 // The calls that have come since the last removal. Compilers usually give theirs in order of
 // address, and those need no hash table.
 type RecentCalls {
   // Each of these was higher than any address before it, or came in a module that filled a gap.
+  // Their starts are kept apart, since searching a list of whole calls is slower.
   rising: List<u64> = [],
-  rising_starts: List<u64> = [],
-  others: Map<u64, u64> = Map(),
+  rising_starts: List<Size> = [],
+  others: Map<u64, Size> = Map(),
 }
-  claim @rising_starts.size == @rising.size
-  claim every j in 0..@rising.size {
-    every i in 0..j { @rising[i] < @rising[j] }
-  }
+  claim rises(@rising) and @rising_starts.size == @rising.size
   claim every address, _ in @others {
     not @rising.has(address) and @rising.size > 0 and address < @rising[@rising.size - 1]
   }
@@ -177,7 +191,7 @@ fn RecentCalls.new() -> RecentCalls {
   RecentCalls {}
 }
 
-spec fn RecentCalls.start_of(self, address: u64) -> u64? {
+spec fn RecentCalls.start_of(self, address: u64) -> Size? {
   if @rising.find(address) is some(i) { @rising_starts.get(i) } else { @others.get(address) }
 }
 
@@ -187,29 +201,25 @@ inline fn RecentCalls.is_highest(self, address: u64) -> Bool {
 
 // Returns where a call's description starts.
 inline fn RecentCalls.get(self, address: u64) -> Size? {
-  claim if @start_of(address) is some(start) {
-    result is some(found) and found == start
-  } else {
-    result is none
-  }
+  claim result == @start_of(address)
 
   if @is_highest(address) { return none }
   at = @rising.partition_point(other => other < address)
-  Int(if @rising[at] == address { @rising_starts[at] } else { try @others.get(address) })
+  if @rising[at] == address { @rising_starts[at] } else { try @others.get(address) }
 }
 
-inline fn RecentCalls.add(edit self, address: u64, start: Size) {
-  proved require @start_of(address) is none
-  claim @start_of(address) == u64(start)
+inline fn RecentCalls.add(edit self, call: Call) {
+  proved require @start_of(call.address) is none
+  claim @start_of(call.address) == call.start
   claim every other: u64 {
-    other == address or @start_of(other) == (old self).start_of(other)
+    other == call.address or @start_of(other) == (old self).start_of(other)
   }
 
-  if @is_highest(address) {
-    @rising.push(address)
-    @rising_starts.push(u64(start))
+  if @is_highest(call.address) {
+    @rising.push(call.address)
+    @rising_starts.push(call.start)
   } else {
-    @others[address] = u64(start)
+    @others[call.address] = call.start
   }
 }
 
@@ -234,7 +244,7 @@ fn RecentCalls.gap_for(self, addresses: [u64]) -> Size? {
   if is_gap and @rising.size - at <= moves_per_call * addresses.size { at } else { none }
 }
 
-fn RecentCalls.insert(edit self, at: Size, addresses: [u64], take starts: List<u64>) {
+fn RecentCalls.insert(edit self, at: Size, addresses: [u64], take starts: List<Size>) {
   proved require rises(addresses) and starts.size == addresses.size and @fits_at(addresses, at)
   claim every i, address in addresses { @start_of(address) == (old starts)[i] }
   claim every other: u64 {
@@ -247,12 +257,11 @@ fn RecentCalls.insert(edit self, at: Size, addresses: [u64], take starts: List<u
 
 fn RecentCalls.count(self) -> Int { @rising.size + @others.size }
 
-// Returns every address, and in the same order, where their descriptions start.
-fn RecentCalls.lists(self) -> (List<u64>, List<u64>) {
-  claim result.1.size == result.0.size
-  claim every i, address in result.0 { @start_of(address) == result.1[i] }
-  claim every address: u64 { @start_of(address) is none or result.0.has(address) }
-  claim frames.has_no_repeats(result.0)
+fn RecentCalls.list(self) -> List<Call> {
+  claim every call in result { @start_of(call.address) == call.start }
+  claim every address: u64 { @start_of(address) is none or has_address(result, address) }
+  claim are_distinct(result)
 
-  (copy @rising + @others.keys(), copy @rising_starts + @others.values())
+  List.filled_by(@rising.size, i => Call { address: @rising[i], start: @rising_starts[i] })
+    + @others.map((address, start) => Call { address, start })
 }

@@ -2,6 +2,7 @@
 
 part proofs/modules
 
+import ./calls { Call, are_distinct }
 import ./encoding { Encoded }
 import ./envelopes
 import ./frames { Frame }
@@ -55,37 +56,34 @@ pub spec fn Module.frame(self, index: Int) -> Frame {
   encoding.frame_at(@descriptions[@choices[index]].bytes, 0)
 }
 
-// Gathers some calls, each of which is an address and where its description starts in `all`. The
-// descriptions are listed in the order of their first use, so their order in `all` leaves no trace.
-internal fn Module.of(calls: [(u64, u64)], all: Encoded) -> Module {
-  proved require every j in 0..calls.size {
-    every i in 0..j { calls[i].0 != calls[j].0 }
-  }
-
-  proved require every call in calls { encoding.has_frame_at(all.bytes, call.1) }
-  claim every call in calls { result.addresses.has(call.0) }
+// Gathers some calls, whose descriptions are in `all`. The descriptions are listed in the order of
+// their first use, so their order in `all` leaves no trace.
+internal fn Module.of(take calls: List<Call>, all: Encoded) -> Module {
+  proved require are_distinct(calls)
+  proved require every call in calls { encoding.has_frame_at(all.bytes, call.start) }
+  claim every call in old calls { result.addresses.has(call.address) }
   claim every i, address in result.addresses {
-    any call in calls {
-      call.0 == address and result.frame(i) == encoding.frame_at(all.bytes, call.1)
+    any call in old calls {
+      call.address == address and result.frame(i) == encoding.frame_at(all.bytes, call.start)
     }
   }
 
-  sorted = calls.sorted_by(call => call.0)
-  var choices = List<Size>(), descriptions = List<Encoded>(), choice_at = Map<u64, Size>()
-  for done, (_, start) in sorted {
+  sorted = calls.sorted_by(call => call.address)
+  var choices = List<Size>(), descriptions = List<Encoded>(), choice_at = Map<Size, Size>()
+  for done, call in sorted {
     invariant choices.size == done
-      and every i in 0..done { choice_at.get(sorted[i].1) == choices[i] }
+      and every i in 0..done { choice_at.get(sorted[i].start) == choices[i] }
     invariant every at, choice in choice_at {
       choice < descriptions.size
         and encoding.frame_at(descriptions[choice].bytes, 0) == encoding.frame_at(all.bytes, at)
     }
 
-    choice = choice_at.get_or_insert(start, descriptions.size)
-    if choice == descriptions.size { descriptions.push(all.one_at(Int(start))) }
+    choice = choice_at.get_or_insert(call.start, descriptions.size)
+    if choice == descriptions.size { descriptions.push(all.one_at(call.start)) }
     choices.push(choice)
   }
 
-  Module { addresses: sorted.map(call => call.0), choices, descriptions }
+  Module { addresses: sorted.map(call => call.address), choices, descriptions }
 }
 
 // Returns the bytes of a saved table, as README.md lays them out.

@@ -2,8 +2,7 @@
 // building.stet has the builder that makes it.
 
 import ./address_maps { AddressMap }
-import ./calls { Calls }
-import ./descriptions { Descriptions }
+import ./calls { Call, has_address }
 import ./encoding { Encoded }
 import ./frames { Frame }
 import ./modules { Module, SavedCall }
@@ -30,51 +29,29 @@ inline fn value_for(start: Size, first_byte: u8) -> u64 {
   (u64(start) << 8) | first_byte
 }
 
-// Packs a builder's calls and descriptions into a table.
-internal fn Table.of(calls: Calls, stored: Descriptions) -> Table {
-  proved require every address: u64 {
-    if calls.start_of(address) is some(start) {
-      encoding.has_frame_at(stored.all.bytes, start) and start < stored.all.bytes.size
-    }
+// Packs some calls into a table. `all` has their `description_count` descriptions, and no others.
+internal fn Table.of(take calls: List<Call>, all: Encoded, description_count: Size) -> Table {
+  proved require every call in calls {
+    encoding.has_frame_at(all.bytes, call.start) and call.start < all.bytes.size
+  }
+
+  claim every call in old calls {
+    result.frame_for(call.address) == encoding.frame_at(all.bytes, call.start)
   }
 
   claim every address: u64 {
-    if calls.start_of(address) is some(start) {
-      result.frame_for(address) == encoding.frame_at(stored.all.bytes, start)
-    } else {
-      result.frame_for(address) is none
-    }
+    result.frame_for(address) is none or has_address(old calls, address)
   }
 
-  (addresses, starts) = calls.lists()
-  descriptions = stored.all.padded()
-  var values = take starts
-  spec unpacked = values
-  for done, edit value in values {
-    invariant every i in 0..values.size {
-      if i < done {
-        values[i] >> 8 == unpacked[i]
-          and u8.wrap(values[i]) == encoding.byte_at(descriptions.bytes, unpacked[i])
-      } else {
-        values[i] == unpacked[i]
-      }
-    }
+  descriptions = all.padded()
+  addresses = calls.map(call => call.address)
+  values = calls.map(call => value_for(call.start, descriptions.bytes[call.start]))
 
-    value = value_for(Int(value), descriptions.bytes[Int(value)])
-  }
-
+  // Making the index takes the most memory, so this goes first.
+  drop(calls)
   index = AddressMap.of_lists(addresses, values)
-  proof encoding.moving_descriptions(stored.all.bytes, descriptions.bytes)
-  prove every address: u64 {
-    if index.get(address) is some(value) {
-      calls.start_of(address) == value >> 8
-        and u8.wrap(value) == encoding.byte_at(descriptions.bytes, value >> 8)
-    } else {
-      calls.start_of(address) is none
-    }
-  }
-
-  Table { descriptions, index, description_count: stored.count }
+  proof encoding.moving_descriptions(all.bytes, descriptions.bytes)
+  Table { descriptions, index, description_count }
 }
 
 // The description that a return address has.
@@ -91,7 +68,7 @@ internal spec fn Table.start_of(self, return_address: u64) -> Int? {
 }
 
 // A call's frame size, and where its description starts.
-internal data Call { frame_size: u32, description: Size }
+internal data FoundCall { frame_size: u32, description: Size }
 
 pub fn Table.call_count(self) -> Size { @index.size }
 
@@ -103,7 +80,7 @@ pub fn Table.byte_size(self) -> Int { @descriptions.bytes.size + @index.byte_siz
 pub fn Table.save(self) -> List<u8> {
   claim modules.calls_in(result) is some(calls) and @is_saved_as(calls)
 
-  calls = @index.pairs().map(((address, value)) => (address, value >> 8))
+  calls = @index.pairs().map(pair => Call { address: pair.address, start: Size(pair.value >> 8) })
   Module.of(calls, @descriptions).to_bytes()
 }
 
@@ -135,26 +112,26 @@ pub fn Table.describe(self, return_address: u64) -> Frame? {
   frame
 }
 
-internal inline fn Table.find(self, return_address: u64) -> Call? {
+internal inline fn Table.find(self, return_address: u64) -> FoundCall? {
   claim @finds(return_address, result)
 
   @finish_find(@index.locate(return_address), return_address)
 }
 
-internal spec fn Table.finds(self, return_address: u64, found: Call?) -> Bool {
+internal spec fn Table.finds(self, return_address: u64, found: FoundCall?) -> Bool {
   call = found else return @start_of(return_address) is none
   @start_of(return_address) == call.description
     and call.frame_size == encoding.frame_at(@descriptions.bytes, call.description).size
 }
 
 // The second half of `find`, which is given what the index's `start_get` returned.
-internal inline fn Table.finish_find(self, entry: Size, return_address: u64) -> Call? {
+internal inline fn Table.finish_find(self, entry: Size, return_address: u64) -> FoundCall? {
   claim if entry == @index.locate(return_address) { @finds(return_address, result) }
 
   proof unfold @start_of(return_address)
   value = try @index.finish_get(entry, return_address)
   (description, first_byte) = (Int(value >> 8), u8.wrap(value))
   proof encoding.first_byte_is_size(@descriptions.bytes, description)
-  if not encoding.is_long(first_byte) { return Call { frame_size: first_byte, description } }
-  Call { frame_size: @descriptions.frame_size(description), description }
+  if not encoding.is_long(first_byte) { return FoundCall { frame_size: first_byte, description } }
+  FoundCall { frame_size: @descriptions.frame_size(description), description }
 }

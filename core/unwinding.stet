@@ -10,7 +10,7 @@ part proofs/unwinding
 
 import ./encoding
 import ./stacks
-import ./tables { Call, Table }
+import ./tables { FoundCall, Table }
 import ./threads { View }
 
 const lane_count = 32

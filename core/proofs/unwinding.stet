@@ -80,7 +80,7 @@ proof fn a_run_grows(
   after: [Size],
   run: Run,
   longer: Run,
-  call: Call,
+  call: FoundCall,
 ) {
   spec next = run.first + lane_count * run.count
 
