@@ -131,6 +131,7 @@ fn TableBuilder.first_clash(self, module: Module) -> u64? {
       or @frame_for(address) == module.frame(i)
   }
 
+  // Most modules land in a gap. Nothing can clash there, and one search saves one for each call.
   if @calls.has_gap_for(module.addresses) { return none }
 
   // Many calls may share a large description, so this remembers where each was found.
@@ -222,6 +223,8 @@ pub fn TableBuilder.remove(edit self, first: u64, last: u64) -> Int {
 fn TableBuilder.compacted(self) -> TableBuilder {
   claim every address: u64 { result.frame_for(address) == @frame_for(address) }
 
+  // A module has each description that's in use once, and its calls in rising order. So inserting
+  // it looks each description up once, and copies the calls in whole.
   var builder = TableBuilder.new()
   builder.insert(Module.of(@calls.list(), @descriptions.all))
   builder.compacted_size = builder.descriptions.all.bytes.size
@@ -235,6 +238,7 @@ pub fn TableBuilder.build(self) -> Table {
   if @has_leftovers { @compacted().pack() } else { @pack() }
 }
 
+// Makes a table that has every description here, even one that no call has.
 fn TableBuilder.pack(self) -> Table {
   claim every address: u64 { result.frame_for(address) == @frame_for(address) }
 

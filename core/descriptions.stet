@@ -38,7 +38,7 @@ pub fn Descriptions.add(edit self, description: Encoded) -> Size {
 
   hash = hash_of(description.bytes)
   slot = find_slot(@slots, hash, start => @is_at(start, description))
-  found = if slot is some(at) { start_in(@slots[at]) } else { @crowded.get(description.bytes) }
+  found = if slot is some(at) { @start_at(at) } else { @crowded.get(description.bytes) }
   if found is some(start) {
     @latest = start
     return start
@@ -55,6 +55,10 @@ pub fn Descriptions.add(edit self, description: Encoded) -> Size {
   @count += 1
   if 4 * @count > 3 * @slots.size { @grow() }
   @latest
+}
+
+inline fn Descriptions.start_at(self, slot: Size) -> Size? {
+  if @slots[slot] == 0 { none } else { start_in(@slots[slot]) }
 }
 
 fn Descriptions.grow(edit self) {
@@ -82,21 +86,19 @@ inline fn tag_of(hash: u64) -> u8 { max(u8.wrap(hash), 1) }
 
 inline fn slot_for(start: Size, hash: u64) -> u64 { (u64(start) << 8) | tag_of(hash) }
 
-inline fn start_in(slot: u64) -> Size? {
-  if slot == 0 { none } else { Int(slot >> 8) }
-}
+inline fn start_in(slot: u64) -> Size { Int(slot >> 8) }
 
 // Returns the slot of the description that's wanted, or else the free slot where it belongs, or
 // none if neither is nearby.
 inline fn find_slot(slots: [u64], hash: u64, is_wanted: fn(Size) -> Bool) -> Size? {
   claim if result is some(slot) {
-    slot < slots.size and (slots[slot] == 0 or is_wanted(Int(slots[slot] >> 8)))
+    slot < slots.size and (slots[slot] == 0 or is_wanted(start_in(slots[slot])))
   }
 
   var slot = Int(hash.mul_high(u64(slots.size)))
   for _ in 0..max_probes {
     if slots[slot] == 0 { return slot }
-    if u8.wrap(slots[slot]) == tag_of(hash) and is_wanted(Int(slots[slot] >> 8)) { return slot }
+    if u8.wrap(slots[slot]) == tag_of(hash) and is_wanted(start_in(slots[slot])) { return slot }
     slot = (slot + 1) & (slots.size - 1)
   }
 

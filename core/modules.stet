@@ -1,4 +1,5 @@
-// Some calls and their descriptions, on their way out of a table or into a builder.
+// Some calls and their descriptions, on their way out of a table or into a builder. A builder also
+// compacts itself by making a module of its own calls.
 
 part proofs/modules
 

@@ -9,25 +9,38 @@ import ./modules { Module, SavedCall }
 
 pub type Table {
   internal readonly descriptions: Encoded,
-  // A call's value is where its description starts, above a copy of that description's first byte.
-  // That's usually the frame's size, so a walk can go on to the next frame without waiting for
-  // more.
+  // Leads from each return address to a packed `IndexValue`.
   internal readonly index: AddressMap,
   // How many different descriptions the calls have.
   pub readonly description_count: Size,
 }
   claim every address: u64 {
     if @index.get(address) is some(value) {
-      encoding.has_frame_at(@descriptions.bytes, value >> 8)
-        and u8.wrap(value) == encoding.byte_at(@descriptions.bytes, value >> 8)
+      encoding.has_frame_at(@descriptions.bytes, start_in(value))
+        and first_byte_in(value) == encoding.byte_at(@descriptions.bytes, start_in(value))
     }
   }
 
-inline fn value_for(start: Size, first_byte: u8) -> u64 {
-  claim result >> 8 == start and u8.wrap(result) == first_byte
+// Where a call's description starts, and a copy of that description's first byte. That's usually
+// the frame's size, so a walk can go on to the next frame without waiting for more.
+data IndexValue { start: Size, first_byte: u8 }
 
-  (u64(start) << 8) | first_byte
+inline fn IndexValue.pack(self) -> u64 {
+  claim start_in(result) == @start and first_byte_in(result) == @first_byte
+
+  (u64(@start) << 8) | @first_byte
 }
+
+inline fn IndexValue.unpack(value: u64) -> IndexValue {
+  claim result.start == start_in(value) and result.first_byte == first_byte_in(value)
+
+  IndexValue { start: Int(value >> 8), first_byte: u8.wrap(value) }
+}
+
+// What a packed value means, for the claims.
+spec fn start_in(value: u64) -> Int { Int(value >> 8) }
+
+spec fn first_byte_in(value: u64) -> u8 { u8.wrap(value) }
 
 // Packs some calls into a table. `all` has their `description_count` descriptions, and no others.
 internal fn Table.of(take calls: List<Call>, all: Encoded, description_count: Size) -> Table {
@@ -45,7 +58,9 @@ internal fn Table.of(take calls: List<Call>, all: Encoded, description_count: Si
 
   descriptions = all.padded()
   addresses = calls.map(call => call.address)
-  values = calls.map(call => value_for(call.start, descriptions.bytes[call.start]))
+  values = calls.map(call => {
+    IndexValue { start: call.start, first_byte: descriptions.bytes[call.start] }.pack()
+  })
 
   // Making the index takes the most memory, so this goes first.
   drop(calls)
@@ -64,7 +79,7 @@ internal spec fn Table.start_of(self, return_address: u64) -> Int? {
 
   claim if result is some(start) { encoding.has_frame_at(@descriptions.bytes, start) }
 
-  Int((try @index.get(return_address)) >> 8)
+  start_in(try @index.get(return_address))
 }
 
 // A call's frame size, and where its description starts.
@@ -80,7 +95,8 @@ pub fn Table.byte_size(self) -> Int { @descriptions.bytes.size + @index.byte_siz
 pub fn Table.save(self) -> List<u8> {
   claim modules.calls_in(result) is some(calls) and @is_saved_as(calls)
 
-  calls = @index.pairs().map(pair => Call { address: pair.address, start: Size(pair.value >> 8) })
+  calls = @index.pairs()
+    .map(pair => Call { address: pair.address, start: IndexValue.unpack(pair.value).start })
   Module.of(calls, @descriptions).to_bytes()
 }
 
@@ -129,9 +145,11 @@ internal inline fn Table.finish_find(self, entry: Size, return_address: u64) -> 
   claim if entry == @index.locate(return_address) { @finds(return_address, result) }
 
   proof unfold @start_of(return_address)
-  value = try @index.finish_get(entry, return_address)
-  (description, first_byte) = (Int(value >> 8), u8.wrap(value))
-  proof encoding.first_byte_is_size(@descriptions.bytes, description)
-  if not encoding.is_long(first_byte) { return FoundCall { frame_size: first_byte, description } }
-  FoundCall { frame_size: @descriptions.frame_size(description), description }
+  IndexValue { start, first_byte } = IndexValue.unpack(try @index.finish_get(entry, return_address))
+  proof encoding.first_byte_is_size(@descriptions.bytes, start)
+  if not encoding.is_long(first_byte) {
+    return FoundCall { frame_size: first_byte, description: start }
+  }
+
+  FoundCall { frame_size: @descriptions.frame_size(start), description: start }
 }
