@@ -10,7 +10,8 @@
 //   the slot of each saved register
 //   the short codes of each derived pointer and its base
 //
-// The long form is the byte 255, and then a run of LEB128 numbers:
+// The long form is the byte 255, and then a run of LEB128 numbers. A location's code there is
+// `Location.code`, and not its short code.
 //
 //   the frame's size
 //   how many references it has, and then the code of each one's location
@@ -107,7 +108,7 @@ pub fn encode(frame: Frame) -> Encoded fails FrameProblem {
   Encoded { bytes }
 }
 
-pub inline fn location_of(short_code: u8) -> Location {
+pub inline fn location_with_short_code(short_code: u8) -> Location {
   if short_code < short_registers { return :register(short_code) }
   :slot(short_code - short_registers)
 }
@@ -178,7 +179,7 @@ inline fn decode_short(bytes: [u8], start: Size, edit frame: Frame) -> Size {
   for done, code in bytes[at..at + header.references] {
     invariant frame.references == wanted.references[..done]
 
-    frame.references.push(location_of(code))
+    frame.references.push(location_with_short_code(code))
   }
 
   at += header.references
@@ -197,8 +198,8 @@ inline fn decode_short(bytes: [u8], start: Size, edit frame: Frame) -> Size {
     invariant frame.derived == wanted.derived[..done] and at == pairs_at(bytes, start) + 2 * done
 
     frame.derived.push(Derived {
-      pointer: location_of(bytes[at]),
-      base: location_of(bytes[at + 1]),
+      pointer: location_with_short_code(bytes[at]),
+      base: location_with_short_code(bytes[at + 1]),
     })
 
     at += 2

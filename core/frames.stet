@@ -103,12 +103,21 @@ internal spec fn Frame.means(self, given: Frame) -> Bool {
     and every entry in given.saved { @saved.has(entry) }
 }
 
-// A number for each location, which is small for low slots and low registers alike.
+// A number for each location, which is small for low slots and low registers alike. It isn't the
+// "short code" of encoding.stet.
+//
+// Saved tables depend on this, so it can never change. They hold these numbers, and list locations
+// in their order, which is also the order of a frame's roots.
 internal fn Location.code(self) -> Int {
   match self {
     :slot(number) => 2 * Int(number)
     :register(number) => 2 * Int(number) + 1
   }
+}
+
+// Returns the location that has a code, if any does.
+internal inline fn Location.from_code(code: u64) -> Location? {
+  if code % 2 == 0 { :slot(try u32.of(code / 2)) } else { :register(try u8.of(code / 2)) }
 }
 
 // Returns the frame with its lists sorted and their repeats dropped, so that two descriptions that

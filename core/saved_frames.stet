@@ -1,5 +1,7 @@
 // A frame as four lists of numbers, which README.md describes. Saved tables have to load in later
 // versions, so this doesn't use the forms in encoding.stet, which are free to change for speed.
+// But it does depend on `Location.code`, and on the order of a normalized frame's lists, so those
+// have to stay as they are.
 
 part proofs/saved_frames
 
@@ -120,7 +122,7 @@ pub fn from_lists(lists: [[u64]], edit frame: Frame) -> Bool {
     invariant frame.references == references[..done].map(other => location_for(other))
     invariant every k in 0..done { is_location(references[k]) }
 
-    frame.references.push(location_of(code) else return false)
+    frame.references.push(Location.from_code(code) else return false)
   }
 
   frame.derived.clear()
@@ -128,13 +130,12 @@ pub fn from_lists(lists: [[u64]], edit frame: Frame) -> Bool {
     invariant frame.derived == pointers_in(derived)[..i]
     invariant every k in 0..2 * i { is_location(derived[k]) }
 
-    pointer = location_of(derived[2 * i]) else return false
-    frame.derived.push(Derived { pointer, base: location_of(derived[2 * i + 1]) else return false })
+    pointer = Location.from_code(derived[2 * i]) else return false
+    frame.derived.push(Derived {
+      pointer,
+      base: Location.from_code(derived[2 * i + 1]) else return false,
+    })
   }
 
   true
-}
-
-inline fn location_of(code: u64) -> Location? {
-  if code % 2 == 0 { :slot(try u32.of(code / 2)) } else { :register(try u8.of(code / 2)) }
 }

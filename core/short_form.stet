@@ -46,7 +46,7 @@ fn encode_short(frame: Frame, edit bytes: List<u8>) -> Bool {
 inline fn short_code(location: Location, frame_size: u8) -> u8? {
   proved require frame_size <= max_short_size
   claim if result is some(code) {
-    is_short(location, frame_size) and location_of(code) == location
+    is_short(location, frame_size) and location_with_short_code(code) == location
   }
 
   code = location.code()
@@ -119,7 +119,8 @@ inline fn Locations.put_codes(self, frame_size: u8, edit codes: List<u8>) -> u16
       invariant codes == old codes + added and frames.has_no_repeats(added)
       invariant every code: u8 {
         added.has(code)
-          == (@contains(location_of(code)) and bits.is_passed(location_of(code).code(), word, rest))
+          == (@contains(location_with_short_code(code))
+            and bits.is_passed(location_with_short_code(code).code(), word, rest))
       }
 
       number = 64 * word + rest.trailing_zeros()

@@ -34,10 +34,10 @@ spec fn short_frame_at(bytes: [u8], start: Int) -> Frame {
   Frame {
     size: byte_at(bytes, start),
     references: range_list(0, byte_at(bytes, start + 1))
-      .map(i => location_of(byte_at(bytes, start + header_size + i))),
+      .map(i => location_with_short_code(byte_at(bytes, start + header_size + i))),
     derived: range_list(0, byte_at(bytes, start + 2)).map(i => Derived {
-      pointer: location_of(byte_at(bytes, pairs + 2 * i)),
-      base: location_of(byte_at(bytes, pairs + 2 * i + 1)),
+      pointer: location_with_short_code(byte_at(bytes, pairs + 2 * i)),
+      base: location_with_short_code(byte_at(bytes, pairs + 2 * i + 1)),
     }),
     saved: range_list(0, saved.count_ones())
       .map(i => Saved { register: nth_register(saved, i), slot: byte_at(bytes, saves + i) }),

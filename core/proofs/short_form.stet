@@ -16,7 +16,7 @@ spec fn Locations.contains(self, location: Location) -> Bool {
 
 spec fn Locations.are_listed_in(self, codes: [u8]) -> Bool {
   frames.has_no_repeats(codes)
-    and every code: u8 { codes.has(code) == @contains(location_of(code)) }
+    and every code: u8 { codes.has(code) == @contains(location_with_short_code(code)) }
 }
 
 spec fn Saves.are(self, saved: [Saved]) -> Bool {
@@ -50,7 +50,7 @@ spec fn take_slots(saved: [Saved], frame_size: u8, before: Locations, after: Loc
     and every location: Location { not before.contains(location) or after.contains(location) }
 }
 
-spec fn code_of(location: Location) -> u8 {
+spec fn short_code_of(location: Location) -> u8 {
   match location {
     :slot(number) => u8.wrap(Int(number) + short_registers)
     :register(number) => number
@@ -61,8 +61,8 @@ spec fn Pointers.are(self, derived: [Derived]) -> Bool {
   (every entry in derived {
     entry.pointer == entry.base
       or (@set.contains(entry.pointer)
-        and location_of(@bases[code_of(entry.pointer)]) == entry.base
-        and location_of(code_of(entry.pointer)) == entry.pointer)
+        and location_with_short_code(@bases[short_code_of(entry.pointer)]) == entry.base
+        and location_with_short_code(short_code_of(entry.pointer)) == entry.pointer)
   })
     and every location: Location {
       not @set.contains(location)
@@ -95,8 +95,11 @@ proof fn member_at(set: Locations, frame_size: u8, number: Int, code: u8) {
     0 <= number < 512,
     has_bit(set.bits[number / 64], number % 64)
   require every location: Location { not set.contains(location) or is_short(location, frame_size) }
-  claim location_of(code).code() == number and set.contains(location_of(code))
-  claim every other: u8 { location_of(other).code() != number or other == code }
+  claim location_with_short_code(code).code() == number
+    and set.contains(location_with_short_code(code))
+  claim every other: u8 {
+    location_with_short_code(other).code() != number or other == code
+  }
 }
 
 // How many of a set's registers are below this one.
@@ -175,10 +178,14 @@ proof fn references_read_back(bytes: [u8], frame: Frame, set: Locations, codes: 
     every i, code in codes { byte_at(bytes, header_size + i) == code }
   claim lists_once(short_frame_at(bytes, 0).references, frame.references)
 
-  prove short_frame_at(bytes, 0).references == codes.map(code => location_of(code))
-  prove every code in codes { codes.has(code) and frame.references.has(location_of(code)) }
+  prove short_frame_at(bytes, 0).references == codes.map(code => location_with_short_code(code))
+  prove every code in codes {
+    codes.has(code) and frame.references.has(location_with_short_code(code))
+  }
+
   prove every location in frame.references {
-    location_of(code_of(location)) == location and codes.has(code_of(location))
+    location_with_short_code(short_code_of(location)) == location
+      and codes.has(short_code_of(location))
   }
 }
 
@@ -204,11 +211,12 @@ proof fn pointers_read_back(bytes: [u8], frame: Frame, pointers: Pointers, codes
   claim every entry in frame.derived { entry.pointer == entry.base or found.has(entry) }
 
   prove every code in codes {
-    code_of(location_of(code)) == code and pointers.set.contains(location_of(code))
+    short_code_of(location_with_short_code(code)) == code
+      and pointers.set.contains(location_with_short_code(code))
   }
 
   prove every entry in frame.derived {
-    entry.pointer == entry.base or codes.has(code_of(entry.pointer))
+    entry.pointer == entry.base or codes.has(short_code_of(entry.pointer))
   }
 }
 
@@ -318,10 +326,13 @@ pub proof fn reading_the_short_form(all: [u8], start: Size, bytes: [u8], header:
   claim frame.is_tidy() and frame.size == header.size
   claim frame.references.size == header.references and frame.derived.size == header.derived
   claim pairs + 2 * frame.derived.size <= all.size
-  claim every i, location in frame.references { location == location_of(bytes[header_size + i]) }
+  claim every i, location in frame.references {
+    location == location_with_short_code(bytes[header_size + i])
+  }
+
   claim every i, entry in frame.derived {
-    entry.pointer == location_of(all[pairs + 2 * i])
-      and entry.base == location_of(all[pairs + 2 * i + 1])
+    entry.pointer == location_with_short_code(all[pairs + 2 * i])
+      and entry.base == location_with_short_code(all[pairs + 2 * i + 1])
   }
 
   claim every number in u8(0)..short_registers {

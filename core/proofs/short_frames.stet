@@ -151,8 +151,8 @@ proof fn a_code_has_a_position(
     rows.low == before.low,
     rows.high == before.high,
     rows.end == before.end - 1 - frame.size
-  claim if frame.contains(encoding.location_of(code)) {
-    rows.position_for(code) == progress.position_of(frame, encoding.location_of(code))
+  claim if frame.contains(encoding.location_with_short_code(code)) {
+    rows.position_for(code) == progress.position_of(frame, encoding.location_with_short_code(code))
       and rows.position_for(code) < roots.listed
   }
 }
