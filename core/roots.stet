@@ -5,8 +5,11 @@ part proofs/roots
 import ./stacks { Mention }
 import ./threads { View }
 
-// In place of a position, this stands for the next root in `Roots.listed`.
-pub const listed = 0xffff_ffff
+// In place of a position, this stands for the next root in `Roots.full`.
+const full_marker = 0xffff_ffff
+
+// Only a position below this fits in four bytes, and can't be taken for the marker.
+pub const position_limit = full_marker
 
 // A root's number is a Size.
 pub const max_roots = 1 << 56
@@ -14,21 +17,21 @@ pub const max_roots = 1 << 56
 // How many roots ahead a stack word is fetched.
 const lookahead = 64
 
-// The positions of a root and of the reference that it follows.
-pub data Listed { position: Size, base: Size }
+// A root that's written in full: its own position, and that of the reference that it follows.
+pub data FullRoot { position: Size, base: Size }
 
 // It also has the null references, and the pointers derived from them.
 pub type Roots {
   // Most roots are references, and only their positions are needed.
   positions: List<u32> = [],
   // The others are derived pointers, and those whose positions are too large.
-  listed: List<Listed> = [],
+  full: List<FullRoot> = [],
   ends: List<Ends> = [],
 }
-  claim are_bounds(@ends, @positions, @listed)
+  claim are_bounds(@ends, @positions, @full)
 
 // Where one thread's roots end in each list.
-data Ends { positions: Size = 0, listed: Size = 0 }
+data Ends { positions: Size = 0, full: Size = 0 }
 
 // The roots of each thread that has been walked.
 pub spec fn Roots.ended(self) -> [List<Mention>] {
@@ -43,7 +46,7 @@ pub spec fn Roots.ended(self) -> [List<Mention>] {
 // The roots so far of the thread that's being walked.
 pub spec fn Roots.open(self) -> [Mention] {
   opaque
-  @between(start_in(@ends, @ends.size), Ends { positions: @positions.size, listed: @listed.size })
+  @between(start_in(@ends, @ends.size), Ends { positions: @positions.size, full: @full.size })
 }
 
 // How many roots the first few threads have.
@@ -72,17 +75,17 @@ pub inline fn Roots.add_reference(edit self, position: Size) {
   claim @ended() == (old self).ended()
   claim @open() == (old self).open() + [Mention { position, base: position }]
 
-  if position < listed {
+  if position < position_limit {
     @positions.push(u32(position))
   } else {
-    @add_listed(Listed { position, base: position })
+    @add_full(FullRoot { position, base: position })
   }
 }
 
 // Adds references at the first `count` of 16 positions.
 internal inline fn Roots.add_references(edit self, first: [u32; 8], second: [u32; 8], count: Size) {
   spec kept = (first[..] + second[..])[..count]
-  proved require count <= 16 and every position in kept { position != listed }
+  proved require count <= 16 and every position in kept { position != full_marker }
   claim @ended() == (old self).ended()
   claim @open() == (old self).open() + kept.map(position => Mention { position, base: position })
 
@@ -93,19 +96,19 @@ internal inline fn Roots.add_references(edit self, first: [u32; 8], second: [u32
   proof adding_references(old self, self, kept)
 }
 
-pub inline fn Roots.add_listed(edit self, root: Listed) {
+pub inline fn Roots.add_full(edit self, root: FullRoot) {
   claim @ended() == (old self).ended()
   claim @open() == (old self).open() + [Mention { position: root.position, base: root.base }]
 
-  @positions.push(listed)
-  @listed.push(root)
-  proof adding_a_listed_root(old self, self, root)
+  @positions.push(full_marker)
+  @full.push(root)
+  proof adding_a_full_root(old self, self, root)
 }
 
 pub fn Roots.end_thread(edit self) {
   claim @ended() == (old self).ended() + [(old self).open()] and @open().is_empty()
 
-  @ends.push(Ends { positions: @positions.size, listed: @listed.size })
+  @ends.push(Ends { positions: @positions.size, full: @full.size })
 }
 
 pub fn Roots.count(self) -> Size {
@@ -119,15 +122,15 @@ pub fn Roots.has(self, position: Size) -> Bool {
   claim result or every found in @ended() { not stacks.has_position(found, position) }
 
   proof unfold @ended()
-  (position < listed and @positions.has(u32(position)))
-    or @listed.any(root => root.position == position)
+  (position < position_limit and @positions.has(u32(position)))
+    or @full.any(root => root.position == position)
 }
 
 // The roots of one thread, and how many come before them.
-pub type ThreadRoots { positions: [u32], listed: [Listed], before: Size }
-  claim @positions.count_of(listed) == @listed.size
+pub type ThreadRoots { positions: [u32], full: [FullRoot], before: Size }
+  claim @positions.count_of(full_marker) == @full.size
 
-pub spec fn ThreadRoots.all(self) -> [Mention] { expanded(@positions, @listed) }
+pub spec fn ThreadRoots.all(self) -> [Mention] { expanded(@positions, @full) }
 
 pub spec fn ThreadRoots.first_number(self) -> Int { @before }
 
@@ -141,15 +144,15 @@ internal inline fn Roots.of_thread(self, thread: Size) -> ThreadRoots {
   (from, to) = (if thread == 0 { Ends {} } else { @ends[thread - 1] }, @ends[thread])
   ThreadRoots {
     positions: @positions[from.positions..to.positions],
-    listed: @listed[from.listed..to.listed],
+    full: @full[from.full..to.full],
     before: from.positions,
   }
 }
 
 // Gives each root's position and base, in order.
 pub type Reader { roots: ThreadRoots, thread: View, near: [u64], at: Size = 0, next: Size = 0 }
-  claim @at <= @roots.positions.size and @next == @roots.positions[..@at].count_of(listed)
-  claim @near == @thread.stack[..min(@thread.stack.size, listed)]
+  claim @at <= @roots.positions.size and @next == @roots.positions[..@at].count_of(full_marker)
+  claim @near == @thread.stack[..min(@thread.stack.size, position_limit)]
 
 pub inline fn ThreadRoots.read(self, thread: View) -> Reader {
   claim result.remaining().size == @all().size
@@ -157,7 +160,7 @@ pub inline fn ThreadRoots.read(self, thread: View) -> Reader {
     result.remaining()[k].0 == root.position and result.remaining()[k].1 == thread.word(root.base)
   }
 
-  Reader { roots: self, thread, near: thread.stack.first_items(listed) }
+  Reader { roots: self, thread, near: thread.stack.first_items(position_limit) }
 }
 
 pub spec fn Reader.remaining(self) -> [(Int, u64)] {
@@ -176,9 +179,9 @@ pub Reader is Iterator {
     if @roots.positions.get(@at + lookahead) is some(later) { @near.prefetch(later) }
     @at += 1
     if position < @near.size { return (position, @near[position]) }
-    if position != listed { return (position, @thread.word_at(position)) }
+    if position != full_marker { return (position, @thread.word_at(position)) }
 
-    root = @roots.listed[@next]
+    root = @roots.full[@next]
     @next += 1
     (root.position, @thread.word_at(root.base))
   }
@@ -262,16 +265,16 @@ internal inline fn ThreadRoots.update(
 
   claim never panics
 
-  proof listed_roots_are_inside(self, before.size())
+  proof full_roots_are_inside(self, before.size())
 
   // These are read first, since a base is updated before the pointers that are derived from it.
-  bases = @listed.map(root => View { stack, registers }.word_at(root.base))
+  bases = @full.map(root => View { stack, registers }.word_at(root.base))
 
   var next = 0
-  near = min(stack.size, listed)
+  near = min(stack.size, position_limit)
   number = first + @before
   for i, position in @positions {
-    invariant next == @positions[..i].count_of(listed)
+    invariant next == @positions[..i].count_of(full_marker)
     invariant if is_ready {
       is_updated(before, View { stack, registers }, @all()[..i], _plan.to, start)
     }
@@ -281,8 +284,8 @@ internal inline fn ThreadRoots.update(
     if @positions.get(i + lookahead) is some(later) { stack.prefetch(later) }
     if position < near {
       stack[position] = mover.new_base(number + i, stack[position])
-    } else if position == listed {
-      (pointer, base) = (@listed[next].position, bases[next])
+    } else if position == full_marker {
+      (pointer, base) = (@full[next].position, bases[next])
       word =
         follow(View { stack, registers }.word_at(pointer), base, mover.new_base(number + i, base))
       threads.set_word(edit stack, edit registers, pointer, word)

@@ -18,7 +18,8 @@ type Rows {
 // Does what `visit_frame` would for as many frames as it can, and returns how many that was. It
 // stops at one that's long, or names a register that's missing or already described.
 simd fn Walk.visit_short_frames(edit self, table: Table, thread: View, frames: [Size]) -> Size {
-  proved require @is_on_track(table, thread) and thread.stack.size + short_registers <= roots.listed
+  proved require @is_on_track(table, thread)
+    and thread.stack.size + short_registers <= roots.position_limit
   proved require frames == unwinding.descriptions_below(table, thread.stack, @end)
   claim @is_on_track(table, thread) and @has_read_register == old @has_read_register
   claim @roots.ended() == old @roots.ended()
@@ -111,7 +112,7 @@ inline fn Rows.visit(
   descriptions: [u8],
   start: Size,
   edit found: Roots,
-  edit derived: [Listed],
+  edit derived: [FullRoot],
   progress: ProofOnly<Progress>,
 ) -> Bool {
   spec frame = encoding.frame_at(descriptions, start)
@@ -159,14 +160,14 @@ inline fn Rows.visit(
 
       pair = row_at(descriptions, pairs + 2 * i)
       positions = @positions_of(pair)
-      root = Listed { position: positions[0], base: positions[1] }
+      root = FullRoot { position: positions[0], base: positions[1] }
       proof {
         a_code_has_a_position(old self, self, progress, frame, descriptions[pairs + 2 * i])
         a_code_has_a_position(old self, self, progress, frame, descriptions[pairs + 2 * i + 1])
       }
 
       prove added[count + i] == Mention { position: root.position, base: root.base }
-      found.add_listed(root)
+      found.add_full(root)
       spec noted = derived
       if pair[0] < short_registers { derived[pair[0]] = root }
       proof noting_a_pointer(old derived, noted, derived, progress, frame, i, root)
@@ -205,7 +206,7 @@ inline fn Rows.add_references(
   proved require every i in 0..count {
     @position_for(bytes[header_size + i]) == added[i].position
       and added[i].base == added[i].position
-      and added[i].position < roots.listed
+      and added[i].position < roots.position_limit
   }
 
   claim found.ended() == (old found).ended()

@@ -7,7 +7,7 @@ import ./encoding { Header, header_size, short_registers }
 import ./frames { Frame, Location }
 import ./stacks { Mention, Progress, max_registers }
 import ./tables { Table }
-import ./roots { Listed, Roots }
+import ./roots { FullRoot, Roots }
 import ./threads { View }
 import ./unwinding { Guesses }
 
@@ -131,7 +131,7 @@ pub type Walk {
   // The registers whose values an inner frame has already described.
   described: RegisterSet = RegisterSet {},
   // The last derived pointer that was seen in each register. It's still there if its position is.
-  derived: List<Listed> = [],
+  derived: List<FullRoot> = [],
   // Whether two frames' bases had to be compared, for which a register itself had to be read.
   pub readonly has_read_register: Bool = false,
   // This is only kept for its memory.
@@ -172,7 +172,7 @@ fn Walk.visit_thread(edit self, table: Table, thread: View, frames: [Size]) fail
 
   @start_thread(table, thread)
   descriptions = table.descriptions.bytes[..]
-  has_short_positions = thread.stack.size + short_registers <= roots.listed
+  has_short_positions = thread.stack.size + short_registers <= roots.position_limit
   var done = 0
   while done < frames.size {
     invariant @is_on_track(table, thread) and @roots.ended() == old @roots.ended()
@@ -204,10 +204,10 @@ inline fn Walk.start_thread(edit self, _table: Table, thread: View) {
   @described = RegisterSet {}
   register_count = thread.registers.size.clamp(short_registers, 256)
   @positions.grow_to(register_count, 0)
-  @derived.grow_to(register_count, Listed { position: 0, base: 0 })
+  @derived.grow_to(register_count, FullRoot { position: 0, base: 0 })
   for number in 0..register_count {
     position = thread.stack.size + number
-    (@positions[number], @derived[number]) = (position, Listed { position, base: position })
+    (@positions[number], @derived[number]) = (position, FullRoot { position, base: position })
   }
 
   @progress = proof_only(stacks.at_top(thread))
@@ -298,8 +298,8 @@ inline fn Walk.visit_root(
   if location == base_location {
     @roots.add_reference(position)
   } else {
-    if location is :register(number) { @derived[number] = Listed { position, base } }
-    @roots.add_listed(Listed { position, base })
+    if location is :register(number) { @derived[number] = FullRoot { position, base } }
+    @roots.add_full(FullRoot { position, base })
   }
 
   proof a_new_root(progress, (old self).notes(), @notes(), thread, frame, _n)

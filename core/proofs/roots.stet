@@ -3,60 +3,64 @@
 part of roots
 
 // Each marker among the positions stands for the next of the other roots.
-spec fn expanded(positions: [u32], others: [Listed]) -> [Mention] {
+spec fn expanded(positions: [u32], others: [FullRoot]) -> [Mention] {
   opaque
 
   claim result.size == positions.size
   claim every i, position in positions {
-    result[i] == mention_for(position, others.get(positions[..i].count_of(listed)))
+    result[i] == mention_for(position, others.get(positions[..i].count_of(full_marker)))
   }
 
   range_list(0, positions.size)
-    .map(i => mention_for(positions[i], others.get(positions[..i].count_of(listed))))
+    .map(i => mention_for(positions[i], others.get(positions[..i].count_of(full_marker))))
 }
 
-spec fn mention_for(position: u32, other: Listed?) -> Mention {
-  if position != listed { return Mention { position, base: position } }
+spec fn mention_for(position: u32, other: FullRoot?) -> Mention {
+  if position != full_marker { return Mention { position, base: position } }
   root = other else return Mention { position: -1, base: -1 }
   Mention { position: root.position, base: root.base }
 }
 
 spec fn start_in(ends: [Ends], thread: Int) -> Ends { ends.get(thread - 1) else Ends {} }
 
-spec fn are_bounds(ends: [Ends], positions: [u32], others: [Listed]) -> Bool {
+spec fn are_bounds(ends: [Ends], positions: [u32], others: [FullRoot]) -> Bool {
   (every t, end in ends {
     start_in(ends, t).positions <= end.positions <= positions.size
-      and start_in(ends, t).listed <= end.listed <= others.size
-      and positions[start_in(ends, t).positions..end.positions].count_of(listed)
-        == end.listed - start_in(ends, t).listed
+      and start_in(ends, t).full <= end.full <= others.size
+      and positions[start_in(ends, t).positions..end.positions].count_of(full_marker)
+        == end.full - start_in(ends, t).full
   })
-    and positions[start_in(ends, ends.size).positions..].count_of(listed)
-      == others.size - start_in(ends, ends.size).listed
+    and positions[start_in(ends, ends.size).positions..].count_of(full_marker)
+      == others.size - start_in(ends, ends.size).full
 }
 
 spec fn Roots.between(self, from: Ends, to: Ends) -> [Mention] {
-  if from.positions <= to.positions <= @positions.size
-      and from.listed <= to.listed <= @listed.size {
-    expanded(@positions[from.positions..to.positions], @listed[from.listed..to.listed])
+  if from.positions <= to.positions <= @positions.size and from.full <= to.full <= @full.size {
+    expanded(@positions[from.positions..to.positions], @full[from.full..to.full])
   } else {
     []
   }
 }
 
-proof fn expanding_more(positions: [u32], others: [Listed], more: [u32], more_others: [Listed]) {
-  require positions.count_of(listed) == others.size
+proof fn expanding_more(
+  positions: [u32],
+  others: [FullRoot],
+  more: [u32],
+  more_others: [FullRoot],
+) {
+  require positions.count_of(full_marker) == others.size
   claim expanded(positions + more, others + more_others)
     == expanded(positions, others) + expanded(more, more_others)
 
   prove every i, position in positions {
-    position != listed or positions[..i].count_of(listed) < others.size
+    position != full_marker or positions[..i].count_of(full_marker) < others.size
   }
 }
 
-proof fn adding(before: Roots, after: Roots, more: [u32], more_others: [Listed]) {
+proof fn adding(before: Roots, after: Roots, more: [u32], more_others: [FullRoot]) {
   require after.ends == before.ends,
     after.positions == before.positions + more,
-    after.listed == before.listed + more_others
+    after.full == before.full + more_others
   claim after.ended() == before.ended()
     and after.open() == before.open() + expanded(more, more_others)
 
@@ -67,35 +71,30 @@ proof fn adding(before: Roots, after: Roots, more: [u32], more_others: [Listed])
     from = start_in(before.ends, t)
     prove after.positions[from.positions..to.positions]
       == before.positions[from.positions..to.positions]
-    prove after.listed[from.listed..to.listed] == before.listed[from.listed..to.listed]
+    prove after.full[from.full..to.full] == before.full[from.full..to.full]
   }
 
   unfold before.ended()
-  expanding_more(
-    before.positions[start.positions..],
-    before.listed[start.listed..],
-    more,
-    more_others,
-  )
+  expanding_more(before.positions[start.positions..], before.full[start.full..], more, more_others)
 }
 
 proof fn adding_references(before: Roots, after: Roots, more: [u32]) {
   require after.ends == before.ends,
     after.positions == before.positions + more,
-    after.listed == before.listed
-  require every position in more { position != listed }
+    after.full == before.full
+  require every position in more { position != full_marker }
   claim after.ended() == before.ended()
   claim after.open() == before.open() + more.map(position => Mention { position, base: position })
 }
 
-proof fn adding_a_listed_root(before: Roots, after: Roots, root: Listed) {
+proof fn adding_a_full_root(before: Roots, after: Roots, root: FullRoot) {
   require after.ends == before.ends,
-    after.positions == before.positions + [listed],
-    after.listed == before.listed + [root]
+    after.positions == before.positions + [full_marker],
+    after.full == before.full + [root]
   claim after.ended() == before.ended()
   claim after.open() == before.open() + [Mention { position: root.position, base: root.base }]
 
-  adding(before, after, [listed], [root])
+  adding(before, after, [full_marker], [root])
 }
 
 proof fn counts_match(roots: Roots, thread: Int) {
@@ -107,18 +106,18 @@ proof fn counts_match(roots: Roots, thread: Int) {
 
 // Where the marker numbered `k` is.
 spec fn marker_at(positions: [u32], k: Int) -> Int {
-  require 0 <= k < positions.count_of(listed)
+  require 0 <= k < positions.count_of(full_marker)
   claim 0 <= result < positions.size
-    and positions[result] == listed
-    and positions[..result].count_of(listed) == k
+    and positions[result] == full_marker
+    and positions[..result].count_of(full_marker) == k
 
   others = positions[..positions.size - 1]
-  if k < others.count_of(listed) { marker_at(others, k) } else { others.size }
+  if k < others.count_of(full_marker) { marker_at(others, k) } else { others.size }
 }
 
-proof fn listed_roots_are_inside(found: ThreadRoots, size: Int) {
+proof fn full_roots_are_inside(found: ThreadRoots, size: Int) {
   require stacks.are_inside(found.all(), size)
-  claim every k, root in found.listed { root.base < size } by {
+  claim every k, root in found.full { root.base < size } by {
     prove found.all()[marker_at(found.positions, k)].base == root.base
   }
 }

@@ -14,10 +14,10 @@ spec fn Rows.position_for(self, code: u8) -> u32 {
 
 spec fn Rows.are_at(self, progress: Progress) -> Bool {
   @end == progress.end
-    and @end < roots.listed
+    and @end < roots.position_limit
     and progress.homes.size == max_registers
     and every number in 0..short_registers {
-      @home(number) == progress.homes[number] and @home(number) < roots.listed
+      @home(number) == progress.homes[number] and @home(number) < roots.position_limit
     }
 }
 
@@ -96,8 +96,8 @@ spec fn described_after(described: [Bool], frame: Frame) -> [Bool] {
 
 // Whether each of a frame's first few derived pointers that's in a register has been noted there.
 spec fn are_noted(
-  before: [Listed],
-  after: [Listed],
+  before: [FullRoot],
+  after: [FullRoot],
   progress: Progress,
   frame: Frame,
   count: Int,
@@ -120,13 +120,13 @@ spec fn are_noted(
 }
 
 proof fn noting_a_pointer(
-  first: [Listed],
-  before: [Listed],
-  after: [Listed],
+  first: [FullRoot],
+  before: [FullRoot],
+  after: [FullRoot],
   progress: Progress,
   frame: Frame,
   i: Int,
-  root: Listed,
+  root: FullRoot,
 ) {
   require frame.is_tidy(), 0 <= i < frame.derived.size, are_noted(first, before, progress, frame, i)
   require progress.mentions_in(frame)[frame.references.size + i]
@@ -153,7 +153,7 @@ proof fn a_code_has_a_position(
     rows.end == before.end - 1 - frame.size
   claim if frame.contains(encoding.location_with_short_code(code)) {
     rows.position_for(code) == progress.position_of(frame, encoding.location_with_short_code(code))
-      and rows.position_for(code) < roots.listed
+      and rows.position_for(code) < roots.position_limit
   }
 }
 
@@ -261,7 +261,8 @@ proof fn saving_in_rows(
 }
 
 proof fn entering_rows(walk: Walk, table: Table, thread: View, missing: u32, rows: Rows) {
-  require walk.is_on_track(table, thread), thread.stack.size + short_registers <= roots.listed
+  require walk.is_on_track(table, thread),
+    thread.stack.size + short_registers <= roots.position_limit
   require missing == u32(u16.wrap(u32(0xffff) << min(thread.registers.size, short_registers)))
   require rows.barred == (missing << 16) | missing | walk.described.short_ones(),
     rows.end == walk.end

@@ -14,7 +14,7 @@ spec fn RegisterSet.flags(self) -> [Bool] {
 spec data Notes {
   roots: List<Mention>,
   described: List<Bool>,
-  derived: List<Listed>,
+  derived: List<FullRoot>,
   has_read_register: Bool,
 }
 
