@@ -198,7 +198,7 @@ A large collection uses several cores, and gives the same answers on any number 
 
 **On several cores, memory can creep up over many collections,** so leave room for that if you set a memory limit. One program replaced its globals before each collection by 4,096 to 64,095 new objects of 0 to 2 numbers, but gave one of them, at random, 500,000. On one core it stayed at 28 MB through 100,000 collections. On four, its peak was 30 MB after 100 collections, 59 MB after 100,000 and 69 MB after 800,000. The rise slows, but no bound is known.
 
-To measure it, run `stet build bench/load.stet -o tmp/load && tmp/load 200`. That builds a table of 210,000 calls and looks up a million addresses. Then it collects 201 threads and 50,000 live objects, 200 times with `CopyingHeap` and 200 times with a collector of its own. On one machine with four cores:
+To measure it, run `stet build bench/collecting.stet -o tmp/collecting && tmp/collecting 200`. That builds a table of 210,000 calls and looks up a million addresses. Then it collects 201 threads and 50,000 live objects, 200 times with `CopyingHeap` and 200 times with a collector of its own. On one machine with four cores:
 
 | Job | Time |
 |-|-|
@@ -210,7 +210,7 @@ To measure it, run `stet build bench/load.stet -o tmp/load && tmp/load 200`. Tha
 | The whole run | 3.9 s, in 41 MB |
 | The whole run on one core | 5.6 s, in 32 MB |
 
-`tmp/load 200000 tiny` times a stack of five frames, which `collect` handles in 2 us. `tmp/load 100 unusual` times large frames and objects, and bench/main.stet one very deep stack.
+`tmp/collecting 200000 tiny` times a stack of five frames, which `collect` handles in 2 us. `tmp/collecting 100 unusual` times large frames and objects, and bench/deep_stack.stet one very deep stack.
 
 bench/modules.stet times 200 modules of 1,000 calls. Loading them and building takes about 25 ms if they have 9,000 descriptions, and 65 ms if they have 160,000. For modules of 1,000 calls or more, in any order, that's about as long as adding the calls singly and building, or less. Saving the whole table takes 15 to 55 ms.
 
@@ -279,6 +279,6 @@ A call panics if one of these fails.
 - That removing takes time about in proportion to the calls that are removed.
 - The order of a description's lists, of the roots and of the new addresses, and which fault a failure names, including that it's never a small integer.
 
-That a lookup takes no more steps in a larger table is neither proved nor tested. `has` has no loop, and bench/load.stet times it.
+That a lookup takes no more steps in a larger table is neither proved nor tested. `has` has no loop, and bench/collecting.stet times it.
 
 tests/comparing.tests gives sound and damaged programs to the package and to the plain walk and heap in tests/plain.tests, and compares every answer. tests/machine.tests checks collections by running random programs on a simulated machine, against a model that never walks a stack. test/large.stet runs the benchmark on real cores, and also a million frames, a frame of a million slots, 100,000 threads, and unknown return addresses among numbers that look like known ones. tests/modules.tests compares a builder with a plain Map as modules come and go, and keeps bytes that version 1 saved. test/modules.stet measures memory as a million modules come and go, and loads large and awkward bytes. test/unloading.stet times removals among 400,000 calls, in many orders. tests/small_integers.tests puts small integers in each place that takes one, and test/small_integers.stet collects 200,000 frames of them, on several cores and on one. test/importing.sh runs the examples above in a program of their own.

@@ -2,8 +2,8 @@
 // and anything recursive would run out of stack.
 
 import rootmaps { BadStack, CopyingHeap, Derived, Frame, TableBuilder, Thread }
-import ../bench/load
-import ../bench/main as bench
+import ../bench/collecting
+import ../bench/deep_stack
 import ../bench/modules
 import ./helpers { check }
 
@@ -96,20 +96,23 @@ fn decoy_thread(reference: u64, number: u64) -> Thread {
 // These checksums came from the plain walk and collector, which ran on one core. A test's parallel
 // loops run in order, so it's here that the cores really work at the same time.
 fn the_same_addresses_as_the_plain_version() {
-  checksums: List<(load.Shape, u64, u64)> = [
+  checksums: List<(collecting.Shape, u64, u64)> = [
     (:usual, 0x7864_d362_2dbe_e6be, 0x8076_7e7f_ebf3_99ae),
     (:unusual, 0x3425_dccd_c21f_a501, 0xcdf6_1e74_6153_a09b),
     (:tiny, 0x19ee_668b_f8cf_fdb9, 0x5283_9e2a_a561_af90),
   ]
 
   for (shape, collected, updated) in checksums {
-    check(load.run(shape, 3) == (collected, updated), "the {shape.name} shape has its checksums")
+    check(
+      collecting.run(shape, 3) == (collected, updated),
+      "the {shape.name} shape has its checksums",
+    )
   }
 }
 
 fn main() {
   the_same_addresses_as_the_plain_version()
-  bench.run(20_000)
+  deep_stack.run(20_000)
   modules.run(0.6)
   one_huge_frame()
   many_threads_sharing_a_long_list()

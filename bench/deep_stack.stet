@@ -1,5 +1,5 @@
-// Times the package on a large program, and checks the answers. Its argument is how many functions
-// the program has. Each makes ten calls, and the stack has 50 frames for each function.
+// Times the package on one very deep stack, and checks the answers. Its argument is how many
+// functions the program has. Each makes ten calls, and the stack has 50 frames for each function.
 
 import random { Rng }
 import rootmaps { CopyingHeap, Derived, Frame, Saved, Table, TableBuilder, Thread }

@@ -1,6 +1,7 @@
-// Times a large compiled program that collects often. It builds one table, looks up a million
-// addresses, and then collects with the package's heap and with a collector of its own. The
-// arguments are how many collections each makes, and optionally a shape (see `Shape`).
+// The main benchmark, which times a large compiled program that collects often. It builds one
+// table, looks up a million addresses, and then collects with the package's heap and with a
+// collector of its own. The arguments are how many collections each makes, and optionally a shape
+// (see `Shape`).
 //
 // The times go to standard error. Standard output has checksums of the threads, so two
 // builds can be compared with `stet profile`.
