@@ -50,19 +50,30 @@ pub fn find_roots(table: Table, threads: [Thread]) -> List<Root> fails BadStack 
 // object's new address. Several roots may share an object, so it has to remember what it has moved.
 // The threads aren't changed until its last call has returned.
 pub fn update_roots(table: Table, edit threads: [Thread], move: fn(u64) -> u64) fails BadStack {
+  // The rules are NOTES.md's. A refusal changes nothing (rule 6).
   claim if fails { identical(threads, old threads) }
+
+  // It refuses only what it has to, or refusing everything would meet all the other claims.
   claim succeeds == rules.are_sound(table, old threads)
+
+  // An unknown return address always stops it (rule 6). `are_sound` should imply that, but by way
+  // of the long definition of a sound stack. This doesn't use that, so it would show a slip there.
   claim if succeeds {
     every thread in old threads { stacks.is_known(table, thread.stack) }
   }
 
+  // Each call of `move` goes through `ask`. A refusal makes none, so no object has moved (rule 6).
   claim if fails { scanning.ask never called }
+
+  // The nth call is given the base of the nth root, so none is asked about twice (rule 5).
   claim before scanning.ask(_, base) {
     if find_roots(table, old threads) returns roots {
       roots.get(scanning.ask.calls.size)?.base == base
     }
   }
 
+  // Each root is as far from its own call's answer as it was from its old base (rules 3 and 5), and
+  // no other word changes (rule 4).
   claim if find_roots(table, old threads) returns roots {
     rules.have_moved(
       old threads,

@@ -148,20 +148,35 @@ pub inline fn CopyingHeap.store(edit self, address: u64, word: u64) fails BadAcc
 // rest. Pass all the threads that use the heap, each stopped at a call.
 pub fn CopyingHeap.collect(edit self, table: Table, edit threads: [Thread])
     fails BadStack | BadReference {
+  // The rules are NOTES.md's. A refusal changes nothing (rule 6).
   claim if fails {
     identical(self, old self) and identical(threads, old threads)
   }
 
+  // It refuses only what it has to, or refusing everything would meet all the other claims.
   claim succeeds == (old self).can_collect(table, old threads)
+
+  // An unknown return address always stops it (rule 6). `can_collect` should imply that, but by way
+  // of the long definition of a sound stack. This doesn't use that, so it would show a slip there.
   claim if succeeds {
     every thread in old threads { stacks.is_known(table, thread.stack) }
   }
 
+  // No plain number changes (rule 4).
   claim if succeeds { rules.keep_their_numbers(table, old threads, threads) }
+
+  // Each derived pointer keeps its distance from its base (rule 3).
   claim if succeeds { rules.keep_their_distances(table, old threads, threads) }
+
+  // No small integer changes, in a thread or in a global (rule 8).
   claim if succeeds { rules.keep_their_integers(table, old threads, threads) }
   claim every i, global in old @globals { global % 2 == 0 or @globals.get(i) == global }
+
+  // All that can be reached survives, and nothing else does (rule 2). Each root ends up with its
+  // object, which it wouldn't if it were updated twice (rule 5).
   claim if succeeds { @has_kept_all(old self, table, old threads, threads) }
+
+  // The old addresses are retired, and the type's claims keep them so for ever (rule 9).
   claim every address: u64 {
     if succeeds and (old @space).is_in_use(address) { @space.is_retired(address) }
   }

@@ -15,7 +15,8 @@ pub spec fn frame_below(table: Table, stack: [u64], end: Int) -> Frame? {
   if frame.size < end { frame } else { none }
 }
 
-// Whether a stack is made of whole frames, each with a return address that's in the table.
+// Whether a stack is made of whole frames, each with a return address that's in the table. It says
+// less than `is_sound`, and is kept apart from that so that each checks the other.
 pub spec fn is_known(table: Table, stack: [u64]) -> Bool {
   return_address = stack.last() else return true
   size = table.frame_for(return_address)?.size else return false
