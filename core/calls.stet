@@ -167,8 +167,13 @@ pub fn Calls.list(self) -> List<Call> {
   claim every address: u64 { @start_of(address) is none or has_address(result, address) }
   claim are_distinct(result)
 
-  if @ordered.is_empty() { return @recent.list() }
-  @ordered.iter().map((address, start) => Call { address, start }) + @recent.list()
+  recent = @recent.list()
+  if @ordered.is_empty() { return recent }
+  ordered = @ordered.iter().map((address, start) => Call { address, start })
+
+  // Without this step, the proof needs a long search.
+  prove every i, entry in @ordered.entries() { ordered[i].address == entry.key }
+  ordered + recent
 }
 
 // The calls that have come since the last removal. Compilers usually give theirs in order of
