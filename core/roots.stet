@@ -60,8 +60,6 @@ pub spec fn count_in(lists: [List<Mention>], threads: Int) -> Int {
   }
 }
 
-pub fn Roots.new() -> Roots { Roots {} }
-
 // Has room for the roots that stacks of this size usually have.
 pub fn Roots.with_room(stack_words: Int) -> Roots {
   claim result.ended().is_empty() and result.open().is_empty()
