@@ -11,18 +11,22 @@ cd "$folder/user"
 stet add "$package" gc/rootmaps > /dev/null
 rm -f src/main.tests
 
+# Prints the example that's under a heading.
 example() {
-  awk -v wanted="$1" '/^```/ { inside = /stet/ && ++count == wanted; next } inside' "$package/README.md"
+  awk -v wanted="## $1" '
+    /^## / { heading = $0 }
+    /^```/ { inside = /stet/ && heading == wanted; next }
+    inside' "$package/README.md"
 }
 
-example 2 > src/main.stet
+example "From compiler to runtime" > src/main.stet
 printed=$(stet run src/main.stet)
 test "$printed" = "42
 false"
 
 # A runtime that copies that example mustn't build for each load or unload, nor for a collection
 # when nothing has changed. Any of those would take minutes here.
-example 2 | sed '/^fn main/,$d' > src/main.stet
+example "From compiler to runtime" | sed '/^fn main/,$d' > src/main.stet
 cat >> src/main.stet <<'END'
 fn main() {
   var runtime = Runtime {}
@@ -39,11 +43,11 @@ stet build src/main.stet -o "$folder/jit"
 printed=$(timeout 30 "$folder/jit")
 test "$printed" = "2"
 
-example 3 > src/main.stet
+example "Small integers" > src/main.stet
 printed=$(stet run src/main.stet)
 test "$printed" = "7 42 2"
 
-example 1 | sed '$d' > src/main.stet
+example "A first collection" | sed '$d' > src/main.stet
 cat >> src/main.stet <<'END'
   builder.load(table.save(), 0x1000)
   _ = builder.remove(0, 1)
