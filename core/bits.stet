@@ -68,8 +68,6 @@ pub fn Bits.add_all(edit self, other: Bits) {
   claim @words.size == old @words.size
   claim every index: Int {
     @contains(index) == (other.contains(index) or (old self).contains(index))
-  } by {
-    merging_words((old self).words.get(index / 64) else 0, other.words.get(index / 64) else 0)
   }
 
   for i, edit word in @words { word |= other.words[i] }

@@ -184,6 +184,7 @@ fn check_locations(frame: Frame) fails FrameProblem {
 
   var used = copy frame.references
   for done, entry in frame.derived {
+    // The prover can find this by itself, but more slowly.
     invariant used == frame.references + frame.derived[..done].map(other => other.pointer)
 
     used.push(entry.pointer)
@@ -194,6 +195,7 @@ fn check_locations(frame: Frame) fails FrameProblem {
   prove used == roles_in(frame)
   used.sort_by(location => location.code())
   for i, location in used {
+    // The prover can find the first of these by itself, but more slowly.
     invariant every a in 0..i { frame.contains(used[a]) }
     invariant every b in 0..i {
       every a in 0..b { used[a].code() < used[b].code() }

@@ -188,8 +188,6 @@ fn descriptions_from(lists: [[u64]]) -> List<Encoded>? {
 
   var descriptions = List<Encoded>(), frame = Frame { size: 0 }
   for i in 0..lists.size / lists_per_frame {
-    invariant descriptions.size == i and describe(descriptions, lists)
-
     at = lists_per_frame * i
     if not saved_frames.from_lists(lists[at..at + lists_per_frame], edit frame) { return none }
     prove frame == frame_in(lists, i)

@@ -292,10 +292,6 @@ internal inline fn ThreadRoots.update(
       edit register = registers[position - stack.size]
       register = mover.new_base(number + i, register)
     }
-
-    proof if is_ready {
-      one_more_update(before, now, View { stack, registers }, @all(), _plan.to, start, i)
-    }
   }
 }
 

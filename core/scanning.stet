@@ -201,12 +201,7 @@ inline fn Scan.add_group(edit self, take jobs: List<Job>, _threads: [Thread]) {
   claim @is_laid_out(_threads) and @found == old @found + found_by(old jobs)
 
   spec added = jobs
-  for done, job in jobs {
-    invariant @bounds.size == old @bounds.size + done and @bounds[..old @bounds.size] == old @bounds
-    invariant every i in 0..done {
-      @bounds[old @bounds.size + i] == @bounds[old @bounds.size + i - 1] + jobs[i].count()
-    }
-
+  for job in jobs {
     @bounds.push(Size(@bounds[@bounds.size - 1] + job.roots.count()))
   }
 

@@ -56,6 +56,8 @@ simd fn Walk.visit_short_frames(edit self, table: Table, thread: View, frames: [
 
     spec frame = encoding.frame_at(descriptions, frames[done])
     spec before = rows
+
+    // This step makes the proof quicker.
     proof the_next_frame(progress, table, thread, frames[done..])
     if not rows.visit(
       descriptions,

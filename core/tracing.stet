@@ -105,14 +105,11 @@ fn Reached.from_jobs(
   claim result.has_roots(space, all, from, scan.number_of(end))
 
   var reached = Reached.new(space)
-  proof scanning.the_jobs_have_all(scan, threads)
 
   for job in first..end {
     (first_thread, end_thread) = scan.threads_of(job, threads)
     for index in first_thread..end_thread {
       for k, (_, base) in scan.read(threads, job, index) {
-        invariant reached.has_roots(space, all, from, scan.number_at(job, index) + k)
-
         spec before = reached
         reached.add_root(space, base)
         proof one_more_root(before, reached, space, all, from, scan.number_at(job, index) + k)

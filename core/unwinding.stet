@@ -253,7 +253,6 @@ internal fn Guesses.unwind(
     // Whichever of the two chains is higher takes a step, until they meet or the run is used up.
     var run = copy guess
     while run.count > 0 and run.top != end {
-      invariant frames + descriptions_below(table, stack, end) == all
       invariant run.count == 0 or run.is_true(table, stack, @found)
 
       if run.top > end {

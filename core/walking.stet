@@ -118,7 +118,6 @@ inline fn RegisterSet.set_short_ones(edit self, registers: u16) {
 
   proof setting_the_low_bits(@bits[0], registers)
   @bits[0] = (@bits[0] & ~u64(0xffff)) | registers
-  proof unfold @flags()
 }
 
 pub type Walk {

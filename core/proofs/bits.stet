@@ -25,10 +25,6 @@ pub spec fn is_passed(index: Int, word: Int, rest: u64) -> Bool {
   index < 64 * word or (index < 64 * word + 64 and not has_bit(rest, index % 64))
 }
 
-proof fn merging_words(a: u64, b: u64) {
-  claim every k in 0..64 { has_bit(a | b, k) == (has_bit(a, k) or has_bit(b, k)) } by bits
-}
-
 proof fn reading_a_run(low: u64, high: u64, at: Int) {
   require 0 <= at < 64
   claim every k in 0..64 {

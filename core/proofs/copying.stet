@@ -126,16 +126,3 @@ pub spec fn Space.is_image_of(self, before: Space, sources: [Int], moves: Moves)
         == (0 <= index < @used and before.references.contains(sources[index]))
     }
 }
-
-// What tracing needs to know of a valid space.
-pub proof fn references_lead_to_headers(space: Space) {
-  require space.is_valid()
-  claim not space.headers.contains(space.used)
-  claim every word: u64 {
-    not leads_nowhere(word) or space.header_for(word) == space.used
-  }
-
-  claim every index: Int {
-    not space.references.contains(index) or space.is_reference(space.word(index))
-  }
-}

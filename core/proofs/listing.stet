@@ -66,12 +66,6 @@ pub spec fn Scan.place_in(self, job: Int, position: Int) -> Int {
   }
 }
 
-pub proof fn the_jobs_have_all(scan: Scan, threads: [Thread]) {
-  require scan.is_laid_out(threads)
-  claim scan.number_of(0) == 0 and scan.number_of(scan.job_count()) == scan.entries(threads).size
-  claim every job in 0..scan.job_count() { 0 <= scan.number_of(job) <= scan.number_of(job + 1) }
-}
-
 proof fn a_job_has_numbers(scan: Scan, threads: [Thread], j: Int) {
   spec job = scan.jobs[j]
 
@@ -80,8 +74,6 @@ proof fn a_job_has_numbers(scan: Scan, threads: [Thread], j: Int) {
   claim job.has_share(threads, scan.found, scan.bounds[j], scan.bounds[j + 1])
   claim scan.number_at(j, job.first) == scan.bounds[j]
     and scan.number_at(j, job.end) == scan.bounds[j + 1]
-
-  counts_add_up(scan.found, job.first, job.end, job.end - job.first)
 }
 
 proof fn a_job_has_entries(scan: Scan, threads: [Thread], j: Int, t: Int) {
@@ -165,10 +157,7 @@ pub proof fn the_list_is_right(scan: Scan, found: [Root], table: Table, threads:
   } by {
     if all.find(root.entry(threads)) is some(n) {
       each_entry_is_a_root(lists, threads, lists.size, n)
-      mention = lists[root.thread][n - roots.count_in(lists, root.thread)]
       unfold stacks.are_roots(lists[root.thread], table, threads[root.thread].view())
-      prove rules.mentions(table, threads[root.thread]).has(mention)
-        and rules.is_for(root, mention, threads[root.thread])
     }
   }
 

@@ -268,19 +268,8 @@ proof fn an_object_is_copied(
 
   claim after.has_copy_of(before, from, to, moved)
 
-  (header, at) = (before.header_for(from), before.copy_of(sources, from))
   where_it_goes(before, after, sources, moves, from)
   prove before.are_whole(sources) and before.keeps_what_is_referred_to(sources)
-
-  prove before.is_whole_at(sources, at)
-  prove every i in 0..before.word(header) {
-    is_copy(before.field(from + word_size * i), after.field(to + word_size * i), moved)
-  } by {
-    index = header + 1 + i
-    prove before.index_for(from + word_size * i) == index
-      and after.index_for(to + word_size * i) == at + 1 + i
-      and sources[at + 1 + i] == index
-  }
 }
 
 proof fn an_object_is_a_copy(before: Space, after: Space, sources: [Int], moves: Moves, to: u64) {

@@ -135,30 +135,3 @@ proof fn a_root_is_untouched(
     is_updated(before, now, found[..i], new_bases, first)
   claim now.word(found[i].position) == before.word(found[i].position)
 }
-
-proof fn one_more_update(
-  before: View,
-  now: View,
-  after: View,
-  found: [Mention],
-  new_bases: [u64],
-  first: Int,
-  i: Int,
-) {
-  spec root = found[i]
-
-  require 0 <= i < found.size,
-    stacks.are_distinct(found),
-    is_updated(before, now, found[..i], new_bases, first)
-  require first >= 0,
-    first + i < new_bases.size,
-    after.stack.size == now.stack.size,
-    after.registers.size == now.registers.size
-  require after.word(root.position) -% new_bases[first + i]
-    == before.word(root.position) -% before.word(root.base)
-  require every position in 0..now.size() {
-    position == root.position or after.word(position) == now.word(position)
-  }
-
-  claim is_updated(before, after, found[..i + 1], new_bases, first)
-}

@@ -175,7 +175,6 @@ proof fn a_group_has_shares(jobs: [Job], threads: [Thread], found: [List<Mention
   if jobs[0].section is none {} else {
     sections_are_numbered(jobs, threads, found, bounds, jobs.size)
     prove every i, job in jobs { job.has_share(threads, found, bounds[i], bounds[i + 1]) } by {
-      sections_are_numbered(jobs, threads, found, bounds, i)
       sections.a_section_is_a_slice(sections_in(jobs), lists_in(jobs), i, jobs.size)
     }
   }
@@ -196,7 +195,6 @@ proof fn one_more_group(before: Scan, after: Scan, jobs: [Job], threads: [Thread
   claim after.is_laid_out(threads)
 
   (bounds, last) = (after.bounds[start - 1..], before.groups.size - 1)
-  unfold before.is_laid_out(threads)
   counts_are_kept(before.found, found_by(jobs))
   a_group_has_shares(jobs, threads, after.found, bounds)
   prove every j, job in after.jobs {

@@ -29,11 +29,10 @@ proof fn adding_an_object(before: Space, after: Space, references: Size, numbers
 
   claim after.is_valid() and after.has_added(before, after.newest.address, references, numbers)
 
-  prove after.ends_in_zeros()
   prove every index in 0..after.used {
     after.word(index)
       == if index < header { Int(before.word(index)) } else if index == header { fields } else { 0 }
   }
 
-  prove after.is_made_of_objects() by { unfold before.is_made_of_objects() }
+  prove after.is_made_of_objects()
 }

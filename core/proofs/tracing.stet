@@ -282,7 +282,6 @@ proof fn a_level_can_be_reached(
     piece.sources == shorter.sources + space.words_of(reached.headers[middle..])
   claim reached.leads_to_references(space, piece)
 
-  spaces.words_of_both(space, reached.headers[first..middle], reached.headers[middle..])
   references_can_be_reached(reached, space, piece, first, reached.headers.size)
 }
 
@@ -363,7 +362,6 @@ pub proof fn what_was_copied(reached: Reached, space: Space, pieces: [Copies]) {
   unfold reached.has_copied(space, pieces, reached.headers.size)
   spaces.objects_are_whole(space, reached.headers)
   spaces.copies_fit(space, reached.headers)
-  spaces.references_lead_to_headers(space)
 }
 
 pub proof fn what_is_kept_is_live(
@@ -378,7 +376,6 @@ pub proof fn what_is_kept_is_live(
   claim every address: u64 {
     if not spaces.leads_nowhere(address) and space.keeps(sources, address) { live.has(address) }
   } by {
-    unfold last.extends(first, space)
     spaces.a_header_has_one_address(space, address)
   }
 }

@@ -110,7 +110,6 @@ proof fn a_group_can_follow(scan: Scan, plan: Relocation, threads: [Thread], gro
   }
 
   jobs = scan.group(group)
-  unfold scan.can_follow(plan, threads)
   unfold scan.is_laid_out(threads)
   prove scan.has_group(group, threads)
   if jobs[0].section is none {} else {
@@ -120,8 +119,6 @@ proof fn a_group_can_follow(scan: Scan, plan: Relocation, threads: [Thread], gro
         scan.found[first],
         scan.bounds[from + i] - scan.bounds[from],
       )
-    } by {
-      prove jobs[i] == scan.jobs[from + i]
     }
   }
 }
